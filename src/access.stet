@@ -1,0 +1,8 @@
+// Who may do what. Parents need no account, so everyone who signs in works for the district.
+
+// Each role can do all that the ones above it can. The ranks are saved with the accounts.
+pub table Role | rank: Int {
+  planner      | 1
+  board        | 2
+  admin        | 3
+}

@@ -1,5 +1,5 @@
 import server/scenarios { anonymous, kill, start, stored_rows }
-import ./scenes { log_in, with_server }
+import ./scenes { signed_in, with_server }
 
 with scenarios
 
@@ -7,7 +7,7 @@ const outline = `{"title":"North side","first_year":2027}`
 
 test "a draft is saved once for each idempotency key, and survives a crash" {
   with_server(() => {
-    planner = log_in("root").with_header("idempotency-key", "k")
+    planner = signed_in("root").with_header("idempotency-key", "k")
     for _ in 0..2 { expect planner.post("/plans", outline).status() == 201 }
 
     kill()

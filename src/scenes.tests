@@ -1,5 +1,6 @@
 // Helpers for the tests that run the real server on a simulated network, disk and clock. A scene
 // starts on 2027-03-01, in the school year 2026.
+import json
 import server/scenarios { TestClient, anonymous, as_user }
 import ./main
 
@@ -7,7 +8,14 @@ pub fn with_server(scene: fn()) {
   scenarios.run(main.main, settings: ["ADMIN_NAME=root", "ADMIN_PASSWORD=root password"], scene)
 }
 
-pub fn log_in(name: Str) -> TestClient {
+pub fn signed_in(name: Str) -> TestClient {
   as_user(name)
     .with_login(anonymous().post("/login", "name={name}&password={name}+password", :form))
+}
+
+// Has the admin add an account, and logs it in.
+pub fn hire(name: Str, role: Str) -> TestClient {
+  body = json.object().put("name", name).put("password", "{name} password").put("role", role)
+  expect signed_in("root").post("/staff", body.finish()).status() == 201
+  signed_in(name)
 }

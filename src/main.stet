@@ -11,11 +11,13 @@ import server/saved_state
 import ./access { Role }
 import ./accounts
 import ./drafting
+import ./reading
 import ./state { database }
 
 fn add_routes(edit router: http.Router<Text>) {
   accounts.add_routes(edit router)
   drafting.add_routes(edit router)
+  reading.add_routes(edit router)
   router.health("/healthz", () => true)
 }
 

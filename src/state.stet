@@ -21,5 +21,12 @@ pub State is saved_state.Stored {
 
     by_staff = plans.all_changes(before.plans, (_, _, _) => tx.role >= Role.planner.rank)
     tx.guard_rule("only staff change a plan", by_staff)
+
+    within_quota = plans.size() <= 500 or plans.size() <= before.plans.size()
+    tx.guard_rule(
+      "there are at most 500 plans",
+      within_quota,
+      message: "There are too many plans. Delete a draft.",
+    )
   }
 }

@@ -1,7 +1,26 @@
 // The small values that every part of a plan is written in.
+import json { Json }
 import unicode
 
 // A school year is named for the calendar year in which it starts, so 2027 is 2027-28.
 pub type Year = Int where 1900 <= it <= 2200
 
 pub type Name = Text where it.size <= 200 and not unicode.trim(it).is_empty()
+
+// Grade 0 is kindergarten.
+pub type Grade = Int where 0 <= it <= 12
+
+pub data Grades is Json { first: Grade, last: Grade }
+  where first <= last, "can't end before they begin"
+
+pub fn Grades.has(self, grade: Int) -> Bool { @first <= grade <= @last }
+
+pub fn Grades.has_all(self, other: Grades) -> Bool { @first <= other.first and other.last <= @last }
+
+// A school's id is how one plan's schools are matched with another's, so it has one spelling.
+pub type SchoolId = Text
+  where is_school_id(it), "must be 1 to 40 lower-case letters, digits or dashes"
+
+fn is_school_id(text: Str) -> Bool {
+  1 <= text.size <= 40 and text.bytes.all(byte => byte is 'a'..='z' | '0'..='9' | '-')
+}

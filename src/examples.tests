@@ -1,6 +1,7 @@
 // A small made-up district, for the tests to share.
 import ./outlines { Outline, School }
-import ./terms { Grade, Grades, Year }
+import ./streets { Range, Street }
+import ./terms { Grade, Grades, SchoolId, Year }
 
 pub fn grades(first: Grade, last: Grade) -> Grades { Grades { first, last } }
 
@@ -16,4 +17,23 @@ pub fn outline_for(first_year: Year) -> Outline {
       School { id: "hill", name: "Hill Middle", grades: grades(6, 8), capacity: 500 },
     ],
   }
+}
+
+// Both sides of the numbers 1 to 99.
+pub fn range_to(school: SchoolId, grades: Grades, start_year: Year) -> Range {
+  Range { from: 1, to: 99, side: :both, grades, start_year, school }
+}
+
+// The whole street goes to Oak and then Hill. `changes` are added to those two ranges.
+pub fn main_street(take changes: List<Range> = []) -> Street {
+  var ranges: List<Range> = [
+    range_to("oak", grades(0, 5), 2020),
+    range_to("hill", grades(6, 8), 2020),
+  ]
+  ranges.append(changes)
+  Street { name: "Main St", numbers: [1, 2, 3, 4], ranges }
+}
+
+pub fn odd_side_to_elm(start_year: Year) -> Range {
+  Range { ..range_to("elm", grades(0, 5), start_year), side: :odd, explanation: "Oak is crowded." }
 }

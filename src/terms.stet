@@ -24,3 +24,5 @@ pub type SchoolId = Text
 fn is_school_id(text: Str) -> Bool {
   1 <= text.size <= 40 and text.bytes.all(byte => byte is 'a'..='z' | '0'..='9' | '-')
 }
+
+pub type HouseNumber = Int where 0 <= it <= 999_999

@@ -5,12 +5,16 @@ import server/http { Created, Reply, Request, Response, Staff }
 import server/verbs { Verbs }
 import ./outlines { Outline }
 import ./state { database, Plan, State }
+import ./streets { Numbers, Ranges, Street, street_key }
+import ./terms { Name }
 
 pub fn add_routes(edit router: http.Router<Text>) {
   router.write("DELETE /plans/:id", delete)
+  router.write("DELETE /plans/:id/streets/:street", delete_street)
   router.with(http.Options { max_body: 1 << 20 }, group => {
     group.write("POST /plans", create)
     group.write("PUT /plans/:id", replace_outline)
+    group.write("PUT /plans/:id/streets/:street", put_street)
   })
 }
 
@@ -24,18 +28,41 @@ fn revise(edit state: State, id: Str) -> Saved {
   Saved { id, revision: plan.revision }
 }
 
+// Adds, replaces or removes a street, and keeps its plan's counts up to date.
+fn set_street(edit state: State, id: Str, key: Str, take street: Street?) {
+  replaced = state.streets.get((id, key))
+  _ = state.plans.update(id, plan => {
+    plan.address_count += (street?.numbers.size else 0) - (replaced?.numbers.size else 0)
+    plan.range_count += (street?.ranges.size else 0) - (replaced?.ranges.size else 0)
+  })
+
+  match take street {
+    some(new) => state.streets.put((id, key), new)
+    none => state.streets.remove((id, key))
+  }
+}
+
 fn refuse_mistake(outline: Outline) {
   if outline.mistake() is some(mistake) {
     fail error.bad_request(mistake.message, code: "{mistake}")
   }
 }
 
-fn create(planner: Staff<Text>, request: Request, outline: Outline) -> Response {
+data Source is http.Query { streets_from: Text? }
+
+fn create(planner: Staff<Text>, request: Request, source: Source, outline: Outline) -> Response {
   refuse_mistake(outline)
   database.write(request, planner, (state, tx) => {
     id = tx.new_id()
     plan = Plan { outline }
     state.plans.insert(id, plan)
+    if source.streets_from is some(original) {
+      if not state.plans.has(original) { fail error.not_found("There's no such plan to copy.") }
+      for ((_, key), street) in state.streets.all().under(original).to_list() {
+        set_street(edit state, id, key, street)
+      }
+    }
+
     Created(Saved { id, revision: plan.revision }).respond()
   })
 }
@@ -53,6 +80,37 @@ fn delete(planner: Staff<Text>, request: Request, id: Str) -> Response {
   database.write(request, planner, (state, _) => {
     _ = revise(edit state, id)
     state.plans.remove(id)
+    _ = state.streets.remove_range(:under(id))
     http.empty(204)
+  })
+}
+
+data StreetBody is Json { numbers: Numbers, ranges: Ranges }
+
+// A draft's street is saved whatever its gaps and overlaps, so that planners can work in any order.
+fn put_street(
+  planner: Staff<Text>,
+  request: Request,
+  id: Str,
+  street: Name,
+  body: StreetBody,
+) -> Response {
+  key = street_key(street)
+  error.check(not key.is_empty(), "A street needs a name.")
+  numbers = Set.of(body.numbers).keys().sorted()
+  database.write(request, planner, (state, _) => {
+    saved = revise(edit state, id)
+    set_street(edit state, id, key, Street { name: street, numbers, ranges: body.ranges })
+    http.json_of(200, saved)
+  })
+}
+
+fn delete_street(planner: Staff<Text>, request: Request, id: Str, street: Name) -> Response {
+  key = street_key(street)
+  database.write(request, planner, (state, _) => {
+    saved = revise(edit state, id)
+    if not state.streets.has((id, key)) { fail error.not_found() }
+    set_street(edit state, id, key, none)
+    http.json_of(200, saved)
   })
 }

@@ -1,6 +1,7 @@
-import server/scenarios { anonymous, kill, start }
-import ./examples { grades, outline_for }
-import ./scenes { hire, with_server }
+import tasks
+import server/scenarios { anonymous, kill, start, stored_rows }
+import ./examples { grades, main_street, odd_side_to_elm, outline_for }
+import ./scenes { draft, hire, save_street, with_server }
 
 with scenarios
 
@@ -48,5 +49,51 @@ test "an outline that contradicts itself is refused" {
 
     backward = json.encode(outline_for(2027)).replace(`"first":6`, `"first":9`)
     expect pat.post("/plans", backward).text_at("field") == "schools[2].grades"
+  })
+}
+
+test "a street is replaced under any spelling, and lists each address once" {
+  with_server(() => {
+    pat = hire("pat", "planner")
+    id = draft(pat, outline_for(2027), main_street())
+    again = Street { ..main_street(), name: "MAIN  st.", numbers: [9, 7, 9] }
+    expect save_street(pat, id, again).int_at("revision") == 3
+    expect pat.get("/plans/{id}/streets").int_at("streets.size") == 1
+    expect pat.get("/plans/{id}/streets/main%20st").json_at("numbers") == "[7,9]"
+    expect pat.get("/plans/{id}").int_at("address_count") == 2
+
+    expect pat.delete("/plans/{id}/streets/Main%20St").status() == 200
+    expect pat.delete("/plans/{id}/streets/Main%20St").status() == 404
+    expect pat.get("/plans/{id}").int_at("address_count") == 0
+    expect save_street(pat, id, Street { ..again, name: ". ." }).status() == 400
+  })
+}
+
+test "a copy has its own streets, which go when it's deleted" {
+  with_server(() => {
+    pat = hire("pat", "planner")
+    original = draft(pat, outline_for(2027), main_street())
+    outline = json.encode(outline_for(2028))
+    expect pat.post("/plans?streets_from=nothing", outline).status() == 404
+    id = pat.post("/plans?streets_from={original}", outline).text_at("id")
+    expect pat.get("/plans/{id}").int_at("address_count") == 4
+
+    expect save_street(pat, id, main_street([odd_side_to_elm(2028)])).status() == 200
+    expect pat.get("/plans/{original}/streets").int_at("streets.0.ranges.size") == 2
+    expect pat.delete("/plans/{id}").status() == 204
+    expect stored_rows("streets").size == 1
+  })
+}
+
+test "planners who save different streets at once lose none of them" {
+  with_server(() => {
+    pat = hire("pat", "planner")
+    id = draft(pat, outline_for(2027), main_street())
+    revisions = simulate(only: [], () => tasks.map_index(3, i => {
+      save_street(pat, id, Street { ..main_street(), name: "Street {i}" }).int_at("revision")
+    }))
+
+    expect revisions.sorted() == [3, 4, 5]
+    expect pat.get("/plans/{id}").int_at("address_count") == 16
   })
 }

@@ -1,8 +1,10 @@
 // Helpers for the tests that run the real server on a simulated network, disk and clock. A scene
 // starts on 2027-03-01, in the school year 2026.
 import json
-import server/scenarios { TestClient, anonymous, as_user }
+import server/scenarios { Reply, TestClient, anonymous, as_user }
 import ./main
+import ./outlines { Outline }
+import ./streets { Street }
 
 pub fn with_server(scene: fn()) {
   scenarios.run(main.main, settings: ["ADMIN_NAME=root", "ADMIN_PASSWORD=root password"], scene)
@@ -18,4 +20,16 @@ pub fn hire(name: Str, role: Str) -> TestClient {
   body = json.object().put("name", name).put("password", "{name} password").put("role", role)
   expect signed_in("root").post("/staff", body.finish()).status() == 201
   signed_in(name)
+}
+
+pub fn save_street(planner: TestClient, id: Str, street: Street) -> Reply {
+  body = json.object().put("numbers", street.numbers).put("ranges", street.ranges)
+  planner.put("/plans/{id}/streets/{street.name.percent_encode()}", body.finish())
+}
+
+// Returns the new plan's id.
+pub fn draft(planner: TestClient, outline: Outline, street: Street) -> Text {
+  id = planner.post("/plans", json.encode(outline)).text_at("id")
+  expect save_street(planner, id, street).status() == 200
+  id
 }

@@ -21,6 +21,10 @@ pub fn Outline.school(self, id: Str) -> read School? {
   @schools.first_where(school => school.id == id)
 }
 
+pub fn Outline.teaches(self, id: Str, grades: Grades) -> Bool {
+  @schools.any(school => school.id == id and school.grades.has_all(grades))
+}
+
 pub table Mistake       | message: error.Sentence {
   repeated_school       | "Two schools have the same id."
   school_outside_grades | "A school has a grade that isn't one of the plan's."

@@ -4,6 +4,7 @@ import json { Json }
 import server/http { Created, Reply, Request, Response, Staff }
 import server/verbs { Verbs }
 import ./outlines { Outline }
+import ./review { Review }
 import ./state { database, Plan, State }
 import ./streets { Numbers, Ranges, Street, street_key }
 import ./terms { Name }
@@ -11,6 +12,7 @@ import ./terms { Name }
 pub fn add_routes(edit router: http.Router<Text>) {
   router.write("DELETE /plans/:id", delete)
   router.write("DELETE /plans/:id/streets/:street", delete_street)
+  router.read("GET /plans/:id/review", show_review)
   router.with(http.Options { max_body: 1 << 20 }, group => {
     group.write("POST /plans", create)
     group.write("PUT /plans/:id", replace_outline)
@@ -113,4 +115,8 @@ fn delete_street(planner: Staff<Text>, request: Request, id: Str, street: Name) 
     set_street(edit state, id, key, none)
     http.json_of(200, saved)
   })
+}
+
+fn show_review(_: Staff<Text>, request: Request, id: Str) -> Review {
+  database.read(request, state => review.review(state, id, error.found(state.plans.get(id))))
 }

@@ -42,8 +42,14 @@ pub fn street_key(name: Str) -> Text {
 // Returns the range that gives an address its default school. It's none if the address isn't
 // listed, and in a draft also if there's a gap or an overlap.
 pub fn Street.default_range(self, number: HouseNumber, grade: Int, year: Int) -> read Range? {
-  claim (result is not none) == (@numbers.has(number) and any at in 0..@ranges.size { is_only_one_in_force(@ranges, at, number, grade, year) })
-  claim if result is some(range) { any at in 0..@ranges.size { @ranges[at] == range and is_only_one_in_force(@ranges, at, number, grade, year) } }
+  claim (result is not none)
+    == (@numbers.has(number)
+      and any at in 0..@ranges.size { is_only_one_in_force(@ranges, at, number, grade, year) })
+  claim if result is some(range) {
+    any at in 0..@ranges.size {
+      @ranges[at] == range and is_only_one_in_force(@ranges, at, number, grade, year)
+    }
+  }
 
   if not @numbers.has(number) { return none }
   @ranges[try sole_range_in_force(@ranges, number, grade, year)]

@@ -1,0 +1,49 @@
+import server/scenarios
+import ./examples { main_street, odd_side_to_elm, outline_for }
+import ./scenes { draft, hire, save_street, with_server }
+import ./streets { Street }
+import ./terms { HouseNumber }
+
+with scenarios
+
+test "a review names each street's faults until they're mended" {
+  with_server(() => {
+    pat = hire("pat", "planner")
+    id = draft(pat, outline_for(2027), main_street([odd_side_to_elm(2020)]))
+    _ = save_street(pat, id, Street { ..main_street(), name: "Bay Rd", numbers: [99, 100] })
+
+    found = pat.get("/plans/{id}/review")
+    expect found.json_at("is_ready") == "false" and found.int_at("streets.size") == 2
+    expect found.text_at("streets.0.street") == "Bay Rd"
+    expect found.json_at("streets.0.gaps") == `[{"number":100,"grades":[0,1,2,3,4,5,6,7,8]}]`
+    expect found.json_at("streets.1.overlaps.0.ranges") == "[0,2]"
+
+    _ = save_street(pat, id, main_street())
+    _ = pat.delete("/plans/{id}/streets/Bay%20Rd")
+    expect pat.get("/plans/{id}/review").json_at("is_ready") == "true"
+  })
+}
+
+test "a plan with no addresses isn't ready" {
+  with_server(() => {
+    pat = hire("pat", "planner")
+    id = draft(pat, outline_for(2027), Street { ..main_street(), numbers: [] })
+    expect pat.get("/plans/{id}/review").json_at("is_ready") == "false"
+  })
+}
+
+test "a review says when it has stopped early" {
+  with_server(() => {
+    pat = hire("pat", "planner")
+    id = draft(pat, outline_for(2027), main_street([odd_side_to_elm(2020)]))
+    bare = Street {
+      name: "Bay Rd",
+      numbers: List.filled_by(1_000, i => HouseNumber(i)),
+      ranges: [],
+    }
+
+    _ = save_street(pat, id, bare)
+    found = pat.get("/plans/{id}/review")
+    expect found.json_at("is_cut_short") == "true" and found.json_at("is_ready") == "false"
+  })
+}

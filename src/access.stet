@@ -1,5 +1,8 @@
 // Who may do what. Parents need no account, so everyone who signs in works for the district.
+import error
+import server/http
 import server/verbs
+import ./state { Plan, State }
 
 // Each role can do all that the ones above it can. The ranks are saved with the accounts.
 pub table Role | rank: Int {
@@ -9,4 +12,21 @@ pub table Role | rank: Int {
 }
 
 // A handler's first parameter says who may call it. `http.Staff` is a planner.
+pub type Board = verbs.HasRole<Text, 2>
 pub type Admin = verbs.HasRole<Text, 3>
+
+pub type Viewer = public | staff
+
+pub fn viewer_for(visitor: http.IfSignedIn<Text>) -> Viewer {
+  if visitor.caller is some(caller) and caller.role >= Role.planner.rank { :staff } else { :public }
+}
+
+pub fn Viewer.may_see(self, plan: Plan) -> Bool { self is :staff or plan.status is not :draft }
+
+// Every public route finds its plan here. To the public, a draft is as if it didn't exist.
+pub fn plan(state: State, viewer: Viewer, id: Str) -> Plan {
+  claim if succeeds and viewer is :public { result.status is not :draft }
+
+  found = error.found(state.plans.get(id))
+  error.found(if viewer.may_see(found) { some(found) } else { none })
+}

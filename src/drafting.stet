@@ -25,6 +25,10 @@ data Saved is Json { id: Text, revision: Int }
 // Every edit to a draft starts here, so that each one is a new revision.
 fn revise(edit state: State, id: Str) -> Saved {
   var plan = error.found(state.plans.get(id))
+  if plan.status is not :draft {
+    fail error.conflict("A released plan can't be changed. Start a new draft.", code: "released")
+  }
+
   plan.revision += 1
   state.plans.put(id, plan)
   Saved { id, revision: plan.revision }

@@ -10,6 +10,7 @@ import server/members
 import server/saved_state
 import ./access { Role }
 import ./accounts
+import ./board
 import ./drafting
 import ./reading
 import ./state { database }
@@ -17,6 +18,7 @@ import ./state { database }
 fn add_routes(edit router: http.Router<Text>) {
   accounts.add_routes(edit router)
   drafting.add_routes(edit router)
+  board.add_routes(edit router)
   reading.add_routes(edit router)
   router.health("/healthz", () => true)
 }

@@ -1,10 +1,11 @@
 // The routes that show plans.
 import error
 import json { Json }
-import server/http { Request, Staff }
+import server/http { IfSignedIn, Request }
 import server/verbs { Verbs }
+import ./access
 import ./outlines { Outline }
-import ./state { database, Plan }
+import ./state { database, Plan, Status }
 import ./streets { Street, street_key }
 import ./terms { Name, Year }
 
@@ -18,36 +19,62 @@ pub fn add_routes(edit router: http.Router<Text>) {
 type PageSize = Int where 1 <= it <= 200
 data Paging is http.Query { from: Text = "", limit: PageSize = 50 }
 
-data PlanSummary is Json { id: Text, title: Name, first_year: Year }
+data PlanSummary is Json {
+  id: Text,
+  title: Name,
+  first_year: Year,
+  status: Status,
+  released_at: Moment?,
+}
+
 data PlanList is Json { plans: List<PlanSummary>, next: Text? }
 
-fn list_plans(_: Staff<Text>, request: Request, paging: Paging) -> PlanList {
+fn list_plans(visitor: IfSignedIn<Text>, request: Request, paging: Paging) -> PlanList {
+  viewer = access.viewer_for(visitor)
   database.read(request, state => {
     page = state.plans.all().reversed().page(paging.from, paging.limit, (id, plan) => {
-      PlanSummary { id, title: plan.outline.title, first_year: plan.outline.first_year }
+      if not viewer.may_see(plan) { return none }
+      Outline { title, first_year, .. } = plan.outline
+      PlanSummary { id, title, first_year, status: plan.status, released_at: plan.released_at }
     })
 
     PlanList { plans: page.items, next: page.next }
   })
 }
 
-data PlanView is Json { id: Text, revision: Int, address_count: Int, outline: Outline }
+data PlanView is Json {
+  id: Text,
+  status: Status,
+  released_at: Moment?,
+  revision: Int,
+  address_count: Int,
+  outline: Outline,
+}
 
-fn show_plan(_: Staff<Text>, id: Str) -> PlanView {
-  Plan { outline, revision, address_count, .. } = error.found(database.state().plans.get(id))
-  PlanView { id, revision, address_count, outline }
+fn show_plan(visitor: IfSignedIn<Text>, id: Str) -> PlanView {
+  plan = access.plan(database.state(), access.viewer_for(visitor), id)
+  Plan { status, released_at, revision, address_count, outline, .. } = plan
+  PlanView { id, status, released_at, revision, address_count, outline }
 }
 
 data StreetList is Json { streets: List<Street>, next: Text? }
 
-fn list_streets(_: Staff<Text>, request: Request, id: Str, paging: Paging) -> StreetList {
+fn list_streets(
+  visitor: IfSignedIn<Text>,
+  request: Request,
+  id: Str,
+  paging: Paging,
+) -> StreetList {
+  viewer = access.viewer_for(visitor)
   database.read(request, state => {
-    _ = error.found(state.plans.get(id))
+    _ = access.plan(state, viewer, id)
     page = state.streets.all().under(id).page(paging.from, paging.limit, (_, street) => street)
     StreetList { streets: page.items, next: page.next }
   })
 }
 
-fn show_street(_: Staff<Text>, id: Str, street: Name) -> Street {
-  error.found(database.state().streets.get((id, street_key(street))))
+fn show_street(visitor: IfSignedIn<Text>, id: Str, street: Name) -> Street {
+  state = database.state()
+  _ = access.plan(state, access.viewer_for(visitor), id)
+  error.found(state.streets.get((id, street_key(street))))
 }

@@ -33,3 +33,9 @@ pub fn draft(planner: TestClient, outline: Outline, street: Street) -> Text {
   expect save_street(planner, id, street).status() == 200
   id
 }
+
+// `verb` is "propose" or "adopt".
+pub fn decide(board: TestClient, verb: Str, id: Str) -> Reply {
+  revision = board.get("/plans/{id}").int_at("revision")
+  board.post("/plans/{id}/{verb}", json.object().put("revision", revision).finish())
+}

@@ -1,12 +1,27 @@
 // The stored data, and the rules that every change to it has to pass.
+import json { Json }
 import server/saved_state { Tx }
 import server/store
 import ./access { Role }
+import ./coverage
 import ./outlines { Outline }
 import ./streets { Street }
 
+pub type Status = draft | proposal | withdrawn
+pub Status is Json
+
+pub fn Status.can_become(self, next: Status) -> Bool {
+  match self {
+    :draft => next is :proposal
+    :proposal => next is :withdrawn
+    :withdrawn => false
+  }
+}
+
 pub data Plan {
   outline: Outline,
+  status: Status = :draft,
+  released_at: Moment? = none,
   revision: Int = 1,  // Counts the edits to the outline and to the streets.
   address_count: Int = 0,
   range_count: Int = 0,
@@ -18,6 +33,14 @@ pub type State {
 }
 
 pub State is store.Tables
+
+fn State.covers_every_street(self, id: Str, outline: Outline) -> Bool {
+  for row in @streets.all().under(id) {
+    if not coverage.faults(row.value(), outline).is_empty() { return false }
+  }
+
+  true
+}
 
 pub const database = saved_state.Database<State>.new()
 
@@ -31,11 +54,36 @@ pub State is saved_state.Stored {
     by_staff = plans.all_changes(before.plans, (_, _, _) => tx.role >= Role.planner.rank)
     tx.guard_rule("only staff change a plan", by_staff)
 
+    by_board = plans.all_changes(before.plans, (_, old_plan, new_plan) => {
+      (from, to) = (old_plan?.status else :draft, new_plan?.status else :draft)
+      from == to or (from.can_become(to) and tx.role >= Role.board.rank)
+    })
+
+    tx.guard_rule("only the board changes a plan's status, and never back", by_board)
+
+    // With the next rule, this keeps a released plan's streets as they are too.
+    is_fixed = plans.all_changes(before.plans, (_, old_plan, new_plan) => {
+      was = old_plan else return true
+      was.status is :draft
+        or (new_plan is some(plan)
+          and plan.outline == was.outline
+          and plan.revision == was.revision)
+    })
+
+    tx.guard_rule("a released plan is never edited or deleted", is_fixed)
+
     is_revised = streets.all_changes(
       before.streets,
       ((id, _), _, _) => plans.get(id)?.revision != before.plans.get(id)?.revision,
     )
     tx.guard_rule("a change to a street is a change to its plan", is_revised)
+
+    is_covered = plans.all_changes(before.plans, (id, _, new_plan) => {
+      plan = new_plan else return true
+      plan.status is :draft | :withdrawn or after.covers_every_street(id, plan.outline)
+    })
+
+    tx.guard_rule("a released plan has no gaps or overlaps", is_covered)
 
     is_small_enough = plans.all_changes(before.plans, (id, _, new) => {
       plan = new else return true

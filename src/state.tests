@@ -1,0 +1,65 @@
+// These break each rule in `State.rules` on purpose. The routes never do, so nothing else would
+// notice if a rule were weakened.
+import ./examples { main_street, odd_side_to_elm, outline_for }
+
+// Makes an edit to a State whose one plan, "p", has this status. Returns the rule that it breaks.
+fn broken_rule(role: Int, status: Status, make_edit: fn(edit State)) -> Text? {
+  var before = State {}
+  before.plans.put("p", Plan { outline: outline_for(2027), status })
+  before.streets.put(("p", "main st"), main_street())
+  var after = copy before, tx = saved_state.fake_tx("someone", Moment.epoch(), role)
+  make_edit(edit after)
+  saved_state.run_rules(before, after, edit tx)
+  tx.broken_rule.map(broken => "{broken.text()}")
+}
+
+fn State.edit_plan(edit self, change: fn(edit Plan)) { expect @plans.update("p", change) }
+
+test "only staff change a plan" {
+  expect broken_rule(1, :draft, state => state.edit_plan(plan => plan.revision += 1)) is none
+  expect broken_rule(0, :draft, state => state.edit_plan(plan => plan.revision += 1))
+    == "only staff change a plan"
+}
+
+test "only the board changes a plan's status, and never back" {
+  rule = "only the board changes a plan's status, and never back"
+  expect broken_rule(2, :draft, state => state.edit_plan(plan => plan.status = :proposal)) is none
+  expect broken_rule(1, :draft, state => state.edit_plan(plan => plan.status = :proposal)) == rule
+  expect broken_rule(2, :proposal, state => state.edit_plan(plan => plan.status = :draft)) == rule
+  expect broken_rule(2, :proposal, state => state.plans.remove("p")) == rule
+}
+
+test "a released plan is never edited" {
+  rule = "a released plan is never edited or deleted"
+  expect broken_rule(2, :proposal, state => state.edit_plan(plan => plan.outline.title = "New"))
+    == rule
+  expect broken_rule(2, :proposal, state => state.edit_plan(plan => plan.revision += 1)) == rule
+  expect broken_rule(2, :proposal, state => state.streets.remove(("p", "main st")))
+    == "a change to a street is a change to its plan"
+}
+
+test "a released plan has no gaps or overlaps" {
+  broken = broken_rule(2, :draft, state => {
+    state.streets.put(("p", "main st"), main_street([odd_side_to_elm(2020)]))
+    state.edit_plan(plan => plan = Plan { ..plan, revision: 2, status: :proposal })
+  })
+
+  expect broken == "a released plan has no gaps or overlaps"
+}
+
+test "the quotas hold" {
+  expect broken_rule(1, :draft, state => state.edit_plan(plan => plan.address_count = 250_000))
+    is none
+  expect broken_rule(1, :draft, state => state.edit_plan(plan => plan.address_count = 250_001))
+    is not none
+  expect broken_rule(1, :draft, state => state.edit_plan(plan => plan.range_count = 50_001))
+    is not none
+  for added in [499, 500] {
+    broken = broken_rule(
+      1,
+      :draft,
+      state => for i in 0..added { state.plans.put("{i}", Plan { outline: outline_for(2027) }) },
+    )
+    expect (broken is none) == (added == 499)
+  }
+}

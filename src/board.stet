@@ -4,11 +4,13 @@ import json { Json }
 import server/http { Request, Response }
 import server/verbs { Verbs }
 import ./access { Board }
+import ./official { Edition }
 import ./review
-import ./state { database, State, Status }
+import ./state { database, Plan, State, Status }
 
 pub fn add_routes(edit router: http.Router<Text>) {
   router.write("POST /plans/:id/propose", propose)
+  router.write("POST /plans/:id/adopt", adopt)
   router.write("POST /plans/:id/withdraw", withdraw)
 }
 
@@ -18,8 +20,18 @@ data Decided is Json { id: Text, status: Status }
 
 fn propose(board: Board, request: Request, id: Str, decision: Decision) -> Response {
   database.write(request, board.caller, (state, tx) => {
-    release(edit state, id, decision.revision, :proposal, tx.now)
+    _ = release(edit state, id, decision.revision, :proposal, tx.now)
     http.json_of(200, Decided { id, status: :proposal })
+  })
+}
+
+// A proposal is reviewed again, since what's official may have changed since it was released.
+fn adopt(board: Board, request: Request, id: Str, decision: Decision) -> Response {
+  database.write(request, board.caller, (state, tx) => {
+    plan = release(edit state, id, decision.revision, :final, tx.now)
+    streets = state.streets.all().under(id).to_list().map((((_, key), street)) => (key, street))
+    state.official.add(Edition { plan_id: id, outline: Frozen.of(plan.outline) }, streets)
+    http.json_of(200, Decided { id, status: :final })
   })
 }
 
@@ -36,7 +48,7 @@ fn withdraw(board: Board, request: Request, id: Str) -> Response {
   })
 }
 
-fn release(edit state: State, id: Str, revision: Int, status: Status, now: Moment) {
+fn release(edit state: State, id: Str, revision: Int, status: Status, now: Moment) -> Plan {
   var plan = error.found(state.plans.get(id))
   if not plan.status.can_become(status) {
     fail error.conflict("This plan's status is already {plan.status}.", code: "wrong_status")
@@ -46,11 +58,12 @@ fn release(edit state: State, id: Str, revision: Int, status: Status, now: Momen
     fail error.conflict("The plan is now at revision {plan.revision}.", code: "stale_revision")
   }
 
-  if not review.review(state, id, plan).is_ready {
+  if not review.review(state, id, plan, now).is_ready {
     fail error.conflict("The plan has faults, which its review lists.", code: "not_ready")
   }
 
   plan.status = status
   plan.released_at = now
   state.plans.put(id, plan)
+  plan
 }

@@ -1,7 +1,7 @@
 import tasks
-import server/scenarios { anonymous }
+import server/scenarios { anonymous, day, move_clock }
 import ./examples { main_street, odd_side_to_elm, outline_for }
-import ./scenes { decide, draft, hire, save_street, with_server }
+import ./scenes { decide, draft, hire, make_official, save_street, signed_in, with_server }
 
 with scenarios
 
@@ -60,5 +60,19 @@ test "an edit that races with a release is never released unseen" {
     )
 
     expect statuses == (200, 409) or statuses == (409, 200)
+  })
+}
+
+test "only the first official plan may start in a year that has ended" {
+  with_server(() => {
+    bea = hire("bea", "board")
+    _ = make_official(bea, outline_for(2020), main_street())
+    expect decide(bea, "adopt", draft(bea, outline_for(2025), main_street())).status() == 409
+
+    // This proposal was in time when it was released.
+    id = draft(bea, outline_for(2026), main_street())
+    expect decide(bea, "propose", id).status() == 200
+    move_clock(day * 130)
+    expect decide(signed_in("bea"), "adopt", id).text_at("error") == "not_ready"
   })
 }

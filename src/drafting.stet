@@ -122,5 +122,6 @@ fn delete_street(planner: Staff<Text>, request: Request, id: Str, street: Name) 
 }
 
 fn show_review(_: Staff<Text>, request: Request, id: Str) -> Review {
-  database.read(request, state => review.review(state, id, error.found(state.plans.get(id))))
+  now = Clock.now()
+  database.read(request, state => review.review(state, id, error.found(state.plans.get(id)), now))
 }

@@ -12,6 +12,7 @@ import ./access { Role }
 import ./accounts
 import ./board
 import ./drafting
+import ./lookups
 import ./reading
 import ./state { database }
 
@@ -20,6 +21,7 @@ fn add_routes(edit router: http.Router<Text>) {
   drafting.add_routes(edit router)
   board.add_routes(edit router)
   reading.add_routes(edit router)
+  lookups.add_routes(edit router)
   router.health("/healthz", () => true)
 }
 

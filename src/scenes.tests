@@ -39,3 +39,10 @@ pub fn decide(board: TestClient, verb: Str, id: Str) -> Reply {
   revision = board.get("/plans/{id}").int_at("revision")
   board.post("/plans/{id}/{verb}", json.object().put("revision", revision).finish())
 }
+
+// Drafts a plan and adopts it. Returns its id.
+pub fn make_official(board: TestClient, outline: Outline, street: Street) -> Text {
+  id = draft(board, outline, street)
+  expect decide(board, "adopt", id).status() == 200
+  id
+}

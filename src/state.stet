@@ -4,17 +4,18 @@ import server/saved_state { Tx }
 import server/store
 import ./access { Role }
 import ./coverage
+import ./official { Official }
 import ./outlines { Outline }
 import ./streets { Street }
 
-pub type Status = draft | proposal | withdrawn
+pub type Status = draft | proposal | withdrawn | final
 pub Status is Json
 
 pub fn Status.can_become(self, next: Status) -> Bool {
   match self {
-    :draft => next is :proposal
-    :proposal => next is :withdrawn
-    :withdrawn => false
+    :draft => next is :proposal | :final
+    :proposal => next is :withdrawn | :final
+    :withdrawn | :final => false
   }
 }
 
@@ -30,6 +31,7 @@ pub data Plan {
 pub type State {
   pub plans: store.Table<Text, Plan> = store.Table(),
   pub streets: store.Table<(Text, Text), Street> = store.Table(),  // by plan and `street_key`
+  pub official: Official = Official.new(),
 }
 
 pub State is store.Tables
@@ -49,7 +51,7 @@ pub State is saved_state.Stored {
 
   fn rules(before: State, after: State, edit tx: Tx) {
     // A new table won't compile until it's listed here.
-    State { plans, streets } = after
+    State { plans, streets, official } = after
 
     by_staff = plans.all_changes(before.plans, (_, _, _) => tx.role >= Role.planner.rank)
     tx.guard_rule("only staff change a plan", by_staff)
@@ -84,6 +86,24 @@ pub State is saved_state.Stored {
     })
 
     tx.guard_rule("a released plan has no gaps or overlaps", is_covered)
+
+    only_adopted = official.editions.all_changes(
+      before.official.editions,
+      (_, old_edition, new_edition) => {
+        old_edition is none
+          and new_edition is some(edition)
+          and tx.role >= Role.board.rank
+          and plans.get(edition.plan_id)?.status == :final
+          and before.plans.get(edition.plan_id)?.status != :final
+      },
+    )
+      and official.streets.all_changes(before.official.streets, ((position, _), old_street, _) => {
+        old_street is none
+          and official.editions.has(position)
+          and not before.official.editions.has(position)
+      })
+
+    tx.guard_rule("only adopting a plan changes what's official", only_adopted)
 
     is_small_enough = plans.all_changes(before.plans, (id, _, new) => {
       plan = new else return true

@@ -63,3 +63,15 @@ test "the quotas hold" {
     expect (broken is none) == (added == 499)
   }
 }
+
+test "only adopting a plan changes what's official" {
+  edition = official.Edition { plan_id: "p", outline: Frozen.of(outline_for(2027)) }
+  for (was, becomes) in [(Status.draft, Status.final), (:draft, :proposal), (:final, :final)] {
+    broken = broken_rule(2, was, state => {
+      state.edit_plan(plan => plan.status = becomes)
+      state.official.add(edition, [("main st", main_street())])
+    })
+
+    expect (broken is none) == (was is :draft and becomes is :final)
+  }
+}

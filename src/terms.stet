@@ -1,9 +1,19 @@
 // The small values that every part of a plan is written in.
 import json { Json }
+import time
 import unicode
 
 // A school year is named for the calendar year in which it starts, so 2027 is 2027-28.
 pub type Year = Int where 1900 <= it <= 2200
+
+// A new school year starts on the first of July.
+pub fn school_year(now: Moment) -> Int {
+  date = time.date(now)
+  if date.month >= 7 { date.year } else { Int(date.year) - 1 }
+}
+
+expect school_year(time.parse("2027-06-30T23:59:59Z") else panic("it's a time")) == 2026
+expect school_year(time.parse("2027-07-01T00:00:00Z") else panic("it's a time")) == 2027
 
 pub type Name = Text where it.size <= 200 and not unicode.trim(it).is_empty()
 

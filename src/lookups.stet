@@ -1,0 +1,81 @@
+// The routes that tell parents their schools, officially or under a proposal.
+import error
+import json { Json }
+import server/http { Anyone, IfSignedIn, Request }
+import server/verbs { Verbs }
+import ./access { Viewer }
+import ./state { database, State }
+import ./streets { street_key }
+import ./terms { HouseNumber, Name, SchoolId, Year, school_year }
+import ./timelines { Layer, Timeline }
+
+pub fn add_routes(edit router: http.Router<Text>) {
+  router.read("GET /official/schools", official_schools)
+  router.read("GET /plans/:id/schools", preview_schools)
+}
+
+data Address is http.Query { street: Name, number: HouseNumber, year: Year? }
+data GradeSchool is Json { grade: Int, school: SchoolId, school_name: Text }
+data Schools is Json { is_official: Bool, year: Int, plan: Text, grades: List<GradeSchool> }
+
+fn official_schools(_: Anyone, request: Request, address: Address) -> Schools {
+  year = address.year else school_year(Clock.now())
+  database.read(request, state => {
+    timeline = state.official.timeline(street_key(address.street))
+    schools(timeline, address.number, year, is_official: true)
+  })
+}
+
+fn preview_schools(
+  visitor: IfSignedIn<Text>,
+  request: Request,
+  id: Str,
+  address: Address,
+) -> Schools {
+  viewer = access.viewer_for(visitor)
+  year = address.year else school_year(Clock.now())
+  database.read(request, state => {
+    (timeline, is_official) = preview(state, viewer, id, address.street)
+    schools(timeline, address.number, year, is_official)
+  })
+}
+
+// What would be official if this plan were adopted now, and whether it already is. So a link to a
+// proposal gives the official answer once that's adopted.
+fn preview(state: State, viewer: Viewer, id: Str, street: Str) -> (Timeline, Bool) {
+  plan = access.plan(state, viewer, id)
+  key = street_key(street)
+  var timeline = state.official.timeline(key)
+  match plan.status {
+    :withdrawn => fail error.new(410, "The board withdrew this proposal.", code: "withdrawn")
+    :final => (timeline, true)
+    :draft | :proposal => {
+      timeline.layers.push(Layer {
+        plan_id: id,
+        outline: Frozen.of(plan.outline),
+        street: state.streets.get((id, key)),
+      })
+
+      (timeline, false)
+    }
+  }
+}
+
+fn not_listed() -> error.Error {
+  error.new(404, "That address isn't listed.", code: "not_listed")
+}
+
+fn schools(timeline: Timeline, number: HouseNumber, year: Int, is_official: Bool) -> Schools {
+  layer = timeline.in_force(year) else fail not_listed()
+  if not (layer.street is some(street) and street.numbers.has(number)) { fail not_listed() }
+
+  // Only a draft can leave a grade without a school.
+  var grades = List<GradeSchool>()
+  for grade in layer.outline.grades.first..=layer.outline.grades.last {
+    range = timeline.default_range(number, grade, year) else continue
+    school = layer.outline.school(range.school) else continue
+    grades.push(GradeSchool { grade, school: school.id, school_name: school.name })
+  }
+
+  Schools { is_official, year, plan: layer.plan_id, grades }
+}

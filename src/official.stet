@@ -1,0 +1,34 @@
+// The plans that the board has adopted. Each is copied here, so that an official answer can be
+// worked out with no access to drafts or proposals.
+import server/store
+import ./outlines { Outline }
+import ./streets { Street }
+import ./timelines { Layer, Timeline }
+
+pub data Edition { plan_id: Text, outline: Frozen<Outline> }
+
+pub type Official {
+  pub readonly editions: store.Table<Int, Edition> = store.Table(),  // by order of adoption
+  // by edition and `street_key`
+  pub readonly streets: store.Table<(Int, Text), Street> = store.Table(),
+}
+
+pub Official is store.Tables
+
+pub fn Official.new() -> Official { Official {} }
+
+pub fn Official.add(edit self, take edition: Edition, take streets: List<(Text, Street)>) {
+  position = @editions.size()
+  @editions.insert(position, edition)
+  for (key, street) in take streets { @streets.insert((position, key), street) }
+}
+
+pub fn Official.timeline(self, street_key: Str) -> Timeline {
+  layers = @editions.all().to_list().map(((position, edition)) => Layer {
+    plan_id: edition.plan_id,
+    outline: edition.outline,
+    street: @streets.get((position, street_key)),
+  })
+
+  Timeline { layers }
+}

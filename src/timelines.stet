@@ -1,0 +1,21 @@
+// What a series of plans says about one street, year by year.
+import ./outlines { Outline }
+import ./streets { Range, Street }
+import ./terms { HouseNumber }
+
+// One plan. `street` is none if the plan doesn't have this street.
+pub data Layer { plan_id: Text, outline: Frozen<Outline>, street: Street? }
+
+// The layers are in the order of their adoption. A preview has its proposal as the last one.
+pub data Timeline { layers: List<Layer> }
+
+// A plan replaces all those before it from its first year on, even one that hasn't started yet.
+pub fn Timeline.in_force(self, year: Int) -> read Layer? {
+  @layers.last_where(layer => layer.outline.first_year <= year)
+}
+
+pub fn Timeline.default_range(self, number: HouseNumber, grade: Int, year: Int) -> read Range? {
+  layer = try @in_force(year)
+  street = try layer.street
+  if layer.outline.grades.has(grade) { street.default_range(number, grade, year) } else { none }
+}

@@ -39,6 +39,7 @@ fn set_street(edit state: State, id: Str, key: Str, take street: Street?) {
   replaced = state.streets.get((id, key))
   _ = state.plans.update(id, plan => {
     plan.address_count += (street?.numbers.size else 0) - (replaced?.numbers.size else 0)
+    plan.retired_count += (street?.retired.size else 0) - (replaced?.retired.size else 0)
     plan.range_count += (street?.ranges.size else 0) - (replaced?.ranges.size else 0)
   })
 
@@ -91,7 +92,7 @@ fn delete(planner: Staff<Text>, request: Request, id: Str) -> Response {
   })
 }
 
-data StreetBody is Json { numbers: Numbers, ranges: Ranges }
+data StreetBody is Json { numbers: Numbers, retired: Numbers = [], ranges: Ranges }
 
 // A draft's street is saved whatever its gaps and overlaps, so that planners can work in any order.
 fn put_street(
@@ -103,10 +104,18 @@ fn put_street(
 ) -> Response {
   key = street_key(street)
   error.check(not key.is_empty(), "A street needs a name.")
-  numbers = Set.of(body.numbers).keys().sorted()
+  (listed, retired) = (Set.of(body.numbers), Set.of(body.retired))
+  error.check(not listed.has_any(retired), "An address can't be both listed and retired.")
+  new = Street {
+    name: street,
+    numbers: listed.keys().sorted(),
+    retired: retired.keys().sorted(),
+    ranges: body.ranges,
+  }
+
   database.write(request, planner, (state, _) => {
     saved = revise(edit state, id)
-    set_street(edit state, id, key, Street { name: street, numbers, ranges: body.ranges })
+    set_street(edit state, id, key, new)
     http.json_of(200, saved)
   })
 }

@@ -32,3 +32,17 @@ pub fn Official.timeline(self, street_key: Str) -> Timeline {
 
   Timeline { layers }
 }
+
+// The editions that a new plan would replace, which are in force in its first year or a later one.
+pub fn Official.replaced_from(self, first_year: Int) -> List<Int> {
+  var positions = List<Int>(), replaced_in = Int.max_value()
+  for row in @editions.all().reversed() {
+    starts = max(Int(row.value().outline.first_year), first_year)
+    if starts < replaced_in {
+      positions.push(row.key())
+      replaced_in = starts
+    }
+  }
+
+  positions
+}

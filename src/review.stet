@@ -2,7 +2,7 @@
 import json { Json }
 import ./coverage { Gap, Overlap, WrongSchool }
 import ./state { Plan, State }
-import ./terms { school_year }
+import ./terms { HouseNumber, school_year }
 
 pub data StreetFaults is Json {
   street: Text,
@@ -11,12 +11,16 @@ pub data StreetFaults is Json {
   wrong_schools: List<WrongSchool>,
 }
 
+// Official addresses that the plan neither lists nor retires, and so would leave with no school.
+pub data Dropped is Json { street: Text, numbers: List<HouseNumber> }
+
 pub data Review is Json {
   revision: Int,
   is_ready: Bool,
   address_count: Int,
   rewrites_past: Bool,  // It would replace the official plan for a year that has ended.
   streets: List<StreetFaults>,
+  dropped: List<Dropped>,
   is_cut_short: Bool,  // Some streets weren't looked at, since there was already so much to mend.
 }
 
@@ -38,13 +42,40 @@ pub fn review(state: State, id: Str, plan: Plan, now: Moment) -> Review {
     streets.push(StreetFaults { street: street.name, gaps, overlaps, wrong_schools })
   }
 
+  dropped = dropped_addresses(state, id, plan.outline.first_year)
   rewrites_past = state.official.editions.size() > 0 and plan.outline.first_year < school_year(now)
   Review {
     revision: plan.revision,
-    is_ready: plan.address_count > 0 and not rewrites_past and streets.is_empty(),
+    is_ready: plan.address_count > 0
+      and not rewrites_past
+      and streets.is_empty()
+      and dropped.is_empty(),
     address_count: plan.address_count,
     rewrites_past,
     streets,
+    dropped,
     is_cut_short,
   }
+}
+
+fn dropped_addresses(state: State, id: Str, first_year: Int) -> List<Dropped> {
+  var by_street = Map<Text, Dropped>()
+  for position in state.official.replaced_from(first_year) {
+    for row in state.official.streets.all().under(position) {
+      ((_, key), listed) = (row.key(), row.value())
+      var known = Set<HouseNumber>()
+      if state.streets.get((id, key)) is some(street) {
+        known.extend(street.numbers + street.retired)
+      }
+
+      if by_street.get(key) is some(reported) { known.extend(reported.numbers) }
+
+      missing = listed.numbers.filter(number => not known.has(number))
+      if missing.is_empty() { continue }
+      by_street.get_or_insert(key, Dropped { street: listed.name, numbers: [] }).numbers
+        .append(missing)
+    }
+  }
+
+  by_street.values()
 }

@@ -1,8 +1,8 @@
 import server/scenarios
 import ./examples { main_street, odd_side_to_elm, outline_for }
-import ./scenes { draft, hire, save_street, with_server }
+import ./scenes { draft, hire, make_official, save_street, with_server }
 import ./streets { Street }
-import ./terms { HouseNumber }
+import ./terms { HouseNumber, Year }
 
 with scenarios
 
@@ -45,5 +45,40 @@ test "a review says when it has stopped early" {
     _ = save_street(pat, id, bare)
     found = pat.get("/plans/{id}/review")
     expect found.json_at("is_cut_short") == "true" and found.json_at("is_ready") == "false"
+  })
+}
+
+test "an official address can't be left out unless it's retired" {
+  with_server(() => {
+    bea = hire("bea", "board")
+    _ = make_official(bea, outline_for(2026), main_street())
+    id = draft(bea, outline_for(2027), Street { ..main_street(), name: "Bay Rd" })
+    expect bea.get("/plans/{id}/review").json_at("dropped")
+      == `[{"street":"Main St","numbers":[1,2,3,4]}]`
+
+    _ = save_street(bea, id, Street { ..main_street(), numbers: [1, 2], retired: [3] })
+    expect bea.get("/plans/{id}/review").json_at("dropped.0.numbers") == "[4]"
+    expect bea.get("/plans/{id}/review").json_at("is_ready") == "false"
+
+    expect save_street(bea, id, Street { ..main_street(), retired: [3] }).status() == 400
+    _ = save_street(bea, id, Street { ..main_street(), numbers: [1, 2], retired: [3, 4] })
+    expect bea.get("/plans/{id}/review").json_at("is_ready") == "true"
+  })
+}
+
+test "a plan answers for the addresses of every plan that it replaces, and no others" {
+  with_server(() => {
+    bea = hire("bea", "board")
+    _ = make_official(bea, outline_for(2026), main_street())
+    _ = make_official(bea, outline_for(2030), Street {
+      ..main_street(),
+      numbers: [1, 2, 3, 5],
+      retired: [4],
+    })
+
+    for (year, missing) in [(Year(2029), "[3,5,4]"), (2030, "[3,5]")] {
+      id = draft(bea, outline_for(year), Street { ..main_street(), numbers: [1, 2] })
+      expect bea.get("/plans/{id}/review").json_at("dropped.0.numbers") == missing
+    }
   })
 }

@@ -23,7 +23,10 @@ pub fn hire(name: Str, role: Str) -> TestClient {
 }
 
 pub fn save_street(planner: TestClient, id: Str, street: Street) -> Reply {
-  body = json.object().put("numbers", street.numbers).put("ranges", street.ranges)
+  body = json.object()
+    .put("numbers", street.numbers)
+    .put("retired", street.retired)
+    .put("ranges", street.ranges)
   planner.put("/plans/{id}/streets/{street.name.percent_encode()}", body.finish())
 }
 

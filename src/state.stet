@@ -25,6 +25,7 @@ pub data Plan {
   released_at: Moment? = none,
   revision: Int = 1,  // Counts the edits to the outline and to the streets.
   address_count: Int = 0,
+  retired_count: Int = 0,
   range_count: Int = 0,
 }
 
@@ -107,7 +108,7 @@ pub State is saved_state.Stored {
 
     is_small_enough = plans.all_changes(before.plans, (id, _, new) => {
       plan = new else return true
-      plan.address_count <= 250_000
+      plan.address_count + plan.retired_count <= 250_000
         and plan.range_count <= 50_000
         and streets.count_under(id) <= 10_000
     })

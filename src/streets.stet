@@ -32,7 +32,8 @@ pub type Numbers = List<HouseNumber> where it.size <= 5_000
 pub type Ranges = List<Range> where it.size <= 200
 
 // `numbers` are the listed addresses. A range may also cover numbers where there's no home.
-pub data Street is Json { name: Text, numbers: Numbers, ranges: Ranges }
+// `retired` are those that an official plan lists, and that this one leaves out on purpose.
+pub data Street is Json { name: Text, numbers: Numbers, retired: Numbers = [], ranges: Ranges }
 
 // Two spellings are the same street if they differ only in case, spacing and periods.
 pub fn street_key(name: Str) -> Text {

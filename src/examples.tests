@@ -1,7 +1,9 @@
 // A small made-up district, for the tests to share.
 import ./outlines { Outline, School }
+import ./pupils { Child, Enrollment, GradeOrYounger }
 import ./streets { Range, Street }
 import ./terms { Grade, Grades, SchoolId, Year }
+import ./timelines { Layer, Timeline }
 
 pub fn grades(first: Grade, last: Grade) -> Grades { Grades { first, last } }
 
@@ -36,4 +38,20 @@ pub fn main_street(take changes: List<Range> = []) -> Street {
 
 pub fn odd_side_to_elm(start_year: Year) -> Range {
   Range { ..range_to("elm", grades(0, 5), start_year), side: :odd, explanation: "Oak is crowded." }
+}
+
+pub fn timeline_of(plans: [(Outline, Street)]) -> Timeline {
+  layers = plans.map(((outline, street)) => Layer {
+    plan_id: outline.title,
+    outline: Frozen.of(outline),
+    street,
+  })
+
+  Timeline { layers }
+}
+
+pub fn child(grade: GradeOrYounger) -> Child { Child { grade } }
+
+pub fn enrolled(grade: GradeOrYounger, school: SchoolId, since: Year) -> Child {
+  Child { grade, enrolled: Enrollment { school, since } }
 }

@@ -1,5 +1,5 @@
 // What a series of plans says about one street, year by year.
-import ./outlines { Outline }
+import ./outlines { Outline, School }
 import ./streets { Range, Street }
 import ./terms { HouseNumber }
 
@@ -18,4 +18,20 @@ pub fn Timeline.default_range(self, number: HouseNumber, grade: Int, year: Int) 
   layer = try @in_force(year)
   street = try layer.street
   if layer.outline.grades.has(grade) { street.default_range(number, grade, year) } else { none }
+}
+
+// The school as the plan in force that year has it.
+pub fn Timeline.school(self, id: Str, year: Int) -> read School? {
+  (try @in_force(year)).outline.school(id)
+}
+
+// A pupil may be at a school that the plan in force doesn't have, so this looks in the others too.
+pub fn Timeline.school_name(self, id: Str, year: Int) -> Text? {
+  if @school(id, year) is some(school) { return school.name }
+  layer = try @layers.last_where(layer => layer.outline.school(id) is not none)
+  layer.outline.school(id)?.name
+}
+
+pub fn Timeline.is_school_age(self, grade: Int, year: Int) -> Bool {
+  if @in_force(year) is some(layer) { layer.outline.grades.has(grade) } else { 0 <= grade <= 12 }
 }

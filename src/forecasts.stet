@@ -1,0 +1,99 @@
+// What a parent is told: each child's school for each coming year, and the reason for any move.
+import json { Json }
+import ./placement { Basis, Home }
+import ./pupils { Pupil }
+import ./terms { SchoolId }
+
+pub table Reason       | sentence: Str {
+  finished_school      | "Your child has finished that school's last grade."
+  school_closed        | "That school is no longer one of the district's."
+  grades_changed       | "That school no longer teaches your child's grade."
+  boundary_changed     | "Your address has been moved to another school's area."
+  grade_goes_elsewhere | "At your address, this grade goes to a different school from the one below it."
+  outside_area         | "That isn't your address's school, and no rule lets your child stay."
+}
+
+pub Reason is Json
+
+// `explanation` is what the planners wrote about the range that now applies.
+pub data Move is Json { from: SchoolId, reason: Reason, message: Text, explanation: Text? }
+
+// `school` is none in a year for which the address isn't listed.
+pub data SchoolYear is Json {
+  year: Int,
+  grade: Int,
+  plan: Text?,
+  school: SchoolId?,
+  school_name: Text?,
+  basis: Basis?,
+  default_school: SchoolId?,
+  move: Move?,
+}
+
+pub data Forecast is Json { years: List<SchoolYear> }
+
+// Returns a forecast for each pupil, from `first` until they leave the district's last grade.
+pub fn forecast(home: Home, family: [Pupil], first: Int) -> List<Forecast> {
+  last = family.map(pupil => pupil.kindergarten_year + 12).max() else first
+  families = home.follow(family, first, last)
+  List.filled_by(family.size, child => {
+    var years = List<SchoolYear>()
+    for at, pupils in families {
+      earlier = if at > 0 { some(families[at - 1][child]) } else { none }
+      year = describe(home, earlier, pupils[child], first + at)
+      if year.school is not none or home.timeline.is_school_age(year.grade, year.year) {
+        years.push(year)
+      }
+    }
+
+    Forecast { years }
+  })
+}
+
+fn describe(home: Home, earlier: Pupil?, pupil: Pupil, year: Int) -> SchoolYear {
+  grade = pupil.grade(year)
+  school = pupil.school()
+  var move: Move? = none
+  if earlier is some(was)
+      and was.school() is some(left)
+      and school is some(joined)
+      and joined != left {
+    reason = reason_for_leaving(home, left, home.basis(was, year - 1), grade, year)
+    explanation = home.timeline.default_range(home.number, grade, year)?.explanation
+    move = Move { from: left, reason, message: reason.sentence, explanation }
+  }
+
+  SchoolYear {
+    year,
+    grade,
+    plan: home.timeline.in_force(year)?.plan_id,
+    school,
+    school_name: school.map(
+      id => home.timeline.school_name(id, year) else panic("a pupil's school is in some plan")
+    ),
+    basis: school.map(_ => home.basis(pupil, year)),
+    default_school: home.default_school(grade, year),
+    move,
+  }
+}
+
+// `basis` is why the pupil was at `school` last year, and `grade` is the one that they enter now.
+fn reason_for_leaving(home: Home, school: SchoolId, basis: Basis, grade: Int, year: Int) -> Reason {
+  now = home.timeline.school(school, year)
+  if not (now is some(open) and open.grades.has(grade)) {
+    if (home.timeline.school(school, year - 1) else now) is some(was) and grade > was.grades.last {
+      return :finished_school
+    }
+
+    return if now is none { :school_closed } else { :grades_changed }
+  }
+
+  match basis {
+    :area => if home.default_school(grade, year - 1) == school {
+      :boundary_changed
+    } else {
+      :grade_goes_elsewhere
+    }
+    :outside_area => :outside_area
+  }
+}

@@ -1,0 +1,76 @@
+import ./examples {
+  child, enrolled, grades, main_street, odd_side_to_elm, outline_for, range_to, timeline_of,
+}
+import ./outlines { Outline }
+import ./pupils { Child }
+import ./streets { Street }
+
+// Follows the children of 1 Main St from 2026, under the plan of that year and then `plans`.
+fn forecasts_under(plans: [(Outline, Street)], children: [Child]) -> List<Forecast> {
+  var all: List<(Outline, Street)> = [(outline_for(2026), main_street())]
+  all.extend(plans)
+  timeline = timeline_of(all)
+  forecast(Home { timeline, number: 1 }, children.map(each => each.pupil(2026)), 2026)
+}
+
+// A line for each child, with a word for each year.
+fn story(plans: [(Outline, Street)], children: [Child]) -> List<Text> {
+  forecasts_under(plans, children).map(one => one.years.map(year => year.word()).join(" "))
+}
+
+fn SchoolYear.word(self) -> Text {
+  var word: Text = @school else "-"
+  if @basis is some(basis) and basis is not :area { word.add("[{basis}]") }
+  if @move is some(move) { word.add("({move.reason})") }
+  word
+}
+
+test "each child is followed from kindergarten to the district's last grade" {
+  expect story([], [child(4), child(-2), child(9)]) == [
+    "oak oak hill(finished_school) hill hill",
+    "oak oak oak oak oak oak hill(finished_school) hill hill",
+    "",
+  ]
+  expect forecasts_under([], [child(-2)])[0].years[0].year == 2028
+}
+
+test "a boundary change moves a child in its own year, with the planners' explanation" {
+  plan = (outline_for(2027), main_street([odd_side_to_elm(2028)]))
+  expect story([plan], [child(3)])
+    == ["oak oak elm(boundary_changed) hill(finished_school) hill hill"]
+  move = forecasts_under([plan], [child(3)])[0].years[2].move else panic("the child moves")
+  expect move.from == "oak" and move.explanation == "Oak is crowded."
+}
+
+test "a school that closes or loses a grade says so" {
+  street = Street {
+    ..main_street(),
+    ranges: [range_to("elm", grades(0, 5), 2020), range_to("hill", grades(6, 8), 2020)],
+  }
+
+  var closed = outline_for(2027), shrunk = outline_for(2027)
+  _ = closed.schools.remove(0)
+  shrunk.schools[0].grades = grades(0, 2)
+  expect story([(closed, street)], [child(4), child(5)]) == [
+    "oak elm(school_closed) hill(finished_school) hill hill",
+    "oak hill(finished_school) hill hill",
+  ]
+  expect story([(shrunk, street)], [child(4)])
+    == ["oak elm(grades_changed) hill(finished_school) hill hill"]
+}
+
+test "a move between two grades' areas isn't called a boundary change" {
+  plan = (outline_for(2026), main_street([range_to("elm", grades(5, 5), 2021)]))
+  expect story([plan], [child(4)])
+    == ["oak elm(grade_goes_elsewhere) hill(finished_school) hill hill"]
+}
+
+test "a child at another area's school is there this year, and then moves" {
+  expect story([], [enrolled(4, "elm", 2022)])
+    == ["elm[outside_area] oak(outside_area) hill(finished_school) hill hill"]
+}
+
+test "there's no school in a year for which the address isn't listed" {
+  retired = (outline_for(2028), Street { ..main_street(), numbers: [2], retired: [1] })
+  expect story([retired], [child(5)]) == ["oak hill(finished_school) - -"]
+}

@@ -1,0 +1,37 @@
+// Children, as a parent or a made-up household describes them.
+import error
+import json { Json }
+import ./terms { SchoolId }
+
+// -1 is the year before kindergarten.
+pub type GradeOrYounger = Int where -5 <= it <= 12
+
+// `since` is the first year of the pupil's unbroken time at the school.
+pub data Enrollment is Json { school: SchoolId, since: Int }
+
+// A child in one particular school year.
+pub data Child is Json { grade: GradeOrYounger, enrolled: Enrollment? = none }
+
+pub type Children = List<Child> where 1 <= it.size <= 12
+
+// Refuses a description that can't be true in `year`.
+pub fn Child.check(self, year: Int) {
+  enrolled = @enrolled else return
+  error.check(@grade >= 0, "A child can't be enrolled before kindergarten.", code: "bad_child")
+  error.check(
+    enrolled.since <= year,
+    "An enrollment can't start after the year asked about.",
+    code: "bad_child",
+  )
+}
+
+// A child who is followed from year to year.
+pub data Pupil { kindergarten_year: Int, enrolled: Enrollment? }
+
+pub fn Child.pupil(self, year: Int) -> Pupil {
+  Pupil { kindergarten_year: year - @grade, enrolled: @enrolled }
+}
+
+pub fn Pupil.grade(self, year: Int) -> Int { year - @kindergarten_year }
+
+pub fn Pupil.school(self) -> SchoolId? { @enrolled?.school }

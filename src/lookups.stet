@@ -4,6 +4,9 @@ import json { Json }
 import server/http { Anyone, IfSignedIn, Request }
 import server/verbs { Verbs }
 import ./access { Viewer }
+import ./forecasts { Forecast }
+import ./placement { Home }
+import ./pupils { Children }
 import ./state { database, State }
 import ./streets { street_key }
 import ./terms { HouseNumber, Name, SchoolId, Year, school_year }
@@ -12,6 +15,10 @@ import ./timelines { Layer, Timeline }
 pub fn add_routes(edit router: http.Router<Text>) {
   router.read("GET /official/schools", official_schools)
   router.read("GET /plans/:id/schools", preview_schools)
+
+  // These only read. They're POSTs to keep children's details out of URLs.
+  router.read("POST /official/forecast", official_forecast)
+  router.read("POST /plans/:id/forecast", preview_forecast)
 }
 
 data Address is http.Query { street: Name, number: HouseNumber, year: Year? }
@@ -67,7 +74,7 @@ fn not_listed() -> error.Error {
 
 fn schools(timeline: Timeline, number: HouseNumber, year: Int, is_official: Bool) -> Schools {
   layer = timeline.in_force(year) else fail not_listed()
-  if not (layer.street is some(street) and street.numbers.has(number)) { fail not_listed() }
+  if not layer.lists(number) { fail not_listed() }
 
   // Only a draft can leave a grade without a school.
   var grades = List<GradeSchool>()
@@ -78,4 +85,43 @@ fn schools(timeline: Timeline, number: HouseNumber, year: Int, is_official: Bool
   }
 
   Schools { is_official, year, plan: layer.plan_id, grades }
+}
+
+// The children are described as they are in `year`. Nothing about them is saved.
+data Family is Json { street: Name, number: HouseNumber, year: Year? = none, children: Children }
+data Forecasts is Json { is_official: Bool, children: List<Forecast> }
+
+fn official_forecast(_: Anyone, request: Request, family: Family) -> Forecasts {
+  year = family.year else school_year(Clock.now())
+  database.read(request, state => {
+    timeline = state.official.timeline(street_key(family.street))
+    Forecasts { is_official: true, children: forecast(timeline, family, year) }
+  })
+}
+
+fn preview_forecast(
+  visitor: IfSignedIn<Text>,
+  request: Request,
+  id: Str,
+  family: Family,
+) -> Forecasts {
+  viewer = access.viewer_for(visitor)
+  year = family.year else school_year(Clock.now())
+  database.read(request, state => {
+    (timeline, is_official) = preview(state, viewer, id, family.street)
+    Forecasts { is_official, children: forecast(timeline, family, year) }
+  })
+}
+
+fn forecast(timeline: Timeline, family: Family, year: Int) -> List<Forecast> {
+  if not timeline.layers.any(layer => layer.lists(family.number)) { fail not_listed() }
+  for child in family.children {
+    child.check(year)
+    if child.enrolled is some(enrolled) and timeline.school_name(enrolled.school, year) is none {
+      fail error.bad_request("No plan has a school with that id.", code: "unknown_school")
+    }
+  }
+
+  pupils = family.children.map(child => child.pupil(year))
+  forecasts.forecast(Home { timeline, number: family.number }, pupils, year)
 }

@@ -1,5 +1,6 @@
-import server/scenarios { anonymous }
-import ./examples { main_street, odd_side_to_elm, outline_for }
+import server/scenarios { anonymous, Reply }
+import ./examples { child, enrolled, main_street, odd_side_to_elm, outline_for }
+import ./pupils { Child }
 import ./scenes { decide, draft, hire, make_official, with_server }
 
 with scenarios
@@ -53,5 +54,54 @@ test "there's no answer for an unlisted address, or from a withdrawn proposal" {
 
     expect bea.post("/plans/{id}/withdraw", "").status() == 200
     expect anonymous().get("/plans/{id}/schools?street=Main+St&number=1").status() == 410
+  })
+}
+
+fn ask(source: Str, take children: List<Child>, number: HouseNumber = 1) -> Reply {
+  anonymous().post("{source}/forecast", json.encode(Family { street: "Main St", number, children }))
+}
+
+test "parents see each coming year, officially and under a proposal" {
+  with_server(() => {
+    bea = hire("bea", "board")
+    _ = make_official(bea, outline_for(2026), main_street())
+    before = ask("/official", [child(4)])
+    id = draft(bea, outline_for(2027), main_street([odd_side_to_elm(2027)]))
+    expect ask("/plans/{id}", [child(4)]).status() == 404
+
+    expect decide(bea, "propose", id).status() == 200
+    expect ask("/official", [child(4)]).body == before.body
+    expect before.text_at("children.0.years.1.school_name") == "Oak Elementary"
+
+    proposed = ask("/plans/{id}", [child(4)])
+    expect proposed.json_at("is_official") == "false"
+    expect proposed.int_at("children.0.years.size") == 5
+    expect proposed.int_at("children.0.years.1.year") == 2027
+    expect proposed.text_at("children.0.years.1.plan") == id
+    expect proposed.text_at("children.0.years.1.school_name") == "Elm Elementary"
+    expect proposed.text_at("children.0.years.1.move.reason") == "boundary_changed"
+  })
+}
+
+test "a family that can't be placed is told what's wrong" {
+  with_server(() => {
+    _ = make_official(hire("bea", "board"), outline_for(2026), main_street())
+    expect ask("/official", [child(4)], number: 5).text_at("error") == "not_listed"
+    expect ask("/official", [enrolled(4, "oka", 2022)]).text_at("error") == "unknown_school"
+    expect ask("/official", [enrolled(4, "oak", 2027)]).text_at("error") == "bad_child"
+    expect ask("/official", [enrolled(-1, "oak", 2026)]).text_at("error") == "bad_child"
+    nobody = `{"street":"Main St","number":1,"children":[]}`
+    expect anonymous().post("/official/forecast", nobody).status() == 400
+  })
+}
+
+test "a forecast can start in any year" {
+  with_server(() => {
+    _ = make_official(hire("bea", "board"), outline_for(2026), main_street())
+    for (year, school) in [(Year(2200), true), (1900, false)] {
+      family = Family { street: "Main St", number: 1, year, children: [child(-5)] }
+      reply = anonymous().post("/official/forecast", json.encode(family))
+      expect reply.status() == 200 and reply.contains("Hill Middle") == school
+    }
   })
 }

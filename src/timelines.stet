@@ -6,6 +6,10 @@ import ./terms { HouseNumber }
 // One plan. `street` is none if the plan doesn't have this street.
 pub data Layer { plan_id: Text, outline: Frozen<Outline>, street: Street? }
 
+pub fn Layer.lists(self, number: HouseNumber) -> Bool {
+  @street is some(street) and street.numbers.has(number)
+}
+
 // The layers are in the order of their adoption. A preview has its proposal as the last one.
 pub data Timeline { layers: List<Layer> }
 

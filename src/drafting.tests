@@ -1,6 +1,6 @@
 import tasks
 import server/scenarios { anonymous, kill, start, stored_rows }
-import ./examples { grades, main_street, odd_side_to_elm, outline_for }
+import ./examples { grades, main_street, odd_side_to_elm, outline_for, outline_with_promise }
 import ./scenes { draft, hire, save_street, with_server }
 
 with scenarios
@@ -46,6 +46,12 @@ test "an outline that contradicts itself is refused" {
 
     narrow = Outline { ..outline_for(2027), grades: grades(0, 7) }
     expect pat.post("/plans", json.encode(narrow)).text_at("error") == "school_outside_grades"
+
+    too_old = outline_with_promise(2027, grades(5, 6))
+    expect pat.post("/plans", json.encode(too_old)).text_at("error") == "rule_outside_school"
+
+    too_early = Outline { ..outline_with_promise(2027, grades(5, 5)), first_year: 2028 }
+    expect pat.post("/plans", json.encode(too_early)).text_at("error") == "promise_before_plan"
 
     backward = json.encode(outline_for(2027)).replace(`"first":6`, `"first":9`)
     expect pat.post("/plans", backward).text_at("field") == "schools[2].grades"

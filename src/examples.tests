@@ -1,5 +1,5 @@
 // A small made-up district, for the tests to share.
-import ./outlines { Outline, School }
+import ./outlines { Outline, School, StayRule }
 import ./pupils { Child, Enrollment, GradeOrYounger }
 import ./streets { Range, Street }
 import ./terms { Grade, Grades, SchoolId, Year }
@@ -54,4 +54,12 @@ pub fn child(grade: GradeOrYounger) -> Child { Child { grade } }
 
 pub fn enrolled(grade: GradeOrYounger, school: SchoolId, since: Year) -> Child {
   Child { grade, enrolled: Enrollment { school, since } }
+}
+
+// The plan lets those who are at Oak, and about to enter `entering`, stay there.
+pub fn outline_with_promise(first_year: Year, entering: Grades) -> Outline {
+  Outline {
+    ..outline_for(first_year),
+    stay_rules: [StayRule { school: "oak", grades: entering, start_year: first_year }],
+  }
 }

@@ -1,8 +1,9 @@
 // What a parent is told: each child's school for each coming year, and the reason for any move.
 import json { Json }
 import ./placement { Basis, Home }
+import ./promises { promised_through }
 import ./pupils { Pupil }
-import ./terms { SchoolId }
+import ./terms { Grade, SchoolId }
 
 pub table Reason       | sentence: Str {
   finished_school      | "Your child has finished that school's last grade."
@@ -27,6 +28,7 @@ pub data SchoolYear is Json {
   school_name: Text?,
   basis: Basis?,
   default_school: SchoolId?,
+  may_stay_through_grade: Grade?,
   move: Move?,
 }
 
@@ -73,6 +75,7 @@ fn describe(home: Home, earlier: Pupil?, pupil: Pupil, year: Int) -> SchoolYear 
     ),
     basis: school.map(_ => home.basis(pupil, year)),
     default_school: home.default_school(grade, year),
+    may_stay_through_grade: promised_through(home.timeline, pupil, year),
     move,
   }
 }
@@ -94,6 +97,6 @@ fn reason_for_leaving(home: Home, school: SchoolId, basis: Basis, grade: Int, ye
     } else {
       :grade_goes_elsewhere
     }
-    :outside_area => :outside_area
+    :right_to_stay | :outside_area => :outside_area
   }
 }

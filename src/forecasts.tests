@@ -1,9 +1,11 @@
 import ./examples {
-  child, enrolled, grades, main_street, odd_side_to_elm, outline_for, range_to, timeline_of,
+  child, enrolled, grades, main_street, odd_side_to_elm, outline_for, outline_with_promise,
+  range_to, timeline_of,
 }
 import ./outlines { Outline }
 import ./pupils { Child }
 import ./streets { Street }
+import ./terms { Year }
 
 // Follows the children of 1 Main St from 2026, under the plan of that year and then `plans`.
 fn forecasts_under(plans: [(Outline, Street)], children: [Child]) -> List<Forecast> {
@@ -73,4 +75,35 @@ test "a child at another area's school is there this year, and then moves" {
 test "there's no school in a year for which the address isn't listed" {
   retired = (outline_for(2028), Street { ..main_street(), numbers: [2], retired: [1] })
   expect story([retired], [child(5)]) == ["oak hill(finished_school) - -"]
+}
+
+// The odd side moves to Elm in 2027, but Oak's pupils who then enter grades 3 to 5 may stay.
+fn redraw() -> (Outline, Street) {
+  (outline_with_promise(2027, grades(3, 5)), main_street([odd_side_to_elm(2027)]))
+}
+
+test "a promised pupil stays through the school's last grade, and a younger one moves" {
+  expect story([redraw()], [enrolled(2, "oak", 2024), enrolled(1, "oak", 2025)]) == [
+    "oak oak[right_to_stay] oak[right_to_stay] oak[right_to_stay] hill(finished_school) hill hill",
+    "oak elm(boundary_changed) elm elm elm hill(finished_school) hill hill",
+  ]
+
+  year = forecasts_under([redraw()], [child(2)])[0].years[1]
+  expect year.may_stay_through_grade == 5 and year.default_school == "elm"
+}
+
+test "a later plan that says nothing of a promise doesn't end it" {
+  for first_year in [Year(2026), 2027, 2028] {
+    later = (outline_for(first_year), main_street([range_to("elm", grades(0, 5), 2027)]))
+    expect story([redraw(), later], [enrolled(3, "oak", 2023)])
+      == ["oak oak[right_to_stay] oak[right_to_stay] hill(finished_school) hill hill"]
+  }
+}
+
+test "a promise is only for those who were at the school the year before it starts" {
+  timeline = timeline_of([redraw()])
+  for (since, school) in [(Year(2026), "oak"), (2027, "elm")] {
+    found = forecast(Home { timeline, number: 1 }, [enrolled(3, "oak", since).pupil(2027)], 2027)
+    expect found[0].years[1].school == school
+  }
 }

@@ -9,12 +9,19 @@ pub data School is Json { id: SchoolId, name: Name, grades: Grades, capacity: Ca
 
 pub type Schools = List<School> where it.size <= 500
 
+// A promise to the pupils who are at `school` in the year before `start_year`, and who then enter
+// one of `grades`. They may stay through the school's last grade.
+pub data StayRule is Json { school: SchoolId, grades: Grades, start_year: Year }
+
+pub type StayRules = List<StayRule> where it.size <= 1_000
+
 // A plan is a whole map of the district, from `first_year` on.
 pub data Outline is Json {
   title: Name,
   first_year: Year,
   grades: Grades = Grades { first: 0, last: 12 },  // The grades that the district teaches.
   schools: Schools,
+  stay_rules: StayRules = [],
 }
 
 pub fn Outline.school(self, id: Str) -> read School? {
@@ -28,11 +35,18 @@ pub fn Outline.teaches(self, id: Str, grades: Grades) -> Bool {
 pub table Mistake       | message: error.Sentence {
   repeated_school       | "Two schools have the same id."
   school_outside_grades | "A school has a grade that isn't one of the plan's."
+  rule_outside_school   | "A rule is for a school that isn't in the plan, or a grade that it doesn't teach."
+  promise_before_plan   | "A right to stay can't start before its plan does."
 }
 
 // Returns why the outline contradicts itself, if it does.
 pub fn Outline.mistake(self) -> Mistake? {
   if Set.of(@schools.map(school => school.id)).size < @schools.size { return :repeated_school }
   if not @schools.all(school => @grades.has_all(school.grades)) { return :school_outside_grades }
+  for rule in @stay_rules {
+    if not @teaches(rule.school, rule.grades) { return :rule_outside_school }
+    if rule.start_year < @first_year { return :promise_before_plan }
+  }
+
   none
 }

@@ -1,5 +1,6 @@
 // Works out where the children of one home go to school, year by year.
 import json { Json }
+import ./promises { is_promised, promised_through }
 import ./pupils { Enrollment, Pupil }
 import ./terms { HouseNumber, SchoolId }
 import ./timelines { Timeline }
@@ -13,9 +14,27 @@ pub fn Home.default_school(self, grade: Int, year: Int) -> SchoolId? {
 // Returns the family as it is in each of the years from `first` to `last`. In the first, those who
 // are enrolled are where they say they are.
 pub fn Home.follow(self, family: [Pupil], first: Int, last: Int) -> List<List<Pupil>> {
+  // A pupil who holds a promise next year doesn't move until they finish the school's last grade.
+  claim every i in 0..family.size {
+    every now in 0..result.size {
+      every later in now..result.size {
+        if is_promised(@timeline, result[now][i], first + now + 1, first + later) {
+          result[later][i] == result[now][i]
+        }
+      }
+    }
+  }
+
+  claim result.size == max(last - first + 1, 1)
+    and every pupils in result { pupils.size == family.size }
+  claim every i in 0..family.size {
+    if family[i].enrolled is not none { result[0][i] == family[i] }
+  }
+
   var years: List<List<Pupil>> = [
     family.map(pupil => if pupil.enrolled is none { @place(pupil, first) } else { pupil }),
   ]
+
   for year in first + 1..last + 1 {
     years.push(years[years.size - 1].map(pupil => @place(pupil, year)))
   }
@@ -24,6 +43,7 @@ pub fn Home.follow(self, family: [Pupil], first: Int, last: Int) -> List<List<Pu
 }
 
 fn Home.place(self, pupil: Pupil, year: Int) -> Pupil {
+  if promised_through(@timeline, pupil, year) is not none { return pupil }
   school = @default_school(pupil.grade(year), year)
   if school == pupil.school() { return pupil }
   Pupil { ..pupil, enrolled: school.map(id => Enrollment { school: id, since: year }) }
@@ -31,9 +51,10 @@ fn Home.place(self, pupil: Pupil, year: Int) -> Pupil {
 
 // Why a pupil is at their school. `outside_area` is for one who is enrolled there now, with no rule
 // that lets them.
-pub type Basis = area | outside_area
+pub type Basis = area | right_to_stay | outside_area
 pub Basis is Json
 
 pub fn Home.basis(self, pupil: Pupil, year: Int) -> Basis {
-  if pupil.school() == @default_school(pupil.grade(year), year) { :area } else { :outside_area }
+  if pupil.school() == @default_school(pupil.grade(year), year) { return :area }
+  if promised_through(@timeline, pupil, year) is not none { :right_to_stay } else { :outside_area }
 }

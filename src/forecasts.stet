@@ -1,9 +1,10 @@
 // What a parent is told: each child's school for each coming year, and the reason for any move.
 import json { Json }
-import ./placement { Basis, Home }
+import ./placement { Basis }
 import ./promises { promised_through }
 import ./pupils { Pupil }
 import ./terms { Grade, SchoolId }
+import ./timelines { Home }
 
 pub table Reason       | sentence: Str {
   finished_school      | "Your child has finished that school's last grade."
@@ -37,7 +38,7 @@ pub data Forecast is Json { years: List<SchoolYear> }
 // Returns a forecast for each pupil, from `first` until they leave the district's last grade.
 pub fn forecast(home: Home, family: [Pupil], first: Int) -> List<Forecast> {
   last = family.map(pupil => pupil.kindergarten_year + 12).max() else first
-  families = home.follow(family, first, last)
+  families = placement.follow(home, family, first, last)
   List.filled_by(family.size, child => {
     var years = List<SchoolYear>()
     for at, pupils in families {
@@ -60,8 +61,8 @@ fn describe(home: Home, earlier: Pupil?, pupil: Pupil, year: Int) -> SchoolYear 
       and was.school() is some(left)
       and school is some(joined)
       and joined != left {
-    reason = reason_for_leaving(home, left, home.basis(was, year - 1), grade, year)
-    explanation = home.timeline.default_range(home.number, grade, year)?.explanation
+    reason = reason_for_leaving(home, left, placement.basis(home, was, year - 1), grade, year)
+    explanation = home.default_range(grade, year)?.explanation
     move = Move { from: left, reason, message: reason.sentence, explanation }
   }
 
@@ -73,9 +74,9 @@ fn describe(home: Home, earlier: Pupil?, pupil: Pupil, year: Int) -> SchoolYear 
     school_name: school.map(
       id => home.timeline.school_name(id, year) else panic("a pupil's school is in some plan")
     ),
-    basis: school.map(_ => home.basis(pupil, year)),
+    basis: school.map(_ => placement.basis(home, pupil, year)),
     default_school: home.default_school(grade, year),
-    may_stay_through_grade: promised_through(home.timeline, pupil, year),
+    may_stay_through_grade: promised_through(home, pupil, year),
     move,
   }
 }

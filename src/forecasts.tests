@@ -107,3 +107,25 @@ test "a promise is only for those who were at the school the year before it star
     expect found[0].years[1].school == school
   }
 }
+
+// The plan of 2027 moves the odd side in `moves_in`, and makes its promise for 2029.
+fn late_promise(moves_in: Year) -> (Outline, Street) {
+  (
+    Outline { ..outline_with_promise(2029, grades(3, 5)), first_year: 2027 },
+    main_street([odd_side_to_elm(moves_in)]),
+  )
+}
+
+test "a later plan can't void a promise by moving the pupil before it starts" {
+  sooner = (outline_for(2027), main_street([odd_side_to_elm(2027)]))
+  expect story([late_promise(2029), sooner], [enrolled(2, "oak", 2024)]) == [
+    "oak oak[right_to_stay] oak[right_to_stay] oak[right_to_stay] hill(finished_school) hill hill",
+  ]
+}
+
+test "a promise for a later phase doesn't hold up its own plan's earlier one" {
+  expect story([late_promise(2028)], [enrolled(2, "oak", 2024)])
+    == ["oak oak elm(boundary_changed) elm hill(finished_school) hill hill"]
+  expect forecasts_under([late_promise(2028)], [child(2)])[0].years[0].may_stay_through_grade
+    is none
+}

@@ -5,12 +5,11 @@ import server/http { Anyone, IfSignedIn, Request }
 import server/verbs { Verbs }
 import ./access { Viewer }
 import ./forecasts { Forecast }
-import ./placement { Home }
 import ./pupils { Children }
 import ./state { database, State }
 import ./streets { street_key }
 import ./terms { HouseNumber, Name, SchoolId, Year, school_year }
-import ./timelines { Layer, Timeline }
+import ./timelines { Home, Layer, Timeline }
 
 pub fn add_routes(edit router: http.Router<Text>) {
   router.read("GET /official/schools", official_schools)
@@ -79,7 +78,7 @@ fn schools(timeline: Timeline, number: HouseNumber, year: Int, is_official: Bool
   // Only a draft can leave a grade without a school.
   var grades = List<GradeSchool>()
   for grade in layer.outline.grades.first..=layer.outline.grades.last {
-    range = timeline.default_range(number, grade, year) else continue
+    range = Home { timeline, number }.default_range(grade, year) else continue
     school = layer.outline.school(range.school) else continue
     grades.push(GradeSchool { grade, school: school.id, school_name: school.name })
   }

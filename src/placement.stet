@@ -2,23 +2,16 @@
 import json { Json }
 import ./promises { is_promised, promised_through }
 import ./pupils { Enrollment, Pupil }
-import ./terms { HouseNumber, SchoolId }
-import ./timelines { Timeline }
-
-pub data Home { timeline: read Timeline, number: HouseNumber }
-
-pub fn Home.default_school(self, grade: Int, year: Int) -> SchoolId? {
-  @timeline.default_range(@number, grade, year)?.school
-}
+import ./timelines { Home }
 
 // Returns the family as it is in each of the years from `first` to `last`. In the first, those who
 // are enrolled are where they say they are.
-pub fn Home.follow(self, family: [Pupil], first: Int, last: Int) -> List<List<Pupil>> {
+pub fn follow(home: Home, family: [Pupil], first: Int, last: Int) -> List<List<Pupil>> {
   // A pupil who holds a promise next year doesn't move until they finish the school's last grade.
   claim every i in 0..family.size {
     every now in 0..result.size {
       every later in now..result.size {
-        if is_promised(@timeline, result[now][i], first + now + 1, first + later) {
+        if is_promised(home, result[now][i], first + now + 1, first + later) {
           result[later][i] == result[now][i]
         }
       }
@@ -32,19 +25,19 @@ pub fn Home.follow(self, family: [Pupil], first: Int, last: Int) -> List<List<Pu
   }
 
   var years: List<List<Pupil>> = [
-    family.map(pupil => if pupil.enrolled is none { @place(pupil, first) } else { pupil }),
+    family.map(pupil => if pupil.enrolled is none { place(home, pupil, first) } else { pupil }),
   ]
 
   for year in first + 1..last + 1 {
-    years.push(years[years.size - 1].map(pupil => @place(pupil, year)))
+    years.push(years[years.size - 1].map(pupil => place(home, pupil, year)))
   }
 
   years
 }
 
-fn Home.place(self, pupil: Pupil, year: Int) -> Pupil {
-  if promised_through(@timeline, pupil, year) is not none { return pupil }
-  school = @default_school(pupil.grade(year), year)
+fn place(home: Home, pupil: Pupil, year: Int) -> Pupil {
+  if promised_through(home, pupil, year) is not none { return pupil }
+  school = home.default_school(pupil.grade(year), year)
   if school == pupil.school() { return pupil }
   Pupil { ..pupil, enrolled: school.map(id => Enrollment { school: id, since: year }) }
 }
@@ -54,7 +47,7 @@ fn Home.place(self, pupil: Pupil, year: Int) -> Pupil {
 pub type Basis = area | right_to_stay | outside_area
 pub Basis is Json
 
-pub fn Home.basis(self, pupil: Pupil, year: Int) -> Basis {
-  if pupil.school() == @default_school(pupil.grade(year), year) { return :area }
-  if promised_through(@timeline, pupil, year) is not none { :right_to_stay } else { :outside_area }
+pub fn basis(home: Home, pupil: Pupil, year: Int) -> Basis {
+  if pupil.school() == home.default_school(pupil.grade(year), year) { return :area }
+  if promised_through(home, pupil, year) is not none { :right_to_stay } else { :outside_area }
 }

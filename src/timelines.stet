@@ -1,7 +1,7 @@
 // What a series of plans says about one street, year by year.
 import ./outlines { Outline, School }
 import ./streets { Range, Street }
-import ./terms { HouseNumber }
+import ./terms { HouseNumber, SchoolId }
 
 // One plan. `street` is none if the plan doesn't have this street.
 pub data Layer { plan_id: Text, outline: Frozen<Outline>, street: Street? }
@@ -13,13 +13,16 @@ pub fn Layer.lists(self, number: HouseNumber) -> Bool {
 // The layers are in the order of their adoption. A preview has its proposal as the last one.
 pub data Timeline { layers: List<Layer> }
 
+pub fn Timeline.in_force(self, year: Int) -> read Layer? { in_force(@layers, year) }
+
 // A plan replaces all those before it from its first year on, even one that hasn't started yet.
-pub fn Timeline.in_force(self, year: Int) -> read Layer? {
-  @layers.last_where(layer => layer.outline.first_year <= year)
+fn in_force(layers: [Layer], year: Int) -> read Layer? {
+  layers.last_where(layer => layer.outline.first_year <= year)
 }
 
-pub fn Timeline.default_range(self, number: HouseNumber, grade: Int, year: Int) -> read Range? {
-  layer = try @in_force(year)
+// Pass just the first few layers to learn what the answer was before the others were adopted.
+pub fn default_range(layers: [Layer], number: HouseNumber, grade: Int, year: Int) -> read Range? {
+  layer = try in_force(layers, year)
   street = try layer.street
   if layer.outline.grades.has(grade) { street.default_range(number, grade, year) } else { none }
 }
@@ -38,4 +41,15 @@ pub fn Timeline.school_name(self, id: Str, year: Int) -> Text? {
 
 pub fn Timeline.is_school_age(self, grade: Int, year: Int) -> Bool {
   if @in_force(year) is some(layer) { layer.outline.grades.has(grade) } else { 0 <= grade <= 12 }
+}
+
+// One address, and all that the plans say about it.
+pub data Home { timeline: read Timeline, number: HouseNumber }
+
+pub fn Home.default_range(self, grade: Int, year: Int) -> read Range? {
+  default_range(@timeline.layers, @number, grade, year)
+}
+
+pub fn Home.default_school(self, grade: Int, year: Int) -> SchoolId? {
+  @default_range(grade, year)?.school
 }

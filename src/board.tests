@@ -1,6 +1,6 @@
 import tasks
 import server/scenarios { anonymous, day, move_clock }
-import ./examples { main_street, odd_side_to_elm, outline_for }
+import ./examples { grades, main_street, odd_side_to_elm, outline_for, outline_with_promise }
 import ./scenes { decide, draft, hire, make_official, save_street, signed_in, with_server }
 
 with scenarios
@@ -74,5 +74,22 @@ test "only the first official plan may start in a year that has ended" {
     expect decide(bea, "propose", id).status() == 200
     move_clock(day * 130)
     expect decide(signed_in("bea"), "adopt", id).text_at("error") == "not_ready"
+  })
+}
+
+test "a proposal can't be adopted once it would break a promise that was made since" {
+  with_server(() => {
+    bea = hire("bea", "board")
+    var closing = outline_for(2028), street = main_street()
+    _ = closing.schools.remove(0)
+    street.ranges[0].school = "elm"
+    id = draft(bea, closing, street)
+    expect decide(bea, "propose", id).status() == 200
+
+    promiser = make_official(bea, outline_with_promise(2027, grades(3, 5)), main_street())
+    expect decide(bea, "adopt", id).text_at("error") == "not_ready"
+    broken = bea.get("/plans/{id}/review")
+    expect broken.text_at("broken_promises.0.plan") == promiser
+    expect broken.int_at("broken_promises.0.last_year") == 2029
   })
 }

@@ -2,6 +2,7 @@
 // worked out with no access to drafts or proposals.
 import server/store
 import ./outlines { Outline }
+import ./promises { BrokenPromise }
 import ./streets { Street }
 import ./timelines { Layer, Timeline }
 
@@ -45,4 +46,11 @@ pub fn Official.replaced_from(self, first_year: Int) -> List<Int> {
   }
 
   positions
+}
+
+// Even a plan that has been replaced is held to its promises.
+pub fn Official.promises_broken_by(self, next: Outline) -> List<BrokenPromise> {
+  @editions.all()
+    .values()
+    .flat_map(edition => promises.broken_by(next, edition.plan_id, edition.outline.value))
 }

@@ -2,9 +2,10 @@
 //
 // A rule may start years after its plan is adopted. A pupil whom that plan would have left at the
 // school until then holds the promise already, or a later plan could void it by moving them first.
-import ./outlines { StayRule }
+import json { Json }
+import ./outlines { Outline, School, StayRule }
 import ./pupils { Pupil }
-import ./terms { Grade }
+import ./terms { Grade, SchoolId }
 import ./timelines { default_range, Home }
 
 // Some plan has promised the pupil their present school as of the year `first`, and in the year
@@ -66,4 +67,56 @@ fn was_default(home: Home, at: Size, school: Str, pupil: Pupil, year: Int) -> Bo
   default_range(home.timeline.layers.first_items(at + 1), home.number, pupil.grade(year), year)
       is some(range)
     and range.school == school
+}
+
+// A promise that a new plan couldn't keep. It binds the district through the year `last_year`.
+pub data BrokenPromise is Json { plan: Text, school: SchoolId, last_year: Int }
+
+// Lists the promises of the plan `plan_id` that `next` has no room for.
+pub fn broken_by(next: Outline, plan_id: Str, promiser: Outline) -> List<BrokenPromise> {
+  claim if result.is_empty() {
+    every rule in promiser.stay_rules {
+      promiser.school(rule.school) is some(school) and has_room(next, rule, school)
+    }
+  }
+
+  var broken = List<BrokenPromise>()
+  for rule in promiser.stay_rules {
+    school = promiser.school(rule.school) else panic("an outline has its rules' schools")
+    if has_room(next, rule, school) { continue }
+    broken.push(BrokenPromise {
+      plan: plan_id,
+      school: school.id,
+      last_year: last_year(rule, school),
+    })
+  }
+
+  broken
+}
+
+// The year in which the youngest of a rule's pupils are in the school's last grade.
+fn last_year(rule: StayRule, school: School) -> Int {
+  rule.start_year + school.grades.last - rule.grades.first
+}
+
+// While a promise lasts, its school keeps its last grade. Raising that would also leave the pupils
+// with less than "through the last grade".
+fn has_room(next: Outline, rule: StayRule, school: School) -> Bool {
+  // In every year of the new plan, the school teaches each grade that the rule's pupils are in.
+  claim if result {
+    every entering in rule.grades.first..=rule.grades.last {
+      every grade in school.grades.first..=school.grades.last {
+        if rule.start_year + grade - entering >= next.first_year {
+          next.school(school.id) is some(kept)
+            and kept.grades.first <= grade
+            and kept.grades.last == school.grades.last
+        }
+      }
+    }
+  }
+
+  if last_year(rule, school) < next.first_year { return true }
+  kept = next.school(school.id) else return false
+  youngest = max(rule.grades.first + next.first_year - rule.start_year, Int(school.grades.first))
+  kept.grades.first <= youngest and kept.grades.last == school.grades.last
 }

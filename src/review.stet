@@ -1,6 +1,7 @@
 // Lists what stands between a plan and its release.
 import json { Json }
 import ./coverage { Gap, Overlap, WrongSchool }
+import ./promises { BrokenPromise }
 import ./state { Plan, State }
 import ./terms { HouseNumber, school_year }
 
@@ -21,6 +22,7 @@ pub data Review is Json {
   rewrites_past: Bool,  // It would replace the official plan for a year that has ended.
   streets: List<StreetFaults>,
   dropped: List<Dropped>,
+  broken_promises: List<BrokenPromise>,
   is_cut_short: Bool,  // Some streets weren't looked at, since there was already so much to mend.
 }
 
@@ -43,17 +45,20 @@ pub fn review(state: State, id: Str, plan: Plan, now: Moment) -> Review {
   }
 
   dropped = dropped_addresses(state, id, plan.outline.first_year)
+  broken_promises = state.official.promises_broken_by(plan.outline)
   rewrites_past = state.official.editions.size() > 0 and plan.outline.first_year < school_year(now)
   Review {
     revision: plan.revision,
     is_ready: plan.address_count > 0
       and not rewrites_past
       and streets.is_empty()
-      and dropped.is_empty(),
+      and dropped.is_empty()
+      and broken_promises.is_empty(),
     address_count: plan.address_count,
     rewrites_past,
     streets,
     dropped,
+    broken_promises,
     is_cut_short,
   }
 }

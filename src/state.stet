@@ -106,6 +106,20 @@ pub State is saved_state.Stored {
 
     tx.guard_rule("only adopting a plan changes what's official", only_adopted)
 
+    keeps_promises = official.editions.all_changes(
+      before.official.editions,
+      (_, _, new_edition) => {
+        edition = new_edition else return false
+        before.official.promises_broken_by(edition.outline.value).is_empty()
+      },
+    )
+
+    tx.guard_rule("an adopted plan has room for every pupil who may stay", keeps_promises)
+
+    is_consistent =
+      plans.all_changes(before.plans, (_, _, new_plan) => new_plan?.outline.mistake() is none)
+    tx.guard_rule("no outline contradicts itself", is_consistent)
+
     is_small_enough = plans.all_changes(before.plans, (id, _, new) => {
       plan = new else return true
       plan.address_count + plan.retired_count <= 250_000

@@ -1,6 +1,6 @@
 // These break each rule in `State.rules` on purpose. The routes never do, so nothing else would
 // notice if a rule were weakened.
-import ./examples { main_street, odd_side_to_elm, outline_for }
+import ./examples { grades, main_street, odd_side_to_elm, outline_for, outline_with_promise }
 
 // Makes an edit to a State whose one plan, "p", has this status. Returns the rule that it breaks.
 fn broken_rule(role: Int, status: Status, make_edit: fn(edit State)) -> Text? {
@@ -74,4 +74,23 @@ test "only adopting a plan changes what's official" {
 
     expect (broken is none) == (was is :draft and becomes is :final)
   }
+}
+
+test "an adopted plan has room for every pupil who may stay" {
+  var before = State {}, closing = outline_for(2028)
+  _ = closing.schools.remove(0)
+  promiser = Frozen.of(outline_with_promise(2027, grades(3, 5)))
+  before.official.add(official.Edition { plan_id: "a", outline: promiser }, [])
+
+  var after = copy before, tx = saved_state.fake_tx("bea", Moment.epoch(), 2)
+  after.plans.put("b", Plan { outline: closing, status: :final })
+  after.official.add(official.Edition { plan_id: "b", outline: Frozen.of(closing) }, [])
+  saved_state.run_rules(before, after, edit tx)
+  expect tx.broken_rule?.text() == "an adopted plan has room for every pupil who may stay"
+}
+
+test "no outline contradicts itself" {
+  broken =
+    broken_rule(1, :draft, state => state.edit_plan(plan => plan.outline.schools[1].id = "oak"))
+  expect broken == "no outline contradicts itself"
 }

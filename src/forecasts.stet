@@ -12,6 +12,7 @@ pub table Reason       | sentence: Str {
   grades_changed       | "That school no longer teaches your child's grade."
   boundary_changed     | "Your address has been moved to another school's area."
   grade_goes_elsewhere | "At your address, this grade goes to a different school from the one below it."
+  sibling_place_ended  | "Your child was there with a sibling, and that exception has ended."
   outside_area         | "That isn't your address's school, and no rule lets your child stay."
 }
 
@@ -42,30 +43,23 @@ pub fn forecast(home: Home, family: [Pupil], first: Int) -> List<Forecast> {
   List.filled_by(family.size, child => {
     var years = List<SchoolYear>()
     for at, pupils in families {
-      earlier = if at > 0 { some(families[at - 1][child]) } else { none }
-      year = describe(home, earlier, pupils[child], first + at)
-      if year.school is not none or home.timeline.is_school_age(year.grade, year.year) {
-        years.push(year)
+      var year = describe(home, pupils, child, first + at)
+      if year.school is none and not home.timeline.is_school_age(year.grade, year.year) { continue }
+      if years.last() is some(earlier) and earlier.year == year.year - 1 {
+        year.move = move_between(home, earlier, year)
       }
+
+      years.push(year)
     }
 
     Forecast { years }
   })
 }
 
-fn describe(home: Home, earlier: Pupil?, pupil: Pupil, year: Int) -> SchoolYear {
+fn describe(home: Home, family: [Pupil], child: Size, year: Int) -> SchoolYear {
+  pupil = family[child]
   grade = pupil.grade(year)
   school = pupil.school()
-  var move: Move? = none
-  if earlier is some(was)
-      and was.school() is some(left)
-      and school is some(joined)
-      and joined != left {
-    reason = reason_for_leaving(home, left, placement.basis(home, was, year - 1), grade, year)
-    explanation = home.default_range(grade, year)?.explanation
-    move = Move { from: left, reason, message: reason.sentence, explanation }
-  }
-
   SchoolYear {
     year,
     grade,
@@ -74,11 +68,20 @@ fn describe(home: Home, earlier: Pupil?, pupil: Pupil, year: Int) -> SchoolYear 
     school_name: school.map(
       id => home.timeline.school_name(id, year) else panic("a pupil's school is in some plan")
     ),
-    basis: school.map(_ => placement.basis(home, pupil, year)),
+    basis: placement.basis(home, family, child, year),
     default_school: home.default_school(grade, year),
     may_stay_through_grade: promised_through(home, pupil, year),
-    move,
+    move: none,
   }
+}
+
+fn move_between(home: Home, earlier: SchoolYear, later: SchoolYear) -> Move? {
+  (left, joined) = (try earlier.school, try later.school)
+  if left == joined { return none }
+  basis = earlier.basis else panic("a pupil who has a school has a basis")
+  reason = reason_for_leaving(home, left, basis, later.grade, later.year)
+  explanation = home.default_range(later.grade, later.year)?.explanation
+  Move { from: left, reason, message: reason.sentence, explanation }
 }
 
 // `basis` is why the pupil was at `school` last year, and `grade` is the one that they enter now.
@@ -98,6 +101,7 @@ fn reason_for_leaving(home: Home, school: SchoolId, basis: Basis, grade: Int, ye
     } else {
       :grade_goes_elsewhere
     }
+    :sibling => :sibling_place_ended
     :right_to_stay | :outside_area => :outside_area
   }
 }

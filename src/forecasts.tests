@@ -2,7 +2,7 @@ import ./examples {
   child, enrolled, grades, main_street, odd_side_to_elm, outline_for, outline_with_promise,
   range_to, timeline_of,
 }
-import ./outlines { Outline }
+import ./outlines { Outline, SiblingRule }
 import ./pupils { Child }
 import ./streets { Street }
 import ./terms { Year }
@@ -128,4 +128,39 @@ test "a promise for a later phase doesn't hold up its own plan's earlier one" {
     == ["oak oak elm(boundary_changed) elm hill(finished_school) hill hill"]
   expect forecasts_under([late_promise(2028)], [child(2)])[0].years[0].may_stay_through_grade
     is none
+}
+
+fn redraw_with_siblings() -> (Outline, Street) {
+  var (outline, street) = redraw()
+  outline.sibling_rules = [SiblingRule { school: "oak", grades: grades(0, 5), start_year: 2027 }]
+  (outline, street)
+}
+
+test "younger children join a sibling who stays, until that sibling leaves" {
+  expect story(
+    [redraw_with_siblings()],
+    [child(-2), enrolled(3, "oak", 2023), enrolled(0, "oak", 2026)],
+  )
+    == [
+      "oak[sibling] elm(sibling_place_ended) elm elm elm elm hill(finished_school) hill hill",
+      "oak oak[right_to_stay] oak[right_to_stay] hill(finished_school) hill hill",
+      "oak oak[sibling] oak[sibling] elm(sibling_place_ended) elm elm hill(finished_school) hill hill",
+    ]
+}
+
+test "there's no sibling's place without a rule, or without a promise" {
+  moved = "oak elm(boundary_changed) elm elm elm elm hill(finished_school) hill hill"
+  expect story([redraw()], [child(0), child(3)])[0] == moved
+  expect story([redraw_with_siblings()], [child(0), child(1)])[0] == moved
+}
+
+test "a sibling rule doesn't pull a child out of their own area's school" {
+  expect story([redraw_with_siblings()], [enrolled(4, "elm", 2022), child(3)])[0]
+    == "elm[outside_area] elm hill(finished_school) hill hill"
+}
+
+test "a sibling rule ends with its plan" {
+  later = (outline_for(2028), redraw().1)
+  expect story([redraw_with_siblings(), later], [child(0), child(2)])[0]
+    == "oak oak[sibling] elm(sibling_place_ended) elm elm elm hill(finished_school) hill hill"
 }

@@ -15,6 +15,12 @@ pub data StayRule is Json { school: SchoolId, grades: Grades, start_year: Year }
 
 pub type StayRules = List<StayRule> where it.size <= 1_000
 
+// From `start_year`, a child in one of `grades` may go to `school` while a brother or sister has
+// the right to stay there. It's no promise, and ends with its plan.
+pub data SiblingRule is Json { school: SchoolId, grades: Grades, start_year: Year }
+
+pub type SiblingRules = List<SiblingRule> where it.size <= 1_000
+
 // A plan is a whole map of the district, from `first_year` on.
 pub data Outline is Json {
   title: Name,
@@ -22,6 +28,7 @@ pub data Outline is Json {
   grades: Grades = Grades { first: 0, last: 12 },  // The grades that the district teaches.
   schools: Schools,
   stay_rules: StayRules = [],
+  sibling_rules: SiblingRules = [],
 }
 
 pub fn Outline.school(self, id: Str) -> read School? {
@@ -46,6 +53,10 @@ pub fn Outline.mistake(self) -> Mistake? {
   for rule in @stay_rules {
     if not @teaches(rule.school, rule.grades) { return :rule_outside_school }
     if rule.start_year < @first_year { return :promise_before_plan }
+  }
+
+  if not @sibling_rules.all(rule => @teaches(rule.school, rule.grades)) {
+    return :rule_outside_school
   }
 
   none

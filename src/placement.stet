@@ -2,6 +2,7 @@
 import json { Json }
 import ./promises { is_promised, promised_through }
 import ./pupils { Enrollment, Pupil }
+import ./terms { SchoolId }
 import ./timelines { Home }
 
 // Returns the family as it is in each of the years from `first` to `last`. In the first, those who
@@ -24,30 +25,70 @@ pub fn follow(home: Home, family: [Pupil], first: Int, last: Int) -> List<List<P
     if family[i].enrolled is not none { result[0][i] == family[i] }
   }
 
+  anchors = promised_schools(home, family, first)
   var years: List<List<Pupil>> = [
-    family.map(pupil => if pupil.enrolled is none { place(home, pupil, first) } else { pupil }),
+    family.map(pupil => if pupil.enrolled is none {
+      place(home, pupil, anchors, first)
+    } else {
+      pupil
+    }),
   ]
 
-  for year in first + 1..last + 1 {
-    years.push(years[years.size - 1].map(pupil => place(home, pupil, year)))
-  }
+  for year in first + 1..last + 1 { years.push(place_all(home, years[years.size - 1], year)) }
 
   years
 }
 
-fn place(home: Home, pupil: Pupil, year: Int) -> Pupil {
+fn place_all(home: Home, family: [Pupil], year: Int) -> List<Pupil> {
+  anchors = promised_schools(home, family, year)
+  family.map(pupil => place(home, pupil, anchors, year))
+}
+
+// The schools where someone in the family has the right to stay. Only these let a sibling in, so a
+// sibling's place can't be handed down to the next child.
+fn promised_schools(home: Home, family: [Pupil], year: Int) -> List<SchoolId> {
+  family.filter_map(pupil => if promised_through(home, pupil, year) is none {
+    none
+  } else {
+    pupil.school()
+  })
+}
+
+// A pupil who may stay where they are does. Otherwise they join a sibling if they may, and go to
+// their default school if not.
+fn place(home: Home, pupil: Pupil, anchors: [SchoolId], year: Int) -> Pupil {
   if promised_through(home, pupil, year) is not none { return pupil }
-  school = home.default_school(pupil.grade(year), year)
-  if school == pupil.school() { return pupil }
+  grade = pupil.grade(year)
+  default_school = home.default_school(grade, year)
+  with_siblings = anchors.filter(school => admits_sibling(home, school, grade, year))
+  if pupil.school() is some(present) and (default_school == present or with_siblings.has(present)) {
+    return pupil
+  }
+
+  school = with_siblings.first() else default_school
   Pupil { ..pupil, enrolled: school.map(id => Enrollment { school: id, since: year }) }
+}
+
+fn admits_sibling(home: Home, school: Str, grade: Int, year: Int) -> Bool {
+  layer = home.timeline.in_force(year) else return false
+  layer.outline.sibling_rules.any(
+    rule => rule.start_year <= year and rule.grades.has(grade) and rule.school == school
+  )
 }
 
 // Why a pupil is at their school. `outside_area` is for one who is enrolled there now, with no rule
 // that lets them.
-pub type Basis = area | right_to_stay | outside_area
+pub type Basis = area | right_to_stay | sibling | outside_area
 pub Basis is Json
 
-pub fn basis(home: Home, pupil: Pupil, year: Int) -> Basis {
-  if pupil.school() == home.default_school(pupil.grade(year), year) { return :area }
-  if promised_through(home, pupil, year) is not none { :right_to_stay } else { :outside_area }
+// Returns none for a child who has no school.
+pub fn basis(home: Home, family: [Pupil], child: Size, year: Int) -> Basis? {
+  pupil = family[child]
+  school = try pupil.school()
+  grade = pupil.grade(year)
+  if home.default_school(grade, year) == school { return :area }
+  if promised_through(home, pupil, year) is not none { return :right_to_stay }
+  has_sibling =
+    admits_sibling(home, school, grade, year) and promised_schools(home, family, year).has(school)
+  if has_sibling { :sibling } else { :outside_area }
 }

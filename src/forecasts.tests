@@ -3,7 +3,7 @@ import ./examples {
   range_to, timeline_of,
 }
 import ./outlines { Outline, SiblingRule }
-import ./pupils { Child }
+import ./pupils { Child, Enrollment }
 import ./streets { Street }
 import ./terms { Year }
 
@@ -163,4 +163,20 @@ test "a sibling rule ends with its plan" {
   later = (outline_for(2028), redraw().1)
   expect story([redraw_with_siblings(), later], [child(0), child(2)])[0]
     == "oak oak[sibling] elm(sibling_place_ended) elm elm elm hill(finished_school) hill hill"
+}
+
+test "a promised pupil who repeats a grade still stays through the last one" {
+  timeline = timeline_of([redraw()])
+
+  // The pupil entered grade 3 in 2027, and is in it again in 2028.
+  repeater = Child {
+    grade: 3,
+    enrolled: Enrollment { school: "oak", since: 2024, repeated: [2028] },
+  }
+
+  years = forecast(Home { timeline, number: 1 }, [repeater.pupil(2028)], 2028)[0].years
+  expect years.map(year => year.school else "") == ["oak", "oak", "oak", "hill", "hill", "hill"]
+
+  repeater.check(2028)
+  expect repeater.check(2027) fails _
 }

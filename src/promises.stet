@@ -16,7 +16,11 @@ pub spec fn is_promised(home: Home, pupil: Pupil, first: Int, last: Int) -> Bool
       pupil.enrolled is some(enrolled)
         and enrolled.school == rule.school
         and enrolled.since < rule.start_year
-        and rule.grades.first <= rule.start_year - pupil.kindergarten_year <= rule.grades.last
+        and rule.grades.first
+          <= rule.start_year
+            - pupil.kindergarten_year
+            + enrolled.repeated.count(year => year > rule.start_year)
+          <= rule.grades.last
         and every year in first..rule.start_year { was_default(home, at, rule.school, pupil, year) }
         and home.timeline.layers[at].outline.school(rule.school) is some(school)
         and last - pupil.kindergarten_year <= school.grades.last
@@ -45,9 +49,11 @@ pub fn promised_through(home: Home, pupil: Pupil, year: Int) -> Grade? {
 
 fn is_about(rule: StayRule, pupil: Pupil) -> Bool {
   enrolled = pupil.enrolled else return false
-  enrolled.since < rule.start_year
-    and rule.grades.has(pupil.grade(rule.start_year))
-    and enrolled.school == rule.school
+  if enrolled.since >= rule.start_year or enrolled.school != rule.school { return false }
+
+  // A pupil who has been held back since was that much further on when the rule started.
+  held_back = enrolled.repeated.count(year => year > rule.start_year)
+  rule.grades.has(pupil.grade(rule.start_year) + held_back)
 }
 
 fn would_last_until_start(home: Home, at: Size, rule: StayRule, pupil: Pupil, first: Int) -> Bool {

@@ -6,8 +6,14 @@ import ./terms { SchoolId }
 // -1 is the year before kindergarten.
 pub type GradeOrYounger = Int where -5 <= it <= 12
 
-// `since` is the first year of the pupil's unbroken time at the school.
-pub data Enrollment is Json { school: SchoolId, since: Int }
+pub type RepeatedYears = List<Int> where it.size <= 13
+
+pub data Enrollment is Json {
+  school: SchoolId,
+  since: Int,  // The first year of the pupil's unbroken time at the school.
+  // The years in which they were in the same grade as the year before.
+  repeated: RepeatedYears = [],
+}
 
 // A child in one particular school year.
 pub data Child is Json { grade: GradeOrYounger, enrolled: Enrollment? = none }
@@ -23,6 +29,14 @@ pub fn Child.check(self, year: Int) {
     "An enrollment can't start after the year asked about.",
     code: "bad_child",
   )
+
+  is_possible = enrolled.repeated.all(repeated => repeated <= year)
+    and Set.of(enrolled.repeated).size == enrolled.repeated.size
+  error.check(
+    is_possible,
+    "List each repeated year once, and none that's still to come.",
+    code: "bad_child",
+  )
 }
 
 // A child who is followed from year to year.
@@ -32,6 +46,7 @@ pub fn Child.pupil(self, year: Int) -> Pupil {
   Pupil { kindergarten_year: year - @grade, enrolled: @enrolled }
 }
 
+// This holds from the year asked about on. Before then, the pupil may have repeated a grade.
 pub fn Pupil.grade(self, year: Int) -> Int { year - @kindergarten_year }
 
 pub fn Pupil.school(self) -> SchoolId? { @enrolled?.school }

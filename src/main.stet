@@ -13,6 +13,7 @@ import ./accounts
 import ./board
 import ./drafting
 import ./lookups
+import ./projecting
 import ./reading
 import ./state { database }
 
@@ -22,6 +23,7 @@ fn add_routes(edit router: http.Router<Text>) {
   board.add_routes(edit router)
   reading.add_routes(edit router)
   lookups.add_routes(edit router)
+  projecting.add_routes(edit router)
   router.health("/healthz", () => true)
 }
 

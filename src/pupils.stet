@@ -3,8 +3,8 @@ import error
 import json { Json }
 import ./terms { SchoolId }
 
-// -1 is the year before kindergarten.
-pub type GradeOrYounger = Int where -5 <= it <= 12
+// -1 is the year before kindergarten. A made-up household may have children who aren't born yet.
+pub type GradeOrYounger = Int where -15 <= it <= 12
 
 pub type RepeatedYears = List<Int> where it.size <= 13
 

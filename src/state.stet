@@ -6,6 +6,7 @@ import ./access { Role }
 import ./coverage
 import ./official { Official }
 import ./outlines { Outline }
+import ./samples { Sample }
 import ./streets { Street }
 
 pub type Status = draft | proposal | withdrawn | final
@@ -33,6 +34,7 @@ pub type State {
   pub plans: store.Table<Text, Plan> = store.Table(),
   pub streets: store.Table<(Text, Text), Street> = store.Table(),  // by plan and `street_key`
   pub official: Official = Official.new(),
+  pub samples: store.Table<Text, Sample> = store.Table(),  // by name
 }
 
 pub State is store.Tables
@@ -52,7 +54,7 @@ pub State is saved_state.Stored {
 
   fn rules(before: State, after: State, edit tx: Tx) {
     // A new table won't compile until it's listed here.
-    State { plans, streets, official } = after
+    State { plans, streets, official, samples } = after
 
     by_staff = plans.all_changes(before.plans, (_, _, _) => tx.role >= Role.planner.rank)
     tx.guard_rule("only staff change a plan", by_staff)
@@ -131,6 +133,12 @@ pub State is saved_state.Stored {
       "a plan isn't too large",
       is_small_enough,
       message: "A plan can have 10,000 streets, 250,000 addresses and 50,000 ranges.",
+    )
+
+    tx.guard_rule(
+      "there are at most 20 samples",
+      samples.size() <= 20,
+      message: "There are too many samples. Delete one.",
     )
 
     within_quota = plans.size() <= 500 or plans.size() <= before.plans.size()

@@ -1,0 +1,49 @@
+// The routes with which planners project enrollment.
+import error
+import json { Json }
+import server/http { Request, Response, Staff }
+import server/verbs { Verbs }
+import ./samples { Sample }
+import ./state { database }
+import ./terms { Name }
+
+pub fn add_routes(edit router: http.Router<Text>) {
+  router.read("GET /samples", list_samples)
+  router.write("DELETE /samples/:name", delete_sample)
+  router.with(http.Options { max_body: 32 << 20, cpu: 2s }, group => {
+    // allow(mass-assignment): a planner sets every field of a sample
+    group.write("PUT /samples/:name", put_sample)
+    group.read("GET /samples/:name", show_sample)
+  })
+}
+
+data SampleList is Json { samples: List<Text> }
+
+fn list_samples(_: Staff<Text>) -> SampleList {
+  SampleList { samples: database.state().samples.all().keys() }
+}
+
+fn show_sample(_: Staff<Text>, name: Name) -> Sample {
+  error.found(database.state().samples.get(name))
+}
+
+fn put_sample(planner: Staff<Text>, request: Request, name: Name, sample: Sample) -> Response {
+  for at, household in sample.households {
+    for child in household.children {
+      child.check(sample.year) catch e { fail error.with_field(e, "households[{at}]") }
+    }
+  }
+
+  database.write(request, planner, (state, _) => {
+    state.samples.put(name, sample)
+    http.empty(204)
+  })
+}
+
+fn delete_sample(planner: Staff<Text>, request: Request, name: Name) -> Response {
+  database.write(request, planner, (state, _) => {
+    if not state.samples.has(name) { fail error.not_found() }
+    state.samples.remove(name)
+    http.empty(204)
+  })
+}

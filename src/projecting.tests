@@ -1,0 +1,47 @@
+import server/scenarios { anonymous }
+import ./examples { child, enrolled }
+import ./samples { Household }
+import ./scenes { hire, with_server }
+
+with scenarios
+
+fn two_households() -> Sample {
+  Sample {
+    year: 2026,
+    households: [
+      Household {
+        street: "Main St",
+        number: 1,
+        children: [enrolled(2, "oak", 2024), child(-1)],
+        count: 2,
+      },
+      Household { street: "main st", number: 2, children: [child(0)] },
+    ],
+  }
+}
+
+test "staff keep samples of made-up households" {
+  with_server(() => {
+    pat = hire("pat", "planner")
+    expect pat.put("/samples/spring", json.encode(two_households())).status() == 204
+    expect pat.get("/samples").json_at("samples") == `["spring"]`
+    expect pat.get("/samples/spring").body == json.encode(two_households())
+    expect anonymous().get("/samples/spring").status() == 401
+
+    expect pat.delete("/samples/spring").status() == 204
+    expect pat.delete("/samples/spring").status() == 404
+  })
+}
+
+test "a sample with an impossible child is refused, and there are at most 20" {
+  with_server(() => {
+    pat = hire("pat", "planner")
+    impossible = Sample { ..two_households(), year: 2023 }
+    expect pat.put("/samples/spring", json.encode(impossible)).text_at("field") == "households[0]"
+
+    for i in 0..=20 {
+      expect pat.put("/samples/{i}", json.encode(two_households())).status()
+        == if i < 20 { 204 } else { 409 }
+    }
+  })
+}

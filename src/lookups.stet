@@ -3,13 +3,14 @@ import error
 import json { Json }
 import server/http { Anyone, IfSignedIn, Request }
 import server/verbs { Verbs }
-import ./access { Viewer }
+import ./access
 import ./forecasts { Forecast }
+import ./previews { Preview }
 import ./pupils { Children }
-import ./state { database, State }
+import ./state { database }
 import ./streets { street_key }
 import ./terms { HouseNumber, Name, SchoolId, Year, school_year }
-import ./timelines { Home, Layer, Timeline }
+import ./timelines { Home, Timeline }
 
 pub fn add_routes(edit router: http.Router<Text>) {
   router.read("GET /official/schools", official_schools)
@@ -41,30 +42,10 @@ fn preview_schools(
   viewer = access.viewer_for(visitor)
   year = address.year else school_year(Clock.now())
   database.read(request, state => {
-    (timeline, is_official) = preview(state, viewer, id, address.street)
-    schools(timeline, address.number, year, is_official)
+    preview = Preview(state, viewer, id)
+    timeline = preview.timeline(state, street_key(address.street))
+    schools(timeline, address.number, year, preview.is_official())
   })
-}
-
-// What would be official if this plan were adopted now, and whether it already is. So a link to a
-// proposal gives the official answer once that's adopted.
-fn preview(state: State, viewer: Viewer, id: Str, street: Str) -> (Timeline, Bool) {
-  plan = access.plan(state, viewer, id)
-  key = street_key(street)
-  var timeline = state.official.timeline(key)
-  match plan.status {
-    :withdrawn => fail error.new(410, "The board withdrew this proposal.", code: "withdrawn")
-    :final => (timeline, true)
-    :draft | :proposal => {
-      timeline.layers.push(Layer {
-        plan_id: id,
-        outline: Frozen.of(plan.outline),
-        street: state.streets.get((id, key)),
-      })
-
-      (timeline, false)
-    }
-  }
 }
 
 fn not_listed() -> error.Error {
@@ -107,8 +88,9 @@ fn preview_forecast(
   viewer = access.viewer_for(visitor)
   year = family.year else school_year(Clock.now())
   database.read(request, state => {
-    (timeline, is_official) = preview(state, viewer, id, family.street)
-    Forecasts { is_official, children: forecast(timeline, family, year) }
+    preview = Preview(state, viewer, id)
+    timeline = preview.timeline(state, street_key(family.street))
+    Forecasts { is_official: preview.is_official(), children: forecast(timeline, family, year) }
   })
 }
 

@@ -3,12 +3,15 @@ import error
 import json { Json }
 import server/http { Request, Response, Staff }
 import server/verbs { Verbs }
+import ./previews { Preview }
+import ./projections { YearCount }
 import ./samples { Sample }
 import ./state { database }
 import ./terms { Name }
 
 pub fn add_routes(edit router: http.Router<Text>) {
   router.read("GET /samples", list_samples)
+  router.read("GET /samples/:name/projection", project)
   router.write("DELETE /samples/:name", delete_sample)
   router.with(http.Options { max_body: 32 << 20, cpu: 2s }, group => {
     // allow(mass-assignment): a planner sets every field of a sample
@@ -45,5 +48,26 @@ fn delete_sample(planner: Staff<Text>, request: Request, name: Name) -> Response
     if not state.samples.has(name) { fail error.not_found() }
     state.samples.remove(name)
     http.empty(204)
+  })
+}
+
+type YearsAhead = Int where 1 <= it <= 16
+
+// With no `plan`, it projects what's official.
+data Question is http.Query { plan: Text?, years: YearsAhead = 6 }
+data Projection is Json { years: List<YearCount> }
+
+fn project(_: Staff<Text>, request: Request, name: Name, question: Question) -> Projection {
+  database.read(request, state => {
+    sample = error.found(state.samples.get(name))
+    years = match question.plan {
+      none => projections.project(sample, question.years, key => state.official.timeline(key))
+      some(id) => {
+        preview = Preview(state, :staff, id)
+        projections.project(sample, question.years, key => preview.timeline(state, key))
+      }
+    }
+
+    Projection { years }
   })
 }

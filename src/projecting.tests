@@ -1,7 +1,7 @@
 import server/scenarios { anonymous }
-import ./examples { child, enrolled }
+import ./examples { child, enrolled, main_street, odd_side_to_elm, outline_for }
 import ./samples { Household }
-import ./scenes { hire, with_server }
+import ./scenes { draft, hire, make_official, with_server }
 
 with scenarios
 
@@ -43,5 +43,25 @@ test "a sample with an impossible child is refused, and there are at most 20" {
       expect pat.put("/samples/{i}", json.encode(two_households())).status()
         == if i < 20 { 204 } else { 409 }
     }
+  })
+}
+
+test "a sample is projected under what's official, or under a draft" {
+  with_server(() => {
+    bea = hire("bea", "board")
+    _ = make_official(bea, outline_for(2026), main_street())
+    id = draft(bea, outline_for(2027), main_street([odd_side_to_elm(2027)]))
+    expect bea.put("/samples/spring", json.encode(two_households())).status() == 204
+
+    official = bea.get("/samples/spring/projection")
+    expect official.int_at("years.size") == 6
+    expect official.text_at("years.1.schools.2.school") == "oak"
+      and official.int_at("years.1.schools.2.pupils") == 5
+
+    drafted = bea.get("/samples/spring/projection?plan={id}&years=2")
+    expect drafted.text_at("years.1.plan") == id
+    expect drafted.int_at("years.1.schools.0.pupils") == 4
+      and drafted.int_at("years.1.schools.2.pupils") == 1
+    expect bea.get("/samples/spring/projection?plan=nothing").status() == 404
   })
 }

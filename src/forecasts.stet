@@ -65,9 +65,7 @@ fn describe(home: Home, family: [Pupil], child: Size, year: Int) -> SchoolYear {
     grade,
     plan: home.timeline.in_force(year)?.plan_id,
     school,
-    school_name: school.map(
-      id => home.timeline.school_name(id, year) else panic("a pupil's school is in some plan")
-    ),
+    school_name: school.map(id => home.timeline.school_name(id, year)) else none,
     basis: placement.basis(home, family, child, year),
     default_school: home.default_school(grade, year),
     may_stay_through_grade: promised_through(home, pupil, year),

@@ -2,6 +2,7 @@ import server/scenarios { anonymous, Reply }
 import ./examples { child, enrolled, main_street, odd_side_to_elm, outline_for }
 import ./pupils { Child }
 import ./scenes { decide, draft, hire, make_official, with_server }
+import ./streets { Range }
 
 with scenarios
 
@@ -103,5 +104,20 @@ test "a forecast can start in any year" {
       reply = anonymous().post("/official/forecast", json.encode(family))
       expect reply.status() == 200 and reply.contains("Hill Middle") == school
     }
+  })
+}
+
+test "staff can preview a draft whose range names a school that it doesn't have" {
+  with_server(() => {
+    pat = hire("pat", "planner")
+    id = draft(
+      pat,
+      outline_for(2026),
+      main_street([Range { ..odd_side_to_elm(2027), school: "ash" }]),
+    )
+    family = Family { street: "Main St", number: 1, children: [child(0)] }
+    expect pat.post("/plans/{id}/forecast", json.encode(family))
+        .text_at("children.0.years.1.school")
+      == "ash"
   })
 }

@@ -1,6 +1,7 @@
 // Who may do what. Parents need no account, so everyone who signs in works for the district.
 import error
 import server/http
+import server/saved_state { Tx }
 import server/verbs
 import ./state { Plan, State }
 
@@ -14,6 +15,12 @@ pub table Role | rank: Int {
 // A handler's first parameter says who may call it. `http.Staff` is a planner.
 pub type Board = verbs.HasRole<Text, 2>
 pub type Admin = verbs.HasRole<Text, 3>
+
+// A route that takes `Board` has tested this already. Testing it in the change lets the store's
+// rules be proved.
+pub fn require_board(tx: Tx) {
+  if tx.role < Role.board.rank { fail error.forbidden() }
+}
 
 pub type Viewer = public | staff
 

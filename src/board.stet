@@ -20,6 +20,7 @@ data Decided is Json { id: Text, status: Status }
 
 fn propose(board: Board, request: Request, id: Str, decision: Decision) -> Response {
   database.write(request, board.caller, (state, tx) => {
+    access.require_board(tx)
     _ = release(edit state, id, decision.revision, :proposal, tx.now)
     http.json_of(200, Decided { id, status: :proposal })
   })
@@ -28,6 +29,7 @@ fn propose(board: Board, request: Request, id: Str, decision: Decision) -> Respo
 // A proposal is reviewed again, since what's official may have changed since it was released.
 fn adopt(board: Board, request: Request, id: Str, decision: Decision) -> Response {
   database.write(request, board.caller, (state, tx) => {
+    access.require_board(tx)
     plan = release(edit state, id, decision.revision, :final, tx.now)
     streets = state.streets.all().under(id).to_list().map((((_, key), street)) => (key, street))
     state.official.add(Edition { plan_id: id, outline: Frozen.of(plan.outline) }, streets)
@@ -36,7 +38,8 @@ fn adopt(board: Board, request: Request, id: Str, decision: Decision) -> Respons
 }
 
 fn withdraw(board: Board, request: Request, id: Str) -> Response {
-  database.write(request, board.caller, (state, _) => {
+  database.write(request, board.caller, (state, tx) => {
+    access.require_board(tx)
     var plan = error.found(state.plans.get(id))
     if not plan.status.can_become(:withdrawn) {
       fail error.conflict("Only a proposal can be withdrawn.", code: "wrong_status")

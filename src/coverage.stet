@@ -31,12 +31,22 @@ pub spec fn is_covered(street: Street, outline: Outline) -> Bool {
   every number in street.numbers {
     every grade: Int, year: Int {
       if outline.grades.first <= grade <= outline.grades.last and year >= outline.first_year {
-        any at in 0..street.ranges.size {
-          is_only_one_in_force(street.ranges, at, number, grade, year)
-            and is_taught(outline, street.ranges[at].school, grade)
-        }
+        has_one_school(street, outline, number, grade, year)
       }
     }
+  }
+}
+
+pub spec fn has_one_school(
+  street: Street,
+  outline: Outline,
+  number: Int,
+  grade: Int,
+  year: Int,
+) -> Bool {
+  any at in 0..street.ranges.size {
+    is_only_one_in_force(street.ranges, at, number, grade, year)
+      and is_taught(outline, street.ranges[at].school, grade)
   }
 }
 

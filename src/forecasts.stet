@@ -74,6 +74,9 @@ fn describe(home: Home, family: [Pupil], child: Size, year: Int) -> SchoolYear {
 }
 
 fn move_between(home: Home, earlier: SchoolYear, later: SchoolYear) -> Move? {
+  claim (result is not none)
+    == (earlier.school is not none and later.school is not none and earlier.school != later.school)
+
   (left, joined) = (try earlier.school, try later.school)
   if left == joined { return none }
   basis = earlier.basis else panic("a pupil who has a school has a basis")

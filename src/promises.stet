@@ -28,6 +28,21 @@ pub spec fn is_promised(home: Home, pupil: Pupil, first: Int, last: Int) -> Bool
   }
 }
 
+// Adopting another plan takes no promise away.
+pub proof fn later_plans_keep_promises(
+  before: Home,
+  after: Home,
+  pupil: Pupil,
+  first: Int,
+  last: Int,
+) {
+  require after.number == before.number
+  require after.timeline.layers.size >= before.timeline.layers.size
+  require after.timeline.layers[..before.timeline.layers.size] == before.timeline.layers
+
+  claim if is_promised(before, pupil, first, last) { is_promised(after, pupil, first, last) }
+}
+
 // Returns the grade through which the pupil may stay where they are, if they hold that right in
 // `year`.
 pub fn promised_through(home: Home, pupil: Pupil, year: Int) -> Grade? {

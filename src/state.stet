@@ -47,6 +47,16 @@ fn State.covers_every_street(self, id: Str, outline: Outline) -> Bool {
   true
 }
 
+fn State.is_true_copy(self, position: Int) -> Bool {
+  edition = @official.editions.get(position) else return false
+  for row in @official.streets.all().under(position) {
+    if @streets.get((edition.plan_id, row.key().1)) != row.value() { return false }
+  }
+
+  @plans.get(edition.plan_id)?.outline == edition.outline.value
+    and @streets.count_under(edition.plan_id) == @official.streets.count_under(position)
+}
+
 pub const database = saved_state.Database<State>.new()
 
 pub State is saved_state.Stored {
@@ -64,7 +74,9 @@ pub State is saved_state.Stored {
       from == to or (from.can_become(to) and tx.role >= Role.board.rank)
     })
 
-    tx.guard_rule("only the board changes a plan's status, and never back", by_board)
+    kept_by_board =
+      tx.keeps_rule("only the board changes a plan's status, and never back", by_board)
+    proved require kept_by_board
 
     // With the next rule, this keeps a released plan's streets as they are too.
     is_fixed = plans.all_changes(before.plans, (_, old_plan, new_plan) => {
@@ -75,7 +87,8 @@ pub State is saved_state.Stored {
           and plan.revision == was.revision)
     })
 
-    tx.guard_rule("a released plan is never edited or deleted", is_fixed)
+    kept_is_fixed = tx.keeps_rule("a released plan is never edited or deleted", is_fixed)
+    proved require kept_is_fixed
 
     is_revised = streets.all_changes(
       before.streets,
@@ -106,7 +119,14 @@ pub State is saved_state.Stored {
           and not before.official.editions.has(position)
       })
 
-    tx.guard_rule("only adopting a plan changes what's official", only_adopted)
+    kept_only_adopted = tx.keeps_rule("only adopting a plan changes what's official", only_adopted)
+    proved require kept_only_adopted
+
+    is_true_copy = official.editions.all_changes(
+      before.official.editions,
+      (position, _, _) => after.is_true_copy(position),
+    )
+    tx.guard_rule("what's official is just what the board adopted", is_true_copy)
 
     keeps_promises = official.editions.all_changes(
       before.official.editions,

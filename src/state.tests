@@ -1,6 +1,7 @@
 // These break each rule in `State.rules` on purpose. The routes never do, so nothing else would
 // notice if a rule were weakened.
 import ./examples { grades, main_street, odd_side_to_elm, outline_for, outline_with_promise }
+import ./terms { Year }
 
 // Makes an edit to a State whose one plan, "p", has this status. Returns the rule that it breaks.
 fn broken_rule(role: Int, status: Status, make_edit: fn(edit State)) -> Text? {
@@ -93,4 +94,20 @@ test "no outline contradicts itself" {
   broken =
     broken_rule(1, :draft, state => state.edit_plan(plan => plan.outline.schools[1].id = "oak"))
   expect broken == "no outline contradicts itself"
+}
+
+test "what's official is just what the board adopted" {
+  for (year, street) in [
+    (Year(2028), some(main_street())),
+    (2027, main_street([odd_side_to_elm(2028)])),
+    (2027, none),
+  ] {
+    broken = broken_rule(2, :draft, state => {
+      state.edit_plan(plan => plan.status = :final)
+      edition = official.Edition { plan_id: "p", outline: Frozen.of(outline_for(year)) }
+      state.official.add(edition, if street is some(copied) { [("main st", copied)] } else { [] })
+    })
+
+    expect broken == "what's official is just what the board adopted"
+  }
 }

@@ -1,4 +1,5 @@
 // What a series of plans says about one street, year by year.
+import ./coverage { has_one_school, is_covered }
 import ./outlines { Outline, School }
 import ./streets { Range, Street }
 import ./terms { HouseNumber, SchoolId }
@@ -17,13 +18,37 @@ pub fn Timeline.in_force(self, year: Int) -> read Layer? { in_force(@layers, yea
 
 // A plan replaces all those before it from its first year on, even one that hasn't started yet.
 fn in_force(layers: [Layer], year: Int) -> read Layer? {
+  claim (result is none) == every layer in layers { layer.outline.first_year > year }
+  claim if result is some(found) {
+    any at in 0..layers.size {
+      layers[at] == found
+        and found.outline.first_year <= year
+        and every later in at + 1..layers.size { layers[later].outline.first_year > year }
+    }
+  }
+
   layers.last_where(layer => layer.outline.first_year <= year)
 }
 
 // Pass just the first few layers to learn what the answer was before the others were adopted.
 pub fn default_range(layers: [Layer], number: HouseNumber, grade: Int, year: Int) -> read Range? {
+  // A plan with no faults has a school for each of its addresses and grades, in each of its years.
+  claim if in_force(layers, year) is some(plan)
+      and plan.street is some(listed)
+      and is_covered(listed, plan.outline.value) {
+    (result is not none)
+      == (listed.numbers.has(number)
+        and plan.outline.grades.first <= grade <= plan.outline.grades.last)
+  }
+
   layer = try in_force(layers, year)
   street = try layer.street
+  prove if is_covered(street, layer.outline.value)
+      and street.numbers.has(number)
+      and layer.outline.grades.has(grade) {
+    has_one_school(street, layer.outline.value, number, grade, year)
+  }
+
   if layer.outline.grades.has(grade) { street.default_range(number, grade, year) } else { none }
 }
 

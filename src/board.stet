@@ -9,9 +9,13 @@ import ./review
 import ./state { database, Plan, State, Status }
 
 pub fn add_routes(edit router: http.Router<Text>) {
-  router.write("POST /plans/:id/propose", propose)
-  router.write("POST /plans/:id/adopt", adopt)
   router.write("POST /plans/:id/withdraw", withdraw)
+
+  // Checking the largest plan takes about a second.
+  router.with(http.Options { cpu: 10s }, group => {
+    group.write("POST /plans/:id/propose", propose)
+    group.write("POST /plans/:id/adopt", adopt)
+  })
 }
 
 // The board names the revision that it read, so that it can't release a later edit unseen.

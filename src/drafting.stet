@@ -10,10 +10,12 @@ import ./streets { Numbers, Ranges, Street, street_key }
 import ./terms { Name }
 
 pub fn add_routes(edit router: http.Router<Text>) {
-  router.write("DELETE /plans/:id", delete)
   router.write("DELETE /plans/:id/streets/:street", delete_street)
-  router.read("GET /plans/:id/review", show_review)
-  router.with(http.Options { max_body: 1 << 20 }, group => {
+
+  // Copying, deleting or reviewing the largest plan takes about half a second.
+  router.with(http.Options { max_body: 1 << 20, cpu: 5s }, group => {
+    group.read("GET /plans/:id/review", show_review)
+    group.write("DELETE /plans/:id", delete)
     group.write("POST /plans", create)
     group.write("PUT /plans/:id", replace_outline)
     group.write("PUT /plans/:id/streets/:street", put_street)

@@ -11,8 +11,13 @@ import ./terms { Name }
 
 pub fn add_routes(edit router: http.Router<Text>) {
   router.read("GET /samples", list_samples)
-  router.read("GET /samples/:name/projection", project)
   router.write("DELETE /samples/:name", delete_sample)
+
+  // The largest projection takes about five seconds.
+  router.with(
+    http.Options { time_limit: 120s },
+    group => group.read("GET /samples/:name/projection", project),
+  )
   router.with(http.Options { max_body: 32 << 20, cpu: 2s }, group => {
     // allow(mass-assignment): a planner sets every field of a sample
     group.write("PUT /samples/:name", put_sample)

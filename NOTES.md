@@ -2,7 +2,16 @@
 
 ## Open questions
 - **Does a promise outlive the plan that made it?** The spec says that a pupil "keeps it", so it
-  does. No later plan can take it back.
+  does, even if that plan is replaced before it starts. The board can't undo a mistaken promise.
+- **What if a school's last grade changes?** It can't while a promise lasts, up or down, and nor
+  can the school close. That wait assumes that nobody repeats a grade. A pupil who does keeps the
+  right, so they may be shown a school that has closed since.
+- **Is a sibling's place a promise?** It's taken not to be. It ends when the promised sibling
+  leaves, or when a new plan has no such rule. Planners can add a stay rule for that year.
+- **Is a promise tied to the pupil's address?** It's taken not to be, once its rule has started. It
+  covers everyone who is enrolled, including transfers and families who move.
+- **Should real pupils be on record?** The spec only mentions made-up households, so none is saved.
+  A forecast trusts what the parent says, and isn't proof of enrollment.
 
 ## Rules that must always hold
 1. Every listed address has exactly one default school for each grade and year.
@@ -11,3 +20,24 @@
 4. Only the board releases a plan, and what it has released is never edited.
 5. Parents see nothing of a plan until the board releases it.
 6. If my child has to change schools, I'm told why.
+
+## Other rules
+- A school year starts on 1 July, in UTC.
+- An address is listed by a plan, for that plan's years and grades. So a new house is added by
+  adopting a copy of the official plan that lists it, which may start in the current year.
+- Street names match whatever their case, spacing and periods, but "St" isn't "Street". House
+  numbers are whole numbers, so 12A is 12.
+- Two ranges overlap even if they name the same school, or no listed address is in both.
+- A proposal is previewed on top of whatever is official now, and is reviewed again when it's
+  adopted. Once it's adopted, its lookups give the official answer.
+- A withdrawn proposal can still be read, but its lookups get 410.
+- A stay rule may start years ahead. A pupil whom its plan would have left at the school until then,
+  by default, holds the right already. So a later plan can't void it by moving them first.
+- Forecasts and projections assume that a child moves up a grade each year and uses every exception,
+  except that nobody leaves their own default school to join a sibling.
+- A sibling's place can't be handed down: only a pupil with the right to stay lets a sibling in.
+- A projection counts a child with no school, as in a draft's gap or overlap, as `unplaced`.
+- A review stops looking at streets once it has found 1,000 faults, and says so.
+- There can be 500 plans, including released ones. Each can have 10,000 streets, 250,000 addresses,
+  50,000 ranges, 500 schools and 1,000 rules of each kind, and a street 5,000 addresses and 200
+  ranges. There can be 20 samples of 100,000 children, and a household has at most 12.

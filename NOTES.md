@@ -6,6 +6,10 @@
 - **What if a school's last grade changes?** It can't while a promise lasts, up or down, and nor
   can the school close. That wait assumes that nobody repeats a grade. A pupil who does keeps the
   right, so they may be shown a school that has closed since.
+- **Does every repeated grade count as if the pupil had moved up?** Only one that's repeated after
+  the pupil's first year at the school, and after the year of the plan's adoption (or its first year,
+  if that's earlier). A pupil who had fallen behind by then was never promised anything. Plans that
+  were adopted before that year was recorded forgive all of a pupil's repeats at the school.
 - **Is a sibling's place a promise?** It's taken not to be. It ends when the promised sibling
   leaves, or when a new plan has no such rule. Planners can add a stay rule for that year.
 - **Is a promise tied to the pupil's address?** It's taken not to be, once its rule has started. It

@@ -36,7 +36,7 @@ fn adopt(board: Board, request: Request, id: Str, decision: Decision) -> Respons
     access.require_board(tx)
     plan = release(edit state, id, decision.revision, :final, tx.now)
     streets = state.streets.all().under(id).to_list().map((((_, key), street)) => (key, street))
-    state.official.add(Edition { plan_id: id, outline: Frozen.of(plan.outline) }, streets)
+    state.official.add(Edition(id, plan.outline, tx.now), streets)
     http.json_of(200, Decided { id, status: :final })
   })
 }

@@ -40,10 +40,12 @@ pub fn odd_side_to_elm(start_year: Year) -> Range {
   Range { ..range_to("elm", grades(0, 5), start_year), side: :odd, explanation: "Oak is crowded." }
 }
 
+// The plans are adopted in 2026.
 pub fn timeline_of(plans: [(Outline, Street)]) -> Timeline {
   layers = plans.map(((outline, street)) => Layer {
     plan_id: outline.title,
     outline: Frozen.of(outline),
+    announced_in: min(2026, Int(outline.first_year)),
     street,
   })
 

@@ -5,7 +5,7 @@ import ./examples {
 import ./outlines { Outline, SiblingRule }
 import ./pupils { Child, Enrollment }
 import ./streets { Street }
-import ./terms { Year }
+import ./terms { Grade, Year }
 
 // Follows the children of 1 Main St from 2026, under the plan of that year and then `plans`.
 fn forecasts_under(plans: [(Outline, Street)], children: [Child]) -> List<Forecast> {
@@ -179,4 +179,41 @@ test "a promised pupil who repeats a grade still stays through the last one" {
 
   repeater.check(2028)
   expect repeater.check(2027) fails _
+}
+
+// The schools of a child at Oak who is in `grade` in `year`, under a plan of 2020 and then `plan`.
+fn after_repeating(
+  plan: (Outline, Street),
+  grade: Grade,
+  year: Int,
+  since: Int,
+  take repeated: List<Int>,
+) -> Text {
+  timeline = timeline_of([(outline_for(2020), main_street()), plan])
+  pupil = Child { grade, enrolled: Enrollment { school: "oak", since, repeated } }.pupil(year)
+  years = forecast(Home { timeline, number: 1 }, [pupil], year)[0].years
+  years.filter(one => one.grade <= 5).map(one => one.school else "-").join(" ")
+}
+
+test "a pupil keeps the promise however often they repeat, before or after it starts" {
+  // Each was in grade 0 in 2026, and so was to enter grade 3 as the rule starts.
+  plan = late_promise(2029)
+  expect after_repeating(plan, 0, 2027, 2026, [2027]) == "oak oak oak oak oak oak"
+  expect after_repeating(plan, 1, 2029, 2026, [2029, 2027]) == "oak oak oak oak oak"
+  expect after_repeating(plan, 2, 2031, 2026, [2028, 2029, 2031]) == "oak oak oak oak"
+}
+
+test "repeating a grade gives no promise to a pupil who never had one" {
+  // This one was too young anyway.
+  expect after_repeating(redraw(), 1, 2027, 2025, [2027]) == "oak elm elm elm elm"
+
+  // This one had fallen behind before the plan was announced.
+  expect after_repeating(redraw(), 2, 2027, 2024, [2026]) == "oak elm elm elm"
+
+  // This one had fallen behind before coming to Oak.
+  expect after_repeating(late_promise(2029), 2, 2029, 2028, [2028]) == "oak elm elm elm"
+}
+
+test "a pupil who repeats their way into a rule's grades is covered by it" {
+  expect after_repeating(late_promise(2029), 4, 2028, 2023, [2028]) == "oak oak"
 }

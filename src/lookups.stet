@@ -40,9 +40,10 @@ fn preview_schools(
   address: Address,
 ) -> Schools {
   viewer = access.viewer_for(visitor)
-  year = address.year else school_year(Clock.now())
+  now = Clock.now()
+  year = address.year else school_year(now)
   database.read(request, state => {
-    preview = Preview(state, viewer, id)
+    preview = Preview(state, viewer, id, now)
     timeline = preview.timeline(state, street_key(address.street))
     schools(timeline, address.number, year, preview.is_official())
   })
@@ -86,9 +87,10 @@ fn preview_forecast(
   family: Family,
 ) -> Forecasts {
   viewer = access.viewer_for(visitor)
-  year = family.year else school_year(Clock.now())
+  now = Clock.now()
+  year = family.year else school_year(now)
   database.read(request, state => {
-    preview = Preview(state, viewer, id)
+    preview = Preview(state, viewer, id, now)
     timeline = preview.timeline(state, street_key(family.street))
     Forecasts { is_official: preview.is_official(), children: forecast(timeline, family, year) }
   })

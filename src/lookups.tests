@@ -1,6 +1,9 @@
-import server/scenarios { anonymous, Reply }
-import ./examples { child, enrolled, main_street, odd_side_to_elm, outline_for }
-import ./pupils { Child }
+import server/scenarios { anonymous, day, move_clock, Reply }
+import ./examples {
+  child, enrolled, grades, main_street, odd_side_to_elm, outline_for, outline_with_promise,
+}
+import ./outlines { Outline }
+import ./pupils { Child, Enrollment }
 import ./scenes { decide, draft, hire, make_official, with_server }
 import ./streets { Range }
 
@@ -119,5 +122,51 @@ test "staff can preview a draft whose range names a school that it doesn't have"
     expect pat.post("/plans/{id}/forecast", json.encode(family))
         .text_at("children.0.years.1.school")
       == "ash"
+  })
+}
+
+test "a pupil who repeats a grade before reaching the rule's grades keeps the promise" {
+  with_server(() => {
+    outline = Outline { ..outline_with_promise(2027, grades(4, 5)), first_year: 2026 }
+    _ = make_official(hire("bea", "board"), outline, main_street([odd_side_to_elm(2027)]))
+    told = ask("/official", [enrolled(3, "oak", 2023)], number: 3)
+    expect told.int_at("children.0.years.0.may_stay_through_grade") == 5
+
+    move_clock(day * 365)
+    repeater = Child {
+      grade: 3,
+      enrolled: Enrollment { school: "oak", since: 2023, repeated: [2027] },
+    }
+
+    again = ask("/official", [repeater], number: 3)
+    for at in 0..3 {
+      expect again.int_at("children.0.years.{at}.year") == 2027 + at
+      expect again.text_at("children.0.years.{at}.school") == "oak"
+      expect again.text_at("children.0.years.{at}.basis") == "right_to_stay"
+      expect again.int_at("children.0.years.{at}.may_stay_through_grade") == 5
+    }
+
+    expect again.text_at("children.0.years.3.move.reason") == "finished_school"
+  })
+}
+
+test "a plan's promises date from its adoption, however much later it starts" {
+  with_server(() => {
+    bea = hire("bea", "board")
+    _ = make_official(bea, outline_for(2020), main_street())
+    id = draft(bea, outline_with_promise(2029, grades(4, 5)), main_street([odd_side_to_elm(2029)]))
+    for (verb, source) in [("propose", "/plans/{id}"), ("adopt", "/official")] {
+      expect decide(bea, verb, id).status() == 200
+      for (year, school) in [(2026, "elm"), (2027, "oak")] {
+        repeater = Child {
+          grade: 1,
+          enrolled: Enrollment { school: "oak", since: 2025, repeated: [year] },
+        }
+
+        family = Family { street: "Main St", number: 1, year: 2027, children: [repeater] }
+        reply = anonymous().post("{source}/forecast", json.encode(family))
+        expect reply.text_at("children.0.years.2.school") == school
+      }
+    }
   })
 }

@@ -4,9 +4,26 @@ import server/store
 import ./outlines { Outline }
 import ./promises { BrokenPromise }
 import ./streets { Street }
+import ./terms { school_year }
 import ./timelines { Layer, Timeline }
 
-pub data Edition { plan_id: Text, outline: Frozen<Outline> }
+pub data Edition {
+  plan_id: Text,
+  outline: Frozen<Outline>,
+  // The first year in which a parent could be told of its promises. For an edition that was saved
+  // without one, that may have been any year.
+  announced_in: Int = 1900,
+}
+
+// A first plan may start in the past, and is taken to have been known since then.
+pub fn Edition.new(plan_id: Str, outline: Outline, now: Moment) -> Edition {
+  announced_in = min(school_year(now), Int(outline.first_year))
+  Edition { plan_id, outline: Frozen.of(outline), announced_in }
+}
+
+pub fn Edition.layer(self, take street: Street?) -> Layer {
+  Layer { plan_id: @plan_id, outline: @outline, announced_in: @announced_in, street }
+}
 
 pub type Official {
   pub readonly editions: store.Table<Int, Edition> = store.Table(),  // by order of adoption
@@ -25,12 +42,9 @@ pub fn Official.add(edit self, take edition: Edition, take streets: List<(Text, 
 }
 
 pub fn Official.timeline(self, street_key: Str) -> Timeline {
-  layers = @editions.all().to_list().map(((position, edition)) => Layer {
-    plan_id: edition.plan_id,
-    outline: edition.outline,
-    street: @streets.get((position, street_key)),
-  })
-
+  editions = @editions.all().to_list()
+  layers =
+    editions.map(((position, edition)) => edition.layer(@streets.get((position, street_key))))
   Timeline { layers }
 }
 

@@ -34,12 +34,29 @@ pub fn follow(home: Home, family: [Pupil], first: Int, last: Int) -> List<List<P
     }),
   ]
 
-  for year in first + 1..last + 1 { years.push(place_all(home, years[years.size - 1], year)) }
+  for year in first + 1..last + 1 {
+    invariant years.size == year - first and every pupils in years { pupils.size == family.size }
+    invariant every i in 0..family.size {
+      every now in 0..years.size {
+        every later in now..years.size {
+          if is_promised(home, years[now][i], first + now + 1, first + later) {
+            years[later][i] == years[now][i]
+          }
+        }
+      }
+    }
+
+    years.push(place_all(home, years[years.size - 1], year))
+  }
 
   years
 }
 
 fn place_all(home: Home, family: [Pupil], year: Int) -> List<Pupil> {
+  claim result.size == family.size and every i in 0..family.size {
+    if is_promised(home, family[i], year, year) { result[i] == family[i] }
+  }
+
   anchors = promised_schools(home, family, year)
   family.map(pupil => place(home, pupil, anchors, year))
 }

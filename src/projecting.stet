@@ -63,12 +63,13 @@ data Question is http.Query { plan: Text?, years: YearsAhead = 6 }
 data Projection is Json { years: List<YearCount> }
 
 fn project(_: Staff<Text>, request: Request, name: Name, question: Question) -> Projection {
+  now = Clock.now()
   database.read(request, state => {
     sample = error.found(state.samples.get(name))
     years = match question.plan {
       none => projections.project(sample, question.years, key => state.official.timeline(key))
       some(id) => {
-        preview = Preview(state, :staff, id)
+        preview = Preview(state, :staff, id, now)
         projections.project(sample, question.years, key => preview.timeline(state, key))
       }
     }

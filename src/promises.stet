@@ -2,29 +2,72 @@
 //
 // A rule may start years after its plan is adopted. A pupil whom that plan would have left at the
 // school until then holds the promise already, or a later plan could void it by moving them first.
+// Nor does repeating a grade void it, whether that's before the rule starts or after.
 import json { Json }
 import ./outlines { Outline, School, StayRule }
-import ./pupils { Pupil }
+import ./pupils { Enrollment, Pupil }
 import ./terms { Grade, SchoolId }
-import ./timelines { default_range, Home }
+import ./timelines { default_range, Home, is_default }
 
 // Some plan has promised the pupil their present school as of the year `first`, and in the year
 // `last` they still won't be past that school's last grade.
 pub spec fn is_promised(home: Home, pupil: Pupil, first: Int, last: Int) -> Bool {
+  opaque
   any at in 0..home.timeline.layers.size {
     any rule in home.timeline.layers[at].outline.stay_rules {
-      pupil.enrolled is some(enrolled)
-        and enrolled.school == rule.school
-        and enrolled.since < rule.start_year
-        and rule.grades.first
-          <= rule.start_year
-            - pupil.kindergarten_year
-            + enrolled.repeated.count(year => year > rule.start_year)
-          <= rule.grades.last
-        and every year in first..rule.start_year { was_default(home, at, rule.school, pupil, year) }
+      is_covered_by(home, at, rule, pupil, first)
         and home.timeline.layers[at].outline.school(rule.school) is some(school)
         and last - pupil.kindergarten_year <= school.grades.last
     }
+  }
+}
+
+// A rule of the plan at `at` covers the pupil as of the year `first`. The grades that they've
+// repeated since it started never count against them. Those that they repeated before then needn't
+// either, if they were already at the school and the plan had been announced.
+spec fn is_covered_by(home: Home, at: Size, rule: StayRule, pupil: Pupil, first: Int) -> Bool {
+  enrolled = pupil.enrolled else return false
+  layer = home.timeline.layers.get(at) else return false
+  least = repeats_after(enrolled, rule.start_year)
+  most = repeats_after(enrolled, max(enrolled.since, layer.announced_in))
+  enrolled.school == rule.school
+    and enrolled.since < rule.start_year
+    and any held_back in least..=most {
+      is_on_course(home, at, rule, pupil.kindergarten_year - held_back, first)
+    }
+}
+
+spec fn repeats_after(enrolled: Enrollment, year: Int) -> Int {
+  enrolled.repeated.count(repeated => repeated > year)
+}
+
+// A child who moved up every year would enter one of the rule's grades as it starts, and would have
+// its school by default from `first` until then, as things stood when its plan was adopted.
+spec fn is_on_course(
+  home: Home,
+  at: Size,
+  rule: StayRule,
+  kindergarten_year: Int,
+  first: Int,
+) -> Bool {
+  at < home.timeline.layers.size
+    and rule.grades.first <= rule.start_year - kindergarten_year <= rule.grades.last
+    and every year in first..rule.start_year {
+      is_default(
+        home.timeline.layers[..at + 1],
+        home.number,
+        year - kindergarten_year,
+        year,
+        rule.school,
+      )
+    }
+}
+
+// A promise that's held in one year is held in each later one, until the pupil finishes the school.
+pub proof fn promise_lasts(home: Home, pupil: Pupil, first: Int, last: Int, year: Int, until: Int) {
+  about is_promised(home, pupil, first, last), is_promised(home, pupil, year, until)
+  claim if is_promised(home, pupil, first, last) and first <= year and until <= last {
+    is_promised(home, pupil, year, until)
   }
 }
 
@@ -50,10 +93,7 @@ pub fn promised_through(home: Home, pupil: Pupil, year: Int) -> Grade? {
 
   for at, layer in home.timeline.layers {
     for rule in layer.outline.stay_rules {
-      if not (is_about(rule, pupil) and would_last_until_start(home, at, rule, pupil, year)) {
-        continue
-      }
-
+      if not covers(home, at, rule, pupil, year) { continue }
       school = layer.outline.school(rule.school) else panic("an outline has its rules' schools")
       if pupil.grade(year) <= school.grades.last { return school.grades.last }
     }
@@ -62,32 +102,39 @@ pub fn promised_through(home: Home, pupil: Pupil, year: Int) -> Grade? {
   none
 }
 
-fn is_about(rule: StayRule, pupil: Pupil) -> Bool {
+fn covers(home: Home, at: Size, rule: StayRule, pupil: Pupil, first: Int) -> Bool {
+  claim result == is_covered_by(home, at, rule, pupil, first)
+
   enrolled = pupil.enrolled else return false
   if enrolled.since >= rule.start_year or enrolled.school != rule.school { return false }
 
-  // A pupil who has been held back since was that much further on when the rule started.
-  held_back = enrolled.repeated.count(year => year > rule.start_year)
-  rule.grades.has(pupil.grade(rule.start_year) + held_back)
+  told_from = max(enrolled.since, home.timeline.layers[at].announced_in)
+  least = enrolled.repeated.count(year => year > rule.start_year)
+  most = enrolled.repeated.count(year => year > told_from)
+  for held_back in least..most + 1 {
+    if would_reach_start(home, at, rule, pupil.kindergarten_year - held_back, first) { return true }
+  }
+
+  false
 }
 
-fn would_last_until_start(home: Home, at: Size, rule: StayRule, pupil: Pupil, first: Int) -> Bool {
-  claim result
-    == every year in first..rule.start_year { was_default(home, at, rule.school, pupil, year) }
+fn would_reach_start(
+  home: Home,
+  at: Size,
+  rule: StayRule,
+  kindergarten_year: Int,
+  first: Int,
+) -> Bool {
+  claim result == is_on_course(home, at, rule, kindergarten_year, first)
 
+  if not rule.grades.has(rule.start_year - kindergarten_year) { return false }
+  layers = home.timeline.layers[..at + 1]
   for year in first..rule.start_year {
-    if not was_default(home, at, rule.school, pupil, year) { return false }
+    range = default_range(layers, home.number, year - kindergarten_year, year) else return false
+    if range.school != rule.school { return false }
   }
 
   true
-}
-
-// Whether `school` was to be the pupil's default in `year`, just after the plan at `at` was
-// adopted.
-fn was_default(home: Home, at: Size, school: Str, pupil: Pupil, year: Int) -> Bool {
-  default_range(home.timeline.layers.first_items(at + 1), home.number, pupil.grade(year), year)
-      is some(range)
-    and range.school == school
 }
 
 // A promise that a new plan couldn't keep. It binds the district through the year `last_year`.

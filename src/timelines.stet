@@ -1,11 +1,11 @@
 // What a series of plans says about one street, year by year.
 import ./coverage { has_one_school, is_covered }
 import ./outlines { Outline, School }
-import ./streets { Range, Street }
+import ./streets { is_only_one_in_force, Range, Street }
 import ./terms { HouseNumber, SchoolId }
 
 // One plan. `street` is none if the plan doesn't have this street.
-pub data Layer { plan_id: Text, outline: Frozen<Outline>, street: Street? }
+pub data Layer { plan_id: Text, outline: Frozen<Outline>, announced_in: Int, street: Street? }
 
 pub fn Layer.lists(self, number: HouseNumber) -> Bool {
   @street is some(street) and street.numbers.has(number)
@@ -20,18 +20,47 @@ pub fn Timeline.in_force(self, year: Int) -> read Layer? { in_force(@layers, yea
 fn in_force(layers: [Layer], year: Int) -> read Layer? {
   claim (result is none) == every layer in layers { layer.outline.first_year > year }
   claim if result is some(found) {
-    any at in 0..layers.size {
-      layers[at] == found
-        and found.outline.first_year <= year
-        and every later in at + 1..layers.size { layers[later].outline.first_year > year }
-    }
+    any at in 0..layers.size { layers[at] == found and is_plan_in_force(layers, at, year) }
   }
 
   layers.last_where(layer => layer.outline.first_year <= year)
 }
 
+// The plan at `at` has started, and none of the later ones has.
+pub spec fn is_plan_in_force(layers: [Layer], at: Int, year: Int) -> Bool {
+  0 <= at < layers.size
+    and layers[at].outline.first_year <= year
+    and every later in at + 1..layers.size { layers[later].outline.first_year > year }
+}
+
+// The plan in force lists the address and has the grade, and its one range for them names `school`.
+pub spec fn is_default(
+  layers: [Layer],
+  number: HouseNumber,
+  grade: Int,
+  year: Int,
+  school: Str,
+) -> Bool {
+  opaque
+  any at in 0..layers.size {
+    is_plan_in_force(layers, at, year)
+      and layers[at].outline.grades.first <= grade <= layers[at].outline.grades.last
+      and layers[at].street is some(street)
+      and street.numbers.has(number)
+      and any i in 0..street.ranges.size {
+        is_only_one_in_force(street.ranges, i, number, grade, year)
+          and street.ranges[i].school == school
+      }
+  }
+}
+
 // Pass just the first few layers to learn what the answer was before the others were adopted.
 pub fn default_range(layers: [Layer], number: HouseNumber, grade: Int, year: Int) -> read Range? {
+  claim every school: SchoolId {
+    is_default(layers, number, grade, year, school)
+      == (result is some(range) and range.school == school)
+  }
+
   // A plan with no faults has a school for each of its addresses and grades, in each of its years.
   claim if in_force(layers, year) is some(plan)
       and plan.street is some(listed)

@@ -1,10 +1,12 @@
 // What a parent is told: each child's school for each coming year, and the reason for any move.
+part proofs/forecasts
+
 import json { Json }
 import ./placement { Basis }
-import ./promises { promised_through }
+import ./promises { is_promised, is_promised_through, promised_through }
 import ./pupils { Pupil }
 import ./terms { Grade, SchoolId }
-import ./timelines { Home }
+import ./timelines { Home, is_default }
 
 pub table Reason       | sentence: Str {
   finished_school      | "Your child has finished that school's last grade."
@@ -36,27 +38,153 @@ pub data SchoolYear is Json {
 
 pub data Forecast is Json { years: List<SchoolYear> }
 
+// The forecast has the child at `school` in that year and grade, and says that they may stay at
+// least through `last_grade`.
+pub spec fn Forecast.shows_stay(
+  self,
+  year: Int,
+  grade: Int,
+  school: SchoolId?,
+  last_grade: Int,
+) -> Bool {
+  opaque
+  any shown in @years {
+    shown.year == year
+      and shown.grade == grade
+      and shown.school is not none
+      and shown.school == school
+      and shown.basis is some(:area | :right_to_stay)
+      and shown.may_stay_through_grade is some(through)
+      and through >= last_grade
+  }
+}
+
+pub spec fn Forecast.shows_school(self, year: Int, school: SchoolId) -> Bool {
+  any shown in @years { shown.year == year and shown.school == school }
+}
+
+// Once it says that the child may stay through a grade, it has each year until then, at that
+// school.
+pub spec fn Forecast.keeps_to(self, told: SchoolYear) -> Bool {
+  last_grade = told.may_stay_through_grade else return true
+  every grade in told.grade..=last_grade {
+    @shows_stay(told.year + grade - told.grade, grade, told.school, last_grade)
+  }
+}
+
+// It shows each promise that the pupil holds in the year `first`.
+pub spec fn Forecast.misses_no_promise(self, home: Home, pupil: Pupil, first: Int) -> Bool {
+  every last_grade: Grade {
+    if is_promised(home, pupil, first, pupil.kindergarten_year + last_grade) {
+      every grade in first - pupil.kindergarten_year..=last_grade {
+        @shows_stay(pupil.kindergarten_year + grade, grade, pupil.school(), last_grade)
+      }
+    }
+  }
+}
+
+// Until the pupil first moves, each promise that it shows is one that they hold.
+pub spec fn Forecast.invents_no_promise(self, home: Home, pupil: Pupil, first: Int) -> Bool {
+  every told in @years {
+    if told.may_stay_through_grade is some(last_grade)
+        and pupil.school() is some(school)
+        and every year in first..=told.year { @shows_school(year, school) } {
+      is_promised(home, pupil, told.year, pupil.kindergarten_year + last_grade)
+    }
+  }
+}
+
+spec fn is_in_order(years: [SchoolYear]) -> Bool {
+  every j in 0..years.size {
+    every i in 0..j { years[i].year < years[j].year }
+  }
+}
+
+// A year has a move just if its school isn't the one of the year before, which the move names.
+spec fn explains_moves(years: [SchoolYear]) -> Bool {
+  every at in 1..years.size { explains_move(years[at - 1], years[at]) }
+}
+
+spec fn explains_move(earlier: SchoolYear, later: SchoolYear) -> Bool {
+  has_moved =
+    later.year == earlier.year + 1 and later.school is not none and later.school != earlier.school
+  later.move?.from == if has_moved { earlier.school } else { none }
+}
+
+spec fn has_true_default(shown: SchoolYear, home: Home) -> Bool {
+  opaque
+  every school: SchoolId {
+    (shown.default_school == school)
+      == is_default(home.timeline.layers, home.number, shown.grade, shown.year, school)
+  }
+}
+
+// All that's proved of a pupil's forecast from the year `first`.
+pub spec fn Forecast.is_right_for(self, home: Home, pupil: Pupil, first: Int) -> Bool {
+  opaque
+  @misses_no_promise(home, pupil, first)
+    and @invents_no_promise(home, pupil, first)
+    and is_in_order(@years)
+    and explains_moves(@years)
+    and every shown in @years { @keeps_to(shown) and has_true_default(shown, home) }
+}
+
 // Returns a forecast for each pupil, from `first` until they leave the district's last grade.
 pub fn forecast(home: Home, family: [Pupil], first: Int) -> List<Forecast> {
+  claim result.size == family.size
+    and every i in 0..family.size { result[i].is_right_for(home, family[i], first) }
+
   last = family.map(pupil => pupil.kindergarten_year + 12).max() else first
   families = placement.follow(home, family, first, last)
-  List.filled_by(family.size, child => {
-    var years = List<SchoolYear>()
-    for at, pupils in families {
-      var year = describe(home, pupils, child, first + at)
-      if year.school is none and not home.timeline.is_school_age(year.grade, year.year) { continue }
-      if years.last() is some(earlier) and earlier.year == year.year - 1 {
-        year.move = move_between(home, earlier, year)
-      }
+  prove every pupil in family { pupil.kindergarten_year + 12 <= last }
+  var found = List<Forecast>()
+  for child, pupil in family {
+    invariant found.size == child
+      and every i in 0..child { found[i].is_right_for(home, family[i], first) }
 
-      years.push(year)
+    one = write_up(home, families, child, first)
+    spec course = course_of(families, child)
+    prove is_course(course, home, pupil, first)
+    proof account_is_right(one, course, home, pupil, first)
+    found.push(one)
+  }
+
+  found
+}
+
+fn write_up(home: Home, families: [List<Pupil>], child: Size, first: Int) -> Forecast {
+  proved require every pupils in families { child < pupils.size }
+  claim is_account_of(result.years, course_of(families, child), home, first)
+  claim is_in_order(result.years) and explains_moves(result.years)
+
+  spec course = course_of(families, child)
+  var years = List<SchoolYear>()
+  for at, pupils in families {
+    invariant every shown in years {
+      first <= shown.year < first + at and describes(shown, home, course[shown.year - first])
     }
 
-    Forecast { years }
-  })
+    invariant every i in 0..at {
+      if course[i].enrolled is not none { has_year(years, first + i) }
+    }
+
+    invariant is_in_order(years) and explains_moves(years)
+
+    var year = describe(home, pupils, child, first + at)
+    if year.school is none and not home.timeline.is_school_age(year.grade, year.year) { continue }
+    if years.last() is some(earlier) and earlier.year == year.year - 1 {
+      year.move = move_between(home, earlier, year)
+    }
+
+    years.push(year)
+  }
+
+  Forecast { years }
 }
 
 fn describe(home: Home, family: [Pupil], child: Size, year: Int) -> SchoolYear {
+  claim result.year == year and result.move is none and describes(result, home, family[child])
+
   pupil = family[child]
   grade = pupil.grade(year)
   school = pupil.school()
@@ -76,6 +204,7 @@ fn describe(home: Home, family: [Pupil], child: Size, year: Int) -> SchoolYear {
 fn move_between(home: Home, earlier: SchoolYear, later: SchoolYear) -> Move? {
   claim (result is not none)
     == (earlier.school is not none and later.school is not none and earlier.school != later.school)
+  claim if result is some(move) { earlier.school == move.from }
 
   (left, joined) = (try earlier.school, try later.school)
   if left == joined { return none }

@@ -217,3 +217,17 @@ test "repeating a grade gives no promise to a pupil who never had one" {
 test "a pupil who repeats their way into a rule's grades is covered by it" {
   expect after_repeating(late_promise(2029), 4, 2028, 2023, [2028]) == "oak oak"
 }
+
+test "a pupil who holds two promises is told of the longer one" {
+  // The first would have run out after 2029, had the pupil not repeated a grade.
+  var longer = outline_with_promise(2030, grades(5, 6))
+  longer.schools[0].grades = grades(0, 6)
+  timeline = timeline_of([redraw(), (longer, redraw().1)])
+  repeater = Child {
+    grade: 5,
+    enrolled: Enrollment { school: "oak", since: 2024, repeated: [2028] },
+  }
+
+  years = forecast(Home { timeline, number: 1 }, [repeater.pupil(2030)], 2030)[0].years
+  expect years.map(year => year.may_stay_through_grade) == [6, 6, none, none]
+}

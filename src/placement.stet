@@ -25,6 +25,16 @@ pub fn follow(home: Home, family: [Pupil], first: Int, last: Int) -> List<List<P
     if family[i].enrolled is not none { result[0][i] == family[i] }
   }
 
+  // A pupil keeps their age, and their enrollment for as long as they keep their school.
+  claim every i in 0..family.size {
+    every now in 0..result.size {
+      result[now][i].kindergarten_year == family[i].kindergarten_year
+        and if every earlier in 0..=now { result[earlier][i].school() == family[i].school() } {
+          result[now][i] == family[i]
+        }
+    }
+  }
+
   anchors = promised_schools(home, family, first)
   var years: List<List<Pupil>> = [
     family.map(pupil => if pupil.enrolled is none {
@@ -46,6 +56,15 @@ pub fn follow(home: Home, family: [Pupil], first: Int, last: Int) -> List<List<P
       }
     }
 
+    invariant every i in 0..family.size {
+      every now in 0..years.size {
+        years[now][i].kindergarten_year == family[i].kindergarten_year
+          and if every earlier in 0..=now { years[earlier][i].school() == family[i].school() } {
+            years[now][i] == family[i]
+          }
+      }
+    }
+
     years.push(place_all(home, years[years.size - 1], year))
   }
 
@@ -54,7 +73,10 @@ pub fn follow(home: Home, family: [Pupil], first: Int, last: Int) -> List<List<P
 
 fn place_all(home: Home, family: [Pupil], year: Int) -> List<Pupil> {
   claim result.size == family.size and every i in 0..family.size {
-    if is_promised(home, family[i], year, year) { result[i] == family[i] }
+    result[i].kindergarten_year == family[i].kindergarten_year
+      and if is_promised(home, family[i], year, year) or result[i].school() == family[i].school() {
+        result[i] == family[i]
+      }
   }
 
   anchors = promised_schools(home, family, year)

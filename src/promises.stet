@@ -14,11 +14,28 @@ import ./timelines { default_range, Home, is_default }
 pub spec fn is_promised(home: Home, pupil: Pupil, first: Int, last: Int) -> Bool {
   opaque
   any at in 0..home.timeline.layers.size {
-    any rule in home.timeline.layers[at].outline.stay_rules {
-      is_covered_by(home, at, rule, pupil, first)
-        and home.timeline.layers[at].outline.school(rule.school) is some(school)
-        and last - pupil.kindergarten_year <= school.grades.last
+    any grade: Grade {
+      promises(home, at, pupil, first, grade) and last - pupil.kindergarten_year <= grade
     }
+  }
+}
+
+// `through` is the highest grade that the pupil is promised as of `year`, or none if there's none.
+pub spec fn is_promised_through(home: Home, pupil: Pupil, year: Int, through: Grade?) -> Bool {
+  grade = through else return not is_promised(home, pupil, year, year)
+  last = pupil.kindergarten_year + grade
+  year <= last
+    and is_promised(home, pupil, year, last)
+    and not is_promised(home, pupil, year, last + 1)
+}
+
+// The plan at `at` has a rule that covers the pupil, for a school that ends with `last_grade`.
+spec fn promises(home: Home, at: Size, pupil: Pupil, first: Int, last_grade: Grade) -> Bool {
+  layer = home.timeline.layers.get(at) else return false
+  any rule in layer.outline.stay_rules {
+    is_covered_by(home, at, rule, pupil, first)
+      and layer.outline.school(rule.school) is some(school)
+      and school.grades.last == last_grade
   }
 }
 
@@ -86,17 +103,30 @@ pub proof fn later_plans_keep_promises(
   claim if is_promised(before, pupil, first, last) { is_promised(after, pupil, first, last) }
 }
 
-// Returns the grade through which the pupil may stay where they are, if they hold that right in
-// `year`.
+// Returns the highest grade through which the pupil may stay where they are, if they hold that
+// right in `year`.
 pub fn promised_through(home: Home, pupil: Pupil, year: Int) -> Grade? {
   claim (result is not none) == is_promised(home, pupil, year, year)
+  claim is_promised_through(home, pupil, year, result)
 
-  for at, layer in home.timeline.layers {
-    for rule in layer.outline.stay_rules {
-      if not covers(home, at, rule, pupil, year) { continue }
-      school = layer.outline.school(rule.school) else panic("an outline has its rules' schools")
-      if pupil.grade(year) <= school.grades.last { return school.grades.last }
-    }
+  var through: Grade? = none
+  for at in 0..home.timeline.layers.size {
+    last_grade = promised_by(home, at, pupil, year) else continue
+    if pupil.grade(year) <= last_grade { through = max(last_grade, through else last_grade) }
+  }
+
+  through
+}
+
+// The last grade of the pupil's school in the plan at `at`, if one of its rules covers them.
+fn promised_by(home: Home, at: Size, pupil: Pupil, year: Int) -> Grade? {
+  claim every grade: Grade { (result == grade) == promises(home, at, pupil, year, grade) }
+
+  outline = home.timeline.layers[at].outline
+  for rule in outline.stay_rules {
+    if not covers(home, at, rule, pupil, year) { continue }
+    school = outline.school(rule.school) else panic("an outline has its rules' schools")
+    return school.grades.last
   }
 
   none

@@ -1,11 +1,15 @@
+import json
 import server/scenarios { anonymous, day, move_clock, Reply }
+import ./answers { Family }
 import ./examples {
   child, enrolled, grades, main_street, odd_side_to_elm, outline_for, outline_with_promise,
+  range_to,
 }
 import ./outlines { Outline }
 import ./pupils { Child, Enrollment }
 import ./scenes { decide, draft, hire, make_official, with_server }
-import ./streets { Range }
+import ./streets { Range, Street }
+import ./terms { HouseNumber, Year }
 
 with scenarios
 
@@ -168,5 +172,47 @@ test "a plan's promises date from its adoption, however much later it starts" {
         expect reply.text_at("children.0.years.2.school") == school
       }
     }
+  })
+}
+
+// Every official reply about the numbers 1 and 5, including the refusals.
+fn official_replies() -> List<Text> {
+  var replies = List<Reply>()
+  for number in [HouseNumber(1), 5] {
+    for year in 2025..=2028 {
+      replies.push(anonymous().get("/official/schools?street=Main+St&number={number}&year={year}"))
+    }
+
+    replies.push(ask("/official", [enrolled(3, "oak", 2023), child(-1)], number))
+    replies.push(ask("/official", [enrolled(3, "ash", 2023)], number))
+  }
+
+  replies.map(reply => "{reply.status()} {reply.body}")
+}
+
+test "no official reply or refusal changes as a plan is drafted, proposed and withdrawn" {
+  with_server(() => {
+    bea = hire("bea", "board")
+    _ = make_official(bea, outline_for(2026), main_street())
+    before = official_replies()
+
+    // It makes a promise, opens a school, moves the street there, and trades number 1 for 5.
+    var outline = outline_with_promise(2027, grades(3, 5))
+    outline.schools[1].id = "ash"
+    street = Street {
+      ..main_street([range_to("ash", grades(0, 5), 2027)]),
+      numbers: [2, 3, 4, 5],
+      retired: [1],
+    }
+
+    id = draft(bea, outline, street)
+    expect official_replies() == before
+    expect decide(bea, "propose", id).status() == 200
+    expect official_replies() == before
+    expect bea.post("/plans/{id}/withdraw", "").status() == 200
+    expect official_replies() == before
+
+    _ = make_official(bea, outline, street)
+    expect official_replies() != before
   })
 }

@@ -35,7 +35,7 @@ fn adopt(board: Board, request: Request, id: Str, decision: Decision) -> Respons
   database.write(request, board.caller, (state, tx) => {
     access.require_board(tx)
     plan = release(edit state, id, decision.revision, :final, tx.now)
-    streets = state.streets.all().under(id).to_list().map((((_, key), street)) => (key, street))
+    streets = state.streets_of(id)
     state.official.add(Edition(id, plan.outline, tx.now), streets)
     http.json_of(200, Decided { id, status: :final })
   })

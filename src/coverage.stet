@@ -28,6 +28,7 @@ pub fn Faults.is_empty(self) -> Bool {
 // Each listed address has exactly one range in force for each grade, in every year from the plan's
 // first, and that range's school teaches the grade.
 pub spec fn is_covered(street: Street, outline: Outline) -> Bool {
+  opaque
   every number in street.numbers {
     every grade: Int, year: Int {
       if outline.grades.first <= grade <= outline.grades.last and year >= outline.first_year {

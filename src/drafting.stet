@@ -62,12 +62,15 @@ data Source is http.Query { streets_from: Text? }
 fn create(planner: Staff<Text>, request: Request, source: Source, outline: Outline) -> Response {
   refuse_mistake(outline)
   database.write(request, planner, (state, tx) => {
+    spec was_valid = state.is_valid()
     id = tx.new_id()
     plan = Plan { outline }
     state.plans.insert(id, plan)
     if source.streets_from is some(original) {
       if not state.plans.has(original) { fail error.not_found("There's no such plan to copy.") }
-      for ((_, key), street) in state.streets.all().under(original).to_list() {
+      for (key, street) in state.streets_of(original) {
+        invariant state.plans.row(id)?.status == :draft and if was_valid { state.is_valid() }
+
         set_street(edit state, id, key, street)
       }
     }

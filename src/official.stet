@@ -1,6 +1,7 @@
 // The plans that the board has adopted. Each is copied here, so that an official answer can be
 // worked out with no access to drafts or proposals.
 import server/store
+import ./coverage { is_covered }
 import ./outlines { Outline }
 import ./promises { BrokenPromise }
 import ./streets { Street }
@@ -35,10 +36,44 @@ pub Official is store.Tables
 
 pub fn Official.new() -> Official { Official {} }
 
+// Each street belongs to an edition, which gives each of its addresses exactly one school.
+pub spec fn Official.is_valid(self) -> Bool {
+  every position: Int, key: Text {
+    if @streets.row((position, key)) is some(street) {
+      @editions.row(position) is some(edition) and is_covered(street, edition.outline.value)
+    }
+  }
+}
+
 pub fn Official.add(edit self, take edition: Edition, take streets: List<(Text, Street)>) {
+  spec added = (old self).editions.count_in(:all)
+  claim (old self).editions.row(added) is none and @editions.row(added) == old edition
+  claim @editions.differs_only_at(old @editions, added) and @streets.has_same_origin(old @streets)
+  claim every (key, street) in old streets {
+    @streets.row((added, key)) == street and (old self).streets.row((added, key)) is none
+  }
+
+  claim every at: Int, key: Text {
+    @streets.row((at, key)) == (old self).streets.row((at, key))
+      or (at == added and any copied in old streets { copied.0 == key })
+  }
+
   position = @editions.size()
   @editions.insert(position, edition)
-  for (key, street) in take streets { @streets.insert((position, key), street) }
+  for done, (key, street) in take streets {
+    invariant @streets.has_same_origin(old @streets)
+    invariant every i in 0..done {
+      @streets.row((position, (old streets)[i].0)) == (old streets)[i].1
+        and (old self).streets.row((position, (old streets)[i].0)) is none
+    }
+
+    invariant every at: Int, other: Text {
+      @streets.row((at, other)) == (old self).streets.row((at, other))
+        or (at == position and any i in 0..done { (old streets)[i].0 == other })
+    }
+
+    @streets.insert((position, key), street)
+  }
 }
 
 pub fn Official.timeline(self, street_key: Str) -> Timeline {

@@ -29,8 +29,19 @@ pub data Review is Json {
 const enough_faults = 1_000
 
 pub fn review(state: State, id: Str, plan: Plan, now: Moment) -> Review {
+  claim if result.is_ready { state.has_no_faults(id, plan.outline) }
+
   var streets = List<StreetFaults>(), fault_count = 0, is_cut_short = false
   for row in state.streets.all().under(id) {
+    invariant streets.is_empty() == (fault_count == 0) and fault_count >= 0
+    invariant if streets.is_empty() {
+      every key: Text {
+        if state.streets.row((id, key)) is some(seen) and not _rest.rows_left().has((id, key)) {
+          coverage.is_covered(seen, plan.outline)
+        }
+      }
+    }
+
     if fault_count >= enough_faults {
       is_cut_short = true
       break

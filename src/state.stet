@@ -39,6 +39,62 @@ pub type State {
 
 pub State is store.Tables
 
+// A plan's streets, each with its key.
+pub fn State.streets_of(self, id: Str) -> List<(Text, Street)> {
+  claim every (key, street) in result { @streets.row((id, key)) == street }
+  claim every key: Text {
+    @streets.row((id, key)) is none or any found in result { found.0 == key }
+  }
+
+  @streets.all().under(id).to_list().map((((_, key), street)) => (key, street))
+}
+
+// What every change is proved to keep true. Nothing checks it as the server runs.
+pub spec fn State.is_valid(self) -> Bool {
+  @official.is_valid() and every id: Text {
+    if @plans.row(id) is some(plan) and plan.status is not :draft {
+      @has_no_faults(id, plan.outline)
+    }
+  }
+}
+
+pub proof fn new_state_is_valid() { claim State {}.is_valid() }
+
+pub spec fn State.has_no_faults(self, id: Text, outline: Outline) -> Bool {
+  every key: Text {
+    if @streets.row((id, key)) is some(street) { coverage.is_covered(street, outline) }
+  }
+}
+
+// Each edition that's new since `before` has its plan's outline, and just its plan's streets.
+spec fn State.has_true_copies(self, before: State) -> Bool {
+  every position: Int {
+    if @official.editions.row(position) is some(edition)
+        and before.official.editions.row(position) is none {
+      @plans.row(edition.plan_id)?.outline == edition.outline.value and every key: Text {
+        @official.streets.row((position, key)) == @streets.row((edition.plan_id, key))
+      }
+    }
+  }
+}
+
+spec fn State.keeps_released_streets(self, before: State) -> Bool {
+  every id: Text, key: Text {
+    if before.plans.row(id) is some(plan) and plan.status is not :draft {
+      @streets.row((id, key)) == before.streets.row((id, key))
+    }
+  }
+}
+
+// A plan that has become final since `before` is the newest edition.
+spec fn State.publishes_what_is_adopted(self, before: State) -> Bool {
+  every id: Text {
+    if @plans.row(id)?.status == :final and before.plans.row(id)?.status != :final {
+      @official.editions.row(before.official.editions.size())?.plan_id == id
+    }
+  }
+}
+
 fn State.covers_every_street(self, id: Str, outline: Outline) -> Bool {
   for row in @streets.all().under(id) {
     if not coverage.faults(row.value(), outline).is_empty() { return false }
@@ -136,7 +192,9 @@ pub State is saved_state.Stored {
       },
     )
 
-    tx.guard_rule("an adopted plan has room for every pupil who may stay", keeps_promises)
+    kept_promises =
+      tx.keeps_rule("an adopted plan has room for every pupil who may stay", keeps_promises)
+    proved require kept_promises
 
     is_consistent =
       plans.all_changes(before.plans, (_, _, new_plan) => new_plan?.outline.mistake() is none)
@@ -167,5 +225,12 @@ pub State is saved_state.Stored {
       within_quota,
       message: "There are too many plans. Delete a draft.",
     )
+
+    if not tx.skips_proof {
+      proved require if before.is_valid() { after.is_valid() }
+      proved require if before.is_valid() { after.has_true_copies(before) }
+      proved require after.keeps_released_streets(before)
+      proved require after.publishes_what_is_adopted(before)
+    }
   }
 }

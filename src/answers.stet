@@ -11,13 +11,47 @@ import ./pupils { Children }
 import ./state { State }
 import ./streets { street_key }
 import ./terms { HouseNumber, Name, SchoolId, Year, school_year }
-import ./timelines { Home, Timeline }
+import ./timelines { Home, is_default, is_plan_in_force, Timeline }
 
 pub data Address is http.Query { street: Name, number: HouseNumber, year: Year? }
 pub data GradeSchool is Json { grade: Int, school: SchoolId, school_name: Text }
 pub data Schools is Json { is_official: Bool, year: Int, plan: Text, grades: List<GradeSchool> }
 
+// It has each grade of the plan in force, once and in order, with the address's default school.
+pub spec fn is_complete(
+  grades: [GradeSchool],
+  timeline: Timeline,
+  number: HouseNumber,
+  year: Int,
+) -> Bool {
+  opaque
+  any at in 0..timeline.layers.size {
+    is_plan_in_force(timeline.layers, at, year)
+      and grades.size
+        == timeline.layers[at].outline.grades.last - timeline.layers[at].outline.grades.first + 1
+      and every i, shown in grades {
+        shown.grade == timeline.layers[at].outline.grades.first + i
+          and is_default(timeline.layers, number, shown.grade, year, shown.school)
+      }
+  }
+}
+
+pub spec fn is_listed(timeline: Timeline, number: HouseNumber, year: Int) -> Bool {
+  any at in 0..timeline.layers.size {
+    is_plan_in_force(timeline.layers, at, year)
+      and timeline.layers[at].street is some(street)
+      and street.numbers.has(number)
+  }
+}
+
 pub fn official_schools(official: Official, address: Address, now: Moment) -> Schools {
+  spec plans = official.timeline(street_key(address.street))
+  spec year = address.year else school_year(now)
+  claim if official.is_valid() { succeeds == is_listed(plans, address.number, year) }
+  claim if succeeds and official.is_valid() {
+    result.year == year and is_complete(result.grades, plans, address.number, year)
+  }
+
   timeline = official.timeline(street_key(address.street))
   schools(timeline, address.number, address.year else school_year(now), is_official: true)
 }
@@ -29,6 +63,12 @@ pub fn preview_schools(
   address: Address,
   now: Moment,
 ) -> Schools {
+  claim if succeeds and viewer is :public and state.is_valid() {
+    any Preview.timeline returned plans {
+      is_complete(result.grades, plans, address.number, result.year)
+    }
+  }
+
   preview = Preview(state, viewer, id, now)
   timeline = preview.timeline(state, street_key(address.street))
   schools(timeline, address.number, address.year else school_year(now), preview.is_official())
@@ -39,18 +79,46 @@ fn not_listed() -> error.Error {
 }
 
 fn schools(timeline: Timeline, number: HouseNumber, year: Int, is_official: Bool) -> Schools {
+  claim if timeline.has_no_faults() { succeeds == is_listed(timeline, number, year) }
+  claim if succeeds and timeline.has_no_faults() {
+    result.year == year and is_complete(result.grades, timeline, number, year)
+  }
+
   layer = timeline.in_force(year) else fail not_listed()
   if not layer.lists(number) { fail not_listed() }
 
-  // Only a draft can leave a grade without a school.
+  grades = grade_schools(Home { timeline, number }, year)
+  if is_official and grades.size <= layer.outline.grades.last - layer.outline.grades.first {
+    // Only a damaged record gets here, and an error is better than an answer that looks whole.
+    fail error.other("an official plan leaves a grade without a school")
+  }
+
+  Schools { is_official, year, plan: layer.plan_id, grades }
+}
+
+// Leaves out a grade that has no school, as one of a draft's may not.
+fn grade_schools(home: Home, year: Int) -> List<GradeSchool> {
+  claim if home.timeline.has_no_faults() and is_listed(home.timeline, home.number, year) {
+    is_complete(result, home.timeline, home.number, year)
+  }
+
+  layer = home.timeline.in_force(year) else return []
+  spec is_sound = home.timeline.has_no_faults() and is_listed(home.timeline, home.number, year)
   var grades = List<GradeSchool>()
-  for grade in layer.outline.grades.first..=layer.outline.grades.last {
-    range = Home { timeline, number }.default_range(grade, year) else continue
+  for grade in layer.outline.grades.first..layer.outline.grades.last + 1 {
+    invariant if is_sound {
+      grades.size == grade - layer.outline.grades.first and every i, shown in grades {
+        shown.grade == layer.outline.grades.first + i
+          and is_default(home.timeline.layers, home.number, shown.grade, year, shown.school)
+      }
+    }
+
+    range = home.default_range(grade, year) else continue
     school = layer.outline.school(range.school) else continue
     grades.push(GradeSchool { grade, school: school.id, school_name: school.name })
   }
 
-  Schools { is_official, year, plan: layer.plan_id, grades }
+  grades
 }
 
 // The children are described as they are in `year`. Nothing about them is saved.

@@ -51,7 +51,7 @@ pub spec fn has_one_school(
   }
 }
 
-spec fn is_taught(outline: Outline, id: Str, grade: Int) -> Bool {
+pub spec fn is_taught(outline: Outline, id: Str, grade: Int) -> Bool {
   any school in outline.schools {
     school.id == id and school.grades.first <= grade <= school.grades.last
   }

@@ -77,6 +77,16 @@ pub fn Official.add(edit self, take edition: Edition, take streets: List<(Text, 
 }
 
 pub fn Official.timeline(self, street_key: Str) -> Timeline {
+  claim result.layers.size == @editions.entries().size
+    and every i, (position, edition) in @editions.entries() {
+      result.layers[i].plan_id == edition.plan_id
+        and result.layers[i].outline == edition.outline
+        and result.layers[i].announced_in == edition.announced_in
+        and result.layers[i].street == @streets.row((position, street_key))
+    }
+
+  claim if @is_valid() { result.has_no_faults() }
+
   editions = @editions.all().to_list()
   layers =
     editions.map(((position, edition)) => edition.layer(@streets.get((position, street_key))))

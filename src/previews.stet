@@ -10,6 +10,8 @@ import ./timelines { Timeline }
 pub type Preview { edition: Edition? }
 
 pub fn Preview.new(state: State, viewer: Viewer, plan_id: Str, now: Moment) -> Preview {
+  claim if succeeds and viewer is :public and state.is_valid() { result.has_no_faults(state) }
+
   plan = access.plan(state, viewer, plan_id)
   match plan.status {
     :withdrawn => fail error.new(410, "The board withdrew this proposal.", code: "withdrawn")
@@ -18,9 +20,16 @@ pub fn Preview.new(state: State, viewer: Viewer, plan_id: Str, now: Moment) -> P
   }
 }
 
+pub spec fn Preview.has_no_faults(self, state: State) -> Bool {
+  state.official.is_valid()
+    and if @edition is some(edition) { state.has_no_faults(edition.plan_id, edition.outline.value) }
+}
+
 pub fn Preview.is_official(self) -> Bool { @edition is none }
 
 pub fn Preview.timeline(self, state: State, street_key: Str) -> Timeline {
+  claim if @has_no_faults(state) { result.has_no_faults() }
+
   var timeline = state.official.timeline(street_key)
   if @edition is some(edition) {
     timeline.layers.push(edition.layer(state.streets.get((edition.plan_id, street_key))))

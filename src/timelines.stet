@@ -1,5 +1,5 @@
 // What a series of plans says about one street, year by year.
-import ./coverage { has_one_school, is_covered }
+import ./coverage { has_one_school, is_covered, is_taught }
 import ./outlines { Outline, School }
 import ./streets { is_only_one_in_force, Range, Street }
 import ./terms { HouseNumber, SchoolId }
@@ -13,6 +13,12 @@ pub fn Layer.lists(self, number: HouseNumber) -> Bool {
 
 // The layers are in the order of their adoption. A preview has its proposal as the last one.
 pub data Timeline { layers: List<Layer> }
+
+pub spec fn Timeline.has_no_faults(self) -> Bool {
+  every layer in @layers {
+    if layer.street is some(street) { is_covered(street, layer.outline.value) }
+  }
+}
 
 pub fn Timeline.in_force(self, year: Int) -> read Layer? { in_force(@layers, year) }
 
@@ -66,8 +72,9 @@ pub fn default_range(layers: [Layer], number: HouseNumber, grade: Int, year: Int
       and plan.street is some(listed)
       and is_covered(listed, plan.outline.value) {
     (result is not none)
-      == (listed.numbers.has(number)
-        and plan.outline.grades.first <= grade <= plan.outline.grades.last)
+        == (listed.numbers.has(number)
+          and plan.outline.grades.first <= grade <= plan.outline.grades.last)
+      and if result is some(range) { is_taught(plan.outline.value, range.school, grade) }
   }
 
   layer = try in_force(layers, year)

@@ -1,16 +1,19 @@
 // The replies that tell parents their schools. An official one is worked out from the official
 // record alone, which has no drafts or proposals in it.
+part proofs/answers
+
 import error
 import json { Json }
 import server/http
 import ./access { Viewer }
-import ./forecasts { Forecast }
+import ./forecasts { Forecast, SchoolYear }
 import ./official { Official }
 import ./previews { Preview }
-import ./pupils { Children }
+import ./promises { is_promised }
+import ./pupils { Children, Pupil }
 import ./state { State }
 import ./streets { street_key }
-import ./terms { HouseNumber, Name, SchoolId, Year, school_year }
+import ./terms { Grade, HouseNumber, Name, SchoolId, Year, school_year }
 import ./timelines { Home, is_default, is_plan_in_force, Timeline }
 
 pub data Address is http.Query { street: Name, number: HouseNumber, year: Year? }
@@ -131,7 +134,26 @@ pub data Family is Json {
 
 pub data Forecasts is Json { is_official: Bool, children: List<Forecast> }
 
+pub spec fn are_right(found: [Forecast], timeline: Timeline, family: Family, year: Int) -> Bool {
+  found.size == family.children.size and every i, child in family.children {
+    any pupil: Pupil {
+      pupil.kindergarten_year == year - child.grade
+        and pupil.enrolled == child.enrolled
+        and found[i].is_right_for(Home { timeline, number: family.number }, pupil, year)
+    }
+  }
+}
+
 pub fn official_forecast(official: Official, family: Family, now: Moment) -> Forecasts {
+  claim if succeeds {
+    are_right(
+      result.children,
+      official.timeline(street_key(family.street)),
+      family,
+      family.year else school_year(now),
+    )
+  }
+
   timeline = official.timeline(street_key(family.street))
   children = forecast(timeline, family, family.year else school_year(now))
   Forecasts { is_official: true, children }
@@ -151,6 +173,18 @@ pub fn preview_forecast(
 }
 
 fn forecast(timeline: Timeline, family: Family, year: Int) -> List<Forecast> {
+  claim if succeeds { are_right(result, timeline, family, year) }
+
+  // Any plan will do, so a family isn't refused once its address is retired or its school closes.
+  claim succeeds
+    == ((any layer in timeline.layers { layer.lists(family.number) })
+      and every child in family.children {
+        child.check(year) succeeds
+          and if child.enrolled is some(enrolled) {
+            any layer in timeline.layers { layer.outline.school(enrolled.school) is not none }
+          }
+      })
+
   if not timeline.layers.any(layer => layer.lists(family.number)) { fail not_listed() }
   for child in family.children {
     child.check(year)

@@ -36,18 +36,37 @@ pub Official is store.Tables
 
 pub fn Official.new() -> Official { Official {} }
 
-// Each street belongs to an edition, which gives each of its addresses exactly one school.
+// The editions are numbered with no gaps. Each street belongs to one, which gives each of its
+// addresses exactly one school.
 pub spec fn Official.is_valid(self) -> Bool {
-  every position: Int, key: Text {
-    if @streets.row((position, key)) is some(street) {
-      @editions.row(position) is some(edition) and is_covered(street, edition.outline.value)
+  (every position: Int {
+    @editions.row(position) is none or 0 <= position < @editions.size()
+  })
+    and every position: Int, key: Text {
+      if @streets.row((position, key)) is some(street) {
+        @editions.row(position) is some(edition) and is_covered(street, edition.outline.value)
+      }
+    }
+}
+
+// It has the editions of `earlier`, with their streets as they were, and perhaps more after them.
+pub spec fn Official.extends(self, earlier: Official) -> Bool {
+  earlier.editions.entries().is_prefix_of(@editions.entries()) and every position: Int, key: Text {
+    if earlier.editions.row(position) is not none {
+      @streets.row((position, key)) == earlier.streets.row((position, key))
     }
   }
+}
+
+// So what's proved of each change holds over any number of them.
+pub proof fn extending_is_transitive(first: Official, second: Official, third: Official) {
+  claim if third.extends(second) and second.extends(first) { third.extends(first) }
 }
 
 pub fn Official.add(edit self, take edition: Edition, take streets: List<(Text, Street)>) {
   spec added = (old self).editions.count_in(:all)
   claim (old self).editions.row(added) is none and @editions.row(added) == old edition
+  claim if (old self).is_valid() { @extends(old self) }
   claim @editions.differs_only_at(old @editions, added) and @streets.has_same_origin(old @streets)
   claim every (key, street) in old streets {
     @streets.row((added, key)) == street and (old self).streets.row((added, key)) is none

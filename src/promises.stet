@@ -103,6 +103,48 @@ pub proof fn later_plans_keep_promises(
   claim if is_promised(before, pupil, first, last) { is_promised(after, pupil, first, last) }
 }
 
+// Nor does repeating a grade in each of the years `repeats`, once the plans have been announced.
+pub proof fn repeating_keeps_promises(
+  home: Home,
+  pupil: Pupil,
+  later: Pupil,
+  repeats: [Int],
+  first: Int,
+  last: Int,
+) {
+  require pupil.enrolled is some(was)
+    and later.enrolled is some(now)
+    and now.continues(was, repeats)
+    and every year in repeats {
+      year > was.since and every layer in home.timeline.layers { year > layer.announced_in }
+    }
+
+  require later.kindergarten_year == pupil.kindergarten_year + repeats.size
+
+  claim if is_promised(home, pupil, first, last) {
+    is_promised(home, later, first, last + repeats.size)
+  }
+
+  prove every at: Size, rule: StayRule {
+    if is_covered_by(home, at, rule, pupil, first) { is_covered_by(home, at, rule, later, first) }
+  } by {
+    if pupil.enrolled is some(was)
+        and later.enrolled is some(now)
+        and home.timeline.layers.get(at) is some(layer) {
+      told_from = max(was.since, layer.announced_in)
+      prove repeats_after(now, told_from) == repeats_after(was, told_from) + repeats.size
+      prove repeats_after(now, rule.start_year)
+        <= repeats_after(was, rule.start_year) + repeats.size
+      prove every held_back in repeats_after(was, rule.start_year)..=repeats_after(was, told_from) {
+        if is_on_course(home, at, rule, pupil.kindergarten_year - held_back, first) {
+          is_on_course(home, at, rule, later.kindergarten_year - (held_back + repeats.size), first)
+            and is_covered_by(home, at, rule, later, first)
+        }
+      }
+    }
+  }
+}
+
 // Returns the highest grade through which the pupil may stay where they are, if they hold that
 // right in `year`.
 pub fn promised_through(home: Home, pupil: Pupil, year: Int) -> Grade? {

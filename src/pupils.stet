@@ -15,6 +15,13 @@ pub data Enrollment is Json {
   repeated: RepeatedYears = [],
 }
 
+// It's the same time at the same school as `earlier`, with the years `repeats` added in any order.
+pub spec fn Enrollment.continues(self, earlier: Enrollment, repeats: [Int]) -> Bool {
+  @school == earlier.school
+    and @since == earlier.since
+    and is_permutation(@repeated, earlier.repeated + repeats)
+}
+
 // A child in one particular school year.
 pub data Child is Json { grade: GradeOrYounger, enrolled: Enrollment? = none }
 

@@ -229,6 +229,7 @@ pub State is saved_state.Stored {
     if not tx.skips_proof {
       proved require if before.is_valid() { after.is_valid() }
       proved require if before.is_valid() { after.has_true_copies(before) }
+      proved require if before.is_valid() { official.extends(before.official) }
       proved require after.keeps_released_streets(before)
       proved require after.publishes_what_is_adopted(before)
     }

@@ -1,0 +1,127 @@
+// What a parent was told still holds when they ask again.
+part of answers
+
+// A request to `POST /official/forecast`, the record that it's answered from, and one of its
+// children.
+pub spec data Asking { official: Official, family: Family, now: Moment, child: Size }
+
+spec fn Asking.year(self) -> Int { @family.year else school_year(@now) }
+
+// The second asks about the same child, at the same address and still at the same school. Since the
+// first, the board may have adopted more plans, and the child has repeated a grade in each of the
+// years `repeats`.
+pub spec fn is_asked_again(first: Asking, again: Asking, repeats: [Int]) -> Bool {
+  child = first.family.children.get(first.child) else return false
+  later = again.family.children.get(again.child) else return false
+  again.official.extends(first.official)
+    and again.family.street == first.family.street
+    and again.family.number == first.family.number
+    and later.grade == child.grade + again.year() - first.year() - repeats.size
+    and child.enrolled is some(was)
+    and later.enrolled is some(now)
+    and now.continues(was, repeats)
+    and every year in repeats { year > first.year() }
+}
+
+// The first reply says, in its year `told`, that the child may stay at their present school through
+// `last_grade`. Then the second has them there through that grade, and says the same in each year.
+// - The first isn't about a year before some official plan was announced.
+// - The second is about the year `told`, or a later one.
+pub proof fn what_was_told_still_holds(
+  first: Asking,
+  again: Asking,
+  repeats: [Int],
+  told: SchoolYear,
+  last_grade: Grade,
+) {
+  require is_asked_again(first, again, repeats)
+  require every (_, edition) in first.official.editions.entries() {
+    edition.announced_in <= first.year()
+  }
+
+  require told.may_stay_through_grade == last_grade, told.year <= again.year()
+
+  claim if official_forecast(first.official, first.family, first.now) returns reply
+      and official_forecast(again.official, again.family, again.now) returns second
+      and reply.children[first.child].years.has(told)
+      and first.family.children[first.child].enrolled is some(enrolled)
+      and every year in first.year()..=told.year {
+        reply.children[first.child].shows_school(year, enrolled.school)
+      } {
+    every grade in again.family.children[again.child].grade..=last_grade {
+      second.children[again.child].shows_stay(
+        again.year() + grade - again.family.children[again.child].grade,
+        grade,
+        enrolled.school,
+        last_grade,
+      )
+    }
+  }
+
+  if official_forecast(first.official, first.family, first.now) returns reply
+      and official_forecast(again.official, again.family, again.now) returns second {
+    key = street_key(first.family.street)
+    (earlier, later) = (first.official.timeline(key), again.official.timeline(key))
+    prove earlier.layers.is_prefix_of(later.layers)
+    (was, now) = (first.family.children[first.child], again.family.children[again.child])
+    forecasts_agree(
+      Home { timeline: earlier, number: first.family.number },
+      was.pupil(first.year()),
+      first.year(),
+      reply.children[first.child],
+      Home { timeline: later, number: first.family.number },
+      now.pupil(again.year()),
+      again.year(),
+      second.children[again.child],
+      repeats,
+      told,
+      last_grade,
+    )
+  }
+}
+
+proof fn forecasts_agree(
+  home: Home,
+  pupil: Pupil,
+  year: Int,
+  reply: Forecast,
+  later_home: Home,
+  later: Pupil,
+  later_year: Int,
+  second: Forecast,
+  repeats: [Int],
+  told: SchoolYear,
+  last_grade: Grade,
+) {
+  require reply.is_right_for(home, pupil, year), second.is_right_for(later_home, later, later_year)
+  require later_home.number == home.number,
+    home.timeline.layers.is_prefix_of(later_home.timeline.layers)
+  require pupil.enrolled is some(was)
+    and later.enrolled is some(now)
+    and now.continues(was, repeats)
+    and was.since <= year
+  require later.kindergarten_year == pupil.kindergarten_year + repeats.size
+  require every repeated in repeats { repeated > year }
+  require every layer in home.timeline.layers { layer.announced_in <= year }
+  require told.may_stay_through_grade == last_grade, told.year <= later_year
+
+  claim if reply.years.has(told)
+      and pupil.school() is some(school)
+      and every shown in year..=told.year { reply.shows_school(shown, school) } {
+    every grade in later_year - later.kindergarten_year..=last_grade {
+      second.shows_stay(later.kindergarten_year + grade, grade, school, last_grade)
+    }
+  }
+
+  promises.repeating_keeps_promises(
+    home,
+    pupil,
+    later,
+    repeats,
+    told.year,
+    pupil.kindergarten_year + last_grade,
+  )
+  last = later.kindergarten_year + last_grade
+  promises.later_plans_keep_promises(home, later_home, later, told.year, last)
+  promises.promise_lasts(later_home, later, told.year, last, later_year, last)
+}

@@ -25,6 +25,8 @@ pub fn require_board(tx: Tx) {
 pub type Viewer = public | staff
 
 pub fn viewer_for(visitor: http.IfSignedIn<Text>) -> Viewer {
+  claim if visitor.caller is none { result is :public }
+
   if visitor.caller is some(caller) and caller.role >= Role.planner.rank { :staff } else { :public }
 }
 

@@ -3,13 +3,18 @@ import json
 import tasks
 import server/access_test { Customer }
 import server/request_search
-import server/scenarios { anonymous, Reply }
+import server/scenarios { anonymous, Reply, TestClient }
+import server/two_worlds
 import ./examples {
   child, enrolled, grades, main_street, odd_side_to_elm, outline_for, outline_with_promise,
+  range_to,
 }
+import ./outlines { Outline, School }
 import ./samples { Household, Sample }
-import ./scenes { decide, draft, hire, make_official, signed_in, with_server }
+import ./scenes { decide, draft, hire, make_official, save_street, signed_in, with_server }
 import ./pupils
+import ./streets { Range, Street }
+import ./terms { SchoolId }
 
 with scenarios
 
@@ -65,8 +70,40 @@ test "no sequence of requests breaks a rule" (seed: request_search.Seed) {
   request_search.run(with_server, seed, set_up_staff)
 }
 
-// What each public route sends a parent who asks about the plan `id`. server/two_worlds would find
-// the routes itself, but it tries more pairs of an id and a forecast's body than a test can send.
+// A plan of one school, one grade and one address. `two_worlds` tries every word and number that it
+// sees in every input, so it can't finish with the district that the other tests use. The plan
+// starts in the first possible year, since a forecast shows all 13 grades in the years before any
+// plan.
+fn tiny_draft(planner: TestClient, school: SchoolId) -> Reply {
+  only = grades(1, 1)
+  outline = Outline {
+    title: school,
+    first_year: 1900,
+    grades: only,
+    schools: [School { id: school, name: school, grades: only, capacity: 1 }],
+  }
+
+  street = Street {
+    name: "oak",
+    numbers: [1],
+    ranges: [Range { ..range_to(school, only, 1900), to: 1 }],
+  }
+
+  made = planner.post("/plans", json.encode(outline))
+  expect save_street(planner, made.text_at("id"), street).status() == 200
+  made
+}
+
+test "no route tells the public that there's a draft" {
+  set_time_limit(10m)
+  two_worlds.run(with_server, worlds => {
+    root = signed_in("root")
+    expect decide(root, "adopt", tiny_draft(root, "oak").text_at("id")).status() == 200
+    _ = worlds.secretly(owner: root, outsiders: [anonymous()], () => tiny_draft(root, "elm"))
+  })
+}
+
+// What a parent is sent who asks about the plan `id`, in a fuller district than that.
 fn public_replies(id: Str) -> List<Text> {
   parent = anonymous()
   family = `{"street":"Main St","number":1,"children":[{"grade":0}]}`

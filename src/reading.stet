@@ -1,11 +1,12 @@
-// The routes that show plans.
+// The routes that show plans. Each only passes its inputs to a function of the State, which the
+// proofs cover.
 import error
 import json { Json }
 import server/http { IfSignedIn, Request }
 import server/verbs { Verbs }
-import ./access
+import ./access { Viewer }
 import ./outlines { Outline }
-import ./state { database, Plan, Status }
+import ./state { database, Plan, State, Status }
 import ./streets { Street, street_key }
 import ./terms { Name, Year }
 
@@ -31,18 +32,31 @@ data PlanList is Json { plans: List<PlanSummary>, next: Text? }
 
 fn list_plans(visitor: IfSignedIn<Text>, request: Request, paging: Paging) -> PlanList {
   viewer = access.viewer_for(visitor)
-  database.read(request, state => {
-    page = state.plans.all().reversed().page(paging.from, paging.limit, (id, plan) => {
-      if not viewer.may_see(plan) { return none }
-      Outline { title, first_year, .. } = plan.outline
-      PlanSummary { id, title, first_year, status: plan.status, released_at: plan.released_at }
-    })
-
-    PlanList { plans: page.items, next: page.next }
-  })
+  database.read(request, state => plan_list(state, viewer, paging))
 }
 
-data PlanView is Json {
+fn plan_list(state: State, viewer: Viewer, paging: Paging) -> PlanList {
+  claim if viewer is :public {
+    every shown in result.plans {
+      state.plans.row(shown.id) is some(plan)
+        and plan.status is not :draft
+        and shown == summary(shown.id, plan)
+    }
+  }
+
+  page = state.plans.all().reversed().page(paging.from, paging.limit, (id, plan) => {
+    if viewer.may_see(plan) { summary(id, plan) } else { none }
+  })
+
+  PlanList { plans: page.items, next: page.next }
+}
+
+fn summary(id: Str, plan: Plan) -> PlanSummary {
+  Outline { title, first_year, .. } = plan.outline
+  PlanSummary { id, title, first_year, status: plan.status, released_at: plan.released_at }
+}
+
+pub data PlanView is Json {
   id: Text,
   status: Status,
   released_at: Moment?,
@@ -52,7 +66,11 @@ data PlanView is Json {
 }
 
 fn show_plan(visitor: IfSignedIn<Text>, id: Str) -> PlanView {
-  plan = access.plan(database.state(), access.viewer_for(visitor), id)
+  plan_view(database.state(), access.viewer_for(visitor), id)
+}
+
+pub fn plan_view(state: State, viewer: Viewer, id: Str) -> PlanView {
+  plan = access.plan(state, viewer, id)
   Plan { status, released_at, revision, address_count, outline, .. } = plan
   PlanView { id, status, released_at, revision, address_count, outline }
 }
@@ -66,15 +84,30 @@ fn list_streets(
   paging: Paging,
 ) -> StreetList {
   viewer = access.viewer_for(visitor)
-  database.read(request, state => {
-    _ = access.plan(state, viewer, id)
-    page = state.streets.all().under(id).page(paging.from, paging.limit, (_, street) => street)
-    StreetList { streets: page.items, next: page.next }
-  })
+  database.read(request, state => street_list(state, viewer, id, paging))
+}
+
+fn street_list(state: State, viewer: Viewer, id: Str, paging: Paging) -> StreetList {
+  claim if viewer is :public {
+    succeeds == (state.plans.row(id) is some(plan) and plan.status is not :draft)
+  }
+
+  claim if succeeds {
+    every shown in result.streets {
+      any key: (Text, Text) { key.0 == id and state.streets.row(key) == shown }
+    }
+  }
+
+  _ = access.plan(state, viewer, id)
+  page = state.streets.all().under(id).page(paging.from, paging.limit, (_, street) => street)
+  StreetList { streets: page.items, next: page.next }
 }
 
 fn show_street(visitor: IfSignedIn<Text>, id: Str, street: Name) -> Street {
-  state = database.state()
-  _ = access.plan(state, access.viewer_for(visitor), id)
+  street_view(database.state(), access.viewer_for(visitor), id, street)
+}
+
+pub fn street_view(state: State, viewer: Viewer, id: Str, street: Name) -> Street {
+  _ = access.plan(state, viewer, id)
   error.found(state.streets.get((id, street_key(street))))
 }

@@ -1,0 +1,60 @@
+// Takes generated districts through years of adoptions, and checks what the board and parents are
+// told against districts.tests' model.
+import error
+import ./answers { Address, official_schools }
+import ./districts { default_of, District, plan_of, Redraw, takes }
+import ./streets { Street }
+
+fn has_overlap(street: Street) -> Bool {
+  any number in 1..=6 {
+    any grade in 0..=8 {
+      years =
+        street.ranges.filter(range => takes(range, number, grade)).map(range => range.start_year)
+      Set.of(years).size < years.size
+    }
+  }
+}
+
+test "an address has a school for every grade and year, until it's retired" (
+  redraws: List<Redraw>,
+) {
+  var district = District()
+  for redraw in redraws.first_items(5) {
+    if redraw.is_next_year { district.year += 1 }
+    (outline, street) = district.draft(redraw)
+    drops_address = any year in outline.first_year..2040 {
+      plan_of(district.plans, year).1.numbers
+        .any(number => not street.numbers.has(number) and not street.retired.has(number))
+    }
+
+    keeps_schools = district.plans.all(plan => plan.0.schools == outline.schools)
+    found = district.adopt(outline, street)
+    expect found.dropped.is_empty() == not drops_address
+    expect found.streets.is_empty() == not has_overlap(street)
+    if keeps_schools { expect found.broken_promises.is_empty() }
+    expect found.is_ready
+      == (found.broken_promises.is_empty()
+        and not (drops_address or has_overlap(street) or street.numbers.is_empty()))
+  }
+
+  for year in 2026..2040 {
+    (outline, street) = plan_of(district.plans, year)
+    for number in 1..=4 {
+      address = Address { street: "Main St", number, year }
+      if not street.numbers.has(number) {
+        expect official_schools(
+          district.state.official,
+          address,
+          district.now(),
+        ) fails error.Error { status: 404, .. }
+        continue
+      }
+
+      shown = official_schools(district.state.official, address, district.now()).grades
+      expect shown.size == outline.grades.last + 1
+      for grade, one in shown {
+        expect one.grade == grade and default_of(district.plans, number, grade, year) == one.school
+      }
+    }
+  }
+}

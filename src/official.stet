@@ -128,7 +128,13 @@ pub fn Official.replaced_from(self, first_year: Int) -> List<Int> {
 
 // Even a plan that has been replaced is held to its promises.
 pub fn Official.promises_broken_by(self, next: Outline) -> List<BrokenPromise> {
-  @editions.all()
-    .values()
-    .flat_map(edition => promises.broken_by(next, edition.plan_id, edition.outline.value))
+  spec plans = @timeline("").layers
+  claim if result.is_empty() {
+    every at, plan in plans {
+      every rule in plan.outline.stay_rules { promises.keeps_classes(next, plans[..at + 1], rule) }
+    }
+  }
+
+  // Only the plans' outlines are needed here, so any street will do.
+  promises.broken_by(next, @timeline("").layers)
 }

@@ -7,7 +7,7 @@ import json { Json }
 import ./outlines { Outline, School, StayRule }
 import ./pupils { Enrollment, Pupil }
 import ./terms { Grade, SchoolId }
-import ./timelines { default_range, Home, is_default }
+import ./timelines { default_range, Home, in_force, is_default, is_plan_in_force, Layer }
 
 // Some plan has promised the pupil their present school as of the year `first`, and in the year
 // `last` they still won't be past that school's last grade.
@@ -212,26 +212,87 @@ fn would_reach_start(
 // A promise that a new plan couldn't keep. It binds the district through the year `last_year`.
 pub data BrokenPromise is Json { plan: Text, school: SchoolId, last_year: Int }
 
-// Lists the promises of the plan `plan_id` that `next` has no room for.
-pub fn broken_by(next: Outline, plan_id: Str, promiser: Outline) -> List<BrokenPromise> {
+// In each of its years, `next` has a class for the rule's pupils wherever `plans` had one. A pupil
+// who repeats a grade falls out of step with these classes.
+pub spec fn keeps_classes(next: Outline, plans: [Layer], rule: StayRule) -> Bool {
+  opaque
+  every at: Size, year: Int, grade: Grade {
+    if year >= next.first_year
+        and rule.grades.first <= grade + rule.start_year - year <= rule.grades.last
+        and is_plan_in_force(plans, at, year)
+        and has_class(plans[at].outline.value, rule.school, grade) {
+      has_class(next, rule.school, grade)
+    }
+  }
+}
+
+spec fn has_class(outline: Outline, id: Str, grade: Grade) -> Bool {
+  outline.school(id) is some(school) and school.grades.first <= grade <= school.grades.last
+}
+
+// Lists the promises of `plans` that `next` has no room for.
+pub fn broken_by(next: Outline, plans: [Layer]) -> List<BrokenPromise> {
   claim if result.is_empty() {
-    every rule in promiser.stay_rules {
-      promiser.school(rule.school) is some(school) and has_room(next, rule, school)
+    every at, plan in plans {
+      every rule in plan.outline.stay_rules { keeps_classes(next, plans[..at + 1], rule) }
+    }
+  }
+
+  claim if result.is_empty() {
+    every plan in plans {
+      every rule in plan.outline.stay_rules {
+        plan.outline.school(rule.school) is some(school) and has_room(next, rule, school)
+      }
     }
   }
 
   var broken = List<BrokenPromise>()
-  for rule in promiser.stay_rules {
-    school = promiser.school(rule.school) else panic("an outline has its rules' schools")
-    if has_room(next, rule, school) { continue }
-    broken.push(BrokenPromise {
-      plan: plan_id,
-      school: school.id,
-      last_year: last_year(rule, school),
-    })
+  for at, promiser in plans {
+    for rule in promiser.outline.stay_rules {
+      school = promiser.outline.school(rule.school) else panic("an outline has its rules' schools")
+      if has_room(next, rule, school) and has_early_room(next, rule, plans[..at + 1]) {
+        prove keeps_classes(next, plans[..at + 1], rule)
+        continue
+      }
+
+      broken.push(BrokenPromise {
+        plan: promiser.plan_id,
+        school: school.id,
+        last_year: last_year(rule, school),
+      })
+    }
   }
 
   broken
+}
+
+// Until the last of `plans` starts, its rule's pupils are at the school as an earlier plan has it,
+// which may teach younger grades.
+fn has_early_room(next: Outline, rule: StayRule, plans: [Layer]) -> Bool {
+  require not plans.is_empty()
+  claim if result {
+    every at: Size, year: Int, grade: Grade {
+      if next.first_year <= year < plans[plans.size - 1].outline.first_year
+          and rule.grades.first <= grade + rule.start_year - year <= rule.grades.last
+          and is_plan_in_force(plans, at, year)
+          and has_class(plans[at].outline.value, rule.school, grade) {
+        has_class(next, rule.school, grade)
+      }
+    }
+  }
+
+  first = max(Int(next.first_year), rule.start_year - rule.grades.last)
+  for year in first..plans[plans.size - 1].outline.first_year {
+    plan = in_force(plans, year) else continue
+    school = plan.outline.school(rule.school) else continue
+    youngest = max(rule.grades.first + year - rule.start_year, Int(school.grades.first))
+    oldest = min(rule.grades.last + year - rule.start_year, Int(school.grades.last))
+    if youngest > oldest { continue }
+    kept = next.school(rule.school) else return false
+    if not (kept.grades.has(youngest) and kept.grades.has(oldest)) { return false }
+  }
+
+  true
 }
 
 // The year in which the youngest of a rule's pupils are in the school's last grade.

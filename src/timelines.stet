@@ -23,7 +23,7 @@ pub spec fn Timeline.has_no_faults(self) -> Bool {
 pub fn Timeline.in_force(self, year: Int) -> read Layer? { in_force(@layers, year) }
 
 // A plan replaces all those before it from its first year on, even one that hasn't started yet.
-fn in_force(layers: [Layer], year: Int) -> read Layer? {
+pub fn in_force(layers: [Layer], year: Int) -> read Layer? {
   claim (result is none) == every layer in layers { layer.outline.first_year > year }
   claim if result is some(found) {
     any at in 0..layers.size { layers[at] == found and is_plan_in_force(layers, at, year) }

@@ -12,30 +12,30 @@ import ./terms { Grades, HouseNumber, Year }
 pub type Number = Int where 1 <= it <= 4
 pub type Delay = Int where 0 <= it <= 3
 pub type Elementary = oak | elm
-type Young = Int where 0 <= it <= 6
+pub type Young = Int where 0 <= it <= 6
 
-table Shape | taught: Grades? {
-  usual     | Grades { first: 0, last: 5 }
-  upper     | Grades { first: 3, last: 5 }
-  lower     | Grades { first: 0, last: 3 }
-  longer    | Grades { first: 0, last: 6 }
-  closed    | none
+pub table Shape | taught: Grades? {
+  usual         | Grades { first: 0, last: 5 }
+  upper         | Grades { first: 3, last: 5 }
+  lower         | Grades { first: 0, last: 3 }
+  longer        | Grades { first: 0, last: 6 }
+  closed        | none
 }
 
 // It stands for a range or a rule, which starts `delay` years after its plan does.
 pub data Change { school: Elementary, ends: (Young, Young), delay: Delay, side: Side, from: Number }
 
 pub data Redraw {
-  is_next_year: Bool,  // It's adopted a year after the one before.
-  delay: Delay,        // It starts this long after it's adopted.
-  oak: Shape?,         // None leaves a school as the last plan had it.
-  elm: Shape?,
-  has_grade_8: Bool,
-  retired: List<Number>,
-  forgotten: Number?,
-  ranges: List<Change>,
-  stays: List<Change>,
-  siblings: List<Change>,
+  is_next_year: Bool = false,  // It's adopted a year after the one before.
+  delay: Delay = 0,            // It starts this long after it's adopted.
+  oak: Shape? = none,          // None leaves a school as the last plan had it.
+  elm: Shape? = none,
+  has_grade_8: Bool = true,
+  retired: List<Number> = [],
+  forgotten: Number? = none,
+  ranges: List<Change> = [],
+  stays: List<Change> = [],
+  siblings: List<Change> = [],
 }
 
 // Returns its grades, cut to those of its school, and its starting year.
@@ -97,25 +97,17 @@ fn Redraw.plan(self, year: Int, last: Outline?) -> (Outline, Street) {
 }
 
 // `plans` are those that have been adopted, for the model. `state` has the same, for the code.
-pub data District { year: Int = 2026, plans: List<(Outline, Street)> = [], state: State = State {} }
+pub data District {
+  year: Int = 2026,
+  plans: List<(Outline, Street)> = [],
+  adopted_in: List<Int> = [],
+  state: State = State {},
+}
 
 // In 2026 the numbers 1 to 3 are listed, and go to Oak and then Hill.
 pub fn District.new() -> District {
   var district = District {}
-  first = Redraw {
-    is_next_year: false,
-    delay: 0,
-    oak: none,
-    elm: none,
-    has_grade_8: true,
-    retired: [],
-    forgotten: 4,
-    ranges: [],
-    stays: [],
-    siblings: [],
-  }
-
-  (outline, street) = district.draft(first)
+  (outline, street) = district.draft(Redraw { forgotten: 4 })
   expect district.adopt(outline, street).is_ready
   district
 }
@@ -136,6 +128,7 @@ pub fn District.adopt(edit self, outline: Outline, street: Street) -> Review {
   if found.is_ready {
     @state.official.add(Edition(id, outline, @now()), @state.streets_of(id))
     @plans.push((outline, street))
+    @adopted_in.push(@year)
   }
 
   found

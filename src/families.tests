@@ -1,0 +1,190 @@
+// A family lives through a generated district's adoptions, and asks for a forecast every year. The
+// code has to work out a child's past from `repeated`, but this model remembers it.
+import ./answers { Family, official_forecast }
+import ./districts { Change, default_of, District, Elementary, plan_of, Redraw, Shape, taught_at }
+import ./forecasts { Move, SchoolYear }
+import ./outlines { Outline }
+import ./pupils { Child, Enrollment }
+import ./streets { Street }
+
+type Age = Int where 0 <= it <= 5
+type Soon = Int where 2027 <= it <= 2032
+type Home = Int where 1 <= it <= 3
+type Plans = List<(Outline, Street)>
+
+data Kid { grade: Age, at: Elementary, repeats: (Soon?, Soon?) }
+
+data Life {
+  child: Child,
+  repeats: List<Int>,
+  // For each year at their present school, the grade that they were in.
+  grades: Map<Int, Int> = Map(),
+  // Each year for which the parent has been told that they may stay, and through which grade.
+  told: List<(Int, Int)> = [],
+}
+
+fn Life.school(self) -> Text? { @child.enrolled?.school }
+
+// The highest grade that any rule lets them stay through, by what NOTES.md says.
+fn Life.promised(self, district: District, number: Home) -> Int? {
+  enrolled = try @child.enrolled
+  var promised = List<Int>()
+  for at, (outline, _) in district.plans {
+    for rule in outline.stay_rules {
+      if rule.school != enrolled.school or rule.start_year <= enrolled.since { continue }
+      for year, grade in @grades {
+        is_on_course = district.adopted_in[at] <= year <= rule.start_year
+          and rule.grades.first <= grade + rule.start_year - year <= rule.grades.last
+          and every later in district.year..rule.start_year {
+            default_of(district.plans[..at + 1], number, grade + later - year, later) == rule.school
+          }
+
+        if is_on_course {
+          promised.extend(
+            outline.schools
+              .filter(school => school.id == rule.school)
+              .map(school => Int(school.grades.last))
+          )
+        }
+      }
+    }
+  }
+
+  promised.filter(last => last >= @child.grade).max()
+}
+
+fn teaches(plans: Plans, school: Str, grade: Int, year: Int) -> Bool {
+  taught_at(plans, school, year) is some(taught) and taught.first <= grade <= taught.last
+}
+
+fn is_true(move: Move, plans: Plans, number: Home, earlier: SchoolYear, later: SchoolYear) -> Bool {
+  (was, now) = (taught_at(plans, move.from, earlier.year), taught_at(plans, move.from, later.year))
+  could_stay = teaches(plans, move.from, later.grade, later.year)
+  was_default = default_of(plans, number, later.grade, earlier.year) == move.from
+  match move.reason {
+    :finished_school =>
+      not could_stay and (was else now) is some(taught) and later.grade > taught.last
+    :school_closed => now is none
+    :grades_changed => now is not none and not could_stay
+    :boundary_changed => could_stay and earlier.basis == :area and was_default
+    :grade_goes_elsewhere => could_stay and earlier.basis == :area and not was_default
+    :sibling_place_ended => could_stay and earlier.basis == :sibling
+    :outside_area => could_stay and earlier.default_school != move.from
+  }
+}
+
+fn Life.check(self, years: [SchoolYear], district: District, number: Home) {
+  plans = district.plans
+  for (from, last_grade) in @told {
+    if from > district.year { continue }
+    for grade in @child.grade..=last_grade {
+      shown = years[grade - @child.grade]
+      expect shown.grade == grade and shown.school == @school()
+      expect shown.may_stay_through_grade is some(through) and through >= last_grade
+    }
+  }
+
+  for at, shown in years {
+    expect shown.default_school == default_of(plans, number, shown.grade, shown.year)
+    expect shown.school is not none or shown.default_school is none
+    if at == 0 {
+      if @school() is not none {
+        expect shown.may_stay_through_grade == @promised(district, number)
+      }
+
+      continue
+    }
+
+    // Nobody is sent to a school that has no class for them, unless they've fallen behind a
+    // promise.
+    is_behind = @child.enrolled is some(enrolled) and not enrolled.repeated.is_empty()
+    if shown.school is some(school) and not (is_behind and shown.basis == :right_to_stay) {
+      expect teaches(plans, school, shown.grade, shown.year) and shown.basis != :outside_area
+    }
+
+    if shown.move is some(move) { expect is_true(move, plans, number, years[at - 1], shown) }
+  }
+}
+
+// Remembers what the parent was told in `year`, and goes on to the next one.
+fn Life.grow_up(edit self, years: [SchoolYear], year: Int) {
+  for shown in years {
+    if shown.school != @school() { break }
+    if shown.may_stay_through_grade is some(last_grade) {
+      _ = @told.push_unique((shown.year, last_grade))
+    }
+  }
+
+  if @repeats.has(year + 1) {
+    if edit @child.enrolled is some(enrolled) { enrolled.repeated.push(year + 1) }
+    return
+  }
+
+  @child.grade += 1
+  next = years.first_where(shown => shown.year == year + 1)?.school
+  if next != @school() {
+    @child.enrolled = next.map(school => Enrollment { school, since: year + 1 })
+    (@grades, @told) = (Map(), [])
+  }
+}
+
+fn live_through(redraws: [Redraw], kids: [Kid], number: Home) {
+  var district = District()
+  var lives = kids.map(kid => Life {
+    child: Child {
+      grade: kid.grade,
+      enrolled: Enrollment { school: kid.at.name, since: 2026 - kid.grade },
+    },
+    repeats: [kid.repeats.0, kid.repeats.1].filter_map(year => year.map(it => Int(it))),
+  })
+
+  for year in 2026..=2032 {
+    district.year = year
+    for at, redraw in redraws {
+      if year != 2026 + redraws[..at + 1].count(one => one.is_next_year) { continue }
+      (outline, street) = district.draft(redraw)
+      _ = district.adopt(outline, street)
+    }
+
+    family = Family { street: "Main St", number, children: lives.map(life => life.child) }
+    reply = official_forecast(district.state.official, family, district.now())
+    for at, edit life in lives {
+      life.grades[year] = life.child.grade
+      life.check(reply.children[at].years, district, number)
+      life.grow_up(reply.children[at].years, year)
+    }
+  }
+}
+
+type Kids = List<Kid> where 1 <= it.size <= 6
+
+test "what a parent is told is true, and still holds in each later year" (
+  redraws: List<Redraw>,
+  kids: Kids,
+  number: Home,
+) {
+  live_through(redraws.first_items(6), kids, number)
+}
+
+// Generated plans seldom line up with a child, so this tries each of these with every age.
+test "a promise survives each later change to its school, and each repeated year" {
+  set_time_limit(120s)
+  rule = Change { school: :oak, ends: (3, 4), delay: each(0, 1), side: :odd, from: 1 }
+  moving = Change { ..rule, school: :elm, ends: (0, 5) }
+  promiser = Redraw {
+    delay: each(0, 1, 3),
+    oak: each(Shape.usual, :upper),
+    ranges: [moving],
+    stays: [rule],
+  }
+
+  later = Redraw { is_next_year: true, delay: each(0, 2, 3), oak: each(Shape.all), stays: [rule] }
+  var kids = List<Kid>()
+  for grade in 0..=5 {
+    kids.push(Kid { grade, at: :oak, repeats: (none, none) })
+    kids.push(Kid { grade, at: :oak, repeats: (2027, 2029) })
+    for year in 2027..=2030 { kids.push(Kid { grade, at: :oak, repeats: (year, none) }) }
+  }
+
+  for family in kids.chunks(12) { live_through([promiser, later], family, 1) }
+}

@@ -12,6 +12,8 @@
   were adopted before that year was recorded forgive all of a pupil's repeats at the school.
 - **Is a sibling's place a promise?** It's taken not to be. It ends when the promised sibling
   leaves, or when a new plan has no such rule. Planners can add a stay rule for that year.
+- **Does a pupil who is only arriving at a school bring a sibling?** They may hold the right to stay
+  at once, but a forecast lets a sibling join them only from the next year.
 - **Is a promise tied to the pupil's address?** It's taken not to be, once its rule has started. It
   covers everyone who is enrolled, including transfers and families who move.
 - **Should real pupils be on record?** The spec only mentions made-up households, so none is saved.

@@ -2,7 +2,7 @@
 // code has to work out a child's past from `repeated`, but this model remembers it.
 import ./answers { Family, official_forecast }
 import ./districts { Change, default_of, District, Elementary, plan_of, Redraw, Shape, taught_at }
-import ./forecasts { Move, SchoolYear }
+import ./forecasts { Forecast, Move, SchoolYear }
 import ./outlines { Outline }
 import ./pupils { Child, Enrollment }
 import ./streets { Street }
@@ -128,6 +128,33 @@ fn Life.grow_up(edit self, years: [SchoolYear], year: Int) {
   }
 }
 
+// A child has a sibling's place only where a rule gives one, and takes it unless they can stay put.
+fn check_siblings(family: [Forecast], plans: Plans) {
+  var stays = List<SchoolYear>()
+  for one in family {
+    for at, shown in one.years {
+      is_arriving = at > 0 and one.years[at - 1].school != shown.school
+      if shown.may_stay_through_grade is not none and not is_arriving { stays.push(shown) }
+    }
+  }
+
+  for one in family {
+    for at, shown in one.years {
+      open = plan_of(plans, shown.year).0.sibling_rules.filter(rule => {
+        rule.start_year <= shown.year
+          and rule.grades.first <= shown.grade <= rule.grades.last
+          and stays.any(stay => stay.year == shown.year and stay.school == rule.school)
+      })
+
+      is_with_sibling = open.any(rule => shown.school == rule.school)
+      if shown.basis == :sibling { expect is_with_sibling }
+      if at > 0 and not open.is_empty() {
+        expect is_with_sibling or shown.school == one.years[at - 1].school
+      }
+    }
+  }
+}
+
 fn live_through(redraws: [Redraw], kids: [Kid], number: Home) {
   var district = District()
   var lives = kids.map(kid => Life {
@@ -148,6 +175,7 @@ fn live_through(redraws: [Redraw], kids: [Kid], number: Home) {
 
     family = Family { street: "Main St", number, children: lives.map(life => life.child) }
     reply = official_forecast(district.state.official, family, district.now())
+    check_siblings(reply.children, district.plans)
     for at, edit life in lives {
       life.grades[year] = life.child.grade
       life.check(reply.children[at].years, district, number)

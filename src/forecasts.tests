@@ -2,7 +2,7 @@ import ./examples {
   child, enrolled, grades, main_street, odd_side_to_elm, outline_for, outline_with_promise,
   range_to, timeline_of,
 }
-import ./outlines { Outline, SiblingRule }
+import ./outlines { Outline, SiblingRule, StayRule }
 import ./pupils { Child, Enrollment }
 import ./streets { Street }
 import ./terms { Grade, Year }
@@ -157,6 +157,34 @@ test "there's no sibling's place without a rule, or without a promise" {
 test "a sibling rule doesn't pull a child out of their own area's school" {
   expect story([redraw_with_siblings()], [enrolled(4, "elm", 2022), child(3)])[0]
     == "elm[outside_area] elm hill(finished_school) hill hill"
+}
+
+test "a sibling rule is just for its own school, grades and years" {
+  var (outline, street) = redraw()
+  rule = SiblingRule { school: "oak", grades: grades(1, 1), start_year: 2027 }
+  for tried in [
+    rule,
+    SiblingRule { ..rule, school: "elm" },
+    SiblingRule { ..rule, grades: grades(0, 0) },
+    SiblingRule { ..rule, grades: grades(2, 5) },
+    SiblingRule { ..rule, start_year: 2028 },
+  ] {
+    outline.sibling_rules = [tried]
+    younger = forecasts_under([(outline, street)], [child(0), child(3)])[0]
+    expect younger.years[1].school == if tried == rule { "oak" } else { "elm" }
+  }
+}
+
+test "a pupil who is only arriving at a school brings a sibling in from the next year" {
+  var outline = outline_for(2027)
+  outline.stay_rules = [StayRule { school: "elm", grades: grades(4, 5), start_year: 2028 }]
+  outline.sibling_rules = [SiblingRule { school: "elm", grades: grades(0, 5), start_year: 2027 }]
+  found = forecasts_under(
+    [(outline, main_street([range_to("elm", grades(3, 5), 2027)]))],
+    [child(2), child(-1), child(-2)],
+  )
+  expect found[0].years[1].school == "elm" and found[0].years[1].may_stay_through_grade == 5
+  expect found[1].years[0].school == "oak" and found[2].years[0].school == "elm"
 }
 
 test "a sibling rule ends with its plan" {

@@ -216,3 +216,16 @@ test "no official reply or refusal changes as a plan is drafted, proposed and wi
     expect official_replies() != before
   })
 }
+
+test "a first plan that starts in the past has kept its promises since then" {
+  with_server(() => {
+    outline = Outline { ..outline_with_promise(2026, grades(4, 5)), first_year: 2025 }
+    _ = make_official(hire("bea", "board"), outline, main_street([odd_side_to_elm(2026)]))
+    repeater = Child {
+      grade: 3,
+      enrolled: Enrollment { school: "oak", since: 2022, repeated: [2026] },
+    }
+
+    expect ask("/official", [repeater]).text_at("children.0.years.2.school") == "oak"
+  })
+}

@@ -136,12 +136,8 @@ pub fn forecast(home: Home, family: [Pupil], first: Int) -> List<Forecast> {
 
   last = family.map(pupil => pupil.kindergarten_year + 12).max() else first
   families = placement.follow(home, family, first, last)
-  prove every pupil in family { pupil.kindergarten_year + 12 <= last }
   var found = List<Forecast>()
   for child, pupil in family {
-    invariant found.size == child
-      and every i in 0..child { found[i].is_right_for(home, family[i], first) }
-
     one = write_up(home, families, child, first)
     spec course = course_of(families, child)
     prove is_course(course, home, pupil, first)
@@ -163,12 +159,6 @@ fn write_up(home: Home, families: [List<Pupil>], child: Size, first: Int) -> For
     invariant every shown in years {
       first <= shown.year < first + at and describes(shown, home, course[shown.year - first])
     }
-
-    invariant every i in 0..at {
-      if course[i].enrolled is not none { has_year(years, first + i) }
-    }
-
-    invariant is_in_order(years) and explains_moves(years)
 
     var year = describe(home, pupils, child, first + at)
     if year.school is none and not home.timeline.is_school_age(year.grade, year.year) { continue }

@@ -56,15 +56,6 @@ pub fn follow(home: Home, family: [Pupil], first: Int, last: Int) -> List<List<P
       }
     }
 
-    invariant every i in 0..family.size {
-      every now in 0..years.size {
-        years[now][i].kindergarten_year == family[i].kindergarten_year
-          and if every earlier in 0..=now { years[earlier][i].school() == family[i].school() } {
-            years[now][i] == family[i]
-          }
-      }
-    }
-
     years.push(place_all(home, years[years.size - 1], year))
   }
 

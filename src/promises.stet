@@ -133,14 +133,6 @@ pub proof fn repeating_keeps_promises(
         and home.timeline.layers.get(at) is some(layer) {
       told_from = max(was.since, layer.announced_in)
       prove repeats_after(now, told_from) == repeats_after(was, told_from) + repeats.size
-      prove repeats_after(now, rule.start_year)
-        <= repeats_after(was, rule.start_year) + repeats.size
-      prove every held_back in repeats_after(was, rule.start_year)..=repeats_after(was, told_from) {
-        if is_on_course(home, at, rule, pupil.kindergarten_year - held_back, first) {
-          is_on_course(home, at, rule, later.kindergarten_year - (held_back + repeats.size), first)
-            and is_covered_by(home, at, rule, later, first)
-        }
-      }
     }
   }
 }

@@ -123,5 +123,7 @@ proof fn forecasts_agree(
   )
   last = later.kindergarten_year + last_grade
   promises.later_plans_keep_promises(home, later_home, later, told.year, last)
+
+  // It has outlasted the repeats and the new plans, and now it outlasts the years in between.
   promises.promise_lasts(later_home, later, told.year, last, later_year, last)
 }

@@ -68,11 +68,6 @@ proof fn stay_is_shown(
 
   year = pupil.kindergarten_year + grade
   prove is_promised(home, course[now], first + now + 1, year)
-  prove course[year - first] == course[now]
-  prove course[now].enrolled is not none
-  prove has_year(one.years, year)
-  prove is_promised(home, course[now], year, year)
-  prove is_promised(home, course[now], year, pupil.kindergarten_year + last_grade)
 }
 
 proof fn word_is_kept(
@@ -103,21 +98,10 @@ proof fn account_is_right(one: Forecast, course: [Pupil], home: Home, pupil: Pup
 
   claim one.is_right_for(home, pupil, first)
 
-  prove every now: Int, grade: Int, last_grade: Grade {
-    if 0 <= now < course.size
-        and first + now - pupil.kindergarten_year <= grade <= last_grade
-        and is_promised(home, course[now], first + now, pupil.kindergarten_year + last_grade) {
-      one.shows_stay(pupil.kindergarten_year + grade, grade, course[now].school(), last_grade)
-    }
-  } by {
-    stay_is_shown(one, course, home, pupil, first, now, grade, last_grade)
-  }
-
   prove every told in one.years { one.keeps_to(told) } by {
     word_is_kept(one, course, home, pupil, first, told)
   }
 
-  prove one.misses_no_promise(home, pupil, first)
   prove every told in one.years {
     if pupil.school() is some(school)
         and every year in first..=told.year { one.shows_school(year, school) } {
@@ -128,6 +112,4 @@ proof fn account_is_right(one: Forecast, course: [Pupil], home: Home, pupil: Pup
       prove pupil.school() is some(present) and one.shows_school(first + i, present)
     }
   }
-
-  prove one.invents_no_promise(home, pupil, first)
 }

@@ -32,6 +32,10 @@ pub data Outline is Json {
 }
 
 pub fn Outline.school(self, id: Str) -> read School? {
+  // The claims about promises call this too, so they wouldn't notice a slip in it.
+  claim (result is none) == every school in @schools { school.id != id }
+  claim if result is some(found) { found.id == id and @schools.has(found) }
+
   @schools.first_where(school => school.id == id)
 }
 

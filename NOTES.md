@@ -4,8 +4,9 @@
 - **Does a promise outlive the plan that made it?** The spec says that a pupil "keeps it", so it
   does, even if that plan is replaced before it starts. The board can't undo a mistaken promise.
 - **What if a school's last grade changes?** It can't while a promise lasts, up or down, and nor
-  can the school close. That wait assumes that nobody repeats a grade. A pupil who does keeps the
-  right, so they may be shown a school that has closed since.
+  can the school close, or drop a grade that its promised pupils are still to be in. That wait
+  assumes that nobody repeats a grade. A pupil who does keeps the right, so they may be shown a
+  school that has since closed or dropped their grade.
 - **Does every repeated grade count as if the pupil had moved up?** Only one that's repeated after
   the pupil's first year at the school, and after the year of the plan's adoption (or its first year,
   if that's earlier). A pupil who had fallen behind by then was never promised anything. Plans that
@@ -39,6 +40,8 @@
 - A withdrawn proposal can still be read, but its lookups get 410.
 - A stay rule may start years ahead. A pupil whom its plan would have left at the school until then,
   by default, holds the right already. So a later plan can't void it by moving them first.
+- A promise that a forecast shows only from a later year is held once the pupil reaches that year
+  still at the school. A pupil who holds several is told the highest grade.
 - Forecasts and projections assume that a child moves up a grade each year and uses every exception,
   except that nobody leaves their own default school to join a sibling.
 - A sibling's place can't be handed down: only a pupil with the right to stay lets a sibling in.

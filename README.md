@@ -57,7 +57,8 @@ The older child finishes at Oak. The younger stays there in 2027 as a sibling, a
 - **A range** lasts until one with a later `start_year` takes the same address and grade, which is
   how a change is phased in. Two with the same `start_year` overlap.
 - **A stay rule** covers those who are at the school in the year before its `start_year`, and who
-  then enter one of its `grades`. They may stay through the school's last grade.
+  then enter one of its `grades`. They may stay through the school's last grade. A pupil who was on
+  course for that keeps the right if they repeat a grade.
 - **A sibling rule** lets a child in its `grades` attend while a sibling has the right to stay there.
 - **A review** must be clean before a release. It lists gaps, overlaps, ranges whose school doesn't
   teach their grades, official addresses that are neither listed nor `retired`, and official
@@ -101,25 +102,63 @@ a promise, and a `basis`: `area`, `right_to_stay`, `sibling` or `outside_area`. 
 
 ## What's proved, and what isn't
 
-**Proved:**
-- If no fault is found in a street, each of its addresses has exactly one range in force for each of
-  the plan's grades and years, to a school that teaches that grade. The lookup of a default school
-  then always finds one. A street is said to have gaps or overlaps only if it does. The details
-  of that report are only tested.
-- As a family is followed through the years, a pupil who holds a promise stays at that school through
-  its last grade, and adding a later plan takes no promise away. Reading the family, writing the
-  reply, and who holds a promise before its rule starts are only tested.
-- If a plan is found to break none of an earlier plan's promises, their schools still teach the
-  grades that those pupils will be in, unless they repeat one.
-- No route changes the official record, except by a board member's adopting a plan, and then only by
-  adding to it. That official answers are read from this record alone is only tested.
-- Only a board member or an admin changes a plan's status, and a released plan's title, schools and
-  rules never change.
+Each of NOTES.md's rules is below, with where its proof stops. The proofs are about calls that
+return, and they trust the store and the HTTP and JSON libraries. Those about saved data follow
+every route from an empty store, so data from an older version rests on the checks made as it was
+saved. Matching a street's spelling, and which school year it is today, are only tested.
 
-**Checked on every save:** a released plan's streets have no faults and never change, what becomes
-official is just what was adopted, and it has room for every promise.
+**1. One default school**
+- *Proved:* in a released plan, each address has exactly one range in force for each of the plan's
+  grades and years, to a school that teaches that grade. Adopting a plan adds a true copy of it to
+  the official record. The official lookup answers just for the addresses that the plan in force
+  lists, and gives each of its grades once, with that range's school. A parent's lookup under a
+  proposal has every grade too, if it answers. A forecast's `default_school` is that same school.
+  A street is said to have gaps or overlaps only if it does.
+- *Only tested:* the details of a review, and that an address can't be dropped unless it's retired.
 
-**Only tested:** who may call each route, that drafts are hidden, sibling rules, the reasons for
-moves, dropped addresses, projections, and that an adoption survives a crash whole or not at all.
-Forecasts are also compared with a plain model on generated districts. test/largest.py runs the
-largest plans that the quotas allow, which take about a second to adopt and five to project.
+**2. A promise is kept**
+- *Proved:* a forecast shows each promise that a child holds. Once it says that they may stay through
+  a grade, it has them at that school in every year until then.
+- *Proved:* suppose an official forecast says, for some year, that an enrolled child may stay at
+  their present school. Asked again for that year or a later one, it still has them there through
+  that grade, whichever grades they've repeated and plans have been adopted since. That's for a child
+  who is still at that school and address, and whose repeats are reported. It leaves out a first
+  forecast that starts before the year in which one of the official plans was announced.
+- *Proved:* an adopted plan keeps the classes of each earlier stay rule's pupils, even before that
+  rule starts, and their school's last grade. **That leaves out a pupil who repeats a grade,** who
+  may be shown a school that has closed or dropped their grade (see NOTES.md).
+- *Only tested:* that the claims' definition of who holds a promise is the one given above, and the
+  year that's recorded for a plan's announcement.
+
+**3. A proposal never changes the official answer**
+- *Proved:* no route changes the official record, except by a board member's adopting a plan, and
+  then only by adding to it. The two official handlers read nothing else that's saved, and reply with
+  just what that record gives for the request and the time.
+- *Only tested:* that the two `/official` paths lead to those handlers.
+
+**4. Only the board releases a plan**
+- *Proved:* only a board member or an admin changes a plan's status, and a released plan's title,
+  schools, rules and streets never change.
+- *Only tested:* signing in, and who may call each route.
+
+**5. Drafts are hidden**
+- *Proved:* adding, editing or deleting a draft changes no public reply or refusal about one plan, one
+  street, an address's schools or a forecast. The two lists show the public only released plans and
+  their streets. No route is open to parents but those in the table above.
+- *Only tested:* that the lists' pages and refusals don't hint at a draft, and that each handler
+  passes on who is really asking. That test finds the routes itself, so it covers new ones. Nothing
+  checks how long a reply takes.
+
+**6. A move has a reason**
+- *Proved:* a forecast has a `move` just where a child's school differs from the year before's, and
+  it names the school that they left.
+- *Only tested:* which reason it gives.
+
+**Checked on every save, but not proved:** only staff change a plan, a change to a street makes a new
+revision, no outline contradicts itself, and the quotas hold.
+
+**Also only tested:** sibling rules, projections, that a preview lays the right plan over the official
+ones, and that an adoption survives a crash whole or not at all. Reviews, lookups and forecasts are
+compared with plain models on generated districts, where schools close or change their grades,
+addresses are added and retired, and families repeat grades and ask again each year. test/largest.py
+runs the largest plans that the quotas allow, which take about a second to adopt and five to project.

@@ -120,7 +120,7 @@ saved. Matching a street's spelling, and which school year it is today, are only
 - *Proved:* a forecast shows each promise that a child holds. Once it says that they may stay through
   a grade, it has them at that school in every year until then.
 - *Proved:* suppose an official forecast says, for some year, that an enrolled child may stay at
-  their present school. Asked again for that year or a later one, it still has them there through
+  their present school. Any later one from that year or after still has them there through
   that grade, whichever grades they've repeated and plans have been adopted since. That's for a child
   who is still at that school and address, and whose repeats are reported. It leaves out a first
   forecast that starts before the year in which one of the official plans was announced.

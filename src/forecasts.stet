@@ -102,7 +102,8 @@ spec fn is_in_order(years: [SchoolYear]) -> Bool {
 
 // A year has a move just if its school isn't the one of the year before, which the move names.
 spec fn explains_moves(years: [SchoolYear]) -> Bool {
-  every at in 1..years.size { explains_move(years[at - 1], years[at]) }
+  years.first()?.move is none
+    and every at in 1..years.size { explains_move(years[at - 1], years[at]) }
 }
 
 spec fn explains_move(earlier: SchoolYear, later: SchoolYear) -> Bool {

@@ -22,7 +22,7 @@ fn add_routes(edit router: http.Router<Text>) {
   // These are the only routes that are open to parents. Before you list another, cover it in
   // privacy.stet, or as the official ones are in lookups.stet.
   claim before http.Router.adds(_, route, _) {
-    route.entry is :staff | :login | :credential
+    route.entry is :staff | :credential
       or route.text is "GET /official/schools" | "POST /official/forecast" | "GET /plans"
         | "GET /plans/:id" | "GET /plans/:id/streets" | "GET /plans/:id/streets/:street"
         | "GET /plans/:id/schools" | "POST /plans/:id/forecast" | "POST /login" | "GET /healthz"

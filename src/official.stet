@@ -131,7 +131,11 @@ pub fn Official.promises_broken_by(self, next: Outline) -> List<BrokenPromise> {
   spec plans = @timeline("").layers
   claim if result.is_empty() {
     every at, plan in plans {
-      every rule in plan.outline.stay_rules { promises.keeps_classes(next, plans[..at + 1], rule) }
+      every rule in plan.outline.stay_rules {
+        promises.keeps_classes(next, plans[..at + 1], rule)
+          and plan.outline.school(rule.school) is some(school)
+          and promises.has_room(next, rule, school)
+      }
     }
   }
 

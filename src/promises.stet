@@ -294,7 +294,7 @@ fn last_year(rule: StayRule, school: School) -> Int {
 
 // While a promise lasts, its school keeps its last grade. Raising that would also leave the pupils
 // with less than "through the last grade".
-fn has_room(next: Outline, rule: StayRule, school: School) -> Bool {
+pub fn has_room(next: Outline, rule: StayRule, school: School) -> Bool {
   // In every year of the new plan, the school teaches each grade that the rule's pupils are in.
   claim if result {
     every entering in rule.grades.first..=rule.grades.last {

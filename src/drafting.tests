@@ -1,7 +1,7 @@
 import tasks
 import server/scenarios { anonymous, kill, start, stored_rows }
 import ./examples { grades, main_street, odd_side_to_elm, outline_for, outline_with_promise }
-import ./scenes { draft, hire, save_street, with_server }
+import ./scenes { draft, hire, make_official, save_street, with_server }
 
 with scenarios
 
@@ -72,6 +72,19 @@ test "a street is replaced under any spelling, and lists each address once" {
     expect pat.delete("/plans/{id}/streets/Main%20St").status() == 404
     expect pat.get("/plans/{id}").int_at("address_count") == 0
     expect save_street(pat, id, Street { ..again, name: ". ." }).status() == 400
+  })
+}
+
+test "a street's name may have a slash" {
+  with_server(() => {
+    bea = hire("bea", "board")
+    id = draft(bea, outline_for(2026), Street { ..main_street(), name: "24 1/2 Rd" })
+    path = "/plans/{id}/streets/24%201%2F2%20Rd"
+    expect bea.get(path).text_at("name") == "24 1/2 Rd"
+    expect bea.delete(path).status() == 200 and bea.get(path).status() == 404
+
+    _ = make_official(bea, outline_for(2026), Street { ..main_street(), name: "24 1/2 Rd" })
+    expect anonymous().get("/official/schools?street=24+1/2+Rd&number=1").status() == 200
   })
 }
 

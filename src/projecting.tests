@@ -33,6 +33,17 @@ test "staff keep samples of made-up households" {
   })
 }
 
+test "a sample's name may have a slash" {
+  with_server(() => {
+    pat = hire("pat", "planner")
+    expect pat.put("/samples/2026%2F27", json.encode(two_households())).status() == 204
+    expect pat.get("/samples").json_at("samples") == `["2026/27"]`
+    expect pat.get("/samples/2026%2F27").body == json.encode(two_households())
+    expect pat.get("/samples/2026%2F27/projection").status() == 200
+    expect pat.delete("/samples/2026%2F27").status() == 204
+  })
+}
+
 test "a sample with an impossible child is refused, and there are at most 20" {
   with_server(() => {
     pat = hire("pat", "planner")

@@ -73,7 +73,8 @@ NOTES.md has the finer points and the quotas.
 
 Staff send the token from `/login` as a bearer token. Each role can do all that those above it can.
 An error is `{"error": CODE, "message": …}`. The lists of plans and streets come in pages: pass
-`limit`, and a page's `next` as `from`.
+`limit`, and a page's `next` as `from`. In a path, a slash in a street's name is written as it is, as
+in `streets/24%201/2%20Rd`, and one in a sample's name as `%2F`.
 
 | Who | Route | What it does |
 |-|-|-|

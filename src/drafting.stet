@@ -1,16 +1,16 @@
 // The routes with which planners write drafts.
 import error
 import json { Json }
-import server/http { Created, Reply, Request, Response, Staff }
+import server/http { Created, Reply, Request, Response, Staff, Rest }
 import server/verbs { Verbs }
 import ./outlines { Outline }
 import ./review { Review }
 import ./state { database, Plan, State }
 import ./streets { Numbers, Ranges, Street, street_key }
-import ./terms { Name }
+import ./terms { name_in_path }
 
 pub fn add_routes(edit router: http.Router<Text>) {
-  router.write("DELETE /plans/:id/streets/:street", delete_street)
+  router.write("DELETE /plans/:id/streets/*", delete_street)
 
   // Copying, deleting or reviewing the largest plan takes about half a second.
   router.with(http.Options { max_body: 1 << 20, cpu: 5s }, group => {
@@ -18,7 +18,7 @@ pub fn add_routes(edit router: http.Router<Text>) {
     group.write("DELETE /plans/:id", delete)
     group.write("POST /plans", create)
     group.write("PUT /plans/:id", replace_outline)
-    group.write("PUT /plans/:id/streets/:street", put_street)
+    group.write("PUT /plans/:id/streets/*", put_street)
   })
 }
 
@@ -104,15 +104,17 @@ fn put_street(
   planner: Staff<Text>,
   request: Request,
   id: Str,
-  street: Name,
+  street: Rest,
   body: StreetBody,
 ) -> Response {
-  key = street_key(street)
+  name = name_in_path(street.text)
+  key = street_key(name)
   error.check(not key.is_empty(), "A street needs a name.")
+  error.check(not key.ends_with("/"), "A street's path can't end with a slash.")
   (listed, retired) = (Set.of(body.numbers), Set.of(body.retired))
   error.check(not listed.has_any(retired), "An address can't be both listed and retired.")
   new = Street {
-    name: street,
+    name,
     numbers: listed.keys().sorted(),
     retired: retired.keys().sorted(),
     ranges: body.ranges,
@@ -125,8 +127,8 @@ fn put_street(
   })
 }
 
-fn delete_street(planner: Staff<Text>, request: Request, id: Str, street: Name) -> Response {
-  key = street_key(street)
+fn delete_street(planner: Staff<Text>, request: Request, id: Str, street: Rest) -> Response {
+  key = street_key(name_in_path(street.text))
   database.write(request, planner, (state, _) => {
     saved = revise(edit state, id)
     if not state.streets.has((id, key)) { fail error.not_found() }

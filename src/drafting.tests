@@ -79,8 +79,9 @@ test "a street's name may have a slash" {
   with_server(() => {
     bea = hire("bea", "board")
     id = draft(bea, outline_for(2026), Street { ..main_street(), name: "24 1/2 Rd" })
-    path = "/plans/{id}/streets/24%201%2F2%20Rd"
+    path = "/plans/{id}/streets/24%201/2%20Rd"
     expect bea.get(path).text_at("name") == "24 1/2 Rd"
+    expect save_street(bea, id, Street { ..main_street(), name: "24 1/2 Rd/" }).status() == 400
     expect bea.delete(path).status() == 200 and bea.get(path).status() == 404
 
     _ = make_official(bea, outline_for(2026), Street { ..main_street(), name: "24 1/2 Rd" })

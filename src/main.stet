@@ -24,7 +24,7 @@ fn add_routes(edit router: http.Router<Text>) {
   claim before http.Router.adds(_, route, _) {
     route.entry is :staff | :credential
       or route.text is "GET /official/schools" | "POST /official/forecast" | "GET /plans"
-        | "GET /plans/:id" | "GET /plans/:id/streets" | "GET /plans/:id/streets/:street"
+        | "GET /plans/:id" | "GET /plans/:id/streets" | "GET /plans/:id/streets/*"
         | "GET /plans/:id/schools" | "POST /plans/:id/forecast" | "POST /login" | "GET /healthz"
   }
 

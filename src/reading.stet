@@ -2,19 +2,19 @@
 // proofs cover.
 import error
 import json { Json }
-import server/http { IfSignedIn, Request }
+import server/http { IfSignedIn, Request, Rest }
 import server/verbs { Verbs }
 import ./access { Viewer }
 import ./outlines { Outline }
 import ./state { database, Plan, State, Status }
 import ./streets { Street, street_key }
-import ./terms { Name, Year }
+import ./terms { Name, name_in_path, Year }
 
 pub fn add_routes(edit router: http.Router<Text>) {
   router.read("GET /plans", list_plans)
   router.read("GET /plans/:id", show_plan)
   router.read("GET /plans/:id/streets", list_streets)
-  router.read("GET /plans/:id/streets/:street", show_street)
+  router.read("GET /plans/:id/streets/*", show_street)
 }
 
 type PageSize = Int where 1 <= it <= 200
@@ -103,8 +103,8 @@ fn street_list(state: State, viewer: Viewer, id: Str, paging: Paging) -> StreetL
   StreetList { streets: page.items, next: page.next }
 }
 
-fn show_street(visitor: IfSignedIn<Text>, id: Str, street: Name) -> Street {
-  street_view(database.state(), access.viewer_for(visitor), id, street)
+fn show_street(visitor: IfSignedIn<Text>, id: Str, street: Rest) -> Street {
+  street_view(database.state(), access.viewer_for(visitor), id, name_in_path(street.text))
 }
 
 pub fn street_view(state: State, viewer: Viewer, id: Str, street: Name) -> Street {

@@ -27,7 +27,8 @@ pub fn save_street(planner: TestClient, id: Str, street: Street) -> Reply {
     .put("numbers", street.numbers)
     .put("retired", street.retired)
     .put("ranges", street.ranges)
-  planner.put("/plans/{id}/streets/{street.name.percent_encode()}", body.finish())
+  name = street.name.percent_encode().replace("%2F", "/")
+  planner.put("/plans/{id}/streets/{name}", body.finish())
 }
 
 // Returns the new plan's id.

@@ -1,4 +1,5 @@
 // The small values that every part of a plan is written in.
+import error
 import json { Json }
 import time
 import unicode
@@ -16,6 +17,9 @@ expect school_year(time.parse("2027-06-30T23:59:59Z") else panic("it's a time"))
 expect school_year(time.parse("2027-07-01T00:00:00Z") else panic("it's a time")) == 2027
 
 pub type Name = Text where it.size <= 200 and not unicode.trim(it).is_empty()
+
+// A name may have a slash, as 24 1/2 Rd does, so a route can't take it as a plain `:name`.
+pub fn name_in_path(text: Str) -> Name { error.found(Name.of(text)) }
 
 // Grade 0 is kindergarten.
 pub type Grade = Int where 0 <= it <= 12

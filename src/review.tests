@@ -1,6 +1,7 @@
 import server/scenarios
-import ./examples { main_street, odd_side_to_elm, outline_for }
-import ./scenes { draft, hire, make_official, save_street, with_server }
+import ./examples { grades, main_street, odd_side_to_elm, outline_for }
+import ./outlines { Outline }
+import ./scenes { decide, draft, hire, make_official, save_street, with_server }
 import ./streets { Street }
 import ./terms { HouseNumber, Year }
 
@@ -80,5 +81,18 @@ test "a plan answers for the addresses of every plan that it replaces, and no ot
       id = draft(bea, outline_for(year), Street { ..main_street(), numbers: [1, 2] })
       expect bea.get("/plans/{id}/review").json_at("dropped.0.numbers") == missing
     }
+  })
+}
+
+test "a plan for the younger grades alone can't leave the older ones with no school" {
+  with_server(() => {
+    bea = hire("bea", "board")
+    _ = make_official(bea, outline_for(2026), main_street())
+    var outline = Outline { ..outline_for(2027), grades: grades(0, 5) }, street = main_street()
+    _ = outline.schools.remove(2)
+    _ = street.ranges.remove(1)
+    id = draft(bea, outline, street)
+    expect decide(bea, "adopt", id).status() == 409
+    expect bea.get("/plans/{id}/review").json_at("dropped_grades") == "[6,7,8]"
   })
 }

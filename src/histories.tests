@@ -3,6 +3,7 @@
 import error
 import ./answers { Address, official_schools }
 import ./districts { default_of, District, plan_of, Redraw, takes }
+import ./outlines { Outline }
 import ./streets { Street }
 
 fn has_overlap(street: Street) -> Bool {
@@ -11,6 +12,20 @@ fn has_overlap(street: Street) -> Bool {
       years =
         street.ranges.filter(range => takes(range, number, grade)).map(range => range.start_year)
       Set.of(years).size < years.size
+    }
+  }
+}
+
+// Whoever had a school before an adoption has one after it, unless the new plan says otherwise.
+fn expect_no_school_lost(before: [(Outline, Street)], after: [(Outline, Street)]) {
+  street = after[after.size - 1].1
+  for number in 1..=4 {
+    for grade in 0..=8 {
+      if street.retired.has(number) { continue }
+      for year in 2026..2040 {
+        expect default_of(before, number, grade, year) is none
+          or default_of(after, number, grade, year) is not none
+      }
     }
   }
 }
@@ -28,7 +43,9 @@ test "an address has a school for every grade and year, until it's retired" (
     }
 
     keeps_schools = district.plans.all(plan => plan.0.schools == outline.schools)
+    before = district.plans
     found = district.adopt(outline, street)
+    expect_no_school_lost(before, district.plans)
     expect found.dropped.is_empty() == not drops_address
     expect found.streets.is_empty() == not has_overlap(street)
     if keeps_schools { expect found.broken_promises.is_empty() }

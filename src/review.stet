@@ -4,6 +4,7 @@ import ./coverage { Gap, Overlap, WrongSchool }
 import ./promises { BrokenPromise }
 import ./state { Plan, State }
 import ./terms { HouseNumber, school_year }
+import ./timelines { keeps_grades }
 
 pub data StreetFaults is Json {
   street: Text,
@@ -30,6 +31,9 @@ const enough_faults = 1_000
 
 pub fn review(state: State, id: Str, plan: Plan, now: Moment) -> Review {
   claim if result.is_ready { state.has_no_faults(id, plan.outline) }
+  claim if result.is_ready {
+    keeps_grades(plan.outline, state.official.timeline("").layers)
+  }
 
   var streets = List<StreetFaults>(), fault_count = 0, is_cut_short = false
   for row in state.streets.all().under(id) {

@@ -2,7 +2,7 @@
 import ./coverage { has_one_school, is_covered, is_taught }
 import ./outlines { Outline, School }
 import ./streets { is_only_one_in_force, Range, Street }
-import ./terms { HouseNumber, SchoolId }
+import ./terms { Grade, HouseNumber, SchoolId }
 
 // One plan. `street` is none if the plan doesn't have this street.
 pub data Layer { plan_id: Text, outline: Frozen<Outline>, announced_in: Int, street: Street? }
@@ -57,6 +57,17 @@ pub spec fn is_default(
         is_only_one_in_force(street.ranges, i, number, grade, year)
           and street.ranges[i].school == school
       }
+  }
+}
+
+// In each of its years, `next` has every grade that `plans` had.
+pub spec fn keeps_grades(next: Outline, plans: [Layer]) -> Bool {
+  every at: Size, year: Int, grade: Grade {
+    if year >= next.first_year
+        and is_plan_in_force(plans, at, year)
+        and plans[at].outline.grades.first <= grade <= plans[at].outline.grades.last {
+      next.grades.first <= grade <= next.grades.last
+    }
   }
 }
 

@@ -61,8 +61,9 @@ The older child finishes at Oak. The younger stays there in 2027 as a sibling, a
   course for that keeps the right if they repeat a grade.
 - **A sibling rule** lets a child in its `grades` attend while a sibling has the right to stay there.
 - **A review** must be clean before a release. It lists gaps, overlaps, ranges whose school doesn't
-  teach their grades, official addresses that are neither listed nor `retired`, and official
-  promises that the plan has no room for. Only the first official plan may start in a past year.
+  teach their grades, official addresses that are neither listed nor `retired`, official grades that
+  are in neither its `grades` nor its `retired_grades`, and official promises that the plan has no
+  room for. Only the first official plan may start in a past year.
 - **A child** is described as they are in `year`, which is the current one by default. Give
   `enrolled` if they're at a school, or a promise that has already started is missed. Its optional
   `repeated` lists the years in which they repeated a grade.
@@ -114,7 +115,8 @@ saved. Matching a street's spelling, and which school year it is today, are only
   the official record. The official lookup answers just for the addresses that the plan in force
   lists, and gives each of its grades once, with that range's school. A parent's lookup under a
   proposal has every grade too, if it answers. A forecast's `default_school` is that same school.
-  A street is said to have gaps or overlaps only if it does.
+  A street is said to have gaps or overlaps only if it does. No plan is adopted that leaves out an
+  official grade without retiring it.
 - *Only tested:* the details of a review, and that an address can't be dropped unless it's retired.
 
 **2. A promise is kept**

@@ -31,6 +31,7 @@ pub data Redraw {
   oak: Shape? = none,          // None leaves a school as the last plan had it.
   elm: Shape? = none,
   has_grade_8: Bool = true,
+  retires_grade_8: Bool = true,  // If it has no grade 8, it says so.
   retired: List<Number> = [],
   forgotten: Number? = none,
   ranges: List<Change> = [],
@@ -53,6 +54,7 @@ fn grades_at(outline: Outline, id: Str) -> Grades? {
 fn Redraw.plan(self, year: Int, last: Outline?) -> (Outline, Street) {
   all = grades(0, if @has_grade_8 { 8 } else { 7 })
   var outline = Outline { title: "Plan", first_year: Year(year + @delay), grades: all, schools: [] }
+  if not @has_grade_8 and @retires_grade_8 { outline.retired_grades = [8] }
   var street = Street { name: "Main St", numbers: [], ranges: [range_to("hill", all, 2000)] }
   outline.schools.push(School { id: "hill", name: "Hill", grades: all, capacity: 9 })
   for (school, shape) in [(Elementary.elm, @elm), (Elementary.oak, @oak)] {

@@ -18,10 +18,10 @@ fn has_overlap(street: Street) -> Bool {
 
 // Whoever had a school before an adoption has one after it, unless the new plan says otherwise.
 fn expect_no_school_lost(before: [(Outline, Street)], after: [(Outline, Street)]) {
-  street = after[after.size - 1].1
+  (outline, street) = after[after.size - 1]
   for number in 1..=4 {
     for grade in 0..=8 {
-      if street.retired.has(number) { continue }
+      if street.retired.has(number) or outline.retired_grades.has(grade) { continue }
       for year in 2026..2040 {
         expect default_of(before, number, grade, year) is none
           or default_of(after, number, grade, year) is not none
@@ -42,16 +42,20 @@ test "an address has a school for every grade and year, until it's retired" (
         .any(number => not street.numbers.has(number) and not street.retired.has(number))
     }
 
+    drops_grade = not (redraw.has_grade_8 or redraw.retires_grade_8)
+      and any year in outline.first_year..2040 { plan_of(district.plans, year).0.grades.last == 8 }
+
     keeps_schools = district.plans.all(plan => plan.0.schools == outline.schools)
     before = district.plans
     found = district.adopt(outline, street)
     expect_no_school_lost(before, district.plans)
     expect found.dropped.is_empty() == not drops_address
+    expect found.dropped_grades.is_empty() == not drops_grade
     expect found.streets.is_empty() == not has_overlap(street)
     if keeps_schools { expect found.broken_promises.is_empty() }
     expect found.is_ready
       == (found.broken_promises.is_empty()
-        and not (drops_address or has_overlap(street) or street.numbers.is_empty()))
+        and not (drops_address or drops_grade or has_overlap(street) or street.numbers.is_empty()))
   }
 
   for year in 2026..2040 {

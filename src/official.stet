@@ -5,7 +5,7 @@ import ./coverage { is_covered }
 import ./outlines { Outline }
 import ./promises { BrokenPromise }
 import ./streets { Street }
-import ./terms { school_year }
+import ./terms { school_year, Year }
 import ./timelines { Layer, Timeline }
 
 pub data Edition {
@@ -112,18 +112,16 @@ pub fn Official.timeline(self, street_key: Str) -> Timeline {
   Timeline { layers }
 }
 
-// The editions that a new plan would replace, which are in force in its first year or a later one.
-pub fn Official.replaced_from(self, first_year: Int) -> List<Int> {
-  var positions = List<Int>(), replaced_in = Int.max_value()
-  for row in @editions.all().reversed() {
-    starts = max(Int(row.value().outline.first_year), first_year)
-    if starts < replaced_in {
-      positions.push(row.key())
-      replaced_in = starts
-    }
-  }
+// The editions that a new plan would replace. This and the next two only need the plans' outlines,
+// so any street will do.
+pub fn Official.replaced_from(self, first_year: Year) -> List<Size> {
+  timelines.in_force_from(@timeline("").layers, first_year)
+}
 
-  positions
+pub fn Official.grades_dropped_by(self, next: Outline) -> List<Int> {
+  claim result.is_empty() == timelines.keeps_grades(next, @timeline("").layers)
+
+  timelines.grades_dropped_by(next, @timeline("").layers)
 }
 
 // Even a plan that has been replaced is held to its promises.
@@ -139,6 +137,5 @@ pub fn Official.promises_broken_by(self, next: Outline) -> List<BrokenPromise> {
     }
   }
 
-  // Only the plans' outlines are needed here, so any street will do.
   promises.broken_by(next, @timeline("").layers)
 }

@@ -1,7 +1,7 @@
 // The part of a plan that isn't about any one street.
 import error
 import json { Json }
-import ./terms { Grades, Name, SchoolId, Year }
+import ./terms { Grade, Grades, Name, SchoolId, Year }
 
 pub type Capacity = Int where 0 <= it <= 1_000_000
 
@@ -21,11 +21,14 @@ pub data SiblingRule is Json { school: SchoolId, grades: Grades, start_year: Yea
 
 pub type SiblingRules = List<SiblingRule> where it.size <= 1_000
 
+pub type RetiredGrades = List<Grade> where it.size <= 13
+
 // A plan is a whole map of the district, from `first_year` on.
 pub data Outline is Json {
   title: Name,
   first_year: Year,
   grades: Grades = Grades { first: 0, last: 12 },  // The grades that the district teaches.
+  retired_grades: RetiredGrades = [],  // Those of an official plan that it stops teaching.
   schools: Schools,
   stay_rules: StayRules = [],
   sibling_rules: SiblingRules = [],
@@ -46,6 +49,7 @@ pub fn Outline.teaches(self, id: Str, grades: Grades) -> Bool {
 pub table Mistake       | message: error.Sentence {
   repeated_school       | "Two schools have the same id."
   school_outside_grades | "A school has a grade that isn't one of the plan's."
+  retired_grade_taught  | "A grade can't be both one of the plan's and retired."
   rule_outside_school   | "A rule is for a school that isn't in the plan, or a grade that it doesn't teach."
   promise_before_plan   | "A right to stay can't start before its plan does."
 }
@@ -54,6 +58,7 @@ pub table Mistake       | message: error.Sentence {
 pub fn Outline.mistake(self) -> Mistake? {
   if Set.of(@schools.map(school => school.id)).size < @schools.size { return :repeated_school }
   if not @schools.all(school => @grades.has_all(school.grades)) { return :school_outside_grades }
+  if @retired_grades.any(grade => @grades.has(grade)) { return :retired_grade_taught }
   for rule in @stay_rules {
     if not @teaches(rule.school, rule.grades) { return :rule_outside_school }
     if rule.start_year < @first_year { return :promise_before_plan }

@@ -3,7 +3,7 @@ import json { Json }
 import ./coverage { Gap, Overlap, WrongSchool }
 import ./promises { BrokenPromise }
 import ./state { Plan, State }
-import ./terms { HouseNumber, school_year }
+import ./terms { HouseNumber, school_year, Year }
 import ./timelines { keeps_grades }
 
 pub data StreetFaults is Json {
@@ -23,6 +23,7 @@ pub data Review is Json {
   rewrites_past: Bool,  // It would replace the official plan for a year that has ended.
   streets: List<StreetFaults>,
   dropped: List<Dropped>,
+  dropped_grades: List<Int>,  // Official grades that the plan neither has nor retires.
   broken_promises: List<BrokenPromise>,
   is_cut_short: Bool,  // Some streets weren't looked at, since there was already so much to mend.
 }
@@ -60,6 +61,7 @@ pub fn review(state: State, id: Str, plan: Plan, now: Moment) -> Review {
   }
 
   dropped = dropped_addresses(state, id, plan.outline.first_year)
+  dropped_grades = state.official.grades_dropped_by(plan.outline)
   broken_promises = state.official.promises_broken_by(plan.outline)
   rewrites_past = state.official.editions.size() > 0 and plan.outline.first_year < school_year(now)
   Review {
@@ -68,17 +70,19 @@ pub fn review(state: State, id: Str, plan: Plan, now: Moment) -> Review {
       and not rewrites_past
       and streets.is_empty()
       and dropped.is_empty()
+      and dropped_grades.is_empty()
       and broken_promises.is_empty(),
     address_count: plan.address_count,
     rewrites_past,
     streets,
     dropped,
+    dropped_grades,
     broken_promises,
     is_cut_short,
   }
 }
 
-fn dropped_addresses(state: State, id: Str, first_year: Int) -> List<Dropped> {
+fn dropped_addresses(state: State, id: Str, first_year: Year) -> List<Dropped> {
   var by_street = Map<Text, Dropped>()
   for position in state.official.replaced_from(first_year) {
     for row in state.official.streets.all().under(position) {

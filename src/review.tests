@@ -94,5 +94,11 @@ test "a plan for the younger grades alone can't leave the older ones with no sch
     id = draft(bea, outline, street)
     expect decide(bea, "adopt", id).status() == 409
     expect bea.get("/plans/{id}/review").json_at("dropped_grades") == "[6,7,8]"
+
+    outline.retired_grades = [5, 6, 7, 8]
+    expect bea.put("/plans/{id}", json.encode(outline)).text_at("error") == "retired_grade_taught"
+    outline.retired_grades = [6, 7, 8]
+    expect bea.put("/plans/{id}", json.encode(outline)).status() == 200
+    expect decide(bea, "adopt", id).status() == 200
   })
 }

@@ -196,6 +196,14 @@ pub State is saved_state.Stored {
       tx.keeps_rule("an adopted plan has room for every pupil who may stay", keeps_promises)
     proved require kept_promises
 
+    keeps_grades = official.editions.all_changes(before.official.editions, (_, _, new_edition) => {
+      edition = new_edition else return false
+      before.official.grades_dropped_by(edition.outline.value).is_empty()
+    })
+
+    kept_grades = tx.keeps_rule("an adopted plan drops no grade without retiring it", keeps_grades)
+    proved require kept_grades
+
     is_consistent =
       plans.all_changes(before.plans, (_, _, new_plan) => new_plan?.outline.mistake() is none)
     tx.guard_rule("no outline contradicts itself", is_consistent)

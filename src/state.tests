@@ -90,6 +90,18 @@ test "an adopted plan has room for every pupil who may stay" {
   expect tx.broken_rule?.text() == "an adopted plan has room for every pupil who may stay"
 }
 
+test "an adopted plan drops no grade without retiring it" {
+  var before = State {}, shorter = Outline { ..outline_for(2028), grades: grades(0, 5) }
+  _ = shorter.schools.remove(2)
+  before.official.add(official.Edition { plan_id: "a", outline: Frozen.of(outline_for(2027)) }, [])
+
+  var after = copy before, tx = saved_state.fake_tx("bea", Moment.epoch(), 2)
+  after.plans.put("b", Plan { outline: shorter, status: :final })
+  after.official.add(official.Edition { plan_id: "b", outline: Frozen.of(shorter) }, [])
+  saved_state.run_rules(before, after, edit tx)
+  expect tx.broken_rule?.text() == "an adopted plan drops no grade without retiring it"
+}
+
 test "no outline contradicts itself" {
   broken =
     broken_rule(1, :draft, state => state.edit_plan(plan => plan.outline.schools[1].id = "oak"))

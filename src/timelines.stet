@@ -2,7 +2,7 @@
 import ./coverage { has_one_school, is_covered, is_taught }
 import ./outlines { Outline, School }
 import ./streets { is_only_one_in_force, Range, Street }
-import ./terms { Grade, HouseNumber, SchoolId }
+import ./terms { Grade, HouseNumber, SchoolId, Year }
 
 // One plan. `street` is none if the plan doesn't have this street.
 pub data Layer { plan_id: Text, outline: Frozen<Outline>, announced_in: Int, street: Street? }
@@ -39,6 +39,39 @@ pub spec fn is_plan_in_force(layers: [Layer], at: Int, year: Int) -> Bool {
     and every later in at + 1..layers.size { layers[later].outline.first_year > year }
 }
 
+spec fn is_in_force_from(layers: [Layer], at: Size, first_year: Year) -> Bool {
+  at < layers.size
+    and is_plan_in_force(layers, at, max(Int(layers[at].outline.first_year), first_year))
+}
+
+// The positions of the plans that are in force in `first_year` or a later one, newest first.
+pub fn in_force_from(layers: [Layer], first_year: Year) -> List<Size> {
+  claim every at: Size { result.has(at) == is_in_force_from(layers, at, first_year) }
+
+  var positions = List<Size>(), replaced_in = Int.max_value()
+  for at, layer in reverse layers {
+    invariant every later in at..layers.size {
+      replaced_in <= max(Int(layers[later].outline.first_year), first_year)
+    }
+
+    invariant replaced_in == Int.max_value() or any later in at..layers.size {
+      replaced_in == max(Int(layers[later].outline.first_year), first_year)
+    }
+
+    invariant every i: Size {
+      positions.has(i) == (at <= i and is_in_force_from(layers, i, first_year))
+    }
+
+    starts = max(Int(layer.outline.first_year), first_year)
+    if starts < replaced_in {
+      positions.push(at)
+      replaced_in = starts
+    }
+  }
+
+  positions
+}
+
 // The plan in force lists the address and has the grade, and its one range for them names `school`.
 pub spec fn is_default(
   layers: [Layer],
@@ -60,15 +93,28 @@ pub spec fn is_default(
   }
 }
 
-// In each of its years, `next` has every grade that `plans` had.
+// In each of its years, `next` has every grade that `plans` had, unless it retires it.
 pub spec fn keeps_grades(next: Outline, plans: [Layer]) -> Bool {
   every at: Size, year: Int, grade: Grade {
     if year >= next.first_year
         and is_plan_in_force(plans, at, year)
         and plans[at].outline.grades.first <= grade <= plans[at].outline.grades.last {
-      next.grades.first <= grade <= next.grades.last
+      next.grades.first <= grade <= next.grades.last or next.retired_grades.has(grade)
     }
   }
+}
+
+pub fn grades_dropped_by(next: Outline, plans: [Layer]) -> List<Int> {
+  claim result.is_empty() == keeps_grades(next, plans)
+
+  replaced = in_force_from(plans, next.first_year)
+  var dropped = List<Int>()
+  for grade in 0..13 {
+    if next.grades.has(grade) or next.retired_grades.has(Grade(grade)) { continue }
+    if replaced.any(at => plans[at].outline.grades.has(grade)) { dropped.push(grade) }
+  }
+
+  dropped
 }
 
 // Pass just the first few layers to learn what the answer was before the others were adopted.

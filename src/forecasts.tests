@@ -72,9 +72,21 @@ test "a child at another area's school is there this year, and then moves" {
     == ["elm[outside_area] oak(outside_area) hill(finished_school) hill hill"]
 }
 
-test "there's no school in a year for which the address isn't listed" {
+test "there's no school in a year for which the address isn't listed, and the parent is told why" {
   retired = (outline_for(2028), Street { ..main_street(), numbers: [2], retired: [1] })
-  expect story([retired], [child(5)]) == ["oak hill(finished_school) - -"]
+  expect story([retired], [child(5), child(4)])
+    == ["oak hill(finished_school) -(not_listed) -", "oak oak -(finished_school) - -"]
+}
+
+test "a child who joins a sibling as their address is retired isn't told of a boundary change" {
+  var outline = outline_with_promise(2027, grades(3, 5))
+  outline.sibling_rules = [SiblingRule { school: "oak", grades: grades(0, 5), start_year: 2027 }]
+  plans: List<(Outline, Street)> = [
+    (outline_for(2026), main_street([range_to("elm", grades(0, 1), 2021)])),
+    (outline, Street { ..main_street(), numbers: [2], retired: [1] }),
+  ]
+
+  expect story(plans, [child(0), child(3)])[0].starts_with("elm oak[sibling](not_listed) ")
 }
 
 // The odd side moves to Elm in 2027, but Oak's pupils who then enter grades 3 to 5 may stay.

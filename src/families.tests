@@ -61,15 +61,16 @@ fn is_true(move: Move, plans: Plans, number: Home, earlier: SchoolYear, later: S
   (was, now) = (taught_at(plans, move.from, earlier.year), taught_at(plans, move.from, later.year))
   could_stay = teaches(plans, move.from, later.grade, later.year)
   was_default = default_of(plans, number, later.grade, earlier.year) == move.from
+  is_sent_away = could_stay and later.default_school is not none
   match move.reason {
     :finished_school =>
       not could_stay and (was else now) is some(taught) and later.grade > taught.last
     :school_closed => now is none
     :grades_changed => now is not none and not could_stay
-    :boundary_changed => could_stay and earlier.basis == :area and was_default
-    :grade_goes_elsewhere => could_stay and earlier.basis == :area and not was_default
-    :sibling_place_ended => could_stay and earlier.basis == :sibling
-    :outside_area => could_stay and earlier.default_school != move.from
+    :boundary_changed => is_sent_away and earlier.basis == :area and was_default
+    :grade_goes_elsewhere => is_sent_away and earlier.basis == :area and not was_default
+    :sibling_place_ended => is_sent_away and earlier.basis == :sibling
+    :outside_area => is_sent_away and earlier.default_school != move.from
   }
 }
 
@@ -102,6 +103,8 @@ fn Life.check(self, years: [SchoolYear], district: District, number: Home) {
       expect teaches(plans, school, shown.grade, shown.year) and shown.basis != :outside_area
     }
 
+    left = if shown.school == years[at - 1].school { none } else { years[at - 1].school }
+    expect shown.move?.from == left
     if shown.move is some(move) { expect is_true(move, plans, number, years[at - 1], shown) }
   }
 }

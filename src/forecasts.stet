@@ -100,16 +100,15 @@ spec fn is_in_order(years: [SchoolYear]) -> Bool {
   }
 }
 
-// A year has a move just if its school isn't the one of the year before, which the move names.
+// A year has a move just if the child leaves the school that was shown before it, even for none.
+// The move names that school.
 spec fn explains_moves(years: [SchoolYear]) -> Bool {
   years.first()?.move is none
     and every at in 1..years.size { explains_move(years[at - 1], years[at]) }
 }
 
 spec fn explains_move(earlier: SchoolYear, later: SchoolYear) -> Bool {
-  has_moved =
-    later.year == earlier.year + 1 and later.school is not none and later.school != earlier.school
-  later.move?.from == if has_moved { earlier.school } else { none }
+  later.move?.from == if later.school == earlier.school { none } else { earlier.school }
 }
 
 spec fn has_true_default(shown: SchoolYear, home: Home) -> Bool {

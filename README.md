@@ -99,7 +99,7 @@ in `streets/24%201/2%20Rd`, and one in a sample's name as `%2F`.
 Each year of a forecast has the `school`, the `default_school`, `may_stay_through_grade` if there's
 a promise, and a `basis`: `area`, `right_to_stay`, `sibling` or `outside_area`. A `move` has a
 `message` for the parent, the planners' `explanation`, and a `reason`: `finished_school`,
-`boundary_changed`, `grade_goes_elsewhere`, `school_closed`, `grades_changed`,
+`boundary_changed`, `grade_goes_elsewhere`, `school_closed`, `grades_changed`, `not_listed`,
 `sibling_place_ended` or `outside_area`.
 
 ## What's proved, and what isn't
@@ -153,8 +153,8 @@ saved. Matching a street's spelling, and which school year it is today, are only
   checks how long a reply takes.
 
 **6. A move has a reason**
-- *Proved:* a forecast has a `move` just where a child's school differs from the year before's, and
-  it names the school that they left.
+- *Proved:* a year of a forecast has a `move` just where the child leaves the school that was shown
+  before it, for another or for none, and it names the school that they left.
 - *Only tested:* which reason it gives.
 
 **Checked on every save, but not proved:** only staff change a plan, a change to a street makes a new

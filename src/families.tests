@@ -67,6 +67,7 @@ fn is_true(move: Move, plans: Plans, number: Home, earlier: SchoolYear, later: S
       not could_stay and (was else now) is some(taught) and later.grade > taught.last
     :school_closed => now is none
     :grades_changed => now is not none and not could_stay
+    :not_listed => could_stay and later.default_school is none
     :boundary_changed => is_sent_away and earlier.basis == :area and was_default
     :grade_goes_elsewhere => is_sent_away and earlier.basis == :area and not was_default
     :sibling_place_ended => is_sent_away and earlier.basis == :sibling

@@ -12,6 +12,7 @@ pub table Reason       | sentence: Str {
   finished_school      | "Your child has finished that school's last grade."
   school_closed        | "That school is no longer one of the district's."
   grades_changed       | "That school no longer teaches your child's grade."
+  not_listed           | "No school is listed for your address and your child's grade."
   boundary_changed     | "Your address has been moved to another school's area."
   grade_goes_elsewhere | "At your address, this grade goes to a different school from the one below it."
   sibling_place_ended  | "Your child was there with a sibling, and that exception has ended."
@@ -162,10 +163,7 @@ fn write_up(home: Home, families: [List<Pupil>], child: Size, first: Int) -> For
 
     var year = describe(home, pupils, child, first + at)
     if year.school is none and not home.timeline.is_school_age(year.grade, year.year) { continue }
-    if years.last() is some(earlier) and earlier.year == year.year - 1 {
-      year.move = move_between(home, earlier, year)
-    }
-
+    if years.last() is some(earlier) { year.move = move_between(home, earlier, year) }
     years.push(year)
   }
 
@@ -192,12 +190,11 @@ fn describe(home: Home, family: [Pupil], child: Size, year: Int) -> SchoolYear {
 }
 
 fn move_between(home: Home, earlier: SchoolYear, later: SchoolYear) -> Move? {
-  claim (result is not none)
-    == (earlier.school is not none and later.school is not none and earlier.school != later.school)
+  claim (result is not none) == (earlier.school is not none and earlier.school != later.school)
   claim if result is some(move) { earlier.school == move.from }
 
-  (left, joined) = (try earlier.school, try later.school)
-  if left == joined { return none }
+  left = try earlier.school
+  if later.school == left { return none }
   basis = earlier.basis else panic("a pupil who has a school has a basis")
   reason = reason_for_leaving(home, left, basis, later.grade, later.year)
   explanation = home.default_range(later.grade, later.year)?.explanation
@@ -215,6 +212,7 @@ fn reason_for_leaving(home: Home, school: SchoolId, basis: Basis, grade: Int, ye
     return if now is none { :school_closed } else { :grades_changed }
   }
 
+  if home.default_school(grade, year) is none { return :not_listed }
   match basis {
     :area => if home.default_school(grade, year - 1) == school {
       :boundary_changed

@@ -229,3 +229,18 @@ test "a first plan that starts in the past has kept its promises since then" {
     expect ask("/official", [repeater]).text_at("children.0.years.2.school") == "oak"
   })
 }
+
+test "a district's first plan keeps its promises, though it starts two years ahead" {
+  with_server(() => {
+    bea = hire("bea", "board")
+    id = draft(bea, outline_with_promise(2028, grades(3, 5)), main_street([odd_side_to_elm(2028)]))
+    for (verb, source) in [("propose", "/plans/{id}"), ("adopt", "/official")] {
+      expect decide(bea, verb, id).status() == 200
+      told = ask(source, [enrolled(2, "oak", 2024), enrolled(0, "oak", 2026)])
+      expect told.text_at("children.0.years.2.school") == "oak"
+      expect told.int_at("children.0.years.2.may_stay_through_grade") == 5
+      expect told.text_at("children.1.years.2.school") == "elm"
+      expect told.text_at("children.1.years.2.move.from") == "oak"
+    }
+  })
+}

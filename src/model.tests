@@ -1,6 +1,6 @@
 // Generated districts, checked against what the rules say in NOTES.md. Nothing here calls the
 // code's own helpers.
-import ./examples { grades, main_street, outline_for, range_to, timeline_of }
+import ./examples { enrolled, grades, main_street, outline_for, range_to, timeline_of }
 import ./forecasts { Forecast, forecast }
 import ./outlines { Outline, SiblingRule, StayRule }
 import ./pupils { Child, Enrollment }
@@ -135,6 +135,34 @@ test "an enrolled child who is told that they may stay does, whatever is adopted
     if now.may_stay_through_grade is none and child.years[1].basis != :right_to_stay { continue }
     for year in child.years + afterward[at].years {
       if year.grade <= 5 { expect year.school == now.school }
+    }
+  }
+}
+
+// Number 1 is first listed by `redraw`. Until then there's no plan at all, or one without it.
+test "asking before an address is listed gives the same answer as waiting until just before" (
+  redraw: Redraw,
+  has_earlier_plan: Bool,
+  kids: List<(Young, Elementary)>,
+) {
+  var plans: List<(Outline, Street)> = [redraw.plan()]
+  if has_earlier_plan {
+    plans.insert(0, (outline_for(2025), Street { ..main_street(), numbers: [2] }))
+  }
+
+  timeline = timeline_of(plans)
+  home = Home { timeline, number: 1 }
+
+  // These are still at their schools in the year `eve`, since no plan has moved them.
+  eve = max(redraw.first_year - 1, 2026)
+  pupils = kids.first_items(4)
+    .map(((grade, at)) => enrolled(grade, at.name, 2026).pupil(2026))
+    .filter(pupil => pupil.grade(eve) <= 5)
+  waited = forecast(home, pupils, eve)
+  for at, early in forecast(home, pupils, 2026) {
+    expect early.years.filter(shown => shown.year >= eve) == waited[at].years
+    for shown in early.years {
+      if shown.year < redraw.first_year { expect shown.school == pupils[at].school() }
     }
   }
 }

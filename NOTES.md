@@ -44,6 +44,9 @@
   still at the school. A pupil who holds several is told the highest grade.
 - Forecasts and projections assume that a child moves up a grade each year and uses every exception,
   except that nobody leaves their own default school to join a sibling.
+- Until the year in which a plan first lists their address, or lists it again, an enrolled child is
+  taken to stay at their school for as long as it has their grade. Before any plan starts, a school's
+  last grade is taken from the first plan that has it.
 - A sibling's place can't be handed down: only a pupil with the right to stay lets a sibling in.
 - A projection counts a child with no school, as in a draft's gap or overlap, as `unplaced`.
 - A review stops looking at streets once it has found 1,000 faults, and says so.

@@ -97,8 +97,8 @@ in `streets/24%201/2%20Rd`, and one in a sample's name as `%2F`.
 | Admin | `GET`, `POST /staff`; `DELETE /staff/:id` | Accounts, as `{name, password, role}` |
 
 Each year of a forecast has the `school`, the `default_school`, `may_stay_through_grade` if there's
-a promise, and a `basis`: `area`, `right_to_stay`, `sibling` or `outside_area`. A `move` has a
-`message` for the parent, the planners' `explanation`, and a `reason`: `finished_school`,
+a promise, and a `basis`: `area`, `right_to_stay`, `sibling`, `outside_area` or `not_yet_listed`. A
+`move` has a `message` for the parent, the planners' `explanation`, and a `reason`: `finished_school`,
 `boundary_changed`, `grade_goes_elsewhere`, `school_closed`, `grades_changed`, `not_listed`,
 `sibling_place_ended` or `outside_area`.
 

@@ -24,7 +24,7 @@ pub Reason is Json
 // `explanation` is what the planners wrote about the range that now applies.
 pub data Move is Json { from: SchoolId, reason: Reason, message: Text, explanation: Text? }
 
-// `school` is none in a year for which the address isn't listed.
+// `school` is none in a year for which the address isn't listed, unless the child stays on at one.
 pub data SchoolYear is Json {
   year: Int,
   grade: Int,
@@ -220,6 +220,6 @@ fn reason_for_leaving(home: Home, school: SchoolId, basis: Basis, grade: Int, ye
       :grade_goes_elsewhere
     }
     :sibling => :sibling_place_ended
-    :right_to_stay | :outside_area => :outside_area
+    :right_to_stay | :outside_area | :not_yet_listed => :outside_area
   }
 }

@@ -78,6 +78,28 @@ test "there's no school in a year for which the address isn't listed, and the pa
     == ["oak hill(finished_school) -(not_listed) -", "oak oak -(finished_school) - -"]
 }
 
+test "until their address is listed, a child stays at their school through its last grade" {
+  // By the time that its plan starts, Oak has given up its youngest grades.
+  var outline = outline_with_promise(2029, grades(3, 3))
+  outline.schools[0].grades = grades(3, 5)
+  street = Street {
+    ..main_street(),
+    ranges: [range_to("elm", grades(0, 5), 2020), range_to("hill", grades(6, 8), 2020)],
+  }
+
+  timeline = timeline_of([(outline, street)])
+  pupils = [enrolled(0, "oak", 2026), enrolled(1, "oak", 2026), enrolled(4, "oak", 2026)].map(
+    one => one.pupil(2026)
+  )
+  lines = forecast(Home { timeline, number: 1 }, pupils, 2026)
+    .map(one => one.years.first_items(4).map(year => year.word()).join(" "))
+  expect lines == [
+    "oak[not_yet_listed] oak[not_yet_listed] oak[not_yet_listed] oak[right_to_stay]",
+    "oak[not_yet_listed] oak[not_yet_listed] oak[not_yet_listed] elm(outside_area)",
+    "oak[not_yet_listed] oak[not_yet_listed] -(finished_school) hill",
+  ]
+}
+
 test "a child who joins a sibling as their address is retired isn't told of a boundary change" {
   var outline = outline_with_promise(2027, grades(3, 5))
   outline.sibling_rules = [SiblingRule { school: "oak", grades: grades(0, 5), start_year: 2027 }]

@@ -91,8 +91,13 @@ fn place(home: Home, pupil: Pupil, anchors: [SchoolId], year: Int) -> Pupil {
   grade = pupil.grade(year)
   default_school = home.default_school(grade, year)
   with_siblings = anchors.filter(school => admits_sibling(home, school, grade, year))
-  if pupil.school() is some(present) and (default_school == present or with_siblings.has(present)) {
-    return pupil
+  if pupil.school() is some(present) {
+    if default_school == present or with_siblings.has(present) { return pupil }
+
+    // No plan has moved them yet, and the one that lists their address may let them stay.
+    if home.is_yet_to_be_listed(year) and home.timeline.has_class(present, grade, year) {
+      return pupil
+    }
   }
 
   school = with_siblings.first() else default_school
@@ -107,8 +112,8 @@ fn admits_sibling(home: Home, school: Str, grade: Int, year: Int) -> Bool {
 }
 
 // Why a pupil is at their school. `outside_area` is for one who is enrolled there now, with no rule
-// that lets them.
-pub type Basis = area | right_to_stay | sibling | outside_area
+// that lets them, and `not_yet_listed` for one whose address is in no school's area until later.
+pub type Basis = area | right_to_stay | sibling | outside_area | not_yet_listed
 pub Basis is Json
 
 // Returns none for a child who has no school.
@@ -120,5 +125,6 @@ pub fn basis(home: Home, family: [Pupil], child: Size, year: Int) -> Basis? {
   if promised_through(home, pupil, year) is not none { return :right_to_stay }
   has_sibling =
     admits_sibling(home, school, grade, year) and promised_schools(home, family, year).has(school)
-  if has_sibling { :sibling } else { :outside_area }
+  if has_sibling { return :sibling }
+  if home.is_yet_to_be_listed(year) { :not_yet_listed } else { :outside_area }
 }

@@ -81,7 +81,7 @@ fn Roll.add(edit self, grade: Int, basis: Basis, count: Int) {
   match basis {
     :right_to_stay => @staying += count
     :sibling => @siblings += count
-    :area | :outside_area => {}
+    :area | :outside_area | :not_yet_listed => {}
   }
 }
 

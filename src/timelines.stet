@@ -145,9 +145,17 @@ pub fn default_range(layers: [Layer], number: HouseNumber, grade: Int, year: Int
   if layer.outline.grades.has(grade) { street.default_range(number, grade, year) } else { none }
 }
 
-// The school as the plan in force that year has it.
+// The school as the plan in force that year has it. Before any plan starts, it's as the first one
+// that has it does.
 pub fn Timeline.school(self, id: Str, year: Int) -> read School? {
-  (try @in_force(year)).outline.school(id)
+  if @in_force(year) is some(layer) { return layer.outline.school(id) }
+  (try @layers.first_where(layer => layer.outline.school(id) is not none)).outline.school(id)
+}
+
+// Before any plan starts, a school may still teach younger grades than the plans give it.
+pub fn Timeline.has_class(self, id: Str, grade: Int, year: Int) -> Bool {
+  school = @school(id, year) else return false
+  if @in_force(year) is none { grade <= school.grades.last } else { school.grades.has(grade) }
 }
 
 // A pupil may be at a school that the plan in force doesn't have, so this looks in the others too.
@@ -170,4 +178,16 @@ pub fn Home.default_range(self, grade: Int, year: Int) -> read Range? {
 
 pub fn Home.default_school(self, grade: Int, year: Int) -> SchoolId? {
   @default_range(grade, year)?.school
+}
+
+fn Home.is_listed(self, year: Int) -> Bool {
+  @timeline.in_force(year) is some(layer) and layer.lists(@number)
+}
+
+// No plan lists the address in `year`, but one will in a later year.
+pub fn Home.is_yet_to_be_listed(self, year: Int) -> Bool {
+  not @is_listed(year)
+    and @timeline.layers.any(
+      layer => layer.outline.first_year > year and @is_listed(layer.outline.first_year)
+    )
 }

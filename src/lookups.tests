@@ -154,6 +154,26 @@ test "a pupil who repeats a grade before reaching the rule's grades keeps the pr
   })
 }
 
+test "a promised pupil who skips a grade keeps the promise" {
+  with_server(() => {
+    outline = Outline { ..outline_with_promise(2027, grades(1, 2)), first_year: 2026 }
+    _ = make_official(hire("bea", "board"), outline, main_street([odd_side_to_elm(2027)]))
+    told = ask("/official", [enrolled(1, "oak", 2025)])
+    expect told.int_at("children.0.years.0.may_stay_through_grade") == 5
+
+    // The pupil was in grade 2 in 2027.
+    skipper = `{"grade":4,"enrolled":{"school":"oak","since":2025,"skipped":[2028]}}`
+    again = anonymous().post(
+      "/official/forecast",
+      `{"street":"Main St","number":1,"year":2028,"children":[` + skipper + "]}",
+    )
+
+    expect again.status() == 200
+    expect again.int_at("children.0.years.0.may_stay_through_grade") == 5
+    expect again.text_at("children.0.years.1.school") == "oak"
+  })
+}
+
 test "a plan's promises date from its adoption, however much later it starts" {
   with_server(() => {
     bea = hire("bea", "board")

@@ -1,5 +1,5 @@
 // A family lives through a generated district's adoptions, and asks for a forecast every year. The
-// code has to work out a child's past from `repeated`, but this model remembers it.
+// code has to work out a child's past from `repeated` and `skipped`, but this model remembers it.
 import ./answers { Family, official_forecast }
 import ./districts { Change, default_of, District, Elementary, plan_of, Redraw, Shape, taught_at }
 import ./forecasts { Forecast, Move, SchoolYear }
@@ -12,11 +12,12 @@ type Soon = Int where 2027 <= it <= 2032
 type Home = Int where 1 <= it <= 3
 type Plans = List<(Outline, Street)>
 
-data Kid { grade: Age, at: Elementary, repeats: (Soon?, Soon?) }
+data Kid { grade: Age, at: Elementary, repeats: (Soon?, Soon?), skips: Soon? = none }
 
 data Life {
   child: Child,
   repeats: List<Int>,
+  skips: Soon?,
   // For each year at their present school, the grade that they were in.
   grades: Map<Int, Int> = Map(),
   // Each year for which the parent has been told that they may stay, and through which grade.
@@ -97,10 +98,11 @@ fn Life.check(self, years: [SchoolYear], district: District, number: Home) {
       continue
     }
 
-    // Nobody is sent to a school that has no class for them, unless they've fallen behind a
-    // promise.
-    is_behind = @child.enrolled is some(enrolled) and not enrolled.repeated.is_empty()
-    if shown.school is some(school) and not (is_behind and shown.basis == :right_to_stay) {
+    // Nobody is sent to a school that has no class for them, unless they're out of step with
+    // a promise.
+    is_out_of_step =
+      @child.enrolled is some(enrolled) and enrolled.repeated + enrolled.skipped != []
+    if shown.school is some(school) and not (is_out_of_step and shown.basis == :right_to_stay) {
       expect teaches(plans, school, shown.grade, shown.year) and shown.basis != :outside_area
     }
 
@@ -129,6 +131,11 @@ fn Life.grow_up(edit self, years: [SchoolYear], year: Int) {
   if next != @school() {
     @child.enrolled = next.map(school => Enrollment { school, since: year + 1 })
     (@grades, @told) = (Map(), [])
+  }
+
+  if @skips == year + 1 and edit @child.enrolled is some(enrolled) {
+    enrolled.skipped.push(year + 1)
+    @child.grade += 1
   }
 }
 
@@ -167,6 +174,7 @@ fn live_through(redraws: [Redraw], kids: [Kid], number: Home) {
       enrolled: Enrollment { school: kid.at.name, since: 2026 - kid.grade },
     },
     repeats: [kid.repeats.0, kid.repeats.1].filter_map(year => year.map(it => Int(it))),
+    skips: kid.skips,
   })
 
   for year in 2026..=2032 {
@@ -183,7 +191,7 @@ fn live_through(redraws: [Redraw], kids: [Kid], number: Home) {
     for at, edit life in lives {
       life.grades[year] = life.child.grade
       life.check(reply.children[at].years, district, number)
-      life.grow_up(reply.children[at].years, year)
+      if year < 2032 { life.grow_up(reply.children[at].years, year) }
     }
   }
 }
@@ -199,7 +207,7 @@ test "what a parent is told is true, and still holds in each later year" (
 }
 
 // Generated plans seldom line up with a child, so this tries each of these with every age.
-test "a promise survives each later change to its school, and each repeated year" {
+test "a promise survives each later change to its school, and each repeated or skipped year" {
   set_time_limit(120s)
   rule = Change { school: :oak, ends: (3, 4), delay: each(0, 1), side: :odd, from: 1 }
   moving = Change { ..rule, school: :elm, ends: (0, 5) }
@@ -215,7 +223,10 @@ test "a promise survives each later change to its school, and each repeated year
   for grade in 0..=5 {
     kids.push(Kid { grade, at: :oak, repeats: (none, none) })
     kids.push(Kid { grade, at: :oak, repeats: (2027, 2029) })
-    for year in 2027..=2030 { kids.push(Kid { grade, at: :oak, repeats: (year, none) }) }
+    for year in 2027..=2030 {
+      kids.push(Kid { grade, at: :oak, repeats: (year, none) })
+      kids.push(Kid { grade, at: :oak, repeats: (none, none), skips: year })
+    }
   }
 
   for family in kids.chunks(12) { live_through([promiser, later], family, 1) }

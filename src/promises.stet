@@ -2,7 +2,7 @@
 //
 // A rule may start years after its plan is adopted. A pupil whom that plan would have left at the
 // school until then holds the promise already, or a later plan could void it by moving them first.
-// Nor does repeating a grade void it, whether that's before the rule starts or after.
+// Nor does repeating or skipping a grade void it, whether that's before the rule starts or after.
 import json { Json }
 import ./outlines { Outline, School, StayRule }
 import ./pupils { Enrollment, Pupil }
@@ -103,26 +103,28 @@ pub proof fn later_plans_keep_promises(
   claim if is_promised(before, pupil, first, last) { is_promised(after, pupil, first, last) }
 }
 
-// Nor does repeating a grade in each of the years `repeats`, once the plans have been announced.
-pub proof fn repeating_keeps_promises(
+// Nor does repeating a grade in each of the years `repeats`, or skipping one in each of `skips`,
+// once the plans have been announced.
+pub proof fn changing_pace_keeps_promises(
   home: Home,
   pupil: Pupil,
   later: Pupil,
   repeats: [Int],
+  skips: [Int],
   first: Int,
   last: Int,
 ) {
   require pupil.enrolled is some(was)
     and later.enrolled is some(now)
-    and now.continues(was, repeats)
-    and every year in repeats {
+    and now.continues(was, repeats, skips)
+    and every year in repeats + skips {
       year > was.since and every layer in home.timeline.layers { year > layer.announced_in }
     }
 
-  require later.kindergarten_year == pupil.kindergarten_year + repeats.size
+  require later.kindergarten_year == pupil.kindergarten_year + repeats.size - skips.size
 
   claim if is_promised(home, pupil, first, last) {
-    is_promised(home, later, first, last + repeats.size)
+    is_promised(home, later, first, last + repeats.size - skips.size)
   }
 
   prove every at: Size, rule: StayRule {

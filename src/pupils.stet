@@ -6,20 +6,24 @@ import ./terms { SchoolId }
 // -1 is the year before kindergarten. A made-up household may have children who aren't born yet.
 pub type GradeOrYounger = Int where -15 <= it <= 12
 
-pub type RepeatedYears = List<Int> where it.size <= 13
+pub type Years = List<Int> where it.size <= 13
 
 pub data Enrollment is Json {
   school: SchoolId,
   since: Int,  // The first year of the pupil's unbroken time at the school.
   // The years in which they were in the same grade as the year before.
-  repeated: RepeatedYears = [],
+  repeated: Years = [],
+  // The years in which they were more than a grade above the year before, once for each that they
+  // skipped.
+  skipped: Years = [],
 }
 
-// It's the same time at the same school as `earlier`, with the years `repeats` added in any order.
-pub spec fn Enrollment.continues(self, earlier: Enrollment, repeats: [Int]) -> Bool {
+// It's the same time at the same school as `earlier`, with these years added in any order.
+pub spec fn Enrollment.continues(self, earlier: Enrollment, repeats: [Int], skips: [Int]) -> Bool {
   @school == earlier.school
     and @since == earlier.since
     and is_permutation(@repeated, earlier.repeated + repeats)
+    and is_permutation(@skipped, earlier.skipped + skips)
 }
 
 // A child in one particular school year.

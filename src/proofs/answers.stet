@@ -9,18 +9,18 @@ spec fn Asking.year(self) -> Int { @family.year else school_year(@now) }
 
 // The second asks about the same child, at the same address and still at the same school. Since the
 // first, the board may have adopted more plans, and the child has repeated a grade in each of the
-// years `repeats`.
-pub spec fn is_asked_again(first: Asking, again: Asking, repeats: [Int]) -> Bool {
+// years `repeats`, and skipped one in each of `skips`.
+pub spec fn is_asked_again(first: Asking, again: Asking, repeats: [Int], skips: [Int]) -> Bool {
   child = first.family.children.get(first.child) else return false
   later = again.family.children.get(again.child) else return false
   again.official.extends(first.official)
     and again.family.street == first.family.street
     and again.family.number == first.family.number
-    and later.grade == child.grade + again.year() - first.year() - repeats.size
+    and later.grade == child.grade + again.year() - first.year() - repeats.size + skips.size
     and child.enrolled is some(was)
     and later.enrolled is some(now)
-    and now.continues(was, repeats)
-    and every year in repeats { year > first.year() }
+    and now.continues(was, repeats, skips)
+    and every year in repeats + skips { year > first.year() }
 }
 
 // The first reply says, in its year `told`, that the child may stay at their present school through
@@ -31,10 +31,11 @@ pub proof fn what_was_told_still_holds(
   first: Asking,
   again: Asking,
   repeats: [Int],
+  skips: [Int],
   told: SchoolYear,
   last_grade: Grade,
 ) {
-  require is_asked_again(first, again, repeats)
+  require is_asked_again(first, again, repeats, skips)
   require every (_, edition) in first.official.editions.entries() {
     edition.announced_in <= first.year()
   }
@@ -74,6 +75,7 @@ pub proof fn what_was_told_still_holds(
       again.year(),
       second.children[again.child],
       repeats,
+      skips,
       told,
       last_grade,
     )
@@ -90,6 +92,7 @@ proof fn forecasts_agree(
   later_year: Int,
   second: Forecast,
   repeats: [Int],
+  skips: [Int],
   told: SchoolYear,
   last_grade: Grade,
 ) {
@@ -98,10 +101,10 @@ proof fn forecasts_agree(
     home.timeline.layers.is_prefix_of(later_home.timeline.layers)
   require pupil.enrolled is some(was)
     and later.enrolled is some(now)
-    and now.continues(was, repeats)
+    and now.continues(was, repeats, skips)
     and was.since <= year
-  require later.kindergarten_year == pupil.kindergarten_year + repeats.size
-  require every repeated in repeats { repeated > year }
+  require later.kindergarten_year == pupil.kindergarten_year + repeats.size - skips.size
+  require every changed in repeats + skips { changed > year }
   require every layer in home.timeline.layers { layer.announced_in <= year }
   require told.may_stay_through_grade == last_grade, told.year <= later_year
 
@@ -113,11 +116,12 @@ proof fn forecasts_agree(
     }
   }
 
-  promises.repeating_keeps_promises(
+  promises.changing_pace_keeps_promises(
     home,
     pupil,
     later,
     repeats,
+    skips,
     told.year,
     pupil.kindergarten_year + last_grade,
   )

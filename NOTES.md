@@ -10,7 +10,8 @@
 - **Does every repeated grade count as if the pupil had moved up?** Only one that's repeated after
   the pupil's first year at the school, and after the year of the plan's adoption (or its first year,
   if that's earlier). A pupil who had fallen behind by then was never promised anything. Plans that
-  were adopted before that year was recorded forgive all of a pupil's repeats at the school.
+  were adopted before that year was recorded forgive all of a pupil's repeats at the school. The same
+  goes for a skipped grade.
 - **Is a sibling's place a promise?** It's taken not to be. It ends when the promised sibling
   leaves, or when a new plan has no such rule. Planners can add a stay rule for that year.
 - **Does a pupil who is only arriving at a school bring a sibling?** They may hold the right to stay

@@ -58,7 +58,7 @@ The older child finishes at Oak. The younger stays there in 2027 as a sibling, a
   how a change is phased in. Two with the same `start_year` overlap.
 - **A stay rule** covers those who are at the school in the year before its `start_year`, and who
   then enter one of its `grades`. They may stay through the school's last grade. A pupil who was on
-  course for that keeps the right if they repeat a grade.
+  course for that keeps the right if they repeat or skip a grade.
 - **A sibling rule** lets a child in its `grades` attend while a sibling has the right to stay there.
 - **A review** must be clean before a release. It lists gaps, overlaps, ranges whose school doesn't
   teach their grades, official addresses that are neither listed nor `retired`, official grades that
@@ -66,7 +66,8 @@ The older child finishes at Oak. The younger stays there in 2027 as a sibling, a
   room for. Only the first official plan may start in a past year.
 - **A child** is described as they are in `year`, which is the current one by default. Give
   `enrolled` if they're at a school, or a promise that has already started is missed. Its optional
-  `repeated` lists the years in which they repeated a grade.
+  `repeated` lists the years in which they repeated a grade, and `skipped` those in which they went
+  up by an extra one.
 
 NOTES.md has the finer points and the quotas.
 
@@ -124,8 +125,8 @@ saved. Matching a street's spelling, and which school year it is today, are only
   a grade, it has them at that school in every year until then.
 - *Proved:* suppose an official forecast says, for some year, that an enrolled child may stay at
   their present school. Any later one from that year or after still has them there through
-  that grade, whichever grades they've repeated and plans have been adopted since. That's for a child
-  who is still at that school and address, and whose repeats are reported. It leaves out a first
+  that grade, whichever grades they've repeated or skipped and plans have been adopted since. That's for a child
+  who is still at that school and address, and whose repeats and skips are reported. It leaves out a first
   forecast that starts before the year in which one of the official plans was announced.
 - *Proved:* an adopted plan keeps the classes of each earlier stay rule's pupils, even before that
   rule starts, and their school's last grade. **That leaves out a pupil who repeats a grade,** who
@@ -163,5 +164,5 @@ revision, no outline contradicts itself, and the quotas hold.
 **Also only tested:** sibling rules, projections, that a preview lays the right plan over the official
 ones, and that an adoption survives a crash whole or not at all. Reviews, lookups and forecasts are
 compared with plain models on generated districts, where schools close or change their grades,
-addresses are added and retired, and families repeat grades and ask again each year. test/largest.py
+addresses are added and retired, and families repeat or skip grades and ask again each year. test/largest.py
 runs the largest plans that the quotas allow, which take about a second to adopt and five to project.

@@ -98,6 +98,12 @@ test "a family that can't be placed is told what's wrong" {
     expect ask("/official", [enrolled(4, "oka", 2022)]).text_at("error") == "unknown_school"
     expect ask("/official", [enrolled(4, "oak", 2027)]).text_at("error") == "bad_child"
     expect ask("/official", [enrolled(-1, "oak", 2026)]).text_at("error") == "bad_child"
+    for skipped in [2025, 2027] {
+      enrollment = Enrollment { school: "oak", since: 2022, repeated: [2025], skipped: [skipped] }
+      expect ask("/official", [Child { grade: 4, enrolled: enrollment }]).text_at("error")
+        == "bad_child"
+    }
+
     nobody = `{"street":"Main St","number":1,"children":[]}`
     expect anonymous().post("/official/forecast", nobody).status() == 400
   })

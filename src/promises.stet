@@ -39,23 +39,23 @@ spec fn promises(home: Home, at: Size, pupil: Pupil, first: Int, last_grade: Gra
   }
 }
 
-// A rule of the plan at `at` covers the pupil as of the year `first`. The grades that they've
-// repeated since it started never count against them. Those that they repeated before then needn't
-// either, if they were already at the school and the plan had been announced.
+// A rule of the plan at `at` covers the pupil as of the year `first`. It's enough that they were on
+// course for it in any one year until its start, once they were at the school and the plan had been
+// announced.
 spec fn is_covered_by(home: Home, at: Size, rule: StayRule, pupil: Pupil, first: Int) -> Bool {
   enrolled = pupil.enrolled else return false
   layer = home.timeline.layers.get(at) else return false
-  least = repeats_after(enrolled, rule.start_year)
-  most = repeats_after(enrolled, max(enrolled.since, layer.announced_in))
   enrolled.school == rule.school
     and enrolled.since < rule.start_year
-    and any held_back in least..=most {
-      is_on_course(home, at, rule, pupil.kindergarten_year - held_back, first)
+    and any year in max(enrolled.since, layer.announced_in)..=rule.start_year {
+      is_on_course(home, at, rule, pupil.kindergarten_year - lost_after(enrolled, year), first)
     }
 }
 
-spec fn repeats_after(enrolled: Enrollment, year: Int) -> Int {
+// How many grades the pupil has fallen behind since `year`. It's negative if they've got ahead.
+spec fn lost_after(enrolled: Enrollment, year: Int) -> Int {
   enrolled.repeated.count(repeated => repeated > year)
+    - enrolled.skipped.count(skipped => skipped > year)
 }
 
 // A child who moved up every year would enter one of the rule's grades as it starts, and would have
@@ -104,23 +104,25 @@ pub proof fn later_plans_keep_promises(
 }
 
 // Nor does repeating a grade in each of the years `repeats`, or skipping one in each of `skips`,
-// once the plans have been announced.
+// after a year `asked` by which the plans had been announced.
 pub proof fn changing_pace_keeps_promises(
   home: Home,
   pupil: Pupil,
   later: Pupil,
   repeats: [Int],
   skips: [Int],
+  asked: Int,
   first: Int,
   last: Int,
 ) {
   require pupil.enrolled is some(was)
     and later.enrolled is some(now)
     and now.continues(was, repeats, skips)
-    and every year in repeats + skips {
-      year > was.since and every layer in home.timeline.layers { year > layer.announced_in }
-    }
-
+    and was.since <= asked
+    and (every year in was.repeated { year <= asked })
+    and every year in was.skipped { year <= asked }
+  require every year in repeats { year > asked }, every year in skips { year > asked }
+  require every layer in home.timeline.layers { layer.announced_in <= asked }
   require later.kindergarten_year == pupil.kindergarten_year + repeats.size - skips.size
 
   claim if is_promised(home, pupil, first, last) {
@@ -130,13 +132,24 @@ pub proof fn changing_pace_keeps_promises(
   prove every at: Size, rule: StayRule {
     if is_covered_by(home, at, rule, pupil, first) { is_covered_by(home, at, rule, later, first) }
   } by {
-    if pupil.enrolled is some(was)
-        and later.enrolled is some(now)
-        and home.timeline.layers.get(at) is some(layer) {
-      told_from = max(was.since, layer.announced_in)
-      prove repeats_after(now, told_from) == repeats_after(was, told_from) + repeats.size
+    if pupil.enrolled is some(was) and later.enrolled is some(now) {
+      // Whichever year put them on course before, that or the year `asked` still does.
+      prove every year: Int {
+        lost_after(now, min(year, asked)) == lost_after(was, year) + repeats.size - skips.size
+      } by {
+        added_years_count(was.repeated, repeats, now.repeated, asked, year)
+        added_years_count(was.skipped, skips, now.skipped, asked, year)
+      }
     }
   }
+}
+
+proof fn added_years_count(known: [Int], added: [Int], all: [Int], asked: Int, year: Int) {
+  require is_permutation(all, known + added)
+  require every one in known { one <= asked }
+  require every one in added { one > asked }
+
+  claim all.count(one => one > min(year, asked)) == known.count(one => one > year) + added.size
 }
 
 // Returns the highest grade through which the pupil may stay where they are, if they hold that
@@ -175,10 +188,25 @@ fn covers(home: Home, at: Size, rule: StayRule, pupil: Pupil, first: Int) -> Boo
   if enrolled.since >= rule.start_year or enrolled.school != rule.school { return false }
 
   told_from = max(enrolled.since, home.timeline.layers[at].announced_in)
-  least = enrolled.repeated.count(year => year > rule.start_year)
-  most = enrolled.repeated.count(year => year > told_from)
-  for held_back in least..most + 1 {
-    if would_reach_start(home, at, rule, pupil.kindergarten_year - held_back, first) { return true }
+  for year in told_from..rule.start_year + 1 {
+    invariant every earlier in told_from..year {
+      not is_on_course(
+        home,
+        at,
+        rule,
+        pupil.kindergarten_year - lost_after(enrolled, earlier),
+        first,
+      )
+    }
+
+    // A pupil's course only changes when they repeat or skip a grade.
+    if year > told_from and not (enrolled.repeated.has(year) or enrolled.skipped.has(year)) {
+      prove lost_after(enrolled, year) == lost_after(enrolled, year - 1)
+      continue
+    }
+
+    lost = enrolled.repeated.count(it => it > year) - enrolled.skipped.count(it => it > year)
+    if would_reach_start(home, at, rule, pupil.kindergarten_year - lost, first) { return true }
   }
 
   false

@@ -48,6 +48,12 @@ pub fn Child.check(self, year: Int) {
     "List each repeated year once, and none that's still to come.",
     code: "bad_child",
   )
+
+  error.check(
+    enrolled.skipped.all(skipped => skipped <= year and not enrolled.repeated.has(skipped)),
+    "A grade can't be skipped in a repeated year, or in one that's still to come.",
+    code: "bad_child",
+  )
 }
 
 // A child who is followed from year to year.
@@ -57,7 +63,8 @@ pub fn Child.pupil(self, year: Int) -> Pupil {
   Pupil { kindergarten_year: year - @grade, enrolled: @enrolled }
 }
 
-// This holds from the year asked about on. Before then, the pupil may have repeated a grade.
+// This holds from the year asked about on. Before then, the pupil may have repeated or skipped a
+// grade.
 pub fn Pupil.grade(self, year: Int) -> Int { year - @kindergarten_year }
 
 pub fn Pupil.school(self) -> SchoolId? { @enrolled?.school }

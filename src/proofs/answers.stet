@@ -103,6 +103,7 @@ proof fn forecasts_agree(
     and later.enrolled is some(now)
     and now.continues(was, repeats, skips)
     and was.since <= year
+    and every changed in was.repeated + was.skipped { changed <= year }
   require later.kindergarten_year == pupil.kindergarten_year + repeats.size - skips.size
   require every changed in repeats + skips { changed > year }
   require every layer in home.timeline.layers { layer.announced_in <= year }
@@ -122,12 +123,14 @@ proof fn forecasts_agree(
     later,
     repeats,
     skips,
+    year,
     told.year,
     pupil.kindergarten_year + last_grade,
   )
   last = later.kindergarten_year + last_grade
   promises.later_plans_keep_promises(home, later_home, later, told.year, last)
 
-  // It has outlasted the repeats and the new plans, and now it outlasts the years in between.
+  // It has outlasted the repeats, the skips and the new plans, and now it outlasts the years in
+  // between.
   promises.promise_lasts(later_home, later, told.year, last, later_year, last)
 }

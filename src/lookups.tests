@@ -270,3 +270,28 @@ test "a district's first plan keeps its promises, though it starts two years ahe
     }
   })
 }
+
+test "a repeater whose promised school closes before they finish is warned" {
+  with_server(() => {
+    bea = hire("bea", "board")
+    outline = Outline { ..outline_with_promise(2027, grades(4, 5)), first_year: 2026 }
+    _ = make_official(bea, outline, main_street([odd_side_to_elm(2027)]))
+    var closing = outline_for(2029), street = main_street()
+    _ = closing.schools.remove(0)
+    street.ranges[0].school = "elm"
+    _ = make_official(bea, closing, street)
+
+    move_clock(day * 365)
+    repeater = Child {
+      grade: 3,
+      enrolled: Enrollment { school: "oak", since: 2023, repeated: [2027] },
+    }
+
+    told = ask("/official", [repeater])
+    expect not told.json_at("children.0.years.1").contains("warning")
+    expect told.int_at("children.0.years.2.year") == 2029
+    expect told.text_at("children.0.years.2.school") == "oak"
+    expect told.text_at("children.0.years.2.default_school") == "elm"
+    expect told.text_at("children.0.years.2.warning").contains("no class")
+  })
+}

@@ -90,6 +90,8 @@ fn Life.check(self, years: [SchoolYear], district: District, number: Home) {
   for at, shown in years {
     expect shown.default_school == default_of(plans, number, shown.grade, shown.year)
     expect shown.school is not none or shown.default_school is none
+    expect (shown.warning is not none)
+      == (shown.school is some(school) and not teaches(plans, school, shown.grade, shown.year))
     if at == 0 {
       if @school() is not none {
         expect shown.may_stay_through_grade == @promised(district, number)

@@ -35,6 +35,7 @@ pub data SchoolYear is Json {
   default_school: SchoolId?,
   may_stay_through_grade: Grade?,
   move: Move?,
+  warning: Text?,
 }
 
 pub data Forecast is Json { years: List<SchoolYear> }
@@ -120,6 +121,17 @@ spec fn has_true_default(shown: SchoolYear, home: Home) -> Bool {
   }
 }
 
+// Under a plan, a year has a warning just if it shows a school that has no class for the child.
+spec fn warns_of_no_class(shown: SchoolYear, home: Home) -> Bool {
+  opaque
+  layer = home.timeline.in_force(shown.year) else return true
+  (shown.warning is none)
+    == if shown.school is some(id) {
+      layer.outline.school(id) is some(school)
+        and school.grades.first <= shown.grade <= school.grades.last
+    }
+}
+
 // All that's proved of a pupil's forecast from the year `first`.
 pub spec fn Forecast.is_right_for(self, home: Home, pupil: Pupil, first: Int) -> Bool {
   opaque
@@ -127,7 +139,9 @@ pub spec fn Forecast.is_right_for(self, home: Home, pupil: Pupil, first: Int) ->
     and @invents_no_promise(home, pupil, first)
     and is_in_order(@years)
     and explains_moves(@years)
-    and every shown in @years { @keeps_to(shown) and has_true_default(shown, home) }
+    and every shown in @years {
+      @keeps_to(shown) and has_true_default(shown, home) and warns_of_no_class(shown, home)
+    }
 }
 
 // Returns a forecast for each pupil, from `first` until they leave the district's last grade.
@@ -186,6 +200,7 @@ fn describe(home: Home, family: [Pupil], child: Size, year: Int) -> SchoolYear {
     default_school: home.default_school(grade, year),
     may_stay_through_grade: promised_through(home, pupil, year),
     move: none,
+    warning: none,
   }
 }
 

@@ -34,6 +34,7 @@ spec fn describes(shown: SchoolYear, home: Home, pupil: Pupil) -> Bool {
     and is_promised_through(home, pupil, shown.year, shown.may_stay_through_grade)
     and (shown.may_stay_through_grade is none or shown.basis is some(:area | :right_to_stay))
     and has_true_default(shown, home)
+    and warns_of_no_class(shown, home)
 }
 
 spec fn has_year(years: [SchoolYear], year: Int) -> Bool {

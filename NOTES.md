@@ -5,8 +5,9 @@
   does, even if that plan is replaced before it starts. The board can't undo a mistaken promise.
 - **What if a school's last grade changes?** It can't while a promise lasts, up or down, and nor
   can the school close, or drop a grade that its promised pupils are still to be in. That wait
-  assumes that nobody repeats a grade. A pupil who does keeps the right, so they may be shown a
-  school that has since closed or dropped their grade.
+  assumes that nobody repeats or skips a grade. A pupil who does keeps the right, so they may be shown
+  a school that has since closed or dropped their grade, with a warning to ask the district, and a
+  projection counts them there. Should they be moved instead, or should a closing wait longer?
 - **Does every repeated grade count as if the pupil had moved up?** Only one that's repeated after
   the pupil's first year at the school, and after the year of the plan's adoption (or its first year,
   if that's earlier). A pupil who had fallen behind by then was never promised anything. Plans that

@@ -101,7 +101,8 @@ Each year of a forecast has the `school`, the `default_school`, `may_stay_throug
 a promise, and a `basis`: `area`, `right_to_stay`, `sibling`, `outside_area` or `not_yet_listed`. A
 `move` has a `message` for the parent, the planners' `explanation`, and a `reason`: `finished_school`,
 `boundary_changed`, `grade_goes_elsewhere`, `school_closed`, `grades_changed`, `not_listed`,
-`sibling_place_ended` or `outside_area`.
+`sibling_place_ended` or `outside_area`. A year has a `warning` if its school has no class for the
+child.
 
 ## What's proved, and what isn't
 
@@ -129,8 +130,9 @@ saved. Matching a street's spelling, and which school year it is today, are only
   who is still at that school and address, and whose repeats and skips are reported. It leaves out a first
   forecast that starts before the year in which one of the official plans was announced.
 - *Proved:* an adopted plan keeps the classes of each earlier stay rule's pupils, even before that
-  rule starts, and their school's last grade. **That leaves out a pupil who repeats a grade,** who
-  may be shown a school that has closed or dropped their grade (see NOTES.md).
+  rule starts, and their school's last grade. **That leaves out a pupil who repeats or skips a grade,**
+  whose school may close or drop their grade (see NOTES.md). Each year under a plan has a `warning`
+  just if the school shown has no class for the child.
 - *Only tested:* that the claims' definition of who holds a promise is the one given above, and the
   year that's recorded for a plan's announcement.
 

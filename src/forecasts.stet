@@ -21,6 +21,11 @@ pub table Reason       | sentence: Str {
 
 pub Reason is Json
 
+// A pupil who is out of step with their class keeps their promise, but the board doesn't know to
+// keep a class for them.
+const no_class_warning =
+  "This school has no class for your child's grade in this year. Ask the district."
+
 // `explanation` is what the planners wrote about the range that now applies.
 pub data Move is Json { from: SchoolId, reason: Reason, message: Text, explanation: Text? }
 
@@ -190,6 +195,7 @@ fn describe(home: Home, family: [Pupil], child: Size, year: Int) -> SchoolYear {
   pupil = family[child]
   grade = pupil.grade(year)
   school = pupil.school()
+  lacks_class = school is some(id) and not home.timeline.has_class(id, grade, year)
   SchoolYear {
     year,
     grade,
@@ -200,7 +206,7 @@ fn describe(home: Home, family: [Pupil], child: Size, year: Int) -> SchoolYear {
     default_school: home.default_school(grade, year),
     may_stay_through_grade: promised_through(home, pupil, year),
     move: none,
-    warning: none,
+    warning: if lacks_class { no_class_warning } else { none },
   }
 }
 

@@ -116,7 +116,9 @@ saved. Matching a street's spelling, and which school year it is today, are only
   grades and years, to a school that teaches that grade. Adopting a plan adds a true copy of it to
   the official record. The official lookup answers just for the addresses that the plan in force
   lists, and gives each of its grades once, with that range's school. A parent's lookup under a
-  proposal has every grade too, if it answers. A forecast's `default_school` is that same school.
+  proposal has every grade too, if it answers. A forecast's `default_school` is that same school,
+  and the forecast gives the child a school in every coming year for which their address has one. It
+  says `area` just when that's the default school.
   A street is said to have gaps or overlaps only if it does. No plan is adopted that leaves out an
   official grade without retiring it.
 - *Only tested:* the details of a review, and that an address can't be dropped unless it's retired.
@@ -163,7 +165,8 @@ saved. Matching a street's spelling, and which school year it is today, are only
 **Checked on every save, but not proved:** only staff change a plan, a change to a street makes a new
 revision, no outline contradicts itself, and the quotas hold.
 
-**Also only tested:** sibling rules, projections, that a preview lays the right plan over the official
+**Also only tested:** which school a child with no promise is given, including by a sibling rule or
+before their address is listed, projections, that a preview lays the right plan over the official
 ones, and that an adoption survives a crash whole or not at all. Reviews, lookups and forecasts are
 compared with plain models on generated districts, where schools close or change their grades,
 addresses are added and retired, and families repeat or skip grades and ask again each year. test/largest.py

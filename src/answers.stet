@@ -166,6 +166,12 @@ pub fn preview_forecast(
   family: Family,
   now: Moment,
 ) -> Forecasts {
+  claim if succeeds {
+    any Preview.timeline returned plans {
+      are_right(result.children, plans, family, family.year else school_year(now))
+    }
+  }
+
   preview = Preview(state, viewer, id, now)
   timeline = preview.timeline(state, street_key(family.street))
   children = forecast(timeline, family, family.year else school_year(now))

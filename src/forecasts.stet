@@ -6,7 +6,7 @@ import ./placement { Basis }
 import ./promises { is_promised, is_promised_through, promised_through }
 import ./pupils { Pupil }
 import ./terms { Grade, SchoolId }
-import ./timelines { Home, is_default }
+import ./timelines { has_default, Home, is_default }
 
 pub table Reason       | sentence: Str {
   finished_school      | "Your child has finished that school's last grade."
@@ -118,11 +118,26 @@ spec fn explains_move(earlier: SchoolYear, later: SchoolYear) -> Bool {
   later.move?.from == if later.school == earlier.school { none } else { earlier.school }
 }
 
+// It names the address's default school, and its basis is `area` just if the child is there.
 spec fn has_true_default(shown: SchoolYear, home: Home) -> Bool {
   opaque
-  every school: SchoolId {
-    (shown.default_school == school)
-      == is_default(home.timeline.layers, home.number, shown.grade, shown.year, school)
+  (shown.basis == :area) == (shown.school is not none and shown.school == shown.default_school)
+    and every school: SchoolId {
+      (shown.default_school == school)
+        == is_default(home.timeline.layers, home.number, shown.grade, shown.year, school)
+    }
+}
+
+// It gives the child a school in each coming year in which their address has one for their grade.
+spec fn Forecast.misses_no_year(self, home: Home, pupil: Pupil, first: Int) -> Bool {
+  every year: Int {
+    if year >= first and has_default(home, pupil.kindergarten_year, year) {
+      any shown in @years {
+        shown.year == year
+          and shown.grade == year - pupil.kindergarten_year
+          and shown.school is not none
+      }
+    }
   }
 }
 
@@ -142,6 +157,7 @@ pub spec fn Forecast.is_right_for(self, home: Home, pupil: Pupil, first: Int) ->
   opaque
   @misses_no_promise(home, pupil, first)
     and @invents_no_promise(home, pupil, first)
+    and @misses_no_year(home, pupil, first)
     and is_in_order(@years)
     and explains_moves(@years)
     and every shown in @years {

@@ -3,7 +3,7 @@ import json { Json }
 import ./promises { is_promised, promised_through }
 import ./pupils { Enrollment, Pupil }
 import ./terms { SchoolId }
-import ./timelines { Home }
+import ./timelines { has_default, Home }
 
 // Returns the family as it is in each of the years from `first` to `last`. In the first, those who
 // are enrolled are where they say they are.
@@ -32,6 +32,15 @@ pub fn follow(home: Home, family: [Pupil], first: Int, last: Int) -> List<List<P
         and if every earlier in 0..=now { result[earlier][i].school() == family[i].school() } {
           result[now][i] == family[i]
         }
+    }
+  }
+
+  // Nobody is without a school in a year in which their address has one.
+  claim every i in 0..family.size {
+    every now in 0..result.size {
+      if has_default(home, family[i].kindergarten_year, first + now) {
+        result[now][i].enrolled is not none
+      }
     }
   }
 
@@ -68,6 +77,10 @@ fn place_all(home: Home, family: [Pupil], year: Int) -> List<Pupil> {
       and if is_promised(home, family[i], year, year) or result[i].school() == family[i].school() {
         result[i] == family[i]
       }
+  }
+
+  claim every i in 0..family.size {
+    if has_default(home, family[i].kindergarten_year, year) { result[i].enrolled is not none }
   }
 
   anchors = promised_schools(home, family, year)

@@ -172,6 +172,14 @@ pub fn Timeline.is_school_age(self, grade: Int, year: Int) -> Bool {
 // One address, and all that the plans say about it.
 pub data Home { timeline: read Timeline, number: HouseNumber }
 
+// The address has a default school in `year`, for a child who started in `kindergarten_year`.
+pub spec fn has_default(home: Home, kindergarten_year: Int, year: Int) -> Bool {
+  opaque
+  any school: SchoolId {
+    is_default(home.timeline.layers, home.number, year - kindergarten_year, year, school)
+  }
+}
+
 pub fn Home.default_range(self, grade: Int, year: Int) -> read Range? {
   default_range(@timeline.layers, @number, grade, year)
 }

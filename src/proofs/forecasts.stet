@@ -20,6 +20,8 @@ spec fn is_course(course: [Pupil], home: Home, pupil: Pupil, first: Int) -> Bool
       course[now].kindergarten_year == pupil.kindergarten_year
         and (course[now] == pupil
           or any earlier in 0..=now { course[earlier].school() != pupil.school() })
+        and (course[now].enrolled is not none
+          or not has_default(home, pupil.kindergarten_year, first + now))
         and every later in now..course.size {
           if is_promised(home, course[now], first + now + 1, first + later) {
             course[later] == course[now]

@@ -137,6 +137,7 @@ pub proof fn changing_pace_keeps_promises(
       prove every year: Int {
         lost_after(now, min(year, asked)) == lost_after(was, year) + repeats.size - skips.size
       } by {
+        // The prover only needs one of these, but the argument is the same for both lists.
         added_years_count(was.repeated, repeats, now.repeated, asked, year)
         added_years_count(was.skipped, skips, now.skipped, asked, year)
       }

@@ -18,7 +18,18 @@
 - **Does a pupil who is only arriving at a school bring a sibling?** They may hold the right to stay
   at once, but a forecast lets a sibling join them only from the next year.
 - **Is a promise tied to the pupil's address?** It's taken not to be, once its rule has started. It
-  covers everyone who is enrolled, including transfers and families who move.
+  covers everyone who is enrolled, including transfers and families who move. Until then it is: a
+  parent who was told that their child may stay loses that if they move to an address that the
+  promising plan doesn't send to the school, even a new house or a renamed street.
+- **Should adopting a plan cancel one that hasn't started?** It does, and the review doesn't mention
+  it. So adding a house to this year's map cancels a redraw that was adopted for a later year, apart
+  from its promises. The review could refuse that unless the plan names what it cancels.
+- **Are "N.W. 5th St" and "NW 5th St" one street?** They're taken not to be, and nor are "Mc Kinley"
+  and "McKinley", or names with different apostrophes. So a parent has to use the planners' spelling,
+  and a plan can list both. A looser match would also merge "Park Way" with "Parkway".
+- **How many stay rules will be adopted over the years?** Forecasts and projections read all of them,
+  even copies and those that have run out. The largest sample takes about 2 s for each 1,000, and gets
+  504 after two minutes. At 400,000, which the quotas allow, a large family's forecast takes 2 s.
 - **Should real pupils be on record?** The spec only mentions made-up households, so none is saved.
   A forecast trusts what the parent says, and isn't proof of enrollment.
 
@@ -33,9 +44,10 @@
 ## Other rules
 - A school year starts on 1 July, in UTC.
 - An address is listed by a plan, for that plan's years and grades. So a new house is added by
-  adopting a copy of the official plan that lists it, which may start in the current year.
-- Street names match whatever their case, spacing and periods, but "St" isn't "Street". House
-  numbers are whole numbers, so 12A is 12.
+  adopting a copy of the official plan that lists it, which may start in the current year. A plan
+  that was adopted for a later year then has to be copied, given the house, and adopted again.
+- Street names match whatever their case, and whatever spaces and periods are between their words,
+  but "St" isn't "Street". House numbers are whole numbers, so 12A is 12.
 - Two ranges overlap even if they name the same school, or no listed address is in both.
 - A proposal is previewed on top of whatever is official now, and is reviewed again when it's
   adopted. Once it's adopted, its lookups give the official answer.

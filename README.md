@@ -99,10 +99,10 @@ in `streets/24%201/2%20Rd`, and one in a sample's name as `%2F`.
 
 Each year of a forecast has the `school`, the `default_school`, `may_stay_through_grade` if there's
 a promise, and a `basis`: `area`, `right_to_stay`, `sibling`, `outside_area` or `not_yet_listed`. A
-`move` has a `message` for the parent, the planners' `explanation`, and a `reason`: `finished_school`,
-`boundary_changed`, `grade_goes_elsewhere`, `school_closed`, `grades_changed`, `not_listed`,
-`sibling_place_ended` or `outside_area`. A year has a `warning` if its school has no class for the
-child.
+`move` has a `message` for the parent, the planners' `explanation`, and a `reason`:
+`finished_school`, `boundary_changed`, `grade_goes_elsewhere`, `school_closed`, `grades_changed`,
+`not_listed`, `sibling_place_ended` or `outside_area`. A year has a `warning` if its school has no
+class for the child.
 
 ## What's proved, and what isn't
 
@@ -118,19 +118,19 @@ saved. Matching a street's spelling, and which school year it is today, are only
   lists, and gives each of its grades once, with that range's school. A parent's lookup under a
   proposal has every grade too, if it answers. A forecast's `default_school` is that same school,
   and the forecast gives the child a school in every coming year for which their address has one. It
-  says `area` just when that's the default school.
-  A street is said to have gaps or overlaps only if it does. No plan is adopted that leaves out an
-  official grade without retiring it.
+  says `area` just when that's the default school. A street is said to have gaps or overlaps only if
+  it does. No plan is adopted that leaves out an official grade without retiring it.
 - *Only tested:* the details of a review, and that an address can't be dropped unless it's retired.
 
 **2. A promise is kept**
 - *Proved:* a forecast shows each promise that a child holds. Once it says that they may stay through
   a grade, it has them at that school in every year until then.
 - *Proved:* suppose an official forecast says, for some year, that an enrolled child may stay at
-  their present school. Any later one from that year or after still has them there through
-  that grade, whichever grades they've repeated or skipped and plans have been adopted since. That's for a child
-  who is still at that school and address, and whose repeats and skips are reported. It leaves out a first
-  forecast that starts before the year in which one of the official plans was announced.
+  their present school. Any later one from that year or after still has them there through that
+  grade, whichever grades they've repeated or skipped and plans have been adopted since. That's for
+  a child who is still at that school and address, and whose repeats and skips are reported. It
+  leaves out a first forecast that starts before the year in which one of the official plans was
+  announced.
 - *Proved:* an adopted plan keeps the classes of each earlier stay rule's pupils, even before that
   rule starts, and their school's last grade. **That leaves out a pupil who repeats or skips a grade,**
   whose school may close or drop their grade (see NOTES.md). Each year under a plan has a `warning`
@@ -169,5 +169,6 @@ revision, no outline contradicts itself, and the quotas hold.
 before their address is listed, projections, that a preview lays the right plan over the official
 ones, and that an adoption survives a crash whole or not at all. Reviews, lookups and forecasts are
 compared with plain models on generated districts, where schools close or change their grades,
-addresses are added and retired, and families repeat or skip grades and ask again each year. test/largest.py
-runs the largest plans that the quotas allow, which take about a second to adopt and five to project.
+addresses are added and retired, and families repeat or skip grades and ask again each year.
+test/largest.py runs the largest plans that the quotas allow, which take about a second to adopt and
+five to project. Projections slow down as more stay rules are adopted (see NOTES.md).

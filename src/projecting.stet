@@ -13,7 +13,7 @@ pub fn add_routes(edit router: http.Router<Text>) {
   router.read("GET /samples", list_samples)
   router.write("DELETE /samples/:name*", delete_sample)
 
-  // The largest projection takes about five seconds.
+  // The largest sample takes about five seconds under one plan, and longer under several.
   router.with(
     http.Options { time_limit: 120s },
     group => group.read("GET /samples/:name*/projection", project),

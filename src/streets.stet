@@ -35,7 +35,8 @@ pub type Ranges = List<Range> where it.size <= 200
 // `retired` are those that an official plan lists, and that this one leaves out on purpose.
 pub data Street is Json { name: Text, numbers: Numbers, retired: Numbers = [], ranges: Ranges }
 
-// Two spellings are the same street if they differ only in case, spacing and periods.
+// Two spellings are the same street if they differ only in case, or in the spaces and periods
+// between their words.
 pub fn street_key(name: Str) -> Text {
   unicode.words(unicode.name_key(name.replace(".", " "))).join(" ")
 }

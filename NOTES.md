@@ -1,22 +1,6 @@
 # Notes
 
 ## Open questions
-- **Does a promise outlive the plan that made it?** The spec says that a pupil "keeps it", so it
-  does, even if that plan is replaced before it starts. The board can't undo a mistaken promise.
-- **What if a school's last grade changes?** It can't while a promise lasts, up or down, and nor
-  can the school close, or drop a grade that its promised pupils are still to be in. That wait
-  assumes that nobody repeats or skips a grade. A pupil who does keeps the right, so they may be shown
-  a school that has since closed or dropped their grade, with a warning to ask the district, and a
-  projection counts them there. Should they be moved instead, or should a closing wait longer?
-- **Does every repeated grade count as if the pupil had moved up?** Only one that's repeated after
-  the pupil's first year at the school, and after the year of the plan's adoption (or its first year,
-  if that's earlier). A pupil who had fallen behind by then was never promised anything. Plans that
-  were adopted before that year was recorded forgive all of a pupil's repeats at the school. The same
-  goes for a skipped grade.
-- **Is a sibling's place a promise?** It's taken not to be. It ends when the promised sibling
-  leaves, or when a new plan has no such rule. Planners can add a stay rule for that year.
-- **Does a pupil who is only arriving at a school bring a sibling?** They may hold the right to stay
-  at once, but a forecast lets a sibling join them only from the next year.
 - **Is a promise tied to the pupil's address?** It's taken not to be, once its rule has started. It
   covers everyone who is enrolled, including transfers and families who move. Until then it is: a
   parent who was told that their child may stay loses that if they move to an address that the
@@ -27,11 +11,6 @@
 - **Are "N.W. 5th St" and "NW 5th St" one street?** They're taken not to be, and nor are "Mc Kinley"
   and "McKinley", or names with different apostrophes. So a parent has to use the planners' spelling,
   and a plan can list both. A looser match would also merge "Park Way" with "Parkway".
-- **How many stay rules will be adopted over the years?** Forecasts and projections read all of them,
-  even copies and those that have run out. The largest sample takes about 2 s for each 1,000, and gets
-  504 after two minutes. At 400,000, which the quotas allow, a large family's forecast takes 2 s.
-- **Should real pupils be on record?** The spec only mentions made-up households, so none is saved.
-  A forecast trusts what the parent says, and isn't proof of enrollment.
 
 ## Rules that must always hold
 1. Every listed address has exactly one default school for each grade and year.
@@ -52,6 +31,16 @@
 - A proposal is previewed on top of whatever is official now, and is reviewed again when it's
   adopted. Once it's adopted, its lookups give the official answer.
 - A withdrawn proposal can still be read, but its lookups get 410.
+- A promise outlives the plan that made it, even if that plan is cancelled. The board can't undo a
+  mistaken promise.
+- While a promise lasts, its school can't close, change its last grade up or down, or drop a grade
+  that its promised pupils are still to be in. That doesn't wait for a pupil who repeats or skips a
+  grade. They keep the promise, so they may be shown a school that has since closed or dropped their
+  grade, with a warning to ask the district, and a projection counts them there.
+- A repeated or skipped grade is forgiven only if it comes after the pupil's first year at the school,
+  and after the year of the plan's adoption (or its first year, if that's earlier). A pupil who was
+  out of step by then was never promised anything. Plans that were adopted before that year was
+  recorded forgive all of a pupil's repeats and skips at the school.
 - A stay rule may start years ahead. A pupil whom its plan would have left at the school until then,
   by default, holds the right already. So a later plan can't void it by moving them first.
 - A promise that a forecast shows only from a later year is held once the pupil reaches that year
@@ -61,7 +50,12 @@
 - Until the year in which a plan first lists their address, or lists it again, an enrolled child is
   taken to stay at their school for as long as it has their grade. Before any plan starts, a school's
   last grade is taken from the first plan that has it.
+- A sibling's place is no promise. It ends when the promised sibling leaves, or when a new plan has
+  no such rule. Planners can add a stay rule for that year.
+- A pupil who is only arriving at a school may hold the right to stay at once, but a sibling can join
+  them only from the next year.
 - A sibling's place can't be handed down: only a pupil with the right to stay lets a sibling in.
+- No real pupil is saved. A forecast trusts what the parent says, and isn't proof of enrollment.
 - A projection counts a child with no school, as in a draft's gap or overlap, as `unplaced`.
 - A review stops looking at streets once it has found 1,000 faults, and says so.
 - There can be 500 plans, including released ones. Each can have 10,000 streets, 250,000 addresses,

@@ -104,6 +104,15 @@ a promise, and a `basis`: `area`, `right_to_stay`, `sibling`, `outside_area` or 
 `not_listed`, `sibling_place_ended` or `outside_area`. A year has a `warning` if its school has no
 class for the child.
 
+## Time and memory near the quotas
+
+- The largest plan takes about a second to adopt, and five to project for the largest sample.
+- Forecasts and projections read every stay rule that was ever adopted, even copies and those that
+  have run out. The largest sample takes about 2 s for each 1,000, and gets 504 after two minutes. At
+  400,000, which the quotas allow, a large family's forecast takes 2 s.
+- Each copy of the largest plan takes about 37 MB of memory, so the quota of 500 allows about 18 GB.
+  A released plan counts against that quota for good.
+
 ## What's proved, and what isn't
 
 Each of NOTES.md's rules is below, with where its proof stops. The proofs are about calls that
@@ -170,5 +179,4 @@ before their address is listed, projections, that a preview lays the right plan 
 ones, and that an adoption survives a crash whole or not at all. Reviews, lookups and forecasts are
 compared with plain models on generated districts, where schools close or change their grades,
 addresses are added and retired, and families repeat or skip grades and ask again each year.
-test/largest.py runs the largest plans that the quotas allow, which take about a second to adopt and
-five to project. Projections slow down as more stay rules are adopted (see NOTES.md).
+test/largest.py runs the largest plans that the quotas allow.

@@ -65,3 +65,15 @@ pub fn outline_with_promise(first_year: Year, entering: Grades) -> Outline {
     stay_rules: [StayRule { school: "oak", grades: entering, start_year: first_year }],
   }
 }
+
+// A smaller district, whose three schools all teach just the grades 0 to 5.
+pub fn elementary_outline(first_year: Year) -> Outline {
+  ids: List<SchoolId> = ["oak", "elm", "ash"]
+  schools = ids.map(id => School { id, name: id, grades: grades(0, 5), capacity: 300 })
+  Outline { ..outline_for(first_year), grades: grades(0, 5), schools }
+}
+
+// In that district, the whole street goes to `school`. `changes` are added to that range.
+pub fn street_to(school: SchoolId, changes: [Range] = []) -> Street {
+  Street { ..main_street(), ranges: [range_to(school, grades(0, 5), 2020)] + changes }
+}

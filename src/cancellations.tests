@@ -1,0 +1,48 @@
+import server/scenarios { anonymous }
+import ./examples { elementary_outline, odd_side_to_elm, street_to }
+import ./scenes { decide, draft, hire, make_official, with_server }
+import ./streets { Street }
+
+fn redrawn() -> Street { street_to("oak", [odd_side_to_elm(2028)]) }
+
+fn with_new_house() -> Street { Street { ..street_to("oak"), numbers: [1, 2, 3, 4, 5] } }
+
+fn school_in_2028() -> Text {
+  anonymous().get("/official/schools?street=Main+St&number=1&year=2028").text_at("grades.0.school")
+}
+
+test "adding a house can't cancel a redraw unnoticed" with scenarios {
+  with_server(() => {
+    bea = hire("bea", "board")
+    _ = make_official(bea, elementary_outline(2026), street_to("oak"))
+    redraw = make_official(bea, elementary_outline(2028), redrawn())
+    for outline in [elementary_outline(2026), elementary_outline(2028)] {
+      id = draft(bea, outline, with_new_house())
+      for verb in ["propose", "adopt"] {
+        refusal = decide(bea, verb, id)
+        expect refusal.status() == 409 and refusal.text_at("error") == "not_ready"
+      }
+
+      found = bea.get("/plans/{id}/review")
+      expect found.json_at("unnamed_cancellations") == "[\"{redraw}\"]"
+      expect found.json_at("is_ready") == "false" and school_in_2028() == "elm"
+    }
+
+    later = bea.get("/plans/{draft(bea, elementary_outline(2029), with_new_house())}/review")
+    expect later.json_at("unnamed_cancellations") == "[]" and later.json_at("is_ready") == "true"
+  })
+}
+
+test "a proposal can't cancel a plan that was adopted since" with scenarios {
+  with_server(() => {
+    bea = hire("bea", "board")
+    _ = make_official(bea, elementary_outline(2026), street_to("oak"))
+    id = draft(bea, elementary_outline(2027), street_to("oak"))
+    expect decide(bea, "propose", id).status() == 200
+
+    redraw = make_official(bea, elementary_outline(2028), redrawn())
+    refusal = decide(bea, "adopt", id)
+    expect refusal.status() == 409 and refusal.text_at("error") == "not_ready"
+    expect bea.get("/plans/{id}/review").json_at("unnamed_cancellations") == "[\"{redraw}\"]"
+  })
+}

@@ -29,6 +29,7 @@ pub data Outline is Json {
   first_year: Year,
   grades: Grades = Grades { first: 0, last: 12 },  // The grades that the district teaches.
   retired_grades: RetiredGrades = [],  // Those of an official plan that it stops teaching.
+  cancels: List<Text> = [],  // The ids of the adopted plans that it's meant to keep from starting.
   schools: Schools,
   stay_rules: StayRules = [],
   sibling_rules: SiblingRules = [],

@@ -1,5 +1,6 @@
 // Lists what stands between a plan and its release.
 import json { Json }
+import ./cancellations { spares_unnamed }
 import ./coverage { Gap, Overlap, WrongSchool }
 import ./promises { BrokenPromise }
 import ./state { Plan, State }
@@ -34,6 +35,10 @@ pub fn review(state: State, id: Str, plan: Plan, now: Moment) -> Review {
   claim if result.is_ready { state.has_no_faults(id, plan.outline) }
   claim if result.is_ready {
     keeps_grades(plan.outline, state.official.timeline("").layers)
+  }
+
+  claim if result.is_ready {
+    spares_unnamed(plan.outline, state.official.timeline("").layers, school_year(now))
   }
 
   var streets = List<StreetFaults>(), fault_count = 0, is_cut_short = false

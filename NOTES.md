@@ -5,9 +5,6 @@
   covers everyone who is enrolled, including transfers and families who move. Until then it is: a
   parent who was told that their child may stay loses that if they move to an address that the
   promising plan doesn't send to the school, even a new house or a renamed street.
-- **Should adopting a plan cancel one that hasn't started?** It does, and the review doesn't mention
-  it. So adding a house to this year's map cancels a redraw that was adopted for a later year, apart
-  from its promises. The review could refuse that unless the plan names what it cancels.
 - **Are "N.W. 5th St" and "NW 5th St" one street?** They're taken not to be, and nor are "Mc Kinley"
   and "McKinley", or names with different apostrophes. So a parent has to use the planners' spelling,
   and a plan can list both. A looser match would also merge "Park Way" with "Parkway".
@@ -19,12 +16,14 @@
 4. Only the board releases a plan, and what it has released is never edited.
 5. Parents see nothing of a plan until the board releases it.
 6. If my child has to change schools, I'm told why.
+7. No adopted plan is cancelled before it starts, unless the plan that cancels it names it.
 
 ## Other rules
 - A school year starts on 1 July, in UTC.
 - An address is listed by a plan, for that plan's years and grades. So a new house is added by
-  adopting a copy of the official plan that lists it, which may start in the current year. A plan
-  that was adopted for a later year then has to be copied, given the house, and adopted again.
+  adopting a copy of the official plan that lists it, which may start in the current year. That has
+  to cancel any plan that was adopted for a later year, which can then be copied, given the house, and
+  adopted again.
 - Street names match whatever their case, and whatever spaces and periods are between their words,
   but "St" isn't "Street". House numbers are whole numbers, so 12A is 12.
 - Two ranges overlap even if they name the same school, or no listed address is in both.

@@ -54,6 +54,9 @@ The older child finishes at Oak. The younger stays there in 2027 as a sibling, a
 - **A plan** is a whole map of the district from its `first_year` on, for its `grades` (0 to 12 by
   default). It starts as a draft, which only staff see. The board can release it as a proposal, and
   can adopt a draft or a proposal as final. The newest final plan that has started is official.
+- **A plan cancels** each adopted plan whose first year is after the current school year and no
+  earlier than its own, unless that one is already cancelled. Its outline has to list their ids in
+  `cancels`. Listing another adopted plan does nothing, and any other id gets 400 `not_adopted`.
 - **A range** lasts until one with a later `start_year` takes the same address and grade, which is
   how a change is phased in. Two with the same `start_year` overlap.
 - **A stay rule** covers those who are at the school in the year before its `start_year`, and who
@@ -62,8 +65,8 @@ The older child finishes at Oak. The younger stays there in 2027 as a sibling, a
 - **A sibling rule** lets a child in its `grades` attend while a sibling has the right to stay there.
 - **A review** must be clean before a release. It lists gaps, overlaps, ranges whose school doesn't
   teach their grades, official addresses that are neither listed nor `retired`, official grades that
-  are in neither its `grades` nor its `retired_grades`, and official promises that the plan has no
-  room for. Only the first official plan may start in a past year.
+  are in neither its `grades` nor its `retired_grades`, official promises that the plan has no room
+  for, and `unnamed_cancellations`. Only the first official plan may start in a past year.
 - **A child** is described as they are in `year`, which is the current one by default. Give
   `enrolled` if they're at a school, or a promise that has already started is missed. Its optional
   `repeated` lists the years in which they repeated a grade, and `skipped` those in which they went
@@ -170,6 +173,11 @@ saved. Matching a street's spelling, and which school year it is today, are only
 - *Proved:* a year of a forecast has a `move` just where the child leaves the school that was shown
   before it, for another or for none, and it names the school that they left.
 - *Only tested:* which reason it gives.
+
+**7. No plan is cancelled unnamed**
+- *Proved:* no route adopts a plan that keeps an adopted one from coming into force in a later school
+  year, unless its `cancels` names that one.
+- *Only tested:* which ids a review lists, and that `cancels` has only adopted plans.
 
 **Checked on every save, but not proved:** only staff change a plan, a change to a street makes a new
 revision, no outline contradicts itself, and the quotas hold.

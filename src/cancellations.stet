@@ -1,6 +1,6 @@
 // An adopted plan is cancelled if another takes all of its years before it has started.
 import ./outlines { Outline }
-import ./timelines { is_plan_in_force, Layer }
+import ./timelines { in_force_from, is_plan_in_force, Layer }
 
 // Each plan that's due to come into force after `this_year` still does, unless `next` names it.
 pub spec fn spares_unnamed(next: Outline, plans: [Layer], this_year: Int) -> Bool {
@@ -10,4 +10,19 @@ pub spec fn spares_unnamed(next: Outline, plans: [Layer], this_year: Int) -> Boo
       plan.outline.first_year < next.first_year or next.cancels.has(plan.plan_id)
     }
   }
+}
+
+// The ids of the plans that `next` would cancel and doesn't name, in order of adoption.
+pub fn unnamed(next: Outline, plans: [Layer], this_year: Int) -> List<Text> {
+  claim result.is_empty() == spares_unnamed(next, plans, this_year)
+
+  replaced = in_force_from(plans, next.first_year)
+  var ids = List<Text>()
+  for at, plan in plans {
+    starts = plan.outline.first_year
+    is_cancelled = replaced.has(at) and starts > this_year and starts >= next.first_year
+    if is_cancelled and not next.cancels.has(plan.plan_id) { ids.push(plan.plan_id) }
+  }
+
+  ids
 }

@@ -1,3 +1,5 @@
+import json
+import tasks
 import server/scenarios { anonymous }
 import ./examples { elementary_outline, odd_side_to_elm, street_to }
 import ./scenes { decide, draft, hire, make_official, with_server }
@@ -44,5 +46,33 @@ test "a proposal can't cancel a plan that was adopted since" with scenarios {
     refusal = decide(bea, "adopt", id)
     expect refusal.status() == 409 and refusal.text_at("error") == "not_ready"
     expect bea.get("/plans/{id}/review").json_at("unnamed_cancellations") == "[\"{redraw}\"]"
+  })
+}
+
+test "of two plans that are adopted at once for the same year, neither cancels the other"
+    with scenarios {
+  with_server(() => {
+    bea = hire("bea", "board")
+    ids = [redrawn(), street_to("oak")].map(street => draft(bea, elementary_outline(2028), street))
+    statuses =
+      simulate(only: [], () => tasks.map_index(2, i => decide(bea, "adopt", ids[i]).status()))
+    expect statuses.sorted() == [200, 409]
+    expect school_in_2028() == if statuses[0] == 200 { "elm" } else { "oak" }
+  })
+}
+
+test "an outline can only name adopted plans" with scenarios {
+  with_server(() => {
+    bea = hire("bea", "board")
+    adopted = make_official(bea, elementary_outline(2026), street_to("oak"))
+    drafted = draft(bea, elementary_outline(2028), redrawn())
+    proposed = draft(bea, elementary_outline(2028), redrawn())
+    expect decide(bea, "propose", proposed).status() == 200
+    for id in [drafted, proposed, "nothing"] {
+      outline = json.encode(Outline { ..elementary_outline(2026), cancels: [adopted, id] })
+      for refusal in [bea.post("/plans", outline), bea.put("/plans/{drafted}", outline)] {
+        expect refusal.status() == 400 and refusal.text_at("error") == "not_adopted"
+      }
+    }
   })
 }

@@ -34,6 +34,7 @@ pub data Redraw {
   retires_grade_8: Bool = true,  // If it has no grade 8, it says so.
   retired: List<Number> = [],
   forgotten: Number? = none,
+  unnamed: Number? = none,  // Its `cancels` has every adopted plan but the one at this position.
   ranges: List<Change> = [],
   stays: List<Change> = [],
   siblings: List<Change> = [],
@@ -103,6 +104,7 @@ pub data District {
   year: Int = 2026,
   plans: List<(Outline, Street)> = [],
   adopted_in: List<Int> = [],
+  cancelled_by: Map<Int, Text> = Map(),  // A plan's id is its position.
   state: State = State {},
 }
 
@@ -119,7 +121,26 @@ pub fn District.now(self) -> Moment {
 }
 
 pub fn District.draft(self, redraw: Redraw) -> (Outline, Street) {
-  redraw.plan(@year, @plans.last()?.0)
+  var (outline, street) = redraw.plan(@year, @plans.last()?.0)
+  for at in 0..@plans.size {
+    if redraw.unnamed != at { outline.cancels.push("{at}") }
+  }
+
+  (outline, street)
+}
+
+// The positions of the plans that this one would cancel.
+pub fn District.would_cancel(self, outline: Outline) -> List<Int> {
+  var positions = List<Int>()
+  for at, (adopted, _) in @plans {
+    if adopted.first_year > @year
+        and adopted.first_year >= outline.first_year
+        and not @cancelled_by.has(at) {
+      positions.push(at)
+    }
+  }
+
+  positions
 }
 
 // Adopts the plan if its review is clean.
@@ -129,6 +150,7 @@ pub fn District.adopt(edit self, outline: Outline, street: Street) -> Review {
   found = review(@state, id, Plan { outline, address_count: street.numbers.size }, @now())
   if found.is_ready {
     @state.official.add(Edition(id, outline, @now()), @state.streets_of(id))
+    for at in @would_cancel(outline) { @cancelled_by[at] = id }
     @plans.push((outline, street))
     @adopted_in.push(@year)
   }

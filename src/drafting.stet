@@ -57,12 +57,22 @@ fn refuse_mistake(outline: Outline) {
   }
 }
 
+fn check_cancels(state: State, outline: Outline) {
+  adopted = Set.of(state.official.editions.all().map(row => row.value().plan_id))
+  error.check(
+    outline.cancels.all(id => adopted.has(id)),
+    "Only an adopted plan can be cancelled.",
+    code: "not_adopted",
+  )
+}
+
 data Source is http.Query { streets_from: Text? }
 
 fn create(planner: Staff<Text>, request: Request, source: Source, outline: Outline) -> Response {
   refuse_mistake(outline)
   database.write(request, planner, (state, tx) => {
     spec was_valid = state.is_valid()
+    check_cancels(state, outline)
     id = tx.new_id()
     plan = Plan { outline }
     state.plans.insert(id, plan)
@@ -83,6 +93,7 @@ fn replace_outline(planner: Staff<Text>, request: Request, id: Str, outline: Out
   refuse_mistake(outline)
   database.write(request, planner, (state, _) => {
     saved = revise(edit state, id)
+    check_cancels(state, outline)
     _ = state.plans.update(id, plan => plan.outline = outline)
     http.json_of(200, saved)
   })

@@ -46,15 +46,19 @@ test "an address has a school for every grade and year, until it's retired" (
       and any year in outline.first_year..2040 { plan_of(district.plans, year).0.grades.last == 8 }
 
     keeps_schools = district.plans.all(plan => plan.0.schools == outline.schools)
+    unnamed =
+      district.would_cancel(outline).map(at => "{at}").filter(id => not outline.cancels.has(id))
     before = district.plans
     found = district.adopt(outline, street)
     expect_no_school_lost(before, district.plans)
     expect found.dropped.is_empty() == not drops_address
     expect found.dropped_grades.is_empty() == not drops_grade
     expect found.streets.is_empty() == not has_overlap(street)
+    expect found.unnamed_cancellations == unnamed
     if keeps_schools { expect found.broken_promises.is_empty() }
     expect found.is_ready
       == (found.broken_promises.is_empty()
+        and unnamed.is_empty()
         and not (drops_address or drops_grade or has_overlap(street) or street.numbers.is_empty()))
   }
 

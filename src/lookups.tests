@@ -43,8 +43,8 @@ test "a proposal changes the official answer only once it's adopted" {
 test "a newer plan replaces one that hasn't started" {
   with_server(() => {
     bea = hire("bea", "board")
-    _ = make_official(bea, outline_for(2029), main_street([odd_side_to_elm(2029)]))
-    _ = make_official(bea, outline_for(2028), main_street())
+    id = make_official(bea, outline_for(2029), main_street([odd_side_to_elm(2029)]))
+    _ = make_official(bea, Outline { ..outline_for(2028), cancels: [id] }, main_street())
     expect school_in(2029, "/official") == "oak"
   })
 }

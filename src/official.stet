@@ -1,6 +1,7 @@
 // The plans that the board has adopted. Each is copied here, so that an official answer can be
 // worked out with no access to drafts or proposals.
 import server/store
+import ./cancellations
 import ./coverage { is_covered }
 import ./outlines { Outline }
 import ./promises { BrokenPromise }
@@ -112,8 +113,8 @@ pub fn Official.timeline(self, street_key: Str) -> Timeline {
   Timeline { layers }
 }
 
-// The editions that a new plan would replace. This and the next two only need the plans' outlines,
-// so any street will do.
+// The editions that a new plan would replace. This and the next three only need the plans'
+// outlines, so any street will do.
 pub fn Official.replaced_from(self, first_year: Year) -> List<Size> {
   timelines.in_force_from(@timeline("").layers, first_year)
 }
@@ -122,6 +123,13 @@ pub fn Official.grades_dropped_by(self, next: Outline) -> List<Int> {
   claim result.is_empty() == timelines.keeps_grades(next, @timeline("").layers)
 
   timelines.grades_dropped_by(next, @timeline("").layers)
+}
+
+pub fn Official.unnamed_cancellations(self, next: Outline, now: Moment) -> List<Text> {
+  claim result.is_empty()
+    == cancellations.spares_unnamed(next, @timeline("").layers, school_year(now))
+
+  cancellations.unnamed(next, @timeline("").layers, school_year(now))
 }
 
 // Even a plan that has been replaced is held to its promises.

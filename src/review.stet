@@ -26,6 +26,7 @@ pub data Review is Json {
   dropped: List<Dropped>,
   dropped_grades: List<Int>,  // Official grades that the plan neither has nor retires.
   broken_promises: List<BrokenPromise>,
+  unnamed_cancellations: List<Text>,  // Adopted plans that it would cancel, and doesn't name.
   is_cut_short: Bool,  // Some streets weren't looked at, since there was already so much to mend.
 }
 
@@ -68,6 +69,7 @@ pub fn review(state: State, id: Str, plan: Plan, now: Moment) -> Review {
   dropped = dropped_addresses(state, id, plan.outline.first_year)
   dropped_grades = state.official.grades_dropped_by(plan.outline)
   broken_promises = state.official.promises_broken_by(plan.outline)
+  unnamed_cancellations = state.official.unnamed_cancellations(plan.outline, now)
   rewrites_past = state.official.editions.size() > 0 and plan.outline.first_year < school_year(now)
   Review {
     revision: plan.revision,
@@ -76,13 +78,15 @@ pub fn review(state: State, id: Str, plan: Plan, now: Moment) -> Review {
       and streets.is_empty()
       and dropped.is_empty()
       and dropped_grades.is_empty()
-      and broken_promises.is_empty(),
+      and broken_promises.is_empty()
+      and unnamed_cancellations.is_empty(),
     address_count: plan.address_count,
     rewrites_past,
     streets,
     dropped,
     dropped_grades,
     broken_promises,
+    unnamed_cancellations,
     is_cut_short,
   }
 }

@@ -204,6 +204,14 @@ pub State is saved_state.Stored {
     kept_grades = tx.keeps_rule("an adopted plan drops no grade without retiring it", keeps_grades)
     proved require kept_grades
 
+    names_all = official.editions.all_changes(before.official.editions, (_, _, new_edition) => {
+      edition = new_edition else return false
+      before.official.unnamed_cancellations(edition.outline.value, tx.now).is_empty()
+    })
+
+    kept_names_all = tx.keeps_rule("an adopted plan names each plan that it cancels", names_all)
+    proved require kept_names_all
+
     is_consistent =
       plans.all_changes(before.plans, (_, _, new_plan) => new_plan?.outline.mistake() is none)
     tx.guard_rule("no outline contradicts itself", is_consistent)

@@ -102,6 +102,23 @@ test "an adopted plan drops no grade without retiring it" {
   expect tx.broken_rule?.text() == "an adopted plan drops no grade without retiring it"
 }
 
+test "an adopted plan names each plan that it cancels" {
+  var before = State {}
+  before.official.add(official.Edition { plan_id: "a", outline: Frozen.of(outline_for(2028)) }, [])
+
+  named = each("a", "another")
+  outline = Outline { ..outline_for(2027), cancels: [named] }
+  var after = copy before, tx = saved_state.fake_tx("bea", Moment.epoch(), 2)
+  after.plans.put("b", Plan { outline, status: :final })
+  after.official.add(official.Edition { plan_id: "b", outline: Frozen.of(outline) }, [])
+  saved_state.run_rules(before, after, edit tx)
+  if named == "a" {
+    expect tx.broken_rule is none
+  } else {
+    expect tx.broken_rule?.text() == "an adopted plan names each plan that it cancels"
+  }
+}
+
 test "no outline contradicts itself" {
   broken =
     broken_rule(1, :draft, state => state.edit_plan(plan => plan.outline.schools[1].id = "oak"))

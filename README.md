@@ -57,6 +57,7 @@ The older child finishes at Oak. The younger stays there in 2027 as a sibling, a
 - **A plan cancels** each adopted plan whose first year is after the current school year and no
   earlier than its own, unless that one is already cancelled. Its outline has to list their ids in
   `cancels`. Listing another adopted plan does nothing, and any other id gets 400 `not_adopted`.
+  A cancelled plan stays final, keeps its promises, and shows `cancelled_by`, alone and in the list.
 - **A range** lasts until one with a later `start_year` takes the same address and grade, which is
   how a change is phased in. Two with the same `start_year` overlap.
 - **A stay rule** covers those who are at the school in the year before its `start_year`, and who
@@ -177,7 +178,7 @@ saved. Matching a street's spelling, and which school year it is today, are only
 **7. No plan is cancelled unnamed**
 - *Proved:* no route adopts a plan that keeps an adopted one from coming into force in a later school
   year, unless its `cancels` names that one.
-- *Only tested:* which ids a review lists, and that `cancels` has only adopted plans.
+- *Only tested:* which ids a review lists, `cancelled_by`, and that `cancels` has only adopted plans.
 
 **Checked on every save, but not proved:** only staff change a plan, a change to a street makes a new
 revision, no outline contradicts itself, and the quotas hold.

@@ -1,5 +1,7 @@
 // An adopted plan is cancelled if another takes all of its years before it has started.
 import ./outlines { Outline }
+import ./state { State }
+import ./terms { school_year }
 import ./timelines { in_force_from, is_plan_in_force, Layer }
 
 // Each plan that's due to come into force after `this_year` still does, unless `next` names it.
@@ -25,4 +27,20 @@ pub fn unnamed(next: Outline, plans: [Layer], this_year: Int) -> List<Text> {
   }
 
   ids
+}
+
+// `plans` are the official ones. Nothing records a cancellation, so this also finds those that were
+// made before they had to be named.
+pub fn cancelled_by(state: State, plans: [Layer], id: Str) -> Text? {
+  at = try plans.find_where(plan => plan.plan_id == id)
+  starts = plans[at].outline.first_year
+  next = try plans[at + 1..].first_where(plan => plan.outline.first_year <= starts)
+  if adopted_in(state, next.plan_id) < starts { next.plan_id } else { none }
+}
+
+// An edition's `announced_in` won't do, since the oldest were saved without one.
+fn adopted_in(state: State, id: Str) -> Int {
+  some((:final, some(adopted_at))) = state.plans.read(id, plan => (plan.status, plan.released_at))
+    else panic("an official plan was released as final")
+  school_year(adopted_at)
 }

@@ -1,8 +1,8 @@
 import json
 import tasks
-import server/scenarios { anonymous }
+import server/scenarios { anonymous, day, kill, move_clock, start }
 import ./examples { elementary_outline, odd_side_to_elm, street_to }
-import ./scenes { decide, draft, hire, make_official, with_server }
+import ./scenes { decide, draft, hire, make_official, signed_in, with_server }
 import ./streets { Street }
 
 fn redrawn() -> Street { street_to("oak", [odd_side_to_elm(2028)]) }
@@ -74,5 +74,56 @@ test "an outline can only name adopted plans" with scenarios {
         expect refusal.status() == 400 and refusal.text_at("error") == "not_adopted"
       }
     }
+  })
+}
+
+// What anyone is shown of the plan's `cancelled_by`, both alone and in the list.
+fn shown_canceller(id: Str) -> Text? {
+  alone = json.parse(anonymous().get("/plans/{id}").body).at("cancelled_by").opt_text()
+  list = json.parse(anonymous().get("/plans").body)
+  for plan in list.at("plans").items() {
+    if plan.at("id").text() != id { continue }
+    expect plan.at("cancelled_by").opt_text() == alone
+    return alone
+  }
+
+  panic("a released plan is listed")
+}
+
+test "a cancelled plan stays final, and shows which plan cancelled it" with scenarios {
+  with_server(() => {
+    bea = hire("bea", "board")
+    first = make_official(bea, elementary_outline(2026), street_to("oak"))
+    redraw = make_official(bea, elementary_outline(2028), redrawn())
+    id = draft(bea, Outline { ..elementary_outline(2026), cancels: [redraw] }, with_new_house())
+    expect decide(bea, "propose", id).status() == 200 and shown_canceller(redraw) is none
+    expect decide(bea, "adopt", id).status() == 200 and school_in_2028() == "oak"
+    expect shown_canceller(redraw) == id and shown_canceller(first) is none
+
+    // A plan that has started or is cancelled needn't be named, and naming it does nothing.
+    _ = make_official(bea, elementary_outline(2026), with_new_house())
+    naming = Outline { ..elementary_outline(2026), cancels: [first, redraw] }
+    _ = make_official(bea, naming, with_new_house())
+
+    kill()
+    start([])
+    move_clock(day * 1_000)
+    expect anonymous().get("/plans/{redraw}").text_at("status") == "final"
+    expect shown_canceller(redraw) == id and shown_canceller(first) is none
+  })
+}
+
+test "a plan isn't cancelled by one that starts later, or that's adopted once it has started"
+    with scenarios {
+  with_server(() => {
+    bea = hire("bea", "board")
+    redraw = make_official(bea, elementary_outline(2027), redrawn())
+    later = make_official(bea, Outline { ..elementary_outline(2028), cancels: [redraw] }, redrawn())
+    id = draft(bea, Outline { ..elementary_outline(2027), cancels: [redraw, later] }, redrawn())
+    expect decide(bea, "propose", id).status() == 200
+
+    move_clock(day * 130)
+    expect decide(signed_in("bea"), "adopt", id).status() == 200
+    expect shown_canceller(redraw) is none and shown_canceller(later) == id
   })
 }

@@ -4,6 +4,7 @@ import error
 import ./answers { Address, official_schools }
 import ./districts { default_of, District, plan_of, Redraw, takes }
 import ./outlines { Outline }
+import ./reading { plan_view }
 import ./streets { Street }
 
 fn has_overlap(street: Street) -> Bool {
@@ -60,6 +61,10 @@ test "an address has a school for every grade and year, until it's retired" (
       == (found.broken_promises.is_empty()
         and unnamed.is_empty()
         and not (drops_address or drops_grade or has_overlap(street) or street.numbers.is_empty()))
+  }
+
+  for at in 0..district.plans.size {
+    expect plan_view(district.state, :public, "{at}").cancelled_by == district.cancelled_by.get(at)
   }
 
   for year in 2026..2040 {

@@ -5,6 +5,7 @@ import json { Json }
 import server/http { IfSignedIn, Request, Rest }
 import server/verbs { Verbs }
 import ./access { Viewer }
+import ./cancellations
 import ./outlines { Outline }
 import ./state { database, Plan, State, Status }
 import ./streets { Street, street_key }
@@ -26,6 +27,7 @@ data PlanSummary is Json {
   first_year: Year,
   status: Status,
   released_at: Moment?,
+  cancelled_by: Text?,
 }
 
 data PlanList is Json { plans: List<PlanSummary>, next: Text? }
@@ -40,26 +42,36 @@ fn plan_list(state: State, viewer: Viewer, paging: Paging) -> PlanList {
     every shown in result.plans {
       state.plans.row(shown.id) is some(plan)
         and plan.status is not :draft
-        and shown == summary(shown.id, plan)
+        and shown == summary(shown.id, plan, shown.cancelled_by)
     }
   }
 
+  adopted = state.official.timeline("").layers
   page = state.plans.all().reversed().page(paging.from, paging.limit, (id, plan) => {
-    if viewer.may_see(plan) { summary(id, plan) } else { none }
+    if not viewer.may_see(plan) { return none }
+    summary(id, plan, cancellations.cancelled_by(state, adopted, id))
   })
 
   PlanList { plans: page.items, next: page.next }
 }
 
-fn summary(id: Str, plan: Plan) -> PlanSummary {
+fn summary(id: Str, plan: Plan, take cancelled_by: Text?) -> PlanSummary {
   Outline { title, first_year, .. } = plan.outline
-  PlanSummary { id, title, first_year, status: plan.status, released_at: plan.released_at }
+  PlanSummary {
+    id,
+    title,
+    first_year,
+    status: plan.status,
+    released_at: plan.released_at,
+    cancelled_by,
+  }
 }
 
 pub data PlanView is Json {
   id: Text,
   status: Status,
   released_at: Moment?,
+  cancelled_by: Text?,
   revision: Int,
   address_count: Int,
   outline: Outline,
@@ -72,7 +84,8 @@ fn show_plan(visitor: IfSignedIn<Text>, id: Str) -> PlanView {
 pub fn plan_view(state: State, viewer: Viewer, id: Str) -> PlanView {
   plan = access.plan(state, viewer, id)
   Plan { status, released_at, revision, address_count, outline, .. } = plan
-  PlanView { id, status, released_at, revision, address_count, outline }
+  cancelled_by = cancellations.cancelled_by(state, state.official.timeline("").layers, id)
+  PlanView { id, status, released_at, cancelled_by, revision, address_count, outline }
 }
 
 data StreetList is Json { streets: List<Street>, next: Text? }

@@ -2,14 +2,14 @@ import json
 import server/scenarios { anonymous, day, move_clock, Reply }
 import ./answers { Family }
 import ./examples {
-  child, enrolled, grades, main_street, odd_side_to_elm, outline_for, outline_with_promise,
-  range_to,
+  child, elementary_outline, enrolled, grades, main_street, odd_side_to_elm, outline_for,
+  outline_with_promise, range_to, street_to,
 }
-import ./outlines { Outline }
+import ./outlines { Outline, StayRule }
 import ./pupils { Child, Enrollment }
-import ./scenes { decide, draft, hire, make_official, with_server }
+import ./scenes { decide, draft, hire, make_official, save_street, with_server }
 import ./streets { Range, Street }
-import ./terms { HouseNumber, Year }
+import ./terms { HouseNumber, Name, Year }
 
 with scenarios
 
@@ -293,5 +293,57 @@ test "a repeater whose promised school closes before they finish is warned" {
     expect told.text_at("children.0.years.2.school") == "oak"
     expect told.text_at("children.0.years.2.default_school") == "elm"
     expect told.text_at("children.0.years.2.warning").contains("no class")
+  })
+}
+
+fn promise_for_2029() -> Outline {
+  rule = StayRule { school: "oak", grades: grades(3, 5), start_year: 2029 }
+  Outline { ..elementary_outline(2026), stay_rules: [rule] }
+}
+
+fn ask_at(street: Name, number: HouseNumber, year: Year, one: Child) -> Reply {
+  family = Family { street, number, year, children: [one] }
+  anonymous().post("/official/forecast", json.encode(family))
+}
+
+test "renaming a street before a rule starts doesn't take its promise away" {
+  with_server(() => {
+    bea = hire("bea", "board")
+    _ = make_official(bea, promise_for_2029(), street_to("oak", [odd_side_to_elm(2029)]))
+    told = ask("/official", [enrolled(1, "oak", 2025)])
+    expect told.int_at("children.0.years.0.may_stay_through_grade") == 5
+
+    king = Street { ..street_to("oak", [odd_side_to_elm(2027)]), name: "King St" }
+    id = draft(bea, elementary_outline(2027), king)
+    retired = Street { name: "Main St", numbers: [], retired: [1, 2, 3, 4], ranges: [] }
+    expect save_street(bea, id, retired).status() == 200
+      and decide(bea, "adopt", id).status() == 200
+
+    for (first, one) in [(Year(2027), enrolled(2, "oak", 2025)), (2026, enrolled(1, "oak", 2025))] {
+      again = ask_at("King St", 1, first, one)
+      expect again.int_at("children.0.years.size") == 2031 - first
+      for at in 0..2031 - first {
+        expect again.text_at("children.0.years.{at}.school") == "oak"
+        expect again.text_at("children.0.years.{at}.basis") == "right_to_stay"
+        expect again.int_at("children.0.years.{at}.may_stay_through_grade") == 5
+      }
+
+      expect not again.contains(`"move"`)
+    }
+  })
+}
+
+test "a family that moves into another school's area before a rule starts gives its promise up" {
+  with_server(() => {
+    even_side = Range { ..range_to("ash", grades(0, 5), 2026), side: :even }
+    street = street_to("oak", [even_side, odd_side_to_elm(2029)])
+    _ = make_official(hire("bea", "board"), promise_for_2029(), street)
+    moved = ask_at("Main St", 2, 2027, enrolled(2, "oak", 2025))
+    expect moved.text_at("children.0.years.0.school") == "oak"
+    expect moved.text_at("children.0.years.0.basis") == "outside_area"
+    expect not moved.contains("may_stay_through_grade")
+    for at in 1..4 {
+      expect moved.text_at("children.0.years.{at}.school") == "ash"
+    }
   })
 }

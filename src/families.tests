@@ -1,7 +1,9 @@
 // A family lives through a generated district's adoptions, and asks for a forecast every year. The
 // code has to work out a child's past from `repeated` and `skipped`, but this model remembers it.
 import ./answers { Family, official_forecast }
-import ./districts { Change, default_of, District, Elementary, plan_of, Redraw, Shape, taught_at }
+import ./districts {
+  Change, default_of, District, Elementary, Number, plan_of, Redraw, Shape, taught_at,
+}
 import ./forecasts { Forecast, Move, SchoolYear }
 import ./outlines { Outline }
 import ./pupils { Child, Enrollment }
@@ -27,7 +29,7 @@ data Life {
 fn Life.school(self) -> Text? { @child.enrolled?.school }
 
 // The highest grade that any rule lets them stay through, by what NOTES.md says.
-fn Life.promised(self, district: District, number: Home) -> Int? {
+fn Life.promised(self, district: District, number: Number) -> Int? {
   enrolled = try @child.enrolled
   var promised = List<Int>()
   for at, (outline, _) in district.plans {
@@ -58,7 +60,13 @@ fn teaches(plans: Plans, school: Str, grade: Int, year: Int) -> Bool {
   taught_at(plans, school, year) is some(taught) and taught.first <= grade <= taught.last
 }
 
-fn is_true(move: Move, plans: Plans, number: Home, earlier: SchoolYear, later: SchoolYear) -> Bool {
+fn is_true(
+  move: Move,
+  plans: Plans,
+  number: Number,
+  earlier: SchoolYear,
+  later: SchoolYear,
+) -> Bool {
   (was, now) = (taught_at(plans, move.from, earlier.year), taught_at(plans, move.from, later.year))
   could_stay = teaches(plans, move.from, later.grade, later.year)
   was_default = default_of(plans, number, later.grade, earlier.year) == move.from
@@ -76,7 +84,7 @@ fn is_true(move: Move, plans: Plans, number: Home, earlier: SchoolYear, later: S
   }
 }
 
-fn Life.check(self, years: [SchoolYear], district: District, number: Home) {
+fn Life.check(self, years: [SchoolYear], district: District, number: Number) {
   plans = district.plans
   for (from, last_grade) in @told {
     if from > district.year { continue }
@@ -168,7 +176,8 @@ fn check_siblings(family: [Forecast], plans: Plans) {
   }
 }
 
-fn live_through(redraws: [Redraw], kids: [Kid], number: Home) {
+// If `is_renumbered`, their home becomes number 4 as soon as an adopted plan lists that.
+fn live_through(redraws: [Redraw], kids: [Kid], home: Home, is_renumbered: Bool) {
   var district = District()
   var lives = kids.map(kid => Life {
     child: Child {
@@ -187,6 +196,8 @@ fn live_through(redraws: [Redraw], kids: [Kid], number: Home) {
       _ = district.adopt(outline, street)
     }
 
+    has_new_address = is_renumbered and district.plans.any(plan => plan.1.numbers.has(4))
+    number: Number = if has_new_address { 4 } else { home }
     family = Family { street: "Main St", number, children: lives.map(life => life.child) }
     reply = official_forecast(district.state.official, family, district.now())
     check_siblings(reply.children, district.plans)
@@ -203,9 +214,11 @@ type Kids = List<Kid> where 1 <= it.size <= 6
 test "what a parent is told is true, and still holds in each later year" (
   redraws: List<Redraw>,
   kids: Kids,
-  number: Home,
+  home: Home,
 ) {
-  live_through(redraws.first_items(6), kids, number)
+  for is_renumbered in [false, true] {
+    live_through(redraws.first_items(6), kids, home, is_renumbered)
+  }
 }
 
 // Generated plans seldom line up with a child, so this tries each of these with every age.
@@ -216,6 +229,7 @@ test "a promise survives each later change to its school, and each repeated or s
   promiser = Redraw {
     delay: each(0, 1, 3),
     oak: each(Shape.usual, :upper),
+    forgotten: 4,
     ranges: [moving],
     stays: [rule],
   }
@@ -231,5 +245,6 @@ test "a promise survives each later change to its school, and each repeated or s
     }
   }
 
-  for family in kids.chunks(12) { live_through([promiser, later], family, 1) }
+  is_renumbered = each(false, true)
+  for family in kids.chunks(12) { live_through([promiser, later], family, 1, is_renumbered) }
 }

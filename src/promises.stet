@@ -103,6 +103,29 @@ pub proof fn later_plans_keep_promises(
   claim if is_promised(before, pupil, first, last) { is_promised(after, pupil, first, last) }
 }
 
+// `after` is under the plans of `before`, and perhaps later ones. Only those later ones list it.
+pub spec fn is_new_address(before: Home, after: Home) -> Bool {
+  after.timeline.layers.size >= before.timeline.layers.size
+    and every at, layer in before.timeline.layers {
+      after.timeline.layers[at].outline == layer.outline
+        and after.timeline.layers[at].announced_in == layer.announced_in
+        and not after.timeline.layers[at].lists(after.number)
+    }
+}
+
+// Nor does having an address that's new since then, on a renamed street or in a new house.
+pub proof fn new_address_keeps_promises(
+  before: Home,
+  after: Home,
+  pupil: Pupil,
+  first: Int,
+  last: Int,
+) {
+  require is_new_address(before, after)
+
+  claim if is_promised(before, pupil, first, last) { is_promised(after, pupil, first, last) }
+}
+
 // Nor does repeating a grade in each of the years `repeats`, or skipping one in each of `skips`,
 // after a year `asked` by which the plans had been announced.
 pub proof fn changing_pace_keeps_promises(

@@ -7,15 +7,22 @@ pub spec data Asking { official: Official, family: Family, now: Moment, child: S
 
 spec fn Asking.year(self) -> Int { @family.year else school_year(@now) }
 
-// The second asks about the same child, at the same address and still at the same school. Since the
-// first, the board may have adopted more plans, and the child has repeated a grade in each of the
-// years `repeats`, and skipped one in each of `skips`.
+// The second asks about the same address, or one that no plan had listed when the first asked.
+spec fn is_same_or_new_address(first: Asking, again: Asking) -> Bool {
+  (again.family.street == first.family.street and again.family.number == first.family.number)
+    or every layer in first.official.timeline(street_key(again.family.street)).layers {
+      not layer.lists(again.family.number)
+    }
+}
+
+// The second asks about the same child, who is still at the same school. Since the first, the board
+// may have adopted more plans, and the child has repeated a grade in each of the years `repeats`,
+// and skipped one in each of `skips`.
 pub spec fn is_asked_again(first: Asking, again: Asking, repeats: [Int], skips: [Int]) -> Bool {
   child = first.family.children.get(first.child) else return false
   later = again.family.children.get(again.child) else return false
   again.official.extends(first.official)
-    and again.family.street == first.family.street
-    and again.family.number == first.family.number
+    and is_same_or_new_address(first, again)
     and later.grade == child.grade + again.year() - first.year() - repeats.size + skips.size
     and child.enrolled is some(was)
     and later.enrolled is some(now)
@@ -61,16 +68,16 @@ pub proof fn what_was_told_still_holds(
 
   if official_forecast(first.official, first.family, first.now) returns reply
       and official_forecast(again.official, again.family, again.now) returns second {
-    key = street_key(first.family.street)
-    (earlier, later) = (first.official.timeline(key), again.official.timeline(key))
-    prove earlier.layers.is_prefix_of(later.layers)
+    (key, later_key) = (street_key(first.family.street), street_key(again.family.street))
+    (earlier, later) = (first.official.timeline(key), again.official.timeline(later_key))
+    prove if later_key == key { earlier.layers.is_prefix_of(later.layers) }
     (was, now) = (first.family.children[first.child], again.family.children[again.child])
     forecasts_agree(
       Home { timeline: earlier, number: first.family.number },
       was.pupil(first.year()),
       first.year(),
       reply.children[first.child],
-      Home { timeline: later, number: first.family.number },
+      Home { timeline: later, number: again.family.number },
       now.pupil(again.year()),
       again.year(),
       second.children[again.child],
@@ -97,8 +104,9 @@ proof fn forecasts_agree(
   last_grade: Grade,
 ) {
   require reply.is_right_for(home, pupil, year), second.is_right_for(later_home, later, later_year)
-  require later_home.number == home.number,
-    home.timeline.layers.is_prefix_of(later_home.timeline.layers)
+  require promises.is_new_address(home, later_home)
+    or (later_home.number == home.number
+      and home.timeline.layers.is_prefix_of(later_home.timeline.layers))
   require pupil.enrolled is some(was)
     and later.enrolled is some(now)
     and now.continues(was, repeats, skips)
@@ -128,7 +136,11 @@ proof fn forecasts_agree(
     pupil.kindergarten_year + last_grade,
   )
   last = later.kindergarten_year + last_grade
-  promises.later_plans_keep_promises(home, later_home, later, told.year, last)
+  if promises.is_new_address(home, later_home) {
+    promises.new_address_keeps_promises(home, later_home, later, told.year, last)
+  } else {
+    promises.later_plans_keep_promises(home, later_home, later, told.year, last)
+  }
 
   // It has outlasted the repeats, the skips and the new plans, and now it outlasts the years in
   // between.

@@ -1,10 +1,6 @@
 # Notes
 
 ## Open questions
-- **Is a promise tied to the pupil's address?** It's taken not to be, once its rule has started. It
-  covers everyone who is enrolled, including transfers and families who move. Until then it is: a
-  parent who was told that their child may stay loses that if they move to an address that the
-  promising plan doesn't send to the school, even a new house or a renamed street.
 - **Are "N.W. 5th St" and "NW 5th St" one street?** They're taken not to be, and nor are "Mc Kinley"
   and "McKinley", or names with different apostrophes. So a parent has to use the planners' spelling,
   and a plan can list both. A looser match would also merge "Park Way" with "Parkway".
@@ -17,6 +13,7 @@
 5. Parents see nothing of a plan until the board releases it.
 6. If my child has to change schools, I'm told why.
 7. No adopted plan is cancelled before it starts, unless the plan that cancels it names it.
+8. A brand-new street name never takes away my child's right to stay.
 
 ## Other rules
 - A school year starts on 1 July, in UTC.
@@ -40,15 +37,18 @@
   and after the year of the plan's adoption (or its first year, if that's earlier). A pupil who was
   out of step by then was never promised anything. Plans that were adopted before that year was
   recorded forgive all of a pupil's repeats and skips at the school.
-- A stay rule may start years ahead. A pupil whom its plan would have left at the school until then,
-  by default, holds the right already. So a later plan can't void it by moving them first.
+- A stay rule may start years ahead. A pupil who is on course for it holds the right already, so a
+  later plan can't void it by moving them first. Once it has started, it covers everyone who was
+  enrolled, including transfers and families who move.
 - A promise that a forecast shows only from a later year is held once the pupil reaches that year
   still at the school. A pupil who holds several is told the highest grade.
 - Forecasts and projections assume that a child moves up a grade each year and uses every exception,
   except that nobody leaves their own default school to join a sibling.
 - Until the year in which a plan first lists their address, or lists it again, an enrolled child is
   taken to stay at their school for as long as it has their grade. Before any plan starts, a school's
-  last grade is taken from the first plan that has it.
+  last grade is taken from the first plan that has it, and it's taken to teach all the younger ones.
+  That's enough for a promise. A plan that's later adopted for those years needn't keep such a class,
+  and the promised pupil then gets the warning.
 - A sibling's place is no promise. It ends when the promised sibling leaves, or when a new plan has
   no such rule. Planners can add a stay rule for that year.
 - A pupil who is only arriving at a school may hold the right to stay at once, but a sibling can join

@@ -63,6 +63,11 @@ The older child finishes at Oak. The younger stays there in 2027 as a sibling, a
 - **A stay rule** covers those who are at the school in the year before its `start_year`, and who
   then enter one of its `grades`. They may stay through the school's last grade. A pupil who was on
   course for that keeps the right if they repeat or skip a grade.
+- **Before a stay rule starts,** an enrolled pupil already holds its promise, unless a year until then
+  counts against them. One does if, as things stood when the promising plan was adopted, their address
+  went to another school or their school didn't teach their grade. Being unlisted then, as a renamed
+  street or a new house is, doesn't count. **So a family that moves into what was another school's
+  area before the rule starts gives the promise up.**
 - **A sibling rule** lets a child in its `grades` attend while a sibling has the right to stay there.
 - **A review** must be clean before a release. It lists gaps, overlaps, ranges whose school doesn't
   teach their grades, official addresses that are neither listed nor `retired`, official grades that
@@ -141,13 +146,14 @@ saved. Matching a street's spelling, and which school year it is today, are only
 - *Proved:* suppose an official forecast says, for some year, that an enrolled child may stay at
   their present school. Any later one from that year or after still has them there through that
   grade, whichever grades they've repeated or skipped and plans have been adopted since. That's for
-  a child who is still at that school and address, and whose repeats and skips are reported. It
-  leaves out a first forecast that starts before the year in which one of the official plans was
-  announced.
+  a child who is still at that school, at the same address or a brand-new one, and whose repeats and
+  skips are reported. It leaves out a first forecast that starts before the year in which one of the
+  official plans was announced.
 - *Proved:* an adopted plan keeps the classes of each earlier stay rule's pupils, even before that
   rule starts, and their school's last grade. **That leaves out a pupil who repeats or skips a grade,**
-  whose school may close or drop their grade (see NOTES.md). Each year under a plan has a `warning`
-  just if the school shown has no class for the child.
+  whose school may close or drop their grade, and years that had no plan when the promise was made
+  (see NOTES.md). Each year under a plan has a `warning` just if the school shown has no class for
+  the child.
 - *Only tested:* that the claims' definition of who holds a promise is the one given above, and the
   year that's recorded for a plan's announcement.
 
@@ -179,6 +185,10 @@ saved. Matching a street's spelling, and which school year it is today, are only
 - *Proved:* no route adopts a plan that keeps an adopted one from coming into force in a later school
   year, unless its `cancels` names that one.
 - *Only tested:* which ids a review lists, `cancelled_by`, and that `cancels` has only adopted plans.
+
+**8. A new street name takes no promise away**
+- *Proved:* what a parent was told still holds, as in 2, when they ask again from any address that no
+  adopted plan had listed when they first asked.
 
 **Checked on every save, but not proved:** only staff change a plan, a change to a street makes a new
 revision, no outline contradicts itself, and the quotas hold.

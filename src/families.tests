@@ -39,7 +39,13 @@ fn Life.promised(self, district: District, number: Number) -> Int? {
         is_on_course = district.adopted_in[at] <= year <= rule.start_year
           and rule.grades.first <= grade + rule.start_year - year <= rule.grades.last
           and every later in district.year..rule.start_year {
-            default_of(district.plans[..at + 1], number, grade + later - year, later) == rule.school
+            not counts_against(
+              district.plans[..at + 1],
+              number,
+              rule.school,
+              grade + later - year,
+              later,
+            )
           }
 
         if is_on_course {
@@ -56,8 +62,19 @@ fn Life.promised(self, district: District, number: Number) -> Int? {
   promised.filter(last => last >= @child.grade).max()
 }
 
-fn teaches(plans: Plans, school: Str, grade: Int, year: Int) -> Bool {
+fn teaches(plans: [(Outline, Street)], school: Str, grade: Int, year: Int) -> Bool {
   taught_at(plans, school, year) is some(taught) and taught.first <= grade <= taught.last
+}
+
+fn counts_against(
+  plans: [(Outline, Street)],
+  number: Number,
+  school: Str,
+  grade: Int,
+  year: Int,
+) -> Bool {
+  (default_of(plans, number, grade, year) is some(sent_to) and sent_to != school)
+    or not teaches(plans, school, grade, year)
 }
 
 fn is_true(

@@ -94,7 +94,7 @@ test "until their address is listed, a child stays at their school through its l
   lines = forecast(Home { timeline, number: 1 }, pupils, 2026)
     .map(one => one.years.first_items(4).map(year => year.word()).join(" "))
   expect lines == [
-    "oak[not_yet_listed] oak[not_yet_listed] oak[not_yet_listed] oak[right_to_stay]",
+    "oak[right_to_stay] oak[right_to_stay] oak[right_to_stay] oak[right_to_stay]",
     "oak[not_yet_listed] oak[not_yet_listed] oak[not_yet_listed] elm(outside_area)",
     "oak[not_yet_listed] oak[not_yet_listed] -(finished_school) hill",
   ]

@@ -1,13 +1,15 @@
 // The right to stay. A promise comes from the plan that made it, and no later plan has a say in it.
 //
-// A rule may start years after its plan is adopted. A pupil whom that plan would have left at the
-// school until then holds the promise already, or a later plan could void it by moving them first.
+// A rule may start years after its plan is adopted. A pupil whom that plan wouldn't have moved
+// before then holds the promise already, or a later plan could void it by moving them first.
 // Nor does repeating or skipping a grade void it, whether that's before the rule starts or after.
 import json { Json }
 import ./outlines { Outline, School, StayRule }
 import ./pupils { Enrollment, Pupil }
-import ./terms { Grade, SchoolId }
-import ./timelines { default_range, Home, in_force, is_default, is_plan_in_force, Layer }
+import ./terms { Grade, HouseNumber, SchoolId }
+import ./timelines {
+  default_range, Home, in_force, is_default, is_plan_in_force, is_taught_in, Layer, teaches,
+}
 
 // Some plan has promised the pupil their present school as of the year `first`, and in the year
 // `last` they still won't be past that school's last grade.
@@ -58,8 +60,8 @@ spec fn lost_after(enrolled: Enrollment, year: Int) -> Int {
     - enrolled.skipped.count(skipped => skipped > year)
 }
 
-// A child who moved up every year would enter one of the rule's grades as it starts, and would have
-// its school by default from `first` until then, as things stood when its plan was adopted.
+// A child who moved up every year would enter one of the rule's grades as it starts, and no year
+// from `first` until then counts against them, as things stood when its plan was adopted.
 spec fn is_on_course(
   home: Home,
   at: Size,
@@ -70,7 +72,7 @@ spec fn is_on_course(
   at < home.timeline.layers.size
     and rule.grades.first <= rule.start_year - kindergarten_year <= rule.grades.last
     and every year in first..rule.start_year {
-      is_default(
+      not counts_against(
         home.timeline.layers[..at + 1],
         home.number,
         year - kindergarten_year,
@@ -78,6 +80,20 @@ spec fn is_on_course(
         rule.school,
       )
     }
+}
+
+// The address goes to another school, or this one doesn't teach the grade. It may be unlisted.
+spec fn counts_against(
+  plans: [Layer],
+  number: HouseNumber,
+  grade: Int,
+  year: Int,
+  school: SchoolId,
+) -> Bool {
+  opaque
+  not is_taught_in(plans, school, grade, year) or any other: SchoolId {
+    other != school and is_default(plans, number, grade, year, other)
+  }
 }
 
 // A promise that's held in one year is held in each later one, until the pupil finishes the school.
@@ -124,6 +140,43 @@ pub proof fn new_address_keeps_promises(
   require is_new_address(before, after)
 
   claim if is_promised(before, pupil, first, last) { is_promised(after, pupil, first, last) }
+
+  prove every at: Size, rule: StayRule {
+    if is_covered_by(before, at, rule, pupil, first) {
+      is_covered_by(after, at, rule, pupil, first)
+    }
+  } by {
+    (was, now) = (before.timeline.layers[..at + 1], after.timeline.layers[..at + 1])
+    prove every grade: Int, year: Int {
+      if not counts_against(was, before.number, grade, year, rule.school) {
+        not counts_against(now, after.number, grade, year, rule.school)
+      }
+    } by {
+      unlisted_year_is_no_worse(was, before.number, now, after.number, grade, year, rule.school)
+    }
+  }
+}
+
+proof fn unlisted_year_is_no_worse(
+  was: [Layer],
+  number: HouseNumber,
+  now: [Layer],
+  unlisted: HouseNumber,
+  grade: Int,
+  year: Int,
+  school: SchoolId,
+) {
+  require now.size == was.size
+  require every at, layer in now {
+    layer.outline == was[at].outline and not layer.lists(unlisted)
+  }
+
+  claim if counts_against(now, unlisted, grade, year, school) {
+    counts_against(was, number, grade, year, school)
+  }
+
+  prove every other: SchoolId { not is_default(now, unlisted, grade, year, other) }
+  prove if is_taught_in(was, school, grade, year) { is_taught_in(now, school, grade, year) }
 }
 
 // Nor does repeating a grade in each of the years `repeats`, or skipping one in each of `skips`,
@@ -248,8 +301,13 @@ fn would_reach_start(
   if not rule.grades.has(rule.start_year - kindergarten_year) { return false }
   layers = home.timeline.layers[..at + 1]
   for year in first..rule.start_year {
-    range = default_range(layers, home.number, year - kindergarten_year, year) else return false
-    if range.school != rule.school { return false }
+    grade = year - kindergarten_year
+    if default_range(layers, home.number, grade, year) is some(range)
+        and range.school != rule.school {
+      return false
+    }
+
+    if not teaches(layers, rule.school, grade, year) { return false }
   }
 
   true

@@ -147,15 +147,41 @@ pub fn default_range(layers: [Layer], number: HouseNumber, grade: Int, year: Int
 
 // The school as the plan in force that year has it. Before any plan starts, it's as the first one
 // that has it does.
-pub fn Timeline.school(self, id: Str, year: Int) -> read School? {
-  if @in_force(year) is some(layer) { return layer.outline.school(id) }
-  (try @layers.first_where(layer => layer.outline.school(id) is not none)).outline.school(id)
+fn school_in(layers: [Layer], id: Str, year: Int) -> read School? {
+  if in_force(layers, year) is some(layer) { return layer.outline.school(id) }
+  (try layers.first_where(layer => layer.outline.school(id) is not none)).outline.school(id)
 }
 
-// Before any plan starts, a school may still teach younger grades than the plans give it.
+// The plan in force has the school teach the grade. Before any plan starts, a school may still
+// teach younger grades than the first plan that has it says.
+pub spec fn is_taught_in(layers: [Layer], id: Str, grade: Int, year: Int) -> Bool {
+  opaque
+  any at, layer in layers {
+    layer.outline.school(id) is some(school)
+      and 0 <= grade <= school.grades.last
+      and if every plan in layers { plan.outline.first_year > year } {
+        every earlier in 0..at { layers[earlier].outline.school(id) is none }
+      } else {
+        is_plan_in_force(layers, at, year) and school.grades.first <= grade
+      }
+  }
+}
+
+pub fn teaches(layers: [Layer], id: Str, grade: Int, year: Int) -> Bool {
+  claim result == is_taught_in(layers, id, grade, year)
+
+  school = school_in(layers, id, year) else return false
+  if in_force(layers, year) is none {
+    0 <= grade <= school.grades.last
+  } else {
+    school.grades.has(grade)
+  }
+}
+
+pub fn Timeline.school(self, id: Str, year: Int) -> read School? { school_in(@layers, id, year) }
+
 pub fn Timeline.has_class(self, id: Str, grade: Int, year: Int) -> Bool {
-  school = @school(id, year) else return false
-  if @in_force(year) is none { grade <= school.grades.last } else { school.grades.has(grade) }
+  teaches(@layers, id, grade, year)
 }
 
 // A pupil may be at a school that the plan in force doesn't have, so this looks in the others too.

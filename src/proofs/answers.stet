@@ -71,6 +71,14 @@ pub proof fn what_was_told_still_holds(
     (key, later_key) = (street_key(first.family.street), street_key(again.family.street))
     (earlier, later) = (first.official.timeline(key), again.official.timeline(later_key))
     prove if later_key == key { earlier.layers.is_prefix_of(later.layers) }
+    prove if again.family.street != first.family.street
+        or again.family.number != first.family.number {
+      promises.is_new_address(
+        Home { timeline: earlier, number: first.family.number },
+        Home { timeline: later, number: again.family.number },
+      )
+    }
+
     (was, now) = (first.family.children[first.child], again.family.children[again.child])
     forecasts_agree(
       Home { timeline: earlier, number: first.family.number },

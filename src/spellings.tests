@@ -1,0 +1,76 @@
+// How a parent's spelling of a street is matched with the planners'.
+import json
+import server/scenarios { anonymous, TestClient }
+import ./answers { Family }
+import ./examples { child, elementary_outline, street_to }
+import ./samples { Household, Sample }
+import ./scenes { decide, draft, hire, make_official, save_street, with_server }
+import ./streets { Street }
+import ./terms { Name, SchoolId }
+
+fn named(name: Str, school: SchoolId) -> Street {
+  Street { ..street_to(school), name, numbers: [1] }
+}
+
+// The school of number 1, or why it's refused. The lookup and the forecast have to agree.
+fn school_at(client: TestClient, source: Str, street: Name) -> Text {
+  found = client.get("{source}/schools?street={street.percent_encode()}&number=1")
+  family = Family { street, number: 1, children: [child(0)] }
+  told = client.post("{source}/forecast", json.encode(family))
+  if found.status() == 404 {
+    expect told.status() == 404 and told.body == found.body
+    return found.text_at("error")
+  }
+
+  expect told.text_at("children.0.years.0.school") == found.text_at("grades.0.school")
+  found.text_at("grades.0.school")
+}
+
+test "a parent finds their street whatever its spaces, periods and apostrophes" with scenarios {
+  with_server(() => {
+    bea = hire("bea", "board")
+    id = draft(bea, elementary_outline(2026), named("O'Brien St", "oak"))
+    _ = save_street(bea, id, named("N.W. 5th St", "elm"))
+    _ = save_street(bea, id, named("McKinley Ave", "ash"))
+    expect decide(bea, "adopt", id).status() == 200
+    for (typed, school) in [
+      ("O’Brien St", "oak"),
+      ("O‘Brien St", "oak"),
+      ("obrien st", "oak"),
+      ("NW 5th St", "elm"),
+      ("Mc Kinley Ave", "ash"),
+      ("O'Brien Street", "not_listed"),
+    ] {
+      expect school_at(anonymous(), "/official", Name(typed)) == school
+    }
+  })
+}
+
+test "a spelling that fits several streets finds none, unless it's one's own" with scenarios {
+  with_server(() => {
+    (bea, parent) = (hire("bea", "board"), anonymous())
+    _ = make_official(bea, elementary_outline(2026), named("Park Way", "oak"))
+    id = draft(bea, elementary_outline(2026), named("Park Way", "oak"))
+    _ = save_street(bea, id, named("Parkway", "elm"))
+    expect decide(bea, "propose", id).status() == 200
+
+    typed: List<Name> = ["Park Way", "Parkway", "Par Kway"]
+    expect typed.map(name => school_at(parent, "/official", name)) == ["oak", "oak", "oak"]
+    expect typed.map(name => school_at(parent, "/plans/{id}", name)) == ["oak", "elm", "not_listed"]
+
+    expect decide(bea, "adopt", id).status() == 200
+    expect typed.map(name => school_at(parent, "/official", name)) == ["oak", "elm", "not_listed"]
+  })
+}
+
+test "a path or a sample needs the planners' spelling" with scenarios {
+  with_server(() => {
+    bea = hire("bea", "board")
+    id = make_official(bea, elementary_outline(2026), named("Park Way", "oak"))
+    expect anonymous().get("/plans/{id}/streets/Parkway").status() == 404
+
+    home = Household { street: "Parkway", number: 1, children: [child(0)] }
+    _ = bea.put("/samples/one", json.encode(Sample { year: 2026, households: [home] }))
+    expect bea.get("/samples/one/projection").int_at("years.0.unplaced") == 1
+  })
+}

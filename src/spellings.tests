@@ -1,12 +1,15 @@
 // How a parent's spelling of a street is matched with the planners'.
+import error
 import json
 import server/scenarios { anonymous, TestClient }
-import ./answers { Family }
+import ./answers { Family, Forecasts, official_forecast, preview_forecast }
 import ./examples { child, elementary_outline, street_to }
+import ./official { Edition }
 import ./samples { Household, Sample }
 import ./scenes { decide, draft, hire, make_official, save_street, with_server }
-import ./streets { Street }
-import ./terms { Name, SchoolId }
+import ./state { Plan, State, Status }
+import ./streets { Street, street_key }
+import ./terms { HouseNumber, Name, SchoolId }
 
 fn named(name: Str, school: SchoolId) -> Street {
   Street { ..street_to(school), name, numbers: [1] }
@@ -73,4 +76,61 @@ test "a path or a sample needs the planners' spelling" with scenarios {
     _ = bea.put("/samples/one", json.encode(Sample { year: 2026, households: [home] }))
     expect bea.get("/samples/one/projection").int_at("years.0.unplaced") == 1
   })
+}
+
+// Spellings of the same street share a `number`, which is that street's only address. Those that
+// differ only in what a lookup ignores share their `letters`.
+table Spelling | written: Str    | number: HouseNumber | letters: Str {
+  joined       | "OBrien"        | 1                   | "obrien"
+  lower        | "obrien."       | 1                   | "obrien"
+  spaced       | "O Brien"       | 2                   | "obrien"
+  dotted       | "O.Brien"       | 2                   | "obrien"
+  no_break     | "O.\u{a0}Brien" | 2                   | "obrien"
+  straight     | "O'Brien"       | 3                   | "obrien"
+  opening      | "O‘Brien"       | 4                   | "obrien"
+  closing      | "O’Brien"       | 5                   | "obrien"
+  littered     | "'O ’B.r i‘en"  | 6                   | "obrien"
+  dashed       | "O-Brien"       | 7                   | "o-brien"
+  wide_dash    | "O - Brien"     | 8                   | "o-brien"
+  accented     | "Ó'Brien"       | 9                   | "óbrien"
+}
+
+fn meant_number(typed: Spelling, streets: [Spelling]) -> HouseNumber? {
+  if streets.any(street => street.number == typed.number) { return typed.number }
+  fits = Set.of(streets.filter(street => street.letters == typed.letters).map(it => it.number))
+  if fits.size == 1 { fits.keys()[0] } else { none }
+}
+
+fn is_found(ask: fn() -> Forecasts fails error.Error) -> Bool {
+  _ = ask() catch error.Error { status: 404, .. } { return false }
+  true
+}
+
+type OneStreetPlans = List<(Status, Spelling)> where it.size <= 8
+
+test "a spelling finds its own street, or else the only one that fits" (plans: OneStreetPlans) {
+  (outline, now) = (elementary_outline(2026), Moment.epoch())
+  var state = State {}
+  for at, (status, spelling) in plans {
+    street = Street { ..named(spelling.written, "oak"), numbers: [spelling.number] }
+    state.plans.put("{at}", Plan { outline, status })
+    state.streets.put(("{at}", street_key(street.name)), street)
+    if status is :final {
+      state.official.add(Edition("{at}", outline, now), state.streets_of("{at}"))
+    }
+  }
+
+  adopted = plans.filter(plan => plan.0 is :final).map(plan => plan.1)
+  for typed in Spelling.all {
+    for number in 1..=9 {
+      family = Family { street: Name(typed.written), number, year: 2026, children: [child(5)] }
+      expect is_found(() => official_forecast(state.official, family, now))
+        == (meant_number(typed, adopted) == number)
+      for at, (status, spelling) in plans {
+        if status is :withdrawn { continue }
+        expect is_found(() => preview_forecast(state, :staff, "{at}", family, now))
+          == (meant_number(typed, adopted + [spelling]) == number)
+      }
+    }
+  }
 }

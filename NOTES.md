@@ -1,9 +1,7 @@
 # Notes
 
 ## Open questions
-- **Are "N.W. 5th St" and "NW 5th St" one street?** They're taken not to be, and nor are "Mc Kinley"
-  and "McKinley", or names with different apostrophes. So a parent has to use the planners' spelling,
-  and a plan can list both. A looser match would also merge "Park Way" with "Parkway".
+None.
 
 ## Rules that must always hold
 1. Every listed address has exactly one default school for each grade and year.
@@ -23,6 +21,8 @@
   adopted again.
 - Street names match whatever their case, and whatever spaces and periods are between their words,
   but "St" isn't "Street". House numbers are whole numbers, so 12A is 12.
+- A plan can list both "Park Way" and "Parkway". A parent's spelling is matched with every street that
+  was ever adopted, even a retired one or a cancelled plan's, whatever number or year they ask about.
 - Two ranges overlap even if they name the same school, or no listed address is in both.
 - A proposal is previewed on top of whatever is official now, and is reviewed again when it's
   adopted. Once it's adopted, its lookups give the official answer.

@@ -73,6 +73,11 @@ The older child finishes at Oak. The younger stays there in 2027 as a sibling, a
   teach their grades, official addresses that are neither listed nor `retired`, official grades that
   are in neither its `grades` nor its `retired_grades`, official promises that the plan has no room
   for, and `unnamed_cancellations`. Only the first official plan may start in a past year.
+- **A parent's spelling** of a street, in a lookup or a forecast, means the street that it matches
+  apart from case and the spaces and periods between words. If there's none, it's compared ignoring
+  all spaces, periods and apostrophes (' ‘ ’), and gets 404 unless just one street fits. Only the
+  streets of adopted plans count, with those of the previewed one. Paths and samples don't get this
+  second try.
 - **A child** is described as they are in `year`, which is the current one by default. Give
   `enrolled` if they're at a school, or a promise that has already started is missed. Its optional
   `repeated` lists the years in which they repeated a grade, and `skipped` those in which they went
@@ -188,7 +193,8 @@ saved. Matching a street's spelling, and which school year it is today, are only
 
 **8. A new street name takes no promise away**
 - *Proved:* what a parent was told still holds, as in 2, when they ask again from any address that no
-  adopted plan had listed when they first asked.
+  adopted plan had listed when they first asked. That's if the second request is answered: a loose
+  spelling gets 404 once two streets fit it, and the parent then needs the planners' own.
 
 **Checked on every save, but not proved:** only staff change a plan, a change to a street makes a new
 revision, no outline contradicts itself, and the quotas hold.

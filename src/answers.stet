@@ -12,7 +12,6 @@ import ./previews { Preview }
 import ./promises { is_promised }
 import ./pupils { Children, Pupil }
 import ./state { State }
-import ./streets { street_key }
 import ./terms { Grade, HouseNumber, Name, SchoolId, Year, school_year }
 import ./timelines { Home, is_default, is_plan_in_force, Timeline }
 
@@ -48,14 +47,14 @@ pub spec fn is_listed(timeline: Timeline, number: HouseNumber, year: Int) -> Boo
 }
 
 pub fn official_schools(official: Official, address: Address, now: Moment) -> Schools {
-  spec plans = official.timeline(street_key(address.street))
+  spec plans = official.timeline(official.find_street(address.street))
   spec year = address.year else school_year(now)
   claim if official.is_valid() { succeeds == is_listed(plans, address.number, year) }
   claim if succeeds and official.is_valid() {
     result.year == year and is_complete(result.grades, plans, address.number, year)
   }
 
-  timeline = official.timeline(street_key(address.street))
+  timeline = official.timeline(official.find_street(address.street))
   schools(timeline, address.number, address.year else school_year(now), is_official: true)
 }
 
@@ -73,7 +72,7 @@ pub fn preview_schools(
   }
 
   preview = Preview(state, viewer, id, now)
-  timeline = preview.timeline(state, street_key(address.street))
+  timeline = preview.timeline(state, preview.find_street(state, address.street))
   schools(timeline, address.number, address.year else school_year(now), preview.is_official())
 }
 
@@ -145,16 +144,15 @@ pub spec fn are_right(found: [Forecast], timeline: Timeline, family: Family, yea
 }
 
 pub fn official_forecast(official: Official, family: Family, now: Moment) -> Forecasts {
+  spec plans = official.timeline(official.find_street(family.street))
+  spec year = family.year else school_year(now)
+  claim if succeeds { are_right(result.children, plans, family, year) }
   claim if succeeds {
-    are_right(
-      result.children,
-      official.timeline(street_key(family.street)),
-      family,
-      family.year else school_year(now),
-    )
+    (any layer in plans.layers { layer.lists(family.number) })
+      and every child in family.children { child.check(year) succeeds }
   }
 
-  timeline = official.timeline(street_key(family.street))
+  timeline = official.timeline(official.find_street(family.street))
   children = forecast(timeline, family, family.year else school_year(now))
   Forecasts { is_official: true, children }
 }
@@ -173,7 +171,7 @@ pub fn preview_forecast(
   }
 
   preview = Preview(state, viewer, id, now)
-  timeline = preview.timeline(state, street_key(family.street))
+  timeline = preview.timeline(state, preview.find_street(state, family.street))
   children = forecast(timeline, family, family.year else school_year(now))
   Forecasts { is_official: preview.is_official(), children }
 }

@@ -5,7 +5,7 @@ import ./cancellations
 import ./coverage { is_covered }
 import ./outlines { Outline }
 import ./promises { BrokenPromise }
-import ./streets { Street }
+import ./streets { loose_key, meant_key, Street, street_key }
 import ./terms { school_year, Year }
 import ./timelines { Layer, Timeline }
 
@@ -27,10 +27,17 @@ pub fn Edition.layer(self, take street: Street?) -> Layer {
   Layer { plan_id: @plan_id, outline: @outline, announced_in: @announced_in, street }
 }
 
+pub data StreetIndexes { spelling: store.Index<Text> }
+
+pub StreetIndexes is store.Indexes<(Int, Text), Street> {
+  fn add_keys(edit self, id: (Int, Text), _street: Street) { @spelling.add(loose_key(id.1)) }
+}
+
 pub type Official {
   pub readonly editions: store.Table<Int, Edition> = store.Table(),  // by order of adoption
   // by edition and `street_key`
-  pub readonly streets: store.Table<(Int, Text), Street> = store.Table(),
+  pub readonly streets: store.Table<(Int, Text), Street, store.InMemory, StreetIndexes> =
+    store.Table(),
 }
 
 pub Official is store.Tables
@@ -96,20 +103,36 @@ pub fn Official.add(edit self, take edition: Edition, take streets: List<(Text, 
   }
 }
 
-pub fn Official.timeline(self, street_key: Str) -> Timeline {
+// The keys of the streets that a parent could mean by `key`, once for each edition that has them.
+pub fn Official.streets_like(self, key: Str) -> List<Text> {
+  claim every other: Text {
+    result.has(other)
+      == (loose_key(other) == loose_key(key)
+        and any position: Int { @streets.row((position, other)) is not none })
+  }
+
+  @streets.all_with_key(it => it.spelling, loose_key(key)).keys().map(id => id.1)
+}
+
+// The key of the street that a parent means by `name`.
+pub fn Official.find_street(self, name: Str) -> Text {
+  key = street_key(name)
+  meant_key(key, @streets_like(key))
+}
+
+pub fn Official.timeline(self, key: Str) -> Timeline {
   claim result.layers.size == @editions.entries().size
     and every i, (position, edition) in @editions.entries() {
       result.layers[i].plan_id == edition.plan_id
         and result.layers[i].outline == edition.outline
         and result.layers[i].announced_in == edition.announced_in
-        and result.layers[i].street == @streets.row((position, street_key))
+        and result.layers[i].street == @streets.row((position, key))
     }
 
   claim if @is_valid() { result.has_no_faults() }
 
   editions = @editions.all().to_list()
-  layers =
-    editions.map(((position, edition)) => edition.layer(@streets.get((position, street_key))))
+  layers = editions.map(((position, edition)) => edition.layer(@streets.get((position, key))))
   Timeline { layers }
 }
 

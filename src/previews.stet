@@ -1,8 +1,12 @@
 // What would be official if one more plan were adopted.
+part proofs/previews
+
 import error
 import ./access { Viewer }
 import ./official { Edition }
 import ./state { State }
+import ./streets { loose_key, meant_key, street_key }
+import ./terms { Name }
 import ./timelines { Timeline }
 
 // `edition` is none once the plan has been adopted, so a link to a proposal then gives the official
@@ -27,12 +31,27 @@ pub spec fn Preview.has_no_faults(self, state: State) -> Bool {
 
 pub fn Preview.is_official(self) -> Bool { @edition is none }
 
-pub fn Preview.timeline(self, state: State, street_key: Str) -> Timeline {
+// The key of the street that a parent means by `name`, among the official ones and the plan's own.
+pub fn Preview.find_street(self, state: State, name: Str) -> Text {
+  claim result == street_key(name) or @only_fits(state, street_key(name), result)
+  claim every only: Text {
+    if @only_fits(state, street_key(name), only) { result == only }
+  }
+
+  key = street_key(name)
+  var alike = state.official.streets_like(key)
+  if @edition is some(edition) { alike.append(state.streets_like(edition.plan_id, key)) }
+  prove every other: Text { alike.has(other) == @fits(state, key, other) }
+  prove every other in alike { @fits(state, key, other) }
+  meant_key(key, alike)
+}
+
+pub fn Preview.timeline(self, state: State, key: Str) -> Timeline {
   claim if @has_no_faults(state) { result.has_no_faults() }
 
-  var timeline = state.official.timeline(street_key)
+  var timeline = state.official.timeline(key)
   if @edition is some(edition) {
-    timeline.layers.push(edition.layer(state.streets.get((edition.plan_id, street_key))))
+    timeline.layers.push(edition.layer(state.streets.get((edition.plan_id, key))))
   }
 
   timeline

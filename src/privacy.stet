@@ -2,6 +2,7 @@
 // this code.
 import error
 import ./answers { Address, Family, Forecasts, Schools }
+import ./previews { Preview }
 import ./reading { PlanView }
 import ./state { Plan, State }
 import ./streets { Street }
@@ -52,12 +53,23 @@ pub fn draft_changes_no_reply(
 
   if change is :plan(some(new)) and new.status is not :draft { return proof_only(true) }
 
+  spec earlier = state
   before = outcome_of(state, asked_id, question, now)
   match change {
     :plan(some(draft)) => state.plans.put(draft_id, draft)
     :plan(none) => state.plans.remove(draft_id)
     :street(key, some(street)) => state.streets.put((draft_id, key), street)
     :street(key, none) => state.streets.remove((draft_id, key))
+  }
+
+  prove every preview: Preview, name: Name {
+    if preview.sees_the_same(earlier, state)
+        and preview.find_street(earlier, name) returns was
+        and preview.find_street(state, name) returns found {
+      found == was
+    }
+  } by {
+    previews.other_plans_change_no_spelling(preview, earlier, state, name)
   }
 
   after = outcome_of(state, asked_id, question, now)

@@ -7,7 +7,7 @@ import ./coverage
 import ./official { Official }
 import ./outlines { Outline }
 import ./samples { Sample }
-import ./streets { Street }
+import ./streets { loose_key, Street }
 
 pub type Status = draft | proposal | withdrawn | final
 pub Status is Json
@@ -30,9 +30,18 @@ pub data Plan {
   range_count: Int = 0,
 }
 
+pub data StreetIndexes { spelling: store.Index<(Text, Text)> }  // by plan and `loose_key`
+
+pub StreetIndexes is store.Indexes<(Text, Text), Street> {
+  fn add_keys(edit self, id: (Text, Text), _street: Street) {
+    @spelling.add((id.0, loose_key(id.1)))
+  }
+}
+
 pub type State {
   pub plans: store.Table<Text, Plan> = store.Table(),
-  pub streets: store.Table<(Text, Text), Street> = store.Table(),  // by plan and `street_key`
+  // by plan and `street_key`
+  pub streets: store.Table<(Text, Text), Street, store.InMemory, StreetIndexes> = store.Table(),
   pub official: Official = Official.new(),
   pub samples: store.Table<Text, Sample> = store.Table(),  // by name
 }
@@ -47,6 +56,16 @@ pub fn State.streets_of(self, id: Str) -> List<(Text, Street)> {
   }
 
   @streets.all().under(id).to_list().map((((_, key), street)) => (key, street))
+}
+
+// The keys of a plan's streets that a parent could mean by `key`.
+pub fn State.streets_like(self, id: Str, key: Str) -> List<Text> {
+  claim every other: Text {
+    result.has(other)
+      == (loose_key(other) == loose_key(key) and @streets.row((id, other)) is not none)
+  }
+
+  @streets.all_with_key(it => it.spelling, (id, loose_key(key))).keys().map(found => found.1)
 }
 
 // What every change is proved to keep true. Nothing checks it as the server runs.

@@ -41,6 +41,23 @@ pub fn street_key(name: Str) -> Text {
   unicode.words(unicode.name_key(name.replace(".", " "))).join(" ")
 }
 
+// What's left of a `street_key` without its spaces and apostrophes. It has no periods already.
+pub fn loose_key(key: Str) -> Text {
+  key.replace(" ", "").replace("'", "").replace("‘", "").replace("’", "")
+}
+
+// Chooses the street that a parent means by `key`, from those that share its `loose_key`. Unless
+// there's just one, it's `key` itself, which is either a street's own spelling or finds nothing.
+pub fn meant_key(key: Str, alike: [Text]) -> Text {
+  claim result == key or (alike.has(result) and every other in alike { other == result })
+  claim every only in alike {
+    if every other in alike { other == only } { result == only }
+  }
+
+  first = alike.first() else return key
+  if alike.all(other => other == first) { first } else { key }
+}
+
 // Returns the range that gives an address its default school. It's none if the address isn't
 // listed, and in a draft also if there's a gap or an overlap.
 pub fn Street.default_range(self, number: HouseNumber, grade: Int, year: Int) -> read Range? {

@@ -7,10 +7,12 @@ pub spec data Asking { official: Official, family: Family, now: Moment, child: S
 
 spec fn Asking.year(self) -> Int { @family.year else school_year(@now) }
 
+spec fn Asking.key(self) -> Text { @official.find_street(@family.street) }
+
 // The second asks about the same address, or one that no plan had listed when the first asked.
 spec fn is_same_or_new_address(first: Asking, again: Asking) -> Bool {
   (again.family.street == first.family.street and again.family.number == first.family.number)
-    or every layer in first.official.timeline(street_key(again.family.street)).layers {
+    or every layer in first.official.timeline(again.key()).layers {
       not layer.lists(again.family.number)
     }
 }
@@ -68,11 +70,11 @@ pub proof fn what_was_told_still_holds(
 
   if official_forecast(first.official, first.family, first.now) returns reply
       and official_forecast(again.official, again.family, again.now) returns second {
-    (key, later_key) = (street_key(first.family.street), street_key(again.family.street))
+    (key, later_key) = (first.key(), again.key())
     (earlier, later) = (first.official.timeline(key), again.official.timeline(later_key))
     prove if later_key == key { earlier.layers.is_prefix_of(later.layers) }
-    prove if again.family.street != first.family.street
-        or again.family.number != first.family.number {
+    spelling_keeps_its_street(first.official, again.official, first.family.street)
+    prove if later_key != key or again.family.number != first.family.number {
       promises.is_new_address(
         Home { timeline: earlier, number: first.family.number },
         Home { timeline: later, number: again.family.number },
@@ -80,6 +82,17 @@ pub proof fn what_was_told_still_holds(
     }
 
     (was, now) = (first.family.children[first.child], again.family.children[again.child])
+    prove was.check(first.year()) succeeds
+    prove reply.children[first.child].is_right_for(
+      Home { timeline: earlier, number: first.family.number },
+      was.pupil(first.year()),
+      first.year(),
+    )
+    prove second.children[again.child].is_right_for(
+      Home { timeline: later, number: again.family.number },
+      now.pupil(again.year()),
+      again.year(),
+    )
     forecasts_agree(
       Home { timeline: earlier, number: first.family.number },
       was.pupil(first.year()),
@@ -94,6 +107,23 @@ pub proof fn what_was_told_still_holds(
       told,
       last_grade,
     )
+  }
+}
+
+// A spelling that has found a street can only come to mean another if that one is brand new.
+proof fn spelling_keeps_its_street(earlier: Official, later: Official, name: Name) {
+  require later.extends(earlier)
+
+  claim if earlier.find_street(name) returns key
+      and later.find_street(name) returns later_key
+      and later_key != key
+      and any position: Int {
+        earlier.editions.row(position) is not none
+          and earlier.streets.row((position, key)) is not none
+      } {
+    every position: Int {
+      earlier.editions.row(position) is none or earlier.streets.row((position, later_key)) is none
+    }
   }
 }
 

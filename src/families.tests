@@ -166,7 +166,12 @@ fn Life.grow_up(edit self, years: [SchoolYear], year: Int) {
   }
 }
 
-// A child has a sibling's place only where a rule gives one, and takes it unless they can stay put.
+fn years_left(stay: SchoolYear) -> Int {
+  (stay.may_stay_through_grade else panic("it's a year with a promise")) - stay.grade
+}
+
+// A child has a sibling's place only where a rule gives one. Unless they can stay put, they take
+// the one with the sibling who stays longest.
 fn check_siblings(family: [Forecast], plans: Plans) {
   var stays = List<SchoolYear>()
   for one in family {
@@ -187,7 +192,15 @@ fn check_siblings(family: [Forecast], plans: Plans) {
       is_with_sibling = open.any(rule => shown.school == rule.school)
       if shown.basis == :sibling { expect is_with_sibling }
       if at > 0 and not open.is_empty() {
-        expect is_with_sibling or shown.school == one.years[at - 1].school
+        joinable = stays.filter(
+          stay => stay.year == shown.year and open.any(rule => stay.school == rule.school)
+        )
+        longest = joinable.map(stay => years_left(stay)).max()
+        best = joinable
+          .filter(stay => years_left(stay) == longest)
+          .filter_map(stay => stay.school)
+          .sorted()[0]
+        expect shown.school == best or shown.school == one.years[at - 1].school
       }
     }
   }

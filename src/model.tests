@@ -166,3 +166,22 @@ test "asking before an address is listed gives the same answer as waiting until 
     }
   }
 }
+
+// Every order can be reached by such swaps.
+test "the order in which children are listed changes no forecast" (
+  redraws: List<Redraw>,
+  kids: [Kid; 4],
+) {
+  // Generated rules seldom open both schools to siblings at once, so this also tries adding some.
+  both = Elementary.all.map(school => Change { school, from: 0, year: 2027, side: :both })
+  opening = Redraw { first_year: 2026, ranges: [], stays: both, siblings: both }
+  for plans in [plans_of(redraws), plans_of([opening] + redraws)] {
+    listed = forecasts_for(plans, kids)
+    for at in 1..kids.size {
+      var swapped = copy kids, expected = copy listed
+      swapped.swap(at - 1, at)
+      expected.swap(at - 1, at)
+      expect forecasts_for(plans, swapped) == expected
+    }
+  }
+}

@@ -12,6 +12,7 @@ None.
 6. If my child has to change schools, I'm told why.
 7. No adopted plan is cancelled before it starts, unless the plan that cancels it names it.
 8. A brand-new street name never takes away my child's right to stay.
+9. The order in which I list my children never changes any child's forecast.
 
 ## Other rules
 - A school year starts on 1 July, in UTC.

@@ -69,6 +69,8 @@ The older child finishes at Oak. The younger stays there in 2027 as a sibling, a
   street or a new house is, doesn't count. **So a family that moves into what was another school's
   area before the rule starts gives the promise up.**
 - **A sibling rule** lets a child in its `grades` attend while a sibling has the right to stay there.
+  A child who may stay where they are does. One who could join siblings at several schools joins the
+  one whose right lasts until the latest year, or on a tie the school whose id sorts first.
 - **A review** must be clean before a release. It lists gaps, overlaps, ranges whose school doesn't
   teach their grades, official addresses that are neither listed nor `retired`, official grades that
   are in neither its `grades` nor its `retired_grades`, official promises that the plan has no room
@@ -195,6 +197,9 @@ saved. Matching a street's spelling, and which school year it is today, are only
 - *Proved:* what a parent was told still holds, as in 2, when they ask again from any address that no
   adopted plan had listed when they first asked. That's if the second request is answered: a loose
   spelling gets 404 once two streets fit it, and the parent then needs the planners' own.
+
+**9. The order of children changes nothing**
+- *Only tested:* this, on generated families, and which sibling a child joins.
 
 **Checked on every save, but not proved:** only staff change a plan, a change to a street makes a new
 revision, no outline contradicts itself, and the quotas hold.

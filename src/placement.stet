@@ -88,13 +88,16 @@ fn place_all(home: Home, family: [Pupil], year: Int) -> List<Pupil> {
 }
 
 // The schools where someone in the family has the right to stay. Only these let a sibling in, so a
-// sibling's place can't be handed down to the next child.
+// sibling's place can't be handed down to the next child. They're in the order that a sibling
+// chooses: the right that lasts until the latest year first, and then by id.
 fn promised_schools(home: Home, family: [Pupil], year: Int) -> List<SchoolId> {
-  family.filter_map(pupil => if promised_through(home, pupil, year) is none {
-    none
-  } else {
-    pupil.school()
+  var stays = family.filter_map(pupil => {
+    last_year = pupil.kindergarten_year + try promised_through(home, pupil, year)
+    (last_year, try pupil.school())
   })
+
+  stays.sort_by(((last_year, school)) => (-last_year, school[..]))
+  stays.map(((_, school)) => school)
 }
 
 // A pupil who may stay where they are does. Otherwise they join a sibling if they may, and go to

@@ -42,3 +42,11 @@ test "a child joins the sibling who stays longest, or on a tie the school whose 
     expect roll.siblings == if roll.school == joined { 1 } else { 0 }
   }
 }
+
+test "a child who may stay with one sibling doesn't leave for another who stays longer" {
+  var timeline = two_open_schools()
+  timeline.layers[0].outline.edit_value(outline => outline.stay_rules[0].grades = grades(4, 5))
+  children = [enrolled(0, "oak", 2026), enrolled(4, "oak", 2022), enrolled(1, "elm", 2025)]
+  found = forecast(Home { timeline, number: 1 }, children.map(one => one.pupil(2026)), 2026)
+  expect found[0].years.map(shown => shown.school else "-").join(" ") == "oak oak elm elm elm ash"
+}

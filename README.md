@@ -122,7 +122,7 @@ class for the child.
 
 ## Time and memory near the quotas
 
-- The largest plan takes about a second to adopt, and five to project for the largest sample.
+- The largest plan takes up to 2 s to adopt, and 5 to 8 s to project for the largest sample.
 - Forecasts and projections read every stay rule that was ever adopted, even copies and those that
   have run out. The largest sample takes about 2 s for each 1,000, and gets 504 after two minutes. At
   400,000, which the quotas allow, a large family's forecast takes 2 s.

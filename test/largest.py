@@ -84,6 +84,8 @@ def try_district(token, street_count, address_count, range_count):
     review = call("GET", f"/plans/{plan}/review", token=token)
     assert review["is_ready"] and review["address_count"] == 250_000
     for verb in ["propose", "adopt"]:
+        misspelled = call("GET", f"/plans/{plan}/schools?street=4.2&number=3&year={YEAR}", token=token)
+        assert misspelled["grades"][0]["school"] == "s42"
         call("POST", f"/plans/{plan}/{verb}", {"revision": review["revision"]}, token)
 
     households = [
@@ -96,12 +98,19 @@ def try_district(token, street_count, address_count, range_count):
     for count in ["staying", "siblings"]:
         assert sum(school[count] for school in year["schools"]) == 50_000
 
+    again = call("POST", f"/plans?streets_from={plan}", outline(), token)["id"]
+    assert call("GET", f"/plans/{again}/review", token=token)["unnamed_cancellations"] == [plan]
+    saved = call("PUT", f"/plans/{again}", {**outline(), "cancels": [plan] * 20_000}, token)
+    call("POST", f"/plans/{again}/adopt", {"revision": saved["revision"]}, token)
+    assert call("GET", f"/plans/{plan}")["cancelled_by"] == again
+
 
 def check_forecast():
     family = {"street": "7", "number": 3, "year": YEAR, "children": [{"grade": 0}] + [{"grade": -15}] * 11}
     children = call("POST", "/official/forecast", family)["children"]
     assert [year["school"] for year in children[0]["years"]] == ["s7"] * 13
     assert [year["school"] for year in children[11]["years"]] == ["s8"] * 13
+    assert call("POST", "/official/forecast", {**family, "street": "’7"})["children"] == children
 
 
 for shape in [(10_000, 25, 5), (250, 1_000, 200), (50, 5_000, 200)]:

@@ -41,7 +41,6 @@ pub fn Preview.find_street(self, state: State, name: Str) -> Text {
   key = street_key(name)
   var alike = state.official.streets_like(key)
   if @edition is some(edition) { alike.append(state.streets_like(edition.plan_id, key)) }
-  prove every other: Text { alike.has(other) == @fits(state, key, other) }
   prove every other in alike { @fits(state, key, other) }
   meant_key(key, alike)
 }

@@ -175,7 +175,10 @@ proof fn unlisted_year_is_no_worse(
     counts_against(was, number, grade, year, school)
   }
 
+  // An unlisted address goes to no other school.
   prove every other: SchoolId { not is_default(now, unlisted, grade, year, other) }
+
+  // What a school teaches doesn't depend on the address.
   prove if is_taught_in(was, school, grade, year) { is_taught_in(now, school, grade, year) }
 }
 

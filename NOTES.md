@@ -1,7 +1,11 @@
 # Notes
 
 ## Open questions
-None.
+- **Must a plan keep a promised pupil's class in a year that had no plan when the promise was made?**
+  If the district's first plan starts in 2029 with Oak teaching grades 3 to 5, Oak's kindergartners of
+  2026 can hold its promise already. A plan that's then adopted for 2027 needn't give Oak their grade.
+  They keep the promise, with the warning. The review could refuse such a plan, but nothing on record
+  says which grades Oak really taught before 2029.
 
 ## Rules that must always hold
 1. Every listed address has exactly one default school for each grade and year.
@@ -48,8 +52,6 @@ None.
 - Until the year in which a plan first lists their address, or lists it again, an enrolled child is
   taken to stay at their school for as long as it has their grade. Before any plan starts, a school's
   last grade is taken from the first plan that has it, and it's taken to teach all the younger ones.
-  That's enough for a promise. A plan that's later adopted for those years needn't keep such a class,
-  and the promised pupil then gets the warning.
 - A sibling's place is no promise. It ends when the promised sibling leaves, or when a new plan has
   no such rule. Planners can add a stay rule for that year.
 - A pupil who is only arriving at a school may hold the right to stay at once, but a sibling can join

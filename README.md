@@ -209,4 +209,5 @@ before their address is listed, projections, that a preview lays the right plan 
 ones, and that an adoption survives a crash whole or not at all. Reviews, lookups and forecasts are
 compared with plain models on generated districts, where schools close or change their grades,
 addresses are added and retired, and families repeat or skip grades and ask again each year.
-test/largest.py runs the largest plans that the quotas allow.
+test/largest.py runs the largest plans that the quotas allow, with the most streets.
+slow/long_streets.sh does so with the longest streets. The gate doesn't run it.

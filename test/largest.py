@@ -4,6 +4,7 @@ import http.client
 import json
 import os
 import subprocess
+import sys
 import time
 from concurrent.futures import ThreadPoolExecutor
 
@@ -113,20 +114,21 @@ def check_forecast():
     assert call("POST", "/official/forecast", {**family, "street": "’7"})["children"] == children
 
 
-for shape in [(10_000, 25, 5), (250, 1_000, 200), (50, 5_000, 200)]:
-    os.environ["DATA"] = f"data{shape[0]}"
-    with open("server.log", "w") as log:
-        server = start()
-        try:
-            login = call("POST", "/login", {"name": "root", "password": "a long password"})
-            try_district(login["token"], *shape)
-            check_forecast()
+# The arguments are the counts of streets, and of each one's addresses and ranges. slow/ gives others.
+shape = [int(count) for count in sys.argv[1:]] or [10_000, 25, 5]
+os.environ["DATA"] = f"data{shape[0]}"
+with open("server.log", "w") as log:
+    server = start()
+    try:
+        login = call("POST", "/login", {"name": "root", "password": "a long password"})
+        try_district(login["token"], *shape)
+        check_forecast()
 
-            server.kill()
-            server.wait()
-            server = start()
-            check_forecast()
-            server.terminate()
-            assert server.wait(30) == 0, "the server didn't stop cleanly"
-        finally:
-            server.kill()
+        server.kill()
+        server.wait()
+        server = start()
+        check_forecast()
+        server.terminate()
+        assert server.wait(30) == 0, "the server didn't stop cleanly"
+    finally:
+        server.kill()

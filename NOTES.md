@@ -1,11 +1,10 @@
 # Notes
 
 ## Open questions
-- **Must a plan keep a promised pupil's class in a year that had no plan when the promise was made?**
-  If the district's first plan starts in 2029 with Oak teaching grades 3 to 5, Oak's kindergartners of
-  2026 can hold its promise already. A plan that's then adopted for 2027 needn't give Oak their grade.
-  They keep the promise, with the warning. The review could refuse such a plan, but nothing on record
-  says which grades Oak really taught before 2029.
+- **Should an added house come back if the plan that retired it is cancelled?** A draft inherits only
+  from the plans that it would replace. If it cancels the retiring plan and starts in the same year, it
+  replaces no other, so the house stays retired from that year, and the review doesn't mention it.
+  Ordinary addresses are treated the same way.
 
 ## Rules that must always hold
 1. Every listed address has exactly one default school for each grade and year.
@@ -17,17 +16,27 @@
 7. No adopted plan is cancelled before it starts, unless the plan that cancels it names it.
 8. A brand-new street name never takes away my child's right to stay.
 9. The order in which I list my children never changes any child's forecast.
+10. Adding a house never changes the official answer for any other address, or takes away a child's
+    right to stay.
+11. An added house has exactly one default school for each grade and year until a plan retires it, and
+    never one that goes against a range that the board adopted.
 
 ## Other rules
 - A school year starts on 1 July, in UTC.
-- An address is listed by a plan, for that plan's years and grades. So a new house is added by
-  adopting a copy of the official plan that lists it, which may start in the current year. That has
-  to cancel any plan that was adopted for a later year, which can then be copied, given the house, and
-  adopted again.
+- An address is listed by a plan, for that plan's years and grades, if the plan lists it itself or it
+  was added and has joined that plan.
+- An addition is shown as it was sent, with its own spellings and order of numbers. Its street needs a
+  name that a plan's street could have, so that a plan can retire its houses.
+- `not_covered` names the earliest plan that can't place one of the addresses.
+- A retired address can be added again once the current plan no longer names it. If a draft would
+  inherit it twice, the newer plan's neighbor counts.
+- An address that joins a draft isn't in `dropped`, even if another of the replaced plans lists it.
+- Where a draft's own ranges overlap on an added house, it has no school, and not its neighbor's.
 - Street names match whatever their case, and whatever spaces and periods are between their words,
   but "St" isn't "Street". House numbers are whole numbers, so 12A is 12.
 - A plan can list both "Park Way" and "Parkway". A parent's spelling is matched with every street that
-  was ever adopted, even a retired one or a cancelled plan's, whatever number or year they ask about.
+  was ever adopted or added, even a retired one or a cancelled plan's, whatever number or year they
+  ask about. Those are also the official streets for `similar_street`.
 - Two ranges overlap even if they name the same school, or no listed address is in both.
 - A proposal is previewed on top of whatever is official now, and is reviewed again when it's
   adopted. Once it's adopted, its lookups give the official answer.
@@ -38,6 +47,8 @@
   that its promised pupils are still to be in. That doesn't wait for a pupil who repeats or skips a
   grade. They keep the promise, so they may be shown a school that has since closed or dropped their
   grade, with a warning to ask the district, and a projection counts them there.
+- A plan needn't keep a promised pupil's class in a year that had no plan when the promise was made.
+  The pupil keeps the promise, with the same warning.
 - A repeated or skipped grade is forgiven only if it comes after the pupil's first year at the school,
   and after the year of the plan's adoption (or its first year, if that's earlier). A pupil who was
   out of step by then was never promised anything. Plans that were adopted before that year was
@@ -63,3 +74,5 @@
 - There can be 500 plans, including released ones. Each can have 10,000 streets, 250,000 addresses,
   50,000 ranges, 500 schools and 1,000 rules of each kind, and a street 5,000 addresses and 200
   ranges. There can be 20 samples of 100,000 children, and a household has at most 12.
+- The 50,000 added addresses are all that were ever added, even those that a plan has since listed or
+  retired. An addition that would go past that gets 409, if nothing else refuses it.

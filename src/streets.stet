@@ -28,6 +28,10 @@ pub fn Range.has_number(self, number: Int) -> Bool {
   @from <= number <= @to and is_on_side
 }
 
+fn Range.applies_to(self, number: Int, grade: Int, year: Int) -> Bool {
+  @has_number(number) and @grades.has(grade) and @start_year <= year
+}
+
 pub type Numbers = List<HouseNumber> where it.size <= 5_000
 pub type Ranges = List<Range> where it.size <= 200
 
@@ -74,6 +78,22 @@ pub fn Street.default_range(self, number: HouseNumber, grade: Int, year: Int) ->
   @ranges[try sole_range_in_force(@ranges, number, grade, year)]
 }
 
+// The same for a number that needn't be listed.
+pub fn Street.range_for(self, number: HouseNumber, grade: Int, year: Int) -> read Range? {
+  claim every school: SchoolId {
+    sends_to(@ranges, number, grade, year, school)
+      == (result is some(range) and range.school == school)
+  }
+
+  @ranges[try sole_range_in_force(@ranges, number, grade, year)]
+}
+
+pub fn Street.has_range(self, number: HouseNumber, grade: Int, year: Int) -> Bool {
+  claim result == any range in @ranges { applies(range, number, grade, year) }
+
+  @ranges.any(range => range.applies_to(number, grade, year))
+}
+
 fn sole_range_in_force(ranges: [Range], number: Int, grade: Int, year: Int) -> Size? {
   claim if result is some(at) { is_only_one_in_force(ranges, at, number, grade, year) }
   claim if result is none {
@@ -93,9 +113,7 @@ fn sole_range_in_force(ranges: [Range], number: Int, grade: Int, year: Int) -> S
         }
     }
 
-    if not (range.has_number(number) and range.grades.has(grade) and range.start_year <= year) {
-      continue
-    }
+    if not range.applies_to(number, grade, year) { continue }
 
     if latest is some(best) and ranges[best].start_year >= range.start_year {
       is_tied = is_tied or ranges[best].start_year == range.start_year
@@ -137,5 +155,11 @@ pub spec fn is_only_one_in_force(
 ) -> Bool {
   is_in_force(ranges, at, number, grade, year) and every i in 0..ranges.size {
     if is_in_force(ranges, i, number, grade, year) { i == at }
+  }
+}
+
+pub spec fn sends_to(ranges: [Range], number: Int, grade: Int, year: Int, school: Str) -> Bool {
+  any at in 0..ranges.size {
+    is_only_one_in_force(ranges, at, number, grade, year) and ranges[at].school == school
   }
 }

@@ -1,14 +1,56 @@
 // What a series of plans says about one street, year by year.
 import ./coverage { has_one_school, is_covered, is_taught }
+import ./houses { Added }
 import ./outlines { Outline, School }
-import ./streets { is_only_one_in_force, Range, Street }
+import ./streets { applies, Range, sends_to, Street }
 import ./terms { Grade, HouseNumber, SchoolId, Year }
 
-// One plan. `street` is none if the plan doesn't have this street.
-pub data Layer { plan_id: Text, outline: Frozen<Outline>, announced_in: Int, street: Street? }
+// One plan. `street` is none if the plan doesn't have this street. `added` is the house that's
+// being asked about, if that has joined the plan.
+pub data Layer {
+  plan_id: Text,
+  outline: Frozen<Outline>,
+  announced_in: Int,
+  street: Street?,
+  added: Added? = none,
+}
 
 pub fn Layer.lists(self, number: HouseNumber) -> Bool {
-  @street is some(street) and street.numbers.has(number)
+  @added?.number == number or (@street is some(street) and street.numbers.has(number))
+}
+
+// The one range for the address names `school`. If it's an added house and no range applies to it,
+// the one for its neighbor does.
+pub spec fn Layer.sends(self, number: HouseNumber, grade: Int, year: Int, school: Str) -> Bool {
+  opaque
+  if @added is some(added)
+      and added.number == number
+      and not (@street is some(own)
+        and any range in own.ranges { applies(range, number, grade, year) }) {
+    added.neighbor_street is some(street)
+      and street.numbers.has(added.house.neighbor)
+      and sends_to(street.ranges, added.house.neighbor, grade, year, school)
+  } else {
+    @street is some(street)
+      and (street.numbers.has(number) or @added?.number == number)
+      and sends_to(street.ranges, number, grade, year, school)
+  }
+}
+
+fn Layer.default_range(self, number: HouseNumber, grade: Int, year: Int) -> read Range? {
+  claim every school: SchoolId {
+    @sends(number, grade, year, school) == (result is some(range) and range.school == school)
+  }
+
+  if @added is some(added) and added.number == number {
+    if @street is some(own) and own.has_range(number, grade, year) {
+      return own.range_for(number, grade, year)
+    }
+
+    return (try added.neighbor_street).default_range(added.house.neighbor, grade, year)
+  }
+
+  (try @street).default_range(number, grade, year)
 }
 
 // The layers are in the order of their adoption. A preview has its proposal as the last one.
@@ -72,7 +114,7 @@ pub fn in_force_from(layers: [Layer], first_year: Year) -> List<Size> {
   positions
 }
 
-// The plan in force lists the address and has the grade, and its one range for them names `school`.
+// The plan in force has the grade, and sends the address to `school`.
 pub spec fn is_default(
   layers: [Layer],
   number: HouseNumber,
@@ -84,12 +126,7 @@ pub spec fn is_default(
   any at in 0..layers.size {
     is_plan_in_force(layers, at, year)
       and layers[at].outline.grades.first <= grade <= layers[at].outline.grades.last
-      and layers[at].street is some(street)
-      and street.numbers.has(number)
-      and any i in 0..street.ranges.size {
-        is_only_one_in_force(street.ranges, i, number, grade, year)
-          and street.ranges[i].school == school
-      }
+      and layers[at].sends(number, grade, year, school)
   }
 }
 
@@ -135,14 +172,7 @@ pub fn default_range(layers: [Layer], number: HouseNumber, grade: Int, year: Int
   }
 
   layer = try in_force(layers, year)
-  street = try layer.street
-  prove if is_covered(street, layer.outline.value)
-      and street.numbers.has(number)
-      and layer.outline.grades.has(grade) {
-    has_one_school(street, layer.outline.value, number, grade, year)
-  }
-
-  if layer.outline.grades.has(grade) { street.default_range(number, grade, year) } else { none }
+  if layer.outline.grades.has(grade) { layer.default_range(number, grade, year) } else { none }
 }
 
 // The school as the plan in force that year has it. Before any plan starts, it's as the first one

@@ -47,14 +47,14 @@ pub spec fn is_listed(timeline: Timeline, number: HouseNumber, year: Int) -> Boo
 }
 
 pub fn official_schools(official: Official, address: Address, now: Moment) -> Schools {
-  spec plans = official.timeline(official.find_street(address.street))
+  spec plans = official.timeline_at(official.find_street(address.street), address.number)
   spec year = address.year else school_year(now)
   claim if official.is_valid() { succeeds == is_listed(plans, address.number, year) }
   claim if succeeds and official.is_valid() {
     result.year == year and is_complete(result.grades, plans, address.number, year)
   }
 
-  timeline = official.timeline(official.find_street(address.street))
+  timeline = official.timeline_at(official.find_street(address.street), address.number)
   schools(timeline, address.number, address.year else school_year(now), is_official: true)
 }
 
@@ -144,7 +144,7 @@ pub spec fn are_right(found: [Forecast], timeline: Timeline, family: Family, yea
 }
 
 pub fn official_forecast(official: Official, family: Family, now: Moment) -> Forecasts {
-  spec plans = official.timeline(official.find_street(family.street))
+  spec plans = official.timeline_at(official.find_street(family.street), family.number)
   spec year = family.year else school_year(now)
   claim if succeeds { are_right(result.children, plans, family, year) }
   claim if succeeds {
@@ -152,7 +152,7 @@ pub fn official_forecast(official: Official, family: Family, now: Moment) -> For
       and every child in family.children { child.check(year) succeeds }
   }
 
-  timeline = official.timeline(official.find_street(family.street))
+  timeline = official.timeline_at(official.find_street(family.street), family.number)
   children = forecast(timeline, family, family.year else school_year(now))
   Forecasts { is_official: true, children }
 }

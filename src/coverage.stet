@@ -116,6 +116,19 @@ fn gaps(street: Street, outline: Outline) -> List<Gap> {
   })
 }
 
+pub spec fn has_no_gap(street: Street, outline: Outline, number: Int) -> Bool {
+  every grade in outline.grades.first..=outline.grades.last {
+    any range in street.ranges { applies(range, number, grade, outline.first_year) }
+  }
+}
+
+// The number needn't be listed.
+pub fn leaves_no_gap(street: Street, outline: Outline, number: HouseNumber) -> Bool {
+  claim result == has_no_gap(street, outline, number)
+
+  missing_grades(street.ranges, number, outline.grades, outline.first_year).is_empty()
+}
+
 fn missing_grades(ranges: [Range], number: Int, wanted: Grades, year: Int) -> List<Int> {
   claim every grade: Int {
     result.has(grade)

@@ -77,3 +77,8 @@ pub fn elementary_outline(first_year: Year) -> Outline {
 pub fn street_to(school: SchoolId, changes: [Range] = []) -> Street {
   Street { ..main_street(), ranges: [range_to(school, grades(0, 5), 2020)] + changes }
 }
+
+// It goes to Oak, and number 3 is gone.
+pub fn street_without_3() -> Street {
+  Street { ..street_to("oak"), numbers: [1, 2, 4], retired: [3] }
+}

@@ -1,6 +1,20 @@
 // A house that planners have added, which joins plans that don't list it themselves.
+import json { Json }
 import ./streets { Street }
-import ./terms { HouseNumber }
+import ./terms { HouseNumber, Name }
+
+pub data Neighbor is Json { street: Name, number: HouseNumber }
+
+pub type NewNumbers = List<HouseNumber> where 1 <= it.size <= 500
+
+// What a planner asked for, as they wrote it.
+pub data Addition {
+  street: Name,
+  numbers: NewNumbers,
+  neighbor: Neighbor,
+  added_at: Moment,
+  added_by: Text,
+}
 
 pub data House {
   neighbor_key: Text,  // The `street_key` of the address that it follows where it has no range.

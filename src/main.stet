@@ -10,6 +10,7 @@ import server/members
 import server/saved_state
 import ./access { Role }
 import ./accounts
+import ./adding
 import ./board
 import ./drafting
 import ./lookups
@@ -31,6 +32,7 @@ fn add_routes(edit router: http.Router<Text>) {
   accounts.add_routes(edit router)
   drafting.add_routes(edit router)
   board.add_routes(edit router)
+  adding.add_routes(edit router)
   reading.add_routes(edit router)
   lookups.add_routes(edit router)
   projecting.add_routes(edit router)

@@ -11,7 +11,9 @@ import ./examples {
 }
 import ./outlines { Outline, School }
 import ./samples { Household, Sample }
-import ./scenes { decide, draft, hire, make_official, save_street, signed_in, with_server }
+import ./scenes {
+  add_houses, decide, draft, hire, make_official, save_street, signed_in, with_server,
+}
 import ./pupils
 import ./streets { Range, Street }
 import ./terms { SchoolId }
@@ -27,6 +29,7 @@ fn set_up_staff(name: Str) -> Customer {
     json.object().put("old_password", "{name}temp password").put("password", "{name}temp changed")
   expect hire("{name}temp", "planner").post("/password", change.finish()).status() == 200
   _ = make_official(board, outline_with_promise(2026, grades(3, 5)), main_street())
+  expect add_houses(planner, "{name} Ct", [1, 2], neighbor: 3).status() == 201
   for is_withdrawn in [true, false] {
     id = draft(planner, outline_for(2027), main_street([odd_side_to_elm(2027)]))
     expect decide(board, "propose", id).status() == 200

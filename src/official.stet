@@ -1,12 +1,13 @@
-// The plans that the board has adopted. Each is copied here, so that an official answer can be
-// worked out with no access to drafts or proposals.
+// The plans that the board has adopted, and the houses that have been added to them. Each plan is
+// copied here, so that an official answer can be worked out with no access to drafts or proposals.
 import server/store
 import ./cancellations
 import ./coverage { is_covered }
+import ./houses { Added, Addition, House }
 import ./outlines { Outline }
 import ./promises { BrokenPromise }
 import ./streets { loose_key, meant_key, Street, street_key }
-import ./terms { school_year, Year }
+import ./terms { HouseNumber, school_year, Year }
 import ./timelines { Layer, Timeline }
 
 pub data Edition {
@@ -33,11 +34,22 @@ pub StreetIndexes is store.Indexes<(Int, Text), Street> {
   fn add_keys(edit self, id: (Int, Text), _street: Street) { @spelling.add(loose_key(id.1)) }
 }
 
+pub data AdditionIndexes { id: store.Index<Text> }
+
+pub AdditionIndexes is store.Indexes<(Text, Text), Addition> {
+  fn add_keys(edit self, id: (Text, Text), _addition: Addition) { @id.add(id.1) }
+}
+
 pub type Official {
   pub readonly editions: store.Table<Int, Edition> = store.Table(),  // by order of adoption
   // by edition and `street_key`
   pub readonly streets: store.Table<(Int, Text), Street, store.InMemory, StreetIndexes> =
     store.Table(),
+  // by `street_key` and id
+  pub readonly additions: store.Table<(Text, Text), Addition, store.InMemory, AdditionIndexes> =
+    store.Table(),
+  // by the edition that they've joined, `street_key` and number
+  pub readonly houses: store.Table<(Int, Text, HouseNumber), House> = store.Table(),
 }
 
 pub Official is store.Tables
@@ -103,6 +115,31 @@ pub fn Official.add(edit self, take edition: Edition, take streets: List<(Text, 
   }
 }
 
+// Each of `joins` is an edition, and one of the addition's numbers that joins it.
+pub fn Official.add_houses(
+  edit self,
+  id: Str,
+  take addition: Addition,
+  joins: [(Int, HouseNumber)],
+) {
+  (key, house) = (street_key(addition.street), @house_for(addition))
+  for (position, number) in joins { @houses.insert((position, key, number), house) }
+  @additions.insert((key, id), addition)
+}
+
+pub fn Official.house_for(self, addition: Addition) -> House {
+  House {
+    neighbor_key: street_key(addition.neighbor.street),
+    neighbor: addition.neighbor.number,
+    plans_before: @editions.size(),
+  }
+}
+
+// The house as it would be under the edition at `position`.
+pub fn Official.added(self, position: Int, number: HouseNumber, house: House) -> Added {
+  Added { number, house, neighbor_street: @streets.get((position, house.neighbor_key)) }
+}
+
 // The keys of the streets that a parent could mean by `key`, once for each edition that has them.
 pub fn Official.streets_like(self, key: Str) -> List<Text> {
   claim every other: Text {
@@ -134,6 +171,20 @@ pub fn Official.timeline(self, key: Str) -> Timeline {
   editions = @editions.all().to_list()
   layers = editions.map(((position, edition)) => edition.layer(@streets.get((position, key))))
   Timeline { layers }
+}
+
+// Makes the timeline of the street `key` answer for `number`, even if that's an added house.
+pub fn Official.focus(self, edit timeline: Timeline, key: Str, number: HouseNumber) {
+  if @additions.count_under(key) == 0 { return }
+  for position, edit layer in timeline.layers {
+    layer.added = @houses.get((position, key, number)).map(house => @added(position, number, house))
+  }
+}
+
+pub fn Official.timeline_at(self, key: Str, number: HouseNumber) -> Timeline {
+  var timeline = @timeline(key)
+  @focus(edit timeline, key, number)
+  timeline
 }
 
 // The editions that a new plan would replace. This and the next three only need the plans'

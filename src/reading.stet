@@ -18,8 +18,8 @@ pub fn add_routes(edit router: http.Router<Text>) {
   router.read("GET /plans/:id/streets/*", show_street)
 }
 
-type PageSize = Int where 1 <= it <= 200
-data Paging is http.Query { from: Text = "", limit: PageSize = 50 }
+pub type PageSize = Int where 1 <= it <= 200
+pub data Paging is http.Query { from: Text = "", limit: PageSize = 50 }
 
 data PlanSummary is Json {
   id: Text,

@@ -2,9 +2,11 @@
 // starts on 2027-03-01, in the school year 2026.
 import json
 import server/scenarios { Reply, TestClient, anonymous, as_user }
+import ./houses { Neighbor }
 import ./main
 import ./outlines { Outline }
 import ./streets { Street }
+import ./terms { HouseNumber }
 
 pub fn with_server(scene: fn()) {
   scenarios.run(main.main, settings: ["ADMIN_NAME=root", "ADMIN_PASSWORD=root password"], scene)
@@ -49,4 +51,31 @@ pub fn make_official(board: TestClient, outline: Outline, street: Street) -> Tex
   id = draft(board, outline, street)
   expect decide(board, "adopt", id).status() == 200
   id
+}
+
+// The neighbor is on Main St.
+pub fn add_houses(
+  planner: TestClient,
+  street: Str,
+  numbers: [Int],
+  neighbor: HouseNumber,
+) -> Reply {
+  body = json.object()
+    .put("street", street)
+    .put("numbers", numbers)
+    .put("neighbor", Neighbor { street: "Main St", number: neighbor })
+  planner.post("/additions", body.finish())
+}
+
+// An address's school for kindergarten, or the refusal's code.
+pub fn school_of(
+  street: Str,
+  number: Int,
+  year: Int,
+  source: Str = "/official",
+  client: TestClient = anonymous(),
+) -> Text {
+  found =
+    client.get("{source}/schools?street={street.percent_encode()}&number={number}&year={year}")
+  found.text_at(if found.status() == 404 { "error" } else { "grades.0.school" })
 }

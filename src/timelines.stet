@@ -19,6 +19,15 @@ pub fn Layer.lists(self, number: HouseNumber) -> Bool {
   @added?.number == number or (@street is some(street) and street.numbers.has(number))
 }
 
+pub fn Layer.lists_or_retires_itself(self, number: HouseNumber) -> Bool {
+  @street is some(street) and (street.numbers.has(number) or street.retired.has(number))
+}
+
+pub fn Layer.can_place(self, added: Added) -> Bool {
+  (added.neighbor_street is some(street) and street.numbers.has(added.house.neighbor))
+    or (@street is some(own) and coverage.leaves_no_gap(own, @outline.value, added.number))
+}
+
 // The one range for the address names `school`. If it's an added house and no range applies to it,
 // the one for its neighbor does.
 pub spec fn Layer.sends(self, number: HouseNumber, grade: Int, year: Int, school: Str) -> Bool {
@@ -81,13 +90,13 @@ pub spec fn is_plan_in_force(layers: [Layer], at: Int, year: Int) -> Bool {
     and every later in at + 1..layers.size { layers[later].outline.first_year > year }
 }
 
-spec fn is_in_force_from(layers: [Layer], at: Size, first_year: Year) -> Bool {
+spec fn is_in_force_from(layers: [Layer], at: Size, first_year: Int) -> Bool {
   at < layers.size
     and is_plan_in_force(layers, at, max(Int(layers[at].outline.first_year), first_year))
 }
 
 // The positions of the plans that are in force in `first_year` or a later one, newest first.
-pub fn in_force_from(layers: [Layer], first_year: Year) -> List<Size> {
+pub fn in_force_from(layers: [Layer], first_year: Int) -> List<Size> {
   claim every at: Size { result.has(at) == is_in_force_from(layers, at, first_year) }
 
   var positions = List<Size>(), replaced_in = Int.max_value()

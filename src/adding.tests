@@ -151,6 +151,83 @@ test "before any plan starts, a house joins the first to come, and no cancelled 
   })
 }
 
+test "a proposal or a draft inherits the added houses, whenever it was written" {
+  with_server(() => {
+    bea = hire("bea", "board")
+    _ = adopt_first_plan(bea)
+    id = draft(bea, elementary_outline(2028), street_to("oak", [odd_side_to_elm(2028)]))
+    expect decide(bea, "propose", id).status() == 200
+    before = bea.get("/plans/{id}/review")
+    expect add_houses(bea, "Fern Ct", [1, 2], neighbor: 3).status() == 201
+    expect school_of("Fern Ct", 1, 2028) == "oak"
+    expect school_of("Fern Ct", 1, 2028, "/plans/{id}") == "elm"
+    expect before.json_at("is_ready") == "true"
+      and bea.get("/plans/{id}/review").body == before.body
+    expect decide(bea, "adopt", id).status() == 200
+    expect school_of("Fern Ct", 1, 2028) == "elm"
+    expect school_of("Fern Ct", 1, 2028, "/plans/{id}") == "elm"
+
+    later =
+      bea.post("/plans?streets_from={id}", json.encode(elementary_outline(2030))).text_at("id")
+    _ = save_street(bea, later, street_to("ash"))
+    expect bea.get("/plans/{later}/streets").int_at("streets.size") == 1
+    expect bea.get("/plans/{later}/review").json_at("is_ready") == "true"
+    expect school_of("Fern Ct", 1, 2030, "/plans/{later}", bea) == "ash"
+  })
+}
+
+test "a proposal that can't place a house doesn't keep it from being added" {
+  with_server(() => {
+    bea = hire("bea", "board")
+    _ = adopt_first_plan(bea)
+    id = draft(bea, elementary_outline(2028), street_without_3())
+    expect decide(bea, "propose", id).status() == 200
+    expect add_houses(bea, "Fern Ct", [1], neighbor: 3).status() == 201
+    expect school_of("Fern Ct", 1, 2028, "/plans/{id}") == "not_listed"
+    expect refusal(decide(bea, "adopt", id)) == "409 not_ready"
+  })
+}
+
+test "of an addition and a plan that can't place it, the one that comes second is refused" {
+  with_server(() => {
+    bea = hire("bea", "board")
+    _ = adopt_first_plan(bea)
+    id = draft(bea, elementary_outline(2028), street_without_3())
+    statuses = simulate(only: [], () => tasks.map_index(2, i => if i == 0 {
+      add_houses(bea, "Fern Ct", [1], neighbor: 3).status()
+    } else {
+      bea.post("/plans/{id}/adopt", `{"revision":2}`).status()
+    }))
+
+    expect statuses == [201, 409] or statuses == [409, 200]
+    expect school_of("Fern Ct", 1, 2028) == if statuses[0] == 201 { "oak" } else { "not_listed" }
+  })
+}
+
+test "a plan that retires a house's neighbor has to list or retire the house" {
+  with_server(() => {
+    bea = hire("bea", "board")
+    _ = (adopt_first_plan(bea), adopt_redraw(bea))
+    expect add_houses(bea, "Fern Ct", [1, 2], neighbor: 3).status() == 201
+    var main_st = street_without_3()
+    main_st.ranges.push(odd_side_to_elm(2028))
+    id = draft(bea, elementary_outline(2029), main_st)
+    expect bea.get("/plans/{id}/review").json_at("dropped")
+      == `[{"street":"Fern Ct","numbers":[1,2]}]`
+
+    fern_ct = Street { ..street_to("ash"), name: "Fern Ct", numbers: [1], retired: [2] }
+    _ = save_street(bea, id, fern_ct)
+    expect decide(bea, "adopt", id).status() == 200
+    expect [1, 2].map(it => school_of("Fern Ct", it, 2028)) == ["elm", "elm"]
+    expect [1, 2].map(it => school_of("Fern Ct", it, 2029)) == ["ash", "not_listed"]
+
+    later = draft(bea, elementary_outline(2030), street_to("oak"))
+    expect bea.get("/plans/{later}/review").json_at("dropped")
+      == `[{"street":"Fern Ct","numbers":[1]}]`
+    expect school_of("Fern Ct", 2, 2030, "/plans/{later}", bea) == "not_listed"
+  })
+}
+
 // This runs with a crash, a power loss, a full disk or a failed sync at each step in turn.
 test "whatever fails, at most one of two additions that share a house is made, and wholly" {
   set_time_limit(5m)

@@ -66,13 +66,13 @@ pub fn preview_schools(
   now: Moment,
 ) -> Schools {
   claim if succeeds and viewer is :public and state.is_valid() {
-    any Preview.timeline returned plans {
+    any Preview.timeline_at returned plans {
       is_complete(result.grades, plans, address.number, result.year)
     }
   }
 
   preview = Preview(state, viewer, id, now)
-  timeline = preview.timeline(state, preview.find_street(state, address.street))
+  timeline = preview.timeline_at(state, preview.find_street(state, address.street), address.number)
   schools(timeline, address.number, address.year else school_year(now), preview.is_official())
 }
 
@@ -165,13 +165,13 @@ pub fn preview_forecast(
   now: Moment,
 ) -> Forecasts {
   claim if succeeds {
-    any Preview.timeline returned plans {
+    any Preview.timeline_at returned plans {
       are_right(result.children, plans, family, family.year else school_year(now))
     }
   }
 
   preview = Preview(state, viewer, id, now)
-  timeline = preview.timeline(state, preview.find_street(state, family.street))
+  timeline = preview.timeline_at(state, preview.find_street(state, family.street), family.number)
   children = forecast(timeline, family, family.year else school_year(now))
   Forecasts { is_official: preview.is_official(), children }
 }

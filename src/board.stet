@@ -36,7 +36,7 @@ fn adopt(board: Board, request: Request, id: Str, decision: Decision) -> Respons
     access.require_board(tx)
     plan = release(edit state, id, decision.revision, :final, tx.now)
     streets = state.streets_of(id)
-    state.official.add(Edition(id, plan.outline, tx.now), streets)
+    state.official.adopt(Edition(id, plan.outline, tx.now), streets)
     http.json_of(200, Decided { id, status: :final })
   })
 }

@@ -150,7 +150,7 @@ pub fn District.adopt(edit self, outline: Outline, street: Street) -> Review {
   found = review(@state, id, Plan { outline, address_count: street.numbers.size }, @now())
   if found.is_ready {
     @state.plans.put(id, Plan { outline, status: :final, released_at: @now() })
-    @state.official.add(Edition(id, outline, @now()), @state.streets_of(id))
+    @state.official.adopt(Edition(id, outline, @now()), @state.streets_of(id))
     for at in @would_cancel(outline) { @cancelled_by[at] = id }
     @plans.push((outline, street))
     @adopted_in.push(@year)

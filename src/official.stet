@@ -115,6 +115,31 @@ pub fn Official.add(edit self, take edition: Edition, take streets: List<(Text, 
   }
 }
 
+// Records an adopted plan, along with the added houses that it inherits.
+pub fn Official.adopt(edit self, edition: Edition, take streets: List<(Text, Street)>) {
+  (position, inherited) = (@editions.size(), @houses_from(edition.outline.first_year))
+  @add(edition, streets)
+  for (key, number), house in inherited {
+    plan = edition.layer(@streets.get((position, key)))
+    if plan.takes_in(@added(position, number, house)) {
+      @houses.insert((position, key, number), house)
+    }
+  }
+}
+
+// The houses that have joined the editions that a new plan would replace, by street and number.
+pub fn Official.houses_from(self, first_year: Year) -> Map<(Text, HouseNumber), House> {
+  var found = Map<(Text, HouseNumber), House>()
+  for position in @replaced_from(first_year) {
+    for row in @houses.all().under(position) {
+      (_, key, number) = row.key()
+      if not found.has((key, number)) { found[(key, number)] = row.value() }
+    }
+  }
+
+  found
+}
+
 // Each of `joins` is an edition, and one of the addition's numbers that joins it.
 pub fn Official.add_houses(
   edit self,
@@ -173,9 +198,11 @@ pub fn Official.timeline(self, key: Str) -> Timeline {
   Timeline { layers }
 }
 
+pub fn Official.has_additions(self, key: Str) -> Bool { @additions.count_under(key) > 0 }
+
 // Makes the timeline of the street `key` answer for `number`, even if that's an added house.
 pub fn Official.focus(self, edit timeline: Timeline, key: Str, number: HouseNumber) {
-  if @additions.count_under(key) == 0 { return }
+  if not @has_additions(key) { return }
   for position, edit layer in timeline.layers {
     layer.added = @houses.get((position, key, number)).map(house => @added(position, number, house))
   }

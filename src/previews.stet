@@ -6,8 +6,8 @@ import ./access { Viewer }
 import ./official { Edition }
 import ./state { State }
 import ./streets { loose_key, meant_key, street_key }
-import ./terms { Name }
-import ./timelines { Timeline }
+import ./terms { HouseNumber, Name }
+import ./timelines { in_force_from, Timeline }
 
 // `edition` is none once the plan has been adopted, so a link to a proposal then gives the official
 // answer.
@@ -53,5 +53,28 @@ pub fn Preview.timeline(self, state: State, key: Str) -> Timeline {
     timeline.layers.push(edition.layer(state.streets.get((edition.plan_id, key))))
   }
 
+  timeline
+}
+
+// Makes the timeline of the street `key` answer for `number`, even if that's an added house.
+pub fn Preview.focus(self, state: State, edit timeline: Timeline, key: Str, number: HouseNumber) {
+  edition = @edition else return state.official.focus(edit timeline, key, number)
+  if not state.official.has_additions(key) { return }
+
+  var plan = timeline.layers.pop() else panic("a preview's plan is its last layer")
+  state.official.focus(edit timeline, key, number)
+  replaced = in_force_from(timeline.layers, edition.outline.first_year)
+  plan.added = none
+  if replaced.filter_map(at => timeline.layers[at].added?.house).first() is some(house) {
+    added = state.added(edition.plan_id, number, house)
+    if plan.takes_in(added) { plan.added = added }
+  }
+
+  timeline.layers.push(plan)
+}
+
+pub fn Preview.timeline_at(self, state: State, key: Str, number: HouseNumber) -> Timeline {
+  var timeline = @timeline(state, key)
+  @focus(state, edit timeline, key, number)
   timeline
 }

@@ -2,9 +2,10 @@
 import json { Json }
 import ./cancellations { spares_unnamed }
 import ./coverage { Gap, Overlap, WrongSchool }
+import ./official { Edition }
 import ./promises { BrokenPromise }
 import ./state { Plan, State }
-import ./terms { HouseNumber, school_year, Year }
+import ./terms { HouseNumber, school_year }
 import ./timelines { keeps_grades }
 
 pub data StreetFaults is Json {
@@ -14,7 +15,8 @@ pub data StreetFaults is Json {
   wrong_schools: List<WrongSchool>,
 }
 
-// Official addresses that the plan neither lists nor retires, and so would leave with no school.
+// Official addresses that the plan doesn't list, retire or take in, and so would leave with no
+// school.
 pub data Dropped is Json { street: Text, numbers: List<HouseNumber> }
 
 pub data Review is Json {
@@ -66,7 +68,7 @@ pub fn review(state: State, id: Str, plan: Plan, now: Moment) -> Review {
     streets.push(StreetFaults { street: street.name, gaps, overlaps, wrong_schools })
   }
 
-  dropped = dropped_addresses(state, id, plan.outline.first_year)
+  dropped = dropped_addresses(state, Edition(id, plan.outline, now))
   dropped_grades = state.official.grades_dropped_by(plan.outline)
   broken_promises = state.official.promises_broken_by(plan.outline)
   unnamed_cancellations = state.official.unnamed_cancellations(plan.outline, now)
@@ -91,7 +93,9 @@ pub fn review(state: State, id: Str, plan: Plan, now: Moment) -> Review {
   }
 }
 
-fn dropped_addresses(state: State, id: Str, first_year: Year) -> List<Dropped> {
+fn dropped_addresses(state: State, edition: Edition) -> List<Dropped> {
+  (id, first_year) = (edition.plan_id, edition.outline.first_year)
+  inherited = state.official.houses_from(first_year)
   var by_street = Map<Text, Dropped>()
   for position in state.official.replaced_from(first_year) {
     for row in state.official.streets.all().under(position) {
@@ -103,12 +107,31 @@ fn dropped_addresses(state: State, id: Str, first_year: Year) -> List<Dropped> {
 
       if by_street.get(key) is some(reported) { known.extend(reported.numbers) }
 
-      missing = listed.numbers.filter(number => not known.has(number))
+      missing =
+        listed.numbers.filter(number => not known.has(number) and not inherited.has((key, number)))
       if missing.is_empty() { continue }
       by_street.get_or_insert(key, Dropped { street: listed.name, numbers: [] }).numbers
         .append(missing)
     }
   }
 
+  for (key, number), house in inherited {
+    plan = edition.layer(state.streets.get((id, key)))
+    if plan.lists_or_retires_itself(number) or plan.can_place(state.added(id, number, house)) {
+      continue
+    }
+
+    edit dropped = by_street.get_or_insert_by(key, () => Dropped {
+      street: plan.street?.name else name_as_added(state, key),
+      numbers: [],
+    })
+
+    dropped.numbers.push(number)
+  }
+
   by_street.values()
+}
+
+fn name_as_added(state: State, key: Str) -> Text {
+  state.official.additions.all().under(key).limit(1).values()[0].street
 }

@@ -4,10 +4,12 @@ import server/saved_state { Tx }
 import server/store
 import ./access { Role }
 import ./coverage
+import ./houses { Added, House }
 import ./official { Official }
 import ./outlines { Outline }
 import ./samples { Sample }
 import ./streets { loose_key, Street }
+import ./terms { HouseNumber }
 
 pub type Status = draft | proposal | withdrawn | final
 pub Status is Json
@@ -66,6 +68,11 @@ pub fn State.streets_like(self, id: Str, key: Str) -> List<Text> {
   }
 
   @streets.all_with_key(it => it.spelling, (id, loose_key(key))).keys().map(found => found.1)
+}
+
+// The house as it would be under the plan `id`.
+pub fn State.added(self, id: Str, number: HouseNumber, house: House) -> Added {
+  Added { number, house, neighbor_street: @streets.get((id, house.neighbor_key)) }
 }
 
 // What every change is proved to keep true. Nothing checks it as the server runs.

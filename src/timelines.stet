@@ -28,6 +28,11 @@ pub fn Layer.can_place(self, added: Added) -> Bool {
     or (@street is some(own) and coverage.leaves_no_gap(own, @outline.value, added.number))
 }
 
+// A house that this plan inherits joins it.
+pub fn Layer.takes_in(self, added: Added) -> Bool {
+  not @lists_or_retires_itself(added.number) and @can_place(added)
+}
+
 // The one range for the address names `school`. If it's an added house and no range applies to it,
 // the one for its neighbor does.
 pub spec fn Layer.sends(self, number: HouseNumber, grade: Int, year: Int, school: Str) -> Bool {

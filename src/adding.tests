@@ -1,13 +1,17 @@
 import tasks
 import server/scenarios { anonymous, day, kill, move_clock, start, TestClient }
 import ./examples {
-  elementary_outline, grades, odd_side_to_elm, range_to, street_to, street_without_3,
+  elementary_outline, enrolled, grades, odd_side_to_elm, range_to, street_to, street_without_3,
 }
-import ./outlines { Outline }
+import ./answers { Family, Forecasts }
+import ./forecasts { SchoolYear }
+import ./outlines { Outline, StayRule, StayRules }
+import ./pupils { Child }
 import ./scenes {
   add_houses, decide, draft, hire, make_official, save_street, school_of, signed_in, with_server,
 }
 import ./streets { Range, Street }
+import ./terms { HouseNumber, Year }
 
 with scenarios
 
@@ -225,6 +229,43 @@ test "a plan that retires a house's neighbor has to list or retire the house" {
     expect bea.get("/plans/{later}/review").json_at("dropped")
       == `[{"street":"Fern Ct","numbers":[1]}]`
     expect school_of("Fern Ct", 2, 2030, "/plans/{later}", bea) == "not_listed"
+  })
+}
+
+fn forecast_at(street: Name, number: HouseNumber, year: Year, one: Child) -> List<SchoolYear> {
+  family = Family { street, number, year, children: [one] }
+  reply = anonymous().post("/official/forecast", json.encode(family))
+  json.decode<Forecasts>(reply.body).children[0].years
+}
+
+test "a house counts against a promise only if it was added before the promising plan" {
+  is_added_first = each(false, true)
+  with_server(() => {
+    bea = hire("bea", "board")
+    even_side = Range { ..range_to("ash", grades(0, 5), 2026), side: :even }
+    street = street_to("oak", [even_side, odd_side_to_elm(2029)])
+    stay_rules: StayRules = [StayRule { school: "oak", grades: grades(3, 5), start_year: 2029 }]
+    var first = elementary_outline(2026)
+    if not is_added_first { first.stay_rules = stay_rules }
+    _ = make_official(bea, first, street)
+    expect add_houses(bea, "Main St", [6], neighbor: 2).status() == 201
+    if is_added_first {
+      _ = make_official(bea, Outline { ..elementary_outline(2029), stay_rules }, street)
+    }
+
+    years = forecast_at("Main St", 6, 2027, enrolled(2, "oak", 2025))
+    expect years.map(shown => shown.year) == [2027, 2028, 2029, 2030]
+    for shown in years {
+      expect shown.default_school == "ash"
+      if not is_added_first {
+        expect shown.school == "oak" and shown.basis == :right_to_stay
+      } else if shown.year == 2027 {
+        expect shown.school == "oak" and shown.basis == :outside_area
+        expect shown.may_stay_through_grade is none
+      } else {
+        expect shown.school == "ash"
+      }
+    }
   })
 }
 

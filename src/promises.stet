@@ -82,7 +82,8 @@ spec fn is_on_course(
     }
 }
 
-// The address goes to another school, or this one doesn't teach the grade. It may be unlisted.
+// The address goes to another school, or this one doesn't teach the grade. It may be unlisted, and
+// is taken to be if it was added after the last of `plans` was adopted.
 spec fn counts_against(
   plans: [Layer],
   number: HouseNumber,
@@ -92,7 +93,18 @@ spec fn counts_against(
 ) -> Bool {
   opaque
   not is_taught_in(plans, school, grade, year) or any other: SchoolId {
-    other != school and is_default(plans, number, grade, year, other)
+    other != school
+      and is_default(plans, number, grade, year, other)
+      and not is_added_since(plans, number, year)
+  }
+}
+
+spec fn is_added_since(plans: [Layer], number: HouseNumber, year: Int) -> Bool {
+  any at, plan in plans {
+    is_plan_in_force(plans, at, year)
+      and plan.added is some(added)
+      and added.number == number
+      and added.house.plans_before >= plans.size
   }
 }
 
@@ -306,7 +318,8 @@ fn would_reach_start(
   for year in first..rule.start_year {
     grade = year - kindergarten_year
     if default_range(layers, home.number, grade, year) is some(range)
-        and range.school != rule.school {
+        and range.school != rule.school
+        and not (in_force(layers, year) is some(plan) and plan.gained_after(home.number, at)) {
       return false
     }
 

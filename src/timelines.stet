@@ -19,6 +19,11 @@ pub fn Layer.lists(self, number: HouseNumber) -> Bool {
   @added?.number == number or (@street is some(street) and street.numbers.has(number))
 }
 
+// It has the address as a house that was added after the plan at `position` was adopted.
+pub fn Layer.gained_after(self, number: HouseNumber, position: Size) -> Bool {
+  @added is some(added) and added.number == number and added.house.plans_before > position
+}
+
 pub fn Layer.lists_or_retires_itself(self, number: HouseNumber) -> Bool {
   @street is some(street) and (street.numbers.has(number) or street.retired.has(number))
 }

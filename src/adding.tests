@@ -1,12 +1,14 @@
 import tasks
 import server/scenarios { anonymous, day, kill, move_clock, start, TestClient }
 import ./examples {
-  elementary_outline, enrolled, grades, odd_side_to_elm, range_to, street_to, street_without_3,
+  child, elementary_outline, enrolled, grades, odd_side_to_elm, range_to, street_to,
+  street_without_3,
 }
 import ./answers { Family, Forecasts }
 import ./forecasts { SchoolYear }
 import ./outlines { Outline, StayRule, StayRules }
 import ./pupils { Child }
+import ./samples { Household, Sample }
 import ./scenes {
   add_houses, decide, draft, hire, make_official, save_street, school_of, signed_in, with_server,
 }
@@ -236,6 +238,40 @@ fn forecast_at(street: Name, number: HouseNumber, year: Year, one: Child) -> Lis
   family = Family { street, number, year, children: [one] }
   reply = anonymous().post("/official/forecast", json.encode(family))
   json.decode<Forecasts>(reply.body).children[0].years
+}
+
+test "forecasts, spellings and projections treat a new street as listed" {
+  with_server(() => {
+    bea = hire("bea", "board")
+    _ = (adopt_first_plan(bea), adopt_redraw(bea))
+    home = Household { street: "Fern Ct", number: 2, children: [child(0)], count: 10 }
+    _ = bea.put("/samples/new", json.encode(Sample { year: 2026, households: [home] }))
+    expect bea.get("/samples/new/projection").int_at("years.0.unplaced") == 10
+    expect add_houses(bea, "Fern Ct", [1, 2], neighbor: 3).status() == 201
+
+    years = forecast_at("Fern Ct", 2, 2026, child(0))
+    expect years.filter_map(shown => shown.school) == ["oak", "oak", "elm", "elm", "elm", "elm"]
+    expect years[2].move?.reason == :boundary_changed
+    expect years[2].move?.explanation == "Oak is crowded."
+    expect forecast_at("FernCt", 2, 2026, child(0)) == years
+    expect refusal(add_houses(bea, "FernCt", [3], neighbor: 3)) == "409 similar_street"
+    unlisted = Family { street: "Fern Ct", number: 3, children: [child(0)] }
+    expect anonymous().post("/official/forecast", json.encode(unlisted)).status() == 404
+
+    // The schools are listed as Ash, Elm and Oak.
+    projected = bea.get("/samples/new/projection")
+    expect projected.int_at("years.0.unplaced") == 0
+    expect projected.int_at("years.0.schools.2.pupils") == 10
+    expect projected.int_at("years.2.schools.1.pupils") == 10
+
+    beside = Household { ..home, number: 3, count: 1 }
+    _ = bea.put("/samples/new", json.encode(Sample { year: 2026, households: [home, beside] }))
+    id = draft(bea, elementary_outline(2029), street_to("ash"))
+    previewed = bea.get("/samples/new/projection?plan={id}")
+    expect previewed.int_at("years.2.schools.1.pupils") == 10
+    expect previewed.int_at("years.3.schools.0.pupils") == 10
+    expect previewed.int_at("years.3.unplaced") == 1
+  })
 }
 
 test "a house counts against a promise only if it was added before the promising plan" {

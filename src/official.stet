@@ -34,10 +34,13 @@ pub StreetIndexes is store.Indexes<(Int, Text), Street> {
   fn add_keys(edit self, id: (Int, Text), _street: Street) { @spelling.add(loose_key(id.1)) }
 }
 
-pub data AdditionIndexes { id: store.Index<Text> }
+pub data AdditionIndexes { id: store.Index<Text>, spelling: store.Index<Text> }
 
 pub AdditionIndexes is store.Indexes<(Text, Text), Addition> {
-  fn add_keys(edit self, id: (Text, Text), _addition: Addition) { @id.add(id.1) }
+  fn add_keys(edit self, id: (Text, Text), _addition: Addition) {
+    @id.add(id.1)
+    @spelling.add(loose_key(id.0))
+  }
 }
 
 pub type Official {
@@ -165,15 +168,21 @@ pub fn Official.added(self, position: Int, number: HouseNumber, house: House) ->
   Added { number, house, neighbor_street: @streets.get((position, house.neighbor_key)) }
 }
 
-// The keys of the streets that a parent could mean by `key`, once for each edition that has them.
+pub spec fn Official.has_street(self, key: Text) -> Bool {
+  (any position: Int { @streets.row((position, key)) is not none })
+    or any id: Text { @additions.row((key, id)) is not none }
+}
+
+// The keys of the streets that a parent could mean by `key`, once for each edition or addition that
+// has them.
 pub fn Official.streets_like(self, key: Str) -> List<Text> {
   claim every other: Text {
-    result.has(other)
-      == (loose_key(other) == loose_key(key)
-        and any position: Int { @streets.row((position, other)) is not none })
+    result.has(other) == (loose_key(other) == loose_key(key) and @has_street(other))
   }
 
-  @streets.all_with_key(it => it.spelling, loose_key(key)).keys().map(id => id.1)
+  adopted = @streets.all_with_key(it => it.spelling, loose_key(key)).keys().map(id => id.1)
+  added = @additions.all_with_key(it => it.spelling, loose_key(key)).keys().map(id => id.0)
+  adopted + added
 }
 
 // The key of the street that a parent means by `name`.

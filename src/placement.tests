@@ -38,7 +38,7 @@ test "a child joins the sibling who stays longest, or on a tie the school whose 
   for shown in years[4..] { expect shown.school == "ash" }
 
   sample = Sample { year: 2026, households: [Household { street: "Main St", number: 1, children }] }
-  for roll in project(sample, 2, _ => timeline)[1].schools {
+  for roll in project(sample, 2, _ => timeline, (_, _, _) => {})[1].schools {
     expect roll.siblings == if roll.school == joined { 1 } else { 0 }
   }
 }

@@ -74,10 +74,20 @@ fn project(_: Staff<Text>, request: Request, name: WithSlashes, question: Questi
   database.read(request, state => {
     sample = error.found(state.samples.get(sample_name))
     years = match question.plan {
-      none => projections.project(sample, question.years, key => state.official.timeline(key))
+      none => projections.project(
+        sample,
+        question.years,
+        key => state.official.timeline(key),
+        (timeline, key, number) => state.official.focus(edit timeline, key, number),
+      )
       some(id) => {
         preview = Preview(state, :staff, id, now)
-        projections.project(sample, question.years, key => preview.timeline(state, key))
+        projections.project(
+          sample,
+          question.years,
+          key => preview.timeline(state, key),
+          (timeline, key, number) => preview.focus(state, edit timeline, key, number),
+        )
       }
     }
 

@@ -3,7 +3,7 @@ import json { Json }
 import ./placement { Basis }
 import ./samples { Household, Sample }
 import ./streets { street_key }
-import ./terms { SchoolId }
+import ./terms { HouseNumber, SchoolId }
 import ./timelines { Home, Timeline }
 
 pub data Roll is Json {
@@ -23,11 +23,12 @@ pub data YearCount is Json { year: Int, plan: Text?, unplaced: Int, schools: Lis
 
 type Tally { rolls: Map<SchoolId, Roll> = Map(), unplaced: Int = 0 }
 
-// `timeline_for` is given a street's key.
+// `timeline_for` is given a street's key, and `focus` makes its timeline answer for one number.
 pub fn project(
   sample: Sample,
   year_count: Size,
   timeline_for: fn(Str) -> Timeline,
+  focus: fn(edit Timeline, Str, HouseNumber),
 ) -> List<YearCount> {
   var by_street = Map<Text, List<Size>>()
   for at, household in sample.households {
@@ -36,8 +37,9 @@ pub fn project(
 
   var tallies = List.filled(year_count, Tally {})
   for key, positions in by_street {
-    timeline = timeline_for(key)
+    var timeline = timeline_for(key)
     for at in positions {
+      focus(edit timeline, key, sample.households[at].number)
       count_household(edit tallies, timeline, sample.households[at], sample.year)
     }
   }

@@ -19,7 +19,7 @@ fn projected(take households: List<Household>) -> List<YearCount> {
   var street = main_street([odd_side_to_elm(2027), odd_side_to_elm(2027)])
   street.ranges[3].from = 3
   timeline = timeline_of([(outline_for(2026), main_street()), (outline, street)])
-  project(Sample { year: 2026, households }, 3, _ => timeline)
+  project(Sample { year: 2026, households }, 3, _ => timeline, (_, _, _) => {})
 }
 
 fn YearCount.roll(self, id: Str) -> Roll {

@@ -6,7 +6,7 @@ spec fn Preview.fits(self, state: State, key: Text, street: Text) -> Bool {
   opaque
   loose_key(street) == loose_key(key)
     and ((@edition is some(edition) and state.streets.row((edition.plan_id, street)) is not none)
-      or any position: Int { state.official.streets.row((position, street)) is not none })
+      or state.official.has_street(street))
 }
 
 spec fn Preview.only_fits(self, state: State, key: Text, street: Text) -> Bool {

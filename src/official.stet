@@ -53,6 +53,7 @@ pub type Official {
     store.Table(),
   // by the edition that they've joined, `street_key` and number
   pub readonly houses: store.Table<(Int, Text, HouseNumber), House> = store.Table(),
+  pub readonly added_count: Int = 0,  // The addresses in all of the additions.
 }
 
 pub Official is store.Tables
@@ -152,6 +153,7 @@ pub fn Official.add_houses(
 ) {
   (key, house) = (street_key(addition.street), @house_for(addition))
   for (position, number) in joins { @houses.insert((position, key, number), house) }
+  @added_count += addition.numbers.size
   @additions.insert((key, id), addition)
 }
 

@@ -201,7 +201,8 @@ pub State is saved_state.Stored {
           and not before.official.editions.has(position)
       })
 
-    kept_only_adopted = tx.keeps_rule("only adopting a plan changes what's official", only_adopted)
+    kept_only_adopted =
+      tx.keeps_rule("only adopting a plan changes the official plans", only_adopted)
     proved require kept_only_adopted
 
     is_true_copy = official.editions.all_changes(
@@ -237,6 +238,35 @@ pub State is saved_state.Stored {
 
     kept_names_all = tx.keeps_rule("an adopted plan names each plan that it cancels", names_all)
     proved require kept_names_all
+
+    only_added = official.additions.all_changes(
+      before.official.additions,
+      (_, old_addition, _) => old_addition is none and tx.role >= Role.planner.rank,
+    )
+    tx.guard_rule("only staff make an addition, and it's never edited or deleted", only_added)
+
+    only_joined = official.houses.all_changes(
+      before.official.houses,
+      ((position, key, _), old_house, _) => {
+        old_house is none
+          and (not before.official.editions.has(position)
+            or official.additions.count_under(key) > before.official.additions.count_under(key))
+      },
+    )
+    tx.guard_rule(
+      "a house joins a plan only by an addition or an adoption, and for good",
+      only_joined,
+    )
+
+    is_counted = official.additions.total_change(before.official.additions, it => it.numbers.size)
+      == i128(official.added_count) - i128(before.official.added_count)
+    tx.guard_rule("the added addresses are counted", is_counted)
+
+    tx.guard_rule(
+      "there are at most 50,000 added addresses",
+      official.added_count <= 50_000,
+      message: "The district can have 50,000 added addresses.",
+    )
 
     is_consistent =
       plans.all_changes(before.plans, (_, _, new_plan) => new_plan?.outline.mistake() is none)

@@ -1,6 +1,7 @@
 // These break each rule in `State.rules` on purpose. The routes never do, so nothing else would
 // notice if a rule were weakened.
 import ./examples { grades, main_street, odd_side_to_elm, outline_for, outline_with_promise }
+import ./houses { Addition, Neighbor }
 import ./terms { Year }
 
 // Makes an edit to a State whose one plan, "p", has this status. Returns the rule that it breaks.
@@ -65,7 +66,7 @@ test "the quotas hold" {
   }
 }
 
-test "only adopting a plan changes what's official" {
+test "only adopting a plan changes the official plans" {
   edition = official.Edition { plan_id: "p", outline: Frozen.of(outline_for(2027)) }
   for (was, becomes) in [(Status.draft, Status.final), (:draft, :proposal), (:final, :final)] {
     broken = broken_rule(2, was, state => {
@@ -139,4 +140,52 @@ test "what's official is just what the board adopted" {
 
     expect broken == "what's official is just what the board adopted"
   }
+}
+
+// A State with one plan, and an addition of each of these sizes. If `is_joined`, the first house of
+// each has joined the plan.
+fn with_additions(sizes: [Size], is_joined: Bool = true) -> State {
+  var state = State {}
+  state.official.add(official.Edition { plan_id: "a", outline: Frozen.of(outline_for(2027)) }, [])
+  joins: List<(Int, HouseNumber)> = if is_joined { [(0, 0)] } else { [] }
+  for at, size in sizes {
+    addition = Addition {
+      street: "{at} Ct",
+      numbers: List.filled_by(size, i => HouseNumber(i)),
+      neighbor: Neighbor { street: "Main St", number: 1 },
+      added_at: Moment.epoch(),
+      added_by: "pat",
+    }
+
+    state.official.add_houses("{at}", addition, joins)
+  }
+
+  state
+}
+
+fn rule_between(before: State, after: State, role: Int = 1) -> Text? {
+  var tx = saved_state.fake_tx("someone", Moment.epoch(), role)
+  saved_state.run_rules(before, after, edit tx)
+  tx.broken_rule.map(broken => "{broken.text()}")
+}
+
+test "only staff make an addition, and it's never edited or deleted" {
+  rule = "only staff make an addition, and it's never edited or deleted"
+  expect rule_between(with_additions([]), with_additions([1])) is none
+  expect rule_between(with_additions([]), with_additions([1]), role: 0) == rule
+  expect rule_between(with_additions([1]), with_additions([2])) == rule
+  expect rule_between(with_additions([1]), with_additions([])) == rule
+}
+
+test "a house joins a plan only by an addition or an adoption, and for good" {
+  is_joined = each(false, true)
+  expect rule_between(with_additions([1], is_joined), with_additions([1], not is_joined))
+    == "a house joins a plan only by an addition or an adoption, and for good"
+}
+
+test "there are at most 50,000 added addresses" {
+  full = List.filled(100, Size(500))
+  expect rule_between(with_additions([]), with_additions(full)) is none
+  expect rule_between(with_additions(full), with_additions(full + [1]))
+    == "The district can have 50,000 added addresses."
 }

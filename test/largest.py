@@ -12,14 +12,14 @@ from concurrent.futures import ThreadPoolExecutor
 YEAR = 2150
 
 
-def start():
+def start(log):
     settings = {**os.environ, "ADMIN_NAME": "root", "ADMIN_PASSWORD": "a long password"}
     server = subprocess.Popen([os.environ["PROGRAM"]], env=settings, stdout=subprocess.PIPE, stderr=log)
     assert server.stdout.readline(), "the server didn't start"
     return server
 
 
-def call(method, path, body=None, token=None):
+def call(method, path, body=None, token=None, refusal=None):
     connection = http.client.HTTPConnection("127.0.0.1", int(os.environ["PORT"]), timeout=120)
     headers = {"content-type": "application/json"}
     if token:
@@ -33,7 +33,8 @@ def call(method, path, body=None, token=None):
     connection.close()
     if took > 0.1 and "/streets/" not in path:
         print(f"{took:.2f} s  {method} {path}", flush=True)
-    assert reply.status < 300, f"{method} {path}: {reply.status} {text[:200]}"
+    is_expected = reply.status == refusal if refusal else reply.status < 300
+    assert is_expected, f"{method} {path}: {reply.status} {text[:200]}"
     return json.loads(text) if text else None
 
 
@@ -114,21 +115,26 @@ def check_forecast():
     assert call("POST", "/official/forecast", {**family, "street": "’7"})["children"] == children
 
 
-# The arguments are the counts of streets, and of each one's addresses and ranges. slow/ gives others.
-shape = [int(count) for count in sys.argv[1:]] or [10_000, 25, 5]
-os.environ["DATA"] = f"data{shape[0]}"
-with open("server.log", "w") as log:
-    server = start()
-    try:
-        login = call("POST", "/login", {"name": "root", "password": "a long password"})
-        try_district(login["token"], *shape)
-        check_forecast()
+def main():
+    # The arguments are the counts of streets, and of each one's addresses and ranges. slow/ gives others.
+    shape = [int(count) for count in sys.argv[1:]] or [10_000, 25, 5]
+    os.environ["DATA"] = f"data{shape[0]}"
+    with open("server.log", "w") as log:
+        server = start(log)
+        try:
+            login = call("POST", "/login", {"name": "root", "password": "a long password"})
+            try_district(login["token"], *shape)
+            check_forecast()
 
-        server.kill()
-        server.wait()
-        server = start()
-        check_forecast()
-        server.terminate()
-        assert server.wait(30) == 0, "the server didn't stop cleanly"
-    finally:
-        server.kill()
+            server.kill()
+            server.wait()
+            server = start(log)
+            check_forecast()
+            server.terminate()
+            assert server.wait(30) == 0, "the server didn't stop cleanly"
+        finally:
+            server.kill()
+
+
+if __name__ == "__main__":
+    main()

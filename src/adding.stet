@@ -74,8 +74,8 @@ data AdditionList is Json { additions: List<AdditionView>, next: Text? }
 
 fn list(_: Staff<Text>, request: Request, paging: Paging) -> AdditionList {
   database.read(request, state => {
-    newest_first = state.official.additions.all_by(it => it.id).reversed()
-    page = newest_first.page(paging.from, paging.limit, ((_, id), addition) => view(id, addition))
+    newest_first = state.official.additions.all().reversed()
+    page = newest_first.page(paging.from, paging.limit, view)
     AdditionList { additions: page.items, next: page.next }
   })
 }

@@ -7,7 +7,7 @@ import ./houses { Added, Addition, House }
 import ./outlines { Outline }
 import ./promises { BrokenPromise }
 import ./streets { loose_key, meant_key, Street, street_key }
-import ./terms { HouseNumber, school_year, Year }
+import ./terms { HouseNumber, Name, school_year, Year }
 import ./timelines { Layer, Timeline }
 
 pub data Edition {
@@ -34,13 +34,10 @@ pub StreetIndexes is store.Indexes<(Int, Text), Street> {
   fn add_keys(edit self, id: (Int, Text), _street: Street) { @spelling.add(loose_key(id.1)) }
 }
 
-pub data AdditionIndexes { id: store.Index<Text>, spelling: store.Index<Text> }
+pub data NameIndexes { spelling: store.Index<Text> }
 
-pub AdditionIndexes is store.Indexes<(Text, Text), Addition> {
-  fn add_keys(edit self, id: (Text, Text), _addition: Addition) {
-    @id.add(id.1)
-    @spelling.add(loose_key(id.0))
-  }
+pub NameIndexes is store.Indexes<Text, Name> {
+  fn add_keys(edit self, key: Text, _name: Name) { @spelling.add(loose_key(key)) }
 }
 
 pub type Official {
@@ -48,9 +45,9 @@ pub type Official {
   // by edition and `street_key`
   pub readonly streets: store.Table<(Int, Text), Street, store.InMemory, StreetIndexes> =
     store.Table(),
-  // by `street_key` and id
-  pub readonly additions: store.Table<(Text, Text), Addition, store.InMemory, AdditionIndexes> =
-    store.Table(),
+  pub readonly additions: store.Table<Text, Addition> = store.Table(),  // by id
+  // The additions' streets, by `street_key`, as they were first written.
+  pub readonly added_streets: store.Table<Text, Name, store.InMemory, NameIndexes> = store.Table(),
   // by the edition that they've joined, `street_key` and number
   pub readonly houses: store.Table<(Int, Text, HouseNumber), House> = store.Table(),
   pub readonly added_count: Int = 0,  // The addresses in all of the additions.
@@ -154,7 +151,8 @@ pub fn Official.add_houses(
   (key, house) = (street_key(addition.street), @house_for(addition))
   for (position, number) in joins { @houses.insert((position, key, number), house) }
   @added_count += addition.numbers.size
-  @additions.insert((key, id), addition)
+  if not @added_streets.has(key) { @added_streets.insert(key, addition.street) }
+  @additions.insert(id, addition)
 }
 
 pub fn Official.house_for(self, addition: Addition) -> House {
@@ -172,18 +170,17 @@ pub fn Official.added(self, position: Int, number: HouseNumber, house: House) ->
 
 pub spec fn Official.has_street(self, key: Text) -> Bool {
   (any position: Int { @streets.row((position, key)) is not none })
-    or any id: Text { @additions.row((key, id)) is not none }
+    or @added_streets.row(key) is not none
 }
 
-// The keys of the streets that a parent could mean by `key`, once for each edition or addition that
-// has them.
+// The keys of the streets that a parent could mean by `key`, some of them more than once.
 pub fn Official.streets_like(self, key: Str) -> List<Text> {
   claim every other: Text {
     result.has(other) == (loose_key(other) == loose_key(key) and @has_street(other))
   }
 
   adopted = @streets.all_with_key(it => it.spelling, loose_key(key)).keys().map(id => id.1)
-  added = @additions.all_with_key(it => it.spelling, loose_key(key)).keys().map(id => id.0)
+  added = @added_streets.all_with_key(it => it.spelling, loose_key(key)).keys()
   adopted + added
 }
 
@@ -209,11 +206,9 @@ pub fn Official.timeline(self, key: Str) -> Timeline {
   Timeline { layers }
 }
 
-pub fn Official.has_additions(self, key: Str) -> Bool { @additions.count_under(key) > 0 }
-
 // Makes the timeline of the street `key` answer for `number`, even if that's an added house.
 pub fn Official.focus(self, edit timeline: Timeline, key: Str, number: HouseNumber) {
-  if not @has_additions(key) { return }
+  if not @added_streets.has(key) { return }
   for position, edit layer in timeline.layers {
     layer.added = @houses.get((position, key, number)).map(house => @added(position, number, house))
   }

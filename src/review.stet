@@ -133,5 +133,5 @@ fn dropped_addresses(state: State, edition: Edition) -> List<Dropped> {
 }
 
 fn name_as_added(state: State, key: Str) -> Text {
-  state.official.additions.all().under(key).limit(1).values()[0].street
+  state.official.added_streets.get(key) else panic("an added house's street is recorded")
 }

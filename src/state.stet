@@ -245,14 +245,12 @@ pub State is saved_state.Stored {
     )
     tx.guard_rule("only staff make an addition, and it's never edited or deleted", only_added)
 
-    only_joined = official.houses.all_changes(
-      before.official.houses,
-      ((position, key, _), old_house, _) => {
-        old_house is none
-          and (not before.official.editions.has(position)
-            or official.additions.count_under(key) > before.official.additions.count_under(key))
-      },
-    )
+    only_joined = official.houses.all_changes(before.official.houses, (id, old_house, _) => {
+      old_house is none
+        and (not before.official.editions.has(id.0)
+          or official.additions.size() > before.official.additions.size())
+    })
+
     tx.guard_rule(
       "a house joins a plan only by an addition or an adoption, and for good",
       only_joined,

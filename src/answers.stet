@@ -1,6 +1,6 @@
 // The replies that tell parents their schools. An official one is worked out from the official
 // record alone, which has no drafts or proposals in it.
-part proofs/answers
+part proofs/answers, proofs/additions
 
 import error
 import json { Json }
@@ -41,8 +41,8 @@ pub spec fn is_complete(
 pub spec fn is_listed(timeline: Timeline, number: HouseNumber, year: Int) -> Bool {
   any at in 0..timeline.layers.size {
     is_plan_in_force(timeline.layers, at, year)
-      and timeline.layers[at].street is some(street)
-      and street.numbers.has(number)
+      and ((timeline.layers[at].street is some(street) and street.numbers.has(number))
+        or timeline.layers[at].added?.number == number)
   }
 }
 

@@ -26,16 +26,22 @@ pub fn Faults.is_empty(self) -> Bool {
 }
 
 // Each listed address has exactly one range in force for each grade, in every year from the plan's
-// first, and that range's school teaches the grade.
+// first, and that range's school teaches the grade. So has any other number, wherever a range
+// applies to it, which is what an added house relies on.
 pub spec fn is_covered(street: Street, outline: Outline) -> Bool {
   opaque
-  every number in street.numbers {
+  (every number in street.numbers {
     every grade: Int, year: Int {
       if outline.grades.first <= grade <= outline.grades.last and year >= outline.first_year {
         has_one_school(street, outline, number, grade, year)
       }
     }
-  }
+  })
+    and every number: Int, grade: Int, year: Int {
+      if any range in street.ranges { applies(range, number, grade, year) } {
+        has_one_school(street, outline, number, grade, year)
+      }
+    }
 }
 
 pub spec fn has_one_school(
@@ -78,6 +84,20 @@ pub fn faults(street: Street, outline: Outline) -> Faults {
             year,
           )
         }
+      }
+    }
+  }
+
+  prove if found.is_empty() {
+    every number: Int, grade: Int, year: Int {
+      if any range in street.ranges { applies(range, number, grade, year) } {
+        is_only_one_in_force(
+          street.ranges,
+          latest(street.ranges, number, grade, year),
+          number,
+          grade,
+          year,
+        )
       }
     }
   }

@@ -8,7 +8,7 @@ import ./outlines { Outline }
 import ./promises { BrokenPromise }
 import ./streets { loose_key, meant_key, Street, street_key }
 import ./terms { HouseNumber, Name, school_year, Year }
-import ./timelines { Layer, Timeline }
+import ./timelines { is_placed, Layer, Timeline }
 
 pub data Edition {
   plan_id: Text,
@@ -58,7 +58,7 @@ pub Official is store.Tables
 pub fn Official.new() -> Official { Official {} }
 
 // The editions are numbered with no gaps. Each street belongs to one, which gives each of its
-// addresses exactly one school.
+// addresses exactly one school. Each added house has joined one that can place it.
 pub spec fn Official.is_valid(self) -> Bool {
   (every position: Int {
     @editions.row(position) is none or 0 <= position < @editions.size()
@@ -68,15 +68,66 @@ pub spec fn Official.is_valid(self) -> Bool {
         @editions.row(position) is some(edition) and is_covered(street, edition.outline.value)
       }
     }
+    and every position: Int, key: Text, number: HouseNumber {
+      if @houses.row((position, key, number)) is some(house) {
+        @added_streets.row(key) is not none and @places(position, key, number, house)
+      }
+    }
+}
+
+pub spec fn Official.places(
+  self,
+  position: Int,
+  key: Text,
+  number: HouseNumber,
+  house: House,
+) -> Bool {
+  edition = @editions.row(position) else return false
+  (own, theirs) = (@streets.row((position, key)), @streets.row((position, house.neighbor_key)))
+  is_placed(edition.outline.value, own, number, house, theirs)
+}
+
+// The house that has joined an edition at this address. Only the added streets are searched.
+pub spec fn Official.joined(self, position: Int, key: Text, number: HouseNumber) -> House? {
+  if @added_streets.row(key) is none { none } else { @houses.row((position, key, number)) }
 }
 
 // It has the editions of `earlier`, with their streets as they were, and perhaps more after them.
+// They keep their houses, and any that they've gained is known to be newer than all of them.
 pub spec fn Official.extends(self, earlier: Official) -> Bool {
   earlier.editions.entries().is_prefix_of(@editions.entries()) and every position: Int, key: Text {
     if earlier.editions.row(position) is not none {
       @streets.row((position, key)) == earlier.streets.row((position, key))
+        and every number: HouseNumber {
+          @joined(position, key, number) == earlier.joined(position, key, number)
+            or (earlier.joined(position, key, number) is none
+              and @joined(position, key, number) is some(house)
+              and house.plans_before >= earlier.editions.entries().size)
+        }
     }
   }
+}
+
+// It differs from `earlier` only at `numbers` on the street `key`. If that street is new, no other
+// is spelled like it.
+pub spec fn Official.only_gains(
+  self,
+  earlier: Official,
+  key: Text,
+  numbers: [HouseNumber],
+) -> Bool {
+  identical(@editions, earlier.editions)
+    and identical(@streets, earlier.streets)
+    and (every other: Text {
+      @has_street(other) == (other == key or earlier.has_street(other))
+    })
+    and (earlier.has_street(key) or every other: Text {
+      if earlier.has_street(other) { loose_key(other) != loose_key(key) }
+    })
+    and every position: Int, other: Text, number: HouseNumber {
+      (other == key and numbers.has(number))
+        or @joined(position, other, number) == earlier.joined(position, other, number)
+    }
 }
 
 // So what's proved of each change holds over any number of them.
@@ -88,6 +139,7 @@ pub fn Official.add(edit self, take edition: Edition, take streets: List<(Text, 
   spec added = (old self).editions.count_in(:all)
   claim (old self).editions.row(added) is none and @editions.row(added) == old edition
   claim if (old self).is_valid() { @extends(old self) }
+  claim identical(self, Official { ..old self, editions: @editions, streets: @streets })
   claim @editions.differs_only_at(old @editions, added) and @streets.has_same_origin(old @streets)
   claim every (key, street) in old streets {
     @streets.row((added, key)) == street and (old self).streets.row((added, key)) is none
@@ -120,9 +172,23 @@ pub fn Official.add(edit self, take edition: Edition, take streets: List<(Text, 
 pub fn Official.adopt(edit self, edition: Edition, take streets: List<(Text, Street)>) {
   (position, inherited) = (@editions.size(), @houses_from(edition.outline.first_year))
   @add(edition, streets)
-  for (key, number), house in inherited {
-    plan = edition.layer(@streets.get((position, key)))
-    if plan.takes_in(@added(position, number, house)) {
+  @inherit(position, inherited)
+}
+
+fn Official.inherit(edit self, position: Int, houses: Map<(Text, HouseNumber), House>) {
+  claim identical(self, Official { ..old self, houses: @houses })
+    and @houses.has_same_origin(old @houses)
+  claim every at: Int, key: Text, number: HouseNumber {
+    @houses.row((at, key, number)) == (old self).houses.row((at, key, number))
+      or (at == position
+        and (old self).houses.row((at, key, number)) is none
+        and houses.has((key, number))
+        and @houses.row((at, key, number)) is some(house)
+        and (old self).places(at, key, number, house))
+  }
+
+  for (key, number), house in houses {
+    if @layer(position, key).takes_in(@added(position, number, house)) {
       @houses.insert((position, key, number), house)
     }
   }
@@ -130,24 +196,53 @@ pub fn Official.adopt(edit self, edition: Edition, take streets: List<(Text, Str
 
 // The houses that have joined the editions that a new plan would replace, by street and number.
 pub fn Official.houses_from(self, first_year: Year) -> Map<(Text, HouseNumber), House> {
+  claim every key: Text, number: HouseNumber {
+    if @is_valid() and result.has((key, number)) { @added_streets.row(key) is not none }
+  }
+
   var found = Map<(Text, HouseNumber), House>()
   for position in @replaced_from(first_year) {
-    for row in @houses.all().under(position) {
-      (_, key, number) = row.key()
-      if not found.has((key, number)) { found[(key, number)] = row.value() }
+    invariant if @is_valid() {
+      every (known, _), _ in found { @added_streets.row(known) is not none }
+    }
+
+    for ((_, key, number), house) in @houses_of(position) {
+      invariant if @is_valid() {
+        every (known, _), _ in found { @added_streets.row(known) is not none }
+      }
+
+      if not found.has((key, number)) { found[(key, number)] = house }
     }
   }
 
   found
 }
 
+fn Official.houses_of(self, position: Int) -> List<((Int, Text, HouseNumber), House)> {
+  claim every (id, house) in result { @houses.row(id) == house }
+
+  @houses.all().under(position).to_list()
+}
+
 // Each of `joins` is an edition, and one of the addition's numbers that joins it.
-pub fn Official.add_houses(
-  edit self,
-  id: Str,
-  take addition: Addition,
-  joins: [(Int, HouseNumber)],
-) {
+pub fn Official.add_houses(edit self, id: Str, addition: Addition, joins: [(Int, HouseNumber)]) {
+  spec added_key = street_key(addition.street)
+  spec added_house = (old self).house_for(addition)
+  claim identical(@editions, old @editions) and identical(@streets, old @streets)
+  claim every other: Text {
+    (@added_streets.row(other) is not none)
+      == (other == added_key or (old self).added_streets.row(other) is not none)
+  }
+
+  claim every at: Int, other: Text, number: HouseNumber {
+    if other == added_key and joins.has((at, number)) {
+      (old self).houses.row((at, other, number)) is none
+        and @houses.row((at, other, number)) == added_house
+    } else {
+      @houses.row((at, other, number)) == (old self).houses.row((at, other, number))
+    }
+  }
+
   (key, house) = (street_key(addition.street), @house_for(addition))
   for (position, number) in joins { @houses.insert((position, key, number), house) }
   @added_count += addition.numbers.size
@@ -161,6 +256,11 @@ pub fn Official.house_for(self, addition: Addition) -> House {
     neighbor: addition.neighbor.number,
     plans_before: @editions.size(),
   }
+}
+
+pub fn Official.layer(self, position: Int, key: Str) -> Layer {
+  edition = @editions.get(position) else panic("the editions are numbered with no gaps")
+  edition.layer(@streets.get((position, key)))
 }
 
 // The house as it would be under the edition at `position`.
@@ -190,15 +290,31 @@ pub fn Official.find_street(self, name: Str) -> Text {
   meant_key(key, @streets_like(key))
 }
 
-pub fn Official.timeline(self, key: Str) -> Timeline {
-  claim result.layers.size == @editions.entries().size
+// It has a layer for each edition, with that edition's street.
+pub spec fn Official.is_timeline(self, timeline: Timeline, key: Text) -> Bool {
+  timeline.layers.size == @editions.entries().size
     and every i, (position, edition) in @editions.entries() {
-      result.layers[i].plan_id == edition.plan_id
-        and result.layers[i].outline == edition.outline
-        and result.layers[i].announced_in == edition.announced_in
-        and result.layers[i].street == @streets.row((position, key))
+      timeline.layers[i].plan_id == edition.plan_id
+        and timeline.layers[i].outline == edition.outline
+        and timeline.layers[i].announced_in == edition.announced_in
+        and timeline.layers[i].street == @streets.row((position, key))
     }
+}
 
+// Each edition's layer has the house just if that has joined it, along with its neighbor's street.
+pub spec fn Official.is_focused(self, timeline: Timeline, key: Text, number: HouseNumber) -> Bool {
+  every i, (position, _) in @editions.entries() {
+    i < timeline.layers.size
+      and timeline.layers[i].added?.house == @joined(position, key, number)
+      and if timeline.layers[i].added is some(added) {
+        added.number == number
+          and added.neighbor_street == @streets.row((position, added.house.neighbor_key))
+      }
+  }
+}
+
+pub fn Official.timeline(self, key: Str) -> Timeline {
+  claim @is_timeline(result, key) and every layer in result.layers { layer.added is none }
   claim if @is_valid() { result.has_no_faults() }
 
   editions = @editions.all().to_list()
@@ -208,13 +324,23 @@ pub fn Official.timeline(self, key: Str) -> Timeline {
 
 // Makes the timeline of the street `key` answer for `number`, even if that's an added house.
 pub fn Official.focus(self, edit timeline: Timeline, key: Str, number: HouseNumber) {
+  claim if @is_timeline(old timeline, key) { @is_timeline(timeline, key) }
+  claim if @is_timeline(old timeline, key)
+      and every layer in (old timeline).layers { layer.added is none } {
+    @is_focused(timeline, key, number)
+  }
+
   if not @added_streets.has(key) { return }
-  for position, edit layer in timeline.layers {
-    layer.added = @houses.get((position, key, number)).map(house => @added(position, number, house))
+  for at, position in @editions.all().keys() {
+    timeline.layers[at].added =
+      @houses.get((position, key, number)).map(house => @added(position, number, house))
   }
 }
 
 pub fn Official.timeline_at(self, key: Str, number: HouseNumber) -> Timeline {
+  claim @is_timeline(result, key) and @is_focused(result, key, number)
+  claim if @is_valid() { result.has_no_faults() }
+
   var timeline = @timeline(key)
   @focus(edit timeline, key, number)
   timeline

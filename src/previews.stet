@@ -7,7 +7,7 @@ import ./official { Edition }
 import ./state { State }
 import ./streets { loose_key, meant_key, street_key }
 import ./terms { HouseNumber, Name }
-import ./timelines { in_force_from, Timeline }
+import ./timelines { Timeline }
 
 // `edition` is none once the plan has been adopted, so a link to a proposal then gives the official
 // answer.
@@ -63,9 +63,8 @@ pub fn Preview.focus(self, state: State, edit timeline: Timeline, key: Str, numb
 
   var plan = timeline.layers.pop() else panic("a preview's plan is its last layer")
   state.official.focus(edit timeline, key, number)
-  replaced = in_force_from(timeline.layers, edition.outline.first_year)
   plan.added = none
-  if replaced.filter_map(at => timeline.layers[at].added?.house).first() is some(house) {
+  if timeline.house_from(edition.outline.first_year) is some(house) {
     added = state.added(edition.plan_id, number, house)
     if plan.takes_in(added) { plan.added = added }
   }
@@ -74,6 +73,8 @@ pub fn Preview.focus(self, state: State, edit timeline: Timeline, key: Str, numb
 }
 
 pub fn Preview.timeline_at(self, state: State, key: Str, number: HouseNumber) -> Timeline {
+  claim if @has_no_faults(state) { result.has_no_faults() }
+
   var timeline = @timeline(state, key)
   @focus(state, edit timeline, key, number)
   timeline

@@ -6,7 +6,7 @@ import ./previews { Preview }
 import ./reading { PlanView }
 import ./state { Plan, State }
 import ./streets { Street }
-import ./terms { Name }
+import ./terms { HouseNumber, Name }
 
 // Each public route that reads the plans, apart from the two lists. A proof can't tell which rows
 // are on a page, so those have weaker claims of their own in reading.stet.
@@ -70,6 +70,16 @@ pub fn draft_changes_no_reply(
     }
   } by {
     previews.other_plans_change_no_spelling(preview, earlier, state, name)
+  }
+
+  prove every preview: Preview, key: Text, number: HouseNumber {
+    if preview.sees_the_same(earlier, state)
+        and preview.timeline_at(earlier, key, number) returns was
+        and preview.timeline_at(state, key, number) returns found {
+      found == was
+    }
+  } by {
+    previews.other_plans_change_no_timeline(preview, earlier, state, key, number)
   }
 
   after = outcome_of(state, asked_id, question, now)

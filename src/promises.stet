@@ -116,40 +116,48 @@ pub proof fn promise_lasts(home: Home, pupil: Pupil, first: Int, last: Int, year
   }
 }
 
-// Adopting another plan takes no promise away.
-pub proof fn later_plans_keep_promises(
-  before: Home,
-  after: Home,
-  pupil: Pupil,
-  first: Int,
-  last: Int,
-) {
-  require after.number == before.number
-  require after.timeline.layers.size >= before.timeline.layers.size
-  require after.timeline.layers[..before.timeline.layers.size] == before.timeline.layers
-
-  claim if is_promised(before, pupil, first, last) { is_promised(after, pupil, first, last) }
-}
-
-// `after` is under the plans of `before`, and perhaps later ones. Only those later ones list it.
-pub spec fn is_new_address(before: Home, after: Home) -> Bool {
+// `after` is under the plans of `before`, and perhaps later ones. Under each of those of `before`,
+// it's the same address as it was, or one that's unlisted, or a house that was added after them
+// all.
+pub spec fn is_later_home(before: Home, after: Home) -> Bool {
   after.timeline.layers.size >= before.timeline.layers.size
     and every at, layer in before.timeline.layers {
-      after.timeline.layers[at].outline == layer.outline
-        and after.timeline.layers[at].announced_in == layer.announced_in
-        and not after.timeline.layers[at].lists(after.number)
+      is_later_layer(
+        layer,
+        before.number,
+        after.timeline.layers[at],
+        after.number,
+        before.timeline.layers.size,
+      )
     }
 }
 
-// Nor does having an address that's new since then, on a renamed street or in a new house.
-pub proof fn new_address_keeps_promises(
+spec fn is_later_layer(
+  was: Layer,
+  number: HouseNumber,
+  now: Layer,
+  later_number: HouseNumber,
+  plan_count: Int,
+) -> Bool {
+  now.outline == was.outline
+    and now.announced_in == was.announced_in
+    and ((now == was and later_number == number)
+      or not now.lists(later_number)
+      or (now.added is some(added)
+        and added.number == later_number
+        and added.house.plans_before >= plan_count))
+}
+
+// Adopting another plan takes no promise away. Nor does adding a house, or having an address that's
+// new since then.
+pub proof fn later_home_keeps_promises(
   before: Home,
   after: Home,
   pupil: Pupil,
   first: Int,
   last: Int,
 ) {
-  require is_new_address(before, after)
+  require is_later_home(before, after)
 
   claim if is_promised(before, pupil, first, last) { is_promised(after, pupil, first, last) }
 
@@ -164,31 +172,36 @@ pub proof fn new_address_keeps_promises(
         not counts_against(now, after.number, grade, year, rule.school)
       }
     } by {
-      unlisted_year_is_no_worse(was, before.number, now, after.number, grade, year, rule.school)
+      later_year_is_no_worse(was, before.number, now, after.number, grade, year, rule.school)
     }
   }
 }
 
-proof fn unlisted_year_is_no_worse(
+proof fn later_year_is_no_worse(
   was: [Layer],
   number: HouseNumber,
   now: [Layer],
-  unlisted: HouseNumber,
+  later_number: HouseNumber,
   grade: Int,
   year: Int,
   school: SchoolId,
 ) {
   require now.size == was.size
   require every at, layer in now {
-    layer.outline == was[at].outline and not layer.lists(unlisted)
+    is_later_layer(was[at], number, layer, later_number, was.size)
   }
 
-  claim if counts_against(now, unlisted, grade, year, school) {
+  claim if counts_against(now, later_number, grade, year, school) {
     counts_against(was, number, grade, year, school)
   }
 
-  // An unlisted address goes to no other school.
-  prove every other: SchoolId { not is_default(now, unlisted, grade, year, other) }
+  // Unless it was added since, the address goes to no school that it didn't before.
+  prove every other: SchoolId {
+    if is_default(now, later_number, grade, year, other)
+        and not is_added_since(now, later_number, year) {
+      is_default(was, number, grade, year, other) and not is_added_since(was, number, year)
+    }
+  }
 
   // What a school teaches doesn't depend on the address.
   prove if is_taught_in(was, school, grade, year) { is_taught_in(now, school, grade, year) }

@@ -104,6 +104,15 @@ spec fn State.has_true_copies(self, before: State) -> Bool {
   }
 }
 
+// Unless a plan is adopted, the official record changes only by an addition, which changes no plan.
+spec fn State.keeps_official_from_plans(self, before: State) -> Bool {
+  identical(@official, before.official)
+    or @official.editions.size() > before.official.editions.size()
+    or (@official.additions.size() > before.official.additions.size()
+      and identical(@plans, before.plans)
+      and identical(@streets, before.streets))
+}
+
 spec fn State.keeps_released_streets(self, before: State) -> Bool {
   every id: Text, key: Text {
     if before.plans.row(id) is some(plan) and plan.status is not :draft {
@@ -258,7 +267,8 @@ pub State is saved_state.Stored {
 
     is_counted = official.additions.total_change(before.official.additions, it => it.numbers.size)
       == i128(official.added_count) - i128(before.official.added_count)
-    tx.guard_rule("the added addresses are counted", is_counted)
+    kept_count = tx.keeps_rule("the added addresses are counted", is_counted)
+    proved require kept_count
 
     tx.guard_rule(
       "there are at most 50,000 added addresses",
@@ -300,6 +310,7 @@ pub State is saved_state.Stored {
       proved require if before.is_valid() { after.is_valid() }
       proved require if before.is_valid() { after.has_true_copies(before) }
       proved require if before.is_valid() { official.extends(before.official) }
+      proved require after.keeps_official_from_plans(before)
       proved require after.keeps_released_streets(before)
       proved require after.publishes_what_is_adopted(before)
     }

@@ -1,8 +1,8 @@
 // What a series of plans says about one street, year by year.
 import ./coverage { has_one_school, is_covered, is_taught }
-import ./houses { Added }
+import ./houses { Added, House }
 import ./outlines { Outline, School }
-import ./streets { applies, Range, sends_to, Street }
+import ./streets { applies, is_in_force, Range, sends_to, Street }
 import ./terms { Grade, HouseNumber, SchoolId, Year }
 
 // One plan. `street` is none if the plan doesn't have this street. `added` is the house that's
@@ -28,7 +28,31 @@ pub fn Layer.lists_or_retires_itself(self, number: HouseNumber) -> Bool {
   @street is some(street) and (street.numbers.has(number) or street.retired.has(number))
 }
 
+// The plan lists the house's neighbor, or its ranges leave the house no gap.
+pub spec fn is_placed(
+  outline: Outline,
+  street: Street?,
+  number: HouseNumber,
+  house: House,
+  neighbor_street: Street?,
+) -> Bool {
+  opaque
+  (neighbor_street is some(theirs) and theirs.numbers.has(house.neighbor))
+    or (street is some(own) and coverage.has_no_gap(own, outline, number))
+}
+
+pub spec fn Layer.has_no_faults(self) -> Bool {
+  (if @street is some(street) { is_covered(street, @outline.value) })
+    and if @added is some(added) {
+      is_placed(@outline.value, @street, added.number, added.house, added.neighbor_street)
+        and if added.neighbor_street is some(theirs) { is_covered(theirs, @outline.value) }
+    }
+}
+
 pub fn Layer.can_place(self, added: Added) -> Bool {
+  claim result
+    == is_placed(@outline.value, @street, added.number, added.house, added.neighbor_street)
+
   (added.neighbor_street is some(street) and street.numbers.has(added.house.neighbor))
     or (@street is some(own) and coverage.leaves_no_gap(own, @outline.value, added.number))
 }
@@ -61,24 +85,39 @@ fn Layer.default_range(self, number: HouseNumber, grade: Int, year: Int) -> read
     @sends(number, grade, year, school) == (result is some(range) and range.school == school)
   }
 
+  spec is_due = @has_no_faults() and @outline.grades.has(grade) and year >= @outline.first_year
+  claim if result is not none { @lists(number) }
+  claim if is_due and @lists(number) {
+    result is some(range) and is_taught(@outline.value, range.school, grade)
+  }
+
   if @added is some(added) and added.number == number {
     if @street is some(own) and own.has_range(number, grade, year) {
+      prove if is_due { has_one_school(own, @outline.value, number, grade, year) }
       return own.range_for(number, grade, year)
     }
 
-    return (try added.neighbor_street).default_range(added.house.neighbor, grade, year)
+    theirs = try added.neighbor_street
+    prove if is_due {
+      has_one_school(theirs, @outline.value, added.house.neighbor, grade, year)
+    }
+
+    return theirs.default_range(added.house.neighbor, grade, year)
   }
 
-  (try @street).default_range(number, grade, year)
+  street = try @street
+  prove if is_due and street.numbers.has(number) {
+    has_one_school(street, @outline.value, number, grade, year)
+  }
+
+  street.default_range(number, grade, year)
 }
 
 // The layers are in the order of their adoption. A preview has its proposal as the last one.
 pub data Timeline { layers: List<Layer> }
 
 pub spec fn Timeline.has_no_faults(self) -> Bool {
-  every layer in @layers {
-    if layer.street is some(street) { is_covered(street, layer.outline.value) }
-  }
+  every layer in @layers { layer.has_no_faults() }
 }
 
 pub fn Timeline.in_force(self, year: Int) -> read Layer? { in_force(@layers, year) }
@@ -100,13 +139,13 @@ pub spec fn is_plan_in_force(layers: [Layer], at: Int, year: Int) -> Bool {
     and every later in at + 1..layers.size { layers[later].outline.first_year > year }
 }
 
-spec fn is_in_force_from(layers: [Layer], at: Size, first_year: Int) -> Bool {
+spec fn is_in_force_from(layers: [Layer], at: Size, first_year: Year) -> Bool {
   at < layers.size
     and is_plan_in_force(layers, at, max(Int(layers[at].outline.first_year), first_year))
 }
 
 // The positions of the plans that are in force in `first_year` or a later one, newest first.
-pub fn in_force_from(layers: [Layer], first_year: Int) -> List<Size> {
+pub fn in_force_from(layers: [Layer], first_year: Year) -> List<Size> {
   claim every at: Size { result.has(at) == is_in_force_from(layers, at, first_year) }
 
   var positions = List<Size>(), replaced_in = Int.max_value()
@@ -133,6 +172,11 @@ pub fn in_force_from(layers: [Layer], first_year: Int) -> List<Size> {
   positions
 }
 
+// The added house, if it has joined any of the plans that a new one would replace.
+pub fn Timeline.house_from(self, first_year: Year) -> House? {
+  in_force_from(@layers, first_year).filter_map(at => @layers[at].added?.house).first()
+}
+
 // The plan in force has the grade, and sends the address to `school`.
 pub spec fn is_default(
   layers: [Layer],
@@ -146,6 +190,24 @@ pub spec fn is_default(
     is_plan_in_force(layers, at, year)
       and layers[at].outline.grades.first <= grade <= layers[at].outline.grades.last
       and layers[at].sends(number, grade, year, school)
+  }
+}
+
+// Whatever its neighbor does, no address is sent against a range of the plan in force.
+pub proof fn default_keeps_to_ranges(
+  layers: [Layer],
+  at: Size,
+  number: HouseNumber,
+  grade: Int,
+  year: Int,
+  school: SchoolId,
+) {
+  claim if is_default(layers, number, grade, year, school)
+      and is_plan_in_force(layers, at, year)
+      and layers[at].street is some(street) {
+    every i, range in street.ranges {
+      if is_in_force(street.ranges, i, number, grade, year) { range.school == school }
+    }
   }
 }
 
@@ -181,12 +243,9 @@ pub fn default_range(layers: [Layer], number: HouseNumber, grade: Int, year: Int
   }
 
   // A plan with no faults has a school for each of its addresses and grades, in each of its years.
-  claim if in_force(layers, year) is some(plan)
-      and plan.street is some(listed)
-      and is_covered(listed, plan.outline.value) {
+  claim if in_force(layers, year) is some(plan) and plan.has_no_faults() {
     (result is not none)
-        == (listed.numbers.has(number)
-          and plan.outline.grades.first <= grade <= plan.outline.grades.last)
+        == (plan.lists(number) and plan.outline.grades.first <= grade <= plan.outline.grades.last)
       and if result is some(range) { is_taught(plan.outline.value, range.school, grade) }
   }
 

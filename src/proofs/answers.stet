@@ -12,9 +12,7 @@ spec fn Asking.key(self) -> Text { @official.find_street(@family.street) }
 // The second asks about the same address, or one that no plan had listed when the first asked.
 spec fn is_same_or_new_address(first: Asking, again: Asking) -> Bool {
   (again.family.street == first.family.street and again.family.number == first.family.number)
-    or every layer in first.official.timeline(again.key()).layers {
-      not layer.lists(again.family.number)
-    }
+    or is_unlisted(first.official, again.key(), again.family.number)
 }
 
 // The second asks about the same child, who is still at the same school. Since the first, the board
@@ -71,15 +69,18 @@ pub proof fn what_was_told_still_holds(
   if official_forecast(first.official, first.family, first.now) returns reply
       and official_forecast(again.official, again.family, again.now) returns second {
     (key, later_key) = (first.key(), again.key())
-    (earlier, later) = (first.official.timeline(key), again.official.timeline(later_key))
-    prove if later_key == key { earlier.layers.is_prefix_of(later.layers) }
+    earlier = first.official.timeline_at(key, first.family.number)
+    later = again.official.timeline_at(later_key, again.family.number)
     spelling_keeps_its_street(first.official, again.official, first.family.street)
-    prove if later_key != key or again.family.number != first.family.number {
-      promises.is_new_address(
-        Home { timeline: earlier, number: first.family.number },
-        Home { timeline: later, number: again.family.number },
-      )
-    }
+    listed_street_has_addresses(first.official, earlier, key, first.family.number)
+    later_record_has_later_home(
+      first.official,
+      key,
+      Home { timeline: earlier, number: first.family.number },
+      again.official,
+      later_key,
+      Home { timeline: later, number: again.family.number },
+    )
 
     (was, now) = (first.family.children[first.child], again.family.children[again.child])
     prove was.check(first.year()) succeeds
@@ -110,6 +111,44 @@ pub proof fn what_was_told_still_holds(
   }
 }
 
+// No plan lists the address itself, and it has joined none.
+spec fn is_unlisted(official: Official, key: Text, number: HouseNumber) -> Bool {
+  every (position, _) in official.editions.entries() {
+    official.joined(position, key, number) is none
+      and not (official.streets.row((position, key)) is some(street) and street.numbers.has(number))
+  }
+}
+
+proof fn later_record_has_later_home(
+  earlier: Official,
+  key: Text,
+  home: Home,
+  later: Official,
+  later_key: Text,
+  later_home: Home,
+) {
+  require later.extends(earlier)
+  require earlier.is_timeline(home.timeline, key),
+    earlier.is_focused(home.timeline, key, home.number)
+  require later.is_timeline(later_home.timeline, later_key)
+  require later.is_focused(later_home.timeline, later_key, later_home.number)
+  require (later_key == key and later_home.number == home.number)
+    or is_unlisted(earlier, later_key, later_home.number)
+
+  claim promises.is_later_home(home, later_home)
+}
+
+proof fn listed_street_has_addresses(
+  official: Official,
+  timeline: Timeline,
+  key: Text,
+  number: HouseNumber,
+) {
+  require official.is_timeline(timeline, key), official.is_focused(timeline, key, number)
+
+  claim if any layer in timeline.layers { layer.lists(number) } { has_addresses(official, key) }
+}
+
 // A spelling that has found a street can only come to mean another if that one is brand new.
 proof fn spelling_keeps_its_street(earlier: Official, later: Official, name: Name) {
   require later.extends(earlier)
@@ -117,13 +156,16 @@ proof fn spelling_keeps_its_street(earlier: Official, later: Official, name: Nam
   claim if earlier.find_street(name) returns key
       and later.find_street(name) returns later_key
       and later_key != key
-      and any position: Int {
-        earlier.editions.row(position) is not none
-          and earlier.streets.row((position, key)) is not none
-      } {
-    every position: Int {
-      earlier.editions.row(position) is none or earlier.streets.row((position, later_key)) is none
-    }
+      and has_addresses(earlier, key) {
+    not has_addresses(earlier, later_key)
+  }
+}
+
+spec fn has_addresses(official: Official, key: Text) -> Bool {
+  any position: Int {
+    official.editions.row(position) is not none
+      and (official.streets.row((position, key)) is not none
+        or any number: HouseNumber { official.joined(position, key, number) is not none })
   }
 }
 
@@ -142,9 +184,7 @@ proof fn forecasts_agree(
   last_grade: Grade,
 ) {
   require reply.is_right_for(home, pupil, year), second.is_right_for(later_home, later, later_year)
-  require promises.is_new_address(home, later_home)
-    or (later_home.number == home.number
-      and home.timeline.layers.is_prefix_of(later_home.timeline.layers))
+  require promises.is_later_home(home, later_home)
   require pupil.enrolled is some(was)
     and later.enrolled is some(now)
     and now.continues(was, repeats, skips)
@@ -174,11 +214,7 @@ proof fn forecasts_agree(
     pupil.kindergarten_year + last_grade,
   )
   last = later.kindergarten_year + last_grade
-  if promises.is_new_address(home, later_home) {
-    promises.new_address_keeps_promises(home, later_home, later, told.year, last)
-  } else {
-    promises.later_plans_keep_promises(home, later_home, later, told.year, last)
-  }
+  promises.later_home_keeps_promises(home, later_home, later, told.year, last)
 
   // It has outlasted the repeats, the skips and the new plans, and now it outlasts the years in
   // between.

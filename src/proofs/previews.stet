@@ -1,5 +1,5 @@
-// Which street a spelling finds in a preview. privacy.stet needs to know that no other plan has a
-// say in it.
+// Which street a spelling finds in a preview, and what's said of it. privacy.stet needs to know
+// that no other plan has a say in either.
 part of previews
 
 spec fn Preview.fits(self, state: State, key: Text, street: Text) -> Bool {
@@ -41,5 +41,19 @@ pub proof fn other_plans_change_no_spelling(
     prove every key: Text, street: Text {
       preview.fits(one, key, street) == preview.fits(other, key, street)
     }
+  }
+}
+
+pub proof fn other_plans_change_no_timeline(
+  preview: Preview,
+  one: State,
+  other: State,
+  key: Text,
+  number: HouseNumber,
+) {
+  claim if preview.sees_the_same(one, other)
+      and preview.timeline_at(one, key, number) returns was
+      and preview.timeline_at(other, key, number) returns found {
+    found == was
   }
 }

@@ -3,7 +3,8 @@
 An HTTP service that drafts and publishes school attendance areas. Planners write ranges of house
 numbers by side, grade and starting year, with rules for current pupils and their siblings. The
 service finds gaps and overlaps, and projects enrollment. Once the board releases a plan, parents
-see each child's school for each coming year, and the reason for any move.
+see each child's school for each coming year, and the reason for any move. Planners can list new
+houses between plans.
 
 ## Running it
 
@@ -66,33 +67,64 @@ The older child finishes at Oak. The younger stays there in 2027 as a sibling, a
 - **Before a stay rule starts,** an enrolled pupil already holds its promise, unless a year until then
   counts against them. One does if, as things stood when the promising plan was adopted, their address
   went to another school or their school didn't teach their grade. Being unlisted then, as a renamed
-  street or a new house is, doesn't count. **So a family that moves into what was another school's
-  area before the rule starts gives the promise up.**
+  street or a house that was added since is, doesn't count. **So a family that moves into what was
+  another school's area before the rule starts gives the promise up.**
 - **A sibling rule** lets a child in its `grades` attend while a sibling has the right to stay there.
   A child who may stay where they are does. One who could join siblings at several schools joins the
   one whose right lasts until the latest year, or on a tie the school whose id sorts first.
 - **A review** must be clean before a release. It lists gaps, overlaps, ranges whose school doesn't
-  teach their grades, official addresses that are neither listed nor `retired`, official grades that
-  are in neither its `grades` nor its `retired_grades`, official promises that the plan has no room
-  for, and `unnamed_cancellations`. Only the first official plan may start in a past year.
+  teach their grades, official addresses that aren't listed, `retired` or joining it, official grades
+  that are in neither its `grades` nor its `retired_grades`, official promises that the plan has no
+  room for, and `unnamed_cancellations`. Only the first official plan may start in a past year.
 - **A parent's spelling** of a street, in a lookup or a forecast, means the street that it matches
   apart from case and the spaces and periods between words. If there's none, it's compared ignoring
   all spaces, periods and apostrophes (' ‘ ’), and gets 404 unless just one street fits. Only the
-  streets of adopted plans count, with those of the previewed one. Paths and samples don't get this
-  second try.
+  streets of adopted plans and additions count, with those of the previewed plan. Paths, samples and
+  additions don't get this second try.
 - **A child** is described as they are in `year`, which is the current one by default. Give
   `enrolled` if they're at a school, or a promise that has already started is missed. Its optional
   `repeated` lists the years in which they repeated a grade, and `skipped` those in which they went
   up by an extra one.
+
+## Adding houses
+
+A planner lists 1 to 500 new houses on one street, which may be new too, without the board:
+
+```sh
+staff $api/additions --json '{"street": "Fern Ct", "numbers": [1, 2],
+  "neighbor": {"street": "Main St", "number": 3}}'
+```
+
+- **A house joins** the *current plan*, which is the one in force this school year or else the first
+  to come, for all of its years. It also joins each plan that's due to follow, stopping at one that
+  lists or retires it. Lookups, forecasts and projections then treat it as listed. A plan's own
+  streets, `address_count` and `revision` never show it, and `streets_from` doesn't copy it.
+- **Its school,** for each grade and year, comes from the plan's ranges for its own street and number.
+  Where none applies, it goes where its neighbor does, with the same explanation. A plan *can place*
+  it if it lists the neighbor itself, or if its ranges leave the house no gap.
+- **A draft or proposal inherits** the houses that have joined any plan that it would replace, unless
+  it lists or retires them itself. Those that it can place join it, in previews and on adoption. The
+  rest are in its review's `dropped`.
+- **An addition can't be edited or deleted. Only a plan can move or retire its houses,** so mending
+  even a mistyped one takes an adoption.
+
+A refusal adds nothing. After 400 for a bad form, it's the first of these that applies:
+
+| Refusal | Why |
+|-|-|
+| 400 `unknown_neighbor` | There's no current plan, or it doesn't list the neighbor itself |
+| 409 `similar_street` | The street isn't official, and differs from one that is only in spaces, periods or apostrophes |
+| 409 `already_listed` | The current plan lists or retires one of the addresses, or one has joined it |
+| 409 `not_covered` | A plan that an address would join can't place it. The message has its id |
 
 NOTES.md has the finer points and the quotas.
 
 ## Routes
 
 Staff send the token from `/login` as a bearer token. Each role can do all that those above it can.
-An error is `{"error": CODE, "message": …}`. The lists of plans and streets come in pages: pass
-`limit`, and a page's `next` as `from`. In a path, a slash in a street's name is written as it is, as
-in `streets/24%201/2%20Rd`, and one in a sample's name as `%2F`.
+An error is `{"error": CODE, "message": …}`. The lists of plans, streets and additions come in pages:
+pass `limit`, and a page's `next` as `from`. In a path, a slash in a street's name is written as it
+is, as in `streets/24%201/2%20Rd`, and one in a sample's name as `%2F`.
 
 | Who | Route | What it does |
 |-|-|-|
@@ -106,6 +138,8 @@ in `streets/24%201/2%20Rd`, and one in a sample's name as `%2F`.
 | | `PUT`, `DELETE /plans/:id` | Replaces all but its streets, or deletes it |
 | | `PUT`, `DELETE /plans/:id/streets/:street` | Saves `{numbers, retired?, ranges}`, or deletes it |
 | | `GET /plans/:id/review` | What has to be mended before a release |
+| | `POST /additions` | Adds `{street, numbers, neighbor}`, and gives it an `id`, `added_at` and `added_by` |
+| | `GET /additions` | The additions, newest first |
 | | `GET /samples`; `GET`, `PUT`, `DELETE /samples/:name` | Made-up households |
 | | `GET /samples/:name/projection?plan=&years=` | Pupils by school, year and grade |
 | | `POST /logout`, `POST /password` | The second takes `{old_password, password}` |
@@ -122,7 +156,10 @@ class for the child.
 
 ## Time and memory near the quotas
 
-- The largest plan takes up to 2 s to adopt, and 5 to 8 s to project for the largest sample.
+- The largest plan takes up to 3 s to adopt, and 5 to 8 s to project for the largest sample, even
+  with 50,000 added houses.
+- Each plan keeps its own record of the houses that have joined it. With a plan for every year to
+  2200, adding 500 takes about 0.3 s, and 50,000 on streets with ordinary names take about 250 MB.
 - Forecasts and projections read every stay rule that was ever adopted, even copies and those that
   have run out. The largest sample takes about 2 s for each 1,000, and gets 504 after two minutes. At
   400,000, which the quotas allow, a large family's forecast takes 2 s.
@@ -138,24 +175,25 @@ saved. Matching a street's spelling, and which school year it is today, are only
 
 **1. One default school**
 - *Proved:* in a released plan, each address has exactly one range in force for each of the plan's
-  grades and years, to a school that teaches that grade. Adopting a plan adds a true copy of it to
-  the official record. The official lookup answers just for the addresses that the plan in force
-  lists, and gives each of its grades once, with that range's school. A parent's lookup under a
-  proposal has every grade too, if it answers. A forecast's `default_school` is that same school,
-  and the forecast gives the child a school in every coming year for which their address has one. It
-  says `area` just when that's the default school. A street is said to have gaps or overlaps only if
-  it does. No plan is adopted that leaves out an official grade without retiring it.
+  grades and years, to a school that teaches that grade. Adopting a plan adds a true copy of it to the
+  official record. The official lookup answers just for the addresses that the plan in force lists or
+  that have joined it, and gives each of its grades once, with that range's school, or for an added
+  house as in 11. A parent's lookup under a proposal has every grade too, if it answers. A forecast's
+  `default_school` is that same school, and the forecast gives the child a school in every coming year
+  for which their address has one. It says `area` just when that's the default school. A street is
+  said to have gaps or overlaps only if it does. No plan is adopted that leaves out an official grade
+  without retiring it.
 - *Only tested:* the details of a review, and that an address can't be dropped unless it's retired.
 
 **2. A promise is kept**
 - *Proved:* a forecast shows each promise that a child holds. Once it says that they may stay through
   a grade, it has them at that school in every year until then.
-- *Proved:* suppose an official forecast says, for some year, that an enrolled child may stay at
-  their present school. Any later one from that year or after still has them there through that
-  grade, whichever grades they've repeated or skipped and plans have been adopted since. That's for
-  a child who is still at that school, at the same address or a brand-new one, and whose repeats and
-  skips are reported. It leaves out a first forecast that starts before the year in which one of the
-  official plans was announced.
+- *Proved:* suppose an official forecast says, for some year, that an enrolled child may stay at their
+  present school. Any later one from that year or after still has them there through that grade,
+  whichever grades they've repeated or skipped, plans have been adopted and houses added since. That's
+  for a child who is still at that school, at the same address or a brand-new one, and whose repeats
+  and skips are reported. It leaves out a first forecast that starts before the year in which one of
+  the official plans was announced.
 - *Proved:* an adopted plan keeps the classes of each earlier stay rule's pupils, even before that
   rule starts, and their school's last grade. **That leaves out a pupil who repeats or skips a grade,**
   whose school may close or drop their grade, and years that had no plan when the promise was made
@@ -165,9 +203,10 @@ saved. Matching a street's spelling, and which school year it is today, are only
   year that's recorded for a plan's announcement.
 
 **3. A proposal never changes the official answer**
-- *Proved:* no route changes the official record, except by a board member's adopting a plan, and
-  then only by adding to it. The two official handlers read nothing else that's saved, and reply with
-  just what that record gives for the request and the time.
+- *Proved:* no route changes the official record, except by a board member's adopting a plan or by an
+  addition, which changes no plan. Neither alters the plans and houses that it has. The two official
+  handlers read nothing else that's saved, and reply with just what that record gives for the request
+  and the time.
 - *Only tested:* that the two `/official` paths lead to those handlers.
 
 **4. Only the board releases a plan**
@@ -195,19 +234,35 @@ saved. Matching a street's spelling, and which school year it is today, are only
 
 **8. A new street name takes no promise away**
 - *Proved:* what a parent was told still holds, as in 2, when they ask again from any address that no
-  adopted plan had listed when they first asked. That's if the second request is answered: a loose
-  spelling gets 404 once two streets fit it, and the parent then needs the planners' own.
+  adopted plan had listed, itself or by an addition, when they first asked. That's if the second
+  request is answered: a loose spelling gets 404 once two streets fit it, and the parent then needs
+  the planners' own.
 
 **9. The order of children changes nothing**
 - *Only tested:* this, on generated families, and which sibling a child joins.
 
-**Checked on every save, but not proved:** only staff change a plan, a change to a street makes a new
-revision, no outline contradicts itself, and the quotas hold.
+**10. Adding a house harms nobody**
+- *Proved:* after an addition, an official lookup or forecast for any other address, however it's
+  spelled, gets the same answer as before, or is still refused. What a parent was told still holds as
+  in 2 and 8, including at the added address. A refused addition changes nothing.
+
+**11. An added house has one school**
+- *Proved:* under each official plan that it has joined, a house has exactly one school for each grade
+  and year, which teaches that grade. It's that of the plan's range in force for the house, or the
+  neighbor's only if there's none. An addition joins each plan that was found to be coming, until one
+  lists or retires the house or has it already, and a house never leaves a plan.
+- *Only tested:* finding the current and coming plans, which additions are refused and why, and that a
+  later plan inherits a house or has it in `dropped`.
+
+**Checked on every save, but not proved:** only staff change a plan or make an addition, an addition
+is never edited or deleted, a change to a street makes a new revision, no outline contradicts itself,
+and the quotas hold.
 
 **Also only tested:** which school a child with no promise is given, including by a sibling rule or
 before their address is listed, projections, that a preview lays the right plan over the official
-ones, and that an adoption survives a crash whole or not at all. Reviews, lookups and forecasts are
-compared with plain models on generated districts, where schools close or change their grades,
-addresses are added and retired, and families repeat or skip grades and ask again each year.
+ones, and that an adoption or an addition survives a crash whole or not at all. Reviews, lookups and
+forecasts are compared with plain models on generated districts, where schools close or change their
+grades, addresses are added and retired, and families repeat or skip grades and ask again each year.
 test/largest.py runs the largest plans that the quotas allow, with the most streets.
-slow/long_streets.sh does so with the longest streets. The gate doesn't run it.
+test/most_houses.py adds the most houses. The scripts in slow/ run both with other shapes, such as the
+longest streets. The gate doesn't run those.

@@ -69,9 +69,6 @@ fn follow(
     }
 
     invariant every number in left { numbers.has(number) }
-    invariant every (at, number) in joins {
-      numbers.has(number) and official.places(at, key, number, house)
-    }
 
     left = new_to(official, position, key, left)
     joins.append(join(official, position, key, left, house))

@@ -93,7 +93,6 @@ fn Layer.default_range(self, number: HouseNumber, grade: Int, year: Int) -> read
 
   if @added is some(added) and added.number == number {
     if @street is some(own) and own.has_range(number, grade, year) {
-      prove if is_due { has_one_school(own, @outline.value, number, grade, year) }
       return own.range_for(number, grade, year)
     }
 

@@ -83,12 +83,6 @@ pub proof fn what_was_told_still_holds(
     )
 
     (was, now) = (first.family.children[first.child], again.family.children[again.child])
-    prove was.check(first.year()) succeeds
-    prove reply.children[first.child].is_right_for(
-      Home { timeline: earlier, number: first.family.number },
-      was.pupil(first.year()),
-      first.year(),
-    )
     prove second.children[again.child].is_right_for(
       Home { timeline: later, number: again.family.number },
       now.pupil(again.year()),

@@ -29,7 +29,6 @@ fn set_up_staff(name: Str) -> Customer {
     json.object().put("old_password", "{name}temp password").put("password", "{name}temp changed")
   expect hire("{name}temp", "planner").post("/password", change.finish()).status() == 200
   _ = make_official(board, outline_with_promise(2026, grades(3, 5)), main_street())
-  expect add_houses(planner, "{name} Ct", [1, 2], neighbor: 3).status() == 201
   for is_withdrawn in [true, false] {
     id = draft(planner, outline_for(2027), main_street([odd_side_to_elm(2027)]))
     expect decide(board, "propose", id).status() == 200
@@ -39,6 +38,9 @@ fn set_up_staff(name: Str) -> Customer {
   }
 
   id = draft(planner, outline_for(2028), main_street())
+  expect save_street(planner, id, Street { ..main_street(), name: "Bay" }).status() == 200
+  expect planner.delete("/plans/{id}/streets/Bay").status() == 200
+  expect planner.put("/plans/{id}", json.encode(outline_for(2028))).status() == 200
   children: List<pupils.Child> = [enrolled(3, "oak", 2023), child(-1)]
   sample = Sample { year: 2026, households: [Household { street: "Main St", number: 1, children }] }
   expect planner.put("/samples/{name}", json.encode(sample)).status() == 204
@@ -50,6 +52,8 @@ fn set_up_staff(name: Str) -> Customer {
     expect planner.get("{source}/schools?street=Main+St&number=1").status() == 200
   }
 
+  // The request search takes about twice as long if this comes before the later plans.
+  expect add_houses(planner, "{name} Ct", [1, 2], neighbor: 3).status() == 201
   Customer {
     people: [admin, board, planner],
     refused: [

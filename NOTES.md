@@ -1,10 +1,13 @@
 # Notes
 
 ## Open questions
-- **Should an added house come back if the plan that retired it is cancelled?** A draft inherits only
-  from the plans that it would replace. If it cancels the retiring plan and starts in the same year, it
-  replaces no other, so the house stays retired from that year, and the review doesn't mention it.
-  Ordinary addresses are treated the same way.
+- **Should a withdrawal end a promise that was made at the house?** Rule 2 says that nothing does, so
+  it doesn't. A forecast there gets 404 like a lookup, unless one of the children holds a right to
+  stay. And if the withdrawn spelling now matches another street, that street's schools don't count
+  against the promises of the plans that were adopted until then.
+- **Should a grade come back too, if the plan that retired it is cancelled?** The plan of the year
+  before a draft counts for its houses and `dropped`, but not for `dropped_grades`. So a draft that
+  cancels the retiring plan, and starts in the same year, can leave the grade out without a word.
 
 ## Rules that must always hold
 1. Every listed address has exactly one default school for each grade and year.
@@ -18,8 +21,11 @@
 9. The order in which I list my children never changes any child's forecast.
 10. Adding a house never changes the official answer for any other address, or takes away a child's
     right to stay.
-11. An added house has exactly one default school for each grade and year until a plan retires it, and
-    never one that goes against a range that the board adopted.
+11. An added house has exactly one default school for each grade and year until a plan retires it or
+    its addition is withdrawn, and never one that goes against a range that the board adopted.
+12. A withdrawal never changes the schools of any other address, or those that a plan gives an address
+    that it lists itself.
+13. The list always shows who made each addition, and who withdrew it.
 
 ## Other rules
 - A school year starts on 1 July, in UTC.
@@ -30,13 +36,19 @@
 - `not_covered` names the earliest plan that can't place one of the addresses.
 - A retired address can be added again once the current plan no longer names it. If a draft would
   inherit it twice, the newer plan's neighbor counts.
+- If an address was added twice, withdrawing one addition leaves it in the plans that it joined through
+  the other.
+- A withdrawn house counts against no promise, even if it was added before the promising plan, and
+  even once it's added again.
+- `dropped` spells a street that only additions name as the oldest of them that isn't withdrawn does.
 - An address that joins a draft isn't in `dropped`, even if another of the replaced plans lists it.
 - Where a draft's own ranges overlap on an added house, it has no school, and not its neighbor's.
 - Street names match whatever their case, and whatever spaces and periods are between their words,
   but "St" isn't "Street". House numbers are whole numbers, so 12A is 12.
 - A plan can list both "Park Way" and "Parkway". A parent's spelling is matched with every street that
-  was ever adopted or added, even a retired one or a cancelled plan's, whatever number or year they
-  ask about. Those are also the official streets for `similar_street`.
+  was ever adopted, even a retired one or a cancelled plan's, or that has an addition that isn't
+  withdrawn, whatever number or year they ask about. Those are also the official streets for
+  `similar_street`.
 - Two ranges overlap even if they name the same school, or no listed address is in both.
 - A proposal is previewed on top of whatever is official now, and is reviewed again when it's
   adopted. Once it's adopted, its lookups give the official answer.
@@ -74,5 +86,5 @@
 - There can be 500 plans, including released ones. Each can have 10,000 streets, 250,000 addresses,
   50,000 ranges, 500 schools and 1,000 rules of each kind, and a street 5,000 addresses and 200
   ranges. There can be 20 samples of 100,000 children, and a household has at most 12.
-- The 50,000 added addresses are all that were ever added, even those that a plan has since listed or
-  retired. An addition that would go past that gets 409, if nothing else refuses it.
+- The 50,000 added addresses are all that were ever added, even those that have since been withdrawn, or
+  listed or retired by a plan. An addition that would go past that gets 409, if nothing else refuses it.

@@ -234,6 +234,26 @@ test "a plan that retires a house's neighbor has to list or retire the house" {
   })
 }
 
+test "a house comes back if the plan that retired it is cancelled" {
+  with_server(() => {
+    bea = hire("bea", "board")
+    _ = adopt_first_plan(bea)
+    expect add_houses(bea, "Main St", [5], neighbor: 1).status() == 201
+    shorter = Street { ..street_to("oak"), numbers: [1, 2, 3] }
+    retiring = make_official(bea, elementary_outline(2028), Street { ..shorter, retired: [4, 5] })
+    id = draft(bea, Outline { ..elementary_outline(2028), cancels: [retiring] }, shorter)
+    expect bea.get("/plans/{id}/review").json_at("dropped")
+      == `[{"street":"Main St","numbers":[4]}]`
+
+    _ = save_street(bea, id, street_to("oak"))
+    expect bea.get("/plans/{id}/review").json_at("is_ready") == "true"
+    expect school_of("Main St", 5, 2028, "/plans/{id}", bea) == "oak"
+    expect school_of("Main St", 5, 2028) == "not_listed"
+    expect decide(bea, "adopt", id).status() == 200
+    expect school_of("Main St", 5, 2028) == "oak"
+  })
+}
+
 fn forecast_at(street: Name, number: HouseNumber, year: Year, one: Child) -> List<SchoolYear> {
   family = Family { street, number, year, children: [one] }
   reply = anonymous().post("/official/forecast", json.encode(family))

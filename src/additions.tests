@@ -134,7 +134,7 @@ fn Town.redraw(edit self, redraw: Redraw, fern: Fern) {
   if redraw.is_next_year { @district.year += 1 }
   (outline, main_st) = @district.draft(redraw)
   var plan = Model { outline, streets: [main_st, fern.street(main_st)] }, owed = Set<Spot>()
-  for year in outline.first_year..2045 {
+  for year in @district.answers_from(outline)..2045 {
     replaced = @plans[position_in(@plans, year)]
     owed.extend(spots.filter(spot => replaced.lists(spot) or replaced.joined.has(spot)))
     for spot, neighbor in replaced.joined {

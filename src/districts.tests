@@ -143,6 +143,11 @@ pub fn District.would_cancel(self, outline: Outline) -> List<Int> {
   positions
 }
 
+// The plan answers for the addresses that are official in this year or a later one.
+pub fn District.answers_from(self, outline: Outline) -> Int {
+  if outline.first_year > @year { outline.first_year - 1 } else { outline.first_year }
+}
+
 // Adopts the plan if its review is clean.
 pub fn District.adopt(edit self, outline: Outline, street: Street) -> Review {
   id = "{@plans.size}"

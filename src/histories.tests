@@ -38,7 +38,7 @@ test "an address has a school for every grade and year, until it's retired" (
   for redraw in redraws.first_items(5) {
     if redraw.is_next_year { district.year += 1 }
     (outline, street) = district.draft(redraw)
-    drops_address = any year in outline.first_year..2040 {
+    drops_address = any year in district.answers_from(outline)..2040 {
       plan_of(district.plans, year).1.numbers
         .any(number => not street.numbers.has(number) and not street.retired.has(number))
     }

@@ -24,6 +24,13 @@ pub fn Edition.new(plan_id: Str, outline: Outline, now: Moment) -> Edition {
   Edition { plan_id, outline: Frozen.of(outline), announced_in }
 }
 
+// A new plan answers for the addresses of the plans that are in force from this year on. If it
+// starts after the current school year, that's the year before its own.
+pub fn Edition.inherits_from(self) -> Year {
+  first_year = @outline.first_year
+  if @announced_in < first_year { Year(first_year - 1) } else { first_year }
+}
+
 pub fn Edition.layer(self, take street: Street?) -> Layer {
   Layer { plan_id: @plan_id, outline: @outline, announced_in: @announced_in, street }
 }
@@ -170,7 +177,7 @@ pub fn Official.add(edit self, take edition: Edition, take streets: List<(Text, 
 
 // Records an adopted plan, along with the added houses that it inherits.
 pub fn Official.adopt(edit self, edition: Edition, take streets: List<(Text, Street)>) {
-  (position, inherited) = (@editions.size(), @houses_from(edition.outline.first_year))
+  (position, inherited) = (@editions.size(), @houses_from(edition.inherits_from()))
   @add(edition, streets)
   @inherit(position, inherited)
 }
@@ -194,7 +201,7 @@ fn Official.inherit(edit self, position: Int, houses: Map<(Text, HouseNumber), H
   }
 }
 
-// The houses that have joined the editions that a new plan would replace, by street and number.
+// The houses that have joined the editions in force from `first_year` on, by street and number.
 pub fn Official.houses_from(self, first_year: Year) -> Map<(Text, HouseNumber), House> {
   claim every key: Text, number: HouseNumber {
     if @is_valid() and result.has((key, number)) { @added_streets.row(key) is not none }

@@ -64,7 +64,7 @@ pub fn Preview.focus(self, state: State, edit timeline: Timeline, key: Str, numb
   var plan = timeline.layers.pop() else panic("a preview's plan is its last layer")
   state.official.focus(edit timeline, key, number)
   plan.added = none
-  if timeline.house_from(edition.outline.first_year) is some(house) {
+  if timeline.house_from(edition.inherits_from()) is some(house) {
     added = state.added(edition.plan_id, number, house)
     if plan.takes_in(added) { plan.added = added }
   }

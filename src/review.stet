@@ -94,10 +94,10 @@ pub fn review(state: State, id: Str, plan: Plan, now: Moment) -> Review {
 }
 
 fn dropped_addresses(state: State, edition: Edition) -> List<Dropped> {
-  (id, first_year) = (edition.plan_id, edition.outline.first_year)
-  inherited = state.official.houses_from(first_year)
+  (id, since) = (edition.plan_id, edition.inherits_from())
+  inherited = state.official.houses_from(since)
   var by_street = Map<Text, Dropped>()
-  for position in state.official.replaced_from(first_year) {
+  for position in state.official.replaced_from(since) {
     for row in state.official.streets.all().under(position) {
       ((_, key), listed) = (row.key(), row.value())
       var known = Set<HouseNumber>()

@@ -1,7 +1,10 @@
-import server/scenarios
-import ./examples { grades, main_street, odd_side_to_elm, outline_for }
+import server/scenarios { day, move_clock }
+import ./examples {
+  elementary_outline, grades, main_street, odd_side_to_elm, outline_for, street_to,
+  street_without_3,
+}
 import ./outlines { Outline }
-import ./scenes { decide, draft, hire, make_official, save_street, with_server }
+import ./scenes { decide, draft, hire, make_official, save_street, signed_in, with_server }
 import ./streets { Street }
 import ./terms { HouseNumber, Year }
 
@@ -67,7 +70,7 @@ test "an official address can't be left out unless it's retired" {
   })
 }
 
-test "a plan answers for the addresses of every plan that it replaces, and no others" {
+test "a plan answers for the addresses of every plan from the year before its own, and no others" {
   with_server(() => {
     bea = hire("bea", "board")
     _ = make_official(bea, outline_for(2026), main_street())
@@ -77,7 +80,7 @@ test "a plan answers for the addresses of every plan that it replaces, and no ot
       retired: [4],
     })
 
-    for (year, missing) in [(Year(2029), "[3,5,4]"), (2030, "[3,5]")] {
+    for (year, missing) in [(Year(2029), "[3,5,4]"), (2030, "[3,5,4]"), (2031, "[3,5]")] {
       id = draft(bea, outline_for(year), Street { ..main_street(), numbers: [1, 2] })
       expect bea.get("/plans/{id}/review").json_at("dropped.0.numbers") == missing
     }
@@ -100,5 +103,21 @@ test "a plan for the younger grades alone can't leave the older ones with no sch
     outline.retired_grades = [6, 7, 8]
     expect bea.put("/plans/{id}", json.encode(outline)).status() == 200
     expect decide(bea, "adopt", id).status() == 200
+  })
+}
+
+test "a plan for the current year doesn't answer for last year's addresses" {
+  with_server(() => {
+    _ = make_official(hire("bea", "board"), elementary_outline(2026), street_to("oak"))
+    _ = make_official(signed_in("bea"), elementary_outline(2027), street_without_3())
+    id = draft(signed_in("bea"), elementary_outline(2027), Street {
+      ..street_without_3(),
+      retired: [],
+    })
+
+    expect signed_in("bea").get("/plans/{id}/review").json_at("dropped.0.numbers") == "[3]"
+
+    move_clock(day * 130)
+    expect signed_in("bea").get("/plans/{id}/review").json_at("is_ready") == "true"
   })
 }

@@ -171,7 +171,7 @@ pub fn in_force_from(layers: [Layer], first_year: Year) -> List<Size> {
   positions
 }
 
-// The added house, if it has joined any of the plans that a new one would replace.
+// The added house, if it has joined any of the plans in force from `first_year` on.
 pub fn Timeline.house_from(self, first_year: Year) -> House? {
   in_force_from(@layers, first_year).filter_map(at => @layers[at].added?.house).first()
 }

@@ -1,18 +1,22 @@
-// The routes with which planners list new houses.
+// The routes with which planners list new houses, and withdraw them.
 import error
 import json { Json }
 import server/http { Created, Reply, Request, Response, Staff }
 import server/verbs { Verbs }
 import ./additions { Refusal }
-import ./houses { Addition, Neighbor, NewNumbers }
+import ./houses { Addition, Neighbor, NewNumbers, Withdrawal }
 import ./reading { Paging }
 import ./state { database }
 import ./streets { street_key }
 import ./terms { Name }
+import ./withdrawals
 
 pub fn add_routes(edit router: http.Router<Text>) {
   router.read("GET /additions", list)
-  router.with(http.Options { cpu: 5s }, group => group.write("POST /additions", create))
+  router.with(http.Options { cpu: 5s }, group => {
+    group.write("POST /additions", create)
+    group.write("POST /additions/:id/withdraw", withdraw)
+  })
 }
 
 data NewAddition is Json { street: Name, numbers: NewNumbers, neighbor: Neighbor }
@@ -24,11 +28,14 @@ data AdditionView is Json {
   neighbor: Neighbor,
   added_at: Moment,
   added_by: Text,
+  withdrawn_at: Moment?,
+  withdrawn_by: Text?,
 }
 
 fn view(id: Str, addition: Addition) -> AdditionView {
-  Addition { street, numbers, neighbor, added_at, added_by } = addition
-  AdditionView { id, street, numbers, neighbor, added_at, added_by }
+  Addition { street, numbers, neighbor, added_at, added_by, withdrawal } = addition
+  (withdrawn_at, withdrawn_by) = (withdrawal?.at, withdrawal?.by)
+  AdditionView { id, street, numbers, neighbor, added_at, added_by, withdrawn_at, withdrawn_by }
 }
 
 fn create(planner: Staff<Text>, request: Request, new: NewAddition) -> Response {
@@ -68,6 +75,22 @@ fn error_for(refusal: Refusal) -> error.Error {
       code: "not_covered",
     )
   }
+}
+
+fn withdraw(planner: Staff<Text>, request: Request, id: Str) -> Response {
+  database.write(request, planner, (state, tx) => {
+    account = tx.members.get(tx.user_id) else fail error.forbidden()
+    withdrawal = Withdrawal { at: tx.now, by: account.name }
+    addition = withdrawals.withdraw(edit state.official, id, withdrawal) catch refusal {
+      fail match refusal {
+        :unknown => error.not_found()
+        :already_withdrawn =>
+          error.conflict("This addition is already withdrawn.", code: "already_withdrawn")
+      }
+    }
+
+    http.json_of(200, view(id, addition))
+  })
 }
 
 data AdditionList is Json { additions: List<AdditionView>, next: Text? }

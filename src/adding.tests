@@ -1,5 +1,5 @@
 import tasks
-import server/scenarios { anonymous, day, kill, move_clock, start, TestClient }
+import server/scenarios { anonymous, day, kill, move_clock, start }
 import ./examples {
   child, elementary_outline, enrolled, grades, odd_side_to_elm, range_to, street_to,
   street_without_3,
@@ -10,22 +10,13 @@ import ./outlines { Outline, StayRule, StayRules }
 import ./pupils { Child }
 import ./samples { Household, Sample }
 import ./scenes {
-  add_houses, decide, draft, hire, make_official, save_street, school_of, signed_in, with_server,
+  add_houses, adopt_first_plan, adopt_redraw, decide, draft, hire, make_official, refusal,
+  save_street, school_of, signed_in, with_server,
 }
 import ./streets { Range, Street }
 import ./terms { HouseNumber, Year }
 
 with scenarios
-
-fn adopt_first_plan(board: TestClient) -> Text {
-  make_official(board, elementary_outline(2026), street_to("oak"))
-}
-
-fn adopt_redraw(board: TestClient) -> Text {
-  make_official(board, elementary_outline(2028), street_to("oak", [odd_side_to_elm(2028)]))
-}
-
-fn refusal(reply: scenarios.Reply) -> Text { "{reply.status()} {reply.text_at("error")}" }
 
 test "an added house follows each plan's ranges, and the plans read as they did" {
   with_server(() => {

@@ -14,11 +14,11 @@ pub fn add(edit official: Official, id: Str, addition: Addition) {
     official.only_gains(old official, street_key(addition.street), addition.numbers)
   }
 
-  official.add_houses(id, addition, joins_for(official, addition))
+  official.add_houses(id, addition, joins_for(official, id, addition))
 }
 
-fn joins_for(official: Official, addition: Addition) -> List<(Int, HouseNumber)> {
-  (key, house) = (street_key(addition.street), official.house_for(addition))
+fn joins_for(official: Official, id: Str, addition: Addition) -> List<(Int, HouseNumber)> {
+  (key, house) = (street_key(addition.street), official.house_for(id, addition))
 
   // The current plan, and then those that are due to follow it.
   coming = official.replaced_from(Year(school_year(addition.added_at))).reversed()

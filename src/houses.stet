@@ -7,6 +7,8 @@ pub data Neighbor is Json { street: Name, number: HouseNumber }
 
 pub type NewNumbers = List<HouseNumber> where 1 <= it.size <= 500
 
+pub data Withdrawal { at: Moment, by: Text }
+
 // What a planner asked for, as they wrote it.
 pub data Addition {
   street: Name,
@@ -14,12 +16,14 @@ pub data Addition {
   neighbor: Neighbor,
   added_at: Moment,
   added_by: Text,
+  withdrawal: Withdrawal? = none,
 }
 
 pub data House {
   neighbor_key: Text,  // The `street_key` of the address that it follows where it has no range.
   neighbor: HouseNumber,
-  plans_before: Int,  // How many plans had been adopted when it was added.
+  plans_before: Int,          // How many plans had been adopted when it was added.
+  addition_id: Text? = none,  // It's none if the house was added before this was recorded.
 }
 
 // A house under one plan. `neighbor_street` is none if the plan doesn't have that street.

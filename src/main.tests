@@ -54,6 +54,8 @@ fn set_up_staff(name: Str) -> Customer {
 
   // The request search takes about twice as long if this comes before the later plans.
   expect add_houses(planner, "{name} Ct", [1, 2], neighbor: 3).status() == 201
+  mistake = add_houses(planner, "{name} Ct", [3], neighbor: 3).text_at("id")
+  expect planner.post("/additions/{mistake}/withdraw", "").status() == 200
   Customer {
     people: [admin, board, planner],
     refused: [

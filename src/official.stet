@@ -57,7 +57,7 @@ pub type Official {
   pub readonly added_streets: store.Table<Text, Name, store.InMemory, NameIndexes> = store.Table(),
   // by the edition that they've joined, `street_key` and number
   pub readonly houses: store.Table<(Int, Text, HouseNumber), House> = store.Table(),
-  pub readonly added_count: Int = 0,  // The addresses in all of the additions.
+  pub readonly added_count: Int = 0,  // The addresses in all of the additions, even withdrawn ones.
 }
 
 pub Official is store.Tables
@@ -234,7 +234,7 @@ fn Official.houses_of(self, position: Int) -> List<((Int, Text, HouseNumber), Ho
 // Each of `joins` is an edition, and one of the addition's numbers that joins it.
 pub fn Official.add_houses(edit self, id: Str, addition: Addition, joins: [(Int, HouseNumber)]) {
   spec added_key = street_key(addition.street)
-  spec added_house = (old self).house_for(addition)
+  spec added_house = (old self).house_for(id, addition)
   claim identical(@editions, old @editions) and identical(@streets, old @streets)
   claim every other: Text {
     (@added_streets.row(other) is not none)
@@ -250,18 +250,31 @@ pub fn Official.add_houses(edit self, id: Str, addition: Addition, joins: [(Int,
     }
   }
 
-  (key, house) = (street_key(addition.street), @house_for(addition))
+  (key, house) = (street_key(addition.street), @house_for(id, addition))
   for (position, number) in joins { @houses.insert((position, key, number), house) }
   @added_count += addition.numbers.size
   if not @added_streets.has(key) { @added_streets.insert(key, addition.street) }
   @additions.insert(id, addition)
 }
 
-pub fn Official.house_for(self, addition: Addition) -> House {
+// `addition` has its withdrawal. Each of `leaves` is an edition, and a number that leaves it.
+pub fn Official.withdraw_houses(
+  edit self,
+  id: Str,
+  addition: Addition,
+  leaves: [(Int, HouseNumber)],
+) {
+  key = street_key(addition.street)
+  for (position, number) in leaves { @houses.remove((position, key, number)) }
+  @additions.put(id, addition)
+}
+
+pub fn Official.house_for(self, id: Str, addition: Addition) -> House {
   House {
     neighbor_key: street_key(addition.neighbor.street),
     neighbor: addition.neighbor.number,
     plans_before: @editions.size(),
+    addition_id: id,
   }
 }
 

@@ -2,6 +2,7 @@
 // starts on 2027-03-01, in the school year 2026.
 import json
 import server/scenarios { Reply, TestClient, anonymous, as_user }
+import ./examples { elementary_outline, odd_side_to_elm, street_to }
 import ./houses { Neighbor }
 import ./main
 import ./outlines { Outline }
@@ -52,6 +53,16 @@ pub fn make_official(board: TestClient, outline: Outline, street: Street) -> Tex
   expect decide(board, "adopt", id).status() == 200
   id
 }
+
+pub fn adopt_first_plan(board: TestClient) -> Text {
+  make_official(board, elementary_outline(2026), street_to("oak"))
+}
+
+pub fn adopt_redraw(board: TestClient) -> Text {
+  make_official(board, elementary_outline(2028), street_to("oak", [odd_side_to_elm(2028)]))
+}
+
+pub fn refusal(reply: Reply) -> Text { "{reply.status()} {reply.text_at("error")}" }
 
 // The neighbor is on Main St.
 pub fn add_houses(

@@ -4,7 +4,7 @@ import server/saved_state { Tx }
 import server/store
 import ./access { Role }
 import ./coverage
-import ./houses { Added, House }
+import ./houses { Added, Addition, House }
 import ./official { Official }
 import ./outlines { Outline }
 import ./samples { Sample }
@@ -250,20 +250,39 @@ pub State is saved_state.Stored {
 
     only_added = official.additions.all_changes(
       before.official.additions,
-      (_, old_addition, _) => old_addition is none and tx.role >= Role.planner.rank,
+      (_, old_addition, new_addition) => {
+        addition = new_addition else return false
+        tx.role >= Role.planner.rank
+          and (old_addition is none or old_addition == Addition { ..addition, withdrawal: none })
+      },
     )
-    tx.guard_rule("only staff make an addition, and it's never edited or deleted", only_added)
-
-    only_joined = official.houses.all_changes(before.official.houses, (id, old_house, _) => {
-      old_house is none
-        and (not before.official.editions.has(id.0)
-          or official.additions.size() > before.official.additions.size())
-    })
 
     tx.guard_rule(
-      "a house joins a plan only by an addition or an adoption, and for good",
+      "only staff make an addition or withdraw it, and nothing else changes it",
+      only_added,
+    )
+
+    only_joined = official.houses.all_changes(
+      before.official.houses,
+      (id, old_house, new_house) => {
+        new_house is none
+          or (old_house is none
+            and (not before.official.editions.has(id.0)
+              or official.additions.size() > before.official.additions.size()))
+      },
+    )
+
+    tx.guard_rule(
+      "a house joins a plan only by an addition or an adoption, and is never edited",
       only_joined,
     )
+
+    only_withdrawn = official.houses.all_old_rows(before.official.houses, house => {
+      id = house.addition_id else return false
+      official.additions.read(id, addition => addition.withdrawal is not none) == true
+    })
+
+    tx.guard_rule("a house leaves a plan only if its addition is withdrawn", only_withdrawn)
 
     is_counted = official.additions.total_change(before.official.additions, it => it.numbers.size)
       == i128(official.added_count) - i128(before.official.added_count)

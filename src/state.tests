@@ -1,7 +1,7 @@
 // These break each rule in `State.rules` on purpose. The routes never do, so nothing else would
 // notice if a rule were weakened.
 import ./examples { grades, main_street, odd_side_to_elm, outline_for, outline_with_promise }
-import ./houses { Addition, Neighbor }
+import ./houses { Neighbor, Withdrawal }
 import ./terms { Year }
 
 // Makes an edit to a State whose one plan, "p", has this status. Returns the rule that it breaks.
@@ -169,18 +169,39 @@ fn rule_between(before: State, after: State, role: Int = 1) -> Text? {
   tx.broken_rule.map(broken => "{broken.text()}")
 }
 
-test "only staff make an addition, and it's never edited or deleted" {
-  rule = "only staff make an addition, and it's never edited or deleted"
+// Withdraws the first addition in the name of `by`, and takes its first house out of the plan.
+fn with_withdrawal(take state: State, by: Str = "pam") -> State {
+  var addition = state.official.additions.get("0") else panic("there's an addition")
+  addition.withdrawal = Withdrawal { at: Moment.epoch(), by }
+  state.official.withdraw_houses("0", addition, [(0, 0)])
+  state
+}
+
+test "only staff make an addition or withdraw it, and nothing else changes it" {
+  rule = "only staff make an addition or withdraw it, and nothing else changes it"
   expect rule_between(with_additions([]), with_additions([1])) is none
   expect rule_between(with_additions([]), with_additions([1]), role: 0) == rule
   expect rule_between(with_additions([1]), with_additions([2])) == rule
   expect rule_between(with_additions([1]), with_additions([])) == rule
+
+  withdrawn = with_withdrawal(with_additions([1]))
+  expect rule_between(with_additions([1]), withdrawn) is none
+  expect rule_between(with_additions([1]), withdrawn, role: 0) == rule
+  expect rule_between(with_additions([2]), withdrawn) == rule
+  expect rule_between(withdrawn, with_additions([1])) == rule
+  expect rule_between(withdrawn, with_withdrawal(with_additions([1]), by: "pia")) == rule
 }
 
-test "a house joins a plan only by an addition or an adoption, and for good" {
-  is_joined = each(false, true)
-  expect rule_between(with_additions([1], is_joined), with_additions([1], not is_joined))
-    == "a house joins a plan only by an addition or an adoption, and for good"
+test "a house joins a plan only by an addition or an adoption, and is never edited" {
+  expect rule_between(with_additions([1], is_joined: false), with_additions([1]))
+    == "a house joins a plan only by an addition or an adoption, and is never edited"
+}
+
+test "a house leaves a plan only if its addition is withdrawn" {
+  rule = "a house leaves a plan only if its addition is withdrawn"
+  (joined, emptied) = (with_additions([1, 1]), with_additions([1, 1], is_joined: false))
+  expect rule_between(joined, emptied) == rule
+  expect rule_between(joined, with_withdrawal(emptied)) == rule
 }
 
 test "there are at most 50,000 added addresses" {
@@ -188,4 +209,8 @@ test "there are at most 50,000 added addresses" {
   expect rule_between(with_additions([]), with_additions(full)) is none
   expect rule_between(with_additions(full), with_additions(full + [1]))
     == "The district can have 50,000 added addresses."
+  expect rule_between(
+    with_withdrawal(with_additions(full)),
+    with_withdrawal(with_additions(full + [1])),
+  ) == "The district can have 50,000 added addresses."
 }

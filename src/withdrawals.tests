@@ -1,0 +1,116 @@
+import json
+import server/scenarios { anonymous, kill, Reply, start, TestClient }
+import ./examples {
+  child, elementary_outline, grades, odd_side_to_elm, range_to, street_to, street_without_3,
+}
+import ./samples { Household, Sample }
+import ./scenes {
+  add_houses, adopt_first_plan, adopt_redraw, decide, draft, hire, make_official, refusal,
+  save_street, school_of, signed_in, with_server,
+}
+import ./streets { Range, Street }
+
+with scenarios
+
+// `added` is the reply that made the addition.
+fn take_back(planner: TestClient, added: Reply) -> Reply {
+  planner.post("/additions/{added.text_at("id")}/withdraw", "")
+}
+
+test "a withdrawal unlists just its own houses, and the list shows who made it" {
+  with_server(() => {
+    (bea, pat, pam) = (hire("bea", "board"), hire("pat", "planner"), hire("pam", "planner"))
+    _ = (adopt_first_plan(bea), adopt_redraw(bea))
+    first = add_houses(pat, "Fern Ct", [1, 2], neighbor: 2)
+    second = add_houses(pat, "Fern Ct", [3], neighbor: 2)
+    withdrawn = take_back(pam, first)
+    expect withdrawn.status() == 200 and withdrawn.text_at("withdrawn_by") == "pam"
+    expect withdrawn.text_at("withdrawn_at").starts_with("2027-03-01T09:")
+    expect withdrawn.body.starts_with(first.body.trim_suffix("}"))
+    expect first.text_at("added_by") == "pat" and not second.contains("withdrawn")
+
+    for _ in 0..2 {
+      for year in [2026, 2028] {
+        expect [1, 2, 3].map(it => school_of("Fern Ct", it, year))
+          == ["not_listed", "not_listed", "oak"]
+      }
+
+      expect bea.get("/additions").json_at("additions") == "[{second.body},{withdrawn.body}]"
+      kill()
+      start([])
+    }
+  })
+}
+
+test "a withdrawn house can be added again, and no second withdrawal undoes that" {
+  with_server(() => {
+    bea = hire("bea", "board")
+    _ = (adopt_first_plan(bea), adopt_redraw(bea))
+    first = add_houses(bea, "Fern Ct", [1], neighbor: 2)
+    expect take_back(anonymous(), first).status() == 401
+    expect take_back(bea, first).status() == 200
+    expect add_houses(bea, "Fern Ct", [1], neighbor: 3).status() == 201
+    expect [2027, 2028].map(it => school_of("Fern Ct", 1, it)) == ["oak", "elm"]
+    expect refusal(take_back(bea, first)) == "409 already_withdrawn"
+    expect [2027, 2028].map(it => school_of("Fern Ct", 1, it)) == ["oak", "elm"]
+    expect bea.post("/additions/nothing/withdraw", "").status() == 404
+  })
+}
+
+test "a house leaves a plan that inherited it, but not one that lists it itself" {
+  with_server(() => {
+    bea = hire("bea", "board")
+    _ = adopt_first_plan(bea)
+    added = add_houses(bea, "Fern Ct", [1, 2], neighbor: 3)
+    id = draft(bea, elementary_outline(2028), street_to("oak", [odd_side_to_elm(2028)]))
+    ranges: List<Range> = [Range { ..range_to("ash", grades(0, 5), 2028), to: 1 }]
+    _ = save_street(bea, id, Street { name: "Fern Ct", numbers: [1], ranges })
+    expect decide(bea, "adopt", id).status() == 200
+    expect school_of("Fern Ct", 2, 2028) == "elm"
+
+    expect take_back(bea, added).status() == 200
+    expect [1, 2].map(it => school_of("Fern Ct", it, 2027)) == ["not_listed", "not_listed"]
+    expect [1, 2].map(it => school_of("Fern Ct", it, 2028)) == ["ash", "not_listed"]
+  })
+}
+
+test "drafts and projections forget a withdrawn house" {
+  with_server(() => {
+    bea = hire("bea", "board")
+    _ = adopt_first_plan(bea)
+    added = add_houses(bea, "Fern Ct", [1], neighbor: 3)
+    id = draft(bea, elementary_outline(2028), street_without_3())
+    before = bea.get("/plans/{id}/review")
+    expect before.json_at("dropped") == `[{"street":"Fern Ct","numbers":[1]}]`
+    home = Household { street: "Fern Ct", number: 1, children: [child(0)], count: 10 }
+    _ = bea.put("/samples/new", json.encode(Sample { year: 2026, households: [home] }))
+    projected = bea.get("/samples/new/projection")
+    expect projected.text_at("years.0.schools.2.school") == "oak"
+    expect projected.int_at("years.0.schools.2.pupils") == 10
+
+    expect take_back(bea, added).status() == 200
+    after = bea.get("/plans/{id}/review")
+    expect after.json_at("is_ready") == "true"
+    expect after.int_at("revision") == before.int_at("revision")
+    expect bea.get("/samples/new/projection").int_at("years.0.unplaced") == 10
+  })
+}
+
+test "the list names both planners after their accounts are gone" {
+  with_server(() => {
+    _ = adopt_first_plan(hire("bea", "board"))
+    added = add_houses(hire("pat", "planner"), "Fern Ct", [1], neighbor: 3)
+    expect take_back(hire("pam", "planner"), added).status() == 200
+    root = signed_in("root")
+    for account in json.parse(root.get("/staff").body).at("staff").items() {
+      if account.at("name").text() is "pat" | "pam" {
+        expect root.delete("/staff/{account.at("id").text()}").status() == 204
+      }
+    }
+
+    expect root.get("/staff").int_at("staff.size") == 2
+    listed = root.get("/additions")
+    expect listed.text_at("additions.0.added_by") == "pat"
+    expect listed.text_at("additions.0.withdrawn_by") == "pam"
+  })
+}

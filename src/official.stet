@@ -47,13 +47,23 @@ pub NameIndexes is store.Indexes<Text, Name> {
   fn add_keys(edit self, key: Text, _name: Name) { @spelling.add(loose_key(key)) }
 }
 
+pub data AdditionIndexes { street: store.Index<Text> }  // by `street_key`, unless they're withdrawn
+
+pub AdditionIndexes is store.Indexes<Text, Addition> {
+  fn add_keys(edit self, _id: Text, addition: Addition) {
+    if addition.withdrawal is none { @street.add(street_key(addition.street)) }
+  }
+}
+
 pub type Official {
   pub readonly editions: store.Table<Int, Edition> = store.Table(),  // by order of adoption
   // by edition and `street_key`
   pub readonly streets: store.Table<(Int, Text), Street, store.InMemory, StreetIndexes> =
     store.Table(),
-  pub readonly additions: store.Table<Text, Addition> = store.Table(),  // by id
-  // The additions' streets, by `street_key`, as they were first written.
+  // by id
+  pub readonly additions: store.Table<Text, Addition, store.InMemory, AdditionIndexes> =
+    store.Table(),
+  // The streets that have added houses, by `street_key`, as their oldest additions spell them.
   pub readonly added_streets: store.Table<Text, Name, store.InMemory, NameIndexes> = store.Table(),
   // by the edition that they've joined, `street_key` and number
   pub readonly houses: store.Table<(Int, Text, HouseNumber), House> = store.Table(),
@@ -267,6 +277,17 @@ pub fn Official.withdraw_houses(
   key = street_key(addition.street)
   for (position, number) in leaves { @houses.remove((position, key, number)) }
   @additions.put(id, addition)
+  if @has_houses_on(key) {
+    oldest = @additions.all_with_key(it => it.street, key).limit(1).values().first()
+      else panic("a house has an addition that isn't withdrawn")
+    @added_streets.put(key, oldest.street)
+  } else {
+    @added_streets.remove(key)
+  }
+}
+
+fn Official.has_houses_on(self, key: Str) -> Bool {
+  @editions.all().keys().any(position => @houses.count_under((position, key)) > 0)
 }
 
 pub fn Official.house_for(self, id: Str, addition: Addition) -> House {

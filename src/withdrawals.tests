@@ -114,3 +114,40 @@ test "the list names both planners after their accounts are gone" {
     expect listed.text_at("additions.0.withdrawn_by") == "pam"
   })
 }
+
+test "a street that only withdrawn additions name is no longer official" {
+  with_server(() => {
+    bea = hire("bea", "board")
+    _ = adopt_first_plan(bea)
+    for mistake in [1, 2].map(it => add_houses(bea, "BayRd", [it], neighbor: 1)) {
+      expect refusal(add_houses(bea, "Bay Rd", [1], neighbor: 1)) == "409 similar_street"
+      expect take_back(bea, mistake).status() == 200
+    }
+
+    expect add_houses(bea, "Bay Rd", [1], neighbor: 1).status() == 201
+    expect school_of("Bay Rd", 1, 2026) == "oak" and school_of("BayRd", 1, 2026) == "oak"
+  })
+}
+
+test "a street that a plan names stays official" {
+  with_server(() => {
+    bea = hire("bea", "board")
+    _ = adopt_first_plan(bea)
+    expect take_back(bea, add_houses(bea, "Main St", [5], neighbor: 1)).status() == 200
+    expect refusal(add_houses(bea, "MainSt", [5], neighbor: 1)) == "409 similar_street"
+    expect school_of("MainSt", 1, 2026) == "oak"
+  })
+}
+
+test "a review doesn't spell a street as a withdrawn addition did" {
+  with_server(() => {
+    bea = hire("bea", "board")
+    _ = adopt_first_plan(bea)
+    mistake = add_houses(bea, "fERN cT", [1], neighbor: 3)
+    _ = (add_houses(bea, "Fern Ct", [2], neighbor: 3), add_houses(bea, "FERN CT", [3], neighbor: 3))
+    expect take_back(bea, mistake).status() == 200
+    id = draft(bea, elementary_outline(2028), street_without_3())
+    expect bea.get("/plans/{id}/review").json_at("dropped")
+      == `[{"street":"Fern Ct","numbers":[2,3]}]`
+  })
+}

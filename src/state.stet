@@ -277,8 +277,9 @@ pub State is saved_state.Stored {
       only_joined,
     )
 
+    is_withdrawing = not official.additions.all_old_rows(before.official.additions, _ => false)
     only_withdrawn = official.houses.all_old_rows(before.official.houses, house => {
-      id = house.addition_id else return false
+      id = house.addition_id else return is_withdrawing
       official.additions.read(id, addition => addition.withdrawal is not none) == true
     })
 

@@ -28,5 +28,35 @@ fn joined_through(official: Official, id: Str, addition: Addition) -> List<(Int,
     }
   }
 
+  // Every addition has joined a plan, so this one's houses were saved without its id.
+  if joins.is_empty() { traced_joins(official, id, addition) } else { joins }
+}
+
+// The same, without reading the houses' ids. An address is only added again once the current plan
+// has lost it, so its additions take their turns at the editions, oldest first.
+fn traced_joins(official: Official, id: Str, addition: Addition) -> List<(Int, HouseNumber)> {
+  key = street_key(addition.street)
+  var older_counts = Map<HouseNumber, Int>()
+  for older in official.additions.all_with_key(it => it.street, key).before(id) {
+    for number in older.value().numbers { older_counts.increment(number) }
+  }
+
+  // For each edition, the one that it follows.
+  years = official.editions.all().map(row => row.value().outline.first_year)
+  previous = List.filled_by(years.size, at => years[..at].find_last_where(year => year < years[at]))
+
+  var joins = List<(Int, HouseNumber)>()
+  for number in addition.numbers {
+    its_turn = (older_counts.get(number) else 0) + 1
+    var turn = 0
+    for position, followed in previous {
+      house = official.houses.get((position, key, number)) else continue
+      is_inherited = position >= house.plans_before
+      is_carried_on = followed is some(at) and official.houses.get((at, key, number)) == house
+      if not is_inherited and not is_carried_on { turn += 1 }
+      if turn == its_turn { joins.push((position, number)) }
+    }
+  }
+
   joins
 }

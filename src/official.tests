@@ -1,0 +1,75 @@
+import time
+import server/saved_state
+import ./additions
+import ./examples { elementary_outline, street_to }
+import ./houses { Neighbor, Withdrawal }
+import ./state { State }
+import ./withdrawals
+
+fn september(year: Int) -> Moment {
+  time.parse("{year}-09-01T00:00:00Z") else panic("it's a time")
+}
+
+fn Official.adopt_in(edit self, year: Int, first_year: Year, take street: Street) {
+  edition = Edition("{first_year}", elementary_outline(first_year), september(year))
+  @adopt(edition, [("main st", street)])
+}
+
+fn Official.add_5_in(edit self, year: Int) {
+  addition = Addition {
+    street: "Main St",
+    numbers: [5],
+    neighbor: Neighbor { street: "Main St", number: 1 },
+    added_at: september(year),
+    added_by: "pat",
+  }
+
+  additions.add(edit self, "{year}", addition)
+}
+
+// Leaves the houses as an older version saved them.
+fn Official.forget_addition_ids(edit self) {
+  for id in @houses.all().keys() { _ = @houses.update(id, house => house.addition_id = none) }
+}
+
+fn Official.plans_with_5(self) -> List<Int> { @houses.all().keys().map(id => id.0) }
+
+test "a house that was added, retired and added again leaves just the plans of one addition" {
+  var official = Official()
+  for first_year in 2026..=2030 {
+    retired: List<HouseNumber> = if first_year == 2028 { [5] } else { [] }
+    official.adopt_in(2026, Year(first_year), Street { ..street_to("oak"), retired })
+  }
+
+  official.add_5_in(2026)
+  official.add_5_in(2029)
+  official.adopt_in(2029, 2031, street_to("oak"))
+  if each(false, true) { official.forget_addition_ids() }
+  expect official.plans_with_5() == [0, 1, 3, 4, 5]
+
+  withdrawal = Withdrawal { at: september(2030), by: "pam" }
+  (first, second) = each(("2026", "2029"), ("2029", "2026"))
+  _ = withdrawals.withdraw(edit official, first, withdrawal)
+  expect official.plans_with_5() == if first == "2026" { [3, 4, 5] } else { [0, 1] }
+  _ = withdrawals.withdraw(edit official, second, withdrawal)
+  expect official.plans_with_5().is_empty() and official.added_streets.size() == 0
+}
+
+test "a house that was saved without its addition's id leaves a plan only with a withdrawal" {
+  var official = Official()
+  official.adopt_in(2026, 2026, street_to("oak"))
+  official.add_5_in(2026)
+  official.forget_addition_ids()
+  before = State { official: copy official }
+
+  is_withdrawn = each(false, true)
+  if is_withdrawn {
+    _ = withdrawals.withdraw(edit official, "2026", Withdrawal { at: september(2026), by: "pam" })
+  } else {
+    official.houses.remove((0, "main st", 5))
+  }
+
+  var tx = saved_state.fake_tx("pam", september(2026), 1)
+  saved_state.run_rules(before, State { official }, edit tx)
+  expect (tx.broken_rule is none) == is_withdrawn
+}

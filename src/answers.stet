@@ -9,7 +9,7 @@ import ./access { Viewer }
 import ./forecasts { Forecast, SchoolYear }
 import ./official { Official }
 import ./previews { Preview }
-import ./promises { is_promised }
+import ./promises { is_promised, promised_through }
 import ./pupils { Children, Pupil }
 import ./state { State }
 import ./terms { Grade, HouseNumber, Name, SchoolId, Year, school_year }
@@ -133,27 +133,26 @@ pub data Family is Json {
 
 pub data Forecasts is Json { is_official: Bool, children: List<Forecast> }
 
-pub spec fn are_right(found: [Forecast], timeline: Timeline, family: Family, year: Int) -> Bool {
+pub spec fn are_right(found: [Forecast], home: Home, family: Family, year: Int) -> Bool {
   found.size == family.children.size and every i, child in family.children {
     any pupil: Pupil {
       pupil.kindergarten_year == year - child.grade
         and pupil.enrolled == child.enrolled
-        and found[i].is_right_for(Home { timeline, number: family.number }, pupil, year)
+        and found[i].is_right_for(home, pupil, year)
     }
   }
 }
 
 pub fn official_forecast(official: Official, family: Family, now: Moment) -> Forecasts {
   spec plans = official.timeline_at(official.find_street(family.street), family.number)
+  spec asked = official.home(plans, family.street, family.number)
   spec year = family.year else school_year(now)
-  claim if succeeds { are_right(result.children, plans, family, year) }
-  claim if succeeds {
-    (any layer in plans.layers { layer.lists(family.number) })
-      and every child in family.children { child.check(year) succeeds }
-  }
+  claim if succeeds { are_right(result.children, asked, family, year) }
+  claim succeeds == is_answered(asked, family, year)
 
   timeline = official.timeline_at(official.find_street(family.street), family.number)
-  children = forecast(timeline, family, family.year else school_year(now))
+  home = official.home(timeline, family.street, family.number)
+  children = forecast(home, family, family.year else school_year(now))
   Forecasts { is_official: true, children }
 }
 
@@ -166,37 +165,54 @@ pub fn preview_forecast(
 ) -> Forecasts {
   claim if succeeds {
     any Preview.timeline_at returned plans {
-      are_right(result.children, plans, family, family.year else school_year(now))
+      are_right(
+        result.children,
+        state.official.home(plans, family.street, family.number),
+        family,
+        family.year else school_year(now),
+      )
     }
   }
 
   preview = Preview(state, viewer, id, now)
   timeline = preview.timeline_at(state, preview.find_street(state, family.street), family.number)
-  children = forecast(timeline, family, family.year else school_year(now))
+  home = state.official.home(timeline, family.street, family.number)
+  children = forecast(home, family, family.year else school_year(now))
   Forecasts { is_official: preview.is_official(), children }
 }
 
-fn forecast(timeline: Timeline, family: Family, year: Int) -> List<Forecast> {
-  claim if succeeds { are_right(result, timeline, family, year) }
+// Any plan will do, so a family isn't refused once its address is retired or its school closes. Nor
+// is it once its house is withdrawn, if one of the children may stay at their school.
+spec fn is_answered(home: Home, family: Family, year: Int) -> Bool {
+  ((any layer in home.timeline.layers { layer.lists(home.number) })
+      or (home.is_withdrawn
+        and any child in family.children { is_promised(home, child.pupil(year), year, year) }))
+    and every child in family.children {
+      child.check(year) succeeds
+        and if child.enrolled is some(enrolled) {
+          any layer in home.timeline.layers { layer.outline.school(enrolled.school) is not none }
+        }
+    }
+}
 
-  // Any plan will do, so a family isn't refused once its address is retired or its school closes.
-  claim succeeds
-    == ((any layer in timeline.layers { layer.lists(family.number) })
-      and every child in family.children {
-        child.check(year) succeeds
-          and if child.enrolled is some(enrolled) {
-            any layer in timeline.layers { layer.outline.school(enrolled.school) is not none }
-          }
-      })
+fn forecast(home: Home, family: Family, year: Int) -> List<Forecast> {
+  claim if succeeds { are_right(result, home, family, year) }
+  claim succeeds == is_answered(home, family, year)
 
-  if not timeline.layers.any(layer => layer.lists(family.number)) { fail not_listed() }
+  is_known = home.timeline.layers.any(layer => layer.lists(home.number))
+  if not is_known and not home.is_withdrawn { fail not_listed() }
   for child in family.children {
     child.check(year)
-    if child.enrolled is some(enrolled) and timeline.school_name(enrolled.school, year) is none {
+    if child.enrolled is some(enrolled)
+        and home.timeline.school_name(enrolled.school, year) is none {
       fail error.bad_request("No plan has a school with that id.", code: "unknown_school")
     }
   }
 
   pupils = family.children.map(child => child.pupil(year))
-  forecasts.forecast(Home { timeline, number: family.number }, pupils, year)
+  if not is_known and pupils.all(pupil => promised_through(home, pupil, year) is none) {
+    fail not_listed()
+  }
+
+  forecasts.forecast(home, pupils, year)
 }

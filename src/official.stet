@@ -8,7 +8,7 @@ import ./outlines { Outline }
 import ./promises { BrokenPromise }
 import ./streets { loose_key, meant_key, Street, street_key }
 import ./terms { HouseNumber, Name, school_year, Year }
-import ./timelines { is_placed, Layer, Timeline }
+import ./timelines { Home, is_placed, Layer, Timeline }
 
 pub data Edition {
   plan_id: Text,
@@ -68,6 +68,8 @@ pub type Official {
   // by the edition that they've joined, `street_key` and number
   pub readonly houses: store.Table<(Int, Text, HouseNumber), House> = store.Table(),
   pub readonly added_count: Int = 0,  // The addresses in all of the additions, even withdrawn ones.
+  // The latest addition with which a house was withdrawn, by `loose_key` and number.
+  pub readonly withdrawn_houses: store.Table<(Text, HouseNumber), Text> = store.Table(),
 }
 
 pub Official is store.Tables
@@ -276,6 +278,7 @@ pub fn Official.withdraw_houses(
 ) {
   key = street_key(addition.street)
   for (position, number) in leaves { @houses.remove((position, key, number)) }
+  for number in addition.numbers { @withdrawn_houses.put((loose_key(key), number), id) }
   @additions.put(id, addition)
   if @has_houses_on(key) {
     oldest = @additions.all_with_key(it => it.street, key).limit(1).values().first()
@@ -385,6 +388,12 @@ pub fn Official.timeline_at(self, key: Str, number: HouseNumber) -> Timeline {
   var timeline = @timeline(key)
   @focus(edit timeline, key, number)
   timeline
+}
+
+// The home of a parent who spells their street as `name`.
+pub fn Official.home(self, timeline: Timeline, name: Str, number: HouseNumber) -> Home {
+  is_withdrawn = @withdrawn_houses.has((loose_key(street_key(name)), number))
+  Home { timeline, number, is_withdrawn }
 }
 
 // The editions that a new plan would replace. This and the next three only need the plans'

@@ -303,7 +303,11 @@ pub fn Timeline.is_school_age(self, grade: Int, year: Int) -> Bool {
 }
 
 // One address, and all that the plans say about it.
-pub data Home { timeline: read Timeline, number: HouseNumber }
+pub data Home {
+  timeline: read Timeline,
+  number: HouseNumber,
+  is_withdrawn: Bool = false,  // It's spelled like a house that was withdrawn.
+}
 
 // The address has a default school in `year`, for a child who started in `kindergarten_year`.
 pub spec fn has_default(home: Home, kindergarten_year: Int, year: Int) -> Bool {

@@ -1,14 +1,19 @@
 import json
 import server/scenarios { anonymous, kill, Reply, start, TestClient }
 import ./examples {
-  child, elementary_outline, grades, odd_side_to_elm, range_to, street_to, street_without_3,
+  child, elementary_outline, enrolled, grades, odd_side_to_elm, range_to, street_to,
+  street_without_3,
 }
+import ./answers { Family, Forecasts }
+import ./outlines { Outline, StayRule }
+import ./pupils { Child }
 import ./samples { Household, Sample }
 import ./scenes {
   add_houses, adopt_first_plan, adopt_redraw, decide, draft, hire, make_official, refusal,
   save_street, school_of, signed_in, with_server,
 }
 import ./streets { Range, Street }
+import ./terms { Name, Year }
 
 with scenarios
 
@@ -149,5 +154,43 @@ test "a review doesn't spell a street as a withdrawn addition did" {
     id = draft(bea, elementary_outline(2028), street_without_3())
     expect bea.get("/plans/{id}/review").json_at("dropped")
       == `[{"street":"Fern Ct","numbers":[2,3]}]`
+  })
+}
+
+// Oak's pupils who enter grades 3 to 5 in 2029 may stay.
+fn promising_outline(first_year: Year) -> Outline {
+  rule = StayRule { school: "oak", grades: grades(3, 5), start_year: 2029 }
+  Outline { ..elementary_outline(first_year), stay_rules: [rule] }
+}
+
+// A child's forecast from 2027, as each year's school and promise, or else the refusal.
+fn told(street: Name, number: HouseNumber, one: Child, source: Str = "/official") -> Text {
+  family = Family { street, number, year: 2027, children: [one] }
+  reply = anonymous().post("{source}/forecast", json.encode(family))
+  if reply.status() != 200 { return refusal(reply) }
+  years = json.decode<Forecasts>(reply.body).children[0].years
+  years
+    .map(it => "{it.school else "none"}{if it.may_stay_through_grade == 5 { "+" } else { "" }}")
+    .join(" ")
+}
+
+test "a withdrawn house has a forecast only for a family with a right to stay" {
+  with_server(() => {
+    bea = hire("bea", "board")
+    id = make_official(bea, promising_outline(2026), street_to("oak", [odd_side_to_elm(2029)]))
+    added = add_houses(bea, "Fern Ct", [1], neighbor: 3)
+    (promised, too_old) = (enrolled(2, "oak", 2025), enrolled(4, "oak", 2023))
+    expect told("Fern Ct", 1, promised) == "oak+ oak+ oak+ oak+"
+    expect told("Fern Ct", 1, too_old) == "oak oak"
+
+    expect take_back(bea, added).status() == 200
+    for source in ["/official", "/plans/{id}"] {
+      for spelling in ["Fern Ct", "FernCt"] {
+        expect told(spelling, 1, promised, source) == "oak+ oak+ oak+ oak+"
+        expect told(spelling, 1, too_old, source) == "404 not_listed"
+        expect told(spelling, 1, child(0), source) == "404 not_listed"
+        expect told(spelling, 2, promised, source) == "404 not_listed"
+      }
+    }
   })
 }

@@ -144,14 +144,16 @@ pub spec fn are_right(found: [Forecast], home: Home, family: Family, year: Int) 
 }
 
 pub fn official_forecast(official: Official, family: Family, now: Moment) -> Forecasts {
-  spec plans = official.timeline_at(official.find_street(family.street), family.number)
-  spec asked = official.home(plans, family.street, family.number)
+  spec meant = official.find_street(family.street)
+  spec plans = official.timeline_at(meant, family.number)
+  spec asked = official.home(plans, family.street, meant, family.number)
   spec year = family.year else school_year(now)
   claim if succeeds { are_right(result.children, asked, family, year) }
   claim succeeds == is_answered(asked, family, year)
 
-  timeline = official.timeline_at(official.find_street(family.street), family.number)
-  home = official.home(timeline, family.street, family.number)
+  key = official.find_street(family.street)
+  timeline = official.timeline_at(key, family.number)
+  home = official.home(timeline, family.street, key, family.number)
   children = forecast(home, family, family.year else school_year(now))
   Forecasts { is_official: true, children }
 }
@@ -164,10 +166,10 @@ pub fn preview_forecast(
   now: Moment,
 ) -> Forecasts {
   claim if succeeds {
-    any Preview.timeline_at returned plans {
+    any Preview.timeline_at(key: meant) returned plans {
       are_right(
         result.children,
-        state.official.home(plans, family.street, family.number),
+        state.official.home(plans, family.street, meant, family.number),
         family,
         family.year else school_year(now),
       )
@@ -175,8 +177,9 @@ pub fn preview_forecast(
   }
 
   preview = Preview(state, viewer, id, now)
-  timeline = preview.timeline_at(state, preview.find_street(state, family.street), family.number)
-  home = state.official.home(timeline, family.street, family.number)
+  key = preview.find_street(state, family.street)
+  timeline = preview.timeline_at(state, key, family.number)
+  home = state.official.home(timeline, family.street, key, family.number)
   children = forecast(home, family, family.year else school_year(now))
   Forecasts { is_official: preview.is_official(), children }
 }
@@ -199,7 +202,7 @@ fn forecast(home: Home, family: Family, year: Int) -> List<Forecast> {
   claim if succeeds { are_right(result, home, family, year) }
   claim succeeds == is_answered(home, family, year)
 
-  is_known = home.timeline.layers.any(layer => layer.lists(home.number))
+  is_known = home.timeline.ever_lists(home.number)
   if not is_known and not home.is_withdrawn { fail not_listed() }
   for child in family.children {
     child.check(year)

@@ -70,6 +70,8 @@ pub type Official {
   pub readonly added_count: Int = 0,  // The addresses in all of the additions, even withdrawn ones.
   // The latest addition with which a house was withdrawn, by `loose_key` and number.
   pub readonly withdrawn_houses: store.Table<(Text, HouseNumber), Text> = store.Table(),
+  // How many plans had been adopted when a street last stopped being official, by `loose_key`.
+  pub readonly withdrawn_streets: store.Table<Text, Int> = store.Table(),
 }
 
 pub Official is store.Tables
@@ -286,6 +288,7 @@ pub fn Official.withdraw_houses(
     @added_streets.put(key, oldest.street)
   } else {
     @added_streets.remove(key)
+    if not @streets_like(key).has(key) { @withdrawn_streets.put(loose_key(key), @editions.size()) }
   }
 }
 
@@ -390,10 +393,14 @@ pub fn Official.timeline_at(self, key: Str, number: HouseNumber) -> Timeline {
   timeline
 }
 
-// The home of a parent who spells their street as `name`.
-pub fn Official.home(self, timeline: Timeline, name: Str, number: HouseNumber) -> Home {
-  is_withdrawn = @withdrawn_houses.has((loose_key(street_key(name)), number))
-  Home { timeline, number, is_withdrawn }
+// The home of a parent whose spelling `name` has found the street `key`. If it meant a withdrawn
+// house before, the schools of the address that it means now mustn't void what they were promised.
+pub fn Official.home(self, timeline: Timeline, name: Str, key: Str, number: HouseNumber) -> Home {
+  spelled = street_key(name)
+  is_withdrawn = @withdrawn_houses.has((loose_key(spelled), number))
+  is_rematched = is_withdrawn and key != spelled and timeline.ever_lists(number)
+  excused_plans = if is_rematched { @withdrawn_streets.get(loose_key(spelled)) else 0 } else { 0 }
+  Home { timeline, number, is_withdrawn, excused_plans }
 }
 
 // The editions that a new plan would replace. This and the next three only need the plans'

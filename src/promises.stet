@@ -78,22 +78,25 @@ spec fn is_on_course(
         year - kindergarten_year,
         year,
         rule.school,
+        is_excused: at < home.excused_plans,
       )
     }
 }
 
 // The address goes to another school, or this one doesn't teach the grade. It may be unlisted, and
-// is taken to be if it was added after the last of `plans` was adopted.
+// is taken to be if it's excused, or was added after the last of `plans` was adopted.
 spec fn counts_against(
   plans: [Layer],
   number: HouseNumber,
   grade: Int,
   year: Int,
   school: SchoolId,
+  is_excused: Bool,
 ) -> Bool {
   opaque
   not is_taught_in(plans, school, grade, year) or any other: SchoolId {
     other != school
+      and not is_excused
       and is_default(plans, number, grade, year, other)
       and not is_added_since(plans, number, year)
   }
@@ -116,40 +119,31 @@ pub proof fn promise_lasts(home: Home, pupil: Pupil, first: Int, last: Int, year
   }
 }
 
-// `after` is under the plans of `before`, and perhaps later ones. Under each of those of `before`,
-// it's the same address as it was, or one that's unlisted, or a house that was added after them
-// all.
+// `after` is under the plans of `before`, and perhaps later ones. Either it's excused by all of
+// those of `before`, or under each it's the same address as it was, or one that's unlisted, or a
+// house that was added after them all.
 pub spec fn is_later_home(before: Home, after: Home) -> Bool {
   after.timeline.layers.size >= before.timeline.layers.size
     and every at, layer in before.timeline.layers {
-      is_later_layer(
-        layer,
-        before.number,
-        after.timeline.layers[at],
-        after.number,
-        before.timeline.layers.size,
-      )
+      is_later_layer(layer, after.timeline.layers[at], before, after)
     }
 }
 
-spec fn is_later_layer(
-  was: Layer,
-  number: HouseNumber,
-  now: Layer,
-  later_number: HouseNumber,
-  plan_count: Int,
-) -> Bool {
+spec fn is_later_layer(was: Layer, now: Layer, before: Home, after: Home) -> Bool {
   now.outline == was.outline
     and now.announced_in == was.announced_in
-    and ((now == was and later_number == number)
-      or not now.lists(later_number)
+    and (after.excused_plans >= before.timeline.layers.size
+      or (now == was
+        and after.number == before.number
+        and after.excused_plans >= before.excused_plans)
+      or not now.lists(after.number)
       or (now.added is some(added)
-        and added.number == later_number
-        and added.house.plans_before >= plan_count))
+        and added.number == after.number
+        and added.house.plans_before >= before.timeline.layers.size))
 }
 
-// Adopting another plan takes no promise away. Nor does adding a house, or having an address that's
-// new since then.
+// Adopting another plan takes no promise away. Nor does adding or withdrawing a house, or having an
+// address that's new since then.
 pub proof fn later_home_keeps_promises(
   before: Home,
   after: Home,
@@ -168,38 +162,48 @@ pub proof fn later_home_keeps_promises(
   } by {
     (was, now) = (before.timeline.layers[..at + 1], after.timeline.layers[..at + 1])
     prove every grade: Int, year: Int {
-      if not counts_against(was, before.number, grade, year, rule.school) {
-        not counts_against(now, after.number, grade, year, rule.school)
+      if not counts_against(
+        was,
+        before.number,
+        grade,
+        year,
+        rule.school,
+        at < before.excused_plans,
+      ) {
+        not counts_against(now, after.number, grade, year, rule.school, at < after.excused_plans)
       }
     } by {
-      later_year_is_no_worse(was, before.number, now, after.number, grade, year, rule.school)
+      later_year_is_no_worse(before, after, at, was, now, grade, year, rule.school)
     }
   }
 }
 
+// `was` and `now` are the plans up to the one at `at`.
 proof fn later_year_is_no_worse(
+  before: Home,
+  after: Home,
+  at: Size,
   was: [Layer],
-  number: HouseNumber,
   now: [Layer],
-  later_number: HouseNumber,
   grade: Int,
   year: Int,
   school: SchoolId,
 ) {
-  require now.size == was.size
-  require every at, layer in now {
-    is_later_layer(was[at], number, layer, later_number, was.size)
+  require now.size == was.size, was.size == at + 1, at < before.timeline.layers.size
+  require every i, layer in now { is_later_layer(was[i], layer, before, after) }
+
+  claim if counts_against(now, after.number, grade, year, school, at < after.excused_plans) {
+    counts_against(was, before.number, grade, year, school, at < before.excused_plans)
   }
 
-  claim if counts_against(now, later_number, grade, year, school) {
-    counts_against(was, number, grade, year, school)
-  }
-
-  // Unless it was added since, the address goes to no school that it didn't before.
+  // Unless it's excused or was added since, the address goes to no school that it didn't before.
   prove every other: SchoolId {
-    if is_default(now, later_number, grade, year, other)
-        and not is_added_since(now, later_number, year) {
-      is_default(was, number, grade, year, other) and not is_added_since(was, number, year)
+    if at >= after.excused_plans
+        and is_default(now, after.number, grade, year, other)
+        and not is_added_since(now, after.number, year) {
+      at >= before.excused_plans
+        and is_default(was, before.number, grade, year, other)
+        and not is_added_since(was, before.number, year)
     }
   }
 
@@ -332,6 +336,7 @@ fn would_reach_start(
     grade = year - kindergarten_year
     if default_range(layers, home.number, grade, year) is some(range)
         and range.school != rule.school
+        and at >= home.excused_plans
         and not (in_force(layers, year) is some(plan) and plan.gained_after(home.number, at)) {
       return false
     }

@@ -119,6 +119,10 @@ pub spec fn Timeline.has_no_faults(self) -> Bool {
   every layer in @layers { layer.has_no_faults() }
 }
 
+pub fn Timeline.ever_lists(self, number: HouseNumber) -> Bool {
+  @layers.any(layer => layer.lists(number))
+}
+
 pub fn Timeline.in_force(self, year: Int) -> read Layer? { in_force(@layers, year) }
 
 // A plan replaces all those before it from its first year on, even one that hasn't started yet.
@@ -307,6 +311,7 @@ pub data Home {
   timeline: read Timeline,
   number: HouseNumber,
   is_withdrawn: Bool = false,  // It's spelled like a house that was withdrawn.
+  excused_plans: Int = 0,  // The promises of this many of the first plans take it to be unlisted.
 }
 
 // The address has a default school in `year`, for a child who started in `kindergarten_year`.

@@ -194,3 +194,31 @@ test "a withdrawn house has a forecast only for a family with a right to stay" {
     }
   })
 }
+
+test "a spelling that comes to match another street keeps the promises made until then" {
+  is_withdrawn_first = each(false, true)
+  with_server(() => {
+    bea = hire("bea", "board")
+    _ = adopt_first_plan(bea)
+    mistake = add_houses(bea, "BayRd", [1], neighbor: 1)
+    if is_withdrawn_first { expect take_back(bea, mistake).status() == 200 }
+
+    id = draft(bea, promising_outline(2027), street_to("oak"))
+    _ = save_street(bea, id, Street { ..street_to("elm"), name: "Bay Rd" })
+    expect decide(bea, "adopt", id).status() == 200
+    pupil = enrolled(2, "oak", 2025)
+    if not is_withdrawn_first {
+      expect told("BayRd", 1, pupil) == "oak+ oak+ oak+ oak+"
+      expect take_back(bea, mistake).status() == 200
+    }
+
+    moved = "oak elm elm elm"
+    for source in ["/official", "/plans/{id}"] {
+      expect told("BayRd", 1, pupil, source)
+        == if is_withdrawn_first { moved } else { "oak+ oak+ oak+ oak+" }
+      expect told("Bay Rd", 1, pupil, source) == moved and told("BayRd", 2, pupil, source) == moved
+      expect school_of("BayRd", 1, 2027, source) == "elm"
+      expect told("BayRd", 1, child(2), source) == "elm elm elm elm"
+    }
+  })
+}

@@ -1,14 +1,15 @@
-// Generated districts gain houses between their adoptions. The model keeps each plan's houses in a
-// map, and a copy of all the plans as they stood at each adoption.
+// Generated districts gain and lose houses between their adoptions. The model keeps each plan's
+// houses in a map, and a copy of all the plans as they stood at each adoption.
 import error
 import ./answers { Address, Family, official_forecast, official_schools, preview_schools, Schools }
 import ./districts { District, Number, Redraw, takes }
 import ./examples { enrolled }
-import ./houses { Neighbor }
+import ./houses { Neighbor, Withdrawal }
 import ./outlines { Outline }
 import ./state { Plan }
 import ./streets { Range, Street }
 import ./terms { Name, Year }
+import ./withdrawals
 
 type Road = Int where 0 <= it <= 1
 type Spot = (Int, Int)  // A street's position in `names`, and a number.
@@ -16,8 +17,9 @@ type Spot = (Int, Int)  // A street's position in `names`, and a number.
 const names: List<Name> = ["Main St", "Fern Ct"]
 const spots: List<Spot> = List.filled_by(8, i => (i / 4, i % 4 + 1))
 
-// `joined` has each added house's neighbor.
-data Model { outline: Outline, streets: List<Street>, joined: Map<Spot, Spot> = Map() }
+// `addition` counts the additions that were made before this house's.
+data Joined { neighbor: Spot, addition: Int }
+data Model { outline: Outline, streets: List<Street>, joined: Map<Spot, Joined> = Map() }
 
 fn Model.lists(self, spot: Spot) -> Bool { @streets[spot.0].numbers.any(it => it == spot.1) }
 
@@ -43,7 +45,7 @@ fn position_in(plans: [Model], year: Int) -> Size {
 fn school_in(plans: [Model], spot: Spot, grade: Int, year: Int) -> Text? {
   plan = plans[position_in(plans, year)]
   if plan.lists(spot) { return plan.by_range(spot, grade, year) }
-  neighbor = try plan.joined.get(spot)
+  neighbor = (try plan.joined.get(spot)).neighbor
   plan.by_range(spot, grade, year) else plan.by_range(neighbor, grade, year)
 }
 
@@ -64,7 +66,13 @@ fn expect_schools(plans: [Model], ask: fn(Address) -> Schools fails error.Error)
   }
 }
 
-data Town { district: District, plans: List<Model>, at_adoption: List<List<Model>> }
+data Town {
+  district: District,
+  plans: List<Model>,
+  at_adoption: List<List<Model>>,
+  additions: List<List<Spot>> = [],
+  withdrawn: List<Size> = [],
+}
 
 fn Town.new() -> Town {
   district = District()
@@ -74,7 +82,8 @@ fn Town.new() -> Town {
 }
 
 // Returns the plans with these houses, or fails with the refusal.
-fn with_houses(take plans: List<Model>, year: Int, new: [Spot], neighbor: Spot) -> List<Model> {
+fn with_houses(take plans: List<Model>, year: Int, new: [Spot], house: Joined) -> List<Model> {
+  neighbor = house.neighbor
   current = plans[position_in(plans, year)]
   if not current.lists(neighbor) { fail Refusal.unknown_neighbor }
   if new.any(it => current.names(it) or current.joined.has(it)) { fail Refusal.already_listed }
@@ -86,7 +95,7 @@ fn with_houses(take plans: List<Model>, year: Int, new: [Spot], neighbor: Spot) 
       if plans[at].names(spot) { stopped.push(spot) }
       if stopped.has(spot) { continue }
       if not plans[at].can_place(spot, neighbor) { fail Refusal.not_covered("{at}") }
-      plans[at].joined[spot] = neighbor
+      plans[at].joined[spot] = house
     }
   }
 
@@ -103,15 +112,46 @@ fn Town.add(edit self, road: Road, numbers: [HouseNumber], neighbor: Spot) {
   }
 
   var refused: Refusal? = none
-  id = "{@district.state.official.additions.size()}"
-  add(edit @district.state.official, id, addition) catch refusal { refused = refusal }
+  house = Joined { neighbor, addition: @additions.size }
+  add(edit @district.state.official, house.addition.zero_pad(2), addition) catch refusal {
+    refused = refusal
+  }
+
   new = numbers.map(number => (Int(road), Int(number)))
-  @plans = with_houses(@plans, @district.year, new, neighbor) catch expected {
+  @plans = with_houses(@plans, @district.year, new, house) catch expected {
     expect refused == expected
     return
   }
 
   expect refused is none
+  @additions.push(new)
+}
+
+fn Town.withdraw(edit self, addition: Size) {
+  var refused: withdrawals.Refusal? = none
+  withdrawal = Withdrawal { at: @district.now(), by: "pam" }
+  _ = withdrawals.withdraw(
+    edit @district.state.official,
+    addition.zero_pad(2),
+    withdrawal,
+  ) catch refusal {
+    refused = refusal
+  }
+
+  if addition >= @additions.size {
+    expect refused == :unknown
+  } else if @withdrawn.has(addition) {
+    expect refused == :already_withdrawn
+  } else {
+    expect refused is none
+    @withdrawn.push(addition)
+    forget(edit @plans, addition)
+    for edit plans in @at_adoption { forget(edit plans, addition) }
+  }
+}
+
+fn forget(edit plans: [Model], addition: Size) {
+  for edit plan in plans { plan.joined.retain((_, house) => house.addition != addition) }
 }
 
 // What a plan says about Fern Ct. It has the last few of Main St's ranges, for the numbers up to
@@ -137,8 +177,8 @@ fn Town.redraw(edit self, redraw: Redraw, fern: Fern) {
   for year in @district.answers_from(outline)..2045 {
     replaced = @plans[position_in(@plans, year)]
     owed.extend(spots.filter(spot => replaced.lists(spot) or replaced.joined.has(spot)))
-    for spot, neighbor in replaced.joined {
-      if not plan.names(spot) and plan.can_place(spot, neighbor) { plan.joined[spot] = neighbor }
+    for spot, house in replaced.joined {
+      if not plan.names(spot) and plan.can_place(spot, house.neighbor) { plan.joined[spot] = house }
     }
   }
 
@@ -191,23 +231,32 @@ fn Town.check(self) {
   expect_schools(@plans, address => official_schools(official, address, now))
   children = List.filled_by(12, i => enrolled(i % 6, if i < 6 { "oak" } else { "elm" }, 2020))
   for spot in spots {
-    if not @plans.any(plan => plan.lists(spot) or plan.joined.has(spot)) { continue }
     family = Family { street: names[spot.0], number: HouseNumber(spot.1), children }
+    promised = List.filled_by(12, i => @is_promised(spot, if i < 6 { "oak" } else { "elm" }, i % 6))
+    is_answered = @plans.any(plan => plan.lists(spot) or plan.joined.has(spot))
+      or (promised.has(true) and @withdrawn.any(addition => @additions[addition].has(spot)))
+    if not is_answered {
+      expect official_forecast(official, family, now) fails error.Error { status: 404, .. }
+      continue
+    }
+
     for i, told in official_forecast(official, family, now).children {
-      expect (told.years[0].may_stay_through_grade is not none)
-        == @is_promised(spot, if i < 6 { "oak" } else { "elm" }, i % 6)
+      expect (told.years[0].may_stay_through_grade is not none) == promised[i]
     }
   }
 }
 
 data Building { road: Road, numbers: (Number, Number?), neighbor: (Road, Number) }
 
-type Rounds = List<([Building; 3], Redraw, Fern)> where it.size <= 6
+type Early = Int where 0 <= it <= 5
+
+// Each round may end by withdrawing one of the first additions.
+type Rounds = List<([Building; 3], Redraw, Fern, Early?)> where it.size <= 6
 
 test "added houses have the schools and promises that a plain model gives them" (rounds: Rounds) {
   set_time_limit(120s)
   var town = Town()
-  for (buildings, redraw, fern) in rounds {
+  for (buildings, redraw, fern, mistake) in rounds {
     for Building { road, numbers, neighbor } in buildings {
       var distinct: List<HouseNumber> = [numbers.0]
       if numbers.1 is some(second) { _ = distinct.push_unique(second) }
@@ -215,6 +264,8 @@ test "added houses have the schools and promises that a plain model gives them" 
     }
 
     town.redraw(redraw, fern)
+    town.check()
+    town.withdraw(mistake else continue)
     town.check()
   }
 }

@@ -1,6 +1,7 @@
 import time
 import server/saved_state
 import ./additions
+import ./districts { Delay }
 import ./examples { elementary_outline, street_to }
 import ./houses { Neighbor, Withdrawal }
 import ./state { State }
@@ -15,7 +16,7 @@ fn Official.adopt_in(edit self, year: Int, first_year: Year, take street: Street
   @adopt(edition, [("main st", street)])
 }
 
-fn Official.add_5_in(edit self, year: Int) {
+fn Official.add_5_in(edit self, year: Int, id: Str) {
   addition = Addition {
     street: "Main St",
     numbers: [5],
@@ -24,7 +25,7 @@ fn Official.add_5_in(edit self, year: Int) {
     added_by: "pat",
   }
 
-  additions.add(edit self, "{year}", addition)
+  additions.add(edit self, id, addition)
 }
 
 // Leaves the houses as an older version saved them.
@@ -41,8 +42,8 @@ test "a house that was added, retired and added again leaves just the plans of o
     official.adopt_in(2026, Year(first_year), Street { ..street_to("oak"), retired })
   }
 
-  official.add_5_in(2026)
-  official.add_5_in(2029)
+  official.add_5_in(2026, "2026")
+  official.add_5_in(2029, "2029")
   official.adopt_in(2029, 2031, street_to("oak"))
   if each(false, true) { official.forget_addition_ids() }
   expect official.plans_with_5() == [0, 1, 3, 4, 5]
@@ -55,10 +56,41 @@ test "a house that was added, retired and added again leaves just the plans of o
   expect official.plans_with_5().is_empty() and official.added_streets.size() == 0
 }
 
+// In one year, the board adopts plans that start after these delays, and that may retire the house.
+data Turn { plans: [(Delay, Bool); 2], withdraws: Delay? }
+type Turns = List<Turn> where it.size <= 12
+
+test "houses without their additions' ids leave the same plans as those with them" (turns: Turns) {
+  var official = Official()
+  official.adopt_in(2026, 2026, street_to("oak"))
+  for at, turn in turns {
+    year = 2026 + at
+    for (delay, retires) in turn.plans {
+      retired: List<HouseNumber> = if retires { [5] } else { [] }
+      official.adopt_in(year, Year(year + delay), Street { ..street_to("oak"), retired })
+    }
+
+    official.add_5_in(year, "{year}") catch refusal { expect refusal is :already_listed }
+    standing = official.additions.all_with_key(it => it.street, "main st").keys()
+    withdrawal = Withdrawal { at: september(year), by: "pam" }
+    for id in standing {
+      var recorded = copy official, older = copy official
+      older.forget_addition_ids()
+      _ = withdrawals.withdraw(edit recorded, id, withdrawal)
+      _ = withdrawals.withdraw(edit older, id, withdrawal)
+      expect older.plans_with_5() == recorded.plans_with_5()
+    }
+
+    if turn.withdraws is some(which) and standing.get(which) is some(mistake) {
+      _ = withdrawals.withdraw(edit official, mistake, withdrawal)
+    }
+  }
+}
+
 test "a house that was saved without its addition's id leaves a plan only with a withdrawal" {
   var official = Official()
   official.adopt_in(2026, 2026, street_to("oak"))
-  official.add_5_in(2026)
+  official.add_5_in(2026, "2026")
   official.forget_addition_ids()
   before = State { official: copy official }
 

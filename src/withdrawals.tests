@@ -1,4 +1,5 @@
 import json
+import tasks
 import server/scenarios { anonymous, kill, Reply, start, TestClient }
 import ./examples {
   child, elementary_outline, enrolled, grades, odd_side_to_elm, range_to, street_to,
@@ -220,5 +221,43 @@ test "a spelling that comes to match another street keeps the promises made unti
       expect school_of("BayRd", 1, 2027, source) == "elm"
       expect told("BayRd", 1, child(2), source) == "elm elm elm elm"
     }
+  })
+}
+
+test "a plan that's adopted during a withdrawal doesn't keep the house" {
+  with_server(() => {
+    bea = hire("bea", "board")
+    _ = adopt_first_plan(bea)
+    added = add_houses(bea, "Fern Ct", [1], neighbor: 3)
+    id = draft(bea, elementary_outline(2028), street_to("elm"))
+    statuses = simulate(only: [], () => tasks.map_index(2, i => if i == 0 {
+      take_back(bea, added).status()
+    } else {
+      bea.post("/plans/{id}/adopt", `{"revision":2}`).status()
+    }))
+
+    expect statuses == [200, 200] and school_of("Fern Ct", 1, 2028) == "not_listed"
+  })
+}
+
+// This runs with a crash, a power loss, a full disk or a failed sync at each step in turn.
+test "whatever fails, an addition is withdrawn wholly or not at all, and by one planner" {
+  set_time_limit(5m)
+  with_server(() => {
+    names = ["bea", "pam"]
+    staff = names.map(name => hire(name, "board"))
+    _ = (adopt_first_plan(staff[0]), adopt_redraw(staff[0]))
+    added = add_houses(staff[0], "Fern Ct", [1], neighbor: 3)
+    replies = simulate(() => tasks.map_index(2, i => take_back(staff[i], added)))
+
+    listed = staff[0].get("/additions")
+    for i, reply in replies {
+      if reply.end is :status(200) {
+        expect listed.text_at("additions.0.withdrawn_by") == names[i]
+      }
+    }
+
+    expect [2026, 2028].map(it => school_of("Fern Ct", 1, it))
+      == if listed.contains("withdrawn_by") { ["not_listed", "not_listed"] } else { ["oak", "elm"] }
   })
 }

@@ -13,10 +13,13 @@ import ./withdrawals
 
 pub fn add_routes(edit router: http.Router<Text>) {
   router.read("GET /additions", list)
-  router.with(http.Options { cpu: 5s }, group => {
-    group.write("POST /additions", create)
-    group.write("POST /additions/:id/withdraw", withdraw)
-  })
+  router.with(http.Options { cpu: 5s }, group => group.write("POST /additions", create))
+
+  // Taking the most houses out of the most plans takes over two seconds.
+  router.with(
+    http.Options { cpu: 15s },
+    group => group.write("POST /additions/:id/withdraw", withdraw),
+  )
 }
 
 data NewAddition is Json { street: Name, numbers: NewNumbers, neighbor: Neighbor }

@@ -1,5 +1,6 @@
 #!/usr/bin/env python3
-"""Adds all 50,000 houses to the largest plan, with the longest names, and has a new plan inherit them."""
+"""Adds all 50,000 houses to the largest plan, with the longest names, and has a new plan inherit them.
+Then withdraws all but the first addition."""
 import os
 import sys
 from concurrent.futures import ThreadPoolExecutor
@@ -38,7 +39,7 @@ def try_district(token, street_count, address_count, range_count, batch):
     with ThreadPoolExecutor(8) as pool:
         list(pool.map(save, range(street_count)))
         adopt(token, first)
-        list(pool.map(add, range(50_000 // batch)))
+        additions = list(pool.map(add, range(50_000 // batch)))
 
     assert "50,000" in add(50_000 // batch, refusal=409)["message"]
     assert len(call("GET", "/additions?limit=100", token=token)["additions"]) == 100
@@ -54,6 +55,13 @@ def try_district(token, street_count, address_count, range_count, batch):
     year = call("GET", f"/samples/new/projection?plan={plan}&years=16", token=token)["years"][2]
     assert sum(school["pupils"] for school in year["schools"]) == 100_000
     adopt(token, plan)
+
+    with ThreadPoolExecutor(8) as pool:
+        list(pool.map(lambda each: call("POST", f"/additions/{each['id']}/withdraw", token=token), additions[1:]))
+
+    year = call("GET", "/samples/new/projection?years=3", token=token)["years"][2]
+    assert year["unplaced"] == 100_000 - 2 * batch
+    assert "50,000" in add(1, refusal=409)["message"]
 
 
 def check_forecast():

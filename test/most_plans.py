@@ -1,0 +1,41 @@
+#!/usr/bin/env python3
+"""Withdraws the largest addition, with the longest name, once it has joined all 500 plans."""
+import os
+import sys
+
+sys.dont_write_bytecode = True
+from largest import YEAR, call, grades, start, street
+
+NAME = "x" * 200
+
+
+def adopt(token, cancels):
+    schools = [{"id": id, "name": id, "grades": grades(0, 12), "capacity": 500} for id in ["s0", "s1"]]
+    outline = {"title": "Again", "first_year": YEAR, "schools": schools, "cancels": cancels}
+    plan = call("POST", "/plans", outline, token)["id"]
+    call("PUT", f"/plans/{plan}/streets/Main", street(0, 1, 2), token)
+    call("POST", f"/plans/{plan}/adopt", {"revision": 2}, token)
+    return plan
+
+
+def try_district(token):
+    plan = adopt(token, [])
+    houses = {"street": NAME, "numbers": list(range(500)), "neighbor": {"street": "Main", "number": 0}}
+    addition = call("POST", "/additions", houses, token)["id"]
+    for _ in range(499):
+        plan = adopt(token, [plan])
+
+    lookup = f"/official/schools?street={NAME}&number=499&year={YEAR}"
+    assert call("GET", lookup)["plan"] == plan
+    call("POST", f"/additions/{addition}/withdraw", token=token)
+    call("GET", lookup, refusal=404)
+
+
+os.environ["DATA"] = "plans"
+with open("plans.log", "w") as log:
+    server = start(log)
+    try:
+        try_district(call("POST", "/login", {"name": "root", "password": "a long password"})["token"])
+    finally:
+        server.kill()
+        server.wait()

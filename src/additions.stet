@@ -84,6 +84,7 @@ fn join(
   numbers: [HouseNumber],
   house: House,
 ) -> List<(Int, HouseNumber)> {
+  proved require every number in numbers { not knows(official, position, key, number) }
   claim if succeeds {
     (every number in numbers {
       result.has((position, number)) and official.places(position, key, number, house)

@@ -1,6 +1,6 @@
 // The replies that tell parents their schools. An official one is worked out from the official
 // record alone, which has no drafts or proposals in it.
-part proofs/answers, proofs/additions
+part proofs/answers, proofs/additions, proofs/withdrawals
 
 import error
 import json { Json }
@@ -12,6 +12,7 @@ import ./previews { Preview }
 import ./promises { is_promised, promised_through }
 import ./pupils { Children, Pupil }
 import ./state { State }
+import ./streets { loose_key, street_key }
 import ./terms { Grade, HouseNumber, Name, SchoolId, Year, school_year }
 import ./timelines { Home, is_default, is_plan_in_force, Timeline }
 

@@ -71,7 +71,7 @@ pub type Official {
   // The latest addition with which a house was withdrawn, by `loose_key` and number.
   pub readonly withdrawn_houses: store.Table<(Text, HouseNumber), Text> = store.Table(),
   // How many plans had been adopted when a street last stopped being official, by `loose_key`.
-  pub readonly withdrawn_streets: store.Table<Text, Int> = store.Table(),
+  pub readonly withdrawn_streets: store.Table<Text, Size> = store.Table(),
 }
 
 pub Official is store.Tables
@@ -79,7 +79,8 @@ pub Official is store.Tables
 pub fn Official.new() -> Official { Official {} }
 
 // The editions are numbered with no gaps. Each street belongs to one, which gives each of its
-// addresses exactly one school. Each added house has joined one that can place it.
+// addresses exactly one school. Each added house has joined one that can place it, and that doesn't
+// list it itself.
 pub spec fn Official.is_valid(self) -> Bool {
   (every position: Int {
     @editions.row(position) is none or 0 <= position < @editions.size()
@@ -94,6 +95,15 @@ pub spec fn Official.is_valid(self) -> Bool {
         @added_streets.row(key) is not none and @places(position, key, number, house)
       }
     }
+    and every loose: Text { @plans_at_withdrawal(loose) <= @editions.entries().size }
+}
+
+pub spec fn Official.plans_at_withdrawal(self, loose: Text) -> Int {
+  @withdrawn_streets.row(loose) else 0
+}
+
+pub spec fn Official.was_withdrawn(self, loose: Text, number: HouseNumber) -> Bool {
+  @withdrawn_houses.row((loose, number)) is not none
 }
 
 pub spec fn Official.places(
@@ -106,6 +116,11 @@ pub spec fn Official.places(
   edition = @editions.row(position) else return false
   (own, theirs) = (@streets.row((position, key)), @streets.row((position, house.neighbor_key)))
   is_placed(edition.outline.value, own, number, house, theirs)
+    and not @lists_itself(position, key, number)
+}
+
+pub spec fn Official.lists_itself(self, position: Int, key: Text, number: HouseNumber) -> Bool {
+  @streets.row((position, key)) is some(street) and street.numbers.has(number)
 }
 
 // The house that has joined an edition at this address. Only the added streets are searched.
@@ -114,19 +129,41 @@ pub spec fn Official.joined(self, position: Int, key: Text, number: HouseNumber)
 }
 
 // It has the editions of `earlier`, with their streets as they were, and perhaps more after them.
-// They keep their houses, and any that they've gained is known to be newer than all of them.
+// They keep their houses unless those are withdrawn, and any that they've gained is known to be
+// newer than all of them.
 pub spec fn Official.extends(self, earlier: Official) -> Bool {
-  earlier.editions.entries().is_prefix_of(@editions.entries()) and every position: Int, key: Text {
-    if earlier.editions.row(position) is not none {
-      @streets.row((position, key)) == earlier.streets.row((position, key))
-        and every number: HouseNumber {
-          @joined(position, key, number) == earlier.joined(position, key, number)
-            or (earlier.joined(position, key, number) is none
-              and @joined(position, key, number) is some(house)
-              and house.plans_before >= earlier.editions.entries().size)
-        }
+  earlier.editions.entries().is_prefix_of(@editions.entries())
+    and @remembers_withdrawals(earlier)
+    and every position: Int, key: Text {
+      if earlier.editions.row(position) is not none {
+        @streets.row((position, key)) == earlier.streets.row((position, key))
+          and every number: HouseNumber {
+            @joined(position, key, number) == earlier.joined(position, key, number)
+              or ((earlier.joined(position, key, number) is none
+                  or (@was_withdrawn(loose_key(key), number)
+                    and not @lists_itself(position, key, number)))
+                and if @joined(position, key, number) is some(house) {
+                  house.plans_before >= earlier.editions.entries().size
+                })
+          }
+      }
     }
-  }
+}
+
+// It has the withdrawals of `earlier`, and a street that has gone since is known to have gone after
+// all of its editions were adopted.
+spec fn Official.remembers_withdrawals(self, earlier: Official) -> Bool {
+  (every loose: Text, number: HouseNumber {
+    if earlier.was_withdrawn(loose, number) { @was_withdrawn(loose, number) }
+  })
+    and (every loose: Text {
+      @plans_at_withdrawal(loose) >= earlier.plans_at_withdrawal(loose)
+    })
+    and every key: Text {
+      if earlier.has_street(key) and not @has_street(key) {
+        @plans_at_withdrawal(loose_key(key)) >= earlier.editions.entries().size
+      }
+    }
 }
 
 // It differs from `earlier` only at `numbers` on the street `key`. If that street is new, no other
@@ -139,6 +176,8 @@ pub spec fn Official.only_gains(
 ) -> Bool {
   identical(@editions, earlier.editions)
     and identical(@streets, earlier.streets)
+    and identical(@withdrawn_houses, earlier.withdrawn_houses)
+    and identical(@withdrawn_streets, earlier.withdrawn_streets)
     and (every other: Text {
       @has_street(other) == (other == key or earlier.has_street(other))
     })
@@ -148,6 +187,39 @@ pub spec fn Official.only_gains(
     and every position: Int, other: Text, number: HouseNumber {
       (other == key and numbers.has(number))
         or @joined(position, other, number) == earlier.joined(position, other, number)
+    }
+}
+
+// It differs from `earlier` only in that houses at `numbers` on the street `key` have left
+// editions, and perhaps that street has gone.
+pub spec fn Official.only_loses(
+  self,
+  earlier: Official,
+  key: Text,
+  numbers: [HouseNumber],
+) -> Bool {
+  identical(@editions, earlier.editions)
+    and identical(@streets, earlier.streets)
+    and earlier.has_street(key)
+    and (every other: Text {
+      other == key or @has_street(other) == earlier.has_street(other)
+    })
+    and (every position: Int, other: Text, number: HouseNumber {
+      @joined(position, other, number) == earlier.joined(position, other, number)
+        or (other == key and numbers.has(number) and @joined(position, other, number) is none)
+    })
+    and (every loose: Text, number: HouseNumber {
+      @was_withdrawn(loose, number)
+        == (earlier.was_withdrawn(loose, number)
+          or (loose == loose_key(key) and numbers.has(number)))
+    })
+    and every loose: Text {
+      @plans_at_withdrawal(loose)
+        == if loose == loose_key(key) and not @has_street(key) {
+          @editions.entries().size
+        } else {
+          earlier.plans_at_withdrawal(loose)
+        }
     }
 }
 
@@ -250,6 +322,8 @@ pub fn Official.add_houses(edit self, id: Str, addition: Addition, joins: [(Int,
   spec added_key = street_key(addition.street)
   spec added_house = (old self).house_for(id, addition)
   claim identical(@editions, old @editions) and identical(@streets, old @streets)
+  claim identical(@withdrawn_houses, old @withdrawn_houses)
+    and identical(@withdrawn_streets, old @withdrawn_streets)
   claim every other: Text {
     (@added_streets.row(other) is not none)
       == (other == added_key or (old self).added_streets.row(other) is not none)
@@ -278,9 +352,25 @@ pub fn Official.withdraw_houses(
   addition: Addition,
   leaves: [(Int, HouseNumber)],
 ) {
+  require @added_streets.has(street_key(addition.street))
+  proved require every (_, number) in leaves { addition.numbers.has(number) }
+  spec left_key = street_key(addition.street)
+  claim if (old self).is_valid() {
+    @is_valid() and @only_loses(old self, left_key, addition.numbers)
+  }
+
+  claim every at: Int, other: Text, number: HouseNumber {
+    @houses.row((at, other, number))
+      == if other == left_key and leaves.has((at, number)) {
+        none
+      } else {
+        (old self).houses.row((at, other, number))
+      }
+  }
+
   key = street_key(addition.street)
   for (position, number) in leaves { @houses.remove((position, key, number)) }
-  for number in addition.numbers { @withdrawn_houses.put((loose_key(key), number), id) }
+  @note_withdrawn(id, loose_key(key), addition.numbers)
   @additions.put(id, addition)
   if @has_houses_on(key) {
     oldest = @additions.all_with_key(it => it.street, key).limit(1).values().first()
@@ -292,7 +382,23 @@ pub fn Official.withdraw_houses(
   }
 }
 
+fn Official.note_withdrawn(edit self, id: Str, loose: Str, numbers: [HouseNumber]) {
+  claim identical(self, Official { ..old self, withdrawn_houses: @withdrawn_houses })
+  claim every other: Text, number: HouseNumber {
+    @was_withdrawn(other, number)
+      == ((old self).was_withdrawn(other, number) or (other == loose and numbers.has(number)))
+  }
+
+  for number in numbers { @withdrawn_houses.put((loose, number), id) }
+}
+
 fn Official.has_houses_on(self, key: Str) -> Bool {
+  claim every position: Int, number: HouseNumber {
+    if @editions.row(position) is not none and @houses.row((position, key, number)) is not none {
+      result
+    }
+  }
+
   @editions.all().keys().any(position => @houses.count_under((position, key)) > 0)
 }
 
@@ -398,9 +504,9 @@ pub fn Official.timeline_at(self, key: Str, number: HouseNumber) -> Timeline {
 pub fn Official.home(self, timeline: Timeline, name: Str, key: Str, number: HouseNumber) -> Home {
   spelled = street_key(name)
   is_withdrawn = @withdrawn_houses.has((loose_key(spelled), number))
-  is_rematched = is_withdrawn and key != spelled and timeline.ever_lists(number)
-  excused_plans = if is_rematched { @withdrawn_streets.get(loose_key(spelled)) else 0 } else { 0 }
-  Home { timeline, number, is_withdrawn, excused_plans }
+  if not timeline.ever_lists(number) { return Home { timeline, number, is_withdrawn } }
+  if not is_withdrawn or key == spelled { return Home { timeline, number } }
+  Home { timeline, number, excused_plans: @withdrawn_streets.get(loose_key(spelled)) else 0 }
 }
 
 // The editions that a new plan would replace. This and the next three only need the plans'

@@ -104,13 +104,23 @@ spec fn State.has_true_copies(self, before: State) -> Bool {
   }
 }
 
-// Unless a plan is adopted, the official record changes only by an addition, which changes no plan.
+// Unless a plan is adopted, the official record changes only by an addition or a withdrawal, which
+// changes no plan.
 spec fn State.keeps_official_from_plans(self, before: State) -> Bool {
   identical(@official, before.official)
     or @official.editions.size() > before.official.editions.size()
-    or (@official.additions.size() > before.official.additions.size()
+    or ((@official.additions.size() > before.official.additions.size()
+        or @has_withdrawal_since(before))
       and identical(@plans, before.plans)
       and identical(@streets, before.streets))
+}
+
+spec fn State.has_withdrawal_since(self, before: State) -> Bool {
+  any id: Text {
+    before.official.additions.row(id) is some(was)
+      and was.withdrawal is none
+      and @official.additions.row(id)?.withdrawal is not none
+  }
 }
 
 spec fn State.keeps_released_streets(self, before: State) -> Bool {

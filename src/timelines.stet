@@ -310,7 +310,7 @@ pub fn Timeline.is_school_age(self, grade: Int, year: Int) -> Bool {
 pub data Home {
   timeline: read Timeline,
   number: HouseNumber,
-  is_withdrawn: Bool = false,  // It's spelled like a house that was withdrawn.
+  is_withdrawn: Bool = false,  // No plan lists it, but it's spelled like a withdrawn house.
   excused_plans: Int = 0,  // The promises of this many of the first plans take it to be unlisted.
 }
 

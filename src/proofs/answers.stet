@@ -16,8 +16,8 @@ spec fn is_same_or_new_address(first: Asking, again: Asking) -> Bool {
 }
 
 // The second asks about the same child, who is still at the same school. Since the first, the board
-// may have adopted more plans, and the child has repeated a grade in each of the years `repeats`,
-// and skipped one in each of `skips`.
+// may have adopted more plans, planners may have added and withdrawn houses, and the child has
+// repeated a grade in each of the years `repeats`, and skipped one in each of `skips`.
 pub spec fn is_asked_again(first: Asking, again: Asking, repeats: [Int], skips: [Int]) -> Bool {
   child = first.family.children.get(first.child) else return false
   later = again.family.children.get(again.child) else return false
@@ -71,29 +71,24 @@ pub proof fn what_was_told_still_holds(
     (key, later_key) = (first.key(), again.key())
     earlier = first.official.timeline_at(key, first.family.number)
     later = again.official.timeline_at(later_key, again.family.number)
+    home = first.official.home(earlier, first.family.street, key, first.family.number)
+    later_home = again.official.home(later, again.family.street, later_key, again.family.number)
     spelling_keeps_its_street(first.official, again.official, first.family.street)
-    listed_street_has_addresses(first.official, earlier, key, first.family.number)
-    later_record_has_later_home(
-      first.official,
-      key,
-      Home { timeline: earlier, number: first.family.number },
-      again.official,
-      later_key,
-      Home { timeline: later, number: again.family.number },
-    )
+    known_address_stays_known(first.official, home, key, again.official)
+    later_record_has_later_home(first.official, key, home, again.official, later_key, later_home)
 
     (was, now) = (first.family.children[first.child], again.family.children[again.child])
     prove second.children[again.child].is_right_for(
-      Home { timeline: later, number: again.family.number },
+      later_home,
       now.pupil(again.year()),
       again.year(),
     )
     forecasts_agree(
-      Home { timeline: earlier, number: first.family.number },
+      home,
       was.pupil(first.year()),
       first.year(),
       reply.children[first.child],
-      Home { timeline: later, number: again.family.number },
+      later_home,
       now.pupil(again.year()),
       again.year(),
       second.children[again.child],
@@ -126,40 +121,40 @@ proof fn later_record_has_later_home(
     earlier.is_focused(home.timeline, key, home.number)
   require later.is_timeline(later_home.timeline, later_key)
   require later.is_focused(later_home.timeline, later_key, later_home.number)
-  require (later_key == key and later_home.number == home.number)
+  require (later_key == key
+      and later_home.number == home.number
+      and later_home.excused_plans >= home.excused_plans)
+    or later_home.excused_plans >= earlier.editions.entries().size
+    or not later_home.timeline.ever_lists(later_home.number)
     or is_unlisted(earlier, later_key, later_home.number)
 
   claim promises.is_later_home(home, later_home)
 }
 
-proof fn listed_street_has_addresses(
-  official: Official,
-  timeline: Timeline,
-  key: Text,
-  number: HouseNumber,
-) {
-  require official.is_timeline(timeline, key), official.is_focused(timeline, key, number)
+// If a plan listed the address, one still does, or else it's known to have been withdrawn.
+proof fn known_address_stays_known(earlier: Official, home: Home, key: Text, later: Official) {
+  require later.extends(earlier)
+  require earlier.is_timeline(home.timeline, key),
+    earlier.is_focused(home.timeline, key, home.number)
 
-  claim if any layer in timeline.layers { layer.lists(number) } { has_addresses(official, key) }
+  claim if any layer in home.timeline.layers { layer.lists(home.number) } {
+    earlier.has_street(key)
+      and (later.has_street(key) or later.was_withdrawn(loose_key(key), home.number))
+  }
 }
 
-// A spelling that has found a street can only come to mean another if that one is brand new.
+// A spelling can only come to mean another street if that one is brand new, or if one that's
+// spelled like it has gone.
 proof fn spelling_keeps_its_street(earlier: Official, later: Official, name: Name) {
   require later.extends(earlier)
 
   claim if earlier.find_street(name) returns key
       and later.find_street(name) returns later_key
       and later_key != key
-      and has_addresses(earlier, key) {
-    not has_addresses(earlier, later_key)
-  }
-}
-
-spec fn has_addresses(official: Official, key: Text) -> Bool {
-  any position: Int {
-    official.editions.row(position) is not none
-      and (official.streets.row((position, key)) is not none
-        or any number: HouseNumber { official.joined(position, key, number) is not none })
+      and earlier.has_street(later_key) {
+    key == street_key(name)
+      and not later.has_street(key)
+      and later.plans_at_withdrawal(loose_key(key)) >= earlier.editions.entries().size
   }
 }
 

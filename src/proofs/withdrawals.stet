@@ -1,0 +1,124 @@
+// A withdrawal changes no official answer for any other address, and no school that a plan gives an
+// address that it lists itself. `withdrawals.withdraw` claims `only_loses`, from which these start.
+part of answers
+
+// The houses `numbers` on the street `key` are withdrawn, which takes the record from `before` to
+// `after`.
+pub data Withdrawing { before: Official, after: Official, key: Text, numbers: List<HouseNumber> }
+
+// The parent's spelling and number meant an address that some plan lists, and none of those houses.
+pub spec fn Withdrawing.leaves_out(self, street: Name, number: HouseNumber) -> Bool {
+  meant = @before.find_street(street)
+  @after.only_loses(@before, @key, @numbers)
+    and not is_unlisted(@before, meant, number)
+    and not (meant == @key and @numbers.has(number))
+}
+
+pub proof fn withdrawal_changes_no_other_lookup(
+  change: Withdrawing,
+  address: Address,
+  now: Moment,
+) {
+  require change.leaves_out(address.street, address.number)
+
+  claim schools_or_none(change.after, address, now) == schools_or_none(change.before, address, now)
+
+  withdrawal_changes_no_other_timeline(change, address.street, address.number)
+}
+
+// Nothing calls this. It's ordinary code so that its steps can take each call to have returned.
+pub fn withdrawal_changes_no_other_forecast(
+  change: Withdrawing,
+  family: Family,
+  now: Moment,
+) -> ProofOnly<Bool> {
+  claim if change.leaves_out(family.street, family.number) { result }
+
+  (key, later_key) =
+    (change.before.find_street(family.street), change.after.find_street(family.street))
+  was = change.before.timeline_at(key, family.number)
+  plans = change.after.timeline_at(later_key, family.number)
+  spec is_other = change.leaves_out(family.street, family.number)
+  prove if is_other { later_key == key and identical(plans, was) } by {
+    withdrawal_changes_no_other_timeline(change, family.street, family.number)
+  }
+
+  home = change.before.home(was, family.street, key, family.number)
+  later_home = change.after.home(plans, family.street, later_key, family.number)
+  prove if is_other { identical(later_home, home) }
+
+  before = forecast_or_none(change.before, family, now)
+  after = forecast_or_none(change.after, family, now)
+  prove if is_other { (after is none) == (before is none) }
+  proof_only(identical(after, before))
+}
+
+proof fn withdrawal_changes_no_other_timeline(
+  change: Withdrawing,
+  street: Name,
+  number: HouseNumber,
+) {
+  require change.leaves_out(street, number)
+
+  claim change.after.find_street(street) == change.before.find_street(street)
+  claim change.after.timeline_at(change.after.find_street(street), number)
+    == change.before.timeline_at(change.before.find_street(street), number)
+
+  (key, later_key) = (change.before.find_street(street), change.after.find_street(street))
+  prove change.before.has_street(key) and change.after.has_street(key)
+  prove later_key == key
+
+  if change.before.timeline_at(key, number) returns was
+      and change.after.timeline_at(key, number) returns now {
+    prove every at, layer in was.layers { now.layers[at] == layer }
+  }
+}
+
+// This holds even if the address is one of those houses, under other plans.
+pub proof fn withdrawal_keeps_a_plans_own_schools(
+  change: Withdrawing,
+  key: Text,
+  number: HouseNumber,
+  at: Size,
+  grade: Int,
+  year: Int,
+  school: SchoolId,
+) {
+  require change.before.is_valid(),
+    change.after.only_loses(change.before, change.key, change.numbers)
+
+  claim if change.before.timeline_at(key, number) returns was
+      and change.after.timeline_at(key, number) returns now
+      and is_plan_in_force(was.layers, at, year)
+      and was.layers[at].street is some(street)
+      and street.numbers.has(number) {
+    is_default(now.layers, number, grade, year, school)
+      == is_default(was.layers, number, grade, year, school)
+  }
+
+  if change.before.timeline_at(key, number) returns was
+      and change.after.timeline_at(key, number) returns now
+      and is_plan_in_force(was.layers, at, year)
+      and was.layers[at].street is some(street)
+      and street.numbers.has(number) {
+    prove was.layers[at].added is none
+    prove now.layers[at] == was.layers[at]
+    prove every i: Int { is_plan_in_force(now.layers, i, year) == (i == at) }
+    prove every i: Int { is_plan_in_force(was.layers, i, year) == (i == at) }
+  }
+}
+
+// A parent whose spelling found one of those houses isn't refused for their address, if one of
+// their children holds a promise. `is_answered` has the rest.
+pub proof fn withdrawn_house_stays_known(change: Withdrawing, street: Name, number: HouseNumber) {
+  require change.after.only_loses(change.before, change.key, change.numbers),
+    change.numbers.has(number)
+
+  claim if change.before.find_street(street) returns key
+      and key == change.key
+      and change.after.find_street(street) returns later_key
+      and change.after.timeline_at(later_key, number) returns plans
+      and change.after.home(plans, street, later_key, number) returns home {
+    home.is_withdrawn or any layer in home.timeline.layers { layer.lists(number) }
+  }
+}

@@ -46,7 +46,6 @@ fn joined_through(official: Official, id: Str, addition: Addition) -> List<(Int,
   positions = official.editions.all().keys()
   var joins = List<(Int, HouseNumber)>()
   for done, position in positions {
-    invariant every (_, number) in joins { addition.numbers.has(number) }
     invariant every i in 0..done {
       every number in addition.numbers {
         if official.houses.row((positions[i], key, number))?.addition_id == id {

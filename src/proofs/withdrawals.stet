@@ -104,7 +104,6 @@ pub proof fn withdrawal_keeps_a_plans_own_schools(
     prove was.layers[at].added is none
     prove now.layers[at] == was.layers[at]
     prove every i: Int { is_plan_in_force(now.layers, i, year) == (i == at) }
-    prove every i: Int { is_plan_in_force(was.layers, i, year) == (i == at) }
   }
 }
 

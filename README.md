@@ -4,7 +4,7 @@ An HTTP service that drafts and publishes school attendance areas. Planners writ
 numbers by side, grade and starting year, with rules for current pupils and their siblings. The
 service finds gaps and overlaps, and projects enrollment. Once the board releases a plan, parents
 see each child's school for each coming year, and the reason for any move. Planners can list new
-houses between plans.
+houses between plans, and withdraw an addition that was a mistake.
 
 ## Running it
 
@@ -79,8 +79,8 @@ The older child finishes at Oak. The younger stays there in 2027 as a sibling, a
 - **A parent's spelling** of a street, in a lookup or a forecast, means the street that it matches
   apart from case and the spaces and periods between words. If there's none, it's compared ignoring
   all spaces, periods and apostrophes (' ‘ ’), and gets 404 unless just one street fits. Only the
-  streets of adopted plans and additions count, with those of the previewed plan. Paths, samples and
-  additions don't get this second try.
+  streets of adopted plans and of additions that aren't withdrawn count, with those of the previewed
+  plan. Paths, samples and additions don't get this second try.
 - **A child** is described as they are in `year`, which is the current one by default. Give
   `enrolled` if they're at a school, or a promise that has already started is missed. Its optional
   `repeated` lists the years in which they repeated a grade, and `skipped` those in which they went
@@ -107,8 +107,8 @@ staff $api/additions --json '{"street": "Fern Ct", "numbers": [1, 2],
   rest are in its review's `dropped`. If it starts after the current school year, the plan in force in
   the year before its own counts as one that it would replace, for that plan's own addresses too. So
   cancelling a plan doesn't silently keep what it retired.
-- **An addition can't be edited or deleted. Only a plan can move or retire its houses,** so mending
-  even a mistyped one takes an adoption.
+- **An addition can't be edited or deleted.** A plan can move or retire its houses, and a planner can
+  withdraw it.
 
 A refusal adds nothing. After 400 for a bad form, it's the first of these that applies:
 
@@ -118,6 +118,19 @@ A refusal adds nothing. After 400 for a bad form, it's the first of these that a
 | 409 `similar_street` | The street isn't official, and differs from one that is only in spaces, periods or apostrophes |
 | 409 `already_listed` | The current plan lists or retires one of the addresses, or one has joined it |
 | 409 `not_covered` | A plan that an address would join can't place it. The message has its id |
+
+## Withdrawing an addition
+
+`POST /additions/:id/withdraw` takes no body, and can't be undone. A second one gets 409
+`already_withdrawn`. The addition stays in the list, with `withdrawn_at` and `withdrawn_by`, and still
+counts against the quota.
+
+- **Its houses leave** each plan that they joined through it, even by inheritance, for all of that
+  plan's years. They can be added again. A plan that lists or retires one itself still does.
+- **Its street** stops being official, unless an adopted plan has it, or another addition that isn't
+  withdrawn.
+- **A right to stay outlasts it.** Where no plan lists the house any more, a lookup gets 404. So does a
+  forecast, unless one of the children holds a promise.
 
 NOTES.md has the finer points and the quotas.
 
@@ -141,6 +154,7 @@ is, as in `streets/24%201/2%20Rd`, and one in a sample's name as `%2F`.
 | | `PUT`, `DELETE /plans/:id/streets/:street` | Saves `{numbers, retired?, ranges}`, or deletes it |
 | | `GET /plans/:id/review` | What has to be mended before a release |
 | | `POST /additions` | Adds `{street, numbers, neighbor}`, and gives it an `id`, `added_at` and `added_by` |
+| | `POST /additions/:id/withdraw` | Withdraws one, and gives it `withdrawn_at` and `withdrawn_by` |
 | | `GET /additions` | The additions, newest first |
 | | `GET /samples`; `GET`, `PUT`, `DELETE /samples/:name` | Made-up households |
 | | `GET /samples/:name/projection?plan=&years=` | Pupils by school, year and grade |
@@ -162,6 +176,7 @@ class for the child.
   with 50,000 added houses.
 - Each plan keeps its own record of the houses that have joined it. With a plan for every year to
   2200, adding 500 takes about 0.3 s, and 50,000 on streets with ordinary names take about 250 MB.
+  Withdrawing 500 that have joined all 500 plans takes about 2.5 s, and other changes wait for it.
 - Forecasts and projections read every stay rule that was ever adopted, even copies and those that
   have run out. The largest sample takes about 2 s for each 1,000, and gets 504 after two minutes. At
   400,000, which the quotas allow, a large family's forecast takes 2 s.
@@ -192,10 +207,11 @@ saved. Matching a street's spelling, and which school year it is today, are only
   a grade, it has them at that school in every year until then.
 - *Proved:* suppose an official forecast says, for some year, that an enrolled child may stay at their
   present school. Any later one from that year or after still has them there through that grade,
-  whichever grades they've repeated or skipped, plans have been adopted and houses added since. That's
-  for a child who is still at that school, at the same address or a brand-new one, and whose repeats
-  and skips are reported. It leaves out a first forecast that starts before the year in which one of
-  the official plans was announced.
+  whichever grades they've repeated or skipped, plans have been adopted and houses added or withdrawn
+  since. That's for a child who is still at that school, at the same address or a brand-new one, and
+  whose repeats and skips are reported. It leaves out a first forecast that starts before the year in
+  which one of the official plans was announced. A forecast for a house that has just been withdrawn
+  isn't refused for its address if one of the children holds a promise.
 - *Proved:* an adopted plan keeps the classes of each earlier stay rule's pupils, even before that
   rule starts, and their school's last grade. **That leaves out a pupil who repeats or skips a grade,**
   whose school may close or drop their grade, and years that had no plan when the promise was made
@@ -205,10 +221,10 @@ saved. Matching a street's spelling, and which school year it is today, are only
   year that's recorded for a plan's announcement.
 
 **3. A proposal never changes the official answer**
-- *Proved:* no route changes the official record, except by a board member's adopting a plan or by an
-  addition, which changes no plan. Neither alters the plans and houses that it has. The two official
-  handlers read nothing else that's saved, and reply with just what that record gives for the request
-  and the time.
+- *Proved:* no route changes the official record, except by a board member's adopting a plan, or by an
+  addition or a withdrawal, which changes no plan. None of them alters the plans that it has. The two
+  official handlers read nothing else that's saved, and reply with just what that record gives for the
+  request and the time.
 - *Only tested:* that the two `/official` paths lead to those handlers.
 
 **4. Only the board releases a plan**
@@ -236,7 +252,7 @@ saved. Matching a street's spelling, and which school year it is today, are only
 
 **8. A new street name takes no promise away**
 - *Proved:* what a parent was told still holds, as in 2, when they ask again from any address that no
-  adopted plan had listed, itself or by an addition, when they first asked. That's if the second
+  adopted plan listed, itself or by an addition, when they first asked. That's if the second
   request is answered: a loose spelling gets 404 once two streets fit it, and the parent then needs
   the planners' own.
 
@@ -252,19 +268,33 @@ saved. Matching a street's spelling, and which school year it is today, are only
 - *Proved:* under each official plan that it has joined, a house has exactly one school for each grade
   and year, which teaches that grade. It's that of the plan's range in force for the house, or the
   neighbor's only if there's none. An addition joins each plan that was found to be coming, until one
-  lists or retires the house or has it already, and a house never leaves a plan.
+  lists or retires the house or has it already, and a house never leaves a plan unless its address is
+  recorded as withdrawn.
 - *Only tested:* finding the current and coming plans, which additions are refused and why, and that a
   later plan inherits a house or has it in `dropped`.
 
-**Checked on every save, but not proved:** only staff change a plan or make an addition, an addition
-is never edited or deleted, a change to a street makes a new revision, no outline contradicts itself,
-and the quotas hold.
+**12. A withdrawal harms no other address**
+- *Proved:* after a withdrawal, an official lookup or forecast that found any other listed address gets
+  the same answer as before, however it's spelled. While a plan that lists an address itself is in
+  force, that address has the same default schools as before, even if it's one of the withdrawn
+  houses. No plan keeps a house that's marked as the addition's. A refused withdrawal changes nothing.
+- *Only tested:* that a house that was added twice keeps the other addition's plans, finding the houses
+  that an older version saved with no mark, and just when a street stops being official.
+
+**13. The list shows who added and who withdrew**
+- *Checked on every save:* an addition is never deleted, and never changes except to be withdrawn once.
+- *Only tested:* that the names are those of the planners who asked, and that the list shows them.
+
+**Checked on every save, but not proved:** only staff change a plan, or make or withdraw an addition,
+a marked house leaves a plan only if its own addition is withdrawn, a change to a street makes a new
+revision, no outline contradicts itself, and the quotas hold.
 
 **Also only tested:** which school a child with no promise is given, including by a sibling rule or
 before their address is listed, projections, that a preview lays the right plan over the official
-ones, and that an adoption or an addition survives a crash whole or not at all. Reviews, lookups and
-forecasts are compared with plain models on generated districts, where schools close or change their
-grades, addresses are added and retired, and families repeat or skip grades and ask again each year.
-test/largest.py runs the largest plans that the quotas allow, with the most streets.
-test/most_houses.py adds the most houses. The scripts in slow/ run both with other shapes, such as the
-longest streets. The gate doesn't run those.
+ones, and that an adoption, an addition or a withdrawal survives a crash whole or not at all. Reviews,
+lookups and forecasts are compared with plain models on generated districts, where schools close or
+change their grades, addresses are added, withdrawn and retired, and families repeat or skip grades
+and ask again each year. test/largest.py runs the largest plans that the quotas allow, with the most
+streets. test/most_houses.py adds and withdraws the most houses. The scripts in slow/ run both with
+other shapes, such as the longest streets. The gate doesn't run those. test/most_plans.py withdraws an
+addition from the most plans.

@@ -56,21 +56,23 @@ test "a house that was added, retired and added again leaves just the plans of o
   expect official.plans_with_5().is_empty() and official.added_streets.size() == 0
 }
 
-// In one year, the board adopts plans that start after these delays, and that may retire the house.
-data Turn { plans: [(Delay, Bool); 2], withdraws: Delay? }
+// The board adopts plans that start after these delays, and that may retire the house. A planner
+// then tries to add it.
+data Turn { is_same_year: Bool, plans: [(Delay, Bool); 2], withdraws: Delay? }
 type Turns = List<Turn> where it.size <= 12
 
 test "houses without their additions' ids leave the same plans as those with them" (turns: Turns) {
   var official = Official()
   official.adopt_in(2026, 2026, street_to("oak"))
+  var year = 2026
   for at, turn in turns {
-    year = 2026 + at
+    if not turn.is_same_year { year += 1 }
     for (delay, retires) in turn.plans {
       retired: List<HouseNumber> = if retires { [5] } else { [] }
       official.adopt_in(year, Year(year + delay), Street { ..street_to("oak"), retired })
     }
 
-    official.add_5_in(year, "{year}") catch refusal { expect refusal is :already_listed }
+    official.add_5_in(year, at.zero_pad(2)) catch refusal { expect refusal is :already_listed }
     standing = official.additions.all_with_key(it => it.street, "main st").keys()
     withdrawal = Withdrawal { at: september(year), by: "pam" }
     for id in standing {

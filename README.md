@@ -192,26 +192,30 @@ saved. Matching a street's spelling, and which school year it is today, are only
 
 **1. One default school**
 - *Proved:* in a released plan, each address has exactly one range in force for each of the plan's
-  grades and years, to a school that teaches that grade. Adopting a plan adds a true copy of it to the
-  official record. The official lookup answers just for the addresses that the plan in force lists or
-  that have joined it, and gives each of its grades once, with that range's school, or for an added
-  house as in 11. A parent's lookup under a proposal has every grade too, if it answers. A forecast's
-  `default_school` is that same school, and the forecast gives the child a school in every coming year
-  for which their address has one. It says `area` just when that's the default school. A street is
-  said to have gaps or overlaps only if it does. No plan is adopted that leaves out an official grade
-  without retiring it.
+  grades and years, to a school that teaches that grade. A street is said to have gaps or overlaps
+  only if it does. Adopting a plan adds a true copy of it to the official record.
+- *Proved:* the official lookup answers just for the addresses that the plan in force lists or that
+  have joined it. It gives each of the plan's grades once, with that range's school, or for an added
+  house as in 11. A parent's lookup under a proposal has every grade too, if it answers.
+- *Proved:* a forecast's `default_school` is that same school, and it says `area` just when the child
+  is there. The child has a school in every coming year for which their address has one.
+- *Proved:* an adopted plan keeps or retires each grade that was official for its years. **It can
+  leave out a grade that's taught today,** if it cancels the plan that retired that grade and starts
+  in the same year.
 - *Only tested:* the details of a review, and that an address can't be dropped unless it's retired.
 
 **2. A promise is kept**
 - *Proved:* a forecast shows each promise that a child holds. Once it says that they may stay through
   a grade, it has them at that school in every year until then.
-- *Proved:* suppose an official forecast says, for some year, that an enrolled child may stay at their
-  present school. Any later one from that year or after still has them there through that grade,
-  whichever grades they've repeated or skipped, plans have been adopted and houses added or withdrawn
-  since. That's for a child who is still at that school, at the same address or a brand-new one, and
-  whose repeats and skips are reported. It leaves out a first forecast that starts before the year in
-  which one of the official plans was announced. A forecast for a house that has just been withdrawn
-  isn't refused for its address if one of the children holds a promise.
+- *Proved:* if an official forecast says that an enrolled child may stay at their present school,
+  asking again from that year or a later one still has them there through that grade. No new plan,
+  addition or withdrawal changes that, nor does a repeat or skip that the parent reports. The child
+  has to be still at that school, and **at the same address, spelled the same way,** or at a brand-new
+  one. The proof leaves out a first forecast that starts before the year in which one of the official
+  plans was announced.
+- *Proved:* withdrawing a house doesn't get its forecast refused, if one of the children holds a
+  promise. But asking again isn't always answered: a parent's spelling gets 404 once two streets fit
+  it, and they then have to spell the street as the planners do.
 - *Proved:* an adopted plan keeps the classes of each earlier stay rule's pupils, even before that
   rule starts, and their school's last grade. **That leaves out a pupil who repeats or skips a grade,**
   whose school may close or drop their grade, and years that had no plan when the promise was made
@@ -234,15 +238,17 @@ saved. Matching a street's spelling, and which school year it is today, are only
 
 **5. Drafts are hidden**
 - *Proved:* adding, editing or deleting a draft changes no public reply or refusal about one plan, one
-  street, an address's schools or a forecast. The two lists show the public only released plans and
-  their streets. No route is open to parents but those in the table above.
+  street, an address's schools or a forecast. The lists of plans and streets show the public only
+  what's released. No route is open to parents but those in the table above.
 - *Only tested:* that the lists' pages and refusals don't hint at a draft, and that each handler
   passes on who is really asking. That test finds the routes itself, so it covers new ones. Nothing
   checks how long a reply takes.
 
 **6. A move has a reason**
 - *Proved:* a year of a forecast has a `move` just where the child leaves the school that was shown
-  before it, for another or for none, and it names the school that they left.
+  before it, for another or for none, and it names the school that they left. **That's only for the
+  years that are shown.** If a plan retires the child's grade, that year can be left out, with no move
+  (bug 4 in REVIEWS.md).
 - *Only tested:* which reason it gives.
 
 **7. No plan is cancelled unnamed**
@@ -252,9 +258,7 @@ saved. Matching a street's spelling, and which school year it is today, are only
 
 **8. A new street name takes no promise away**
 - *Proved:* what a parent was told still holds, as in 2, when they ask again from any address that no
-  adopted plan listed, itself or by an addition, when they first asked. That's if the second
-  request is answered: a loose spelling gets 404 once two streets fit it, and the parent then needs
-  the planners' own.
+  adopted plan listed, itself or by an addition, when they first asked.
 
 **9. The order of children changes nothing**
 - *Only tested:* this, on generated families, and which sibling a child joins.
@@ -267,27 +271,30 @@ saved. Matching a street's spelling, and which school year it is today, are only
 **11. An added house has one school**
 - *Proved:* under each official plan that it has joined, a house has exactly one school for each grade
   and year, which teaches that grade. It's that of the plan's range in force for the house, or the
-  neighbor's only if there's none. An addition joins each plan that was found to be coming, until one
-  lists or retires the house or has it already, and a house never leaves a plan unless its address is
-  recorded as withdrawn.
-- *Only tested:* finding the current and coming plans, which additions are refused and why, and that a
-  later plan inherits a house or has it in `dropped`.
+  neighbor's only if there's none. A house never leaves a plan unless its address is recorded as
+  withdrawn.
+- *Only tested:* which plans a house joins, that its neighbor is the one that the planner named, which
+  additions are refused and why, and that a later plan inherits a house or has it in `dropped`.
 
 **12. A withdrawal harms no other address**
 - *Proved:* after a withdrawal, an official lookup or forecast that found any other listed address gets
-  the same answer as before, however it's spelled. While a plan that lists an address itself is in
-  force, that address has the same default schools as before, even if it's one of the withdrawn
-  houses. No plan keeps a house that's marked as the addition's. A refused withdrawal changes nothing.
-- *Only tested:* that a house that was added twice keeps the other addition's plans, finding the houses
-  that an older version saved with no mark, and just when a street stops being official.
+  the same answer as before, however it's spelled. If a plan lists one of the withdrawn houses itself,
+  its default schools under that plan don't change. A refused withdrawal changes nothing.
+- **Other forecasts aren't covered, and can show a right to stay that the child never had.** That
+  happens at a withdrawn house, even if a plan lists it itself, and at the same number on a street
+  that's spelled alike (bugs 1 to 3 in REVIEWS.md).
+- *Proved:* no plan keeps a house that was saved with the withdrawn addition's id.
+- *Only tested:* that a house is saved with the right id, finding those that an older version saved
+  with none, that a house that was added twice keeps the other addition's plans, which withdrawals are
+  refused, and just when a street stops being official.
 
 **13. The list shows who added and who withdrew**
 - *Checked on every save:* an addition is never deleted, and never changes except to be withdrawn once.
 - *Only tested:* that the names are those of the planners who asked, and that the list shows them.
 
 **Checked on every save, but not proved:** only staff change a plan, or make or withdraw an addition,
-a marked house leaves a plan only if its own addition is withdrawn, a change to a street makes a new
-revision, no outline contradicts itself, and the quotas hold.
+a house that was saved with its addition's id leaves a plan only if that addition is withdrawn, a change
+to a street makes a new revision, no outline contradicts itself, and the quotas hold.
 
 **Also only tested:** which school a child with no promise is given, including by a sibling rule or
 before their address is listed, projections, that a preview lays the right plan over the official

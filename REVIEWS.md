@@ -69,3 +69,62 @@ I saw each of these too. The first six are gaps that README.md or NOTES.md names
   200 ranges with the longest explanations, 100,000 children at added houses took 3 s for 16 years
   under one plan and 51 s under 21, and got 504 under 60. At the street's own addresses they took 1 to
   3 s. On an ordinary street, 21 plans took 4 s, so I don't count it as a bug. README.md says 5 to 8 s.
+
+## 2027-01-08, a second review, at 4ade8eb
+
+The code is the same, so bugs 1 to 4 stand. I ran the built server where the first review didn't, and
+moved its clock to change the school year. These showed no fault:
+- 224 random districts, through about 900 changes of year and some restarts, with stay and sibling
+  rules, closed schools, repeats, skips, additions and withdrawals. Lookups, 29,000 forecasts, previews,
+  `dropped` and cancellations matched a model, which I wrote after reading the code. Projections added
+  up to the forecasts. The year turned at midnight on 1 July, with no restart.
+- Two admins removing each other at once, sessions after a logout, a new password and a kill, misspelled
+  fields, and odd names for staff and samples.
+- Samples up to 33 MB, the largest plan with the longest ids and names, and public pages behind 490 drafts.
+
+Below, grades are 0 to 5 unless given, plans list 1 to 4 Main St, and each family is at number 1.
+
+### Bugs, worst first
+
+**5. A parent is given a false reason for a move.**
+- *Input:* adopt a plan from 2026 that sends Main St to oak, and then to elm: grades 4 and 5 from 2027,
+  and grades 0 to 3 from 2028. Ask for a child who is in grade 2 in 2026, and at oak since 2024.
+- *Right:* the move to elm in 2028 is `boundary_changed`, as it is for a sibling a year younger. A phased
+  redraw moves them both, and the lookup for 2028 has elm for every grade (rule 6).
+- *Seen:* `grade_goes_elsewhere`, with "At your address, this grade goes to a different school from the
+  one below it." So does a child leaving grade 4 at oak, where grade 5 went to ash, when a new plan sends
+  every grade to elm. The schools are right.
+
+**6. A pupil who is only arriving at a school brings a sibling in at once.**
+- *Input:* adopt a plan from 2026 that sends Main St to oak, and then to elm: grade 0 from 2027, and all
+  grades from 2028. Oak has a stay rule for grades 3 to 5 from 2028, and a sibling rule for all grades
+  from 2027. Ask with `year` 2027 for a child in grade 3 who is at oak since 2027, and one in grade 0 who
+  isn't enrolled.
+- *Right:* the younger is at elm. NOTES.md says that a sibling can join an arriving pupil "only from the
+  next year", and that's the answer if the older child's `enrolled` is left out.
+- *Seen:* the younger is at oak as a `sibling` from 2027 to 2029. A projection of ten such families has 20
+  at oak and none at elm, and not 10 at each.
+
+### For the owner to decide
+I saw each of these too. All but the last follow from rules or gaps that README.md or NOTES.md names.
+*Plan O* is from 2026, and sends Main St to oak.
+- **A promise that was shown in the summer can be lost by repeating a grade.** Under O, on 15 July 2027,
+  adopt a move to elm from 2028, with a stay rule for oak's grades 4 and 5. Asked with `year` 2026, a child
+  in grade 2 at oak since 2024 may stay through grade 5. Asked in 2027, in grade 2 again with `repeated`
+  2027, they have no promise, and move in 2028. That's the forecast that rule 2's proof leaves out.
+- **In July, a moved child can be shown another year at their old school.** Main St goes from oak to elm
+  in 2027. On 15 July 2027, before term, a parent who gives oak as `enrolled` sees oak for 2027, as
+  `outside_area` with no warning, and the move in 2028. In January they saw the move in 2027.
+- **Two promises can block every plan for years.** Adopt O with a stay rule for oak's grades 4 and 5 from
+  2027. Adopt a plan from 2029 in which oak ends with grade 4, with a rule for grades 3 and 4 from 2029.
+  No plan from 2026 to 2028 can now be released: one promise needs oak to end with grade 5, and the other
+  with 4. Even without the first rule, a plain copy of O from 2027 is refused.
+- **A proposal loses a house if its adoption slips past 1 July.** Add 1 Fern Ct to O, and adopt a plan from
+  2027 that retires it. A proposal from 2027 that cancels that plan shows the house a school. On 2 July
+  2027 its review is clean and it's adopted at the same revision, but the house gets 404.
+- **A later plan ends siblings' places with a clean review,** if it just leaves the sibling rule out. A
+  child who had oak until 2030 then moves in 2028.
+- **A first plan can't tell parents that it closes their school.** If it starts in 2027 and leaves oak out,
+  a child at oak gets 400 `unknown_school`. Without `enrolled`, they get no move or reason.
+- **An adopted plan's review shows false faults.** One that's still to start isn't ready, and lists its own
+  id in `unnamed_cancellations`.

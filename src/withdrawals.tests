@@ -224,6 +224,91 @@ test "a spelling that comes to match another street keeps the promises made unti
   })
 }
 
+// The forecast for a child who is in grade 1 in 2026 and at Oak, as each year's school and basis. A
+// plus is a promise.
+fn told_of_first_grader(street: Name, number: HouseNumber, source: Str = "/official") -> Text {
+  family = Family { street, number, children: [enrolled(1, "oak", 2025)] }
+  reply = anonymous().post("{source}/forecast", json.encode(family))
+  if reply.status() != 200 { return refusal(reply) }
+  json.decode<Forecasts>(reply.body).children[0].years
+    .map(it => {
+      promise = if it.may_stay_through_grade is none { "" } else { "+" }
+      basis = if it.basis is some(why) and why is not :area { "[{why}]" } else { "" }
+      "{it.school else "none"}{promise}{basis}"
+    })
+    .join(" ")
+}
+
+const moves_to_ash = "oak[outside_area] ash ash ash ash"
+
+fn stays_at_oak() -> Text { List.filled(5, "oak+[right_to_stay]").join(" ") }
+
+fn ash_with_5() -> Street { Street { ..street_to("ash"), numbers: [1, 2, 3, 4, 5] } }
+
+test "a withdrawal makes no promise at an address that a plan lists itself" {
+  with_server(() => {
+    bea = hire("bea", "board")
+    _ = make_official(bea, elementary_outline(2026), street_to("ash"))
+    added = add_houses(bea, "Main St", [5, 6], neighbor: 1)
+    _ = make_official(bea, promising_outline(2026), street_to("ash"))
+    _ = make_official(bea, elementary_outline(2026), ash_with_5())
+    id = draft(bea, elementary_outline(2026), ash_with_5())
+    expect decide(bea, "propose", id).status() == 200
+    home = Household {
+      street: "Main St",
+      number: 5,
+      children: [enrolled(1, "oak", 2025)],
+      count: 10,
+    }
+
+    _ = bea.put("/samples/ten", json.encode(Sample { year: 2026, households: [home] }))
+    expect told_of_first_grader("Main St", 5) == moves_to_ash
+
+    expect take_back(bea, added).status() == 200
+    for _ in 0..2 {
+      for source in ["/official", "/plans/{id}"] {
+        expect told_of_first_grader("Main St", 5, source) == moves_to_ash
+        expect told_of_first_grader("Main St", 6, source) == stays_at_oak()
+      }
+
+      for query in ["", "?plan={id}"] {
+        projected = bea.get("/samples/ten/projection{query}")
+        expect projected.text_at("years.1.schools.0.school") == "ash"
+        expect projected.int_at("years.1.schools.0.pupils") == 10
+      }
+
+      kill()
+      start([])
+    }
+  })
+}
+
+test "a withdrawal ends no promise at an address that a plan lists itself" {
+  with_server(() => {
+    bea = hire("bea", "board")
+    _ = adopt_first_plan(bea)
+    added = add_houses(bea, "Main St", [5], neighbor: 1)
+    _ = make_official(bea, promising_outline(2026), street_to("oak"))
+    _ = make_official(bea, elementary_outline(2026), ash_with_5())
+    expect told_of_first_grader("Main St", 5) == stays_at_oak()
+    expect take_back(bea, added).status() == 200
+    expect told_of_first_grader("Main St", 5) == stays_at_oak()
+  })
+}
+
+test "a plan that lists a house after its withdrawal ends no promise there" {
+  with_server(() => {
+    bea = hire("bea", "board")
+    _ = make_official(bea, elementary_outline(2026), street_to("ash"))
+    added = add_houses(bea, "Main St", [5], neighbor: 1)
+    _ = make_official(bea, promising_outline(2026), street_to("ash"))
+    expect take_back(bea, added).status() == 200
+    expect told_of_first_grader("Main St", 5) == stays_at_oak()
+    _ = make_official(bea, elementary_outline(2026), ash_with_5())
+    expect told_of_first_grader("Main St", 5) == stays_at_oak()
+  })
+}
+
 test "a plan that's adopted during a withdrawal doesn't keep the house" {
   with_server(() => {
     bea = hire("bea", "board")

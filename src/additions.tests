@@ -145,13 +145,16 @@ fn Town.withdraw(edit self, addition: Size) {
   } else {
     expect refused is none
     @withdrawn.push(addition)
-    forget(edit @plans, addition)
-    for edit plans in @at_adoption { forget(edit plans, addition) }
+    listed = spots.filter(spot => @plans.any(plan => plan.lists(spot)))
+    forget(edit @plans, addition, except: [])
+    for edit plans in @at_adoption { forget(edit plans, addition, except: listed) }
   }
 }
 
-fn forget(edit plans: [Model], addition: Size) {
-  for edit plan in plans { plan.joined.retain((_, house) => house.addition != addition) }
+fn forget(edit plans: [Model], addition: Size, except: [Spot]) {
+  for edit plan in plans {
+    plan.joined.retain((spot, house) => house.addition != addition or except.has(spot))
+  }
 }
 
 // What a plan says about Fern Ct. It has the last few of Main St's ranges, for the numbers up to

@@ -1,10 +1,10 @@
 # Notes
 
 ## Open questions
-- **Should a withdrawal end a promise that was made at the house?** Rule 2 says that nothing does, so
-  it doesn't. A forecast there gets 404 like a lookup, unless one of the children holds a right to
-  stay. And if the withdrawn spelling now matches another street, that street's schools don't count
-  against the promises of the plans that were adopted until then.
+- **Should a child still be taken to stay put, between a withdrawal and a coming plan that lists their
+  address?** They are, as at any address that's yet to be listed. Rule 14 holds for each year that a
+  parent asks about. But if a stay rule starts before that plan would move them, the forecast shows its
+  promise from then on, where the withdrawn house would have sent them elsewhere first.
 - **Should a grade come back too, if the plan that retired it is cancelled?** The plan of the year
   before a draft counts for its houses and `dropped`, but not for `dropped_grades`. So a draft that
   cancels the retiring plan, and starts in the same year, can leave the grade out without a word.
@@ -26,6 +26,8 @@
 12. A withdrawal never changes the schools of any other address, or those that a plan gives an address
     that it lists itself.
 13. The list always shows who made each addition, and who withdrew it.
+14. If an adopted plan lists my address itself, and I spell it as the plan does, a withdrawal never
+    changes my child's right to stay.
 
 ## Other rules
 - A school year starts on 1 July, in UTC.
@@ -38,8 +40,13 @@
   inherit it twice, the newer plan's neighbor counts.
 - If an address was added twice, withdrawing one addition leaves it in the plans that it joined through
   the other.
-- A withdrawn house counts against no promise, even if it was added before the promising plan, and
-  even once it's added again.
+- A withdrawal doesn't end a promise. If the withdrawn spelling now matches another street, that
+  street's schools don't count against the promises of the plans that were adopted until then.
+- If any adopted plan, even a past or cancelled one, lists a house's address itself when the house is
+  withdrawn, it still counts against the promises of the plans that were adopted while it stood.
+- Any other withdrawn house counts against no promise, even if it was added before the promising plan,
+  and even once it's added again or a plan lists it. Nor does one whose withdrawal was saved before
+  such houses were remembered.
 - `dropped` spells a street that only additions name as the oldest of them that isn't withdrawn does.
 - An address that joins a draft isn't in `dropped`, even if another of the replaced plans lists it.
 - Where a draft's own ranges overlap on an added house, it has no school, and not its neighbor's.

@@ -26,5 +26,16 @@ pub data House {
   addition_id: Text? = none,  // It's none if the house was added before this was recorded.
 }
 
+// A house that was withdrawn from the editions at `positions`, at an address that some plan lists
+// itself. It still counts against the promises of the plans that were adopted while it stood.
+pub data FormerHouse {
+  house: House,
+  positions: Set<Int>,
+  plans_until: Int,  // How many plans had been adopted when it was withdrawn.
+}
+
 // A house under one plan. `neighbor_street` is none if the plan doesn't have that street.
 pub data Added { number: HouseNumber, house: House, neighbor_street: Street? }
+
+// A `FormerHouse` under one of the plans that it left.
+pub data Former { added: Added, plans_until: Int }

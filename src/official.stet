@@ -3,7 +3,7 @@
 import server/store
 import ./cancellations
 import ./coverage { is_covered }
-import ./houses { Added, Addition, House }
+import ./houses { Added, Addition, Former, FormerHouse, House }
 import ./outlines { Outline }
 import ./promises { BrokenPromise }
 import ./streets { loose_key, meant_key, Street, street_key }
@@ -68,7 +68,9 @@ pub type Official {
   // by the edition that they've joined, `street_key` and number
   pub readonly houses: store.Table<(Int, Text, HouseNumber), House> = store.Table(),
   pub readonly added_count: Int = 0,  // The addresses in all of the additions, even withdrawn ones.
-  // The latest addition with which a house was withdrawn, by `loose_key` and number.
+  // by `street_key` and number
+  pub readonly former_houses: store.Table<(Text, HouseNumber), List<FormerHouse>> = store.Table(),
+  // The latest addition with which any other house was withdrawn, by `loose_key` and number.
   pub readonly withdrawn_houses: store.Table<(Text, HouseNumber), Text> = store.Table(),
   // How many plans had been adopted when a street last stopped being official, by `loose_key`.
   pub readonly withdrawn_streets: store.Table<Text, Size> = store.Table(),
@@ -369,8 +371,10 @@ pub fn Official.withdraw_houses(
   }
 
   key = street_key(addition.street)
+  listed = @ever_listed_on(key)
+  @keep_former(key, addition.numbers.filter(number => listed.has(number)), leaves)
+  @note_withdrawn(id, loose_key(key), addition.numbers.filter(number => not listed.has(number)))
   for (position, number) in leaves { @houses.remove((position, key, number)) }
-  @note_withdrawn(id, loose_key(key), addition.numbers)
   @additions.put(id, addition)
   if @has_houses_on(key) {
     oldest = @additions.all_with_key(it => it.street, key).limit(1).values().first()
@@ -380,6 +384,40 @@ pub fn Official.withdraw_houses(
     @added_streets.remove(key)
     if not @streets_like(key).has(key) { @withdrawn_streets.put(loose_key(key), @editions.size()) }
   }
+}
+
+// The numbers that any edition lists itself.
+fn Official.ever_listed_on(self, key: Str) -> Set<HouseNumber> {
+  var listed = Set<HouseNumber>()
+  for position in @editions.all().keys() {
+    if @streets.get((position, key)) is some(street) { listed.extend(street.numbers) }
+  }
+
+  listed
+}
+
+fn Official.keep_former(edit self, key: Str, numbers: [HouseNumber], leaves: [(Int, HouseNumber)]) {
+  for number in numbers {
+    former = @former_houses.get((key, number)) else []
+    @former_houses.put((key, number), former + @leaving(key, number, leaves))
+  }
+}
+
+// A house that has seen no plan adopted counts against no promise, so it's left out.
+fn Official.leaving(
+  self,
+  key: Str,
+  number: HouseNumber,
+  leaves: [(Int, HouseNumber)],
+) -> List<FormerHouse> {
+  var found = Map<House, Set<Int>>()
+  for (position, other) in leaves {
+    if other != number { continue }
+    house = @houses.get((position, key, number)) else continue
+    if house.plans_before < @editions.size() { found.get_or_insert(house, Set()).add(position) }
+  }
+
+  found.map((house, positions) => FormerHouse { house, positions, plans_until: @editions.size() })
 }
 
 fn Official.note_withdrawn(edit self, id: Str, loose: Str, numbers: [HouseNumber]) {
@@ -483,11 +521,25 @@ pub fn Official.focus(self, edit timeline: Timeline, key: Str, number: HouseNumb
     @is_focused(timeline, key, number)
   }
 
-  if not @added_streets.has(key) { return }
+  has_houses = @added_streets.has(key)
+  if not has_houses and @former_houses.count_under(key) == 0 { return }
+  former = @former_houses.get((key, number)) else []
   for at, position in @editions.all().keys() {
-    timeline.layers[at].added =
-      @houses.get((position, key, number)).map(house => @added(position, number, house))
+    house = if has_houses { @houses.get((position, key, number)) } else { none }
+    timeline.layers[at].added = house.map(it => @added(position, number, it))
+    timeline.layers[at].former = @former_under(position, number, former)
   }
+}
+
+fn Official.former_under(
+  self,
+  position: Int,
+  number: HouseNumber,
+  former: [FormerHouse],
+) -> List<Former> {
+  former
+    .filter(it => it.positions.has(position))
+    .map(it => Former { added: @added(position, number, it.house), plans_until: it.plans_until })
 }
 
 pub fn Official.timeline_at(self, key: Str, number: HouseNumber) -> Timeline {

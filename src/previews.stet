@@ -59,8 +59,6 @@ pub fn Preview.timeline(self, state: State, key: Str) -> Timeline {
 // Makes the timeline of the street `key` answer for `number`, even if that's an added house.
 pub fn Preview.focus(self, state: State, edit timeline: Timeline, key: Str, number: HouseNumber) {
   edition = @edition else return state.official.focus(edit timeline, key, number)
-  if not state.official.added_streets.has(key) { return }
-
   var plan = timeline.layers.pop() else panic("a preview's plan is its last layer")
   state.official.focus(edit timeline, key, number)
   plan.added = none

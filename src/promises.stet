@@ -8,7 +8,8 @@ import ./outlines { Outline, School, StayRule }
 import ./pupils { Enrollment, Pupil }
 import ./terms { Grade, HouseNumber, SchoolId }
 import ./timelines {
-  default_range, Home, in_force, is_default, is_plan_in_force, is_taught_in, Layer, teaches,
+  default_range, Home, in_force, is_default, is_plan_in_force, is_taught_in, Layer, sends_house,
+  teaches,
 }
 
 // Some plan has promised the pupil their present school as of the year `first`, and in the year
@@ -84,7 +85,8 @@ spec fn is_on_course(
 }
 
 // The address goes to another school, or this one doesn't teach the grade. It may be unlisted, and
-// is taken to be if it's excused, or was added after the last of `plans` was adopted.
+// is taken to be if it's excused, or was added after the last of `plans` was adopted. A former
+// house counts as it did before its withdrawal.
 spec fn counts_against(
   plans: [Layer],
   number: HouseNumber,
@@ -97,8 +99,28 @@ spec fn counts_against(
   not is_taught_in(plans, school, grade, year) or any other: SchoolId {
     other != school
       and not is_excused
-      and is_default(plans, number, grade, year, other)
-      and not is_added_since(plans, number, year)
+      and ((is_default(plans, number, grade, year, other)
+          and not is_added_since(plans, number, year))
+        or was_default(plans, number, grade, year, other))
+  }
+}
+
+// A former house stood at the address when the last of `plans` was adopted, and went to `school`.
+spec fn was_default(
+  plans: [Layer],
+  number: HouseNumber,
+  grade: Int,
+  year: Int,
+  school: Str,
+) -> Bool {
+  any at, plan in plans {
+    is_plan_in_force(plans, at, year)
+      and plan.outline.grades.first <= grade <= plan.outline.grades.last
+      and any former in plan.former {
+        former.added.number == number
+          and former.added.house.plans_before < plans.size <= former.plans_until
+          and sends_house(plan.street, former.added, grade, year, school)
+      }
   }
 }
 
@@ -334,10 +356,7 @@ fn would_reach_start(
   layers = home.timeline.layers[..at + 1]
   for year in first..rule.start_year {
     grade = year - kindergarten_year
-    if default_range(layers, home.number, grade, year) is some(range)
-        and range.school != rule.school
-        and at >= home.excused_plans
-        and not (in_force(layers, year) is some(plan) and plan.gained_after(home.number, at)) {
+    if at >= home.excused_plans and went_elsewhere(layers, home.number, grade, year, rule.school) {
       return false
     }
 
@@ -345,6 +364,37 @@ fn would_reach_start(
   }
 
   true
+}
+
+// The address went to another school than `school`, as things stood when the last of `plans` was
+// adopted.
+fn went_elsewhere(
+  plans: [Layer],
+  number: HouseNumber,
+  grade: Int,
+  year: Int,
+  school: SchoolId,
+) -> Bool {
+  claim result == any other: SchoolId {
+    other != school
+      and ((is_default(plans, number, grade, year, other)
+          and not is_added_since(plans, number, year))
+        or was_default(plans, number, grade, year, other))
+  }
+
+  plan = in_force(plans, year) else return false
+  if default_range(plans, number, grade, year) is some(range)
+      and range.school != school
+      and not plan.gained_after(number, plans.size - 1) {
+    return true
+  }
+
+  plan.outline.grades.has(grade) and plan.former.any(former => {
+    former.added.number == number
+      and former.added.house.plans_before < plans.size <= former.plans_until
+      and plan.house_range(former.added, grade, year) is some(range)
+      and range.school != school
+  })
 }
 
 // A promise that a new plan couldn't keep. It binds the district through the year `last_year`.

@@ -1,18 +1,19 @@
 // What a series of plans says about one street, year by year.
 import ./coverage { has_one_school, is_covered, is_taught }
-import ./houses { Added, House }
+import ./houses { Added, Former, House }
 import ./outlines { Outline, School }
 import ./streets { applies, is_in_force, Range, sends_to, Street }
 import ./terms { Grade, HouseNumber, SchoolId, Year }
 
 // One plan. `street` is none if the plan doesn't have this street. `added` is the house that's
-// being asked about, if that has joined the plan.
+// being asked about, if that has joined the plan, and `former` has those that once stood there.
 pub data Layer {
   plan_id: Text,
   outline: Frozen<Outline>,
   announced_in: Int,
   street: Street?,
   added: Added? = none,
+  former: List<Former> = [],
 }
 
 pub fn Layer.lists(self, number: HouseNumber) -> Bool {
@@ -66,18 +67,36 @@ pub fn Layer.takes_in(self, added: Added) -> Bool {
 // the one for its neighbor does.
 pub spec fn Layer.sends(self, number: HouseNumber, grade: Int, year: Int, school: Str) -> Bool {
   opaque
-  if @added is some(added)
-      and added.number == number
-      and not (@street is some(own)
-        and any range in own.ranges { applies(range, number, grade, year) }) {
-    added.neighbor_street is some(street)
-      and street.numbers.has(added.house.neighbor)
-      and sends_to(street.ranges, added.house.neighbor, grade, year, school)
+  if @added is some(added) and added.number == number {
+    sends_house(@street, added, grade, year, school)
   } else {
     @street is some(street)
-      and (street.numbers.has(number) or @added?.number == number)
+      and street.numbers.has(number)
       and sends_to(street.ranges, number, grade, year, school)
   }
+}
+
+pub spec fn sends_house(street: Street?, added: Added, grade: Int, year: Int, school: Str) -> Bool {
+  if street is some(own) and any range in own.ranges { applies(range, added.number, grade, year) } {
+    sends_to(own.ranges, added.number, grade, year, school)
+  } else {
+    added.neighbor_street is some(theirs)
+      and theirs.numbers.has(added.house.neighbor)
+      and sends_to(theirs.ranges, added.house.neighbor, grade, year, school)
+  }
+}
+
+pub fn Layer.house_range(self, added: Added, grade: Int, year: Int) -> read Range? {
+  claim every school: SchoolId {
+    sends_house(@street, added, grade, year, school)
+      == (result is some(range) and range.school == school)
+  }
+
+  if @street is some(own) and own.has_range(added.number, grade, year) {
+    return own.range_for(added.number, grade, year)
+  }
+
+  (try added.neighbor_street).default_range(added.house.neighbor, grade, year)
 }
 
 fn Layer.default_range(self, number: HouseNumber, grade: Int, year: Int) -> read Range? {
@@ -92,16 +111,13 @@ fn Layer.default_range(self, number: HouseNumber, grade: Int, year: Int) -> read
   }
 
   if @added is some(added) and added.number == number {
-    if @street is some(own) and own.has_range(number, grade, year) {
-      return own.range_for(number, grade, year)
-    }
-
-    theirs = try added.neighbor_street
-    prove if is_due {
+    prove if is_due
+        and added.neighbor_street is some(theirs)
+        and theirs.numbers.has(added.house.neighbor) {
       has_one_school(theirs, @outline.value, added.house.neighbor, grade, year)
     }
 
-    return theirs.default_range(added.house.neighbor, grade, year)
+    return @house_range(added, grade, year)
   }
 
   street = try @street

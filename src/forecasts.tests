@@ -1,6 +1,6 @@
 import ./examples {
-  child, enrolled, grades, main_street, odd_side_to_elm, outline_for, outline_with_promise,
-  range_to, timeline_of,
+  child, elementary_outline, enrolled, grades, main_street, odd_side_to_elm, outline_for,
+  outline_with_promise, range_to, street_to, timeline_of,
 }
 import ./outlines { Outline, SiblingRule, StayRule }
 import ./pupils { Child, Enrollment }
@@ -65,6 +65,35 @@ test "a move between two grades' areas isn't called a boundary change" {
   plan = (outline_for(2026), main_street([range_to("elm", grades(5, 5), 2021)]))
   expect story([plan], [child(4)])
     == ["oak elm(grade_goes_elsewhere) hill(finished_school) hill hill"]
+}
+
+// The same as `story`, for one child and under just these plans.
+fn story_under(plans: [(Outline, Street)], one: Child) -> Text {
+  timeline = timeline_of(plans)
+  years = forecast(Home { timeline, number: 1 }, [one.pupil(2026)], 2026)[0].years
+  years.map(year => year.word()).join(" ")
+}
+
+test "a redraw that's phased by grade is a boundary change" {
+  phases = [range_to("elm", grades(4, 5), 2027), range_to("elm", grades(0, 3), 2028)]
+  plan = (elementary_outline(2026), street_to("oak", phases))
+  expect story_under([plan], enrolled(2, "oak", 2024)) == "oak oak elm(boundary_changed) elm"
+}
+
+test "a grade is said to go elsewhere only if it does in the year of the move" {
+  to_ash = range_to("ash", grades(5, 5), 2026)
+  split = (elementary_outline(2026), street_to("oak", [to_ash]))
+  pupil = enrolled(4, "oak", 2022)
+  expect story_under([split], pupil) == "oak ash(grade_goes_elsewhere)"
+  expect story_under([split, (elementary_outline(2027), street_to("elm"))], pupil)
+    == "oak elm(boundary_changed)"
+  expect story_under([split, (elementary_outline(2027), street_to("elm", [to_ash]))], pupil)
+    == "oak ash(grade_goes_elsewhere)"
+
+  // The grade below goes to no school at all.
+  top_only = Street { ..main_street(), ranges: [to_ash] }
+  expect story_under([split, (elementary_outline(2027), top_only)], pupil)
+    == "oak ash(boundary_changed)"
 }
 
 test "a child at another area's school is there this year, and then moves" {

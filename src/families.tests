@@ -88,14 +88,17 @@ fn is_true(
   could_stay = teaches(plans, move.from, later.grade, later.year)
   was_default = default_of(plans, number, later.grade, earlier.year) == move.from
   is_sent_away = could_stay and later.default_school is not none
+  is_split = default_of(plans, number, later.grade - 1, later.year) is some(below)
+    and later.default_school != below
   match move.reason {
     :finished_school =>
       not could_stay and (was else now) is some(taught) and later.grade > taught.last
     :school_closed => now is none
     :grades_changed => now is not none and not could_stay
     :not_listed => could_stay and later.default_school is none
-    :boundary_changed => is_sent_away and earlier.basis == :area and was_default
-    :grade_goes_elsewhere => is_sent_away and earlier.basis == :area and not was_default
+    :boundary_changed => is_sent_away and earlier.basis == :area and (was_default or not is_split)
+    :grade_goes_elsewhere =>
+      is_sent_away and earlier.basis == :area and is_split and not was_default
     :sibling_place_ended => is_sent_away and earlier.basis == :sibling
     :outside_area => is_sent_away and earlier.default_school != move.from
   }

@@ -118,6 +118,32 @@ spec fn explains_move(earlier: SchoolYear, later: SchoolYear) -> Bool {
   later.move?.from == if later.school == earlier.school { none } else { earlier.school }
 }
 
+// What its move's message says of that year's plan is true. The last three reasons are about the
+// child's past instead.
+spec fn has_true_reason(shown: SchoolYear, home: Home) -> Bool {
+  opaque
+  move = shown.move else return true
+  layers = home.timeline.layers
+  move.message == move.reason.sentence and match move.reason {
+    :grade_goes_elsewhere => any school: SchoolId, below: SchoolId {
+      school != below
+        and is_default(layers, home.number, shown.grade, shown.year, school)
+        and is_default(layers, home.number, shown.grade - 1, shown.year, below)
+    }
+    :not_listed => every school: SchoolId {
+      not is_default(layers, home.number, shown.grade, shown.year, school)
+    }
+    :school_closed => if home.timeline.in_force(shown.year) is some(plan) {
+      plan.outline.school(move.from) is none
+    }
+    :grades_changed | :finished_school => if home.timeline.in_force(shown.year) is some(plan)
+        and plan.outline.school(move.from) is some(school) {
+      not (school.grades.first <= shown.grade <= school.grades.last)
+    }
+    :boundary_changed | :sibling_place_ended | :outside_area => true
+  }
+}
+
 // It names the address's default school, and its basis is `area` just if the child is there.
 spec fn has_true_default(shown: SchoolYear, home: Home) -> Bool {
   opaque
@@ -161,7 +187,10 @@ pub spec fn Forecast.is_right_for(self, home: Home, pupil: Pupil, first: Int) ->
     and is_in_order(@years)
     and explains_moves(@years)
     and every shown in @years {
-      @keeps_to(shown) and has_true_default(shown, home) and warns_of_no_class(shown, home)
+      @keeps_to(shown)
+        and has_true_default(shown, home)
+        and warns_of_no_class(shown, home)
+        and has_true_reason(shown, home)
     }
 }
 
@@ -188,6 +217,7 @@ fn write_up(home: Home, families: [List<Pupil>], child: Size, first: Int) -> For
   proved require every pupils in families { child < pupils.size }
   claim is_account_of(result.years, course_of(families, child), home, first)
   claim is_in_order(result.years) and explains_moves(result.years)
+  claim every shown in result.years { has_true_reason(shown, home) }
 
   spec course = course_of(families, child)
   var years = List<SchoolYear>()
@@ -229,6 +259,7 @@ fn describe(home: Home, family: [Pupil], child: Size, year: Int) -> SchoolYear {
 fn move_between(home: Home, earlier: SchoolYear, later: SchoolYear) -> Move? {
   claim (result is not none) == (earlier.school is not none and earlier.school != later.school)
   claim if result is some(move) { earlier.school == move.from }
+  claim has_true_reason(SchoolYear { ..later, move: result }, home)
 
   left = try earlier.school
   if later.school == left { return none }

@@ -98,6 +98,7 @@ proof fn word_is_kept(
 proof fn account_is_right(one: Forecast, course: [Pupil], home: Home, pupil: Pupil, first: Int) {
   require is_course(course, home, pupil, first), is_account_of(one.years, course, home, first)
   require is_in_order(one.years), explains_moves(one.years)
+  require every shown in one.years { has_true_reason(shown, home) }
 
   claim one.is_right_for(home, pupil, first)
 

@@ -79,6 +79,10 @@
   still at the school. A pupil who holds several is told the highest grade.
 - Forecasts and projections assume that a child moves up a grade each year and uses every exception,
   except that nobody leaves their own default school to join a sibling.
+- A child who has to leave their own area's school, which still has their grade, is told
+  `grade_goes_elsewhere` only if the grade below theirs goes to another school than theirs in the year
+  of the move, and their new grade didn't go to the old school the year before. Otherwise it's
+  `boundary_changed`.
 - Until the year in which a plan first lists their address, or lists it again, an enrolled child is
   taken to stay at their school for as long as it has their grade. Before any plan starts, a school's
   last grade is taken from the first plan that has it, and it's taken to teach all the younger ones.

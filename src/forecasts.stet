@@ -280,12 +280,13 @@ fn reason_for_leaving(home: Home, school: SchoolId, basis: Basis, grade: Int, ye
     return if now is none { :school_closed } else { :grades_changed }
   }
 
-  if home.default_school(grade, year) is none { return :not_listed }
+  sent_to = home.default_school(grade, year) else return :not_listed
+  is_split = home.default_school(grade - 1, year) is some(below) and below != sent_to
   match basis {
-    :area => if home.default_school(grade, year - 1) == school {
-      :boundary_changed
-    } else {
+    :area => if is_split and home.default_school(grade, year - 1) != school {
       :grade_goes_elsewhere
+    } else {
+      :boundary_changed
     }
     :sibling => :sibling_place_ended
     :right_to_stay | :outside_area | :not_yet_listed => :outside_area

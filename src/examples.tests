@@ -82,3 +82,12 @@ pub fn street_to(school: SchoolId, changes: [Range] = []) -> Street {
 pub fn street_without_3() -> Street {
   Street { ..street_to("oak"), numbers: [1, 2, 4], retired: [3] }
 }
+
+// From 2027 there's only Oak, and the grades 4 and 5 are retired.
+pub fn without_top_grades() -> (Outline, Street) {
+  oak = School { id: "oak", name: "oak", grades: grades(0, 3), capacity: 300 }
+  (
+    Outline { ..outline_for(2027), grades: oak.grades, retired_grades: [4, 5], schools: [oak] },
+    Street { ..main_street(), ranges: [range_to("oak", oak.grades, 2027)] },
+  )
+}

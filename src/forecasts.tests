@@ -1,6 +1,6 @@
 import ./examples {
   child, elementary_outline, enrolled, grades, main_street, odd_side_to_elm, outline_for,
-  outline_with_promise, range_to, street_to, timeline_of,
+  outline_with_promise, range_to, street_to, timeline_of, without_top_grades,
 }
 import ./outlines { Outline, SiblingRule, StayRule }
 import ./pupils { Child, Enrollment }
@@ -94,6 +94,24 @@ test "a grade is said to go elsewhere only if it does in the year of the move" {
   top_only = Street { ..main_street(), ranges: [to_ash] }
   expect story_under([split, (elementary_outline(2027), top_only)], pupil)
     == "oak ash(boundary_changed)"
+}
+
+test "a child whose grade is retired is told that they lose their school" {
+  var plans: List<(Outline, Street)> = [
+    (elementary_outline(2026), street_to("oak")),
+    without_top_grades(),
+  ]
+
+  pupil = enrolled(3, "oak", 2023)
+  expect story_under(plans, pupil) == "oak -(grades_changed)"
+  expect story_under(plans, enrolled(1, "oak", 2025)) == "oak oak oak"
+
+  timeline = timeline_of(plans)
+  lost = forecast(Home { timeline, number: 1 }, [pupil.pupil(2026)], 2026)[0].years[1]
+  expect lost.year == 2027 and lost.grade == 4 and lost.move?.from == "oak"
+
+  plans.push((elementary_outline(2028), street_to("oak")))
+  expect story_under(plans, pupil) == "oak -(grades_changed) oak"
 }
 
 test "a child at another area's school is there this year, and then moves" {

@@ -6,7 +6,7 @@ import ./placement { Basis }
 import ./promises { is_promised, is_promised_through, promised_through }
 import ./pupils { Pupil }
 import ./terms { Grade, SchoolId }
-import ./timelines { has_default, Home, is_default }
+import ./timelines { has_default, Home, is_default, is_plan_in_force }
 
 pub table Reason       | sentence: Str {
   finished_school      | "Your child has finished that school's last grade."
@@ -167,6 +167,29 @@ spec fn Forecast.misses_no_year(self, home: Home, pupil: Pupil, first: Int) -> B
   }
 }
 
+// It has the year after each one at a school, if that year's plan had the child's next grade or
+// they have a school later on. So by `explains_moves`, they're told if they have to leave.
+spec fn Forecast.hides_no_move(self, home: Home) -> Bool {
+  every shown in @years {
+    if shown.school is not none
+        and (is_plans_grade(home, shown.grade + 1, shown.year)
+          or any later in @years { later.year > shown.year and later.school is not none }) {
+      has_year(@years, shown.year + 1)
+    }
+  }
+}
+
+spec fn is_plans_grade(home: Home, grade: Int, year: Int) -> Bool {
+  opaque
+
+  claim if result { grade <= 12 }
+
+  any at, plan in home.timeline.layers {
+    is_plan_in_force(home.timeline.layers, at, year)
+      and plan.outline.grades.first <= grade <= plan.outline.grades.last
+  }
+}
+
 // Under a plan, a year has a warning just if it shows a school that has no class for the child.
 spec fn warns_of_no_class(shown: SchoolYear, home: Home) -> Bool {
   opaque
@@ -184,6 +207,7 @@ pub spec fn Forecast.is_right_for(self, home: Home, pupil: Pupil, first: Int) ->
   @misses_no_promise(home, pupil, first)
     and @invents_no_promise(home, pupil, first)
     and @misses_no_year(home, pupil, first)
+    and @hides_no_move(home)
     and is_in_order(@years)
     and explains_moves(@years)
     and every shown in @years {

@@ -340,3 +340,42 @@ test "a pupil who holds two promises is told of the longer one" {
   years = forecast(Home { timeline, number: 1 }, [repeater.pupil(2030)], 2030)[0].years
   expect years.map(year => year.may_stay_through_grade) == [6, 6, none, none]
 }
+
+type Low = Int where 0 <= it <= 5
+
+// For each year from 2026, the grades of Oak and of the district, if a plan starts then.
+type Spans = [(Low, Low)?; 6]
+
+test "a year whose plan lacks the grade is shown just if the child loses a school early" (
+  spans: Spans,
+  starts_at: Low,
+) {
+  var plans = List<(Outline, Street)>()
+  for at, span in spans {
+    (a, b) = span else continue
+    var (outline, street) = without_top_grades()
+    taught = grades(min(a, b), max(a, b))
+    outline = Outline { ..outline, first_year: Year(2026 + at), grades: taught, retired_grades: [] }
+    outline.schools[0].grades = taught
+    street.ranges = [range_to("oak", taught, 2020)]
+    plans.push((outline, street))
+  }
+
+  if plans.is_empty() { return }
+  has_grade = List.filled_by(14, at => List.filled_by(20, grade => {
+    plans.last_where(plan => plan.0.first_year <= 2026 + at)?.0.grades.has(grade) == true
+  }))
+
+  timeline = timeline_of(plans)
+  pupil = enrolled(starts_at, "oak", 2020).pupil(2026)
+  years = forecast(Home { timeline, number: 1 }, [pupil], 2026)[0].years
+  at_school = years.filter(shown => shown.school is not none).map(shown => shown.year)
+  for at in 1..=12 - starts_at {
+    (year, grade) = (2026 + at, starts_at + at)
+    if year < plans[0].0.first_year or has_grade[at][grade] or at_school.has(year) { continue }
+    is_told =
+      at_school.has(year - 1) and (has_grade[at - 1][grade] or at_school.any(later => later > year))
+    shown = years.first_where(it => it.year == year)
+    expect (shown is not none) == is_told and (shown?.move?.from == "oak") == is_told
+  }
+}

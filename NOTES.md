@@ -28,6 +28,7 @@
 13. The list always shows who made each addition, and who withdrew it.
 14. If an adopted plan lists my address itself, and I spell it as the plan does, a withdrawal never
     changes my child's right to stay.
+15. If my child has to leave a school before the district's last grade, I'm told, and the reason is true.
 
 ## Other rules
 - A school year starts on 1 July, in UTC.
@@ -79,6 +80,9 @@
   still at the school. A pupil who holds several is told the highest grade.
 - Forecasts and projections assume that a child moves up a grade each year and uses every exception,
   except that nobody leaves their own default school to join a sibling.
+- A forecast leaves out a year in which the child has no school and the plan lacks their grade. But if
+  they leave a school that year, it's shown, with no school and a `move`, so long as the plan in force
+  the year before had that grade or they have a school in a later year. They aren't `unplaced` in it.
 - A child who has to leave their own area's school, which still has their grade, is told
   `grade_goes_elsewhere` only if the grade below theirs goes to another school than theirs in the year
   of the move, and their new grade didn't go to the old school the year before. Otherwise it's

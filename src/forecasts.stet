@@ -29,7 +29,8 @@ const no_class_warning =
 // `explanation` is what the planners wrote about the range that now applies.
 pub data Move is Json { from: SchoolId, reason: Reason, message: Text, explanation: Text? }
 
-// `school` is none in a year for which the address isn't listed, unless the child stays on at one.
+// `school` is none in a year whose plan lacks the address or the child's grade, unless the child
+// stays on at one.
 pub data SchoolYear is Json {
   year: Int,
   grade: Int,
@@ -242,6 +243,7 @@ fn write_up(home: Home, families: [List<Pupil>], child: Size, first: Int) -> For
   claim is_account_of(result.years, course_of(families, child), home, first)
   claim is_in_order(result.years) and explains_moves(result.years)
   claim every shown in result.years { has_true_reason(shown, home) }
+  claim has_every_loss(result.years, course_of(families, child), home, first)
 
   spec course = course_of(families, child)
   var years = List<SchoolYear>()
@@ -251,12 +253,28 @@ fn write_up(home: Home, families: [List<Pupil>], child: Size, first: Int) -> For
     }
 
     var year = describe(home, pupils, child, first + at)
-    if year.school is none and not home.timeline.is_school_age(year.grade, year.year) { continue }
+    is_shown = year.school is not none
+      or home.timeline.is_school_age(year.grade, year.year)
+      or leaves_early(home, families, child, at, year)
+    if not is_shown { continue }
     if years.last() is some(earlier) { year.move = move_between(home, earlier, year) }
     years.push(year)
   }
 
   Forecast { years }
+}
+
+// The child had a school until `lost`, the year at `at`, and hasn't just outgrown the district.
+fn leaves_early(
+  home: Home,
+  families: [List<Pupil>],
+  child: Size,
+  at: Size,
+  lost: SchoolYear,
+) -> Bool {
+  if at == 0 or families[at - 1][child].enrolled is none { return false }
+  (home.timeline.in_force(lost.year - 1) is some(plan) and plan.outline.grades.has(lost.grade))
+    or families[at..].any(pupils => pupils[child].enrolled is not none)
 }
 
 fn describe(home: Home, family: [Pupil], child: Size, year: Int) -> SchoolYear {

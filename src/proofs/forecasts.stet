@@ -53,6 +53,21 @@ spec fn is_account_of(years: [SchoolYear], course: [Pupil], home: Home, first: I
     }
 }
 
+// Nor is the year after one at a school, if the plan had the next grade or a school is still to
+// come.
+spec fn has_every_loss(years: [SchoolYear], course: [Pupil], home: Home, first: Int) -> Bool {
+  every i in 1..course.size {
+    if is_owed(course, home, first, i) { has_year(years, first + i) }
+  }
+}
+
+spec fn is_owed(course: [Pupil], home: Home, first: Int, i: Int) -> Bool {
+  1 <= i < course.size
+    and course[i - 1].enrolled is not none
+    and (is_plans_grade(home, first + i - course[i].kindergarten_year, first + i - 1)
+      or any later in i..course.size { course[later].enrolled is not none })
+}
+
 proof fn stay_is_shown(
   one: Forecast,
   course: [Pupil],
@@ -99,6 +114,7 @@ proof fn account_is_right(one: Forecast, course: [Pupil], home: Home, pupil: Pup
   require is_course(course, home, pupil, first), is_account_of(one.years, course, home, first)
   require is_in_order(one.years), explains_moves(one.years)
   require every shown in one.years { has_true_reason(shown, home) }
+  require has_every_loss(one.years, course, home, first)
 
   claim one.is_right_for(home, pupil, first)
 

@@ -66,6 +66,22 @@ test "a spelling that fits several streets finds none, unless it's one's own" wi
   })
 }
 
+test "any apostrophe finds a street whose name has been corrected" with scenarios {
+  with_server(() => {
+    (bea, parent) = (hire("bea", "board"), anonymous())
+    _ = make_official(bea, elementary_outline(2026), named("OBrien St", "oak"))
+    expect school_at(parent, "/official", "O’Brien St") == "oak"
+
+    id = draft(bea, elementary_outline(2026), named("O'Brien St", "elm"))
+    _ = save_street(bea, id, Street { ..named("OBrien St", "oak"), numbers: [], retired: [1] })
+    typed: List<Name> = ["O’Brien St", "o‘brien st.", "O Brien St"]
+    for (verb, source) in [("propose", "/plans/{id}"), ("adopt", "/official")] {
+      expect decide(bea, verb, id).status() == 200
+      expect typed.map(name => school_at(parent, source, name)) == ["elm", "elm", "not_listed"]
+    }
+  })
+}
+
 test "a path or a sample needs the planners' spelling" with scenarios {
   with_server(() => {
     bea = hire("bea", "board")

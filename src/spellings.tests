@@ -2,14 +2,18 @@
 import error
 import json
 import server/scenarios { anonymous, TestClient }
+import ./additions
 import ./answers { Family, Forecasts, official_forecast, preview_forecast }
-import ./examples { child, elementary_outline, street_to }
-import ./official { Edition }
+import ./examples { child, elementary_outline, enrolled, grades, street_to }
+import ./houses { Addition, Neighbor, Withdrawal }
+import ./official { Edition, Official }
+import ./outlines { Outline, StayRule }
 import ./samples { Household, Sample }
 import ./scenes { decide, draft, hire, make_official, save_street, with_server }
 import ./state { Plan, State, Status }
 import ./streets { Street, street_key }
 import ./terms { HouseNumber, Name, SchoolId }
+import ./withdrawals
 
 fn named(name: Str, school: SchoolId) -> Street {
   Street { ..street_to(school), name, numbers: [1] }
@@ -95,26 +99,32 @@ test "a path or a sample needs the planners' spelling" with scenarios {
 }
 
 // Spellings of the same street share a `number`, which is that street's only address. Those that
-// differ only in what a lookup ignores share their `letters`.
-table Spelling | written: Str    | number: HouseNumber | letters: Str {
-  joined       | "OBrien"        | 1                   | "obrien"
-  lower        | "obrien."       | 1                   | "obrien"
-  spaced       | "O Brien"       | 2                   | "obrien"
-  dotted       | "O.Brien"       | 2                   | "obrien"
-  no_break     | "O.\u{a0}Brien" | 2                   | "obrien"
-  straight     | "O'Brien"       | 3                   | "obrien"
-  opening      | "O‘Brien"       | 4                   | "obrien"
-  closing      | "O’Brien"       | 5                   | "obrien"
-  littered     | "'O ’B.r i‘en"  | 6                   | "obrien"
-  dashed       | "O-Brien"       | 7                   | "o-brien"
-  wide_dash    | "O - Brien"     | 8                   | "o-brien"
-  accented     | "Ó'Brien"       | 9                   | "óbrien"
+// differ only in their kinds of apostrophe share a `shape`, and those that differ only in what a
+// lookup ignores share their `letters`.
+table Spelling | written: Str    | number: HouseNumber | shape: Int | letters: Str {
+  joined       | "OBrien"        | 1                   | 1          | "obrien"
+  lower        | "obrien."       | 1                   | 1          | "obrien"
+  spaced       | "O Brien"       | 2                   | 2          | "obrien"
+  dotted       | "O.Brien"       | 2                   | 2          | "obrien"
+  no_break     | "O.\u{a0}Brien" | 2                   | 2          | "obrien"
+  straight     | "O'Brien"       | 3                   | 3          | "obrien"
+  opening      | "O‘Brien"       | 4                   | 3          | "obrien"
+  closing      | "O’Brien"       | 5                   | 3          | "obrien"
+  littered     | "'O ’B.r i‘en"  | 6                   | 4          | "obrien"
+  dashed       | "O-Brien"       | 7                   | 5          | "o-brien"
+  wide_dash    | "O - Brien"     | 8                   | 6          | "o-brien"
+  accented     | "Ó'Brien"       | 9                   | 7          | "óbrien"
+}
+
+fn only_number(streets: [Spelling]) -> HouseNumber? {
+  numbers = Set.of(streets.map(street => street.number))
+  if numbers.size == 1 { numbers.keys()[0] } else { none }
 }
 
 fn meant_number(typed: Spelling, streets: [Spelling]) -> HouseNumber? {
-  if streets.any(street => street.number == typed.number) { return typed.number }
-  fits = Set.of(streets.filter(street => street.letters == typed.letters).map(it => it.number))
-  if fits.size == 1 { fits.keys()[0] } else { none }
+  only_number(streets.filter(street => street.number == typed.number))
+    else only_number(streets.filter(street => street.shape == typed.shape))
+    else only_number(streets.filter(street => street.letters == typed.letters))
 }
 
 fn is_found(ask: fn() -> Forecasts fails error.Error) -> Bool {
@@ -146,6 +156,63 @@ test "a spelling finds its own street, or else the only one that fits" (plans: O
         if status is :withdrawn { continue }
         expect is_found(() => preview_forecast(state, :staff, "{at}", family, now))
           == (meant_number(typed, adopted + [spelling]) == number)
+      }
+    }
+  }
+}
+
+// The forecast at number 1 for a pupil of Oak who is on course for its promise.
+fn told_at(official: Official, typed: Spelling) -> Forecasts? {
+  pupil = enrolled(1, "oak", 2025)
+  family = Family { street: Name(typed.written), number: 1, year: 2026, children: [pupil] }
+  official_forecast(official, family, Moment.epoch()) catch error.Error { status: 404, .. } {
+    return none
+  }
+}
+
+fn may_stay(official: Official, typed: Spelling) -> Bool? {
+  told_at(official, typed).map(told => told.children[0].years[0].may_stay_through_grade == 5)
+}
+
+// The numbers 1 and 2 are added on the street `mistake`, one at a time, and go to Oak. Then a plan
+// makes its promise, and sends number 1 of the street `right` to Ash.
+fn with_mistake(mistake: Spelling, right: Spelling) -> Official {
+  (outline, now) = (elementary_outline(2026), Moment.epoch())
+  var official = Official()
+  official.adopt(Edition("first", outline, now), [("main st", street_to("oak"))])
+  for number in 1..=2 {
+    additions.add(edit official, "{number}", Addition {
+      street: Name(mistake.written),
+      numbers: [number],
+      neighbor: Neighbor { street: "Main St", number: 1 },
+      added_at: now,
+      added_by: "pat",
+    })
+  }
+
+  rule = StayRule { school: "oak", grades: grades(3, 5), start_year: 2029 }
+  official.adopt(Edition("second", Outline { ..outline, stay_rules: [rule] }, now), [
+    ("main st", street_to("oak")),
+    (street_key(right.written), named(right.written, "ash")),
+  ])
+
+  official
+}
+
+test "as a street is withdrawn, no apostrophe makes a promise and no spelling loses one" {
+  (mistake, right) = (each(Spelling.all), each(Spelling.all))
+  if mistake.number == right.number { return }
+  var official = with_mistake(mistake, right), promised = List<Spelling>()
+  for done, id in each(["1", "2"], ["2", "1"]) {
+    promised += Spelling.all.filter(typed => may_stay(official, typed) == true)
+    _ = withdrawals.withdraw(edit official, id, Withdrawal { at: Moment.epoch(), by: "pam" })
+    expect may_stay(official, mistake) == true and may_stay(official, right) == false
+    expect promised.all(typed => may_stay(official, typed) != false)
+
+    is_only_one = done == 1 or mistake.shape != right.shape
+    for typed in Spelling.all {
+      if is_only_one and typed.shape == right.shape and typed.number != mistake.number {
+        expect told_at(official, typed) == told_at(official, right)
       }
     }
   }

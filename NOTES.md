@@ -1,6 +1,9 @@
 # Notes
 
 ## Open questions
+- **Should only a withdrawn street's own spelling keep its promises?** The ticket changed just the
+  apostrophes. So once "OBrien St" is withdrawn in favor of a plan's "O'Brien St", a looser spelling
+  such as "O Brien St" keeps them too, and can show one that the plan's spelling doesn't.
 - **Should a child still be taken to stay put, between a withdrawal and a coming plan that lists their
   address?** They are, as at any address that's yet to be listed. Rule 14 holds for each year that a
   parent asks about. But if a stay rule starts before that plan would move them, the forecast shows its
@@ -57,6 +60,9 @@
   was ever adopted, even a retired one or a cancelled plan's, or that has an addition that isn't
   withdrawn, whatever number or year they ask about. Those are also the official streets for
   `similar_street`.
+- A spelling that only its kind of apostrophe keeps from matching one street is as good as that street's
+  own, even after a withdrawal that was saved earlier, unless it's a withdrawn street's own spelling. If
+  it would match two, it gets 404 even at a withdrawn house, since no promise to it could be kept.
 - Two ranges overlap even if they name the same school, or no listed address is in both.
 - A proposal is previewed on top of whatever is official now, and is reviewed again when it's
   adopted. Once it's adopted, its lookups give the official answer.

@@ -77,10 +77,11 @@ The older child finishes at Oak. The younger stays there in 2027 as a sibling, a
   that are in neither its `grades` nor its `retired_grades`, official promises that the plan has no
   room for, and `unnamed_cancellations`. Only the first official plan may start in a past year.
 - **A parent's spelling** of a street, in a lookup or a forecast, means the street that it matches
-  apart from case and the spaces and periods between words. If there's none, it's compared ignoring
-  all spaces, periods and apostrophes (' ‘ ’), and gets 404 unless just one street fits. Only the
-  streets of adopted plans and of additions that aren't withdrawn count, with those of the previewed
-  plan. Paths, samples and additions don't get this second try.
+  apart from case and the spaces and periods between words. If there's none, and just one would match
+  were the three apostrophes (' ‘ ’) the same, it means that one, and gets the same answers as its own
+  spelling. Failing that, it's compared ignoring all spaces, periods and apostrophes, and gets 404
+  unless just one street fits. Only the streets of adopted plans and of additions that aren't withdrawn
+  count, with those of the previewed plan. Paths, samples and additions don't get these further tries.
 - **A child** is described as they are in `year`, which is the current one by default. Give
   `enrolled` if they're at a school, or a promise that has already started is missed. Its optional
   `repeated` lists the years in which they repeated a grade, and `skipped` those in which they went
@@ -131,6 +132,11 @@ counts against the quota.
   withdrawn.
 - **A right to stay outlasts it.** Where no plan lists the house any more, a lookup gets 404. So does a
   forecast, unless one of the children holds a promise.
+- **Where an adopted plan lists the address itself,** a withdrawal neither makes a promise nor ends one.
+  Any other withdrawn house counts against no promise, so a child there may gain one.
+- **A withdrawn street's own spelling keeps its promises,** even once it means another street, and even
+  if it differs from that one only in its kind of apostrophe. So does a spelling that only finds that
+  street by the loosest comparison. **Either can show a right to stay that the plan's spelling doesn't.**
 
 NOTES.md has the finer points and the quotas.
 

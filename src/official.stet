@@ -6,7 +6,7 @@ import ./coverage { is_covered }
 import ./houses { Added, Addition, Former, FormerHouse, House }
 import ./outlines { Outline }
 import ./promises { BrokenPromise }
-import ./streets { loose_key, meant_key, Street, street_key }
+import ./streets { is_torn, loose_key, meant_key, straight_key, Street, street_key }
 import ./terms { HouseNumber, Name, school_year, Year }
 import ./timelines { Home, is_placed, Layer, Timeline }
 
@@ -47,11 +47,13 @@ pub NameIndexes is store.Indexes<Text, Name> {
   fn add_keys(edit self, key: Text, _name: Name) { @spelling.add(loose_key(key)) }
 }
 
-pub data AdditionIndexes { street: store.Index<Text> }  // by `street_key`, unless they're withdrawn
+// Both are by `street_key`, and each addition is in one of them.
+pub data AdditionIndexes { street: store.Index<Text>, withdrawn_street: store.Index<Text> }
 
 pub AdditionIndexes is store.Indexes<Text, Addition> {
   fn add_keys(edit self, _id: Text, addition: Addition) {
-    if addition.withdrawal is none { @street.add(street_key(addition.street)) }
+    key = street_key(addition.street)
+    if addition.withdrawal is none { @street.add(key) } else { @withdrawn_street.add(key) }
   }
 }
 
@@ -553,12 +555,27 @@ pub fn Official.timeline_at(self, key: Str, number: HouseNumber) -> Timeline {
 
 // The home of a parent whose spelling `name` has found the street `key`. If it meant a withdrawn
 // house before, the schools of the address that it means now mustn't void what they were promised.
+// But another kind of apostrophe is as good as the street's own, unless a withdrawn street had it.
 pub fn Official.home(self, timeline: Timeline, name: Str, key: Str, number: HouseNumber) -> Home {
   spelled = street_key(name)
-  is_withdrawn = @withdrawn_houses.has((loose_key(spelled), number))
-  if not timeline.ever_lists(number) { return Home { timeline, number, is_withdrawn } }
-  if not is_withdrawn or key == spelled { return Home { timeline, number } }
+  if not @withdrawn_houses.has((loose_key(spelled), number)) { return Home { timeline, number } }
+
+  was_street = @has_withdrawal_on(spelled)
+  if not timeline.ever_lists(number) {
+    // A torn spelling may yet come to mean one of its streets, and lose any promise shown now.
+    is_withdrawn = was_street or not is_torn(spelled, @streets_like(spelled))
+    return Home { timeline, number, is_withdrawn }
+  }
+
+  if key == spelled or (straight_key(key) == straight_key(spelled) and not was_street) {
+    return Home { timeline, number }
+  }
+
   Home { timeline, number, excused_plans: @withdrawn_streets.get(loose_key(spelled)) else 0 }
+}
+
+fn Official.has_withdrawal_on(self, key: Str) -> Bool {
+  not @additions.all_with_key(it => it.withdrawn_street, key).limit(1).keys().is_empty()
 }
 
 // The editions that a new plan would replace. This and the next three only need the plans'

@@ -50,16 +50,43 @@ pub fn loose_key(key: Str) -> Text {
   key.replace(" ", "").replace("'", "").replace("‘", "").replace("’", "")
 }
 
+// A `street_key` with its three kinds of apostrophe made the same.
+pub fn straight_key(key: Str) -> Text { key.replace("‘", "'").replace("’", "'") }
+
+// `street` differs from `key` in its kinds of apostrophe at most, and `other` differs in more.
+pub spec fn is_closer(street: Str, other: Str, key: Str) -> Bool {
+  straight_key(street) == straight_key(key) and straight_key(other) != straight_key(key)
+}
+
 // Chooses the street that a parent means by `key`, from those that share its `loose_key`. Unless
-// there's just one, it's `key` itself, which is either a street's own spelling or finds nothing.
+// one is closer than all the others, it's `key` itself, which is either a street's own spelling or
+// finds nothing.
 pub fn meant_key(key: Str, alike: [Text]) -> Text {
-  claim result == key or (alike.has(result) and every other in alike { other == result })
-  claim every only in alike {
-    if every other in alike { other == only } { result == only }
+  claim result == key
+    or (alike.has(result)
+      and every other in alike { other == result or is_closer(result, other, key) })
+  claim every best in alike {
+    if every other in alike { other == best or is_closer(best, other, key) } { result == best }
   }
 
-  first = alike.first() else return key
-  if alike.all(other => other == first) { first } else { key }
+  if alike.has(key) { return key }
+  sole(twins(key, alike)) else sole(alike) else key
+}
+
+// `key` is no street's own spelling, and several differ from it only in their kinds of apostrophe.
+pub fn is_torn(key: Str, alike: [Text]) -> Bool {
+  closest = twins(key, alike)
+  not alike.has(key) and not closest.is_empty() and sole(closest) is none
+}
+
+fn twins(key: Str, alike: [Text]) -> List<Text> {
+  straight = straight_key(key)
+  alike.filter(other => straight_key(other) == straight)
+}
+
+fn sole(keys: [Text]) -> Text? {
+  first = try keys.first()
+  if keys.all(other => other == first) { first } else { none }
 }
 
 // Returns the range that gives an address its default school. It's none if the address isn't

@@ -1,7 +1,7 @@
 import server/scenarios { day, move_clock }
 import ./examples {
   elementary_outline, grades, main_street, odd_side_to_elm, outline_for, street_to,
-  street_without_3,
+  street_without_3, without_top_grades,
 }
 import ./outlines { Outline }
 import ./scenes { decide, draft, hire, make_official, save_street, signed_in, with_server }
@@ -119,5 +119,29 @@ test "a plan for the current year doesn't answer for last year's addresses" {
 
     move_clock(day * 130)
     expect signed_in("bea").get("/plans/{id}/review").json_at("is_ready") == "true"
+  })
+}
+
+test "a plan that cancels the one that retired a grade has to keep or retire that grade too" {
+  with_server(() => {
+    bea = hire("bea", "board")
+    _ = make_official(bea, elementary_outline(2026), street_to("oak"))
+    (retiring, street) = without_top_grades()
+    cancelling = Outline { ..retiring, cancels: [make_official(bea, retiring, street)] }
+    id = draft(bea, Outline { ..cancelling, retired_grades: [] }, street)
+    found = bea.get("/plans/{id}/review")
+    expect found.json_at("is_ready") == "false" and found.json_at("dropped_grades") == "[4,5]"
+    expect decide(bea, "adopt", id).status() == 409
+
+    expect bea.put("/plans/{id}", json.encode(cancelling)).status() == 200
+    expect bea.get("/plans/{id}/review").json_at("is_ready") == "true"
+
+    later = draft(bea, Outline { ..retiring, first_year: 2028, retired_grades: [] }, street)
+    expect bea.get("/plans/{later}/review").json_at("is_ready") == "true"
+
+    // Once the retiring plan has started, those grades are no longer taught.
+    same_year = draft(bea, Outline { ..retiring, retired_grades: [] }, street)
+    move_clock(day * 130)
+    expect signed_in("bea").get("/plans/{same_year}/review").json_at("is_ready") == "true"
   })
 }

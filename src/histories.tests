@@ -2,7 +2,7 @@
 // told against districts.tests' model.
 import error
 import ./answers { Address, official_schools }
-import ./districts { default_of, District, plan_of, Redraw, takes }
+import ./districts { Delay, default_of, District, plan_of, Redraw, takes }
 import ./outlines { Outline }
 import ./reading { plan_view }
 import ./streets { Street }
@@ -31,6 +31,29 @@ fn expect_no_school_lost(before: [(Outline, Street)], after: [(Outline, Street)]
   }
 }
 
+// Only a plan that comes into force can end a grade, and it has to say so.
+fn expect_no_grade_vanishes(district: District) {
+  for year in district.year + 1..2040 {
+    (was, now) = (plan_of(district.plans, year - 1).0, plan_of(district.plans, year).0)
+    for grade in was.grades.first..=was.grades.last {
+      expect now.grades.has(grade) or now.retired_grades.has(grade)
+    }
+  }
+}
+
+// Generated plans seldom cancel just the one that retires a grade, so these do little else.
+test "a grade that's taught today ends only with a plan that retires it, and isn't cancelled" (
+  drafts: [(Bool, Delay, Bool, Bool); 6],
+) {
+  var district = District()
+  for (is_next_year, delay, has_grade_8, retires_grade_8) in drafts {
+    if is_next_year { district.year += 1 }
+    (outline, street) = district.draft(Redraw { delay, has_grade_8, retires_grade_8 })
+    _ = district.adopt(outline, street)
+    expect_no_grade_vanishes(district)
+  }
+}
+
 test "an address has a school for every grade and year, until it's retired" (
   redraws: List<Redraw>,
 ) {
@@ -44,7 +67,9 @@ test "an address has a school for every grade and year, until it's retired" (
     }
 
     drops_grade = not (redraw.has_grade_8 or redraw.retires_grade_8)
-      and any year in outline.first_year..2040 { plan_of(district.plans, year).0.grades.last == 8 }
+      and any year in district.answers_from(outline)..2040 {
+        plan_of(district.plans, year).0.grades.last == 8
+      }
 
     keeps_schools = district.plans.all(plan => plan.0.schools == outline.schools)
     unnamed =
@@ -52,6 +77,7 @@ test "an address has a school for every grade and year, until it's retired" (
     before = district.plans
     found = district.adopt(outline, street)
     expect_no_school_lost(before, district.plans)
+    expect_no_grade_vanishes(district)
     expect found.dropped.is_empty() == not drops_address
     expect found.dropped_grades.is_empty() == not drops_grade
     expect found.streets.is_empty() == not has_overlap(street)

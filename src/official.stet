@@ -585,7 +585,7 @@ pub fn Official.replaced_from(self, first_year: Year) -> List<Size> {
 }
 
 pub fn Official.grades_dropped_by(self, next: Outline) -> List<Int> {
-  claim result.is_empty() == timelines.keeps_grades(next, @timeline("").layers)
+  claim result.is_empty() == timelines.keeps_grades(next, @timeline("").layers, next.first_year)
 
   timelines.grades_dropped_by(next, @timeline("").layers)
 }

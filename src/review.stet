@@ -36,8 +36,12 @@ const enough_faults = 1_000
 
 pub fn review(state: State, id: Str, plan: Plan, now: Moment) -> Review {
   claim if result.is_ready { state.has_no_faults(id, plan.outline) }
+
+  // A plan that's still to come answers for the grades of the year before its own too.
+  spec first_year = plan.outline.first_year
+  spec since = if first_year > school_year(now) { first_year - 1 } else { Int(first_year) }
   claim if result.is_ready {
-    keeps_grades(plan.outline, state.official.timeline("").layers)
+    keeps_grades(plan.outline, state.official.timeline("").layers, since)
   }
 
   claim if result.is_ready {

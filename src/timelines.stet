@@ -230,10 +230,10 @@ pub proof fn default_keeps_to_ranges(
   }
 }
 
-// In each of its years, `next` has every grade that `plans` had, unless it retires it.
-pub spec fn keeps_grades(next: Outline, plans: [Layer]) -> Bool {
+// `next` has every grade that `plans` have in the year `since` or a later one, unless it retires it.
+pub spec fn keeps_grades(next: Outline, plans: [Layer], since: Int) -> Bool {
   every at: Size, year: Int, grade: Grade {
-    if year >= next.first_year
+    if year >= since
         and is_plan_in_force(plans, at, year)
         and plans[at].outline.grades.first <= grade <= plans[at].outline.grades.last {
       next.grades.first <= grade <= next.grades.last or next.retired_grades.has(grade)
@@ -242,7 +242,7 @@ pub spec fn keeps_grades(next: Outline, plans: [Layer]) -> Bool {
 }
 
 pub fn grades_dropped_by(next: Outline, plans: [Layer]) -> List<Int> {
-  claim result.is_empty() == keeps_grades(next, plans)
+  claim result.is_empty() == keeps_grades(next, plans, next.first_year)
 
   replaced = in_force_from(plans, next.first_year)
   var dropped = List<Int>()

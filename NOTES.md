@@ -8,9 +8,6 @@
   address?** They are, as at any address that's yet to be listed. Rule 14 holds for each year that a
   parent asks about. But if a stay rule starts before that plan would move them, the forecast shows its
   promise from then on, where the withdrawn house would have sent them elsewhere first.
-- **Should a grade come back too, if the plan that retired it is cancelled?** The plan of the year
-  before a draft counts for its houses and `dropped`, but not for `dropped_grades`. So a draft that
-  cancels the retiring plan, and starts in the same year, can leave the grade out without a word.
 
 ## Rules that must always hold
 1. Every listed address has exactly one default school for each grade and year.
@@ -32,6 +29,7 @@
 14. If an adopted plan lists my address itself, and I spell it as the plan does, a withdrawal never
     changes my child's right to stay.
 15. If my child has to leave a school before the district's last grade, I'm told, and the reason is true.
+16. A grade that's taught today loses its school only if an adopted plan that isn't cancelled retires it.
 
 ## Other rules
 - A school year starts on 1 July, in UTC.

@@ -106,8 +106,8 @@ staff $api/additions --json '{"street": "Fern Ct", "numbers": [1, 2],
 - **A draft or proposal inherits** the houses that have joined any plan that it would replace, unless
   it lists or retires them itself. Those that it can place join it, in previews and on adoption. The
   rest are in its review's `dropped`. If it starts after the current school year, the plan in force in
-  the year before its own counts as one that it would replace, for that plan's own addresses too. So
-  cancelling a plan doesn't silently keep what it retired.
+  the year before its own counts as one that it would replace, for that plan's own addresses and for
+  `dropped_grades` too. So cancelling a plan doesn't silently keep what it retired.
 - **An addition can't be edited or deleted.** A plan can move or retire its houses, and a planner can
   withdraw it.
 

@@ -24,7 +24,7 @@ pub fn Edition.new(plan_id: Str, outline: Outline, now: Moment) -> Edition {
   Edition { plan_id, outline: Frozen.of(outline), announced_in }
 }
 
-// A new plan answers for the addresses of the plans that are in force from this year on. If it
+// A new plan answers for the addresses and grades of the plans in force from this year on. If it
 // starts after the current school year, that's the year before its own.
 pub fn Edition.inherits_from(self) -> Year {
   first_year = @outline.first_year
@@ -584,10 +584,11 @@ pub fn Official.replaced_from(self, first_year: Year) -> List<Size> {
   timelines.in_force_from(@timeline("").layers, first_year)
 }
 
-pub fn Official.grades_dropped_by(self, next: Outline) -> List<Int> {
-  claim result.is_empty() == timelines.keeps_grades(next, @timeline("").layers, next.first_year)
+pub fn Official.grades_dropped_by(self, next: Edition) -> List<Int> {
+  claim result.is_empty()
+    == timelines.keeps_grades(next.outline.value, @timeline("").layers, next.inherits_from())
 
-  timelines.grades_dropped_by(next, @timeline("").layers)
+  timelines.grades_dropped_by(next.outline.value, @timeline("").layers, next.inherits_from())
 }
 
 pub fn Official.unnamed_cancellations(self, next: Outline, now: Moment) -> List<Text> {

@@ -72,8 +72,9 @@ pub fn review(state: State, id: Str, plan: Plan, now: Moment) -> Review {
     streets.push(StreetFaults { street: street.name, gaps, overlaps, wrong_schools })
   }
 
-  dropped = dropped_addresses(state, Edition(id, plan.outline, now))
-  dropped_grades = state.official.grades_dropped_by(plan.outline)
+  edition = Edition(id, plan.outline, now)
+  dropped = dropped_addresses(state, edition)
+  dropped_grades = state.official.grades_dropped_by(edition)
   broken_promises = state.official.promises_broken_by(plan.outline)
   unnamed_cancellations = state.official.unnamed_cancellations(plan.outline, now)
   rewrites_past = state.official.editions.size() > 0 and plan.outline.first_year < school_year(now)

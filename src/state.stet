@@ -244,7 +244,7 @@ pub State is saved_state.Stored {
 
     keeps_grades = official.editions.all_changes(before.official.editions, (_, _, new_edition) => {
       edition = new_edition else return false
-      before.official.grades_dropped_by(edition.outline.value).is_empty()
+      before.official.grades_dropped_by(edition).is_empty()
     })
 
     kept_grades = tx.keeps_rule("an adopted plan drops no grade without retiring it", keeps_grades)

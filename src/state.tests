@@ -1,6 +1,9 @@
 // These break each rule in `State.rules` on purpose. The routes never do, so nothing else would
 // notice if a rule were weakened.
-import ./examples { grades, main_street, odd_side_to_elm, outline_for, outline_with_promise }
+import ./examples {
+  elementary_outline, grades, main_street, odd_side_to_elm, outline_for, outline_with_promise,
+  without_top_grades,
+}
 import ./houses { Neighbor, Withdrawal }
 import ./terms { Year }
 
@@ -101,6 +104,20 @@ test "an adopted plan drops no grade without retiring it" {
   after.official.add(official.Edition { plan_id: "b", outline: Frozen.of(shorter) }, [])
   saved_state.run_rules(before, after, edit tx)
   expect tx.broken_rule?.text() == "an adopted plan drops no grade without retiring it"
+}
+
+test "nor does it drop one by cancelling the plan that retired it" {
+  var before = State {}
+  (retiring, _) = without_top_grades()
+  before.official.add(official.Edition("a", elementary_outline(2026), Moment.epoch()), [])
+  before.official.add(official.Edition("b", retiring, Moment.epoch()), [])
+
+  outline = Outline { ..retiring, retired_grades: [], cancels: ["b"] }
+  var after = copy before
+  after.plans.put("c", Plan { outline, status: :final })
+  after.official.add(official.Edition("c", outline, Moment.epoch()), [])
+  expect rule_between(before, after, role: 2)
+    == "an adopted plan drops no grade without retiring it"
 }
 
 test "an adopted plan names each plan that it cancels" {

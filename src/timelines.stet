@@ -241,10 +241,10 @@ pub spec fn keeps_grades(next: Outline, plans: [Layer], since: Int) -> Bool {
   }
 }
 
-pub fn grades_dropped_by(next: Outline, plans: [Layer]) -> List<Int> {
-  claim result.is_empty() == keeps_grades(next, plans, next.first_year)
+pub fn grades_dropped_by(next: Outline, plans: [Layer], since: Year) -> List<Int> {
+  claim result.is_empty() == keeps_grades(next, plans, since)
 
-  replaced = in_force_from(plans, next.first_year)
+  replaced = in_force_from(plans, since)
   var dropped = List<Int>()
   for grade in 0..13 {
     if next.grades.has(grade) or next.retired_grades.has(Grade(grade)) { continue }

@@ -97,7 +97,8 @@
 - A sibling's place is no promise. It ends when the promised sibling leaves, or when a new plan has
   no such rule. Planners can add a stay rule for that year.
 - A pupil who is only arriving at a school may hold the right to stay at once, but a sibling can join
-  them only from the next year.
+  them only from the next year. One whom the parent gives as enrolled isn't only arriving, even in
+  their first year, so a sibling may join them at once.
 - A sibling's place can't be handed down: only a pupil with the right to stay lets a sibling in.
 - No real pupil is saved. A forecast trusts what the parent says, and isn't proof of enrollment.
 - A projection counts a child with no school, as in a draft's gap or overlap, as `unplaced`.

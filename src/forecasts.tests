@@ -268,6 +268,17 @@ test "a pupil who is only arriving at a school brings a sibling in from the next
   expect found[1].years[0].school == "oak" and found[2].years[0].school == "elm"
 }
 
+test "a pupil who is given as enrolled brings a sibling in at once, even in their first year" {
+  var outline = elementary_outline(2026)
+  outline.stay_rules = [StayRule { school: "oak", grades: grades(3, 5), start_year: 2028 }]
+  outline.sibling_rules = [SiblingRule { school: "oak", grades: grades(0, 5), start_year: 2027 }]
+  timeline = timeline_of([(outline, street_to("oak", [range_to("elm", grades(0, 0), 2027)]))])
+  for (older, school) in [(enrolled(3, "oak", 2027), "oak"), (child(3), "elm")] {
+    found = forecast(Home { timeline, number: 1 }, [older.pupil(2027), child(0).pupil(2027)], 2027)
+    expect found[1].years[0].school == school
+  }
+}
+
 test "a sibling rule ends with its plan" {
   later = (outline_for(2028), redraw().1)
   expect story([redraw_with_siblings(), later], [child(0), child(2)])[0]

@@ -8,6 +8,7 @@ import ./terms { HouseNumber, school_year, Year }
 pub type Refusal = unknown_neighbor | similar_street | already_listed | not_covered(plan_id: Text)
 
 pub fn add(edit official: Official, id: Str, addition: Addition) {
+  proved require addition.withdrawal is none
   claim if fails { identical(official, old official) }
   claim if (old official).is_valid() { official.is_valid() and official.extends(old official) }
   claim if succeeds and (old official).is_valid() {
@@ -15,6 +16,14 @@ pub fn add(edit official: Official, id: Str, addition: Addition) {
   }
 
   official.add_houses(id, addition, joins_for(official, id, addition))
+  prove if (old official).is_valid() { official.has_no_stray_former() }
+  prove if (old official).is_valid() {
+    every position: Int, key: Text, number: HouseNumber {
+      if official.houses.row((position, key, number)) is some(house) {
+        official.places(position, key, number, house)
+      }
+    }
+  }
 }
 
 fn joins_for(official: Official, id: Str, addition: Addition) -> List<(Int, HouseNumber)> {

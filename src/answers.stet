@@ -12,7 +12,7 @@ import ./previews { Preview }
 import ./promises { is_promised, promised_through }
 import ./pupils { Children, Pupil }
 import ./state { State }
-import ./streets { loose_key, street_key }
+import ./streets { loose_key, straight_key, street_key }
 import ./terms { Grade, HouseNumber, Name, SchoolId, Year, school_year }
 import ./timelines { Home, is_default, is_plan_in_force, Timeline }
 

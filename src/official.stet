@@ -6,7 +6,9 @@ import ./coverage { is_covered }
 import ./houses { Added, Addition, Former, FormerHouse, House }
 import ./outlines { Outline }
 import ./promises { BrokenPromise }
-import ./streets { is_torn, loose_key, meant_key, straight_key, Street, street_key }
+import ./streets {
+  are_twins, is_closer, is_torn, loose_key, meant_key, straight_key, Street, street_key,
+}
 import ./terms { HouseNumber, Name, school_year, Year }
 import ./timelines { Home, is_placed, Layer, Timeline }
 
@@ -57,6 +59,9 @@ pub AdditionIndexes is store.Indexes<Text, Addition> {
   }
 }
 
+type Streets = store.Table<(Int, Text), Street, store.InMemory, StreetIndexes>
+type Additions = store.Table<Text, Addition, store.InMemory, AdditionIndexes>
+
 pub type Official {
   pub readonly editions: store.Table<Int, Edition> = store.Table(),  // by order of adoption
   // by edition and `street_key`
@@ -84,7 +89,7 @@ pub fn Official.new() -> Official { Official {} }
 
 // The editions are numbered with no gaps. Each street belongs to one, which gives each of its
 // addresses exactly one school. Each added house has joined one that can place it, and that doesn't
-// list it itself.
+// list it itself. Former houses are only at addresses that some edition does.
 pub spec fn Official.is_valid(self) -> Bool {
   (every position: Int {
     @editions.row(position) is none or 0 <= position < @editions.size()
@@ -99,7 +104,64 @@ pub spec fn Official.is_valid(self) -> Bool {
         @added_streets.row(key) is not none and @places(position, key, number, house)
       }
     }
-    and every loose: Text { @plans_at_withdrawal(loose) <= @editions.entries().size }
+    and (every loose: Text { @plans_at_withdrawal(loose) <= @editions.entries().size })
+    and @has_no_stray_former()
+}
+
+pub spec fn Official.has_no_stray_former(self) -> Bool {
+  every key: Text, number: HouseNumber {
+    @former_houses.row((key, number)) is none or @ever_lists_itself(key, number)
+  }
+}
+
+pub spec fn Official.ever_lists_itself(self, key: Text, number: HouseNumber) -> Bool {
+  is_ever_listed(@editions, @streets, key, number)
+}
+
+// This and others take just the tables that they read, so a change to the rest plainly keeps them.
+spec fn is_ever_listed(
+  editions: store.Table<Int, Edition>,
+  streets: Streets,
+  key: Text,
+  number: HouseNumber,
+) -> Bool {
+  opaque
+  any position: Int {
+    editions.row(position) is not none
+      and streets.row((position, key)) is some(street)
+      and street.numbers.has(number)
+  }
+}
+
+// The house left the edition at `position` when `until` plans had been adopted, and is remembered.
+pub spec fn Official.remembers(
+  self,
+  position: Int,
+  key: Text,
+  number: HouseNumber,
+  house: House,
+  until: Int,
+) -> Bool {
+  @former_houses.row((key, number)) is some(former) and has_former(former, position, house, until)
+}
+
+pub spec fn has_former(former: [FormerHouse], position: Int, house: House, until: Int) -> Bool {
+  opaque
+  any one in former {
+    one.positions.has(position) and one.house == house and one.plans_until == until
+  }
+}
+
+pub spec fn Official.was_withdrawn_on(self, key: Text) -> Bool { names_withdrawn(@additions, key) }
+
+// The proofs of `State.rules` can't suppose that `street_key` returns, so this says that it does.
+spec fn names_withdrawn(additions: Additions, key: Text) -> Bool {
+  any id: Text {
+    additions.row(id) is some(addition)
+      and addition.withdrawal is not none
+      and street_key(addition.street) returns _
+      and street_key(addition.street) == key
+  }
 }
 
 pub spec fn Official.plans_at_withdrawal(self, loose: Text) -> Int {
@@ -138,13 +200,14 @@ pub spec fn Official.joined(self, position: Int, key: Text, number: HouseNumber)
 pub spec fn Official.extends(self, earlier: Official) -> Bool {
   earlier.editions.entries().is_prefix_of(@editions.entries())
     and @remembers_withdrawals(earlier)
+    and @invents_no_former(earlier)
     and every position: Int, key: Text {
       if earlier.editions.row(position) is not none {
         @streets.row((position, key)) == earlier.streets.row((position, key))
           and every number: HouseNumber {
             @joined(position, key, number) == earlier.joined(position, key, number)
               or ((earlier.joined(position, key, number) is none
-                  or (@was_withdrawn(loose_key(key), number)
+                  or ((@was_withdrawn(loose_key(key), number) or @ever_lists_itself(key, number))
                     and not @lists_itself(position, key, number)))
                 and if @joined(position, key, number) is some(house) {
                   house.plans_before >= earlier.editions.entries().size
@@ -163,9 +226,28 @@ spec fn Official.remembers_withdrawals(self, earlier: Official) -> Bool {
     and (every loose: Text {
       @plans_at_withdrawal(loose) >= earlier.plans_at_withdrawal(loose)
     })
+    and (every key: Text {
+      if earlier.was_withdrawn_on(key) { @was_withdrawn_on(key) }
+    })
     and every key: Text {
       if earlier.has_street(key) and not @has_street(key) {
-        @plans_at_withdrawal(loose_key(key)) >= earlier.editions.entries().size
+        @was_withdrawn_on(key)
+          and @plans_at_withdrawal(loose_key(key)) >= earlier.editions.entries().size
+      }
+    }
+}
+
+// Under the editions of `earlier`, each of its former houses was one then, or was still standing,
+// or is newer than all of them.
+spec fn Official.invents_no_former(self, earlier: Official) -> Bool {
+  @has_no_stray_former()
+    and earlier.has_no_stray_former()
+    and every position: Int, key: Text, number: HouseNumber, house: House, until: Int {
+      if earlier.editions.row(position) is not none
+          and @remembers(position, key, number, house, until) {
+        earlier.remembers(position, key, number, house, until)
+          or earlier.joined(position, key, number) == house
+          or house.plans_before >= earlier.editions.entries().size
       }
     }
 }
@@ -182,6 +264,9 @@ pub spec fn Official.only_gains(
     and identical(@streets, earlier.streets)
     and identical(@withdrawn_houses, earlier.withdrawn_houses)
     and identical(@withdrawn_streets, earlier.withdrawn_streets)
+    and identical(@former_houses, earlier.former_houses)
+    and @has_no_stray_former()
+    and (every other: Text { @was_withdrawn_on(other) == earlier.was_withdrawn_on(other) })
     and (every other: Text {
       @has_street(other) == (other == key or earlier.has_street(other))
     })
@@ -195,7 +280,7 @@ pub spec fn Official.only_gains(
 }
 
 // It differs from `earlier` only in that houses at `numbers` on the street `key` have left
-// editions, and perhaps that street has gone.
+// editions, and perhaps that street has gone. Those that some edition lists itself are remembered.
 pub spec fn Official.only_loses(
   self,
   earlier: Official,
@@ -215,8 +300,14 @@ pub spec fn Official.only_loses(
     and (every loose: Text, number: HouseNumber {
       @was_withdrawn(loose, number)
         == (earlier.was_withdrawn(loose, number)
-          or (loose == loose_key(key) and numbers.has(number)))
+          or (loose == loose_key(key)
+            and numbers.has(number)
+            and not earlier.ever_lists_itself(key, number)))
     })
+    and (every other: Text {
+      @was_withdrawn_on(other) == (other == key or earlier.was_withdrawn_on(other))
+    })
+    and @remembers_just_the_listed(earlier, key, numbers)
     and every loose: Text {
       @plans_at_withdrawal(loose)
         == if loose == loose_key(key) and not @has_street(key) {
@@ -224,6 +315,27 @@ pub spec fn Official.only_loses(
         } else {
           earlier.plans_at_withdrawal(loose)
         }
+    }
+}
+
+spec fn Official.remembers_just_the_listed(
+  self,
+  earlier: Official,
+  key: Text,
+  numbers: [HouseNumber],
+) -> Bool {
+  (every other: Text, number: HouseNumber {
+    (other == key and numbers.has(number) and earlier.ever_lists_itself(key, number))
+      or identical(@former_houses.row((other, number)), earlier.former_houses.row((other, number)))
+  })
+    and every position: Int, number: HouseNumber, house: House, until: Int {
+      @remembers(position, key, number, house, until)
+        == (earlier.remembers(position, key, number, house, until)
+          or (earlier.ever_lists_itself(key, number)
+            and earlier.joined(position, key, number) == house
+            and @joined(position, key, number) is none
+            and house.plans_before < until
+            and until == @editions.entries().size))
     }
 }
 
@@ -328,6 +440,13 @@ pub fn Official.add_houses(edit self, id: Str, addition: Addition, joins: [(Int,
   claim identical(@editions, old @editions) and identical(@streets, old @streets)
   claim identical(@withdrawn_houses, old @withdrawn_houses)
     and identical(@withdrawn_streets, old @withdrawn_streets)
+    and identical(@former_houses, old @former_houses)
+  claim every other: Text {
+    if addition.withdrawal is none {
+      @was_withdrawn_on(other) == (old self).was_withdrawn_on(other)
+    }
+  }
+
   claim every other: Text {
     (@added_streets.row(other) is not none)
       == (other == added_key or (old self).added_streets.row(other) is not none)
@@ -358,6 +477,7 @@ pub fn Official.withdraw_houses(
 ) {
   require @added_streets.has(street_key(addition.street))
   proved require every (_, number) in leaves { addition.numbers.has(number) }
+  proved require addition.withdrawal is not none and @additions.row(id)?.withdrawal is none
   spec left_key = street_key(addition.street)
   claim if (old self).is_valid() {
     @is_valid() and @only_loses(old self, left_key, addition.numbers)
@@ -373,11 +493,11 @@ pub fn Official.withdraw_houses(
   }
 
   key = street_key(addition.street)
-  listed = @ever_listed_on(key)
-  @keep_former(key, addition.numbers.filter(number => listed.has(number)), leaves)
-  @note_withdrawn(id, loose_key(key), addition.numbers.filter(number => not listed.has(number)))
-  for (position, number) in leaves { @houses.remove((position, key, number)) }
-  @additions.put(id, addition)
+  (listed, others) = @split_by_listing(key, addition.numbers)
+  @keep_former(key, listed, leaves)
+  @note_withdrawn(id, loose_key(key), others)
+  @remove_houses(key, leaves)
+  @mark_withdrawn(id, addition)
   if @has_houses_on(key) {
     oldest = @additions.all_with_key(it => it.street, key).limit(1).values().first()
       else panic("a house has an addition that isn't withdrawn")
@@ -386,23 +506,115 @@ pub fn Official.withdraw_houses(
     @added_streets.remove(key)
     if not @streets_like(key).has(key) { @withdrawn_streets.put(loose_key(key), @editions.size()) }
   }
+
+  prove if (old self).is_valid() {
+    every at: Int, number: HouseNumber {
+      @joined(at, key, number) == @houses.row((at, key, number))
+    }
+  }
+
+  prove if (old self).is_valid() { @remembers_just_the_listed(old self, key, addition.numbers) }
 }
 
-// The numbers that any edition lists itself.
-fn Official.ever_listed_on(self, key: Str) -> Set<HouseNumber> {
+fn Official.remove_houses(edit self, key: Str, leaves: [(Int, HouseNumber)]) {
+  claim identical(self, Official { ..old self, houses: @houses })
+  claim every at: Int, other: Text, number: HouseNumber {
+    @houses.row((at, other, number))
+      == if other == key and leaves.has((at, number)) {
+        none
+      } else {
+        (old self).houses.row((at, other, number))
+      }
+  }
+
+  for (position, number) in leaves { @houses.remove((position, key, number)) }
+}
+
+fn Official.mark_withdrawn(edit self, id: Str, addition: Addition) {
+  proved require addition.withdrawal is not none and @additions.row(id)?.withdrawal is none
+  claim identical(self, Official { ..old self, additions: @additions })
+  claim @additions.row(id) == addition and @additions.differs_only_at(old @additions, id)
+  claim every other: Text {
+    @was_withdrawn_on(other)
+      == (other == street_key(addition.street) or (old self).was_withdrawn_on(other))
+  }
+
+  @additions.put(id, addition)
+}
+
+// Those of `numbers` that any edition lists itself, and the others.
+fn Official.split_by_listing(
+  self,
+  key: Str,
+  numbers: [HouseNumber],
+) -> (List<HouseNumber>, List<HouseNumber>) {
+  claim every number: HouseNumber {
+    result.0.has(number) == (numbers.has(number) and @ever_lists_itself(key, number))
+      and result.1.has(number) == (numbers.has(number) and not @ever_lists_itself(key, number))
+  }
+
   var listed = Set<HouseNumber>()
-  for position in @editions.all().keys() {
+  positions = @editions.all().keys()
+  for done, position in positions {
+    invariant every number: HouseNumber {
+      listed.has(number) == any i in 0..done { @lists_itself(positions[i], key, number) }
+    }
+
     if @streets.get((position, key)) is some(street) { listed.extend(street.numbers) }
   }
 
-  listed
+  (numbers.filter(number => listed.has(number)), numbers.filter(number => not listed.has(number)))
 }
 
 fn Official.keep_former(edit self, key: Str, numbers: [HouseNumber], leaves: [(Int, HouseNumber)]) {
-  for number in numbers {
+  claim identical(self, Official { ..old self, former_houses: @former_houses })
+  claim every other: Text, number: HouseNumber {
+    (other == key and numbers.has(number))
+      or identical(
+        @former_houses.row((other, number)),
+        (old self).former_houses.row((other, number)),
+      )
+  }
+
+  claim every position: Int, number: HouseNumber, house: House, until: Int {
+    @remembers(position, key, number, house, until)
+      == ((old self).remembers(position, key, number, house, until)
+        or (numbers.has(number)
+          and (old self).is_leaving(leaves, position, key, number, house, until)))
+  }
+
+  for done, number in numbers {
+    invariant identical(self, Official { ..old self, former_houses: @former_houses })
+    invariant every other: Text, its: HouseNumber {
+      (other == key and numbers[..done].has(its))
+        or identical(@former_houses.row((other, its)), (old self).former_houses.row((other, its)))
+    }
+
+    invariant every position: Int, its: HouseNumber, house: House, until: Int {
+      @remembers(position, key, its, house, until)
+        == ((old self).remembers(position, key, its, house, until)
+          or (numbers[..done].has(its)
+            and (old self).is_leaving(leaves, position, key, its, house, until)))
+    }
+
     former = @former_houses.get((key, number)) else []
     @former_houses.put((key, number), former + @leaving(key, number, leaves))
   }
+}
+
+spec fn Official.is_leaving(
+  self,
+  leaves: [(Int, HouseNumber)],
+  position: Int,
+  key: Text,
+  number: HouseNumber,
+  house: House,
+  until: Int,
+) -> Bool {
+  leaves.has((position, number))
+    and @houses.row((position, key, number)) == house
+    and house.plans_before < until
+    and until == @editions.entries().size
 }
 
 // A house that has seen no plan adopted counts against no promise, so it's left out.
@@ -412,8 +624,18 @@ fn Official.leaving(
   number: HouseNumber,
   leaves: [(Int, HouseNumber)],
 ) -> List<FormerHouse> {
+  claim every position: Int, house: House, until: Int {
+    has_former(result, position, house, until)
+      == @is_leaving(leaves, position, key, number, house, until)
+  }
+
   var found = Map<House, Set<Int>>()
-  for (position, other) in leaves {
+  for done, (position, other) in leaves {
+    invariant every at: Int, house: House {
+      (found.get(house) is some(positions) and positions.has(at))
+        == @is_leaving(leaves[..done], at, key, number, house, @editions.entries().size)
+    }
+
     if other != number { continue }
     house = @houses.get((position, key, number)) else continue
     if house.plans_before < @editions.size() { found.get_or_insert(house, Set()).add(position) }
@@ -477,8 +699,35 @@ pub fn Official.streets_like(self, key: Str) -> List<Text> {
   adopted + added
 }
 
+pub spec fn Official.fits(self, key: Text, street: Text) -> Bool {
+  loose_key(street) == loose_key(key) and @has_street(street)
+}
+
+pub spec fn Official.fits_best(self, key: Text, street: Text) -> Bool {
+  @fits(key, street) and every other: Text {
+    if @fits(key, other) { other == street or is_closer(street, other, key) }
+  }
+}
+
+pub spec fn Official.fits_twins(self, key: Text) -> Bool {
+  not @has_street(key) and any one: Text, other: Text {
+    @fits(key, one) and @fits(key, other) and are_twins(one, other, key)
+  }
+}
+
+fn Official.is_torn(self, key: Str) -> Bool {
+  claim result == @fits_twins(key)
+
+  is_torn(key, @streets_like(key))
+}
+
 // The key of the street that a parent means by `name`.
 pub fn Official.find_street(self, name: Str) -> Text {
+  claim result == street_key(name) or @fits_best(street_key(name), result)
+  claim every best: Text {
+    if @fits_best(street_key(name), best) { result == best }
+  }
+
   key = street_key(name)
   meant_key(key, @streets_like(key))
 }
@@ -495,10 +744,12 @@ pub spec fn Official.is_timeline(self, timeline: Timeline, key: Text) -> Bool {
 }
 
 // Each edition's layer has the house just if that has joined it, along with its neighbor's street.
+// It has the former houses that left it too.
 pub spec fn Official.is_focused(self, timeline: Timeline, key: Text, number: HouseNumber) -> Bool {
   every i, (position, _) in @editions.entries() {
     i < timeline.layers.size
       and timeline.layers[i].added?.house == @joined(position, key, number)
+      and timeline.layers[i].former == @former_at(position, key, number)
       and if timeline.layers[i].added is some(added) {
         added.number == number
           and added.neighbor_street == @streets.row((position, added.house.neighbor_key))
@@ -506,8 +757,39 @@ pub spec fn Official.is_focused(self, timeline: Timeline, key: Text, number: Hou
   }
 }
 
+pub spec fn Official.former_at(self, position: Int, key: Text, number: HouseNumber) -> [Former] {
+  former_among(@streets, position, number, @former_houses.row((key, number)) else [])
+}
+
+spec fn former_among(
+  streets: Streets,
+  position: Int,
+  number: HouseNumber,
+  all: [FormerHouse],
+) -> [Former] {
+  opaque
+
+  claim every former: Former {
+    result.has(former)
+      == (has_former(all, position, former.added.house, former.plans_until)
+        and former.added.number == number
+        and former.added.neighbor_street
+          == streets.row((position, former.added.house.neighbor_key)))
+  }
+
+  all.filter(it => it.positions.has(position)).map(it => Former {
+    added: Added {
+      number,
+      house: it.house,
+      neighbor_street: streets.row((position, it.house.neighbor_key)),
+    },
+    plans_until: it.plans_until,
+  })
+}
+
 pub fn Official.timeline(self, key: Str) -> Timeline {
-  claim @is_timeline(result, key) and every layer in result.layers { layer.added is none }
+  claim @is_timeline(result, key)
+    and every layer in result.layers { layer.added is none and layer.former.is_empty() }
   claim if @is_valid() { result.has_no_faults() }
 
   editions = @editions.all().to_list()
@@ -519,7 +801,7 @@ pub fn Official.timeline(self, key: Str) -> Timeline {
 pub fn Official.focus(self, edit timeline: Timeline, key: Str, number: HouseNumber) {
   claim if @is_timeline(old timeline, key) { @is_timeline(timeline, key) }
   claim if @is_timeline(old timeline, key)
-      and every layer in (old timeline).layers { layer.added is none } {
+      and every layer in (old timeline).layers { layer.added is none and layer.former.is_empty() } {
     @is_focused(timeline, key, number)
   }
 
@@ -537,9 +819,11 @@ fn Official.former_under(
   self,
   position: Int,
   number: HouseNumber,
-  former: [FormerHouse],
+  all: [FormerHouse],
 ) -> List<Former> {
-  former
+  claim result == former_among(@streets, position, number, all)
+
+  all
     .filter(it => it.positions.has(position))
     .map(it => Former { added: @added(position, number, it.house), plans_until: it.plans_until })
 }
@@ -563,7 +847,7 @@ pub fn Official.home(self, timeline: Timeline, name: Str, key: Str, number: Hous
   was_street = @has_withdrawal_on(spelled)
   if not timeline.ever_lists(number) {
     // A torn spelling may yet come to mean one of its streets, and lose any promise shown now.
-    is_withdrawn = was_street or not is_torn(spelled, @streets_like(spelled))
+    is_withdrawn = was_street or not @is_torn(spelled)
     return Home { timeline, number, is_withdrawn }
   }
 
@@ -575,7 +859,9 @@ pub fn Official.home(self, timeline: Timeline, name: Str, key: Str, number: Hous
 }
 
 fn Official.has_withdrawal_on(self, key: Str) -> Bool {
-  not @additions.all_with_key(it => it.withdrawn_street, key).limit(1).keys().is_empty()
+  claim result == @was_withdrawn_on(key)
+
+  @additions.count_by(it => it.withdrawn_street, key) > 0
 }
 
 // The editions that a new plan would replace. This and the next three only need the plans'

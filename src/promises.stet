@@ -4,6 +4,7 @@
 // before then holds the promise already, or a later plan could void it by moving them first.
 // Nor does repeating or skipping a grade void it, whether that's before the rule starts or after.
 import json { Json }
+import ./houses { Added }
 import ./outlines { Outline, School, StayRule }
 import ./pupils { Enrollment, Pupil }
 import ./terms { Grade, HouseNumber, SchoolId }
@@ -84,9 +85,7 @@ spec fn is_on_course(
     }
 }
 
-// The address goes to another school, or this one doesn't teach the grade. It may be unlisted, and
-// is taken to be if it's excused, or was added after the last of `plans` was adopted. A former
-// house counts as it did before its withdrawal.
+// The address went to another school and isn't excused, or this one doesn't teach the grade.
 spec fn counts_against(
   plans: [Layer],
   number: HouseNumber,
@@ -97,39 +96,22 @@ spec fn counts_against(
 ) -> Bool {
   opaque
   not is_taught_in(plans, school, grade, year) or any other: SchoolId {
-    other != school
-      and not is_excused
-      and ((is_default(plans, number, grade, year, other)
-          and not is_added_since(plans, number, year))
-        or was_default(plans, number, grade, year, other))
+    other != school and not is_excused and went_to(plans, number, grade, year, other)
   }
 }
 
-// A former house stood at the address when the last of `plans` was adopted, and went to `school`.
-spec fn was_default(
-  plans: [Layer],
-  number: HouseNumber,
-  grade: Int,
-  year: Int,
-  school: Str,
-) -> Bool {
+// The address went to `school`, as things stood when the last of `plans` was adopted. So a house
+// that was added since doesn't count, and a former one counts as it did before its withdrawal.
+spec fn went_to(plans: [Layer], number: HouseNumber, grade: Int, year: Int, school: Str) -> Bool {
   any at, plan in plans {
     is_plan_in_force(plans, at, year)
       and plan.outline.grades.first <= grade <= plan.outline.grades.last
-      and any former in plan.former {
-        former.added.number == number
-          and former.added.house.plans_before < plans.size <= former.plans_until
-          and sends_house(plan.street, former.added, grade, year, school)
-      }
-  }
-}
-
-spec fn is_added_since(plans: [Layer], number: HouseNumber, year: Int) -> Bool {
-  any at, plan in plans {
-    is_plan_in_force(plans, at, year)
-      and plan.added is some(added)
-      and added.number == number
-      and added.house.plans_before >= plans.size
+      and ((plan.added?.number != number and plan.sends(number, grade, year, school))
+        or any added: Added {
+          added.number == number
+            and had_house(plan, added, plans.size)
+            and sends_house(plan.street, added, grade, year, school)
+        })
   }
 }
 
@@ -142,8 +124,7 @@ pub proof fn promise_lasts(home: Home, pupil: Pupil, first: Int, last: Int, year
 }
 
 // `after` is under the plans of `before`, and perhaps later ones. Either it's excused by all of
-// those of `before`, or under each it's the same address as it was, or one that's unlisted, or a
-// house that was added after them all.
+// those of `before`, or whatever listed it when one of them was adopted listed `before` too.
 pub spec fn is_later_home(before: Home, after: Home) -> Bool {
   after.timeline.layers.size >= before.timeline.layers.size
     and every at, layer in before.timeline.layers {
@@ -151,17 +132,30 @@ pub spec fn is_later_home(before: Home, after: Home) -> Bool {
     }
 }
 
-spec fn is_later_layer(was: Layer, now: Layer, before: Home, after: Home) -> Bool {
+pub spec fn is_later_layer(was: Layer, now: Layer, before: Home, after: Home) -> Bool {
+  is_same = now.street == was.street
+    and after.number == before.number
+    and after.excused_plans >= before.excused_plans
   now.outline == was.outline
     and now.announced_in == was.announced_in
     and (after.excused_plans >= before.timeline.layers.size
-      or (now == was
-        and after.number == before.number
-        and after.excused_plans >= before.excused_plans)
-      or not now.lists(after.number)
-      or (now.added is some(added)
-        and added.number == after.number
-        and added.house.plans_before >= before.timeline.layers.size))
+      or ((now.added?.number == after.number
+          or not now.lists(after.number)
+          or (is_same and was.added?.number != before.number))
+        and every added: Added, plan_count: Int {
+          if plan_count <= before.timeline.layers.size
+              and added.number == after.number
+              and had_house(now, added, plan_count) {
+            is_same and had_house(was, added, plan_count)
+          }
+        }))
+}
+
+// The house stood under `plan` when `plan_count` plans had just been adopted, and still counts.
+spec fn had_house(plan: Layer, added: Added, plan_count: Int) -> Bool {
+  added.house.plans_before < plan_count
+    and (plan.added == added
+      or any former in plan.former { former.added == added and plan_count <= former.plans_until })
 }
 
 // Adopting another plan takes no promise away. Nor does adding or withdrawing a house, or having an
@@ -218,14 +212,10 @@ proof fn later_year_is_no_worse(
     counts_against(was, before.number, grade, year, school, at < before.excused_plans)
   }
 
-  // Unless it's excused or was added since, the address goes to no school that it didn't before.
+  // Unless it's excused, the address went to no school that it didn't before.
   prove every other: SchoolId {
-    if at >= after.excused_plans
-        and is_default(now, after.number, grade, year, other)
-        and not is_added_since(now, after.number, year) {
-      at >= before.excused_plans
-        and is_default(was, before.number, grade, year, other)
-        and not is_added_since(was, before.number, year)
+    if at >= after.excused_plans and went_to(now, after.number, grade, year, other) {
+      at >= before.excused_plans and went_to(was, before.number, grade, year, other)
     }
   }
 
@@ -375,11 +365,9 @@ fn went_elsewhere(
   year: Int,
   school: SchoolId,
 ) -> Bool {
+  require not plans.is_empty()
   claim result == any other: SchoolId {
-    other != school
-      and ((is_default(plans, number, grade, year, other)
-          and not is_added_since(plans, number, year))
-        or was_default(plans, number, grade, year, other))
+    other != school and went_to(plans, number, grade, year, other)
   }
 
   plan = in_force(plans, year) else return false

@@ -58,6 +58,12 @@ pub spec fn is_closer(street: Str, other: Str, key: Str) -> Bool {
   straight_key(street) == straight_key(key) and straight_key(other) != straight_key(key)
 }
 
+pub spec fn are_twins(one: Str, other: Str, key: Str) -> Bool {
+  one != other
+    and straight_key(one) == straight_key(key)
+    and straight_key(other) == straight_key(key)
+}
+
 // Chooses the street that a parent means by `key`, from those that share its `loose_key`. Unless
 // one is closer than all the others, it's `key` itself, which is either a street's own spelling or
 // finds nothing.
@@ -75,6 +81,11 @@ pub fn meant_key(key: Str, alike: [Text]) -> Text {
 
 // `key` is no street's own spelling, and several differ from it only in their kinds of apostrophe.
 pub fn is_torn(key: Str, alike: [Text]) -> Bool {
+  claim result
+    == (not alike.has(key) and any one in alike {
+      any other in alike { are_twins(one, other, key) }
+    })
+
   closest = twins(key, alike)
   not alike.has(key) and not closest.is_empty() and sole(closest) is none
 }

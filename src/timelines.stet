@@ -230,7 +230,8 @@ pub proof fn default_keeps_to_ranges(
   }
 }
 
-// `next` has every grade that `plans` have in the year `since` or a later one, unless it retires it.
+// `next` has every grade that `plans` have in the year `since` or a later one, unless it retires
+// it.
 pub spec fn keeps_grades(next: Outline, plans: [Layer], since: Int) -> Bool {
   every at: Size, year: Int, grade: Grade {
     if year >= since

@@ -43,6 +43,14 @@ pub fn addition_changes_no_other_forecast(
     addition_changes_no_other_timeline(adding, family.street, family.number)
   }
 
+  home =
+    adding.before.home(was, family.street, adding.before.find_street(family.street), family.number)
+  later_home =
+    adding.after.home(plans, family.street, adding.after.find_street(family.street), family.number)
+  prove if is_other { identical(later_home, home) } by {
+    addition_keeps_streets(adding, family.street)
+  }
+
   before = forecast_or_none(adding.before, family, now)
   after = forecast_or_none(adding.after, family, now)
   prove if is_other { (after is none) == (before is none) }
@@ -55,11 +63,42 @@ proof fn addition_changes_no_other_timeline(adding: Adding, street: Name, number
   claim adding.after.timeline_at(adding.after.find_street(street), number)
     == adding.before.timeline_at(adding.before.find_street(street), number)
 
-  // A spelling can only come to mean the added street if that's new, and it meant none before.
+  addition_keeps_streets(adding, street)
   (key, later_key) = (adding.before.find_street(street), adding.after.find_street(street))
-  prove later_key == key
-    or not (adding.before.has_street(key) or adding.before.has_street(later_key))
-
   (was, now) = (adding.before.timeline_at(key, number), adding.after.timeline_at(later_key, number))
+  prove every position: Int {
+    adding.after.streets.row((position, later_key)) == adding.before.streets.row((position, key))
+      and adding.after.joined(position, later_key, number)
+        == adding.before.joined(position, key, number)
+  }
+
+  prove identical(
+    adding.after.former_houses.row((later_key, number)),
+    adding.before.former_houses.row((key, number)),
+  )
   prove every at, layer in was.layers { now.layers[at] == layer }
+}
+
+// A spelling can only come to mean the added street if that's new, and it meant none before.
+proof fn addition_keeps_streets(adding: Adding, street: Name) {
+  require adding.after.only_gains(adding.before, adding.key, adding.numbers)
+
+  claim if adding.before.find_street(street) returns key
+      and adding.after.find_street(street) returns later_key {
+    later_key == key
+      or (later_key == adding.key
+        and not adding.before.has_street(key)
+        and not adding.before.has_street(later_key))
+  }
+
+  claim adding.after.fits_twins(street_key(street)) == adding.before.fits_twins(street_key(street))
+
+  spelled = street_key(street)
+  prove (every other: Text {
+    adding.after.fits(spelled, other) == adding.before.fits(spelled, other)
+  })
+    or every other: Text {
+      not adding.before.fits(spelled, other)
+        and adding.after.fits(spelled, other) == (other == adding.key)
+    }
 }

@@ -73,8 +73,12 @@ pub proof fn what_was_told_still_holds(
     later = again.official.timeline_at(later_key, again.family.number)
     home = first.official.home(earlier, first.family.street, key, first.family.number)
     later_home = again.official.home(later, again.family.street, later_key, again.family.number)
-    spelling_keeps_its_street(first.official, again.official, first.family.street)
-    known_address_stays_known(first.official, home, key, again.official)
+    if again.family.street == first.family.street and again.family.number == first.family.number {
+      same_address_keeps_its_excuse(
+        first.official, again.official, first.family.street, first.family.number,
+      )
+    }
+
     later_record_has_later_home(first.official, key, home, again.official, later_key, later_home)
 
     (was, now) = (first.family.children[first.child], again.family.children[again.child])
@@ -121,14 +125,101 @@ proof fn later_record_has_later_home(
     earlier.is_focused(home.timeline, key, home.number)
   require later.is_timeline(later_home.timeline, later_key)
   require later.is_focused(later_home.timeline, later_key, later_home.number)
-  require (later_key == key
+  require is_no_worse(earlier, key, home, later_key, later_home)
+
+  claim promises.is_later_home(home, later_home)
+
+  number = later_home.number
+  own_address_is_listed(later, later_home.timeline, later_key, number)
+  prove if is_unlisted(earlier, later_key, number) {
+    not earlier.ever_lists_itself(later_key, number)
+  }
+
+  prove every at, layer in home.timeline.layers {
+    promises.is_later_layer(layer, later_home.timeline.layers[at], home, later_home)
+  } by {
+    position = earlier.editions.entries()[at].0
+    now = later_home.timeline.layers[at]
+    prove later.editions.entries()[at].0 == position and earlier.editions.row(position) is not none
+    prove every former in now.former {
+      former.added.house.plans_before >= home.timeline.layers.size
+        or earlier.remembers(position, later_key, number, former.added.house, former.plans_until)
+        or earlier.joined(position, later_key, number) == former.added.house
+    }
+
+    prove every former in now.former {
+      former.added.house.plans_before >= home.timeline.layers.size
+        or later_home.excused_plans >= home.timeline.layers.size
+        or (later_key == key
+          and number == home.number
+          and later_home.excused_plans >= home.excused_plans)
+    }
+
+    prove every former in now.former {
+      if later_key == key
+          and number == home.number
+          and former.added.house.plans_before < home.timeline.layers.size {
+        layer.former.has(former) or layer.added == former.added
+      }
+    }
+  }
+}
+
+// The later home is the same, or nothing in `earlier` can count against it.
+spec fn is_no_worse(
+  earlier: Official,
+  key: Text,
+  home: Home,
+  later_key: Text,
+  later_home: Home,
+) -> Bool {
+  (later_key == key
       and later_home.number == home.number
       and later_home.excused_plans >= home.excused_plans)
     or later_home.excused_plans >= earlier.editions.entries().size
-    or not later_home.timeline.ever_lists(later_home.number)
+    or (every layer in later_home.timeline.layers { not layer.lists(later_home.number) })
     or is_unlisted(earlier, later_key, later_home.number)
+}
 
-  claim promises.is_later_home(home, later_home)
+proof fn same_address_keeps_its_excuse(
+  earlier: Official,
+  later: Official,
+  name: Name,
+  number: HouseNumber,
+) {
+  require later.extends(earlier)
+
+  claim if earlier.find_street(name) returns key
+      and later.find_street(name) returns later_key
+      and earlier.timeline_at(key, number) returns plans
+      and later.timeline_at(later_key, number) returns later_plans
+      and earlier.home(plans, name, key, number) returns home
+      and later.home(later_plans, name, later_key, number) returns later_home
+      and (home.is_withdrawn or any layer in plans.layers { layer.lists(number) }) {
+    is_no_worse(earlier, key, home, later_key, later_home)
+  }
+
+  if earlier.find_street(name) returns key
+      and later.find_street(name) returns later_key
+      and earlier.timeline_at(key, number) returns plans
+      and earlier.home(plans, name, key, number) returns home {
+    spelling_keeps_its_street(earlier, later, name)
+    known_address_stays_known(earlier, home, key, later)
+    prove earlier.has_street(later_key) or is_unlisted(earlier, later_key, number)
+  }
+}
+
+proof fn own_address_is_listed(
+  official: Official,
+  plans: Timeline,
+  key: Text,
+  number: HouseNumber,
+) {
+  require official.is_timeline(plans, key)
+
+  claim if official.ever_lists_itself(key, number) {
+    any layer in plans.layers { layer.lists(number) }
+  }
 }
 
 // If a plan listed the address, one still does, or else it's known to have been withdrawn.
@@ -152,9 +243,13 @@ proof fn spelling_keeps_its_street(earlier: Official, later: Official, name: Nam
       and later.find_street(name) returns later_key
       and later_key != key
       and earlier.has_street(later_key) {
-    key == street_key(name)
-      and not later.has_street(key)
+    loose_key(key) == loose_key(street_key(name))
+      and later_key != street_key(name)
       and later.plans_at_withdrawal(loose_key(key)) >= earlier.editions.entries().size
+      and (if earlier.has_street(key) { not later.has_street(key) })
+      and (straight_key(later_key) != straight_key(street_key(name))
+        or later.was_withdrawn_on(street_key(name))
+        or (not earlier.has_street(key) and earlier.fits_twins(street_key(name))))
   }
 }
 

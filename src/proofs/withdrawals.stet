@@ -14,6 +14,17 @@ pub spec fn Withdrawing.leaves_out(self, street: Name, number: HouseNumber) -> B
     and not (meant == @key and @numbers.has(number))
 }
 
+// It's a withdrawn street's own spelling, and finds another street by its apostrophes, though the
+// one that's losing houses is spelled alike too. Its promises are kept through that withdrawal as
+// well.
+pub spec fn Withdrawing.may_excuse(self, street: Name) -> Bool {
+  (spelled, meant) = (street_key(street), @before.find_street(street))
+  @before.was_withdrawn_on(spelled)
+    and meant != spelled
+    and meant != @key
+    and @before.fits(spelled, @key)
+}
+
 pub proof fn withdrawal_changes_no_other_lookup(
   change: Withdrawing,
   address: Address,
@@ -32,19 +43,24 @@ pub fn withdrawal_changes_no_other_forecast(
   family: Family,
   now: Moment,
 ) -> ProofOnly<Bool> {
-  claim if change.leaves_out(family.street, family.number) { result }
+  spec is_other =
+    change.leaves_out(family.street, family.number) and not change.may_excuse(family.street)
+  claim if is_other { result }
 
   (key, later_key) =
     (change.before.find_street(family.street), change.after.find_street(family.street))
   was = change.before.timeline_at(key, family.number)
   plans = change.after.timeline_at(later_key, family.number)
-  spec is_other = change.leaves_out(family.street, family.number)
   prove if is_other { later_key == key and identical(plans, was) } by {
     withdrawal_changes_no_other_timeline(change, family.street, family.number)
   }
 
   home = change.before.home(was, family.street, key, family.number)
   later_home = change.after.home(plans, family.street, later_key, family.number)
+  prove if is_other {
+    any layer in was.layers { layer.lists(family.number) }
+  }
+
   prove if is_other { identical(later_home, home) }
 
   before = forecast_or_none(change.before, family, now)
@@ -102,7 +118,7 @@ pub proof fn withdrawal_keeps_a_plans_own_schools(
       and was.layers[at].street is some(street)
       and street.numbers.has(number) {
     prove was.layers[at].added is none
-    prove now.layers[at] == was.layers[at]
+    prove now.layers[at].added is none and now.layers[at].street == was.layers[at].street
     prove every i: Int { is_plan_in_force(now.layers, i, year) == (i == at) }
   }
 }
@@ -119,5 +135,18 @@ pub proof fn withdrawn_house_stays_known(change: Withdrawing, street: Name, numb
       and change.after.timeline_at(later_key, number) returns plans
       and change.after.home(plans, street, later_key, number) returns home {
     home.is_withdrawn or any layer in home.timeline.layers { layer.lists(number) }
+  }
+
+  if change.before.find_street(street) returns key
+      and key == change.key
+      and change.after.find_street(street) returns later_key
+      and change.after.timeline_at(later_key, number) returns plans {
+    prove change.after.was_withdrawn_on(street_key(street))
+      or not change.after.fits_twins(street_key(street))
+    prove if change.before.ever_lists_itself(key, number) {
+      change.after.has_street(key) and later_key == key
+    }
+
+    own_address_is_listed(change.after, plans, later_key, number)
   }
 }

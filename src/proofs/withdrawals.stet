@@ -150,3 +150,67 @@ pub proof fn withdrawn_house_stays_known(change: Withdrawing, street: Name, numb
     own_address_is_listed(change.after, plans, later_key, number)
   }
 }
+
+// A parent who spells their address as a plan that lists it itself does has just the same promises
+// after any withdrawal, whichever pupil and year they ask about.
+pub proof fn withdrawal_changes_no_right_to_stay(
+  change: Withdrawing,
+  street: Name,
+  number: HouseNumber,
+  pupil: Pupil,
+  first: Int,
+  last: Int,
+) {
+  require change.after.only_loses(change.before, change.key, change.numbers)
+  require change.before.is_valid(), change.before.ever_lists_itself(street_key(street), number)
+
+  claim if change.before.find_street(street) returns key
+      and change.after.find_street(street) returns later_key
+      and change.before.timeline_at(key, number) returns plans
+      and change.after.timeline_at(later_key, number) returns later_plans
+      and change.before.home(plans, street, key, number) returns home
+      and change.after.home(later_plans, street, later_key, number) returns later_home {
+    is_promised(later_home, pupil, first, last) == is_promised(home, pupil, first, last)
+  }
+
+  if change.before.find_street(street) returns key
+      and change.after.find_street(street) returns later_key
+      and change.before.timeline_at(key, number) returns plans
+      and change.after.timeline_at(later_key, number) returns later_plans
+      and change.before.home(plans, street, key, number) returns home
+      and change.after.home(later_plans, street, later_key, number) returns later_home {
+    prove change.before.has_street(street_key(street))
+      and change.after.has_street(street_key(street))
+    prove key == street_key(street) and later_key == key
+    own_address_keeps_its_past(change, key, home, later_home)
+    promises.later_home_keeps_promises(home, later_home, pupil, first, last)
+    promises.later_home_keeps_promises(later_home, home, pupil, first, last)
+  }
+}
+
+// Each house that stood there as a plan was adopted still counts, and no other does. So either home
+// will do as the later one.
+proof fn own_address_keeps_its_past(change: Withdrawing, key: Text, home: Home, later_home: Home) {
+  require change.after.only_loses(change.before, change.key, change.numbers)
+  require change.before.is_valid(), change.before.ever_lists_itself(key, home.number)
+  require change.before.is_timeline(home.timeline, key),
+    change.before.is_focused(home.timeline, key, home.number)
+  require change.after.is_timeline(later_home.timeline, key),
+    change.after.is_focused(later_home.timeline, key, home.number)
+  require later_home.number == home.number, later_home.excused_plans == home.excused_plans
+
+  claim promises.is_later_home(home, later_home) and promises.is_later_home(later_home, home)
+
+  prove every at, was in home.timeline.layers {
+    promises.is_later_layer(was, later_home.timeline.layers[at], home, later_home)
+      and promises.is_later_layer(later_home.timeline.layers[at], was, later_home, home)
+  } by {
+    (now, size) = (later_home.timeline.layers[at], home.timeline.layers.size)
+    prove now.added == was.added or (now.added is none and not now.lists(home.number))
+    prove every former in was.former { now.former.has(former) }
+    prove every former in now.former { was.former.has(former) or was.added == former.added }
+    prove if was.added is some(added) and now.added is none and added.house.plans_before < size {
+      now.former.has(Former { added, plans_until: size })
+    }
+  }
+}

@@ -293,7 +293,10 @@ fn promised_by(home: Home, at: Size, pupil: Pupil, year: Int) -> Grade? {
   claim every grade: Grade { (result == grade) == promises(home, at, pupil, year, grade) }
 
   outline = home.timeline.layers[at].outline
+  Enrollment { school: present, since, .. } = try pupil.enrolled
   for rule in outline.stay_rules {
+    // Most rules fail here, and a projection spends most of its time on them.
+    if since >= rule.start_year or present != rule.school { continue }
     if not covers(home, at, rule, pupil, year) { continue }
     school = outline.school(rule.school) else panic("an outline has its rules' schools")
     return school.grades.last
@@ -303,11 +306,12 @@ fn promised_by(home: Home, at: Size, pupil: Pupil, year: Int) -> Grade? {
 }
 
 fn covers(home: Home, at: Size, rule: StayRule, pupil: Pupil, first: Int) -> Bool {
+  proved require pupil.enrolled is some(it)
+    and it.since < rule.start_year
+    and it.school == rule.school
   claim result == is_covered_by(home, at, rule, pupil, first)
 
   enrolled = pupil.enrolled else return false
-  if enrolled.since >= rule.start_year or enrolled.school != rule.school { return false }
-
   told_from = max(enrolled.since, home.timeline.layers[at].announced_in)
   for year in told_from..rule.start_year + 1 {
     invariant every earlier in told_from..year {

@@ -309,34 +309,43 @@ test "a plan that lists a house after its withdrawal ends no promise there" {
   })
 }
 
-// Adds 1 `mistake`, and then adopts a plan that makes a promise and sends 1 O'Brien St to Ash.
-fn correct_to_o_brien(board: TestClient, mistake: Str) -> Reply {
-  _ = make_official(board, elementary_outline(2026), street_to("ash"))
-  added = add_houses(board, mistake, [1], neighbor: 1)
-  id = draft(board, promising_outline(2026), street_to("ash"))
-  _ = save_street(board, id, Street { ..street_to("ash"), name: "O'Brien St", numbers: [1] })
-  expect decide(board, "adopt", id).status() == 200
-  added
+test "a child stays put from a withdrawal until a coming plan lists their address" {
+  first_year = each(Year(2028), 2029)
+  with_server(() => {
+    bea = hire("bea", "board")
+    _ = make_official(bea, elementary_outline(2026), street_to("ash"))
+    added = add_houses(bea, "Main St", [5], neighbor: 1)
+    _ = make_official(bea, promising_outline(first_year), ash_with_5())
+    expect told_of_first_grader("Main St", 5) == moves_to_ash
+
+    // They hold no promise now, but one who is still at Oak as its rule starts is covered.
+    expect take_back(bea, added).status() == 200
+    waiting = "oak[not_yet_listed] ".repeat(first_year - 2026)
+    expect told_of_first_grader("Main St", 5)
+      == waiting
+        + if first_year == 2028 { "ash ash ash" } else { "oak+[right_to_stay] oak+[right_to_stay]" }
+  })
 }
 
 test "the kind of apostrophe decides no child's school, before or after a withdrawal" {
   with_server(() => {
     bea = hire("bea", "board")
-    added = correct_to_o_brien(bea, "OBrien St")
-    id = bea.get("/plans").text_at("plans.0.id")
-    expect told_of_first_grader("O'Brien St", 1) == moves_to_ash
-    before = told_of_first_grader("O’Brien St", 1)
+    _ = make_official(bea, elementary_outline(2026), street_to("ash"))
+    added = add_houses(bea, "OBrien St", [1], neighbor: 1)
+    id = draft(bea, promising_outline(2026), street_to("ash"))
+    _ = save_street(bea, id, Street { ..street_to("ash"), name: "O'Brien St", numbers: [1] })
+    expect decide(bea, "adopt", id).status() == 200
+    spellings: List<Name> = ["O'Brien St", "O’Brien St"]
+    for spelling in spellings { expect told_of_first_grader(spelling, 1) == moves_to_ash }
 
     expect take_back(bea, added).status() == 200
     for source in ["/official", "/plans/{id}"] {
-      for spelling in ["O'Brien St", "O’Brien St"] {
+      for spelling in spellings {
         expect told_of_first_grader(spelling, 1, source) == moves_to_ash
       }
 
       expect told_of_first_grader("OBrien St", 1, source) == stays_at_oak()
     }
-
-    expect before == moves_to_ash
   })
 }
 

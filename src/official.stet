@@ -584,12 +584,6 @@ fn Official.keep_former(edit self, key: Str, numbers: [HouseNumber], leaves: [(I
   }
 
   for done, number in numbers {
-    invariant identical(self, Official { ..old self, former_houses: @former_houses })
-    invariant every other: Text, its: HouseNumber {
-      (other == key and numbers[..done].has(its))
-        or identical(@former_houses.row((other, its)), (old self).former_houses.row((other, its)))
-    }
-
     invariant every position: Int, its: HouseNumber, house: House, until: Int {
       @remembers(position, key, its, house, until)
         == ((old self).remembers(position, key, its, house, until)

@@ -183,6 +183,8 @@ pub proof fn withdrawal_changes_no_right_to_stay(
       and change.after.has_street(street_key(street))
     prove key == street_key(street) and later_key == key
     own_address_keeps_its_past(change, key, home, later_home)
+
+    // The first shows that no promise ends, and the second that none is made.
     promises.later_home_keeps_promises(home, later_home, pupil, first, last)
     promises.later_home_keeps_promises(later_home, home, pupil, first, last)
   }

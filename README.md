@@ -174,7 +174,8 @@ a promise, and a `basis`: `area`, `right_to_stay`, `sibling`, `outside_area` or 
 `move` has a `message` for the parent, the planners' `explanation`, and a `reason`:
 `finished_school`, `boundary_changed`, `grade_goes_elsewhere`, `school_closed`, `grades_changed`,
 `not_listed`, `sibling_place_ended` or `outside_area`. A year has a `warning` if its school has no
-class for the child.
+class for the child. If a plan retires the grade that a child is about to enter, that year is shown
+with a `move` and no `school`.
 
 ## Time and memory near the quotas
 
@@ -205,9 +206,6 @@ saved. Matching a street's spelling, and which school year it is today, are only
   house as in 11. A parent's lookup under a proposal has every grade too, if it answers.
 - *Proved:* a forecast's `default_school` is that same school, and it says `area` just when the child
   is there. The child has a school in every coming year for which their address has one.
-- *Proved:* an adopted plan keeps or retires each grade that was official for its years. **It can
-  leave out a grade that's taught today,** if it cancels the plan that retired that grade and starts
-  in the same year.
 - *Only tested:* the details of a review, and that an address can't be dropped unless it's retired.
 
 **2. A promise is kept**
@@ -252,10 +250,8 @@ saved. Matching a street's spelling, and which school year it is today, are only
 
 **6. A move has a reason**
 - *Proved:* a year of a forecast has a `move` just where the child leaves the school that was shown
-  before it, for another or for none, and it names the school that they left. **That's only for the
-  years that are shown.** If a plan retires the child's grade, that year can be left out, with no move
-  (bug 4 in REVIEWS.md).
-- *Only tested:* which reason it gives.
+  before it, for another or for none, and it names the school that they left. 15 has which years are
+  shown, and the reasons.
 
 **7. No plan is cancelled unnamed**
 - *Proved:* no route adopts a plan that keeps an adopted one from coming into force in a later school
@@ -284,11 +280,14 @@ saved. Matching a street's spelling, and which school year it is today, are only
 
 **12. A withdrawal harms no other address**
 - *Proved:* after a withdrawal, an official lookup or forecast that found any other listed address gets
-  the same answer as before, however it's spelled. If a plan lists one of the withdrawn houses itself,
-  its default schools under that plan don't change. A refused withdrawal changes nothing.
-- **Other forecasts aren't covered, and can show a right to stay that the child never had.** That
-  happens at a withdrawn house, even if a plan lists it itself, and at the same number on a street
-  that's spelled alike (bugs 1 to 3 in REVIEWS.md).
+  the same answer as before, however it's spelled. That leaves out one forecast: where a withdrawn
+  street's own spelling finds another by its apostrophes, and the withdrawal is on a third that's spelled
+  alike. If a plan lists one of the withdrawn houses itself, its default schools under that plan don't
+  change. A refused withdrawal changes nothing.
+- **Other forecasts, apart from those in 14, can show a right to stay that the child never had.** That
+  happens at a withdrawn house that no plan lists itself, under a spelling that kept a withdrawn street's
+  promises, and at the same number on a street that's spelled alike and doesn't list it (bug 3 in
+  REVIEWS.md).
 - *Proved:* no plan keeps a house that was saved with the withdrawn addition's id.
 - *Only tested:* that a house is saved with the right id, finding those that an older version saved
   with none, that a house that was added twice keeps the other addition's plans, which withdrawals are
@@ -297,6 +296,31 @@ saved. Matching a street's spelling, and which school year it is today, are only
 **13. The list shows who added and who withdrew**
 - *Checked on every save:* an addition is never deleted, and never changes except to be withdrawn once.
 - *Only tested:* that the names are those of the planners who asked, and that the list shows them.
+
+**14. A withdrawal changes no right to stay at a plan's own address**
+- *Proved:* if an adopted plan lists the address itself and the parent spells it as that plan does, a
+  pupil holds just the same official promises after a withdrawal as before, in whichever year they ask.
+- **That's about the promises that they hold, and not each later year of their forecast.** Until the plan
+  that lists the address starts, the child is taken to stay put, and so may be at the school when a
+  stay rule starts (see NOTES.md).
+- *Only tested:* the same for previews, projections and another kind of apostrophe, and that a withdrawn
+  house doesn't count against the promises of a plan that's adopted afterward.
+
+**15. A child who has to leave a school is told, and truly**
+- *Proved:* a forecast shows the year after each one at a school, if the plan then had the child's
+  next grade or they have a school later on. By 6, it has a `move` if they leave.
+- *Proved:* `grade_goes_elsewhere` is given only if the address sends that grade and the one below it to
+  two different schools that year, and `not_listed` only if it has no school for the grade. Under a plan,
+  `school_closed` is given only if the plan lacks the school, and `grades_changed` or `finished_school`
+  only if the school has no class for the child.
+- *Only tested:* that the other three reasons are true, which is given where several are, and that no
+  other year without the child's grade is shown.
+
+**16. A grade ends only if it's retired**
+- *Proved:* an adopted plan keeps or retires each grade that was official for its years, and for the
+  year before if it starts after the current one. Plans that were adopted before that year counted
+  stand as they are.
+- *Only tested:* that this adds up to the rule, over a series of adoptions and cancellations.
 
 **Checked on every save, but not proved:** only staff change a plan, or make or withdraw an addition,
 a house that was saved with its addition's id leaves a plan only if that addition is withdrawn, a change
@@ -310,4 +334,4 @@ change their grades, addresses are added, withdrawn and retired, and families re
 and ask again each year. test/largest.py runs the largest plans that the quotas allow, with the most
 streets. test/most_houses.py adds and withdraws the most houses. The scripts in slow/ run both with
 other shapes, such as the longest streets. The gate doesn't run those. test/most_plans.py withdraws an
-addition from the most plans.
+addition from the most plans, the last of which lists all but one of its houses itself.

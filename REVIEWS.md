@@ -1,5 +1,7 @@
 # Reviews
 
+Bugs 1, 2, 4 and 5 below have since been mended, and the owner kept 6 as the rule. Bug 3 is still open.
+
 ## 2027-01-08, at 87bec70
 
 I ran the built server over HTTP, in the school year 2026. These showed no fault:

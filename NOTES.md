@@ -1,14 +1,5 @@
 # Notes
 
-## Open questions
-- **Should only a withdrawn street's own spelling keep its promises?** The ticket changed just the
-  apostrophes. So once "OBrien St" is withdrawn in favor of a plan's "O'Brien St", a looser spelling
-  such as "O Brien St" keeps them too, and can show one that the plan's spelling doesn't.
-- **Should a child still be taken to stay put, between a withdrawal and a coming plan that lists their
-  address?** They are, as at any address that's yet to be listed. Rule 14 holds for each year that a
-  parent asks about. But if a stay rule starts before that plan would move them, the forecast shows its
-  promise from then on, where the withdrawn house would have sent them elsewhere first.
-
 ## Rules that must always hold
 1. Every listed address has exactly one default school for each grade and year.
 2. If my child was promised the right to stay, they keep it through that school's last grade.

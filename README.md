@@ -184,6 +184,7 @@ with a `move` and no `school`.
 - Each plan keeps its own record of the houses that have joined it. With a plan for every year to
   2200, adding 500 takes about 0.3 s, and 50,000 on streets with ordinary names take about 250 MB.
   Withdrawing 500 that have joined all 500 plans takes about 2.5 s, and other changes wait for it.
+- Projections at added houses slow down with each adopted plan.
 - Forecasts and projections read every stay rule that was ever adopted, even copies and those that
   have run out. The largest sample takes about 2 s for each 1,000, and gets 504 after two minutes. At
   400,000, which the quotas allow, a large family's forecast takes 2 s.
@@ -286,8 +287,8 @@ saved. Matching a street's spelling, and which school year it is today, are only
   change. A refused withdrawal changes nothing.
 - **Other forecasts, apart from those in 14, can show a right to stay that the child never had.** That
   happens at a withdrawn house that no plan lists itself, under a spelling that kept a withdrawn street's
-  promises, and at the same number on a street that's spelled alike and doesn't list it (bug 3 in
-  REVIEWS.md).
+  promises, and at the same number on a street that's spelled alike and doesn't list it. After 7
+  "Parkway" is withdrawn, 7 "Park Way", which never existed, can show one.
 - *Proved:* no plan keeps a house that was saved with the withdrawn addition's id.
 - *Only tested:* that a house is saved with the right id, finding those that an older version saved
   with none, that a house that was added twice keeps the other addition's plans, which withdrawals are
@@ -302,7 +303,7 @@ saved. Matching a street's spelling, and which school year it is today, are only
   pupil holds just the same official promises after a withdrawal as before, in whichever year they ask.
 - **That's about the promises that they hold, and not each later year of their forecast.** Until the plan
   that lists the address starts, the child is taken to stay put, and so may be at the school when a
-  stay rule starts (see NOTES.md).
+  stay rule starts.
 - *Only tested:* the same for previews, projections and another kind of apostrophe, and that a withdrawn
   house doesn't count against the promises of a plan that's adopted afterward.
 

@@ -1,8 +1,8 @@
 import tasks
 import server/scenarios { anonymous, day, kill, move_clock, start }
 import ./examples {
-  child, elementary_outline, enrolled, grades, odd_side_to_elm, range_to, street_to,
-  street_without_3,
+  child, elementary_outline, enrolled, grades, odd_side_to_elm, promising_outline, range_to,
+  street_to, street_without_3,
 }
 import ./answers { Family, Forecasts }
 import ./forecasts { SchoolYear }
@@ -291,14 +291,10 @@ test "a house counts against a promise only if it was added before the promising
     bea = hire("bea", "board")
     even_side = Range { ..range_to("ash", grades(0, 5), 2026), side: :even }
     street = street_to("oak", [even_side, odd_side_to_elm(2029)])
-    stay_rules: StayRules = [StayRule { school: "oak", grades: grades(3, 5), start_year: 2029 }]
-    var first = elementary_outline(2026)
-    if not is_added_first { first.stay_rules = stay_rules }
+    first = if is_added_first { elementary_outline(2026) } else { promising_outline(2026) }
     _ = make_official(bea, first, street)
     expect add_houses(bea, "Main St", [6], neighbor: 2).status() == 201
-    if is_added_first {
-      _ = make_official(bea, Outline { ..elementary_outline(2029), stay_rules }, street)
-    }
+    if is_added_first { _ = make_official(bea, promising_outline(2029), street) }
 
     years = forecast_at("Main St", 6, 2027, enrolled(2, "oak", 2025))
     expect years.map(shown => shown.year) == [2027, 2028, 2029, 2030]

@@ -3,8 +3,8 @@
 import error
 import ./answers { Address, Family, official_forecast, official_schools, preview_schools, Schools }
 import ./districts { District, Number, Redraw, takes }
-import ./examples { enrolled }
-import ./houses { Neighbor, Withdrawal }
+import ./examples { enrolled, pams_withdrawal, pats_addition }
+import ./houses { Neighbor, NewNumbers, Withdrawal }
 import ./outlines { Outline }
 import ./state { Plan }
 import ./streets { Range, Street }
@@ -103,14 +103,9 @@ fn with_houses(take plans: List<Model>, year: Int, new: [Spot], house: Joined) -
 }
 
 fn Town.add(edit self, road: Road, numbers: [HouseNumber], neighbor: Spot) {
-  addition = Addition {
-    street: names[road],
-    numbers,
-    neighbor: Neighbor { street: names[neighbor.0], number: HouseNumber(neighbor.1) },
-    added_at: @district.now(),
-    added_by: "pat",
-  }
-
+  (next_door, its_street) = (HouseNumber(neighbor.1), names[neighbor.0])
+  addition =
+    pats_addition(names[road], NewNumbers(copy numbers), @district.now(), next_door, its_street)
   var refused: Refusal? = none
   house = Joined { neighbor, addition: @additions.size }
   add(edit @district.state.official, house.addition.zero_pad(2), addition) catch refusal {
@@ -129,7 +124,7 @@ fn Town.add(edit self, road: Road, numbers: [HouseNumber], neighbor: Spot) {
 
 fn Town.withdraw(edit self, addition: Size) {
   var refused: withdrawals.Refusal? = none
-  withdrawal = Withdrawal { at: @district.now(), by: "pam" }
+  withdrawal = pams_withdrawal(@district.now())
   _ = withdrawals.withdraw(
     edit @district.state.official,
     addition.zero_pad(2),

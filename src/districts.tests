@@ -1,7 +1,6 @@
 // Generated districts whose schools and addresses change, and a plain model of what their plans
 // say. Only `adopt` calls the code that's tested.
-import time
-import ./examples { grades, range_to }
+import ./examples { grades, range_to, september }
 import ./official { Edition }
 import ./outlines { Outline, School, SiblingRule, StayRule }
 import ./review { Review, review }
@@ -116,9 +115,7 @@ pub fn District.new() -> District {
   district
 }
 
-pub fn District.now(self) -> Moment {
-  time.parse("{@year}-09-01T00:00:00Z") else panic("it's a time")
-}
+pub fn District.now(self) -> Moment { september(@year) }
 
 pub fn District.draft(self, redraw: Redraw) -> (Outline, Street) {
   var (outline, street) = redraw.plan(@year, @plans.last()?.0)

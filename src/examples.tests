@@ -1,8 +1,10 @@
 // A small made-up district, for the tests to share.
+import time
+import ./houses { Addition, Neighbor, NewNumbers, Withdrawal }
 import ./outlines { Outline, School, StayRule }
 import ./pupils { Child, Enrollment, GradeOrYounger }
 import ./streets { Range, Street }
-import ./terms { Grade, Grades, SchoolId, Year }
+import ./terms { Grade, Grades, HouseNumber, Name, SchoolId, Year }
 import ./timelines { Layer, Timeline }
 
 pub fn grades(first: Grade, last: Grade) -> Grades { Grades { first, last } }
@@ -73,6 +75,12 @@ pub fn elementary_outline(first_year: Year) -> Outline {
   Outline { ..outline_for(first_year), grades: grades(0, 5), schools }
 }
 
+// In that district, Oak's pupils who enter grades 3 to 5 in 2029 may stay.
+pub fn promising_outline(first_year: Year) -> Outline {
+  rule = StayRule { school: "oak", grades: grades(3, 5), start_year: 2029 }
+  Outline { ..elementary_outline(first_year), stay_rules: [rule] }
+}
+
 // In that district, the whole street goes to `school`. `changes` are added to that range.
 pub fn street_to(school: SchoolId, changes: [Range] = []) -> Street {
   Street { ..main_street(), ranges: [range_to(school, grades(0, 5), 2020)] + changes }
@@ -91,3 +99,26 @@ pub fn without_top_grades() -> (Outline, Street) {
     Street { ..main_street(), ranges: [range_to("oak", oak.grades, 2027)] },
   )
 }
+
+// The first of September, early in the school year `year`.
+pub fn september(year: Int) -> Moment {
+  time.parse("{year}-09-01T00:00:00Z") else panic("it's a time")
+}
+
+pub fn pats_addition(
+  street: Name,
+  numbers: NewNumbers,
+  added_at: Moment,
+  neighbor: HouseNumber = 1,
+  neighbor_street: Name = "Main St",
+) -> Addition {
+  Addition {
+    street,
+    numbers,
+    neighbor: Neighbor { street: neighbor_street, number: neighbor },
+    added_at,
+    added_by: "pat",
+  }
+}
+
+pub fn pams_withdrawal(at: Moment) -> Withdrawal { Withdrawal { at, by: "pam" } }

@@ -3,7 +3,7 @@ import server/scenarios { anonymous, day, move_clock, Reply }
 import ./answers { Family }
 import ./examples {
   child, elementary_outline, enrolled, grades, main_street, odd_side_to_elm, outline_for,
-  outline_with_promise, range_to, street_to,
+  outline_with_promise, promising_outline, range_to, street_to,
 }
 import ./outlines { Outline, StayRule }
 import ./pupils { Child, Enrollment }
@@ -296,11 +296,6 @@ test "a repeater whose promised school closes before they finish is warned" {
   })
 }
 
-fn promise_for_2029() -> Outline {
-  rule = StayRule { school: "oak", grades: grades(3, 5), start_year: 2029 }
-  Outline { ..elementary_outline(2026), stay_rules: [rule] }
-}
-
 fn ask_at(street: Name, number: HouseNumber, year: Year, one: Child) -> Reply {
   family = Family { street, number, year, children: [one] }
   anonymous().post("/official/forecast", json.encode(family))
@@ -309,7 +304,7 @@ fn ask_at(street: Name, number: HouseNumber, year: Year, one: Child) -> Reply {
 test "renaming a street before a rule starts doesn't take its promise away" {
   with_server(() => {
     bea = hire("bea", "board")
-    _ = make_official(bea, promise_for_2029(), street_to("oak", [odd_side_to_elm(2029)]))
+    _ = make_official(bea, promising_outline(2026), street_to("oak", [odd_side_to_elm(2029)]))
     told = ask("/official", [enrolled(1, "oak", 2025)])
     expect told.int_at("children.0.years.0.may_stay_through_grade") == 5
 
@@ -337,7 +332,7 @@ test "a family that moves into another school's area before a rule starts gives 
   with_server(() => {
     even_side = Range { ..range_to("ash", grades(0, 5), 2026), side: :even }
     street = street_to("oak", [even_side, odd_side_to_elm(2029)])
-    _ = make_official(hire("bea", "board"), promise_for_2029(), street)
+    _ = make_official(hire("bea", "board"), promising_outline(2026), street)
     moved = ask_at("Main St", 2, 2027, enrolled(2, "oak", 2025))
     expect moved.text_at("children.0.years.0.school") == "oak"
     expect moved.text_at("children.0.years.0.basis") == "outside_area"

@@ -1,16 +1,16 @@
 // One house is added and withdrawn again and again, between plans that move it, list it, retire it
 // and make promises. There's no model here: each change is judged by what parents were told before.
 import error
-import time
 import ./additions
 import ./answers { Family, official_forecast }
 import ./districts { Delay, Elementary }
-import ./examples { elementary_outline, enrolled, grades, range_to }
-import ./houses { Addition, Neighbor, Withdrawal }
+import ./examples {
+  elementary_outline, enrolled, grades, pams_withdrawal, pats_addition, range_to, september,
+}
 import ./official { Edition, Official }
 import ./outlines { StayRule }
 import ./streets { Range, Street }
-import ./terms { Year }
+import ./terms { HouseNumber, Year }
 import ./withdrawals
 
 type Naming = silent | lists | retires
@@ -47,17 +47,17 @@ data Record {
   standing: List<Text> = [],
 }
 
-fn Record.now(self) -> Moment {
-  time.parse("{@year}-09-01T00:00:00Z") else panic("it's a time")
-}
-
 // For each year and grade, whether a pupil of Oak who lives in the house may stay.
 fn Record.rights(self) -> List<Bool> {
   children = List.filled_by(6, grade => enrolled(grade, "oak", 2020))
   var rights = List<Bool>()
   for year in 2026..2036 {
     family = Family { street: "Main St", number: 101, year, children }
-    told = official_forecast(@official, family, @now()) catch error.Error { status: 404, .. } {
+    told = official_forecast(
+      @official,
+      family,
+      september(@year),
+    ) catch error.Error { status: 404, .. } {
       rights.grow_by(6, false)
       continue
     }
@@ -77,7 +77,7 @@ fn Record.adopt(edit self, draft: Draft) {
   var outline = elementary_outline(Year(@year + draft.delay))
   start_year = Year(outline.first_year + draft.rule_delay)
   outline.stay_rules = [StayRule { school: "oak", grades: grades(3, 5), start_year }]
-  edition = Edition("{@official.editions.size()}", outline, @now())
+  edition = Edition("{@official.editions.size()}", outline, september(@year))
   @official.adopt(edition, [("main st", draft.street())])
   @is_listed = @is_listed or draft.naming is :lists
   @expect_kept(earlier)
@@ -85,14 +85,8 @@ fn Record.adopt(edit self, draft: Draft) {
 
 fn Record.add(edit self, is_beside_odd: Bool) {
   earlier = @rights()
-  addition = Addition {
-    street: "Main St",
-    numbers: [101],
-    neighbor: Neighbor { street: "Main St", number: if is_beside_odd { 1 } else { 2 } },
-    added_at: @now(),
-    added_by: "pat",
-  }
-
+  neighbor: HouseNumber = if is_beside_odd { 1 } else { 2 }
+  addition = pats_addition("Main St", [101], september(@year), neighbor)
   id = @official.additions.size().zero_pad(2)
   additions.add(edit @official, id, addition) catch refusal {
     expect refusal is :already_listed
@@ -107,7 +101,7 @@ fn Record.withdraw(edit self, which: Size) {
   if @standing.is_empty() { return }
   earlier = @rights()
   id = @standing.remove(which % @standing.size)
-  _ = withdrawals.withdraw(edit @official, id, Withdrawal { at: @now(), by: "pam" })
+  _ = withdrawals.withdraw(edit @official, id, pams_withdrawal(september(@year)))
   if @is_listed { expect @rights() == earlier } else { @expect_kept(earlier) }
 }
 

@@ -1,15 +1,9 @@
-import time
-import server/saved_state
 import ./additions
 import ./districts { Delay }
-import ./examples { elementary_outline, street_to }
-import ./houses { Neighbor, Withdrawal }
+import ./examples { elementary_outline, pams_withdrawal, pats_addition, september, street_to }
+import ./saving { broken_rule }
 import ./state { State }
 import ./withdrawals
-
-fn september(year: Int) -> Moment {
-  time.parse("{year}-09-01T00:00:00Z") else panic("it's a time")
-}
 
 fn Official.adopt_in(edit self, year: Int, first_year: Year, take street: Street) {
   edition = Edition("{first_year}", elementary_outline(first_year), september(year))
@@ -17,15 +11,7 @@ fn Official.adopt_in(edit self, year: Int, first_year: Year, take street: Street
 }
 
 fn Official.add_5_in(edit self, year: Int, id: Str) {
-  addition = Addition {
-    street: "Main St",
-    numbers: [5],
-    neighbor: Neighbor { street: "Main St", number: 1 },
-    added_at: september(year),
-    added_by: "pat",
-  }
-
-  additions.add(edit self, id, addition)
+  additions.add(edit self, id, pats_addition("Main St", [5], september(year)))
 }
 
 // Leaves the houses as an older version saved them.
@@ -48,7 +34,7 @@ test "a house that was added, retired and added again leaves just the plans of o
   if each(false, true) { official.forget_addition_ids() }
   expect official.plans_with_5() == [0, 1, 3, 4, 5]
 
-  withdrawal = Withdrawal { at: september(2030), by: "pam" }
+  withdrawal = pams_withdrawal(september(2030))
   (first, second) = each(("2026", "2029"), ("2029", "2026"))
   _ = withdrawals.withdraw(edit official, first, withdrawal)
   expect official.plans_with_5() == if first == "2026" { [3, 4, 5] } else { [0, 1] }
@@ -74,7 +60,7 @@ test "houses without their additions' ids leave the same plans as those with the
 
     official.add_5_in(year, at.zero_pad(2)) catch refusal { expect refusal is :already_listed }
     standing = official.additions.all_with_key(it => it.street, "main st").keys()
-    withdrawal = Withdrawal { at: september(year), by: "pam" }
+    withdrawal = pams_withdrawal(september(year))
     for id in standing {
       var recorded = copy official, older = copy official
       older.forget_addition_ids()
@@ -98,12 +84,10 @@ test "a house that was saved without its addition's id leaves a plan only with a
 
   is_withdrawn = each(false, true)
   if is_withdrawn {
-    _ = withdrawals.withdraw(edit official, "2026", Withdrawal { at: september(2026), by: "pam" })
+    _ = withdrawals.withdraw(edit official, "2026", pams_withdrawal(september(2026)))
   } else {
     official.houses.remove((0, "main st", 5))
   }
 
-  var tx = saved_state.fake_tx("pam", september(2026), 1)
-  saved_state.run_rules(before, State { official }, edit tx)
-  expect (tx.broken_rule is none) == is_withdrawn
+  expect (broken_rule(before, State { official }) is none) == is_withdrawn
 }

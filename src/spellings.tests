@@ -4,10 +4,10 @@ import json
 import server/scenarios { anonymous, TestClient }
 import ./additions
 import ./answers { Family, Forecasts, official_forecast, preview_forecast }
-import ./examples { child, elementary_outline, enrolled, grades, street_to }
-import ./houses { Addition, Neighbor, Withdrawal }
+import ./examples {
+  child, elementary_outline, enrolled, pams_withdrawal, pats_addition, promising_outline, street_to,
+}
 import ./official { Edition, Official }
-import ./outlines { Outline, StayRule }
 import ./samples { Household, Sample }
 import ./scenes { decide, draft, hire, make_official, save_street, with_server }
 import ./state { Plan, State, Status }
@@ -177,21 +177,14 @@ fn may_stay(official: Official, typed: Spelling) -> Bool? {
 // The numbers 1 and 2 are added on the street `mistake`, one at a time, and go to Oak. Then a plan
 // makes its promise, and sends number 1 of the street `right` to Ash.
 fn with_mistake(mistake: Spelling, right: Spelling) -> Official {
-  (outline, now) = (elementary_outline(2026), Moment.epoch())
+  now = Moment.epoch()
   var official = Official()
-  official.adopt(Edition("first", outline, now), [("main st", street_to("oak"))])
+  official.adopt(Edition("first", elementary_outline(2026), now), [("main st", street_to("oak"))])
   for number in 1..=2 {
-    additions.add(edit official, "{number}", Addition {
-      street: Name(mistake.written),
-      numbers: [number],
-      neighbor: Neighbor { street: "Main St", number: 1 },
-      added_at: now,
-      added_by: "pat",
-    })
+    additions.add(edit official, "{number}", pats_addition(Name(mistake.written), [number], now))
   }
 
-  rule = StayRule { school: "oak", grades: grades(3, 5), start_year: 2029 }
-  official.adopt(Edition("second", Outline { ..outline, stay_rules: [rule] }, now), [
+  official.adopt(Edition("second", promising_outline(2026), now), [
     ("main st", street_to("oak")),
     (street_key(right.written), named(right.written, "ash")),
   ])
@@ -205,7 +198,7 @@ test "as a street is withdrawn, no apostrophe makes a promise and no spelling lo
   var official = with_mistake(mistake, right), promised = List<Spelling>()
   for done, id in each(["1", "2"], ["2", "1"]) {
     promised += Spelling.all.filter(typed => may_stay(official, typed) == true)
-    _ = withdrawals.withdraw(edit official, id, Withdrawal { at: Moment.epoch(), by: "pam" })
+    _ = withdrawals.withdraw(edit official, id, pams_withdrawal(Moment.epoch()))
     expect may_stay(official, mistake) == true and may_stay(official, right) == false
     expect promised.all(typed => may_stay(official, typed) != false)
 

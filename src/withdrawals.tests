@@ -2,11 +2,10 @@ import json
 import tasks
 import server/scenarios { anonymous, kill, Reply, start, TestClient }
 import ./examples {
-  child, elementary_outline, enrolled, grades, odd_side_to_elm, range_to, street_to,
-  street_without_3,
+  child, elementary_outline, enrolled, grades, odd_side_to_elm, promising_outline, range_to,
+  street_to, street_without_3,
 }
 import ./answers { Family, Forecasts }
-import ./outlines { Outline, StayRule }
 import ./pupils { Child }
 import ./samples { Household, Sample }
 import ./scenes {
@@ -156,12 +155,6 @@ test "a review doesn't spell a street as a withdrawn addition did" {
     expect bea.get("/plans/{id}/review").json_at("dropped")
       == `[{"street":"Fern Ct","numbers":[2,3]}]`
   })
-}
-
-// Oak's pupils who enter grades 3 to 5 in 2029 may stay.
-fn promising_outline(first_year: Year) -> Outline {
-  rule = StayRule { school: "oak", grades: grades(3, 5), start_year: 2029 }
-  Outline { ..elementary_outline(first_year), stay_rules: [rule] }
 }
 
 // A child's forecast from 2027, as each year's school and promise, or else the refusal.

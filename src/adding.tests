@@ -4,17 +4,13 @@ import ./examples {
   child, elementary_outline, enrolled, grades, odd_side_to_elm, promising_outline, range_to,
   street_to, street_without_3,
 }
-import ./answers { Family, Forecasts }
-import ./forecasts { SchoolYear }
 import ./outlines { Outline, StayRule, StayRules }
-import ./pupils { Child }
 import ./samples { Household, Sample }
 import ./scenes {
-  add_houses, adopt_first_plan, adopt_redraw, decide, draft, hire, make_official, refusal,
-  save_street, school_of, signed_in, with_server,
+  add_houses, adopt_first_plan, adopt_redraw, ask, decide, draft, hire, make_official, refusal,
+  save_street, school_of, signed_in, with_server, years_in,
 }
 import ./streets { Range, Street }
-import ./terms { HouseNumber, Year }
 
 with scenarios
 
@@ -245,12 +241,6 @@ test "a house comes back if the plan that retired it is cancelled" {
   })
 }
 
-fn forecast_at(street: Name, number: HouseNumber, year: Year, one: Child) -> List<SchoolYear> {
-  family = Family { street, number, year, children: [one] }
-  reply = anonymous().post("/official/forecast", json.encode(family))
-  json.decode<Forecasts>(reply.body).children[0].years
-}
-
 test "forecasts, spellings and projections treat a new street as listed" {
   with_server(() => {
     bea = hire("bea", "board")
@@ -260,14 +250,13 @@ test "forecasts, spellings and projections treat a new street as listed" {
     expect bea.get("/samples/new/projection").int_at("years.0.unplaced") == 10
     expect add_houses(bea, "Fern Ct", [1, 2], neighbor: 3).status() == 201
 
-    years = forecast_at("Fern Ct", 2, 2026, child(0))
+    years = years_in(ask([child(0)], "Fern Ct", 2, 2026))
     expect years.filter_map(shown => shown.school) == ["oak", "oak", "elm", "elm", "elm", "elm"]
     expect years[2].move?.reason == :boundary_changed
     expect years[2].move?.explanation == "Oak is crowded."
-    expect forecast_at("FernCt", 2, 2026, child(0)) == years
+    expect years_in(ask([child(0)], "FernCt", 2, 2026)) == years
     expect refusal(add_houses(bea, "FernCt", [3], neighbor: 3)) == "409 similar_street"
-    unlisted = Family { street: "Fern Ct", number: 3, children: [child(0)] }
-    expect anonymous().post("/official/forecast", json.encode(unlisted)).status() == 404
+    expect ask([child(0)], "Fern Ct", 3).status() == 404
 
     // The schools are listed as Ash, Elm and Oak.
     projected = bea.get("/samples/new/projection")
@@ -296,7 +285,7 @@ test "a house counts against a promise only if it was added before the promising
     expect add_houses(bea, "Main St", [6], neighbor: 2).status() == 201
     if is_added_first { _ = make_official(bea, promising_outline(2029), street) }
 
-    years = forecast_at("Main St", 6, 2027, enrolled(2, "oak", 2025))
+    years = years_in(ask([enrolled(2, "oak", 2025)], "Main St", 6, 2027))
     expect years.map(shown => shown.year) == [2027, 2028, 2029, 2030]
     for shown in years {
       expect shown.default_school == "ash"

@@ -2,16 +2,12 @@ import json
 import tasks
 import server/scenarios { anonymous, day, kill, move_clock, start }
 import ./examples { elementary_outline, odd_side_to_elm, street_to }
-import ./scenes { decide, draft, hire, make_official, signed_in, with_server }
+import ./scenes { decide, draft, hire, make_official, school_of, signed_in, with_server }
 import ./streets { Street }
 
 fn redrawn() -> Street { street_to("oak", [odd_side_to_elm(2028)]) }
 
 fn with_new_house() -> Street { Street { ..street_to("oak"), numbers: [1, 2, 3, 4, 5] } }
-
-fn school_in_2028() -> Text {
-  anonymous().get("/official/schools?street=Main+St&number=1&year=2028").text_at("grades.0.school")
-}
 
 test "adding a house can't cancel a redraw unnoticed" with scenarios {
   with_server(() => {
@@ -27,7 +23,7 @@ test "adding a house can't cancel a redraw unnoticed" with scenarios {
 
       found = bea.get("/plans/{id}/review")
       expect found.json_at("unnamed_cancellations") == "[\"{redraw}\"]"
-      expect found.json_at("is_ready") == "false" and school_in_2028() == "elm"
+      expect found.json_at("is_ready") == "false" and school_of("Main St", 1, 2028) == "elm"
     }
 
     later = bea.get("/plans/{draft(bea, elementary_outline(2029), with_new_house())}/review")
@@ -57,7 +53,7 @@ test "of two plans that are adopted at once for the same year, neither cancels t
     statuses =
       simulate(only: [], () => tasks.map_index(2, i => decide(bea, "adopt", ids[i]).status()))
     expect statuses.sorted() == [200, 409]
-    expect school_in_2028() == if statuses[0] == 200 { "elm" } else { "oak" }
+    expect school_of("Main St", 1, 2028) == if statuses[0] == 200 { "elm" } else { "oak" }
   })
 }
 
@@ -97,7 +93,7 @@ test "a cancelled plan stays final, and shows which plan cancelled it" with scen
     redraw = make_official(bea, elementary_outline(2028), redrawn())
     id = draft(bea, Outline { ..elementary_outline(2026), cancels: [redraw] }, with_new_house())
     expect decide(bea, "propose", id).status() == 200 and shown_canceller(redraw) is none
-    expect decide(bea, "adopt", id).status() == 200 and school_in_2028() == "oak"
+    expect decide(bea, "adopt", id).status() == 200 and school_of("Main St", 1, 2028) == "oak"
     expect shown_canceller(redraw) == id and shown_canceller(first) is none
 
     // A plan that has started or is cancelled needn't be named, and naming it does nothing.

@@ -60,6 +60,9 @@ pub fn enrolled(grade: GradeOrYounger, school: SchoolId, since: Year) -> Child {
   Child { grade, enrolled: Enrollment { school, since } }
 }
 
+// In 2026, this child is on course for the stay rule in `promising_outline`.
+pub fn first_grader() -> Child { enrolled(1, "oak", 2025) }
+
 // The plan lets those who are at Oak, and about to enter `entering`, stay there.
 pub fn outline_with_promise(first_year: Year, entering: Grades) -> Outline {
   Outline {

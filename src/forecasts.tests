@@ -7,11 +7,12 @@ import ./pupils { Child, Enrollment }
 import ./streets { Street }
 import ./terms { Grade, Year }
 
-// Follows the children of 1 Main St from 2026, under the plan of that year and then `plans`.
+// The plan of 2026 that most of these start from.
+fn today() -> (Outline, Street) { (outline_for(2026), main_street()) }
+
+// Follows the children of 1 Main St from 2026.
 fn forecasts_under(plans: [(Outline, Street)], children: [Child]) -> List<Forecast> {
-  var all: List<(Outline, Street)> = [(outline_for(2026), main_street())]
-  all.extend(plans)
-  timeline = timeline_of(all)
+  timeline = timeline_of(plans)
   forecast(Home { timeline, number: 1 }, children.map(each => each.pupil(2026)), 2026)
 }
 
@@ -28,19 +29,19 @@ fn SchoolYear.word(self) -> Text {
 }
 
 test "each child is followed from kindergarten to the district's last grade" {
-  expect story([], [child(4), child(-2), child(9)]) == [
+  expect story([today()], [child(4), child(-2), child(9)]) == [
     "oak oak hill(finished_school) hill hill",
     "oak oak oak oak oak oak hill(finished_school) hill hill",
     "",
   ]
-  expect forecasts_under([], [child(-2)])[0].years[0].year == 2028
+  expect forecasts_under([today()], [child(-2)])[0].years[0].year == 2028
 }
 
 test "a boundary change moves a child in its own year, with the planners' explanation" {
   plan = (outline_for(2027), main_street([odd_side_to_elm(2028)]))
-  expect story([plan], [child(3)])
+  expect story([today(), plan], [child(3)])
     == ["oak oak elm(boundary_changed) hill(finished_school) hill hill"]
-  move = forecasts_under([plan], [child(3)])[0].years[2].move else panic("the child moves")
+  move = forecasts_under([today(), plan], [child(3)])[0].years[2].move else panic("the child moves")
   expect move.from == "oak" and move.explanation == "Oak is crowded."
 }
 
@@ -53,47 +54,40 @@ test "a school that closes or loses a grade says so" {
   var closed = outline_for(2027), shrunk = outline_for(2027)
   _ = closed.schools.remove(0)
   shrunk.schools[0].grades = grades(0, 2)
-  expect story([(closed, street)], [child(4), child(5)]) == [
+  expect story([today(), (closed, street)], [child(4), child(5)]) == [
     "oak elm(school_closed) hill(finished_school) hill hill",
     "oak hill(finished_school) hill hill",
   ]
-  expect story([(shrunk, street)], [child(4)])
+  expect story([today(), (shrunk, street)], [child(4)])
     == ["oak elm(grades_changed) hill(finished_school) hill hill"]
 }
 
 test "a move between two grades' areas isn't called a boundary change" {
   plan = (outline_for(2026), main_street([range_to("elm", grades(5, 5), 2021)]))
-  expect story([plan], [child(4)])
+  expect story([today(), plan], [child(4)])
     == ["oak elm(grade_goes_elsewhere) hill(finished_school) hill hill"]
-}
-
-// The same as `story`, for one child and under just these plans.
-fn story_under(plans: [(Outline, Street)], one: Child) -> Text {
-  timeline = timeline_of(plans)
-  years = forecast(Home { timeline, number: 1 }, [one.pupil(2026)], 2026)[0].years
-  years.map(year => year.word()).join(" ")
 }
 
 test "a redraw that's phased by grade is a boundary change" {
   phases = [range_to("elm", grades(4, 5), 2027), range_to("elm", grades(0, 3), 2028)]
   plan = (elementary_outline(2026), street_to("oak", phases))
-  expect story_under([plan], enrolled(2, "oak", 2024)) == "oak oak elm(boundary_changed) elm"
+  expect story([plan], [enrolled(2, "oak", 2024)]) == ["oak oak elm(boundary_changed) elm"]
 }
 
 test "a grade is said to go elsewhere only if it does in the year of the move" {
   to_ash = range_to("ash", grades(5, 5), 2026)
   split = (elementary_outline(2026), street_to("oak", [to_ash]))
   pupil = enrolled(4, "oak", 2022)
-  expect story_under([split], pupil) == "oak ash(grade_goes_elsewhere)"
-  expect story_under([split, (elementary_outline(2027), street_to("elm"))], pupil)
-    == "oak elm(boundary_changed)"
-  expect story_under([split, (elementary_outline(2027), street_to("elm", [to_ash]))], pupil)
-    == "oak ash(grade_goes_elsewhere)"
+  expect story([split], [pupil]) == ["oak ash(grade_goes_elsewhere)"]
+  expect story([split, (elementary_outline(2027), street_to("elm"))], [pupil])
+    == ["oak elm(boundary_changed)"]
+  expect story([split, (elementary_outline(2027), street_to("elm", [to_ash]))], [pupil])
+    == ["oak ash(grade_goes_elsewhere)"]
 
   // The grade below goes to no school at all.
   top_only = Street { ..main_street(), ranges: [to_ash] }
-  expect story_under([split, (elementary_outline(2027), top_only)], pupil)
-    == "oak ash(boundary_changed)"
+  expect story([split, (elementary_outline(2027), top_only)], [pupil])
+    == ["oak ash(boundary_changed)"]
 }
 
 test "a child whose grade is retired is told that they lose their school" {
@@ -103,25 +97,24 @@ test "a child whose grade is retired is told that they lose their school" {
   ]
 
   pupil = enrolled(3, "oak", 2023)
-  expect story_under(plans, pupil) == "oak -(grades_changed)"
-  expect story_under(plans, enrolled(1, "oak", 2025)) == "oak oak oak"
+  expect story(plans, [pupil]) == ["oak -(grades_changed)"]
+  expect story(plans, [enrolled(1, "oak", 2025)]) == ["oak oak oak"]
 
-  timeline = timeline_of(plans)
-  lost = forecast(Home { timeline, number: 1 }, [pupil.pupil(2026)], 2026)[0].years[1]
+  lost = forecasts_under(plans, [pupil])[0].years[1]
   expect lost.year == 2027 and lost.grade == 4 and lost.move?.from == "oak"
 
   plans.push((elementary_outline(2028), street_to("oak")))
-  expect story_under(plans, pupil) == "oak -(grades_changed) oak"
+  expect story(plans, [pupil]) == ["oak -(grades_changed) oak"]
 }
 
 test "a child at another area's school is there this year, and then moves" {
-  expect story([], [enrolled(4, "elm", 2022)])
+  expect story([today()], [enrolled(4, "elm", 2022)])
     == ["elm[outside_area] oak(outside_area) hill(finished_school) hill hill"]
 }
 
 test "there's no school in a year for which the address isn't listed, and the parent is told why" {
   retired = (outline_for(2028), Street { ..main_street(), numbers: [2], retired: [1] })
-  expect story([retired], [child(5), child(4)])
+  expect story([today(), retired], [child(5), child(4)])
     == ["oak hill(finished_school) -(not_listed) -", "oak oak -(finished_school) - -"]
 }
 
@@ -151,6 +144,7 @@ test "a child who joins a sibling as their address is retired isn't told of a bo
   var outline = outline_with_promise(2027, grades(3, 5))
   outline.sibling_rules = [SiblingRule { school: "oak", grades: grades(0, 5), start_year: 2027 }]
   plans: List<(Outline, Street)> = [
+    today(),
     (outline_for(2026), main_street([range_to("elm", grades(0, 1), 2021)])),
     (outline, Street { ..main_street(), numbers: [2], retired: [1] }),
   ]
@@ -164,19 +158,19 @@ fn redraw() -> (Outline, Street) {
 }
 
 test "a promised pupil stays through the school's last grade, and a younger one moves" {
-  expect story([redraw()], [enrolled(2, "oak", 2024), enrolled(1, "oak", 2025)]) == [
+  expect story([today(), redraw()], [enrolled(2, "oak", 2024), enrolled(1, "oak", 2025)]) == [
     "oak oak[right_to_stay] oak[right_to_stay] oak[right_to_stay] hill(finished_school) hill hill",
     "oak elm(boundary_changed) elm elm elm hill(finished_school) hill hill",
   ]
 
-  year = forecasts_under([redraw()], [child(2)])[0].years[1]
+  year = forecasts_under([today(), redraw()], [child(2)])[0].years[1]
   expect year.may_stay_through_grade == 5 and year.default_school == "elm"
 }
 
 test "a later plan that says nothing of a promise doesn't end it" {
   for first_year in [Year(2026), 2027, 2028] {
     later = (outline_for(first_year), main_street([range_to("elm", grades(0, 5), 2027)]))
-    expect story([redraw(), later], [enrolled(3, "oak", 2023)])
+    expect story([today(), redraw(), later], [enrolled(3, "oak", 2023)])
       == ["oak oak[right_to_stay] oak[right_to_stay] hill(finished_school) hill hill"]
   }
 }
@@ -199,16 +193,18 @@ fn late_promise(moves_in: Year) -> (Outline, Street) {
 
 test "a later plan can't void a promise by moving the pupil before it starts" {
   sooner = (outline_for(2027), main_street([odd_side_to_elm(2027)]))
-  expect story([late_promise(2029), sooner], [enrolled(2, "oak", 2024)]) == [
+  expect story([today(), late_promise(2029), sooner], [enrolled(2, "oak", 2024)]) == [
     "oak oak[right_to_stay] oak[right_to_stay] oak[right_to_stay] hill(finished_school) hill hill",
   ]
 }
 
 test "a promise for a later phase doesn't hold up its own plan's earlier one" {
-  expect story([late_promise(2028)], [enrolled(2, "oak", 2024)])
+  expect story([today(), late_promise(2028)], [enrolled(2, "oak", 2024)])
     == ["oak oak elm(boundary_changed) elm hill(finished_school) hill hill"]
-  expect forecasts_under([late_promise(2028)], [child(2)])[0].years[0].may_stay_through_grade
-    is none
+  expect forecasts_under(
+    [today(), late_promise(2028)],
+    [child(2)],
+  )[0].years[0].may_stay_through_grade is none
 }
 
 fn redraw_with_siblings() -> (Outline, Street) {
@@ -219,7 +215,7 @@ fn redraw_with_siblings() -> (Outline, Street) {
 
 test "younger children join a sibling who stays, until that sibling leaves" {
   expect story(
-    [redraw_with_siblings()],
+    [today(), redraw_with_siblings()],
     [child(-2), enrolled(3, "oak", 2023), enrolled(0, "oak", 2026)],
   )
     == [
@@ -231,12 +227,12 @@ test "younger children join a sibling who stays, until that sibling leaves" {
 
 test "there's no sibling's place without a rule, or without a promise" {
   moved = "oak elm(boundary_changed) elm elm elm elm hill(finished_school) hill hill"
-  expect story([redraw()], [child(0), child(3)])[0] == moved
-  expect story([redraw_with_siblings()], [child(0), child(1)])[0] == moved
+  expect story([today(), redraw()], [child(0), child(3)])[0] == moved
+  expect story([today(), redraw_with_siblings()], [child(0), child(1)])[0] == moved
 }
 
 test "a sibling rule doesn't pull a child out of their own area's school" {
-  expect story([redraw_with_siblings()], [enrolled(4, "elm", 2022), child(3)])[0]
+  expect story([today(), redraw_with_siblings()], [enrolled(4, "elm", 2022), child(3)])[0]
     == "elm[outside_area] elm hill(finished_school) hill hill"
 }
 
@@ -251,7 +247,7 @@ test "a sibling rule is just for its own school, grades and years" {
     SiblingRule { ..rule, start_year: 2028 },
   ] {
     outline.sibling_rules = [tried]
-    younger = forecasts_under([(outline, street)], [child(0), child(3)])[0]
+    younger = forecasts_under([today(), (outline, street)], [child(0), child(3)])[0]
     expect younger.years[1].school == if tried == rule { "oak" } else { "elm" }
   }
 }
@@ -261,7 +257,7 @@ test "a pupil who is only arriving at a school brings a sibling in from the next
   outline.stay_rules = [StayRule { school: "elm", grades: grades(4, 5), start_year: 2028 }]
   outline.sibling_rules = [SiblingRule { school: "elm", grades: grades(0, 5), start_year: 2027 }]
   found = forecasts_under(
-    [(outline, main_street([range_to("elm", grades(3, 5), 2027)]))],
+    [today(), (outline, main_street([range_to("elm", grades(3, 5), 2027)]))],
     [child(2), child(-1), child(-2)],
   )
   expect found[0].years[1].school == "elm" and found[0].years[1].may_stay_through_grade == 5
@@ -281,7 +277,7 @@ test "a pupil who is given as enrolled brings a sibling in at once, even in thei
 
 test "a sibling rule ends with its plan" {
   later = (outline_for(2028), redraw().1)
-  expect story([redraw_with_siblings(), later], [child(0), child(2)])[0]
+  expect story([today(), redraw_with_siblings(), later], [child(0), child(2)])[0]
     == "oak oak[sibling] elm(sibling_place_ended) elm elm elm hill(finished_school) hill hill"
 }
 

@@ -1,24 +1,15 @@
-import json
 import server/scenarios { anonymous, day, move_clock, Reply }
-import ./answers { Family }
 import ./examples {
   child, elementary_outline, enrolled, grades, main_street, odd_side_to_elm, outline_for,
   outline_with_promise, promising_outline, range_to, street_to,
 }
 import ./outlines { Outline, StayRule }
 import ./pupils { Child, Enrollment }
-import ./scenes { decide, draft, hire, make_official, save_street, with_server }
+import ./scenes { ask, decide, draft, hire, make_official, save_street, school_of, with_server }
 import ./streets { Range, Street }
 import ./terms { HouseNumber, Name, Year }
 
 with scenarios
-
-// The school for kindergarten at 1 Main St. `source` is "/official" or a plan's path.
-fn school_in(year: Int, source: Str) -> Text {
-  anonymous()
-    .get("{source}/schools?street=main+st.&number=1&year={year}")
-    .text_at("grades.0.school")
-}
 
 test "a proposal changes the official answer only once it's adopted" {
   with_server(() => {
@@ -29,12 +20,13 @@ test "a proposal changes the official answer only once it's adopted" {
     expect anonymous().get(preview).status() == 404 and bea.get(preview).status() == 200
 
     expect decide(bea, "propose", id).status() == 200
-    expect school_in(2027, "/official") == "oak"
-    expect school_in(2026, "/plans/{id}") == "oak" and school_in(2027, "/plans/{id}") == "elm"
+    expect school_of("main st.", 1, 2027) == "oak"
+    expect school_of("main st.", 1, 2026, "/plans/{id}") == "oak"
+      and school_of("main st.", 1, 2027, "/plans/{id}") == "elm"
     expect anonymous().get(preview).json_at("is_official") == "false"
 
     expect decide(bea, "adopt", id).status() == 200
-    expect school_in(2026, "/official") == "oak" and school_in(2027, "/official") == "elm"
+    expect school_of("main st.", 1, 2026) == "oak" and school_of("main st.", 1, 2027) == "elm"
     expect anonymous().get(preview).json_at("is_official") == "true"
     expect bea.post("/plans/{id}/withdraw", "").status() == 409
   })
@@ -45,7 +37,7 @@ test "a newer plan replaces one that hasn't started" {
     bea = hire("bea", "board")
     id = make_official(bea, outline_for(2029), main_street([odd_side_to_elm(2029)]))
     _ = make_official(bea, Outline { ..outline_for(2028), cancels: [id] }, main_street())
-    expect school_in(2029, "/official") == "oak"
+    expect school_of("main st.", 1, 2029) == "oak"
   })
 }
 
@@ -65,23 +57,19 @@ test "there's no answer for an unlisted address, or from a withdrawn proposal" {
   })
 }
 
-fn ask(source: Str, take children: List<Child>, number: HouseNumber = 1) -> Reply {
-  anonymous().post("{source}/forecast", json.encode(Family { street: "Main St", number, children }))
-}
-
 test "parents see each coming year, officially and under a proposal" {
   with_server(() => {
     bea = hire("bea", "board")
     _ = make_official(bea, outline_for(2026), main_street())
-    before = ask("/official", [child(4)])
+    before = ask([child(4)])
     id = draft(bea, outline_for(2027), main_street([odd_side_to_elm(2027)]))
-    expect ask("/plans/{id}", [child(4)]).status() == 404
+    expect ask([child(4)], source: "/plans/{id}").status() == 404
 
     expect decide(bea, "propose", id).status() == 200
-    expect ask("/official", [child(4)]).body == before.body
+    expect ask([child(4)]).body == before.body
     expect before.text_at("children.0.years.1.school_name") == "Oak Elementary"
 
-    proposed = ask("/plans/{id}", [child(4)])
+    proposed = ask([child(4)], source: "/plans/{id}")
     expect proposed.json_at("is_official") == "false"
     expect proposed.int_at("children.0.years.size") == 5
     expect proposed.int_at("children.0.years.1.year") == 2027
@@ -94,14 +82,13 @@ test "parents see each coming year, officially and under a proposal" {
 test "a family that can't be placed is told what's wrong" {
   with_server(() => {
     _ = make_official(hire("bea", "board"), outline_for(2026), main_street())
-    expect ask("/official", [child(4)], number: 5).text_at("error") == "not_listed"
-    expect ask("/official", [enrolled(4, "oka", 2022)]).text_at("error") == "unknown_school"
-    expect ask("/official", [enrolled(4, "oak", 2027)]).text_at("error") == "bad_child"
-    expect ask("/official", [enrolled(-1, "oak", 2026)]).text_at("error") == "bad_child"
+    expect ask([child(4)], number: 5).text_at("error") == "not_listed"
+    expect ask([enrolled(4, "oka", 2022)]).text_at("error") == "unknown_school"
+    expect ask([enrolled(4, "oak", 2027)]).text_at("error") == "bad_child"
+    expect ask([enrolled(-1, "oak", 2026)]).text_at("error") == "bad_child"
     for skipped in [2025, 2027] {
       enrollment = Enrollment { school: "oak", since: 2022, repeated: [2025], skipped: [skipped] }
-      expect ask("/official", [Child { grade: 4, enrolled: enrollment }]).text_at("error")
-        == "bad_child"
+      expect ask([Child { grade: 4, enrolled: enrollment }]).text_at("error") == "bad_child"
     }
 
     nobody = `{"street":"Main St","number":1,"children":[]}`
@@ -113,8 +100,7 @@ test "a forecast can start in any year" {
   with_server(() => {
     _ = make_official(hire("bea", "board"), outline_for(2026), main_street())
     for (year, school) in [(Year(2200), true), (1900, false)] {
-      family = Family { street: "Main St", number: 1, year, children: [child(-5)] }
-      reply = anonymous().post("/official/forecast", json.encode(family))
+      reply = ask([child(-5)], year: year)
       expect reply.status() == 200 and reply.contains("Hill Middle") == school
     }
   })
@@ -128,9 +114,7 @@ test "staff can preview a draft whose range names a school that it doesn't have"
       outline_for(2026),
       main_street([Range { ..odd_side_to_elm(2027), school: "ash" }]),
     )
-    family = Family { street: "Main St", number: 1, children: [child(0)] }
-    expect pat.post("/plans/{id}/forecast", json.encode(family))
-        .text_at("children.0.years.1.school")
+    expect ask([child(0)], source: "/plans/{id}", client: pat).text_at("children.0.years.1.school")
       == "ash"
   })
 }
@@ -139,7 +123,7 @@ test "a pupil who repeats a grade before reaching the rule's grades keeps the pr
   with_server(() => {
     outline = Outline { ..outline_with_promise(2027, grades(4, 5)), first_year: 2026 }
     _ = make_official(hire("bea", "board"), outline, main_street([odd_side_to_elm(2027)]))
-    told = ask("/official", [enrolled(3, "oak", 2023)], number: 3)
+    told = ask([enrolled(3, "oak", 2023)], number: 3)
     expect told.int_at("children.0.years.0.may_stay_through_grade") == 5
 
     move_clock(day * 365)
@@ -148,7 +132,7 @@ test "a pupil who repeats a grade before reaching the rule's grades keeps the pr
       enrolled: Enrollment { school: "oak", since: 2023, repeated: [2027] },
     }
 
-    again = ask("/official", [repeater], number: 3)
+    again = ask([repeater], number: 3)
     for at in 0..3 {
       expect again.int_at("children.0.years.{at}.year") == 2027 + at
       expect again.text_at("children.0.years.{at}.school") == "oak"
@@ -164,7 +148,7 @@ test "a promised pupil who skips a grade keeps the promise" {
   with_server(() => {
     outline = Outline { ..outline_with_promise(2027, grades(1, 2)), first_year: 2026 }
     _ = make_official(hire("bea", "board"), outline, main_street([odd_side_to_elm(2027)]))
-    told = ask("/official", [enrolled(1, "oak", 2025)])
+    told = ask([enrolled(1, "oak", 2025)])
     expect told.int_at("children.0.years.0.may_stay_through_grade") == 5
 
     // The pupil was in grade 2 in 2027.
@@ -193,8 +177,7 @@ test "a plan's promises date from its adoption, however much later it starts" {
           enrolled: Enrollment { school: "oak", since: 2025, repeated: [year] },
         }
 
-        family = Family { street: "Main St", number: 1, year: 2027, children: [repeater] }
-        reply = anonymous().post("{source}/forecast", json.encode(family))
+        reply = ask([repeater], year: 2027, source: source)
         expect reply.text_at("children.0.years.2.school") == school
       }
     }
@@ -209,8 +192,8 @@ fn official_replies() -> List<Text> {
       replies.push(anonymous().get("/official/schools?street=Main+St&number={number}&year={year}"))
     }
 
-    replies.push(ask("/official", [enrolled(3, "oak", 2023), child(-1)], number))
-    replies.push(ask("/official", [enrolled(3, "ash", 2023)], number))
+    replies.push(ask([enrolled(3, "oak", 2023), child(-1)], number: number))
+    replies.push(ask([enrolled(3, "ash", 2023)], number: number))
   }
 
   replies.map(reply => "{reply.status()} {reply.body}")
@@ -252,7 +235,7 @@ test "a first plan that starts in the past has kept its promises since then" {
       enrolled: Enrollment { school: "oak", since: 2022, repeated: [2026] },
     }
 
-    expect ask("/official", [repeater]).text_at("children.0.years.2.school") == "oak"
+    expect ask([repeater]).text_at("children.0.years.2.school") == "oak"
   })
 }
 
@@ -262,7 +245,7 @@ test "a district's first plan keeps its promises, though it starts two years ahe
     id = draft(bea, outline_with_promise(2028, grades(3, 5)), main_street([odd_side_to_elm(2028)]))
     for (verb, source) in [("propose", "/plans/{id}"), ("adopt", "/official")] {
       expect decide(bea, verb, id).status() == 200
-      told = ask(source, [enrolled(2, "oak", 2024), enrolled(0, "oak", 2026)])
+      told = ask([enrolled(2, "oak", 2024), enrolled(0, "oak", 2026)], source: source)
       expect told.text_at("children.0.years.2.school") == "oak"
       expect told.int_at("children.0.years.2.may_stay_through_grade") == 5
       expect told.text_at("children.1.years.2.school") == "elm"
@@ -287,7 +270,7 @@ test "a repeater whose promised school closes before they finish is warned" {
       enrolled: Enrollment { school: "oak", since: 2023, repeated: [2027] },
     }
 
-    told = ask("/official", [repeater])
+    told = ask([repeater])
     expect not told.json_at("children.0.years.1").contains("warning")
     expect told.int_at("children.0.years.2.year") == 2029
     expect told.text_at("children.0.years.2.school") == "oak"
@@ -296,16 +279,11 @@ test "a repeater whose promised school closes before they finish is warned" {
   })
 }
 
-fn ask_at(street: Name, number: HouseNumber, year: Year, one: Child) -> Reply {
-  family = Family { street, number, year, children: [one] }
-  anonymous().post("/official/forecast", json.encode(family))
-}
-
 test "renaming a street before a rule starts doesn't take its promise away" {
   with_server(() => {
     bea = hire("bea", "board")
     _ = make_official(bea, promising_outline(2026), street_to("oak", [odd_side_to_elm(2029)]))
-    told = ask("/official", [enrolled(1, "oak", 2025)])
+    told = ask([enrolled(1, "oak", 2025)])
     expect told.int_at("children.0.years.0.may_stay_through_grade") == 5
 
     king = Street { ..street_to("oak", [odd_side_to_elm(2027)]), name: "King St" }
@@ -315,7 +293,7 @@ test "renaming a street before a rule starts doesn't take its promise away" {
       and decide(bea, "adopt", id).status() == 200
 
     for (first, one) in [(Year(2027), enrolled(2, "oak", 2025)), (2026, enrolled(1, "oak", 2025))] {
-      again = ask_at("King St", 1, first, one)
+      again = ask([one], "King St", year: first)
       expect again.int_at("children.0.years.size") == 2031 - first
       for at in 0..2031 - first {
         expect again.text_at("children.0.years.{at}.school") == "oak"
@@ -333,7 +311,7 @@ test "a family that moves into another school's area before a rule starts gives 
     even_side = Range { ..range_to("ash", grades(0, 5), 2026), side: :even }
     street = street_to("oak", [even_side, odd_side_to_elm(2029)])
     _ = make_official(hire("bea", "board"), promising_outline(2026), street)
-    moved = ask_at("Main St", 2, 2027, enrolled(2, "oak", 2025))
+    moved = ask([enrolled(2, "oak", 2025)], number: 2, year: 2027)
     expect moved.text_at("children.0.years.0.school") == "oak"
     expect moved.text_at("children.0.years.0.basis") == "outside_area"
     expect not moved.contains("may_stay_through_grade")

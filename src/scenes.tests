@@ -2,12 +2,15 @@
 // starts on 2027-03-01, in the school year 2026.
 import json
 import server/scenarios { Reply, TestClient, anonymous, as_user }
+import ./answers { Family, Forecasts }
 import ./examples { elementary_outline, odd_side_to_elm, street_to }
+import ./forecasts { SchoolYear }
 import ./houses { Neighbor }
 import ./main
 import ./outlines { Outline }
+import ./pupils { Children }
 import ./streets { Street }
-import ./terms { HouseNumber }
+import ./terms { HouseNumber, Name, Year }
 
 pub fn with_server(scene: fn()) {
   scenarios.run(main.main, settings: ["ADMIN_NAME=root", "ADMIN_PASSWORD=root password"], scene)
@@ -78,7 +81,13 @@ pub fn add_houses(
   planner.post("/additions", body.finish())
 }
 
-// An address's school for kindergarten, or the refusal's code.
+// `added` is the reply that made the addition.
+pub fn take_back(planner: TestClient, added: Reply) -> Reply {
+  planner.post("/additions/{added.text_at("id")}/withdraw", "")
+}
+
+// An address's school for kindergarten, or the refusal's code. `source` is "/official" or a plan's
+// path.
 pub fn school_of(
   street: Str,
   number: Int,
@@ -90,3 +99,36 @@ pub fn school_of(
     client.get("{source}/schools?street={street.percent_encode()}&number={number}&year={year}")
   found.text_at(if found.status() == 404 { "error" } else { "grades.0.school" })
 }
+
+// Asks for a family's forecast.
+pub fn ask(
+  take children: Children,
+  street: Name = "Main St",
+  number: HouseNumber = 1,
+  year: Year? = none,
+  source: Str = "/official",
+  client: TestClient = anonymous(),
+) -> Reply {
+  client.post("{source}/forecast", json.encode(Family { street, number, year, children }))
+}
+
+// The years of a forecast's first child.
+pub fn years_in(forecast: Reply) -> List<SchoolYear> {
+  json.decode<Forecasts>(forecast.body).children[0].years
+}
+
+// Those years in a line, or else the refusal. Each has its school, then +5 if the child may stay
+// through grade 5, and then its basis unless that's `area`.
+pub fn in_brief(forecast: Reply) -> Text {
+  if forecast.status() != 200 { return refusal(forecast) }
+  years_in(forecast)
+    .map(it => {
+      promise = if it.may_stay_through_grade is some(grade) { "+{grade}" } else { "" }
+      basis = if it.basis is some(why) and why is not :area { "[{why}]" } else { "" }
+      "{it.school else "none"}{promise}{basis}"
+    })
+    .join(" ")
+}
+
+// What `in_brief` gives for a child who is at Oak for this many years by their right to stay.
+pub fn stays_at_oak(years: Size) -> Text { List.filled(years, "oak+5[right_to_stay]").join(" ") }

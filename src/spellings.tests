@@ -9,7 +9,7 @@ import ./examples {
 }
 import ./official { Edition, Official }
 import ./samples { Household, Sample }
-import ./scenes { decide, draft, hire, make_official, save_street, with_server }
+import ./scenes { ask, decide, draft, hire, make_official, save_street, with_server }
 import ./state { Plan, State, Status }
 import ./streets { Street, street_key }
 import ./terms { HouseNumber, Name, SchoolId }
@@ -22,8 +22,7 @@ fn named(name: Str, school: SchoolId) -> Street {
 // The school of number 1, or why it's refused. The lookup and the forecast have to agree.
 fn school_at(client: TestClient, source: Str, street: Name) -> Text {
   found = client.get("{source}/schools?street={street.percent_encode()}&number=1")
-  family = Family { street, number: 1, children: [child(0)] }
-  told = client.post("{source}/forecast", json.encode(family))
+  told = ask([child(0)], street, source: source, client: client)
   if found.status() == 404 {
     expect told.status() == 404 and told.body == found.body
     return found.text_at("error")
@@ -127,8 +126,8 @@ fn meant_number(typed: Spelling, streets: [Spelling]) -> HouseNumber? {
     else only_number(streets.filter(street => street.letters == typed.letters))
 }
 
-fn is_found(ask: fn() -> Forecasts fails error.Error) -> Bool {
-  _ = ask() catch error.Error { status: 404, .. } { return false }
+fn is_found(forecast: fn() -> Forecasts fails error.Error) -> Bool {
+  _ = forecast() catch error.Error { status: 404, .. } { return false }
   true
 }
 

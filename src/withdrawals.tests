@@ -2,25 +2,18 @@ import json
 import tasks
 import server/scenarios { anonymous, kill, Reply, start, TestClient }
 import ./examples {
-  child, elementary_outline, enrolled, grades, odd_side_to_elm, promising_outline, range_to,
-  street_to, street_without_3,
+  child, elementary_outline, enrolled, first_grader, grades, odd_side_to_elm, promising_outline,
+  range_to, street_to, street_without_3,
 }
-import ./answers { Family, Forecasts }
-import ./pupils { Child }
 import ./samples { Household, Sample }
 import ./scenes {
-  add_houses, adopt_first_plan, adopt_redraw, decide, draft, hire, make_official, refusal,
-  save_street, school_of, signed_in, with_server,
+  add_houses, adopt_first_plan, adopt_redraw, ask, decide, draft, hire, in_brief, make_official,
+  refusal, save_street, school_of, signed_in, stays_at_oak, take_back, with_server,
 }
 import ./streets { Range, Street }
 import ./terms { Name, Year }
 
 with scenarios
-
-// `added` is the reply that made the addition.
-fn take_back(planner: TestClient, added: Reply) -> Reply {
-  planner.post("/additions/{added.text_at("id")}/withdraw", "")
-}
 
 test "a withdrawal unlists just its own houses, and the list shows who made it" {
   with_server(() => {
@@ -157,33 +150,22 @@ test "a review doesn't spell a street as a withdrawn addition did" {
   })
 }
 
-// A child's forecast from 2027, as each year's school and promise, or else the refusal.
-fn told(street: Name, number: HouseNumber, one: Child, source: Str = "/official") -> Text {
-  family = Family { street, number, year: 2027, children: [one] }
-  reply = anonymous().post("{source}/forecast", json.encode(family))
-  if reply.status() != 200 { return refusal(reply) }
-  years = json.decode<Forecasts>(reply.body).children[0].years
-  years
-    .map(it => "{it.school else "none"}{if it.may_stay_through_grade == 5 { "+" } else { "" }}")
-    .join(" ")
-}
-
 test "a withdrawn house has a forecast only for a family with a right to stay" {
   with_server(() => {
     bea = hire("bea", "board")
     id = make_official(bea, promising_outline(2026), street_to("oak", [odd_side_to_elm(2029)]))
     added = add_houses(bea, "Fern Ct", [1], neighbor: 3)
     (promised, too_old) = (enrolled(2, "oak", 2025), enrolled(4, "oak", 2023))
-    expect told("Fern Ct", 1, promised) == "oak+ oak+ oak+ oak+"
-    expect told("Fern Ct", 1, too_old) == "oak oak"
+    expect in_brief(ask([promised], "Fern Ct", 1, 2027)) == "oak+5 oak+5 {stays_at_oak(2)}"
+    expect in_brief(ask([too_old], "Fern Ct", 1, 2027)) == "oak oak"
 
     expect take_back(bea, added).status() == 200
     for source in ["/official", "/plans/{id}"] {
       for spelling in ["Fern Ct", "FernCt"] {
-        expect told(spelling, 1, promised, source) == "oak+ oak+ oak+ oak+"
-        expect told(spelling, 1, too_old, source) == "404 not_listed"
-        expect told(spelling, 1, child(0), source) == "404 not_listed"
-        expect told(spelling, 2, promised, source) == "404 not_listed"
+        expect in_brief(ask([promised], spelling, 1, 2027, source)) == stays_at_oak(4)
+        expect in_brief(ask([too_old], spelling, 1, 2027, source)) == "404 not_listed"
+        expect in_brief(ask([child(0)], spelling, 1, 2027, source)) == "404 not_listed"
+        expect in_brief(ask([promised], spelling, 2, 2027, source)) == "404 not_listed"
       }
     }
   })
@@ -202,39 +184,23 @@ test "a spelling that comes to match another street keeps the promises made unti
     expect decide(bea, "adopt", id).status() == 200
     pupil = enrolled(2, "oak", 2025)
     if not is_withdrawn_first {
-      expect told("BayRd", 1, pupil) == "oak+ oak+ oak+ oak+"
+      expect in_brief(ask([pupil], "BayRd", 1, 2027)) == "oak+5 oak+5 oak+5 oak+5"
       expect take_back(bea, mistake).status() == 200
     }
 
-    moved = "oak elm elm elm"
+    moved = "oak[outside_area] elm elm elm"
     for source in ["/official", "/plans/{id}"] {
-      expect told("BayRd", 1, pupil, source)
-        == if is_withdrawn_first { moved } else { "oak+ oak+ oak+ oak+" }
-      expect told("Bay Rd", 1, pupil, source) == moved and told("BayRd", 2, pupil, source) == moved
+      expect in_brief(ask([pupil], "BayRd", 1, 2027, source))
+        == if is_withdrawn_first { moved } else { stays_at_oak(4) }
+      expect in_brief(ask([pupil], "Bay Rd", 1, 2027, source)) == moved
+      expect in_brief(ask([pupil], "BayRd", 2, 2027, source)) == moved
       expect school_of("BayRd", 1, 2027, source) == "elm"
-      expect told("BayRd", 1, child(2), source) == "elm elm elm elm"
+      expect in_brief(ask([child(2)], "BayRd", 1, 2027, source)) == "elm elm elm elm"
     }
   })
 }
 
-// The forecast for a child who is in grade 1 in 2026 and at Oak, as each year's school and basis. A
-// plus is a promise.
-fn told_of_first_grader(street: Name, number: HouseNumber, source: Str = "/official") -> Text {
-  family = Family { street, number, children: [enrolled(1, "oak", 2025)] }
-  reply = anonymous().post("{source}/forecast", json.encode(family))
-  if reply.status() != 200 { return refusal(reply) }
-  json.decode<Forecasts>(reply.body).children[0].years
-    .map(it => {
-      promise = if it.may_stay_through_grade is none { "" } else { "+" }
-      basis = if it.basis is some(why) and why is not :area { "[{why}]" } else { "" }
-      "{it.school else "none"}{promise}{basis}"
-    })
-    .join(" ")
-}
-
 const moves_to_ash = "oak[outside_area] ash ash ash ash"
-
-fn stays_at_oak() -> Text { List.filled(5, "oak+[right_to_stay]").join(" ") }
 
 fn ash_with_5() -> Street { Street { ..street_to("ash"), numbers: [1, 2, 3, 4, 5] } }
 
@@ -255,13 +221,13 @@ test "a withdrawal makes no promise at an address that a plan lists itself" {
     }
 
     _ = bea.put("/samples/ten", json.encode(Sample { year: 2026, households: [home] }))
-    expect told_of_first_grader("Main St", 5) == moves_to_ash
+    expect in_brief(ask([first_grader()], "Main St", 5)) == moves_to_ash
 
     expect take_back(bea, added).status() == 200
     for _ in 0..2 {
       for source in ["/official", "/plans/{id}"] {
-        expect told_of_first_grader("Main St", 5, source) == moves_to_ash
-        expect told_of_first_grader("Main St", 6, source) == stays_at_oak()
+        expect in_brief(ask([first_grader()], "Main St", 5, source: source)) == moves_to_ash
+        expect in_brief(ask([first_grader()], "Main St", 6, source: source)) == stays_at_oak(5)
       }
 
       for query in ["", "?plan={id}"] {
@@ -283,9 +249,9 @@ test "a withdrawal ends no promise at an address that a plan lists itself" {
     added = add_houses(bea, "Main St", [5], neighbor: 1)
     _ = make_official(bea, promising_outline(2026), street_to("oak"))
     _ = make_official(bea, elementary_outline(2026), ash_with_5())
-    expect told_of_first_grader("Main St", 5) == stays_at_oak()
+    expect in_brief(ask([first_grader()], "Main St", 5)) == stays_at_oak(5)
     expect take_back(bea, added).status() == 200
-    expect told_of_first_grader("Main St", 5) == stays_at_oak()
+    expect in_brief(ask([first_grader()], "Main St", 5)) == stays_at_oak(5)
   })
 }
 
@@ -296,9 +262,9 @@ test "a plan that lists a house after its withdrawal ends no promise there" {
     added = add_houses(bea, "Main St", [5], neighbor: 1)
     _ = make_official(bea, promising_outline(2026), street_to("ash"))
     expect take_back(bea, added).status() == 200
-    expect told_of_first_grader("Main St", 5) == stays_at_oak()
+    expect in_brief(ask([first_grader()], "Main St", 5)) == stays_at_oak(5)
     _ = make_official(bea, elementary_outline(2026), ash_with_5())
-    expect told_of_first_grader("Main St", 5) == stays_at_oak()
+    expect in_brief(ask([first_grader()], "Main St", 5)) == stays_at_oak(5)
   })
 }
 
@@ -309,14 +275,13 @@ test "a child stays put from a withdrawal until a coming plan lists their addres
     _ = make_official(bea, elementary_outline(2026), street_to("ash"))
     added = add_houses(bea, "Main St", [5], neighbor: 1)
     _ = make_official(bea, promising_outline(first_year), ash_with_5())
-    expect told_of_first_grader("Main St", 5) == moves_to_ash
+    expect in_brief(ask([first_grader()], "Main St", 5)) == moves_to_ash
 
     // They hold no promise now, but one who is still at Oak as its rule starts is covered.
     expect take_back(bea, added).status() == 200
     waiting = "oak[not_yet_listed] ".repeat(first_year - 2026)
-    expect told_of_first_grader("Main St", 5)
-      == waiting
-        + if first_year == 2028 { "ash ash ash" } else { "oak+[right_to_stay] oak+[right_to_stay]" }
+    expect in_brief(ask([first_grader()], "Main St", 5))
+      == waiting + if first_year == 2028 { "ash ash ash" } else { stays_at_oak(2) }
   })
 }
 
@@ -329,15 +294,17 @@ test "the kind of apostrophe decides no child's school, before or after a withdr
     _ = save_street(bea, id, Street { ..street_to("ash"), name: "O'Brien St", numbers: [1] })
     expect decide(bea, "adopt", id).status() == 200
     spellings: List<Name> = ["O'Brien St", "O’Brien St"]
-    for spelling in spellings { expect told_of_first_grader(spelling, 1) == moves_to_ash }
+    for spelling in spellings {
+      expect in_brief(ask([first_grader()], spelling, 1)) == moves_to_ash
+    }
 
     expect take_back(bea, added).status() == 200
     for source in ["/official", "/plans/{id}"] {
       for spelling in spellings {
-        expect told_of_first_grader(spelling, 1, source) == moves_to_ash
+        expect in_brief(ask([first_grader()], spelling, 1, source: source)) == moves_to_ash
       }
 
-      expect told_of_first_grader("OBrien St", 1, source) == stays_at_oak()
+      expect in_brief(ask([first_grader()], "OBrien St", 1, source: source)) == stays_at_oak(5)
     }
   })
 }

@@ -28,7 +28,7 @@ data Life {
 
 fn Life.school(self) -> Text? { @child.enrolled?.school }
 
-// The highest grade that any rule lets them stay through, by what NOTES.md says.
+// The highest grade that any rule lets them stay through, by what README.md and NOTES.md say.
 fn Life.promised(self, district: District, number: Number) -> Int? {
   enrolled = try @child.enrolled
   var promised = List<Int>()

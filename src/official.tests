@@ -1,3 +1,4 @@
+// Which plans a withdrawn house leaves, even if an older version saved it with no addition's id.
 import ./additions
 import ./districts { Delay }
 import ./examples { elementary_outline, pams_withdrawal, pats_addition, september, street_to }

@@ -1,5 +1,5 @@
-// Generated districts, checked against what the rules say in NOTES.md. Nothing here calls the
-// code's own helpers.
+// The forecasts of generated families, checked against the rules in README.md and NOTES.md. What's
+// expected is worked out with none of the code's own helpers.
 import ./examples { enrolled, grades, main_street, outline_for, range_to, timeline_of }
 import ./forecasts { Forecast, forecast }
 import ./outlines { Outline, SiblingRule, StayRule }

@@ -1,41 +1,13 @@
 #!/usr/bin/env python3
 """Sends the built server the largest plans and sample that its quotas allow, and then kills it."""
-import http.client
-import json
-import os
-import subprocess
 import sys
-import time
 from concurrent.futures import ThreadPoolExecutor
+
+sys.dont_write_bytecode = True
+from harness import Server, call
 
 # It's far enough ahead that the plans never start in the past.
 YEAR = 2150
-
-
-def start(log):
-    settings = {**os.environ, "ADMIN_NAME": "root", "ADMIN_PASSWORD": "a long password"}
-    server = subprocess.Popen([os.environ["PROGRAM"]], env=settings, stdout=subprocess.PIPE, stderr=log)
-    assert server.stdout.readline(), "the server didn't start"
-    return server
-
-
-def call(method, path, body=None, token=None, refusal=None):
-    connection = http.client.HTTPConnection("127.0.0.1", int(os.environ["PORT"]), timeout=120)
-    headers = {"content-type": "application/json"}
-    if token:
-        headers["authorization"] = f"Bearer {token}"
-    sent = None if body is None else json.dumps(body)
-    began = time.monotonic()
-    connection.request(method, path, sent, headers)
-    reply = connection.getresponse()
-    text = reply.read()
-    took = time.monotonic() - began
-    connection.close()
-    if took > 0.1 and "/streets/" not in path:
-        print(f"{took:.2f} s  {method} {path}", flush=True)
-    is_expected = reply.status == refusal if refusal else reply.status < 300
-    assert is_expected, f"{method} {path}: {reply.status} {text[:200]}"
-    return json.loads(text) if text else None
 
 
 def grades(first, last):
@@ -118,22 +90,11 @@ def check_forecast():
 def main():
     # The arguments are the counts of streets, and of each one's addresses and ranges. slow/ gives others.
     shape = [int(count) for count in sys.argv[1:]] or [10_000, 25, 5]
-    os.environ["DATA"] = f"data{shape[0]}"
-    with open("server.log", "w") as log:
-        server = start(log)
-        try:
-            login = call("POST", "/login", {"name": "root", "password": "a long password"})
-            try_district(login["token"], *shape)
-            check_forecast()
-
-            server.kill()
-            server.wait()
-            server = start(log)
-            check_forecast()
-            server.terminate()
-            assert server.wait(30) == 0, "the server didn't stop cleanly"
-        finally:
-            server.kill()
+    with Server(f"data{shape[0]}") as server:
+        try_district(server.token, *shape)
+        check_forecast()
+        server.crash_and_restart()
+        check_forecast()
 
 
 if __name__ == "__main__":

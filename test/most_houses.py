@@ -1,12 +1,12 @@
 #!/usr/bin/env python3
 """Adds all 50,000 houses to the largest plan, with the longest names, and has a new plan inherit them.
 Then withdraws all but the first addition."""
-import os
 import sys
 from concurrent.futures import ThreadPoolExecutor
 
 sys.dont_write_bytecode = True
-from largest import YEAR, call, outline, start, street
+from harness import Server, call
+from largest import YEAR, outline, street
 
 
 def name(index):
@@ -72,18 +72,8 @@ def check_forecast():
 
 # The arguments are those of largest.py, and then the size of each addition. slow/ gives others.
 shape = [int(count) for count in sys.argv[1:]] or [250, 1_000, 5, 500]
-os.environ["DATA"] = f"houses{shape[0]}"
-with open("houses.log", "w") as log:
-    server = start(log)
-    try:
-        login = call("POST", "/login", {"name": "root", "password": "a long password"})
-        try_district(login["token"], *shape)
-        check_forecast()
-
-        server.kill()
-        server.wait()
-        server = start(log)
-        check_forecast()
-    finally:
-        server.kill()
-        server.wait()
+with Server(f"houses{shape[0]}") as server:
+    try_district(server.token, *shape)
+    check_forecast()
+    server.crash_and_restart()
+    check_forecast()

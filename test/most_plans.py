@@ -1,11 +1,11 @@
 #!/usr/bin/env python3
 """Withdraws the largest addition, with the longest name, once it has joined all 500 plans. The last
 lists all but one of its houses itself, so those have to be remembered."""
-import os
 import sys
 
 sys.dont_write_bytecode = True
-from largest import YEAR, call, grades, start, street
+from harness import Server, call
+from largest import YEAR, grades, street
 
 NAME = "x" * 200
 
@@ -38,11 +38,5 @@ def try_district(token):
     assert call("POST", "/official/forecast", family) == told
 
 
-os.environ["DATA"] = "plans"
-with open("plans.log", "w") as log:
-    server = start(log)
-    try:
-        try_district(call("POST", "/login", {"name": "root", "password": "a long password"})["token"])
-    finally:
-        server.kill()
-        server.wait()
+with Server("plans") as server:
+    try_district(server.token)

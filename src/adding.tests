@@ -4,7 +4,7 @@ import ./examples {
   child, elementary_outline, enrolled, grades, odd_side_to_elm, promising_outline, range_to,
   street_to, street_without_3,
 }
-import ./outlines { Outline, StayRule, StayRules }
+import ./outlines { Outline }
 import ./samples { Household, Sample }
 import ./scenes {
   add_houses, adopt_first_plan, adopt_redraw, ask, decide, draft, hire, make_official, refusal,

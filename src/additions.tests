@@ -4,11 +4,11 @@ import error
 import ./answers { Address, Family, official_forecast, official_schools, preview_schools, Schools }
 import ./districts { District, Number, Redraw, takes }
 import ./examples { enrolled, pams_withdrawal, pats_addition }
-import ./houses { Neighbor, NewNumbers, Withdrawal }
+import ./houses { NewNumbers }
 import ./outlines { Outline }
 import ./state { Plan }
 import ./streets { Range, Street }
-import ./terms { Name, Year }
+import ./terms { Name }
 import ./withdrawals
 
 type Road = Int where 0 <= it <= 1

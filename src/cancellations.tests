@@ -1,8 +1,11 @@
 import json
 import tasks
 import server/scenarios { anonymous, day, kill, move_clock, start }
-import ./examples { elementary_outline, odd_side_to_elm, street_to }
-import ./scenes { decide, draft, hire, make_official, school_of, signed_in, with_server }
+import ./examples { elementary_outline, first_grader, odd_side_to_elm, street_to }
+import ./scenes {
+  adopt_first_plan, ask, decide, draft, hire, in_brief, make_official, save_ten, school_of,
+  signed_in, with_server, years_in,
+}
 import ./streets { Street }
 
 fn redrawn() -> Street { street_to("oak", [odd_side_to_elm(2028)]) }
@@ -121,5 +124,25 @@ test "a plan isn't cancelled by one that starts later, or that's adopted once it
     move_clock(day * 130)
     expect decide(signed_in("bea"), "adopt", id).status() == 200
     expect shown_canceller(redraw) is none and shown_canceller(later) == id
+  })
+}
+
+test "a cancelled plan's forecasts and projections are the official ones" with scenarios {
+  with_server(() => {
+    bea = hire("bea", "board")
+    _ = adopt_first_plan(bea)
+    id = make_official(bea, elementary_outline(2027), street_to("elm"))
+    _ = make_official(bea, Outline { ..elementary_outline(2027), cancels: [id] }, street_to("ash"))
+
+    told = ask([first_grader()], source: "/plans/{id}")
+    expect told.json_at("is_official") == "true" and in_brief(told) == "oak ash ash ash ash"
+    expect years_in(told)[1].move?.reason == :boundary_changed
+
+    save_ten(bea, first_grader())
+    projected = bea.get("/samples/ten/projection?plan={id}")
+    for at, (school, pupils) in [("ash", 10), ("elm", 0)] {
+      expect projected.text_at("years.1.schools.{at}.school") == school
+      expect projected.int_at("years.1.schools.{at}.pupils") == pupils
+    }
   })
 }

@@ -1,7 +1,10 @@
 import tasks
 import server/scenarios { anonymous, kill, start, stored_rows }
-import ./examples { grades, main_street, odd_side_to_elm, outline_for, outline_with_promise }
-import ./scenes { draft, hire, make_official, save_street, with_server }
+import ./examples {
+  elementary_outline, grades, main_street, odd_side_to_elm, outline_for, outline_with_promise,
+}
+import ./outlines { SiblingRule }
+import ./scenes { draft, hire, make_official, refusal, save_street, with_server }
 
 with scenarios
 
@@ -49,6 +52,12 @@ test "an outline that contradicts itself is refused" {
 
     too_old = outline_with_promise(2027, grades(5, 6))
     expect pat.post("/plans", json.encode(too_old)).text_at("error") == "rule_outside_school"
+
+    var stranger = elementary_outline(2026)
+    stranger.sibling_rules = [
+      SiblingRule { school: "pine", grades: grades(0, 5), start_year: 2026 },
+    ]
+    expect refusal(pat.post("/plans", json.encode(stranger))) == "400 rule_outside_school"
 
     too_early = Outline { ..outline_with_promise(2027, grades(5, 5)), first_year: 2028 }
     expect pat.post("/plans", json.encode(too_early)).text_at("error") == "promise_before_plan"

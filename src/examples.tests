@@ -89,6 +89,11 @@ pub fn street_to(school: SchoolId, changes: [Range] = []) -> Street {
   Street { ..main_street(), ranges: [range_to(school, grades(0, 5), 2020)] + changes }
 }
 
+// Another street, whose only address is number 1.
+pub fn named(name: Str, school: SchoolId) -> Street {
+  Street { ..street_to(school), name, numbers: [1] }
+}
+
 // It goes to Oak, and number 3 is gone.
 pub fn street_without_3() -> Street {
   Street { ..street_to("oak"), numbers: [1, 2, 4], retired: [3] }

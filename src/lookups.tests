@@ -1,13 +1,14 @@
-import server/scenarios { anonymous, day, move_clock, Reply }
+import server/scenarios { anonymous, Reply }
 import ./examples {
-  child, enrolled, grades, main_street, odd_side_to_elm, outline_for, outline_with_promise,
-  range_to,
+  child, elementary_outline, enrolled, grades, main_street, odd_side_to_elm, outline_for,
+  outline_with_promise, range_to, street_to,
 }
-import ./outlines { Outline, StayRule }
+import ./forecasts { Reason }
+import ./outlines { Outline }
 import ./pupils { Child, Enrollment }
-import ./scenes { ask, decide, draft, hire, make_official, school_of, with_server }
+import ./scenes { ask, decide, draft, hire, make_official, school_of, with_server, years_in }
 import ./streets { Range, Street }
-import ./terms { HouseNumber, Name, Year }
+import ./terms { HouseNumber, Year }
 
 with scenarios
 
@@ -158,5 +159,27 @@ test "no official reply or refusal changes as a plan is drafted, proposed and wi
 
     _ = make_official(bea, outline, street)
     expect official_replies() != before
+  })
+}
+
+test "when the top grades are retired, each child who loses a school early is told why" {
+  with_server(() => {
+    bea = hire("bea", "board")
+    var first = outline_for(2026), only_oak = elementary_outline(2027)
+    first.schools.retain(school => school.id != "elm")
+    only_oak.schools.retain(school => school.id == "oak")
+    only_oak.retired_grades = [6, 7, 8]
+    _ = (make_official(bea, first, main_street()), make_official(bea, only_oak, street_to("oak")))
+
+    for (one, reason) in [
+      (enrolled(5, "oak", 2021), Reason.finished_school),
+      (enrolled(6, "hill", 2026), Reason.school_closed),
+    ] {
+      years = years_in(ask([one]))
+      expect years.map(shown => shown.year) == [2026, 2027]
+      expect years[1].school is none and years[1].move?.reason == reason
+    }
+
+    expect years_in(ask([enrolled(8, "hill", 2024)])).map(shown => shown.year) == [2026]
   })
 }

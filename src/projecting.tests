@@ -1,7 +1,14 @@
 import server/scenarios { anonymous }
-import ./examples { child, enrolled, main_street, odd_side_to_elm, outline_for }
+import ./examples {
+  child, elementary_outline, enrolled, first_grader, grades, main_street, odd_side_to_elm,
+  outline_for, range_to, street_to,
+}
+import ./outlines { StayRule }
+import ./pupils { Child, Enrollment }
 import ./samples { Household }
-import ./scenes { draft, hire, make_official, with_server }
+import ./scenes {
+  adopt_first_plan, ask, decide, draft, hire, make_official, refusal, save_ten, with_server,
+}
 
 with scenarios
 
@@ -74,5 +81,41 @@ test "a sample is projected under what's official, or under a draft" {
     expect drafted.int_at("years.1.schools.0.pupils") == 4
       and drafted.int_at("years.1.schools.2.pupils") == 1
     expect bea.get("/samples/spring/projection?plan=nothing").status() == 404
+  })
+}
+
+test "a proposal has no projection or forecast once it's withdrawn" {
+  with_server(() => {
+    bea = hire("bea", "board")
+    _ = adopt_first_plan(bea)
+    id = draft(bea, elementary_outline(2027), street_to("elm"))
+    expect decide(bea, "propose", id).status() == 200
+    save_ten(bea, first_grader())
+    projected = bea.get("/samples/ten/projection?plan={id}")
+    expect projected.text_at("years.1.schools.1.school") == "elm"
+    expect projected.int_at("years.1.schools.1.pupils") == 10
+
+    expect bea.post("/plans/{id}/withdraw", "").status() == 200
+    expect refusal(bea.get("/samples/ten/projection?plan={id}")) == "410 withdrawn"
+    expect refusal(ask([first_grader()], source: "/plans/{id}")) == "410 withdrawn"
+  })
+}
+
+test "pupils who may stay at a school that has closed are counted there, with no capacity" {
+  with_server(() => {
+    bea = hire("bea", "board")
+    var promising = elementary_outline(2026), closing = elementary_outline(2028)
+    promising.stay_rules = [StayRule { school: "oak", grades: grades(5, 5), start_year: 2027 }]
+    closing.schools.retain(school => school.id == "elm")
+    _ = make_official(bea, promising, street_to("oak", [range_to("elm", grades(0, 5), 2027)]))
+    _ = make_official(bea, closing, street_to("elm"))
+    enrollment = Enrollment { school: "oak", since: 2022, repeated: [2027] }
+    save_ten(bea, Child { grade: 4, enrolled: enrollment }, year: 2027)
+
+    counted = json.decode<Projection>(bea.get("/samples/ten/projection").body).years[1]
+    oak = counted.schools[1]
+    expect counted.year == 2028 and counted.unplaced == 0
+    expect oak.school == "oak" and oak.pupils == 10 and oak.staying == 10
+    expect oak.capacity is none and not oak.is_over_capacity
   })
 }

@@ -1,10 +1,12 @@
 import server/scenarios { day, move_clock }
 import ./examples {
-  elementary_outline, grades, main_street, odd_side_to_elm, outline_for, street_to,
+  elementary_outline, grades, main_street, odd_side_to_elm, outline_for, range_to, street_to,
   street_without_3, without_top_grades,
 }
 import ./outlines { Outline }
-import ./scenes { decide, draft, hire, make_official, save_street, signed_in, with_server }
+import ./scenes {
+  adopt_first_plan, decide, draft, hire, make_official, save_street, signed_in, with_server,
+}
 import ./streets { Street }
 import ./terms { HouseNumber, Year }
 
@@ -143,5 +145,26 @@ test "a plan that cancels the one that retired a grade has to keep or retire tha
     same_year = draft(bea, Outline { ..retiring, retired_grades: [] }, street)
     move_clock(day * 130)
     expect signed_in("bea").get("/plans/{same_year}/review").json_at("is_ready") == "true"
+  })
+}
+
+test "a plan that starts in a year that has ended isn't ready, though it has no other fault" {
+  with_server(() => {
+    bea = hire("bea", "board")
+    _ = adopt_first_plan(bea)
+    street = Street { ..main_street(), ranges: [range_to("oak", grades(0, 5), 2025)] }
+    id = draft(bea, elementary_outline(2025), street)
+    expect json.decode<Review>(bea.get("/plans/{id}/review").body) == Review {
+      revision: 2,
+      is_ready: false,
+      address_count: 4,
+      rewrites_past: true,
+      streets: [],
+      dropped: [],
+      dropped_grades: [],
+      broken_promises: [],
+      unnamed_cancellations: [],
+      is_cut_short: false,
+    }
   })
 }

@@ -1,14 +1,14 @@
 // What the server tells parents of a right to stay, as plans, years and addresses change.
-import server/scenarios { anonymous, day, move_clock, Reply }
+import server/scenarios { anonymous, day, move_clock }
 import ./examples {
   elementary_outline, enrolled, grades, main_street, odd_side_to_elm, outline_for,
   outline_with_promise, promising_outline, range_to, street_to,
 }
-import ./outlines { Outline, StayRule }
+import ./outlines { Outline }
 import ./pupils { Child, Enrollment }
 import ./scenes { ask, decide, draft, hire, make_official, save_street, with_server }
 import ./streets { Range, Street }
-import ./terms { HouseNumber, Name, Year }
+import ./terms { Year }
 
 with scenarios
 

@@ -5,19 +5,16 @@ import server/scenarios { anonymous, TestClient }
 import ./additions
 import ./answers { Family, Forecasts, official_forecast, preview_forecast }
 import ./examples {
-  child, elementary_outline, enrolled, pams_withdrawal, pats_addition, promising_outline, street_to,
+  child, elementary_outline, enrolled, named, pams_withdrawal, pats_addition, promising_outline,
+  street_to,
 }
 import ./official { Edition, Official }
 import ./samples { Household, Sample }
 import ./scenes { ask, decide, draft, hire, make_official, save_street, with_server }
 import ./state { Plan, State, Status }
 import ./streets { Street, street_key }
-import ./terms { HouseNumber, Name, SchoolId }
+import ./terms { HouseNumber, Name }
 import ./withdrawals
-
-fn named(name: Str, school: SchoolId) -> Street {
-  Street { ..street_to(school), name, numbers: [1] }
-}
 
 // The school of number 1, or why it's refused. The lookup and the forecast have to agree.
 fn school_at(client: TestClient, source: Str, street: Name) -> Text {

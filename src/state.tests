@@ -4,7 +4,7 @@ import ./examples {
   elementary_outline, grades, main_street, odd_side_to_elm, outline_for, outline_with_promise,
   pats_addition, without_top_grades,
 }
-import ./houses { Neighbor, Withdrawal }
+import ./houses { Withdrawal }
 import ./saving { broken_rule }
 import ./terms { Year }
 

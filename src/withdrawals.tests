@@ -1,14 +1,15 @@
 import json
 import tasks
-import server/scenarios { anonymous, kill, Reply, start, TestClient }
+import server/scenarios { anonymous, kill, start, TestClient }
 import ./examples {
-  child, elementary_outline, enrolled, first_grader, grades, odd_side_to_elm, promising_outline,
-  range_to, street_to, street_without_3,
+  child, elementary_outline, enrolled, first_grader, grades, named, odd_side_to_elm,
+  promising_outline, range_to, street_to, street_without_3,
 }
+import ./pupils { Children }
 import ./samples { Household, Sample }
 import ./scenes {
   add_houses, adopt_first_plan, adopt_redraw, ask, decide, draft, hire, in_brief, make_official,
-  refusal, save_street, school_of, signed_in, stays_at_oak, take_back, with_server,
+  refusal, save_street, save_ten, school_of, signed_in, stays_at_oak, take_back, with_server,
 }
 import ./streets { Range, Street }
 import ./terms { Name, Year }
@@ -213,14 +214,7 @@ test "a withdrawal makes no promise at an address that a plan lists itself" {
     _ = make_official(bea, elementary_outline(2026), ash_with_5())
     id = draft(bea, elementary_outline(2026), ash_with_5())
     expect decide(bea, "propose", id).status() == 200
-    home = Household {
-      street: "Main St",
-      number: 5,
-      children: [enrolled(1, "oak", 2025)],
-      count: 10,
-    }
-
-    _ = bea.put("/samples/ten", json.encode(Sample { year: 2026, households: [home] }))
+    save_ten(bea, first_grader(), number: 5)
     expect in_brief(ask([first_grader()], "Main St", 5)) == moves_to_ash
 
     expect take_back(bea, added).status() == 200
@@ -285,14 +279,23 @@ test "a child stays put from a withdrawal until a coming plan lists their addres
   })
 }
 
+// Adopts a plan with the promise, which sends Main St and number 1 of each of these streets to Ash.
+fn adopt_promise_with(board: TestClient, streets: [Str]) -> Text {
+  id = draft(board, promising_outline(2026), street_to("ash"))
+  for name in streets {
+    expect save_street(board, id, named(name, "ash")).status() == 200
+  }
+
+  expect decide(board, "adopt", id).status() == 200
+  id
+}
+
 test "the kind of apostrophe decides no child's school, before or after a withdrawal" {
   with_server(() => {
     bea = hire("bea", "board")
     _ = make_official(bea, elementary_outline(2026), street_to("ash"))
     added = add_houses(bea, "OBrien St", [1], neighbor: 1)
-    id = draft(bea, promising_outline(2026), street_to("ash"))
-    _ = save_street(bea, id, Street { ..street_to("ash"), name: "O'Brien St", numbers: [1] })
-    expect decide(bea, "adopt", id).status() == 200
+    id = adopt_promise_with(bea, ["O'Brien St"])
     spellings: List<Name> = ["O'Brien St", "O’Brien St"]
     for spelling in spellings {
       expect in_brief(ask([first_grader()], spelling, 1)) == moves_to_ash
@@ -306,6 +309,65 @@ test "the kind of apostrophe decides no child's school, before or after a withdr
 
       expect in_brief(ask([first_grader()], "OBrien St", 1, source: source)) == stays_at_oak(5)
     }
+  })
+}
+
+test "a looser spelling keeps a withdrawn street's promises" {
+  with_server(() => {
+    bea = hire("bea", "board")
+    _ = make_official(bea, elementary_outline(2026), street_to("ash"))
+    added = add_houses(bea, "OBrien St", [1], neighbor: 1)
+    _ = adopt_promise_with(bea, ["O'Brien St"])
+    expect in_brief(ask([first_grader()], "O Brien St", 1)) == "404 not_listed"
+    expect take_back(bea, added).status() == 200
+    expect in_brief(ask([first_grader()], "O Brien St", 1)) == stays_at_oak(5)
+  })
+}
+
+test "a third kind of apostrophe that fits two streets finds no withdrawn house" {
+  with_server(() => {
+    bea = hire("bea", "board")
+    _ = adopt_promise_with(bea, ["O'Brien St", "O’Brien St"])
+    expect take_back(bea, add_houses(bea, "O'Brien St", [2], neighbor: 1)).status() == 200
+    expect in_brief(ask([first_grader()], "O'Brien St", 2)) == stays_at_oak(5)
+    expect in_brief(ask([first_grader()], "O‘Brien St", 2)) == "404 not_listed"
+  })
+}
+
+// README.md gives this and the next as limits.
+test "if one of those streets is only proposed, the preview finds the house until it's adopted" {
+  with_server(() => {
+    bea = hire("bea", "board")
+    _ = adopt_promise_with(bea, ["O'Brien St"])
+    expect take_back(bea, add_houses(bea, "O'Brien St", [2], neighbor: 1)).status() == 200
+    id = draft(bea, elementary_outline(2026), street_to("ash"))
+    for name in ["O'Brien St", "O’Brien St"] { _ = save_street(bea, id, named(name, "ash")) }
+    for (verb, told) in [("propose", stays_at_oak(5)), ("adopt", "404 not_listed")] {
+      expect decide(bea, verb, id).status() == 200
+      expect in_brief(ask([first_grader()], "O‘Brien St", 2, source: "/plans/{id}")) == told
+    }
+  })
+}
+
+test "a withdrawn house's number shows a right to stay on a street that's spelled alike" {
+  with_server(() => {
+    bea = hire("bea", "board")
+    _ = adopt_promise_with(bea, ["Park Way", "Parkway"])
+    added = add_houses(bea, "Parkway", [7], neighbor: 1)
+    expect in_brief(ask([first_grader()], "Park Way", 7)) == "404 not_listed"
+    expect take_back(bea, added).status() == 200
+    expect in_brief(ask([first_grader()], "Park Way", 7)) == stays_at_oak(5)
+  })
+}
+
+test "an unknown school is refused at a withdrawn house, but an unknown address comes first" {
+  with_server(() => {
+    bea = hire("bea", "board")
+    _ = adopt_promise_with(bea, [])
+    expect take_back(bea, add_houses(bea, "Main St", [5], neighbor: 1)).status() == 200
+    twins: Children = [first_grader(), enrolled(1, "pine", 2025)]
+    expect refusal(ask(twins, number: 5)) == "400 unknown_school"
+    expect refusal(ask(twins, number: 6)) == "404 not_listed"
   })
 }
 

@@ -1,5 +1,7 @@
 // The plans that the board has adopted, and the houses that have been added to them. Each plan is
 // copied here, so that an official answer can be worked out with no access to drafts or proposals.
+part official/adoptions, official/changes
+
 import server/store
 import ./cancellations
 import ./coverage { is_covered }
@@ -192,245 +194,6 @@ pub spec fn Official.lists_itself(self, position: Int, key: Text, number: HouseN
 // The house that has joined an edition at this address. Only the added streets are searched.
 pub spec fn Official.joined(self, position: Int, key: Text, number: HouseNumber) -> House? {
   if @added_streets.row(key) is none { none } else { @houses.row((position, key, number)) }
-}
-
-// It has the editions of `earlier`, with their streets as they were, and perhaps more after them.
-// They keep their houses unless those are withdrawn, and any that they've gained is known to be
-// newer than all of them.
-pub spec fn Official.extends(self, earlier: Official) -> Bool {
-  earlier.editions.entries().is_prefix_of(@editions.entries())
-    and @remembers_withdrawals(earlier)
-    and @invents_no_former(earlier)
-    and every position: Int, key: Text {
-      if earlier.editions.row(position) is not none {
-        @streets.row((position, key)) == earlier.streets.row((position, key))
-          and every number: HouseNumber {
-            @joined(position, key, number) == earlier.joined(position, key, number)
-              or ((earlier.joined(position, key, number) is none
-                  or ((@was_withdrawn(loose_key(key), number) or @ever_lists_itself(key, number))
-                    and not @lists_itself(position, key, number)))
-                and if @joined(position, key, number) is some(house) {
-                  house.plans_before >= earlier.editions.entries().size
-                })
-          }
-      }
-    }
-}
-
-// It has the withdrawals of `earlier`, and a street that has gone since is known to have gone after
-// all of its editions were adopted.
-spec fn Official.remembers_withdrawals(self, earlier: Official) -> Bool {
-  (every loose: Text, number: HouseNumber {
-    if earlier.was_withdrawn(loose, number) { @was_withdrawn(loose, number) }
-  })
-    and (every loose: Text {
-      @plans_at_withdrawal(loose) >= earlier.plans_at_withdrawal(loose)
-    })
-    and (every key: Text {
-      if earlier.was_withdrawn_on(key) { @was_withdrawn_on(key) }
-    })
-    and every key: Text {
-      if earlier.has_street(key) and not @has_street(key) {
-        @was_withdrawn_on(key)
-          and @plans_at_withdrawal(loose_key(key)) >= earlier.editions.entries().size
-      }
-    }
-}
-
-// Under the editions of `earlier`, each of its former houses was one then, or was still standing,
-// or is newer than all of them.
-spec fn Official.invents_no_former(self, earlier: Official) -> Bool {
-  @has_no_stray_former()
-    and earlier.has_no_stray_former()
-    and every position: Int, key: Text, number: HouseNumber, house: House, until: Int {
-      if earlier.editions.row(position) is not none
-          and @remembers(position, key, number, house, until) {
-        earlier.remembers(position, key, number, house, until)
-          or earlier.joined(position, key, number) == house
-          or house.plans_before >= earlier.editions.entries().size
-      }
-    }
-}
-
-// It differs from `earlier` only at `numbers` on the street `key`. If that street is new, no other
-// is spelled like it.
-pub spec fn Official.only_gains(
-  self,
-  earlier: Official,
-  key: Text,
-  numbers: [HouseNumber],
-) -> Bool {
-  identical(@editions, earlier.editions)
-    and identical(@streets, earlier.streets)
-    and identical(@withdrawn_houses, earlier.withdrawn_houses)
-    and identical(@withdrawn_streets, earlier.withdrawn_streets)
-    and identical(@former_houses, earlier.former_houses)
-    and @has_no_stray_former()
-    and (every other: Text { @was_withdrawn_on(other) == earlier.was_withdrawn_on(other) })
-    and (every other: Text {
-      @has_street(other) == (other == key or earlier.has_street(other))
-    })
-    and (earlier.has_street(key) or every other: Text {
-      if earlier.has_street(other) { loose_key(other) != loose_key(key) }
-    })
-    and every position: Int, other: Text, number: HouseNumber {
-      (other == key and numbers.has(number))
-        or @joined(position, other, number) == earlier.joined(position, other, number)
-    }
-}
-
-// It differs from `earlier` only in that houses at `numbers` on the street `key` have left
-// editions, and perhaps that street has gone. Those that some edition lists itself are remembered.
-pub spec fn Official.only_loses(
-  self,
-  earlier: Official,
-  key: Text,
-  numbers: [HouseNumber],
-) -> Bool {
-  identical(@editions, earlier.editions)
-    and identical(@streets, earlier.streets)
-    and earlier.has_street(key)
-    and (every other: Text {
-      other == key or @has_street(other) == earlier.has_street(other)
-    })
-    and (every position: Int, other: Text, number: HouseNumber {
-      @joined(position, other, number) == earlier.joined(position, other, number)
-        or (other == key and numbers.has(number) and @joined(position, other, number) is none)
-    })
-    and (every loose: Text, number: HouseNumber {
-      @was_withdrawn(loose, number)
-        == (earlier.was_withdrawn(loose, number)
-          or (loose == loose_key(key)
-            and numbers.has(number)
-            and not earlier.ever_lists_itself(key, number)))
-    })
-    and (every other: Text {
-      @was_withdrawn_on(other) == (other == key or earlier.was_withdrawn_on(other))
-    })
-    and @remembers_just_the_listed(earlier, key, numbers)
-    and every loose: Text {
-      @plans_at_withdrawal(loose)
-        == if loose == loose_key(key) and not @has_street(key) {
-          @editions.entries().size
-        } else {
-          earlier.plans_at_withdrawal(loose)
-        }
-    }
-}
-
-spec fn Official.remembers_just_the_listed(
-  self,
-  earlier: Official,
-  key: Text,
-  numbers: [HouseNumber],
-) -> Bool {
-  (every other: Text, number: HouseNumber {
-    (other == key and numbers.has(number) and earlier.ever_lists_itself(key, number))
-      or identical(@former_houses.row((other, number)), earlier.former_houses.row((other, number)))
-  })
-    and every position: Int, number: HouseNumber, house: House, until: Int {
-      @remembers(position, key, number, house, until)
-        == (earlier.remembers(position, key, number, house, until)
-          or (earlier.ever_lists_itself(key, number)
-            and earlier.joined(position, key, number) == house
-            and @joined(position, key, number) is none
-            and house.plans_before < until
-            and until == @editions.entries().size))
-    }
-}
-
-// So what's proved of each change holds over any number of them.
-pub proof fn extending_is_transitive(first: Official, second: Official, third: Official) {
-  claim if third.extends(second) and second.extends(first) { third.extends(first) }
-}
-
-pub fn Official.add(edit self, take edition: Edition, take streets: List<(Text, Street)>) {
-  spec added = (old self).editions.count_in(:all)
-  claim (old self).editions.row(added) is none and @editions.row(added) == old edition
-  claim if (old self).is_valid() { @extends(old self) }
-  claim identical(self, Official { ..old self, editions: @editions, streets: @streets })
-  claim @editions.differs_only_at(old @editions, added) and @streets.has_same_origin(old @streets)
-  claim every (key, street) in old streets {
-    @streets.row((added, key)) == street and (old self).streets.row((added, key)) is none
-  }
-
-  claim every at: Int, key: Text {
-    @streets.row((at, key)) == (old self).streets.row((at, key))
-      or (at == added and any copied in old streets { copied.0 == key })
-  }
-
-  position = @editions.size()
-  @editions.insert(position, edition)
-  for done, (key, street) in take streets {
-    invariant @streets.has_same_origin(old @streets)
-    invariant every i in 0..done {
-      @streets.row((position, (old streets)[i].0)) == (old streets)[i].1
-        and (old self).streets.row((position, (old streets)[i].0)) is none
-    }
-
-    invariant every at: Int, other: Text {
-      @streets.row((at, other)) == (old self).streets.row((at, other))
-        or (at == position and any i in 0..done { (old streets)[i].0 == other })
-    }
-
-    @streets.insert((position, key), street)
-  }
-}
-
-// Records an adopted plan, along with the added houses that it inherits.
-pub fn Official.adopt(edit self, edition: Edition, take streets: List<(Text, Street)>) {
-  (position, inherited) = (@editions.size(), @houses_from(edition.inherits_from()))
-  @add(edition, streets)
-  @inherit(position, inherited)
-}
-
-fn Official.inherit(edit self, position: Int, houses: Map<(Text, HouseNumber), House>) {
-  claim identical(self, Official { ..old self, houses: @houses })
-    and @houses.has_same_origin(old @houses)
-  claim every at: Int, key: Text, number: HouseNumber {
-    @houses.row((at, key, number)) == (old self).houses.row((at, key, number))
-      or (at == position
-        and (old self).houses.row((at, key, number)) is none
-        and houses.has((key, number))
-        and @houses.row((at, key, number)) is some(house)
-        and (old self).places(at, key, number, house))
-  }
-
-  for (key, number), house in houses {
-    if @layer(position, key).takes_in(@added(position, number, house)) {
-      @houses.insert((position, key, number), house)
-    }
-  }
-}
-
-// The houses that have joined the editions in force from `first_year` on, by street and number.
-pub fn Official.houses_from(self, first_year: Year) -> Map<(Text, HouseNumber), House> {
-  claim every key: Text, number: HouseNumber {
-    if @is_valid() and result.has((key, number)) { @added_streets.row(key) is not none }
-  }
-
-  var found = Map<(Text, HouseNumber), House>()
-  for position in @replaced_from(first_year) {
-    invariant if @is_valid() {
-      every (known, _), _ in found { @added_streets.row(known) is not none }
-    }
-
-    for ((_, key, number), house) in @houses_of(position) {
-      invariant if @is_valid() {
-        every (known, _), _ in found { @added_streets.row(known) is not none }
-      }
-
-      if not found.has((key, number)) { found[(key, number)] = house }
-    }
-  }
-
-  found
-}
-
-fn Official.houses_of(self, position: Int) -> List<((Int, Text, HouseNumber), House)> {
-  claim every (id, house) in result { @houses.row(id) == house }
-
-  @houses.all().under(position).to_list()
 }
 
 // Each of `joins` is an edition, and one of the addition's numbers that joins it.
@@ -856,40 +619,4 @@ fn Official.has_withdrawal_on(self, key: Str) -> Bool {
   claim result == @was_withdrawn_on(key)
 
   @additions.count_by(it => it.withdrawn_street, key) > 0
-}
-
-// The editions that a new plan would replace. This and the next three only need the plans'
-// outlines, so any street will do.
-pub fn Official.replaced_from(self, first_year: Year) -> List<Size> {
-  timelines.in_force_from(@timeline("").layers, first_year)
-}
-
-pub fn Official.grades_dropped_by(self, next: Edition) -> List<Int> {
-  claim result.is_empty()
-    == timelines.keeps_grades(next.outline.value, @timeline("").layers, next.inherits_from())
-
-  timelines.grades_dropped_by(next.outline.value, @timeline("").layers, next.inherits_from())
-}
-
-pub fn Official.unnamed_cancellations(self, next: Outline, now: Moment) -> List<Text> {
-  claim result.is_empty()
-    == cancellations.spares_unnamed(next, @timeline("").layers, school_year(now))
-
-  cancellations.unnamed(next, @timeline("").layers, school_year(now))
-}
-
-// Even a plan that has been replaced is held to its promises.
-pub fn Official.promises_broken_by(self, next: Outline) -> List<BrokenPromise> {
-  spec plans = @timeline("").layers
-  claim if result.is_empty() {
-    every at, plan in plans {
-      every rule in plan.outline.stay_rules {
-        promises.keeps_classes(next, plans[..at + 1], rule)
-          and plan.outline.school(rule.school) is some(school)
-          and promises.has_room(next, rule, school)
-      }
-    }
-  }
-
-  promises.broken_by(next, @timeline("").layers)
 }

@@ -138,7 +138,7 @@ test "a spelling finds its own street, or else the only one that fits" (plans: O
     state.plans.put("{at}", Plan { outline, status })
     state.streets.put(("{at}", street_key(street.name)), street)
     if status is :final {
-      state.official.add(Edition("{at}", outline, now), state.streets_of("{at}"))
+      state.official.copy_plan(Edition("{at}", outline, now), state.streets_of("{at}"))
     }
   }
 

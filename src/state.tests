@@ -77,7 +77,7 @@ test "only adopting a plan changes the official plans" {
   for (was, becomes) in [(Status.draft, Status.final), (:draft, :proposal), (:final, :final)] {
     broken = broken_by_edit(2, was, state => {
       state.edit_plan(plan => plan.status = becomes)
-      state.official.add(edition, [("main st", main_street())])
+      state.official.copy_plan(edition, [("main st", main_street())])
     })
 
     expect (broken is none) == (was is :draft and becomes is :final)
@@ -88,11 +88,11 @@ test "an adopted plan has room for every pupil who may stay" {
   var before = State {}, closing = outline_for(2028)
   _ = closing.schools.remove(0)
   promiser = Frozen.of(outline_with_promise(2027, grades(3, 5)))
-  before.official.add(official.Edition { plan_id: "a", outline: promiser }, [])
+  before.official.copy_plan(official.Edition { plan_id: "a", outline: promiser }, [])
 
   var after = copy before
   after.plans.put("b", Plan { outline: closing, status: :final })
-  after.official.add(official.Edition { plan_id: "b", outline: Frozen.of(closing) }, [])
+  after.official.copy_plan(official.Edition { plan_id: "b", outline: Frozen.of(closing) }, [])
   expect broken_rule(before, after, role: 2)
     == "an adopted plan has room for every pupil who may stay"
 }
@@ -100,36 +100,42 @@ test "an adopted plan has room for every pupil who may stay" {
 test "an adopted plan drops no grade without retiring it" {
   var before = State {}, shorter = Outline { ..outline_for(2028), grades: grades(0, 5) }
   _ = shorter.schools.remove(2)
-  before.official.add(official.Edition { plan_id: "a", outline: Frozen.of(outline_for(2027)) }, [])
+  before.official.copy_plan(
+    official.Edition { plan_id: "a", outline: Frozen.of(outline_for(2027)) },
+    [],
+  )
 
   var after = copy before
   after.plans.put("b", Plan { outline: shorter, status: :final })
-  after.official.add(official.Edition { plan_id: "b", outline: Frozen.of(shorter) }, [])
+  after.official.copy_plan(official.Edition { plan_id: "b", outline: Frozen.of(shorter) }, [])
   expect broken_rule(before, after, role: 2) == "an adopted plan drops no grade without retiring it"
 }
 
 test "nor does it drop one by cancelling the plan that retired it" {
   var before = State {}
   (retiring, _) = without_top_grades()
-  before.official.add(official.Edition("a", elementary_outline(2026), Moment.epoch()), [])
-  before.official.add(official.Edition("b", retiring, Moment.epoch()), [])
+  before.official.copy_plan(official.Edition("a", elementary_outline(2026), Moment.epoch()), [])
+  before.official.copy_plan(official.Edition("b", retiring, Moment.epoch()), [])
 
   outline = Outline { ..retiring, retired_grades: [], cancels: ["b"] }
   var after = copy before
   after.plans.put("c", Plan { outline, status: :final })
-  after.official.add(official.Edition("c", outline, Moment.epoch()), [])
+  after.official.copy_plan(official.Edition("c", outline, Moment.epoch()), [])
   expect broken_rule(before, after, role: 2) == "an adopted plan drops no grade without retiring it"
 }
 
 test "an adopted plan names each plan that it cancels" {
   var before = State {}
-  before.official.add(official.Edition { plan_id: "a", outline: Frozen.of(outline_for(2028)) }, [])
+  before.official.copy_plan(
+    official.Edition { plan_id: "a", outline: Frozen.of(outline_for(2028)) },
+    [],
+  )
 
   named = each("a", "another")
   outline = Outline { ..outline_for(2027), cancels: [named] }
   var after = copy before
   after.plans.put("b", Plan { outline, status: :final })
-  after.official.add(official.Edition { plan_id: "b", outline: Frozen.of(outline) }, [])
+  after.official.copy_plan(official.Edition { plan_id: "b", outline: Frozen.of(outline) }, [])
   broken = broken_rule(before, after, role: 2)
   if named == "a" {
     expect broken is none
@@ -153,7 +159,10 @@ test "what's official is just what the board adopted" {
     broken = broken_by_edit(2, :draft, state => {
       state.edit_plan(plan => plan.status = :final)
       edition = official.Edition { plan_id: "p", outline: Frozen.of(outline_for(year)) }
-      state.official.add(edition, if street is some(copied) { [("main st", copied)] } else { [] })
+      state.official.copy_plan(
+        edition,
+        if street is some(copied) { [("main st", copied)] } else { [] },
+      )
     })
 
     expect broken == "what's official is just what the board adopted"
@@ -164,7 +173,10 @@ test "what's official is just what the board adopted" {
 // each has joined the plan.
 fn with_additions(sizes: [Size], is_joined: Bool = true) -> State {
   var state = State {}
-  state.official.add(official.Edition { plan_id: "a", outline: Frozen.of(outline_for(2027)) }, [])
+  state.official.copy_plan(
+    official.Edition { plan_id: "a", outline: Frozen.of(outline_for(2027)) },
+    [],
+  )
   joins: List<(Int, HouseNumber)> = if is_joined { [(0, 0)] } else { [] }
   for at, size in sizes {
     numbers = List.filled_by(size, i => HouseNumber(i))

@@ -3,13 +3,12 @@ import error
 import json { Json }
 import server/http { Created, Reply, Request, Response, Staff }
 import server/verbs { Verbs }
-import ./additions { Refusal }
 import ./houses { Addition, Neighbor, NewNumbers, Withdrawal }
+import ./official { AdditionRefusal }
 import ./reading { Paging }
 import ./state { database }
 import ./streets { street_key }
 import ./terms { Name }
-import ./withdrawals
 
 pub fn add_routes(edit router: http.Router<Text>) {
   router.read("GET /additions", list)
@@ -49,7 +48,7 @@ fn create(planner: Staff<Text>, request: Request, new: NewAddition) -> Response 
     account = tx.members.get(tx.user_id) else fail error.forbidden()
     addition = Addition { street, numbers, neighbor, added_at: tx.now, added_by: account.name }
     id = tx.new_id()
-    additions.add(edit state.official, id, addition) catch refusal { fail error_for(refusal) }
+    state.official.add_houses(id, addition) catch refusal { fail error_for(refusal) }
     Created(view(id, addition)).respond()
   })
 }
@@ -60,7 +59,7 @@ fn fits_in_path(key: Str) -> Bool {
     and key.bytes.all(byte => byte >= ' ' and byte != 0x7f)
 }
 
-fn error_for(refusal: Refusal) -> error.Error {
+fn error_for(refusal: AdditionRefusal) -> error.Error {
   match refusal {
     :unknown_neighbor => error.bad_request(
       "The current plan has to list the neighbor itself.",
@@ -84,7 +83,7 @@ fn withdraw(planner: Staff<Text>, request: Request, id: Str) -> Response {
   database.write(request, planner, (state, tx) => {
     account = tx.members.get(tx.user_id) else fail error.forbidden()
     withdrawal = Withdrawal { at: tx.now, by: account.name }
-    addition = withdrawals.withdraw(edit state.official, id, withdrawal) catch refusal {
+    addition = state.official.withdraw_houses(id, withdrawal) catch refusal {
       fail match refusal {
         :unknown => error.not_found()
         :already_withdrawn =>

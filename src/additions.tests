@@ -5,11 +5,11 @@ import ./answers { Address, Family, official_forecast, official_schools, preview
 import ./districts { District, Number, Redraw, takes }
 import ./examples { enrolled, pams_withdrawal, pats_addition }
 import ./houses { NewNumbers }
+import ./official { AdditionRefusal, WithdrawalRefusal }
 import ./outlines { Outline }
 import ./state { Plan }
-import ./streets { Range, Street }
-import ./terms { Name }
-import ./withdrawals
+import ./streets { Range, Street, street_key }
+import ./terms { HouseNumber, Name }
 
 type Road = Int where 0 <= it <= 1
 type Spot = (Int, Int)  // A street's position in `names`, and a number.
@@ -85,8 +85,10 @@ fn Town.new() -> Town {
 fn with_houses(take plans: List<Model>, year: Int, new: [Spot], house: Joined) -> List<Model> {
   neighbor = house.neighbor
   current = plans[position_in(plans, year)]
-  if not current.lists(neighbor) { fail Refusal.unknown_neighbor }
-  if new.any(it => current.names(it) or current.joined.has(it)) { fail Refusal.already_listed }
+  if not current.lists(neighbor) { fail AdditionRefusal.unknown_neighbor }
+  if new.any(it => current.names(it) or current.joined.has(it)) {
+    fail AdditionRefusal.already_listed
+  }
 
   var stopped = List<Spot>()
   for later in year..2040 {
@@ -94,7 +96,7 @@ fn with_houses(take plans: List<Model>, year: Int, new: [Spot], house: Joined) -
     for spot in new {
       if plans[at].names(spot) { stopped.push(spot) }
       if stopped.has(spot) { continue }
-      if not plans[at].can_place(spot, neighbor) { fail Refusal.not_covered("{at}") }
+      if not plans[at].can_place(spot, neighbor) { fail AdditionRefusal.not_covered("{at}") }
       plans[at].joined[spot] = house
     }
   }
@@ -106,9 +108,9 @@ fn Town.add(edit self, road: Road, numbers: [HouseNumber], neighbor: Spot) {
   (next_door, its_street) = (HouseNumber(neighbor.1), names[neighbor.0])
   addition =
     pats_addition(names[road], NewNumbers(copy numbers), @district.now(), next_door, its_street)
-  var refused: Refusal? = none
+  var refused: AdditionRefusal? = none
   house = Joined { neighbor, addition: @additions.size }
-  add(edit @district.state.official, house.addition.zero_pad(2), addition) catch refusal {
+  @district.state.official.add_houses(house.addition.zero_pad(2), addition) catch refusal {
     refused = refusal
   }
 
@@ -123,13 +125,9 @@ fn Town.add(edit self, road: Road, numbers: [HouseNumber], neighbor: Spot) {
 }
 
 fn Town.withdraw(edit self, addition: Size) {
-  var refused: withdrawals.Refusal? = none
+  var refused: WithdrawalRefusal? = none
   withdrawal = pams_withdrawal(@district.now())
-  _ = withdrawals.withdraw(
-    edit @district.state.official,
-    addition.zero_pad(2),
-    withdrawal,
-  ) catch refusal {
+  _ = @district.state.official.withdraw_houses(addition.zero_pad(2), withdrawal) catch refusal {
     refused = refusal
   }
 

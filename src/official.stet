@@ -1,11 +1,11 @@
 // The plans that the board has adopted, and the houses that have been added to them. Each plan is
 // copied here, so that an official answer can be worked out with no access to drafts or proposals.
-part official/adoptions, official/changes
+part official/adoptions, official/additions, official/withdrawals, official/changes
 
 import server/store
 import ./cancellations
 import ./coverage { is_covered }
-import ./houses { Added, Addition, Former, FormerHouse, House }
+import ./houses { Added, Addition, Former, FormerHouse, House, Withdrawal }
 import ./outlines { Outline }
 import ./promises { BrokenPromise }
 import ./streets {
@@ -194,240 +194,6 @@ pub spec fn Official.lists_itself(self, position: Int, key: Text, number: HouseN
 // The house that has joined an edition at this address. Only the added streets are searched.
 pub spec fn Official.joined(self, position: Int, key: Text, number: HouseNumber) -> House? {
   if @added_streets.row(key) is none { none } else { @houses.row((position, key, number)) }
-}
-
-// Each of `joins` is an edition, and one of the addition's numbers that joins it.
-pub fn Official.add_houses(edit self, id: Str, addition: Addition, joins: [(Int, HouseNumber)]) {
-  spec added_key = street_key(addition.street)
-  spec added_house = (old self).house_for(id, addition)
-  claim identical(@editions, old @editions) and identical(@streets, old @streets)
-  claim identical(@withdrawn_houses, old @withdrawn_houses)
-    and identical(@withdrawn_streets, old @withdrawn_streets)
-    and identical(@former_houses, old @former_houses)
-  claim every other: Text {
-    if addition.withdrawal is none {
-      @was_withdrawn_on(other) == (old self).was_withdrawn_on(other)
-    }
-  }
-
-  claim every other: Text {
-    (@added_streets.row(other) is not none)
-      == (other == added_key or (old self).added_streets.row(other) is not none)
-  }
-
-  claim every at: Int, other: Text, number: HouseNumber {
-    if other == added_key and joins.has((at, number)) {
-      (old self).houses.row((at, other, number)) is none
-        and @houses.row((at, other, number)) == added_house
-    } else {
-      @houses.row((at, other, number)) == (old self).houses.row((at, other, number))
-    }
-  }
-
-  (key, house) = (street_key(addition.street), @house_for(id, addition))
-  for (position, number) in joins { @houses.insert((position, key, number), house) }
-  @added_count += addition.numbers.size
-  if not @added_streets.has(key) { @added_streets.insert(key, addition.street) }
-  @additions.insert(id, addition)
-}
-
-// `addition` has its withdrawal. Each of `leaves` is an edition, and a number that leaves it.
-pub fn Official.withdraw_houses(
-  edit self,
-  id: Str,
-  addition: Addition,
-  leaves: [(Int, HouseNumber)],
-) {
-  require @added_streets.has(street_key(addition.street))
-  proved require every (_, number) in leaves { addition.numbers.has(number) }
-  proved require addition.withdrawal is not none and @additions.row(id)?.withdrawal is none
-  spec left_key = street_key(addition.street)
-  claim if (old self).is_valid() {
-    @is_valid() and @only_loses(old self, left_key, addition.numbers)
-  }
-
-  claim every at: Int, other: Text, number: HouseNumber {
-    @houses.row((at, other, number))
-      == if other == left_key and leaves.has((at, number)) {
-        none
-      } else {
-        (old self).houses.row((at, other, number))
-      }
-  }
-
-  key = street_key(addition.street)
-  (listed, others) = @split_by_listing(key, addition.numbers)
-  @keep_former(key, listed, leaves)
-  @note_withdrawn(id, loose_key(key), others)
-  @remove_houses(key, leaves)
-  @mark_withdrawn(id, addition)
-  if @has_houses_on(key) {
-    oldest = @additions.all_with_key(it => it.street, key).limit(1).values().first()
-      else panic("a house has an addition that isn't withdrawn")
-    @added_streets.put(key, oldest.street)
-  } else {
-    @added_streets.remove(key)
-    if not @streets_like(key).has(key) { @withdrawn_streets.put(loose_key(key), @editions.size()) }
-  }
-
-  prove if (old self).is_valid() {
-    every at: Int, number: HouseNumber {
-      @joined(at, key, number) == @houses.row((at, key, number))
-    }
-  }
-
-  prove if (old self).is_valid() { @remembers_just_the_listed(old self, key, addition.numbers) }
-}
-
-fn Official.remove_houses(edit self, key: Str, leaves: [(Int, HouseNumber)]) {
-  claim identical(self, Official { ..old self, houses: @houses })
-  claim every at: Int, other: Text, number: HouseNumber {
-    @houses.row((at, other, number))
-      == if other == key and leaves.has((at, number)) {
-        none
-      } else {
-        (old self).houses.row((at, other, number))
-      }
-  }
-
-  for (position, number) in leaves { @houses.remove((position, key, number)) }
-}
-
-fn Official.mark_withdrawn(edit self, id: Str, addition: Addition) {
-  proved require addition.withdrawal is not none and @additions.row(id)?.withdrawal is none
-  claim identical(self, Official { ..old self, additions: @additions })
-  claim @additions.row(id) == addition and @additions.differs_only_at(old @additions, id)
-  claim every other: Text {
-    @was_withdrawn_on(other)
-      == (other == street_key(addition.street) or (old self).was_withdrawn_on(other))
-  }
-
-  @additions.put(id, addition)
-}
-
-// Those of `numbers` that any edition lists itself, and the others.
-fn Official.split_by_listing(
-  self,
-  key: Str,
-  numbers: [HouseNumber],
-) -> (List<HouseNumber>, List<HouseNumber>) {
-  claim every number: HouseNumber {
-    result.0.has(number) == (numbers.has(number) and @ever_lists_itself(key, number))
-      and result.1.has(number) == (numbers.has(number) and not @ever_lists_itself(key, number))
-  }
-
-  var listed = Set<HouseNumber>()
-  positions = @editions.all().keys()
-  for done, position in positions {
-    invariant every number: HouseNumber {
-      listed.has(number) == any i in 0..done { @lists_itself(positions[i], key, number) }
-    }
-
-    if @streets.get((position, key)) is some(street) { listed.extend(street.numbers) }
-  }
-
-  (numbers.filter(number => listed.has(number)), numbers.filter(number => not listed.has(number)))
-}
-
-fn Official.keep_former(edit self, key: Str, numbers: [HouseNumber], leaves: [(Int, HouseNumber)]) {
-  claim identical(self, Official { ..old self, former_houses: @former_houses })
-  claim every other: Text, number: HouseNumber {
-    (other == key and numbers.has(number))
-      or identical(
-        @former_houses.row((other, number)),
-        (old self).former_houses.row((other, number)),
-      )
-  }
-
-  claim every position: Int, number: HouseNumber, house: House, until: Int {
-    @remembers(position, key, number, house, until)
-      == ((old self).remembers(position, key, number, house, until)
-        or (numbers.has(number)
-          and (old self).is_leaving(leaves, position, key, number, house, until)))
-  }
-
-  for done, number in numbers {
-    invariant every position: Int, its: HouseNumber, house: House, until: Int {
-      @remembers(position, key, its, house, until)
-        == ((old self).remembers(position, key, its, house, until)
-          or (numbers[..done].has(its)
-            and (old self).is_leaving(leaves, position, key, its, house, until)))
-    }
-
-    former = @former_houses.get((key, number)) else []
-    @former_houses.put((key, number), former + @leaving(key, number, leaves))
-  }
-}
-
-spec fn Official.is_leaving(
-  self,
-  leaves: [(Int, HouseNumber)],
-  position: Int,
-  key: Text,
-  number: HouseNumber,
-  house: House,
-  until: Int,
-) -> Bool {
-  leaves.has((position, number))
-    and @houses.row((position, key, number)) == house
-    and house.plans_before < until
-    and until == @editions.entries().size
-}
-
-// A house that has seen no plan adopted counts against no promise, so it's left out.
-fn Official.leaving(
-  self,
-  key: Str,
-  number: HouseNumber,
-  leaves: [(Int, HouseNumber)],
-) -> List<FormerHouse> {
-  claim every position: Int, house: House, until: Int {
-    has_former(result, position, house, until)
-      == @is_leaving(leaves, position, key, number, house, until)
-  }
-
-  var found = Map<House, Set<Int>>()
-  for done, (position, other) in leaves {
-    invariant every at: Int, house: House {
-      (found.get(house) is some(positions) and positions.has(at))
-        == @is_leaving(leaves[..done], at, key, number, house, @editions.entries().size)
-    }
-
-    if other != number { continue }
-    house = @houses.get((position, key, number)) else continue
-    if house.plans_before < @editions.size() { found.get_or_insert(house, Set()).add(position) }
-  }
-
-  found.map((house, positions) => FormerHouse { house, positions, plans_until: @editions.size() })
-}
-
-fn Official.note_withdrawn(edit self, id: Str, loose: Str, numbers: [HouseNumber]) {
-  claim identical(self, Official { ..old self, withdrawn_houses: @withdrawn_houses })
-  claim every other: Text, number: HouseNumber {
-    @was_withdrawn(other, number)
-      == ((old self).was_withdrawn(other, number) or (other == loose and numbers.has(number)))
-  }
-
-  for number in numbers { @withdrawn_houses.put((loose, number), id) }
-}
-
-fn Official.has_houses_on(self, key: Str) -> Bool {
-  claim every position: Int, number: HouseNumber {
-    if @editions.row(position) is not none and @houses.row((position, key, number)) is not none {
-      result
-    }
-  }
-
-  @editions.all().keys().any(position => @houses.count_under((position, key)) > 0)
-}
-
-pub fn Official.house_for(self, id: Str, addition: Addition) -> House {
-  House {
-    neighbor_key: street_key(addition.neighbor.street),
-    neighbor: addition.neighbor.number,
-    plans_before: @editions.size(),
-    addition_id: id,
-  }
 }
 
 pub fn Official.layer(self, position: Int, key: Str) -> Layer {

@@ -1,10 +1,8 @@
 // Which plans a withdrawn house leaves, even if an older version saved it with no addition's id.
-import ./additions
 import ./districts { Delay }
 import ./examples { elementary_outline, pams_withdrawal, pats_addition, september, street_to }
 import ./saving { broken_rule }
 import ./state { State }
-import ./withdrawals
 
 fn Official.adopt_in(edit self, year: Int, first_year: Year, take street: Street) {
   edition = Edition("{first_year}", elementary_outline(first_year), september(year))
@@ -12,7 +10,7 @@ fn Official.adopt_in(edit self, year: Int, first_year: Year, take street: Street
 }
 
 fn Official.add_5_in(edit self, year: Int, id: Str) {
-  additions.add(edit self, id, pats_addition("Main St", [5], september(year)))
+  @add_houses(id, pats_addition("Main St", [5], september(year)))
 }
 
 // Leaves the houses as an older version saved them.
@@ -37,9 +35,9 @@ test "a house that was added, retired and added again leaves just the plans of o
 
   withdrawal = pams_withdrawal(september(2030))
   (first, second) = each(("2026", "2029"), ("2029", "2026"))
-  _ = withdrawals.withdraw(edit official, first, withdrawal)
+  _ = official.withdraw_houses(first, withdrawal)
   expect official.plans_with_5() == if first == "2026" { [3, 4, 5] } else { [0, 1] }
-  _ = withdrawals.withdraw(edit official, second, withdrawal)
+  _ = official.withdraw_houses(second, withdrawal)
   expect official.plans_with_5().is_empty() and official.added_streets.size() == 0
 }
 
@@ -65,13 +63,13 @@ test "houses without their additions' ids leave the same plans as those with the
     for id in standing {
       var recorded = copy official, older = copy official
       older.forget_addition_ids()
-      _ = withdrawals.withdraw(edit recorded, id, withdrawal)
-      _ = withdrawals.withdraw(edit older, id, withdrawal)
+      _ = recorded.withdraw_houses(id, withdrawal)
+      _ = older.withdraw_houses(id, withdrawal)
       expect older.plans_with_5() == recorded.plans_with_5()
     }
 
     if turn.withdraws is some(which) and standing.get(which) is some(mistake) {
-      _ = withdrawals.withdraw(edit official, mistake, withdrawal)
+      _ = official.withdraw_houses(mistake, withdrawal)
     }
   }
 }
@@ -85,7 +83,7 @@ test "a house that was saved without its addition's id leaves a plan only with a
 
   is_withdrawn = each(false, true)
   if is_withdrawn {
-    _ = withdrawals.withdraw(edit official, "2026", pams_withdrawal(september(2026)))
+    _ = official.withdraw_houses("2026", pams_withdrawal(september(2026)))
   } else {
     official.houses.remove((0, "main st", 5))
   }

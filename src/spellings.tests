@@ -2,7 +2,6 @@
 import error
 import json
 import server/scenarios { anonymous, TestClient }
-import ./additions
 import ./answers { Family, Forecasts, official_forecast, preview_forecast }
 import ./examples {
   child, elementary_outline, enrolled, named, pams_withdrawal, pats_addition, promising_outline,
@@ -14,7 +13,6 @@ import ./scenes { ask, decide, draft, hire, make_official, save_street, with_ser
 import ./state { Plan, State, Status }
 import ./streets { Street, street_key }
 import ./terms { HouseNumber, Name }
-import ./withdrawals
 
 // The school of number 1, or why it's refused. The lookup and the forecast have to agree.
 fn school_at(client: TestClient, source: Str, street: Name) -> Text {
@@ -177,7 +175,7 @@ fn with_mistake(mistake: Spelling, right: Spelling) -> Official {
   var official = Official()
   official.adopt(Edition("first", elementary_outline(2026), now), [("main st", street_to("oak"))])
   for number in 1..=2 {
-    additions.add(edit official, "{number}", pats_addition(Name(mistake.written), [number], now))
+    official.add_houses("{number}", pats_addition(Name(mistake.written), [number], now))
   }
 
   official.adopt(Edition("second", promising_outline(2026), now), [
@@ -194,7 +192,7 @@ test "as a street is withdrawn, no apostrophe makes a promise and no spelling lo
   var official = with_mistake(mistake, right), promised = List<Spelling>()
   for done, id in each(["1", "2"], ["2", "1"]) {
     promised += Spelling.all.filter(typed => may_stay(official, typed) == true)
-    _ = withdrawals.withdraw(edit official, id, pams_withdrawal(Moment.epoch()))
+    _ = official.withdraw_houses(id, pams_withdrawal(Moment.epoch()))
     expect may_stay(official, mistake) == true and may_stay(official, right) == false
     expect promised.all(typed => may_stay(official, typed) != false)
 

@@ -180,7 +180,7 @@ fn with_additions(sizes: [Size], is_joined: Bool = true) -> State {
   joins: List<(Int, HouseNumber)> = if is_joined { [(0, 0)] } else { [] }
   for at, size in sizes {
     numbers = List.filled_by(size, i => HouseNumber(i))
-    state.official.add_houses("{at}", pats_addition("{at} Ct", numbers, Moment.epoch()), joins)
+    state.official.record_addition("{at}", pats_addition("{at} Ct", numbers, Moment.epoch()), joins)
   }
 
   state
@@ -190,7 +190,7 @@ fn with_additions(sizes: [Size], is_joined: Bool = true) -> State {
 fn with_withdrawal(take state: State, by: Str = "pam") -> State {
   var addition = state.official.additions.get("0") else panic("there's an addition")
   addition.withdrawal = Withdrawal { at: Moment.epoch(), by }
-  state.official.withdraw_houses("0", addition, [(0, 0)])
+  state.official.record_withdrawal("0", addition, [(0, 0)])
   state
 }
 

@@ -1,7 +1,6 @@
 // One house is added and withdrawn again and again, between plans that move it, list it, retire it
 // and make promises. There's no model here: each change is judged by what parents were told before.
 import error
-import ./additions
 import ./answers { Family, official_forecast }
 import ./districts { Delay, Elementary }
 import ./examples {
@@ -11,7 +10,6 @@ import ./official { Edition, Official }
 import ./outlines { StayRule }
 import ./streets { Range, Street }
 import ./terms { HouseNumber, Year }
-import ./withdrawals
 
 type Naming = silent | lists | retires
 
@@ -88,7 +86,7 @@ fn Record.add(edit self, is_beside_odd: Bool) {
   neighbor: HouseNumber = if is_beside_odd { 1 } else { 2 }
   addition = pats_addition("Main St", [101], september(@year), neighbor)
   id = @official.additions.size().zero_pad(2)
-  additions.add(edit @official, id, addition) catch refusal {
+  @official.add_houses(id, addition) catch refusal {
     expect refusal is :already_listed
     return
   }
@@ -101,7 +99,7 @@ fn Record.withdraw(edit self, which: Size) {
   if @standing.is_empty() { return }
   earlier = @rights()
   id = @standing.remove(which % @standing.size)
-  _ = withdrawals.withdraw(edit @official, id, pams_withdrawal(september(@year)))
+  _ = @official.withdraw_houses(id, pams_withdrawal(september(@year)))
   if @is_listed { expect @rights() == earlier } else { @expect_kept(earlier) }
 }
 

@@ -1,4 +1,4 @@
-// Adding houses changes no official answer for any other address. `additions.add` claims
+// Adding houses changes no official answer for any other address. `Official.add_houses` claims
 // `only_gains`, from which these start.
 part of answers
 

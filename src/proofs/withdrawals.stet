@@ -1,5 +1,6 @@
 // A withdrawal changes no official answer for any other address, and no school that a plan gives an
-// address that it lists itself. `withdrawals.withdraw` claims `only_loses`, from which these start.
+// address that it lists itself. `Official.withdraw_houses` claims `only_loses`, from which these
+// start.
 part of answers
 
 // The houses `numbers` on the street `key` are withdrawn, which takes the record from `before` to

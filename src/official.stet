@@ -1,6 +1,12 @@
 // The plans that the board has adopted, and the houses that have been added to them. Each plan is
 // copied here, so that an official answer can be worked out with no access to drafts or proposals.
-part official/adoptions, official/additions, official/withdrawals, official/changes
+//
+// This file has the tables, and what's always true of them. Its parts are in official/:
+// - adoptions, additions and withdrawals are the three ways in which the record changes.
+// - spellings and timelines read it, to find an address and what the plans say about it.
+// - changes has what the proofs know of each change.
+part official/adoptions, official/additions, official/withdrawals
+part official/spellings, official/timelines, official/changes
 
 import server/store
 import ./cancellations
@@ -209,155 +215,6 @@ pub fn Official.added(self, position: Int, number: HouseNumber, house: House) ->
 pub spec fn Official.has_street(self, key: Text) -> Bool {
   (any position: Int { @streets.row((position, key)) is not none })
     or @added_streets.row(key) is not none
-}
-
-// The keys of the streets that a parent could mean by `key`, some of them more than once.
-pub fn Official.streets_like(self, key: Str) -> List<Text> {
-  claim every other: Text {
-    result.has(other) == (loose_key(other) == loose_key(key) and @has_street(other))
-  }
-
-  adopted = @streets.all_with_key(it => it.spelling, loose_key(key)).keys().map(id => id.1)
-  added = @added_streets.all_with_key(it => it.spelling, loose_key(key)).keys()
-  adopted + added
-}
-
-pub spec fn Official.fits(self, key: Text, street: Text) -> Bool {
-  loose_key(street) == loose_key(key) and @has_street(street)
-}
-
-pub spec fn Official.fits_best(self, key: Text, street: Text) -> Bool {
-  @fits(key, street) and every other: Text {
-    if @fits(key, other) { other == street or is_closer(street, other, key) }
-  }
-}
-
-pub spec fn Official.fits_twins(self, key: Text) -> Bool {
-  not @has_street(key) and any one: Text, other: Text {
-    @fits(key, one) and @fits(key, other) and are_twins(one, other, key)
-  }
-}
-
-fn Official.is_torn(self, key: Str) -> Bool {
-  claim result == @fits_twins(key)
-
-  is_torn(key, @streets_like(key))
-}
-
-// The key of the street that a parent means by `name`.
-pub fn Official.find_street(self, name: Str) -> Text {
-  claim result == street_key(name) or @fits_best(street_key(name), result)
-  claim every best: Text {
-    if @fits_best(street_key(name), best) { result == best }
-  }
-
-  key = street_key(name)
-  meant_key(key, @streets_like(key))
-}
-
-// It has a layer for each edition, with that edition's street.
-pub spec fn Official.is_timeline(self, timeline: Timeline, key: Text) -> Bool {
-  timeline.layers.size == @editions.entries().size
-    and every i, (position, edition) in @editions.entries() {
-      timeline.layers[i].plan_id == edition.plan_id
-        and timeline.layers[i].outline == edition.outline
-        and timeline.layers[i].announced_in == edition.announced_in
-        and timeline.layers[i].street == @streets.row((position, key))
-    }
-}
-
-// Each edition's layer has the house just if that has joined it, along with its neighbor's street.
-// It has the former houses that left it too.
-pub spec fn Official.is_focused(self, timeline: Timeline, key: Text, number: HouseNumber) -> Bool {
-  every i, (position, _) in @editions.entries() {
-    i < timeline.layers.size
-      and timeline.layers[i].added?.house == @joined(position, key, number)
-      and timeline.layers[i].former == @former_at(position, key, number)
-      and if timeline.layers[i].added is some(added) {
-        added.number == number
-          and added.neighbor_street == @streets.row((position, added.house.neighbor_key))
-      }
-  }
-}
-
-pub spec fn Official.former_at(self, position: Int, key: Text, number: HouseNumber) -> [Former] {
-  former_among(@streets, position, number, @former_houses.row((key, number)) else [])
-}
-
-spec fn former_among(
-  streets: Streets,
-  position: Int,
-  number: HouseNumber,
-  all: [FormerHouse],
-) -> [Former] {
-  opaque
-
-  claim every former: Former {
-    result.has(former)
-      == (has_former(all, position, former.added.house, former.plans_until)
-        and former.added.number == number
-        and former.added.neighbor_street
-          == streets.row((position, former.added.house.neighbor_key)))
-  }
-
-  all.filter(it => it.positions.has(position)).map(it => Former {
-    added: Added {
-      number,
-      house: it.house,
-      neighbor_street: streets.row((position, it.house.neighbor_key)),
-    },
-    plans_until: it.plans_until,
-  })
-}
-
-pub fn Official.timeline(self, key: Str) -> Timeline {
-  claim @is_timeline(result, key)
-    and every layer in result.layers { layer.added is none and layer.former.is_empty() }
-  claim if @is_valid() { result.has_no_faults() }
-
-  editions = @editions.all().to_list()
-  layers = editions.map(((position, edition)) => edition.layer(@streets.get((position, key))))
-  Timeline { layers }
-}
-
-// Makes the timeline of the street `key` answer for `number`, even if that's an added house.
-pub fn Official.focus(self, edit timeline: Timeline, key: Str, number: HouseNumber) {
-  claim if @is_timeline(old timeline, key) { @is_timeline(timeline, key) }
-  claim if @is_timeline(old timeline, key)
-      and every layer in (old timeline).layers { layer.added is none and layer.former.is_empty() } {
-    @is_focused(timeline, key, number)
-  }
-
-  has_houses = @added_streets.has(key)
-  if not has_houses and @former_houses.count_under(key) == 0 { return }
-  former = @former_houses.get((key, number)) else []
-  for at, position in @editions.all().keys() {
-    house = if has_houses { @houses.get((position, key, number)) } else { none }
-    timeline.layers[at].added = house.map(it => @added(position, number, it))
-    timeline.layers[at].former = @former_under(position, number, former)
-  }
-}
-
-fn Official.former_under(
-  self,
-  position: Int,
-  number: HouseNumber,
-  all: [FormerHouse],
-) -> List<Former> {
-  claim result == former_among(@streets, position, number, all)
-
-  all
-    .filter(it => it.positions.has(position))
-    .map(it => Former { added: @added(position, number, it.house), plans_until: it.plans_until })
-}
-
-pub fn Official.timeline_at(self, key: Str, number: HouseNumber) -> Timeline {
-  claim @is_timeline(result, key) and @is_focused(result, key, number)
-  claim if @is_valid() { result.has_no_faults() }
-
-  var timeline = @timeline(key)
-  @focus(edit timeline, key, number)
-  timeline
 }
 
 // The home of a parent whose spelling `name` has found the street `key`. If it meant a withdrawn

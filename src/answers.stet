@@ -7,7 +7,7 @@ import json { Json }
 import server/http
 import ./access { Viewer }
 import ./forecasts { Forecast, SchoolYear }
-import ./houses { Former }
+import ./houses { AddedUntil }
 import ./official { Official }
 import ./previews { Preview }
 import ./promises { is_promised, promised_through }

@@ -37,5 +37,6 @@ pub data FormerHouse {
 // A house under one plan. `neighbor_street` is none if the plan doesn't have that street.
 pub data Added { number: HouseNumber, house: House, neighbor_street: Street? }
 
-// A `FormerHouse` under one of the plans that it left.
-pub data Former { added: Added, plans_until: Int }
+// A withdrawn house under one of the plans that it left, where it was `added` until `plans_until`
+// plans had been adopted.
+pub data AddedUntil { added: Added, plans_until: Int }

@@ -4,18 +4,19 @@
 // This file has the tables, and what's always true of them. Its parts are in official/:
 // - adoptions, additions and withdrawals are the three ways in which the record changes.
 // - spellings and timelines read it, to find an address and what the plans say about it.
+// - traces has what a withdrawal leaves behind, and why.
 // - changes has what the proofs know of each change.
 part official/adoptions, official/additions, official/withdrawals
-part official/spellings, official/timelines, official/changes
+part official/spellings, official/timelines, official/traces, official/changes
 
 import server/store
 import ./cancellations
 import ./coverage { is_covered }
-import ./houses { Added, Addition, Former, FormerHouse, House, Withdrawal }
+import ./houses { Added, Addition, AddedUntil, FormerHouse, House, Withdrawal }
 import ./outlines { Outline }
 import ./promises { BrokenPromise }
 import ./streets {
-  are_twins, is_closer, is_torn, loose_key, meant_key, straight_key, Street, street_key,
+  are_twins, is_closer, has_apostrophe_tie, loose_key, meant_key, straight_key, Street, street_key,
 }
 import ./terms { HouseNumber, Name, school_year, Year }
 import ./timelines { Home, is_placed, Layer, Timeline }
@@ -83,6 +84,8 @@ pub type Official {
   // by the edition that they've joined, `street_key` and number
   pub readonly houses: store.Table<(Int, Text, HouseNumber), House> = store.Table(),
   pub readonly added_count: Int = 0,  // The addresses in all of the additions, even withdrawn ones.
+
+  // These three are traces of withdrawals, which official/traces.stet explains.
   // by `street_key` and number
   pub readonly former_houses: store.Table<(Text, HouseNumber), List<FormerHouse>> = store.Table(),
   // The latest addition with which any other house was withdrawn, by `loose_key` and number.
@@ -116,12 +119,6 @@ pub spec fn Official.is_valid(self) -> Bool {
     and @has_no_stray_former()
 }
 
-pub spec fn Official.has_no_stray_former(self) -> Bool {
-  every key: Text, number: HouseNumber {
-    @former_houses.row((key, number)) is none or @ever_lists_itself(key, number)
-  }
-}
-
 pub spec fn Official.ever_lists_itself(self, key: Text, number: HouseNumber) -> Bool {
   is_ever_listed(@editions, @streets, key, number)
 }
@@ -139,45 +136,6 @@ spec fn is_ever_listed(
       and streets.row((position, key)) is some(street)
       and street.numbers.has(number)
   }
-}
-
-// The house left the edition at `position` when `until` plans had been adopted, and is remembered.
-pub spec fn Official.remembers(
-  self,
-  position: Int,
-  key: Text,
-  number: HouseNumber,
-  house: House,
-  until: Int,
-) -> Bool {
-  @former_houses.row((key, number)) is some(former) and has_former(former, position, house, until)
-}
-
-pub spec fn has_former(former: [FormerHouse], position: Int, house: House, until: Int) -> Bool {
-  opaque
-  any one in former {
-    one.positions.has(position) and one.house == house and one.plans_until == until
-  }
-}
-
-pub spec fn Official.was_withdrawn_on(self, key: Text) -> Bool { names_withdrawn(@additions, key) }
-
-// The proofs of `State.rules` can't suppose that `street_key` returns, so this says that it does.
-spec fn names_withdrawn(additions: Additions, key: Text) -> Bool {
-  any id: Text {
-    additions.row(id) is some(addition)
-      and addition.withdrawal is not none
-      and street_key(addition.street) returns _
-      and street_key(addition.street) == key
-  }
-}
-
-pub spec fn Official.plans_at_withdrawal(self, loose: Text) -> Int {
-  @withdrawn_streets.row(loose) else 0
-}
-
-pub spec fn Official.was_withdrawn(self, loose: Text, number: HouseNumber) -> Bool {
-  @withdrawn_houses.row((loose, number)) is not none
 }
 
 pub spec fn Official.places(
@@ -215,31 +173,4 @@ pub fn Official.added(self, position: Int, number: HouseNumber, house: House) ->
 pub spec fn Official.has_street(self, key: Text) -> Bool {
   (any position: Int { @streets.row((position, key)) is not none })
     or @added_streets.row(key) is not none
-}
-
-// The home of a parent whose spelling `name` has found the street `key`. If it meant a withdrawn
-// house before, the schools of the address that it means now mustn't void what they were promised.
-// But another kind of apostrophe is as good as the street's own, unless a withdrawn street had it.
-pub fn Official.home(self, timeline: Timeline, name: Str, key: Str, number: HouseNumber) -> Home {
-  spelled = street_key(name)
-  if not @withdrawn_houses.has((loose_key(spelled), number)) { return Home { timeline, number } }
-
-  was_street = @has_withdrawal_on(spelled)
-  if not timeline.ever_lists(number) {
-    // A torn spelling may yet come to mean one of its streets, and lose any promise shown now.
-    is_withdrawn = was_street or not @is_torn(spelled)
-    return Home { timeline, number, is_withdrawn }
-  }
-
-  if key == spelled or (straight_key(key) == straight_key(spelled) and not was_street) {
-    return Home { timeline, number }
-  }
-
-  Home { timeline, number, excused_plans: @withdrawn_streets.get(loose_key(spelled)) else 0 }
-}
-
-fn Official.has_withdrawal_on(self, key: Str) -> Bool {
-  claim result == @was_withdrawn_on(key)
-
-  @additions.count_by(it => it.withdrawn_street, key) > 0
 }

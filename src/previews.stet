@@ -33,9 +33,9 @@ pub fn Preview.is_official(self) -> Bool { @edition is none }
 
 // The key of the street that a parent means by `name`, among the official ones and the plan's own.
 pub fn Preview.find_street(self, state: State, name: Str) -> Text {
-  claim result == street_key(name) or @only_fits(state, street_key(name), result)
-  claim every only: Text {
-    if @only_fits(state, street_key(name), only) { result == only }
+  claim result == street_key(name) or @fits_best(state, street_key(name), result)
+  claim every best: Text {
+    if @fits_best(state, street_key(name), best) { result == best }
   }
 
   key = street_key(name)

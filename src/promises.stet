@@ -80,23 +80,23 @@ spec fn is_on_course(
         year - kindergarten_year,
         year,
         rule.school,
-        is_excused: at < home.excused_plans,
+        ignores_address: at < home.plans_ignoring_address,
       )
     }
 }
 
-// The address went to another school and isn't excused, or this one doesn't teach the grade.
+// The school doesn't teach the grade, or the address went to another one and isn't ignored.
 spec fn counts_against(
   plans: [Layer],
   number: HouseNumber,
   grade: Int,
   year: Int,
   school: SchoolId,
-  is_excused: Bool,
+  ignores_address: Bool,
 ) -> Bool {
   opaque
   not is_taught_in(plans, school, grade, year) or any other: SchoolId {
-    other != school and not is_excused and went_to(plans, number, grade, year, other)
+    other != school and not ignores_address and went_to(plans, number, grade, year, other)
   }
 }
 
@@ -123,8 +123,8 @@ pub proof fn promise_lasts(home: Home, pupil: Pupil, first: Int, last: Int, year
   }
 }
 
-// `after` is under the plans of `before`, and perhaps later ones. Either it's excused by all of
-// those of `before`, or whatever listed it when one of them was adopted listed `before` too.
+// `after` is under the plans of `before`, and perhaps later ones. Either all of those of `before`
+// ignore its address, or whatever listed it when one of them was adopted listed `before` too.
 pub spec fn is_later_home(before: Home, after: Home) -> Bool {
   after.timeline.layers.size >= before.timeline.layers.size
     and every at, layer in before.timeline.layers {
@@ -135,10 +135,10 @@ pub spec fn is_later_home(before: Home, after: Home) -> Bool {
 pub spec fn is_later_layer(was: Layer, now: Layer, before: Home, after: Home) -> Bool {
   is_same = now.street == was.street
     and after.number == before.number
-    and after.excused_plans >= before.excused_plans
+    and after.plans_ignoring_address >= before.plans_ignoring_address
   now.outline == was.outline
     and now.announced_in == was.announced_in
-    and (after.excused_plans >= before.timeline.layers.size
+    and (after.plans_ignoring_address >= before.timeline.layers.size
       or ((now.added?.number == after.number
           or not now.lists(after.number)
           or (is_same and was.added?.number != before.number))
@@ -184,9 +184,16 @@ pub proof fn later_home_keeps_promises(
         grade,
         year,
         rule.school,
-        at < before.excused_plans,
+        at < before.plans_ignoring_address,
       ) {
-        not counts_against(now, after.number, grade, year, rule.school, at < after.excused_plans)
+        not counts_against(
+          now,
+          after.number,
+          grade,
+          year,
+          rule.school,
+          at < after.plans_ignoring_address,
+        )
       }
     } by {
       later_year_is_no_worse(before, after, at, was, now, grade, year, rule.school)
@@ -208,14 +215,21 @@ proof fn later_year_is_no_worse(
   require now.size == was.size, was.size == at + 1, at < before.timeline.layers.size
   require every i, layer in now { is_later_layer(was[i], layer, before, after) }
 
-  claim if counts_against(now, after.number, grade, year, school, at < after.excused_plans) {
-    counts_against(was, before.number, grade, year, school, at < before.excused_plans)
+  claim if counts_against(
+    now,
+    after.number,
+    grade,
+    year,
+    school,
+    at < after.plans_ignoring_address,
+  ) {
+    counts_against(was, before.number, grade, year, school, at < before.plans_ignoring_address)
   }
 
-  // Unless it's excused, the address went to no school that it didn't before.
+  // Unless it's ignored, the address went to no school that it didn't before.
   prove every other: SchoolId {
-    if at >= after.excused_plans and went_to(now, after.number, grade, year, other) {
-      at >= before.excused_plans and went_to(was, before.number, grade, year, other)
+    if at >= after.plans_ignoring_address and went_to(now, after.number, grade, year, other) {
+      at >= before.plans_ignoring_address and went_to(was, before.number, grade, year, other)
     }
   }
 
@@ -350,7 +364,8 @@ fn would_reach_start(
   layers = home.timeline.layers[..at + 1]
   for year in first..rule.start_year {
     grade = year - kindergarten_year
-    if at >= home.excused_plans and went_elsewhere(layers, home.number, grade, year, rule.school) {
+    if at >= home.plans_ignoring_address
+        and went_elsewhere(layers, home.number, grade, year, rule.school) {
       return false
     }
 

@@ -80,7 +80,7 @@ pub fn meant_key(key: Str, alike: [Text]) -> Text {
 }
 
 // `key` is no street's own spelling, and several differ from it only in their kinds of apostrophe.
-pub fn is_torn(key: Str, alike: [Text]) -> Bool {
+pub fn has_apostrophe_tie(key: Str, alike: [Text]) -> Bool {
   claim result
     == (not alike.has(key) and any one in alike {
       any other in alike { are_twins(one, other, key) }

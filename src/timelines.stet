@@ -1,6 +1,6 @@
 // What a series of plans says about one street, year by year.
 import ./coverage { has_one_school, is_covered, is_taught }
-import ./houses { Added, Former, House }
+import ./houses { Added, AddedUntil, House }
 import ./outlines { Outline, School }
 import ./streets { applies, is_in_force, Range, sends_to, Street }
 import ./terms { Grade, HouseNumber, SchoolId, Year }
@@ -13,7 +13,7 @@ pub data Layer {
   announced_in: Int,
   street: Street?,
   added: Added? = none,
-  former: List<Former> = [],
+  former: List<AddedUntil> = [],
 }
 
 pub fn Layer.lists(self, number: HouseNumber) -> Bool {
@@ -323,12 +323,16 @@ pub fn Timeline.is_school_age(self, grade: Int, year: Int) -> Bool {
   if @in_force(year) is some(layer) { layer.outline.grades.has(grade) } else { 0 <= grade <= 12 }
 }
 
-// One address, and all that the plans say about it.
+// One address, and all that the plans say about it. The last two fields keep a promise alive after
+// a withdrawal, and `Official.home` sets them.
 pub data Home {
   timeline: read Timeline,
   number: HouseNumber,
-  is_withdrawn: Bool = false,  // No plan lists it, but it's spelled like a withdrawn house.
-  excused_plans: Int = 0,  // The promises of this many of the first plans take it to be unlisted.
+  // No plan lists it, but it's spelled like a withdrawn house.
+  is_withdrawn: Bool = false,
+  // The promises of this many of the first plans hold whichever school the address went to, since
+  // the parent's spelling may have meant another street when they were made.
+  plans_ignoring_address: Int = 0,
 }
 
 // The address has a default school in `year`, for a child who started in `kindergarten_year`.

@@ -151,7 +151,7 @@ pub fn Official.record_addition(
     and identical(@former_houses, old @former_houses)
   claim every other: Text {
     if addition.withdrawal is none {
-      @was_withdrawn_on(other) == (old self).was_withdrawn_on(other)
+      @is_withdrawn_spelling(other) == (old self).is_withdrawn_spelling(other)
     }
   }
 

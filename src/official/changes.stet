@@ -15,7 +15,8 @@ pub spec fn Official.extends(self, earlier: Official) -> Bool {
           and every number: HouseNumber {
             @joined(position, key, number) == earlier.joined(position, key, number)
               or ((earlier.joined(position, key, number) is none
-                  or ((@was_withdrawn(loose_key(key), number) or @ever_lists_itself(key, number))
+                  or ((@has_withdrawn_house(loose_key(key), number)
+                      or @ever_lists_itself(key, number))
                     and not @lists_itself(position, key, number)))
                 and if @joined(position, key, number) is some(house) {
                   house.plans_before >= earlier.editions.entries().size
@@ -29,17 +30,17 @@ pub spec fn Official.extends(self, earlier: Official) -> Bool {
 // all of its editions were adopted.
 spec fn Official.remembers_withdrawals(self, earlier: Official) -> Bool {
   (every loose: Text, number: HouseNumber {
-    if earlier.was_withdrawn(loose, number) { @was_withdrawn(loose, number) }
+    if earlier.has_withdrawn_house(loose, number) { @has_withdrawn_house(loose, number) }
   })
     and (every loose: Text {
       @plans_at_withdrawal(loose) >= earlier.plans_at_withdrawal(loose)
     })
     and (every key: Text {
-      if earlier.was_withdrawn_on(key) { @was_withdrawn_on(key) }
+      if earlier.is_withdrawn_spelling(key) { @is_withdrawn_spelling(key) }
     })
     and every key: Text {
       if earlier.has_street(key) and not @has_street(key) {
-        @was_withdrawn_on(key)
+        @is_withdrawn_spelling(key)
           and @plans_at_withdrawal(loose_key(key)) >= earlier.editions.entries().size
       }
     }
@@ -79,7 +80,9 @@ pub spec fn Official.only_gains(
     and identical(@withdrawn_streets, earlier.withdrawn_streets)
     and identical(@former_houses, earlier.former_houses)
     and @has_no_stray_former()
-    and (every other: Text { @was_withdrawn_on(other) == earlier.was_withdrawn_on(other) })
+    and (every other: Text {
+      @is_withdrawn_spelling(other) == earlier.is_withdrawn_spelling(other)
+    })
     and (every other: Text {
       @has_street(other) == (other == key or earlier.has_street(other))
     })
@@ -111,14 +114,14 @@ pub spec fn Official.only_loses(
         or (other == key and numbers.has(number) and @joined(position, other, number) is none)
     })
     and (every loose: Text, number: HouseNumber {
-      @was_withdrawn(loose, number)
-        == (earlier.was_withdrawn(loose, number)
+      @has_withdrawn_house(loose, number)
+        == (earlier.has_withdrawn_house(loose, number)
           or (loose == loose_key(key)
             and numbers.has(number)
             and not earlier.ever_lists_itself(key, number)))
     })
     and (every other: Text {
-      @was_withdrawn_on(other) == (other == key or earlier.was_withdrawn_on(other))
+      @is_withdrawn_spelling(other) == (other == key or earlier.is_withdrawn_spelling(other))
     })
     and @remembers_just_the_listed(earlier, key, numbers)
     and every loose: Text {

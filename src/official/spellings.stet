@@ -23,10 +23,10 @@ pub fn Official.streets_like(self, key: Str) -> List<Text> {
   adopted + added
 }
 
-fn Official.is_torn(self, key: Str) -> Bool {
+fn Official.has_apostrophe_tie(self, key: Str) -> Bool {
   claim result == @fits_twins(key)
 
-  is_torn(key, @streets_like(key))
+  has_apostrophe_tie(key, @streets_like(key))
 }
 
 pub spec fn Official.fits(self, key: Text, street: Text) -> Bool {

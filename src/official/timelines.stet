@@ -43,12 +43,13 @@ fn Official.former_under(
   position: Int,
   number: HouseNumber,
   all: [FormerHouse],
-) -> List<Former> {
+) -> List<AddedUntil> {
   claim result == former_among(@streets, position, number, all)
 
-  all
-    .filter(it => it.positions.has(position))
-    .map(it => Former { added: @added(position, number, it.house), plans_until: it.plans_until })
+  all.filter(it => it.positions.has(position)).map(it => AddedUntil {
+    added: @added(position, number, it.house),
+    plans_until: it.plans_until,
+  })
 }
 
 // It has a layer for each edition, with that edition's street.
@@ -76,7 +77,12 @@ pub spec fn Official.is_focused(self, timeline: Timeline, key: Text, number: Hou
   }
 }
 
-pub spec fn Official.former_at(self, position: Int, key: Text, number: HouseNumber) -> [Former] {
+pub spec fn Official.former_at(
+  self,
+  position: Int,
+  key: Text,
+  number: HouseNumber,
+) -> [AddedUntil] {
   former_among(@streets, position, number, @former_houses.row((key, number)) else [])
 }
 
@@ -85,10 +91,10 @@ spec fn former_among(
   position: Int,
   number: HouseNumber,
   all: [FormerHouse],
-) -> [Former] {
+) -> [AddedUntil] {
   opaque
 
-  claim every former: Former {
+  claim every former: AddedUntil {
     result.has(former)
       == (has_former(all, position, former.added.house, former.plans_until)
         and former.added.number == number
@@ -96,7 +102,7 @@ spec fn former_among(
           == streets.row((position, former.added.house.neighbor_key)))
   }
 
-  all.filter(it => it.positions.has(position)).map(it => Former {
+  all.filter(it => it.positions.has(position)).map(it => AddedUntil {
     added: Added {
       number,
       house: it.house,

@@ -1,4 +1,5 @@
-// What a withdrawal does to the record: which plans its houses leave, and what's kept of them.
+// What a withdrawal does to the record: which plans its houses leave, and which traces they leave
+// behind. traces.stet says what each of those is for.
 part of official
 
 pub type WithdrawalRefusal = unknown | already_withdrawn
@@ -90,7 +91,8 @@ fn Official.traced_joins(self, id: Str, addition: Addition) -> List<(Int, HouseN
   joins
 }
 
-// `addition` has its withdrawal. Each of `leaves` is an edition, and a number that leaves it.
+// `addition` has its withdrawal. Each of `leaves` is an edition, and a number that leaves it. The
+// traces come first, while the houses can still be read.
 pub fn Official.record_withdrawal(
   edit self,
   id: Str,
@@ -116,8 +118,8 @@ pub fn Official.record_withdrawal(
 
   key = street_key(addition.street)
   (listed, others) = @split_by_listing(key, addition.numbers)
-  @keep_former(key, listed, leaves)
-  @note_withdrawn(id, loose_key(key), others)
+  @keep_former_houses(key, listed, leaves)
+  @keep_withdrawn_houses(id, loose_key(key), others)
   @remove_houses(key, leaves)
   @mark_withdrawn(id, addition)
   if @has_houses_on(key) {
@@ -157,8 +159,8 @@ fn Official.mark_withdrawn(edit self, id: Str, addition: Addition) {
   claim identical(self, Official { ..old self, additions: @additions })
   claim @additions.row(id) == addition and @additions.differs_only_at(old @additions, id)
   claim every other: Text {
-    @was_withdrawn_on(other)
-      == (other == street_key(addition.street) or (old self).was_withdrawn_on(other))
+    @is_withdrawn_spelling(other)
+      == (other == street_key(addition.street) or (old self).is_withdrawn_spelling(other))
   }
 
   @additions.put(id, addition)
@@ -198,7 +200,12 @@ fn Official.split_by_listing(
   (numbers.filter(number => listed.has(number)), numbers.filter(number => not listed.has(number)))
 }
 
-fn Official.keep_former(edit self, key: Str, numbers: [HouseNumber], leaves: [(Int, HouseNumber)]) {
+fn Official.keep_former_houses(
+  edit self,
+  key: Str,
+  numbers: [HouseNumber],
+  leaves: [(Int, HouseNumber)],
+) {
   claim identical(self, Official { ..old self, former_houses: @former_houses })
   claim every other: Text, number: HouseNumber {
     (other == key and numbers.has(number))
@@ -270,11 +277,11 @@ fn Official.leaving(
   found.map((house, positions) => FormerHouse { house, positions, plans_until: @editions.size() })
 }
 
-fn Official.note_withdrawn(edit self, id: Str, loose: Str, numbers: [HouseNumber]) {
+fn Official.keep_withdrawn_houses(edit self, id: Str, loose: Str, numbers: [HouseNumber]) {
   claim identical(self, Official { ..old self, withdrawn_houses: @withdrawn_houses })
   claim every other: Text, number: HouseNumber {
-    @was_withdrawn(other, number)
-      == ((old self).was_withdrawn(other, number) or (other == loose and numbers.has(number)))
+    @has_withdrawn_house(other, number)
+      == ((old self).has_withdrawn_house(other, number) or (other == loose and numbers.has(number)))
   }
 
   for number in numbers { @withdrawn_houses.put((loose, number), id) }

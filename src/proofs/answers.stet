@@ -74,7 +74,7 @@ pub proof fn what_was_told_still_holds(
     home = first.official.home(earlier, first.family.street, key, first.family.number)
     later_home = again.official.home(later, again.family.street, later_key, again.family.number)
     if again.family.street == first.family.street and again.family.number == first.family.number {
-      same_address_keeps_its_excuse(
+      same_address_is_no_worse(
         first.official, again.official, first.family.street, first.family.number,
       )
     }
@@ -149,10 +149,10 @@ proof fn later_record_has_later_home(
 
     prove every former in now.former {
       former.added.house.plans_before >= home.timeline.layers.size
-        or later_home.excused_plans >= home.timeline.layers.size
+        or later_home.plans_ignoring_address >= home.timeline.layers.size
         or (later_key == key
           and number == home.number
-          and later_home.excused_plans >= home.excused_plans)
+          and later_home.plans_ignoring_address >= home.plans_ignoring_address)
     }
 
     prove every former in now.former {
@@ -175,13 +175,13 @@ spec fn is_no_worse(
 ) -> Bool {
   (later_key == key
       and later_home.number == home.number
-      and later_home.excused_plans >= home.excused_plans)
-    or later_home.excused_plans >= earlier.editions.entries().size
+      and later_home.plans_ignoring_address >= home.plans_ignoring_address)
+    or later_home.plans_ignoring_address >= earlier.editions.entries().size
     or (every layer in later_home.timeline.layers { not layer.lists(later_home.number) })
     or is_unlisted(earlier, later_key, later_home.number)
 }
 
-proof fn same_address_keeps_its_excuse(
+proof fn same_address_is_no_worse(
   earlier: Official,
   later: Official,
   name: Name,
@@ -230,7 +230,7 @@ proof fn known_address_stays_known(earlier: Official, home: Home, key: Text, lat
 
   claim if any layer in home.timeline.layers { layer.lists(home.number) } {
     earlier.has_street(key)
-      and (later.has_street(key) or later.was_withdrawn(loose_key(key), home.number))
+      and (later.has_street(key) or later.has_withdrawn_house(loose_key(key), home.number))
   }
 }
 
@@ -248,7 +248,7 @@ proof fn spelling_keeps_its_street(earlier: Official, later: Official, name: Nam
       and later.plans_at_withdrawal(loose_key(key)) >= earlier.editions.entries().size
       and (if earlier.has_street(key) { not later.has_street(key) })
       and (straight_key(later_key) != straight_key(street_key(name))
-        or later.was_withdrawn_on(street_key(name))
+        or later.is_withdrawn_spelling(street_key(name))
         or (not earlier.has_street(key) and earlier.fits_twins(street_key(name))))
   }
 }

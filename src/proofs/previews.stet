@@ -9,7 +9,7 @@ spec fn Preview.fits(self, state: State, key: Text, street: Text) -> Bool {
       or state.official.has_street(street))
 }
 
-spec fn Preview.only_fits(self, state: State, key: Text, street: Text) -> Bool {
+spec fn Preview.fits_best(self, state: State, key: Text, street: Text) -> Bool {
   @fits(state, key, street) and every other: Text {
     if @fits(state, key, other) { other == street or streets.is_closer(street, other, key) }
   }

@@ -18,9 +18,9 @@ pub spec fn Withdrawing.leaves_out(self, street: Name, number: HouseNumber) -> B
 // It's a withdrawn street's own spelling, and finds another street by its apostrophes, though the
 // one that's losing houses is spelled alike too. Its promises are kept through that withdrawal as
 // well.
-pub spec fn Withdrawing.may_excuse(self, street: Name) -> Bool {
+pub spec fn Withdrawing.may_ignore_address(self, street: Name) -> Bool {
   (spelled, meant) = (street_key(street), @before.find_street(street))
-  @before.was_withdrawn_on(spelled)
+  @before.is_withdrawn_spelling(spelled)
     and meant != spelled
     and meant != @key
     and @before.fits(spelled, @key)
@@ -45,7 +45,7 @@ pub fn withdrawal_changes_no_other_forecast(
   now: Moment,
 ) -> ProofOnly<Bool> {
   spec is_other =
-    change.leaves_out(family.street, family.number) and not change.may_excuse(family.street)
+    change.leaves_out(family.street, family.number) and not change.may_ignore_address(family.street)
   claim if is_other { result }
 
   (key, later_key) =
@@ -142,7 +142,7 @@ pub proof fn withdrawn_house_stays_known(change: Withdrawing, street: Name, numb
       and key == change.key
       and change.after.find_street(street) returns later_key
       and change.after.timeline_at(later_key, number) returns plans {
-    prove change.after.was_withdrawn_on(street_key(street))
+    prove change.after.is_withdrawn_spelling(street_key(street))
       or not change.after.fits_twins(street_key(street))
     prove if change.before.ever_lists_itself(key, number) {
       change.after.has_street(key) and later_key == key
@@ -200,7 +200,8 @@ proof fn own_address_keeps_its_past(change: Withdrawing, key: Text, home: Home, 
     change.before.is_focused(home.timeline, key, home.number)
   require change.after.is_timeline(later_home.timeline, key),
     change.after.is_focused(later_home.timeline, key, home.number)
-  require later_home.number == home.number, later_home.excused_plans == home.excused_plans
+  require later_home.number == home.number,
+    later_home.plans_ignoring_address == home.plans_ignoring_address
 
   claim promises.is_later_home(home, later_home) and promises.is_later_home(later_home, home)
 
@@ -213,7 +214,7 @@ proof fn own_address_keeps_its_past(change: Withdrawing, key: Text, home: Home, 
     prove every former in was.former { now.former.has(former) }
     prove every former in now.former { was.former.has(former) or was.added == former.added }
     prove if was.added is some(added) and now.added is none and added.house.plans_before < size {
-      now.former.has(Former { added, plans_until: size })
+      now.former.has(AddedUntil { added, plans_until: size })
     }
   }
 }

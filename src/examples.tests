@@ -1,9 +1,11 @@
 // A small made-up district, for the tests to share.
 import time
 import ./houses { Addition, Neighbor, NewNumbers, Withdrawal }
+import ./official { Edition }
 import ./outlines { Outline, School, StayRule }
 import ./pupils { Child, Enrollment, GradeOrYounger }
-import ./streets { Range, Street }
+import ./state { State }
+import ./streets { Range, Street, street_key }
 import ./terms { Grade, Grades, HouseNumber, Name, SchoolId, Year }
 import ./timelines { Layer, Timeline }
 
@@ -52,6 +54,18 @@ pub fn timeline_of(plans: [(Outline, Street)]) -> Timeline {
   })
 
   Timeline { layers }
+}
+
+// The same plans as saved data, whatever their faults.
+pub fn state_of(plans: [(Outline, Street)]) -> State {
+  var state = State {}
+  for (outline, street) in plans {
+    state.official.adopt(Edition(outline.title, outline, september(2026)), [
+      (street_key(street.name), street),
+    ])
+  }
+
+  state
 }
 
 pub fn child(grade: GradeOrYounger) -> Child { Child { grade } }

@@ -7,11 +7,14 @@ import ./official { Edition }
 import ./state { State }
 import ./streets { loose_key, meant_key, street_key }
 import ./terms { HouseNumber, Name }
-import ./timelines { Timeline }
+import ./timelines { Layer, Timeline }
 
 // `edition` is none once the plan has been adopted, so a link to a proposal then gives the official
 // answer.
 pub type Preview { edition: Edition? }
+
+// With no plan of its own, a preview shows just what's official.
+pub fn Preview.of_official() -> Preview { Preview { edition: none } }
 
 pub fn Preview.new(state: State, viewer: Viewer, plan_id: Str, now: Moment) -> Preview {
   claim if succeeds and viewer is :public and state.is_valid() { result.has_no_faults(state) }
@@ -43,6 +46,13 @@ pub fn Preview.find_street(self, state: State, name: Str) -> Text {
   if @edition is some(edition) { alike.append(state.streets_like(edition.plan_id, key)) }
   prove every other in alike { @fits(state, key, other) }
   meant_key(key, alike)
+}
+
+// The plans with no street, for questions that aren't about an address.
+pub fn Preview.outlines(self, state: State) -> List<Layer> {
+  var plans = state.official.outlines()
+  if @edition is some(edition) { plans.push(edition.layer(none)) }
+  plans
 }
 
 pub fn Preview.timeline(self, state: State, key: Str) -> Timeline {

@@ -73,24 +73,11 @@ fn project(_: Staff<Text>, request: Request, name: WithSlashes, question: Questi
   (sample_name, now) = (name_in_path(name.text), Clock.now())
   database.read(request, state => {
     sample = error.found(state.samples.get(sample_name))
-    years = match question.plan {
-      none => projections.project(
-        sample,
-        question.years,
-        key => state.official.timeline(key),
-        (timeline, key, number) => state.official.focus(edit timeline, key, number),
-      )
-      some(id) => {
-        preview = Preview(state, :staff, id, now)
-        projections.project(
-          sample,
-          question.years,
-          key => preview.timeline(state, key),
-          (timeline, key, number) => preview.focus(state, edit timeline, key, number),
-        )
-      }
+    preview = match question.plan {
+      none => Preview.of_official()
+      some(id) => Preview(state, :staff, id, now)
     }
 
-    Projection { years }
+    Projection { years: projections.project(state, preview, sample, question.years) }
   })
 }

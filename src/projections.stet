@@ -1,10 +1,12 @@
 // Counts a sample's children at each school, by the same placement that parents are shown.
 import json { Json }
 import ./placement { Basis }
+import ./previews { Preview }
 import ./samples { Household, Sample }
+import ./state { State }
 import ./streets { street_key }
 import ./terms { HouseNumber, SchoolId }
-import ./timelines { Home, Timeline }
+import ./timelines { Home, Layer, Timeline }
 
 pub data Roll is Json {
   school: SchoolId,
@@ -23,12 +25,11 @@ pub data YearCount is Json { year: Int, plan: Text?, unplaced: Int, schools: Lis
 
 type Tally { rolls: Map<SchoolId, Roll> = Map(), unplaced: Int = 0 }
 
-// `timeline_for` is given a street's key, and `focus` makes its timeline answer for one number.
 pub fn project(
+  state: State,
+  preview: Preview,
   sample: Sample,
   year_count: Size,
-  timeline_for: fn(Str) -> Timeline,
-  focus: fn(edit Timeline, Str, HouseNumber),
 ) -> List<YearCount> {
   var by_street = Map<Text, List<Size>>()
   for at, household in sample.households {
@@ -37,15 +38,14 @@ pub fn project(
 
   var tallies = List.filled(year_count, Tally {})
   for key, positions in by_street {
-    var timeline = timeline_for(key)
+    var timeline = preview.timeline(state, key)
     for at in positions {
-      focus(edit timeline, key, sample.households[at].number)
+      preview.focus(state, edit timeline, key, sample.households[at].number)
       count_household(edit tallies, timeline, sample.households[at], sample.year)
     }
   }
 
-  // Only the plans' outlines are needed here, so any street will do.
-  plans = timeline_for("")
+  plans = preview.outlines(state)
   var years = List<YearCount>()
   for at, tally in take tallies { years.push(tally.finish(plans, sample.year + at)) }
   years
@@ -88,8 +88,8 @@ fn Roll.add(edit self, grade: Int, basis: Basis, count: Int) {
 }
 
 // A school of the plan is listed even if it's empty.
-fn Tally.finish(take self, plans: Timeline, year: Int) -> YearCount {
-  in_force = plans.in_force(year)
+fn Tally.finish(take self, plans: [Layer], year: Int) -> YearCount {
+  in_force = timelines.in_force(plans, year)
   if in_force is some(layer) {
     for school in layer.outline.schools {
       edit roll = @roll(school.id)

@@ -1,6 +1,6 @@
 import ./examples {
   child, enrolled, grades, main_street, odd_side_to_elm, outline_for, outline_with_promise,
-  timeline_of,
+  state_of,
 }
 import ./outlines { SiblingRule }
 import ./pupils { Child }
@@ -18,8 +18,8 @@ fn projected(take households: List<Household>) -> List<YearCount> {
   outline.sibling_rules = [SiblingRule { school: "oak", grades: grades(0, 5), start_year: 2027 }]
   var street = main_street([odd_side_to_elm(2027), odd_side_to_elm(2027)])
   street.ranges[3].from = 3
-  timeline = timeline_of([(outline_for(2026), main_street()), (outline, street)])
-  project(Sample { year: 2026, households }, 3, _ => timeline, (_, _, _) => {})
+  state = state_of([(outline_for(2026), main_street()), (outline, street)])
+  project(state, Preview.of_official(), Sample { year: 2026, households }, 3)
 }
 
 fn YearCount.roll(self, id: Str) -> Roll {

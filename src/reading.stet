@@ -46,7 +46,7 @@ fn plan_list(state: State, viewer: Viewer, paging: Paging) -> PlanList {
     }
   }
 
-  adopted = state.official.timeline("").layers
+  adopted = state.official.outlines()
   page = state.plans.all().reversed().page(paging.from, paging.limit, (id, plan) => {
     if not viewer.may_see(plan) { return none }
     summary(id, plan, cancellations.cancelled_by(state, adopted, id))
@@ -84,7 +84,7 @@ fn show_plan(visitor: IfSignedIn<Text>, id: Str) -> PlanView {
 pub fn plan_view(state: State, viewer: Viewer, id: Str) -> PlanView {
   plan = access.plan(state, viewer, id)
   Plan { status, released_at, revision, address_count, outline, .. } = plan
-  cancelled_by = cancellations.cancelled_by(state, state.official.timeline("").layers, id)
+  cancelled_by = cancellations.cancelled_by(state, state.official.outlines(), id)
   PlanView { id, status, released_at, cancelled_by, revision, address_count, outline }
 }
 

@@ -40,12 +40,10 @@ pub fn review(state: State, id: Str, plan: Plan, now: Moment) -> Review {
   // A plan that's still to come answers for the grades of the year before its own too.
   spec first_year = plan.outline.first_year
   spec since = if first_year > school_year(now) { first_year - 1 } else { Int(first_year) }
-  claim if result.is_ready {
-    keeps_grades(plan.outline, state.official.timeline("").layers, since)
-  }
+  claim if result.is_ready { keeps_grades(plan.outline, state.official.outlines(), since) }
 
   claim if result.is_ready {
-    spares_unnamed(plan.outline, state.official.timeline("").layers, school_year(now))
+    spares_unnamed(plan.outline, state.official.outlines(), school_year(now))
   }
 
   var streets = List<StreetFaults>(), fault_count = 0, is_cut_short = false

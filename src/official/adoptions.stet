@@ -91,29 +91,27 @@ fn Official.houses_of(self, position: Int) -> List<((Int, Text, HouseNumber), Ho
   @houses.all().under(position).to_list()
 }
 
-// The editions that a new plan would replace. This and the next three only need the plans'
-// outlines, so any street will do.
+// The editions that a new plan would replace.
 pub fn Official.replaced_from(self, first_year: Year) -> List<Size> {
-  timelines.in_force_from(@timeline("").layers, first_year)
+  timelines.in_force_from(@outlines(), first_year)
 }
 
 pub fn Official.grades_dropped_by(self, next: Edition) -> List<Int> {
   claim result.is_empty()
-    == timelines.keeps_grades(next.outline.value, @timeline("").layers, next.inherits_from())
+    == timelines.keeps_grades(next.outline.value, @outlines(), next.inherits_from())
 
-  timelines.grades_dropped_by(next.outline.value, @timeline("").layers, next.inherits_from())
+  timelines.grades_dropped_by(next.outline.value, @outlines(), next.inherits_from())
 }
 
 pub fn Official.unnamed_cancellations(self, next: Outline, now: Moment) -> List<Text> {
-  claim result.is_empty()
-    == cancellations.spares_unnamed(next, @timeline("").layers, school_year(now))
+  claim result.is_empty() == cancellations.spares_unnamed(next, @outlines(), school_year(now))
 
-  cancellations.unnamed(next, @timeline("").layers, school_year(now))
+  cancellations.unnamed(next, @outlines(), school_year(now))
 }
 
 // Even a plan that has been replaced is held to its promises.
 pub fn Official.promises_broken_by(self, next: Outline) -> List<BrokenPromise> {
-  spec plans = @timeline("").layers
+  spec plans = @outlines()
   claim if result.is_empty() {
     every at, plan in plans {
       every rule in plan.outline.stay_rules {
@@ -124,5 +122,5 @@ pub fn Official.promises_broken_by(self, next: Outline) -> List<BrokenPromise> {
     }
   }
 
-  promises.broken_by(next, @timeline("").layers)
+  promises.broken_by(next, @outlines())
 }

@@ -1,6 +1,17 @@
 // Builds the timeline of an address, from which its lookups and forecasts are worked out.
 part of official
 
+// The adopted plans with no street, for questions that aren't about an address.
+pub fn Official.outlines(self) -> List<Layer> {
+  claim result.size == @editions.entries().size and every i, (_, edition) in @editions.entries() {
+    result[i].plan_id == edition.plan_id
+      and result[i].outline == edition.outline
+      and result[i].announced_in == edition.announced_in
+  }
+
+  @editions.all().to_list().map(((_, edition)) => edition.layer(none))
+}
+
 pub fn Official.timeline_at(self, key: Str, number: HouseNumber) -> Timeline {
   claim @is_timeline(result, key) and @is_focused(result, key, number)
   claim if @is_valid() { result.has_no_faults() }

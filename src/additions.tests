@@ -7,7 +7,8 @@ import ./examples { enrolled, pams_withdrawal, pats_addition }
 import ./houses { NewNumbers }
 import ./official { AdditionRefusal, WithdrawalRefusal }
 import ./outlines { Outline }
-import ./state { Plan }
+import ./previews { Preview }
+import ./state { Plan, State }
 import ./streets { Range, Street, street_key }
 import ./terms { HouseNumber, Name }
 
@@ -166,6 +167,16 @@ fn Fern.street(self, main_st: Street) -> Street {
   street
 }
 
+// A projection moves one timeline along each street, and has to see what a lookup would.
+fn expect_same_timelines(state: State, preview: Preview) {
+  numbers: List<HouseNumber> = [1, 2, 3, 4, 1]
+  for key in names.map(name => street_key(name)) {
+    preview.each_timeline(state, key, numbers, (at, timeline) => {
+      expect timeline == preview.timeline_at(state, key, numbers[at])
+    })
+  }
+}
+
 fn Town.redraw(edit self, redraw: Redraw, fern: Fern) {
   if redraw.is_next_year { @district.year += 1 }
   (outline, main_st) = @district.draft(redraw)
@@ -185,6 +196,7 @@ fn Town.redraw(edit self, redraw: Redraw, fern: Fern) {
   }
 
   drafted = copy @district.state
+  expect_same_timelines(drafted, Preview(drafted, :staff, id, @district.now()))
   found = @district.adopt(outline, main_st)
   dropped = owed.keys().filter(spot => not plan.names(spot) and not plan.joined.has(spot))
   expect found.dropped.flat_map(it => it.numbers.map(number => "{number} {it.street}")).sorted()

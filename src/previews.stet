@@ -3,6 +3,7 @@ part proofs/previews
 
 import error
 import ./access { Viewer }
+import ./houses { Added }
 import ./official { Edition }
 import ./state { State }
 import ./streets { loose_key, meant_key, street_key }
@@ -55,35 +56,52 @@ pub fn Preview.outlines(self, state: State) -> List<Layer> {
   plans
 }
 
-pub fn Preview.timeline(self, state: State, key: Str) -> Timeline {
-  claim if @has_no_faults(state) { result.has_no_faults() }
-
-  var timeline = state.official.timeline(key)
-  if @edition is some(edition) {
-    timeline.layers.push(edition.layer(state.streets.get((edition.plan_id, key))))
-  }
-
-  timeline
-}
-
-// Makes the timeline of the street `key` answer for `number`, even if that's an added house.
-pub fn Preview.focus(self, state: State, edit timeline: Timeline, key: Str, number: HouseNumber) {
-  edition = @edition else return state.official.focus(edit timeline, key, number)
-  var plan = timeline.layers.pop() else panic("a preview's plan is its last layer")
-  state.official.focus(edit timeline, key, number)
-  plan.added = none
-  if timeline.house_from(edition.inherits_from()) is some(house) {
-    added = state.added(edition.plan_id, number, house)
-    if plan.takes_in(added) { plan.added = added }
-  }
-
-  timeline.layers.push(plan)
-}
-
+// What each adopted plan says about the address, and then what the previewed one does.
 pub fn Preview.timeline_at(self, state: State, key: Str, number: HouseNumber) -> Timeline {
   claim if @has_no_faults(state) { result.has_no_faults() }
 
-  var timeline = @timeline(state, key)
-  @focus(state, edit timeline, key, number)
+  var timeline = state.official.timeline_at(key, number)
+  if @edition is some(edition) {
+    var plan = edition.layer(state.streets.get((edition.plan_id, key)))
+    plan.added = inherited(state, edition, plan, timeline.layers, number)
+    timeline.layers.push(plan)
+  }
+
   timeline
+}
+
+// Passes `visit` each position in `numbers`, with the timeline of that address on the street `key`.
+// It's quicker than `timeline_at` for each, since it copies the street only once.
+pub fn Preview.each_timeline(
+  self,
+  state: State,
+  key: Str,
+  numbers: [HouseNumber],
+  visit: fn(Size, Timeline),
+) {
+  var timeline = @timeline_at(state, key, numbers.first() else return)
+  visit(0, timeline)
+  for at in 1..numbers.size {
+    state.official.move_to(edit timeline, key, numbers[at])
+    if @edition is some(edition) {
+      last = timeline.layers.size - 1
+      timeline.layers[last].added =
+        inherited(state, edition, timeline.layers[last], timeline.layers[..last], numbers[at])
+    }
+
+    visit(at, timeline)
+  }
+}
+
+// The added house that would join `plan`, the layer of `edition`, from the `adopted` layers.
+fn inherited(
+  state: State,
+  edition: Edition,
+  plan: Layer,
+  adopted: [Layer],
+  number: HouseNumber,
+) -> Added? {
+  house = try timelines.house_from(adopted, edition.inherits_from())
+  added = state.added(edition.plan_id, number, house)
+  if plan.takes_in(added) { added } else { none }
 }

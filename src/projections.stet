@@ -38,11 +38,10 @@ pub fn project(
 
   var tallies = List.filled(year_count, Tally {})
   for key, positions in by_street {
-    var timeline = preview.timeline(state, key)
-    for at in positions {
-      preview.focus(state, edit timeline, key, sample.households[at].number)
-      count_household(edit tallies, timeline, sample.households[at], sample.year)
-    }
+    numbers = positions.map(at => sample.households[at].number)
+    preview.each_timeline(state, key, numbers, (at, timeline) => {
+      count_household(edit tallies, timeline, sample.households[positions[at]], sample.year)
+    })
   }
 
   plans = preview.outlines(state)

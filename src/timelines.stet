@@ -1,12 +1,12 @@
-// What a series of plans says about one street, year by year.
+// What a series of plans says about one address, year by year.
 import ./coverage { has_one_school, is_covered, is_taught }
 import ./houses { Added, AddedUntil, House }
 import ./outlines { Outline, School }
 import ./streets { applies, is_in_force, Range, sends_to, Street }
 import ./terms { Grade, HouseNumber, SchoolId, Year }
 
-// One plan. `street` is none if the plan doesn't have this street. `added` is the house that's
-// being asked about, if that has joined the plan, and `former` has those that once stood there.
+// One plan. `street` is none if the plan doesn't have this street, or if no address is being asked
+// about. `added` is the house that has joined the plan there, and `former` has those that once had.
 pub data Layer {
   plan_id: Text,
   outline: Frozen<Outline>,
@@ -192,8 +192,8 @@ pub fn in_force_from(layers: [Layer], first_year: Year) -> List<Size> {
 }
 
 // The added house, if it has joined any of the plans in force from `first_year` on.
-pub fn Timeline.house_from(self, first_year: Year) -> House? {
-  in_force_from(@layers, first_year).filter_map(at => @layers[at].added?.house).first()
+pub fn house_from(layers: [Layer], first_year: Year) -> House? {
+  in_force_from(layers, first_year).filter_map(at => layers[at].added?.house).first()
 }
 
 // The plan in force has the grade, and sends the address to `school`.

@@ -12,31 +12,25 @@ pub fn Official.outlines(self) -> List<Layer> {
   @editions.all().to_list().map(((_, edition)) => edition.layer(none))
 }
 
+// What each adopted plan says about the address, even if that's an added house.
 pub fn Official.timeline_at(self, key: Str, number: HouseNumber) -> Timeline {
-  claim @is_timeline(result, key) and @is_focused(result, key, number)
-  claim if @is_valid() { result.has_no_faults() }
-
-  var timeline = @timeline(key)
-  @focus(edit timeline, key, number)
-  timeline
-}
-
-pub fn Official.timeline(self, key: Str) -> Timeline {
-  claim @is_timeline(result, key)
-    and every layer in result.layers { layer.added is none and layer.former.is_empty() }
+  claim @is_timeline(result, key) and @has_houses_at(result, key, number)
   claim if @is_valid() { result.has_no_faults() }
 
   editions = @editions.all().to_list()
   layers = editions.map(((position, edition)) => edition.layer(@streets.get((position, key))))
-  Timeline { layers }
+  var timeline = Timeline { layers }
+  @move_to(edit timeline, key, number)
+  timeline
 }
 
-// Makes the timeline of the street `key` answer for `number`, even if that's an added house.
-pub fn Official.focus(self, edit timeline: Timeline, key: Str, number: HouseNumber) {
+// Moves a timeline along its street `key` to `number`, which saves copying that street again. Only
+// the editions' layers change, and not a preview's.
+pub fn Official.move_to(self, edit timeline: Timeline, key: Str, number: HouseNumber) {
   claim if @is_timeline(old timeline, key) { @is_timeline(timeline, key) }
   claim if @is_timeline(old timeline, key)
       and every layer in (old timeline).layers { layer.added is none and layer.former.is_empty() } {
-    @is_focused(timeline, key, number)
+    @has_houses_at(timeline, key, number)
   }
 
   has_houses = @added_streets.has(key)
@@ -76,7 +70,12 @@ pub spec fn Official.is_timeline(self, timeline: Timeline, key: Text) -> Bool {
 
 // Each edition's layer has the house just if that has joined it, along with its neighbor's street.
 // It has the former houses that left it too.
-pub spec fn Official.is_focused(self, timeline: Timeline, key: Text, number: HouseNumber) -> Bool {
+pub spec fn Official.has_houses_at(
+  self,
+  timeline: Timeline,
+  key: Text,
+  number: HouseNumber,
+) -> Bool {
   every i, (position, _) in @editions.entries() {
     i < timeline.layers.size
       and timeline.layers[i].added?.house == @joined(position, key, number)

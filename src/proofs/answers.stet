@@ -122,9 +122,9 @@ proof fn later_record_has_later_home(
 ) {
   require later.extends(earlier)
   require earlier.is_timeline(home.timeline, key),
-    earlier.is_focused(home.timeline, key, home.number)
+    earlier.has_houses_at(home.timeline, key, home.number)
   require later.is_timeline(later_home.timeline, later_key)
-  require later.is_focused(later_home.timeline, later_key, later_home.number)
+  require later.has_houses_at(later_home.timeline, later_key, later_home.number)
   require is_no_worse(earlier, key, home, later_key, later_home)
 
   claim promises.is_later_home(home, later_home)
@@ -226,7 +226,7 @@ proof fn own_address_is_listed(
 proof fn known_address_stays_known(earlier: Official, home: Home, key: Text, later: Official) {
   require later.extends(earlier)
   require earlier.is_timeline(home.timeline, key),
-    earlier.is_focused(home.timeline, key, home.number)
+    earlier.has_houses_at(home.timeline, key, home.number)
 
   claim if any layer in home.timeline.layers { layer.lists(home.number) } {
     earlier.has_street(key)

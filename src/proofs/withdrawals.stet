@@ -197,9 +197,9 @@ proof fn own_address_keeps_its_past(change: Withdrawing, key: Text, home: Home, 
   require change.after.only_loses(change.before, change.key, change.numbers)
   require change.before.is_valid(), change.before.ever_lists_itself(key, home.number)
   require change.before.is_timeline(home.timeline, key),
-    change.before.is_focused(home.timeline, key, home.number)
+    change.before.has_houses_at(home.timeline, key, home.number)
   require change.after.is_timeline(later_home.timeline, key),
-    change.after.is_focused(later_home.timeline, key, home.number)
+    change.after.has_houses_at(later_home.timeline, key, home.number)
   require later_home.number == home.number,
     later_home.plans_ignoring_address == home.plans_ignoring_address
 

@@ -49,14 +49,14 @@ pub spec fn is_listed(timeline: Timeline, number: HouseNumber, year: Int) -> Boo
 }
 
 pub fn official_schools(official: Official, address: Address, now: Moment) -> Schools {
-  spec plans = official.timeline_at(official.find_street(address.street), address.number)
+  spec plans = official.locate(address.street, address.number).timeline
   spec year = address.year else school_year(now)
   claim if official.is_valid() { succeeds == is_listed(plans, address.number, year) }
   claim if succeeds and official.is_valid() {
     result.year == year and is_complete(result.grades, plans, address.number, year)
   }
 
-  timeline = official.timeline_at(official.find_street(address.street), address.number)
+  timeline = official.locate(address.street, address.number).timeline
   schools(timeline, address.number, address.year else school_year(now), is_official: true)
 }
 
@@ -74,7 +74,7 @@ pub fn preview_schools(
   }
 
   preview = Preview(state, viewer, id, now)
-  timeline = preview.timeline_at(state, preview.find_street(state, address.street), address.number)
+  timeline = preview.locate(state, address.street, address.number).timeline
   schools(timeline, address.number, address.year else school_year(now), preview.is_official())
 }
 
@@ -146,17 +146,13 @@ pub spec fn are_right(found: [Forecast], home: Home, family: Family, year: Int) 
 }
 
 pub fn official_forecast(official: Official, family: Family, now: Moment) -> Forecasts {
-  spec meant = official.find_street(family.street)
-  spec plans = official.timeline_at(meant, family.number)
-  spec asked = official.home(plans, family.street, meant, family.number)
+  spec asked = official.home(official.locate(family.street, family.number))
   spec year = family.year else school_year(now)
   claim if succeeds { are_right(result.children, asked, family, year) }
   claim succeeds == is_answered(asked, family, year)
 
-  key = official.find_street(family.street)
-  timeline = official.timeline_at(key, family.number)
-  home = official.home(timeline, family.street, key, family.number)
-  children = forecast(home, family, family.year else school_year(now))
+  location = official.locate(family.street, family.number)
+  children = forecast(official.home(location), family, family.year else school_year(now))
   Forecasts { is_official: true, children }
 }
 
@@ -168,21 +164,21 @@ pub fn preview_forecast(
   now: Moment,
 ) -> Forecasts {
   claim if succeeds {
-    any Preview.timeline_at(key: meant) returned plans {
-      are_right(
-        result.children,
-        state.official.home(plans, family.street, meant, family.number),
-        family,
-        family.year else school_year(now),
-      )
+    any Preview.locate returned found {
+      found.spelling == family.street
+        and found.number == family.number
+        and are_right(
+          result.children,
+          state.official.home(found),
+          family,
+          family.year else school_year(now),
+        )
     }
   }
 
   preview = Preview(state, viewer, id, now)
-  key = preview.find_street(state, family.street)
-  timeline = preview.timeline_at(state, key, family.number)
-  home = state.official.home(timeline, family.street, key, family.number)
-  children = forecast(home, family, family.year else school_year(now))
+  location = preview.locate(state, family.street, family.number)
+  children = forecast(state.official.home(location), family, family.year else school_year(now))
   Forecasts { is_official: preview.is_official(), children }
 }
 

@@ -4,7 +4,7 @@ part proofs/previews
 import error
 import ./access { Viewer }
 import ./houses { Added }
-import ./official { Edition }
+import ./official { Edition, Location }
 import ./state { State }
 import ./streets { loose_key, meant_key, street_key }
 import ./terms { HouseNumber, Name }
@@ -34,6 +34,12 @@ pub spec fn Preview.has_no_faults(self, state: State) -> Bool {
 }
 
 pub fn Preview.is_official(self) -> Bool { @edition is none }
+
+pub fn Preview.locate(self, state: State, spelling: Str, number: HouseNumber) -> Location {
+  key = @find_street(state, spelling)
+  timeline = @timeline_at(state, key, number)
+  Location { spelling, number, key, timeline }
+}
 
 // The key of the street that a parent means by `name`, among the official ones and the plan's own.
 pub fn Preview.find_street(self, state: State, name: Str) -> Text {

@@ -1,6 +1,16 @@
 // Builds the timeline of an address, from which its lookups and forecasts are worked out.
 part of official
 
+// An address as a parent gave it, the key of the street that their spelling means, and what the
+// plans say about it there.
+pub data Location { spelling: Str, number: HouseNumber, key: Text, timeline: Timeline }
+
+pub fn Official.locate(self, spelling: Str, number: HouseNumber) -> Location {
+  key = @find_street(spelling)
+  timeline = @timeline_at(key, number)
+  Location { spelling, number, key, timeline }
+}
+
 // The adopted plans with no street, for questions that aren't about an address.
 pub fn Official.outlines(self) -> List<Layer> {
   claim result.size == @editions.entries().size and every i, (_, edition) in @editions.entries() {

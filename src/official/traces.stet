@@ -14,9 +14,10 @@
 //   That spelling keeps its promises, even where its apostrophes alone would lead elsewhere.
 part of official
 
-// The home of a parent whose spelling `name` has found the street `key`.
-pub fn Official.home(self, timeline: Timeline, name: Str, key: Str, number: HouseNumber) -> Home {
-  spelled = street_key(name)
+// The address as a forecast sees it, with whatever a withdrawal has left behind there.
+pub fn Official.home(self, location: Location) -> Home {
+  Location { spelling, number, key, timeline } = location
+  spelled = street_key(spelling)
   if not @withdrawn_houses.has((loose_key(spelled), number)) {
     Home { timeline, number }
   } else if timeline.ever_lists(number) {

@@ -36,17 +36,14 @@ pub fn addition_changes_no_other_forecast(
 ) -> ProofOnly<Bool> {
   claim if adding.leaves_out(family.street, family.number) { result }
 
-  was = adding.before.timeline_at(adding.before.find_street(family.street), family.number)
-  plans = adding.after.timeline_at(adding.after.find_street(family.street), family.number)
+  was = adding.before.locate(family.street, family.number)
+  found = adding.after.locate(family.street, family.number)
   spec is_other = adding.leaves_out(family.street, family.number)
-  prove if is_other { identical(plans, was) } by {
+  prove if is_other { identical(found.timeline, was.timeline) } by {
     addition_changes_no_other_timeline(adding, family.street, family.number)
   }
 
-  home =
-    adding.before.home(was, family.street, adding.before.find_street(family.street), family.number)
-  later_home =
-    adding.after.home(plans, family.street, adding.after.find_street(family.street), family.number)
+  (home, later_home) = (adding.before.home(was), adding.after.home(found))
   prove if is_other { identical(later_home, home) } by {
     addition_keeps_streets(adding, family.street)
   }

@@ -68,18 +68,18 @@ pub proof fn what_was_told_still_holds(
 
   if official_forecast(first.official, first.family, first.now) returns reply
       and official_forecast(again.official, again.family, again.now) returns second {
-    (key, later_key) = (first.key(), again.key())
-    earlier = first.official.timeline_at(key, first.family.number)
-    later = again.official.timeline_at(later_key, again.family.number)
-    home = first.official.home(earlier, first.family.street, key, first.family.number)
-    later_home = again.official.home(later, again.family.street, later_key, again.family.number)
+    earlier = first.official.locate(first.family.street, first.family.number)
+    later = again.official.locate(again.family.street, again.family.number)
+    (home, later_home) = (first.official.home(earlier), again.official.home(later))
     if again.family.street == first.family.street and again.family.number == first.family.number {
       same_address_is_no_worse(
         first.official, again.official, first.family.street, first.family.number,
       )
     }
 
-    later_record_has_later_home(first.official, key, home, again.official, later_key, later_home)
+    later_record_has_later_home(
+      first.official, earlier.key, home, again.official, later.key, later_home,
+    )
 
     (was, now) = (first.family.children[first.child], again.family.children[again.child])
     prove second.children[again.child].is_right_for(
@@ -189,23 +189,20 @@ proof fn same_address_is_no_worse(
 ) {
   require later.extends(earlier)
 
-  claim if earlier.find_street(name) returns key
-      and later.find_street(name) returns later_key
-      and earlier.timeline_at(key, number) returns plans
-      and later.timeline_at(later_key, number) returns later_plans
-      and earlier.home(plans, name, key, number) returns home
-      and later.home(later_plans, name, later_key, number) returns later_home
-      and (home.is_withdrawn or any layer in plans.layers { layer.lists(number) }) {
-    is_no_worse(earlier, key, home, later_key, later_home)
+  claim if earlier.locate(name, number) returns was
+      and later.locate(name, number) returns found
+      and earlier.home(was) returns home
+      and later.home(found) returns later_home
+      and (home.is_withdrawn or any layer in was.timeline.layers { layer.lists(number) }) {
+    is_no_worse(earlier, was.key, home, found.key, later_home)
   }
 
-  if earlier.find_street(name) returns key
-      and later.find_street(name) returns later_key
-      and earlier.timeline_at(key, number) returns plans
-      and earlier.home(plans, name, key, number) returns home {
+  if earlier.locate(name, number) returns was
+      and later.locate(name, number) returns found
+      and earlier.home(was) returns home {
     spelling_keeps_its_street(earlier, later, name)
-    known_address_stays_known(earlier, home, key, later)
-    prove earlier.has_street(later_key) or is_unlisted(earlier, later_key, number)
+    known_address_stays_known(earlier, home, was.key, later)
+    prove earlier.has_street(found.key) or is_unlisted(earlier, found.key, number)
   }
 }
 

@@ -48,18 +48,17 @@ pub fn withdrawal_changes_no_other_forecast(
     change.leaves_out(family.street, family.number) and not change.may_ignore_address(family.street)
   claim if is_other { result }
 
-  (key, later_key) =
-    (change.before.find_street(family.street), change.after.find_street(family.street))
-  was = change.before.timeline_at(key, family.number)
-  plans = change.after.timeline_at(later_key, family.number)
-  prove if is_other { later_key == key and identical(plans, was) } by {
+  was = change.before.locate(family.street, family.number)
+  found = change.after.locate(family.street, family.number)
+  prove if is_other {
+    found.key == was.key and identical(found.timeline, was.timeline)
+  } by {
     withdrawal_changes_no_other_timeline(change, family.street, family.number)
   }
 
-  home = change.before.home(was, family.street, key, family.number)
-  later_home = change.after.home(plans, family.street, later_key, family.number)
+  (home, later_home) = (change.before.home(was), change.after.home(found))
   prove if is_other {
-    any layer in was.layers { layer.lists(family.number) }
+    any layer in was.timeline.layers { layer.lists(family.number) }
   }
 
   prove if is_other { identical(later_home, home) }
@@ -132,23 +131,21 @@ pub proof fn withdrawn_house_stays_known(change: Withdrawing, street: Name, numb
 
   claim if change.before.find_street(street) returns key
       and key == change.key
-      and change.after.find_street(street) returns later_key
-      and change.after.timeline_at(later_key, number) returns plans
-      and change.after.home(plans, street, later_key, number) returns home {
+      and change.after.locate(street, number) returns found
+      and change.after.home(found) returns home {
     home.is_withdrawn or any layer in home.timeline.layers { layer.lists(number) }
   }
 
   if change.before.find_street(street) returns key
       and key == change.key
-      and change.after.find_street(street) returns later_key
-      and change.after.timeline_at(later_key, number) returns plans {
+      and change.after.locate(street, number) returns found {
     prove change.after.is_withdrawn_spelling(street_key(street))
       or not change.after.fits_twins(street_key(street))
     prove if change.before.ever_lists_itself(key, number) {
-      change.after.has_street(key) and later_key == key
+      change.after.has_street(key) and found.key == key
     }
 
-    own_address_is_listed(change.after, plans, later_key, number)
+    own_address_is_listed(change.after, found.timeline, found.key, number)
   }
 }
 
@@ -165,25 +162,21 @@ pub proof fn withdrawal_changes_no_right_to_stay(
   require change.after.only_loses(change.before, change.key, change.numbers)
   require change.before.is_valid(), change.before.ever_lists_itself(street_key(street), number)
 
-  claim if change.before.find_street(street) returns key
-      and change.after.find_street(street) returns later_key
-      and change.before.timeline_at(key, number) returns plans
-      and change.after.timeline_at(later_key, number) returns later_plans
-      and change.before.home(plans, street, key, number) returns home
-      and change.after.home(later_plans, street, later_key, number) returns later_home {
+  claim if change.before.locate(street, number) returns was
+      and change.after.locate(street, number) returns found
+      and change.before.home(was) returns home
+      and change.after.home(found) returns later_home {
     is_promised(later_home, pupil, first, last) == is_promised(home, pupil, first, last)
   }
 
-  if change.before.find_street(street) returns key
-      and change.after.find_street(street) returns later_key
-      and change.before.timeline_at(key, number) returns plans
-      and change.after.timeline_at(later_key, number) returns later_plans
-      and change.before.home(plans, street, key, number) returns home
-      and change.after.home(later_plans, street, later_key, number) returns later_home {
+  if change.before.locate(street, number) returns was
+      and change.after.locate(street, number) returns found
+      and change.before.home(was) returns home
+      and change.after.home(found) returns later_home {
     prove change.before.has_street(street_key(street))
       and change.after.has_street(street_key(street))
-    prove key == street_key(street) and later_key == key
-    own_address_keeps_its_past(change, key, home, later_home)
+    prove was.key == street_key(street) and found.key == was.key
+    own_address_keeps_its_past(change, was.key, home, later_home)
 
     // The first shows that no promise ends, and the second that none is made.
     promises.later_home_keeps_promises(home, later_home, pupil, first, last)

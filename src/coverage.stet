@@ -53,13 +53,7 @@ pub spec fn has_one_school(
 ) -> Bool {
   any at in 0..street.ranges.size {
     is_only_one_in_force(street.ranges, at, number, grade, year)
-      and is_taught(outline, street.ranges[at].school, grade)
-  }
-}
-
-pub spec fn is_taught(outline: Outline, id: Str, grade: Int) -> Bool {
-  any school in outline.schools {
-    school.id == id and school.grades.first <= grade <= school.grades.last
+      and outline.any_with_id_teaches(street.ranges[at].school, grade)
   }
 }
 
@@ -233,11 +227,12 @@ fn do_overlap(a: Range, b: Range) -> Bool {
 }
 
 fn wrong_schools(ranges: [Range], outline: Outline) -> List<WrongSchool> {
-  claim result.is_empty() == every range in ranges { outline.teaches(range.school, range.grades) }
+  claim result.is_empty()
+    == every range in ranges { outline.teaches_all(range.school, range.grades) }
 
   var found = List<WrongSchool>()
   for at, range in ranges {
-    if not outline.teaches(range.school, range.grades) {
+    if not outline.teaches_all(range.school, range.grades) {
       found.push(WrongSchool { range: at, school: range.school })
     }
   }

@@ -6,7 +6,7 @@ import ./placement { Basis }
 import ./promises { is_promised, is_promised_through, promised_through }
 import ./pupils { Pupil }
 import ./terms { Grade, SchoolId }
-import ./timelines { has_default, Home, is_default, is_plan_in_force }
+import ./timelines { has_default, Home, is_default, is_plan_in_force, teaches_in_year }
 
 pub table Reason       | sentence: Str {
   finished_school      | "Your child has finished that school's last grade."
@@ -283,7 +283,7 @@ fn describe(home: Home, family: [Pupil], child: Size, year: Int) -> SchoolYear {
   pupil = family[child]
   grade = pupil.grade(year)
   school = pupil.school()
-  lacks_class = school is some(id) and not home.timeline.has_class(id, grade, year)
+  lacks_class = school is some(id) and not teaches_in_year(home.timeline.layers, id, grade, year)
   SchoolYear {
     year,
     grade,

@@ -10,11 +10,11 @@ part official/adoptions, official/additions, official/withdrawals
 part official/spellings, official/timelines, official/traces, official/changes
 
 import server/store
+import ./broken_promises { BrokenPromise }
 import ./cancellations
 import ./coverage { is_covered }
 import ./houses { Added, Addition, AddedUntil, FormerHouse, House, Withdrawal }
 import ./outlines { Outline }
-import ./promises { BrokenPromise }
 import ./streets {
   are_twins, is_closer, has_apostrophe_tie, loose_key, meant_key, straight_key, Street, street_key,
 }

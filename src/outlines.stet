@@ -43,8 +43,21 @@ pub fn Outline.school(self, id: Str) -> read School? {
   @schools.first_where(school => school.id == id)
 }
 
-pub fn Outline.teaches(self, id: Str, grades: Grades) -> Bool {
+pub fn Outline.teaches_all(self, id: Str, grades: Grades) -> Bool {
   @schools.any(school => school.id == id and school.grades.has_all(grades))
+}
+
+// These two are for claims. They differ only if two schools have the same id, which `mistake`
+// refuses but proofs don't assume. A range needs any school with its id, and a promise the one that
+// `school` finds.
+pub spec fn Outline.any_with_id_teaches(self, id: Str, grade: Int) -> Bool {
+  any school in @schools {
+    school.id == id and school.grades.first <= grade <= school.grades.last
+  }
+}
+
+pub spec fn Outline.first_with_id_teaches(self, id: Str, grade: Grade) -> Bool {
+  @school(id) is some(school) and school.grades.first <= grade <= school.grades.last
 }
 
 pub table Mistake       | message: error.Sentence {
@@ -61,11 +74,11 @@ pub fn Outline.mistake(self) -> Mistake? {
   if not @schools.all(school => @grades.has_all(school.grades)) { return :school_outside_grades }
   if @retired_grades.any(grade => @grades.has(grade)) { return :retired_grade_taught }
   for rule in @stay_rules {
-    if not @teaches(rule.school, rule.grades) { return :rule_outside_school }
+    if not @teaches_all(rule.school, rule.grades) { return :rule_outside_school }
     if rule.start_year < @first_year { return :promise_before_plan }
   }
 
-  if not @sibling_rules.all(rule => @teaches(rule.school, rule.grades)) {
+  if not @sibling_rules.all(rule => @teaches_all(rule.school, rule.grades)) {
     return :rule_outside_school
   }
 

@@ -3,7 +3,7 @@ import json { Json }
 import ./promises { is_promised, promised_through }
 import ./pupils { Enrollment, Pupil }
 import ./terms { SchoolId }
-import ./timelines { has_default, Home }
+import ./timelines { has_default, Home, teaches_in_year }
 
 // Returns the family as it is in each of the years from `first` to `last`. In the first, those who
 // are enrolled are where they say they are.
@@ -111,7 +111,8 @@ fn place(home: Home, pupil: Pupil, anchors: [SchoolId], year: Int) -> Pupil {
     if default_school == present or with_siblings.has(present) { return pupil }
 
     // No plan has moved them yet, and the one that lists their address may let them stay.
-    if home.is_yet_to_be_listed(year) and home.timeline.has_class(present, grade, year) {
+    if home.is_yet_to_be_listed(year)
+        and teaches_in_year(home.timeline.layers, present, grade, year) {
       return pupil
     }
   }

@@ -1,9 +1,9 @@
 // Lists what stands between a plan and its release.
 import json { Json }
+import ./broken_promises { BrokenPromise }
 import ./cancellations { spares_unnamed }
 import ./coverage { Gap, Overlap, WrongSchool }
 import ./official { Edition }
-import ./promises { BrokenPromise }
 import ./state { Plan, State }
 import ./terms { HouseNumber, school_year }
 import ./timelines { keeps_grades }

@@ -1,5 +1,5 @@
 // What a series of plans says about one address, year by year.
-import ./coverage { has_one_school, is_covered, is_taught }
+import ./coverage { has_one_school, is_covered }
 import ./houses { Added, AddedUntil, House }
 import ./outlines { Outline, School }
 import ./streets { applies, is_in_force, Range, sends_to, Street }
@@ -107,7 +107,7 @@ fn Layer.default_range(self, number: HouseNumber, grade: Int, year: Int) -> read
   spec is_due = @has_no_faults() and @outline.grades.has(grade) and year >= @outline.first_year
   claim if result is not none { @lists(number) }
   claim if is_due and @lists(number) {
-    result is some(range) and is_taught(@outline.value, range.school, grade)
+    result is some(range) and @outline.value.any_with_id_teaches(range.school, grade)
   }
 
   if @added is some(added) and added.number == number {
@@ -266,7 +266,7 @@ pub fn default_range(layers: [Layer], number: HouseNumber, grade: Int, year: Int
   claim if in_force(layers, year) is some(plan) and plan.has_no_faults() {
     (result is not none)
         == (plan.lists(number) and plan.outline.grades.first <= grade <= plan.outline.grades.last)
-      and if result is some(range) { is_taught(plan.outline.value, range.school, grade) }
+      and if result is some(range) { plan.outline.value.any_with_id_teaches(range.school, grade) }
   }
 
   layer = try in_force(layers, year)
@@ -282,7 +282,7 @@ fn school_in(layers: [Layer], id: Str, year: Int) -> read School? {
 
 // The plan in force has the school teach the grade. Before any plan starts, a school may still
 // teach younger grades than the first plan that has it says.
-pub spec fn is_taught_in(layers: [Layer], id: Str, grade: Int, year: Int) -> Bool {
+pub spec fn is_taught_in_year(layers: [Layer], id: Str, grade: Int, year: Int) -> Bool {
   opaque
   any at, layer in layers {
     layer.outline.school(id) is some(school)
@@ -295,8 +295,9 @@ pub spec fn is_taught_in(layers: [Layer], id: Str, grade: Int, year: Int) -> Boo
   }
 }
 
-pub fn teaches(layers: [Layer], id: Str, grade: Int, year: Int) -> Bool {
-  claim result == is_taught_in(layers, id, grade, year)
+// The code that works out `is_taught_in_year`, which is only for claims.
+pub fn teaches_in_year(layers: [Layer], id: Str, grade: Int, year: Int) -> Bool {
+  claim result == is_taught_in_year(layers, id, grade, year)
 
   school = school_in(layers, id, year) else return false
   if in_force(layers, year) is none {
@@ -307,10 +308,6 @@ pub fn teaches(layers: [Layer], id: Str, grade: Int, year: Int) -> Bool {
 }
 
 pub fn Timeline.school(self, id: Str, year: Int) -> read School? { school_in(@layers, id, year) }
-
-pub fn Timeline.has_class(self, id: Str, grade: Int, year: Int) -> Bool {
-  teaches(@layers, id, grade, year)
-}
 
 // A pupil may be at a school that the plan in force doesn't have, so this looks in the others too.
 pub fn Timeline.school_name(self, id: Str, year: Int) -> Text? {

@@ -115,12 +115,12 @@ pub fn Official.promises_broken_by(self, next: Outline) -> List<BrokenPromise> {
   claim if result.is_empty() {
     every at, plan in plans {
       every rule in plan.outline.stay_rules {
-        promises.keeps_classes(next, plans[..at + 1], rule)
+        broken_promises.keeps_classes(next, plans[..at + 1], rule)
           and plan.outline.school(rule.school) is some(school)
-          and promises.has_room(next, rule, school)
+          and broken_promises.has_room(next, rule, school)
       }
     }
   }
 
-  promises.broken_by(next, @outlines())
+  broken_promises.broken_by(next, @outlines())
 }

@@ -1,7 +1,7 @@
 // Finds what keeps a street from giving each of its addresses exactly one school.
 import json { Json }
 import ./outlines { Outline }
-import ./streets { applies, is_in_force, is_only_one_in_force, Range, Street, takes_number }
+import ./streets { applies, is_in_force, is_only_one_in_force, Range, Street }
 import ./terms { Grades, HouseNumber, SchoolId, Year }
 
 // Ranges never end, so an address that has a school in the plan's first year always has one.

@@ -219,7 +219,7 @@ pub spec fn Forecast.is_right_for(self, home: Home, pupil: Pupil, first: Int) ->
     }
 }
 
-// Returns a forecast for each pupil, from `first` until they leave the district's last grade.
+// Returns a forecast for each pupil, from `first` until the district has no more grades for them.
 pub fn forecast(home: Home, family: [Pupil], first: Int) -> List<Forecast> {
   claim result.size == family.size
     and every i in 0..family.size { result[i].is_right_for(home, family[i], first) }

@@ -9,7 +9,7 @@ pub type NewNumbers = List<HouseNumber> where 1 <= it.size <= 500
 
 pub data Withdrawal { at: Moment, by: Text }
 
-// What a planner asked for, as they wrote it.
+// What a planner asked for, as they wrote it, and its withdrawal if there has been one.
 pub data Addition {
   street: Name,
   numbers: NewNumbers,

@@ -19,7 +19,8 @@ pub fn add_routes(edit router: http.Router<Text>) {
 }
 
 // These two reply with just what the saved official record gives. `State.rules` proves that only an
-// adoption changes that record, so a proposal can't change their replies.
+// adoption, an addition or a withdrawal changes that record, so a proposal can't change their
+// replies.
 fn official_schools(_: Anyone, request: Request, address: Address) -> Schools {
   claim never uses saved_state.Store except [read_official]
   claim if succeeds {

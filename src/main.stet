@@ -1,4 +1,4 @@
-// Drafts and publishes a school district's attendance areas. NOTES.md has the rules.
+// Drafts and publishes a school district's attendance areas. README.md and NOTES.md have the rules.
 
 import cores
 import settings

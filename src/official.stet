@@ -79,7 +79,8 @@ pub type Official {
   // by id
   pub readonly additions: store.Table<Text, Addition, store.InMemory, AdditionIndexes> =
     store.Table(),
-  // The streets that have added houses, by `street_key`, as their oldest additions spell them.
+  // The streets that have added houses, by `street_key`. Each is spelled as in the oldest of its
+  // additions that isn't withdrawn.
   pub readonly added_streets: store.Table<Text, Name, store.InMemory, NameIndexes> = store.Table(),
   // by the edition that they've joined, `street_key` and number
   pub readonly houses: store.Table<(Int, Text, HouseNumber), House> = store.Table(),

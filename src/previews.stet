@@ -10,11 +10,10 @@ import ./streets { loose_key, meant_key, street_key }
 import ./terms { HouseNumber, Name }
 import ./timelines { Layer, Timeline }
 
-// `edition` is none once the plan has been adopted, so a link to a proposal then gives the official
-// answer.
+// With no `edition`, it shows just what's official. That's so once its plan has been adopted, and a
+// link to a proposal then gives the official answer.
 pub type Preview { edition: Edition? }
 
-// With no plan of its own, a preview shows just what's official.
 pub fn Preview.of_official() -> Preview { Preview { edition: none } }
 
 pub fn Preview.new(state: State, viewer: Viewer, plan_id: Str, now: Moment) -> Preview {

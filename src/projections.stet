@@ -5,7 +5,7 @@ import ./previews { Preview }
 import ./samples { Household, Sample }
 import ./state { State }
 import ./streets { street_key }
-import ./terms { HouseNumber, SchoolId }
+import ./terms { SchoolId }
 import ./timelines { Home, Layer, Timeline }
 
 pub data Roll is Json {

@@ -1,4 +1,4 @@
-// These break each rule in `State.rules` on purpose. The routes never do, so nothing else would
+// These break the rules in rules.stet on purpose. The routes never do, so nothing else would
 // notice if a rule were weakened.
 import ./examples {
   elementary_outline, grades, main_street, odd_side_to_elm, outline_for, outline_with_promise,

@@ -128,7 +128,7 @@ fn Layer.default_range(self, number: HouseNumber, grade: Int, year: Int) -> read
   street.default_range(number, grade, year)
 }
 
-// The layers are in the order of their adoption. A preview has its proposal as the last one.
+// The layers are in the order of their adoption. A preview has its own plan as the last one.
 pub data Timeline { layers: List<Layer> }
 
 pub spec fn Timeline.has_no_faults(self) -> Bool {
@@ -255,7 +255,7 @@ pub fn grades_dropped_by(next: Outline, plans: [Layer], since: Year) -> List<Int
   dropped
 }
 
-// Pass just the first few layers to learn what the answer was before the others were adopted.
+// Pass just the first few layers to leave out the later plans. The houses are still today's.
 pub fn default_range(layers: [Layer], number: HouseNumber, grade: Int, year: Int) -> read Range? {
   claim every school: SchoolId {
     is_default(layers, number, grade, year, school)

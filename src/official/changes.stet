@@ -1,5 +1,5 @@
-// How the record may differ from an earlier one. Only proofs use these: each change claims one, and
-// the lemmas in proofs/ start from that.
+// How the record may differ from an earlier one. Only proofs use these: each change claims the
+// ones that it keeps to, and the lemmas in proofs/ start from those.
 part of official
 
 // It has the editions of `earlier`, with their streets as they were, and perhaps more after them.

@@ -35,6 +35,11 @@ pub spec fn Preview.has_no_faults(self, state: State) -> Bool {
 pub fn Preview.is_official(self) -> Bool { @edition is none }
 
 pub fn Preview.locate(self, state: State, spelling: Str, number: HouseNumber) -> Location {
+  claim result.spelling == spelling
+    and result.number == number
+    and result.key == @find_street(state, spelling)
+  claim identical(result.timeline, @timeline_at(state, result.key, number))
+
   key = @find_street(state, spelling)
   timeline = @timeline_at(state, key, number)
   Location { spelling, number, key, timeline }

@@ -6,6 +6,12 @@ part of official
 pub data Location { spelling: Str, number: HouseNumber, key: Text, timeline: Timeline }
 
 pub fn Official.locate(self, spelling: Str, number: HouseNumber) -> Location {
+  // The claims about official answers call this too, so they wouldn't notice a slip in it.
+  claim result.spelling == spelling
+    and result.number == number
+    and result.key == @find_street(spelling)
+  claim identical(result.timeline, @timeline_at(result.key, number))
+
   key = @find_street(spelling)
   timeline = @timeline_at(key, number)
   Location { spelling, number, key, timeline }
@@ -39,7 +45,10 @@ pub fn Official.timeline_at(self, key: Str, number: HouseNumber) -> Timeline {
 pub fn Official.move_to(self, edit timeline: Timeline, key: Str, number: HouseNumber) {
   claim if @is_timeline(old timeline, key) { @is_timeline(timeline, key) }
   claim if @is_timeline(old timeline, key)
-      and every layer in (old timeline).layers { layer.added is none and layer.former.is_empty() } {
+      and ((any earlier: HouseNumber { @has_houses_at(old timeline, key, earlier) })
+        or every layer in (old timeline).layers {
+          layer.added is none and layer.former.is_empty()
+        }) {
     @has_houses_at(timeline, key, number)
   }
 

@@ -82,6 +82,7 @@ pub proof fn what_was_told_still_holds(
     )
 
     (was, now) = (first.family.children[first.child], again.family.children[again.child])
+    prove reply.children[first.child].is_right_for(home, was.pupil(first.year()), first.year())
     prove second.children[again.child].is_right_for(
       later_home,
       now.pupil(again.year()),

@@ -201,10 +201,8 @@ test "a later plan can't void a promise by moving the pupil before it starts" {
 test "a promise for a later phase doesn't hold up its own plan's earlier one" {
   expect story([today(), late_promise(2028)], [enrolled(2, "oak", 2024)])
     == ["oak oak elm(boundary_changed) elm hill(finished_school) hill hill"]
-  expect forecasts_under(
-    [today(), late_promise(2028)],
-    [child(2)],
-  )[0].years[0].may_stay_through_grade is none
+  told = forecasts_under([today(), late_promise(2028)], [child(2)])[0]
+  expect told.years[0].may_stay_through_grade is none
 }
 
 fn redraw_with_siblings() -> (Outline, Street) {

@@ -161,13 +161,13 @@ pub spec fn Official.joined(self, position: Int, key: Text, number: HouseNumber)
   if @added_streets.row(key) is none { none } else { @houses.row((position, key, number)) }
 }
 
-pub fn Official.layer(self, position: Int, key: Str) -> Layer {
+fn Official.layer(self, position: Int, key: Str) -> Layer {
   edition = @editions.get(position) else panic("the editions are numbered with no gaps")
   edition.layer(@streets.get((position, key)))
 }
 
 // The house as it would be under the edition at `position`.
-pub fn Official.added(self, position: Int, number: HouseNumber, house: House) -> Added {
+fn Official.added(self, position: Int, number: HouseNumber, house: House) -> Added {
   Added { number, house, neighbor_street: @streets.get((position, house.neighbor_key)) }
 }
 

@@ -134,14 +134,8 @@ pub fn in_brief(forecast: Reply) -> Text {
 // What `in_brief` gives for a child who is at Oak for this many years by their right to stay.
 pub fn stays_at_oak(years: Size) -> Text { List.filled(years, "oak+5[right_to_stay]").join(" ") }
 
-// Saves the sample "ten", which has ten households at one address with this child each.
-pub fn save_ten(
-  planner: TestClient,
-  one: Child,
-  year: Year = 2026,
-  street: Name = "Main St",
-  number: HouseNumber = 1,
-) {
-  households: Households = [Household { street, number, children: [one], count: 10 }]
+// Saves the sample "ten", which has ten households at one number on Main St, with this child each.
+pub fn save_ten(planner: TestClient, one: Child, year: Year = 2026, number: HouseNumber = 1) {
+  households: Households = [Household { street: "Main St", number, children: [one], count: 10 }]
   expect planner.put("/samples/ten", json.encode(Sample { year, households })).status() == 204
 }

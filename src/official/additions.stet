@@ -8,6 +8,7 @@ pub type AdditionRefusal =
   | already_listed
   | not_covered(plan_id: Text)
 
+// Has the addition's houses join the plans, or fails with an `AdditionRefusal`.
 pub fn Official.add_houses(edit self, id: Str, addition: Addition) {
   proved require addition.withdrawal is none
   claim if fails { identical(self, old self) }

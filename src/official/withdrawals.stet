@@ -4,7 +4,8 @@ part of official
 
 pub type WithdrawalRefusal = unknown | already_withdrawn
 
-// Returns the addition as it now is.
+// Takes an addition's houses out of the plans, or fails with a `WithdrawalRefusal`. Returns the
+// addition as it now is.
 pub fn Official.withdraw_houses(edit self, id: Str, withdrawal: Withdrawal) -> Addition {
   claim if fails { identical(self, old self) }
   claim if (old self).is_valid() { @is_valid() and @extends(old self) }
